@@ -1,0 +1,64 @@
+// The days on which nothing can be due.
+import json { Json }
+import ./days { ChosenDay, Day, Weekday, weekday }
+
+pub const max_closure_days = 366
+
+// A holiday or the like. Both `first` and `last` are closed.
+pub data Closure { first: ChosenDay, last: ChosenDay, reason: Text = "" }
+  where first <= last < first + max_closure_days
+
+pub fn Closure.covers(self, day: Day) -> Bool { @first <= day <= @last }
+
+pub type ClosedDays {
+  pub readonly weekdays: List<Weekday> = [],
+  pub readonly closures: List<Closure> = [],
+}
+  // Some day of the week is open, or a deadline would have nowhere to go.
+  claim any open in 1..=7 { not @weekdays.has(open) }
+
+pub ClosedDays is Json
+
+pub data NoDayLeftOpen {}
+
+pub fn ClosedDays.new() -> ClosedDays { ClosedDays {} }
+
+pub fn ClosedDays.is_closed(self, day: Day) -> Bool {
+  @weekdays.has(weekday(day)) or @closures.any(closure => closure.covers(day))
+}
+
+pub fn ClosedDays.closure_on(self, day: Day) -> Closure? {
+  @closures.first_where(closure => closure.covers(day))
+}
+
+// Returns `day` if it's open, and otherwise the previous open day.
+pub fn ClosedDays.last_open_day(self, day: Day) -> Day {
+  claim result <= day and not @is_closed(result)
+  claim every later in (result + 1)..=day { @is_closed(later) }
+
+  var found = day
+  while @is_closed(found) { found -= 1 }
+  found
+}
+
+pub fn ClosedDays.close_weekday(edit self, closed: Weekday) {
+  if not (any other in 1..=7 { other != closed and not @weekdays.has(other) }) {
+    fail NoDayLeftOpen {}
+  }
+
+  if not @weekdays.has(closed) { @weekdays.push(closed) }
+}
+
+pub fn ClosedDays.open_weekday(edit self, open: Weekday) {
+  @weekdays.retain(other => other != open)
+}
+
+pub fn ClosedDays.add_closure(edit self, closure: Closure) {
+  if @closures.has(closure) { return }
+  @closures.push(closure)
+  @closures.sort_by(each => each.first)
+}
+
+pub fn ClosedDays.remove_closure(edit self, closure: Closure) {
+  @closures.retain(other => other != closure)
+}

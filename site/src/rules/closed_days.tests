@@ -1,0 +1,35 @@
+import ./helpers { day }
+
+test "a closed day gives way to the previous open one, across a closure and a weekend" {
+  var closed = ClosedDays()
+  closed.close_weekday(6)
+  closed.close_weekday(7)
+  closed.add_closure(Closure { first: day("2027-01-11"), last: day("2027-01-12") })
+
+  expect closed.last_open_day(day("2027-01-13")) == day("2027-01-13")
+  expect closed.last_open_day(day("2027-01-12")) == day("2027-01-08")
+  closed.open_weekday(6)
+  expect closed.last_open_day(day("2027-01-12")) == day("2027-01-09")
+}
+
+test "the last open weekday can't be closed" {
+  var closed = ClosedDays()
+  for each in [1, 2, 3, 3, 5, 6, 7] { closed.close_weekday(each) }
+  expect closed.close_weekday(4) fails NoDayLeftOpen {}
+  expect closed.last_open_day(day("2027-01-13")) == day("2027-01-07")
+}
+
+test "a day stays closed while any closure covers it" {
+  long = Closure { first: day("2027-03-01"), last: day("2027-03-05") }
+  short = Closure { first: day("2027-03-05"), last: day("2027-03-05") }
+  var closed = ClosedDays()
+  for closure in [short, long, long] { closed.add_closure(closure) }
+  expect closed.closures == [long, short]
+  closed.remove_closure(long)
+  expect closed.is_closed(day("2027-03-05")) and not closed.is_closed(day("2027-03-04"))
+}
+
+test "saved days with nothing open aren't read" {
+  expect json.try_decode<ClosedDays>(`{"weekdays":[1,2,3,4,5,6]}`) is not none
+  expect json.try_decode<ClosedDays>(`{"weekdays":[1,2,3,4,5,6,7]}`) is none
+}
