@@ -1,0 +1,155 @@
+// The tasks of a series, nested and in order. Every event's checklist is worked out from this one
+// outline, so there are no copies to keep in step.
+import json { Json }
+import unicode
+
+pub const max_lead = 365
+
+pub type TaskId = Int
+pub type EventId = Int
+
+// How many days before its parent a task is due. It's negative for a task that comes after.
+pub type Lead = Int where -max_lead <= it <= max_lead
+
+// A removed task stays in the outline, since an event may have a tick or a date for it.
+pub type Scope = master | one_off(EventId) | removed
+
+// A task's parent is the nearest one above it that has a smaller depth. So no task can ever be its
+// own ancestor.
+pub data Task { key id: TaskId, title: Text, lead: Lead, depth: Size, scope: Scope }
+
+pub type Outline { pub readonly tasks: List<Task> = [] }
+  // The ids count up from 0, and each belongs to exactly one task.
+  claim every task in @tasks { 0 <= task.id < @tasks.size }
+  // allow(slow-guard): one person types the outline by hand, so it stays small.
+  claim every id in 0..@tasks.size { @tasks.count(task => task.id == id) == 1 }
+  // With those two, this means that no task is ever forgotten.
+  claim every method { @tasks.size >= old @tasks.size }
+
+pub Outline is Json
+
+pub type OutlineRefusal = no_such_task | title_taken | inside_itself
+
+pub fn Outline.new() -> Outline { Outline {} }
+
+pub fn Outline.get(self, id: TaskId) -> Task? { @tasks.first_where(task => task.id == id) }
+
+pub fn Outline.master_tasks(self) -> List<Task> { @tasks.filter(task => task.scope == :master) }
+
+// Returns the position of the parent, or none for a task that hangs from the event itself.
+pub fn Outline.parent_at(self, position: Size) -> Size? {
+  require position < @tasks.size
+  spec depth = @tasks[position].depth
+  claim if result is some(parent) { parent < position and @tasks[parent].depth < depth }
+  claim every between in ((result else -1) + 1)..position { @tasks[between].depth >= depth }
+
+  @tasks[..position].find_last_where(above => above.depth < @tasks[position].depth)
+}
+
+pub fn Outline.parent_of(self, id: TaskId) -> Task? {
+  position = try @tasks.find_where(task => task.id == id)
+  @tasks[try @parent_at(position)]
+}
+
+fn Outline.position_of(self, id: TaskId) -> Size {
+  @tasks.find_where(task => task.id == id) else fail OutlineRefusal.no_such_task
+}
+
+// Returns the position just after a task's last descendant.
+fn Outline.end_of(self, position: Size) -> Size {
+  require position < @tasks.size
+  claim position < result <= @tasks.size
+
+  var end = position + 1
+  while end < @tasks.size and @tasks[end].depth > @tasks[position].depth { end += 1 }
+  end
+}
+
+// Returns the position and the depth that a new last child of `parent` would have.
+fn Outline.last_place_in(self, parent: TaskId?) -> (Size, Size) {
+  position = @position_of(parent else return (@tasks.size, 0))
+  if @tasks[position].scope == :removed { fail OutlineRefusal.no_such_task }
+  (@end_of(position), @tasks[position].depth + 1)
+}
+
+fn Outline.children_named(self, parent: TaskId?, title: Str) -> List<Task> {
+  name = unicode.name_key(title)
+  @tasks.filter(task => unicode.name_key(task.title) == name and @parent_of(task.id)?.id == parent)
+}
+
+// Whether some checklist would have a task of each scope.
+table overlap(a: Scope, b: Scope) -> Bool {
+  :removed        | _                => false
+  _               | :removed         => false
+  :one_off(first) | :one_off(second) => first == second
+  _               | _                => true
+}
+
+// Adds a task as the last child of `parent`. If a task with that title was there before, it comes
+// back instead, so that an event which kept its tick doesn't list it twice.
+pub fn Outline.add(edit self, parent: TaskId?, title: Str, lead: Lead, scope: Scope) -> TaskId {
+  (position, depth) = @last_place_in(parent)
+  namesakes = @children_named(parent, title)
+  if namesakes.any(task => task.scope == :master or task.scope == scope) {
+    fail OutlineRefusal.title_taken
+  }
+
+  if namesakes.first_where(task => scope == :master or task.scope == :removed) is some(earlier) {
+    // A master task takes over from any one-off tasks that had its title.
+    for other in namesakes {
+      if scope == :master { @tasks[@position_of(other.id)].scope = :removed }
+    }
+
+    at = @position_of(earlier.id)
+    @tasks[at] = Task { ..@tasks[at], title, lead, scope }
+    return earlier.id
+  }
+
+  id = @tasks.size
+  @tasks.insert(position, Task { id, title, lead, depth, scope })
+  id
+}
+
+pub fn Outline.revise(edit self, id: TaskId, title: Str, lead: Lead) {
+  position = @position_of(id)
+  task = @tasks[position]
+  is_renamed = unicode.name_key(title) != unicode.name_key(task.title)
+  namesakes = @children_named(@parent_of(id)?.id, title)
+  if is_renamed and namesakes.any(other => overlap(other.scope, task.scope)) {
+    fail OutlineRefusal.title_taken
+  }
+
+  @tasks[position] = Task { ..task, title, lead }
+}
+
+// Removes a task and those under it. A one-off task under a master one belongs to its event, so it
+// stays.
+pub fn Outline.remove(edit self, id: TaskId) {
+  start = @position_of(id)
+  scope = @tasks[start].scope
+  for position in start..@end_of(start) {
+    if @tasks[position].scope == scope { @tasks[position].scope = :removed }
+  }
+}
+
+// Moves a task, with those under it, into `parent`. It goes just above the child `before`, or last.
+pub fn Outline.move(edit self, id: TaskId, parent: TaskId?, before: TaskId?) {
+  start = @position_of(id)
+  end = @end_of(start)
+  if parent is some(into) and start <= @position_of(into) < end {
+    fail OutlineRefusal.inside_itself
+  }
+
+  (last, depth) = @last_place_in(parent)
+  target = if before is some(sibling) and @parent_of(sibling)?.id == parent {
+    @position_of(sibling)
+  } else {
+    last
+  }
+
+  shift = depth - @tasks[start].depth
+  branch = @tasks[start..end].map(task => Task { ..task, depth: task.depth + shift })
+  rest = @tasks[..start] + @tasks[end..]
+  gap = if target >= end { target - branch.size } else { min(target, start) }
+  @tasks = rest[..gap] + branch + rest[gap..]
+}
