@@ -39,7 +39,9 @@ spec fn is_dated_rightly(row: Row, closed: ClosedDays) -> Bool {
   landing = row.anchor - row.task.lead
   row.due <= landing
     and not closed.is_closed(row.due)
-    and (every later: Day { if row.due < later <= landing { closed.is_closed(later) } })
+    and (every later: Day {
+      if row.due < later <= landing { closed.is_closed(later) }
+    })
 }
 
 fn row_for(task: Task, parent: Row?, event: Event, closed: ClosedDays) -> Row {

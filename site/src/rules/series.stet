@@ -1,0 +1,163 @@
+// The whole document: one outline, the events that it's stamped out for, and the closed days.
+import json { Json }
+import ./checklist { Row }
+import ./closed_days { ClosedDays }
+import ./days { ChosenDay }
+import ./event { Event, Mark }
+import ./outline { EventId, Lead, Outline, TaskId }
+
+pub type Series {
+  pub name: Text,
+  pub closed: ClosedDays = ClosedDays(),
+  pub readonly outline: Outline = Outline(),
+  pub readonly events: Map<EventId, Event> = Map(),
+  next_event_id: EventId = 0,
+}
+  claim every id, event in @events { event.id == id and id < @next_event_id }
+  claim every _, event in @events {
+    every task, _ in event.marks { 0 <= task < @outline.tasks.size }
+  }
+  // Only a method that's meant to can change a tick, a date set by hand, a skip or a note.
+  claim every method except [set_mark, tick, untick, remove_one_off, remove_event] {
+    keeps_marks(old @events, @events)
+  }
+
+pub Series is Json
+
+spec fn keeps_marks(before: Map<EventId, Event>, after: Map<EventId, Event>) -> Bool {
+  every id, event in before {
+    after.get(id) is some(now) and identical(now.marks, event.marks)
+  }
+}
+
+pub type SeriesRefusal = no_such_event | day_taken
+
+pub fn Series.new(name: Str) -> Series { Series { name } }
+
+pub fn Series.events_by_date(self) -> List<Event> {
+  claim is_permutation(result, @events.values())
+  claim every at in 1..result.size { result[at - 1].day <= result[at].day }
+
+  @events.values().sorted_by(event => event.day)
+}
+
+pub fn Series.event_on(self, day: days.Day) -> Event? {
+  @events.values().first_where(event => event.day == day)
+}
+
+pub fn Series.rows(self, event: Event) -> List<Row> {
+  // Whatever has become of the master, each tick and each date set by hand is there to be seen.
+  claim if identical(@events.get(event.id), some(event)) {
+    every task: TaskId { shows_mark(result, task, event.mark(task)) }
+  }
+
+  rows = checklist.checklist(@outline, event, @closed)
+  prove every id in 0..@outline.tasks.size { shows_mark(rows, id, event.mark(id)) } by {
+    prove @outline.tasks.count(task => task.id == id) == 1
+    if @outline.get(id) is some(task) { prove @outline.tasks.has(task) and task.id == id }
+  }
+
+  rows
+}
+
+spec fn shows_mark(rows: [Row], task: TaskId, mark: Mark) -> Bool {
+  mark.is_blank() or rows.any(row => row.task.id == task and row.mark == mark)
+}
+
+// Every change to the master is one of these.
+pub type MasterChange =
+  | add(parent: TaskId?, title: Text, lead: Lead)
+  | revise(id: TaskId, title: Text, lead: Lead)
+  | move(id: TaskId, parent: TaskId?, before: TaskId?)
+  | remove(id: TaskId)
+
+// Returns the task that was changed.
+pub fn Series.change_master(edit self, change: MasterChange) -> TaskId {
+  claim identical(@events, old @events)
+
+  match change {
+    :add(parent, title, lead) => return @outline.add(parent, title, lead, :master)
+    :revise(id, title, lead) => {
+      @outline.revise(id, title, lead)
+      id
+    }
+    :move(id, parent, before) => {
+      @outline.move(id, parent, before)
+      id
+    }
+    :remove(id) => {
+      @outline.remove(id)
+      id
+    }
+  }
+}
+
+pub fn Series.add_event(edit self, day: ChosenDay, name: Str) -> EventId {
+  if @event_on(day) is not none { fail SeriesRefusal.day_taken }
+  id = @next_event_id
+  @next_event_id += 1
+  @events[id] = Event { id, day, name }
+  id
+}
+
+fn Series.event(self, id: EventId) -> Event {
+  @events.get(id) else fail SeriesRefusal.no_such_event
+}
+
+pub fn Series.revise_event(edit self, id: EventId, day: ChosenDay, name: Str) {
+  if @event_on(day) is some(other) and other.id != id { fail SeriesRefusal.day_taken }
+  @events[id] = Event { ..@event(id), day, name }
+}
+
+pub fn Series.put_away(edit self, id: EventId, is_put_away: Bool) {
+  @events[id] = Event { ..@event(id), is_put_away }
+}
+
+pub fn Series.remove_event(edit self, id: EventId) { @events.retain((other, _) => other != id) }
+
+pub fn Series.set_mark(edit self, id: EventId, task: TaskId, mark: Mark) {
+  claim if succeeds { @event(id).mark(task) == mark }
+
+  // Each date keeps its own exceptions.
+  claim every other, event in old @events { other == id or @events.get(other) == event }
+  claim if succeeds {
+    every other: TaskId {
+      other == task or @event(id).mark(other) == (old self).event(id).mark(other)
+    }
+  }
+
+  if not 0 <= task < @outline.tasks.size { fail outline.OutlineRefusal.no_such_task }
+  var event = @event(id)
+  event.marks[task] = mark
+  @events[id] = event
+}
+
+pub fn Series.row(self, id: EventId, task: TaskId) -> Row {
+  found = @rows(@event(id)).first_where(row => row.task.id == task)
+  found else fail outline.OutlineRefusal.no_such_task
+}
+
+pub fn Series.tick(edit self, id: EventId, task: TaskId) {
+  row = @row(id, task)
+  @set_mark(id, task, Mark { ..row.mark, ticked_for: row.due })
+}
+
+pub fn Series.untick(edit self, id: EventId, task: TaskId) {
+  @set_mark(id, task, Mark { ..@row(id, task).mark, ticked_for: none })
+}
+
+pub fn Series.add_one_off(
+  edit self,
+  id: EventId,
+  parent: TaskId?,
+  title: Str,
+  lead: Lead,
+) -> TaskId {
+  @outline.add(parent, title, lead, :one_off(@event(id).id))
+}
+
+// Takes a task that isn't in the master off one event's checklist, along with its mark.
+pub fn Series.remove_one_off(edit self, id: EventId, task: TaskId) {
+  if @row(id, task).task.scope == :one_off(id) { @outline.remove(task) }
+  @set_mark(id, task, Mark {})
+}
