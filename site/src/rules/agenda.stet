@@ -1,0 +1,47 @@
+// Combines every event's checklist into one list.
+import ./checklist { Row }
+import ./days { Day }
+import ./event { Event }
+import ./outline { EventId }
+import ./series { Series }
+
+pub data Item { event: EventId, row: Row }
+
+fn items_of(series: Series, event: Event) -> List<Item> {
+  if event.is_put_away { return [] }
+  wanted = series.rows(event).filter(row => row.status() != :skipped)
+  wanted.map(row => Item { event: event.id, row })
+}
+
+// Returns all that's to do or done, by deadline. On any one day, the sooner event comes first.
+pub fn all_items(series: Series) -> List<Item> {
+  claim is_permutation(result, series.events_by_date().flat_map(event => items_of(series, event)))
+  claim every at in 1..result.size { result[at - 1].row.due <= result[at].row.due }
+
+  items = series.events_by_date().flat_map(event => items_of(series, event))
+  items.sorted_by(item => item.row.due)
+}
+
+// `carried_over` has the unfinished tasks from earlier weeks, if this is the present week.
+pub data Week { carried_over: List<Item>, due: List<Item> }
+
+pub fn week(items: [Item], first: Day, today: Day) -> Week {
+  // The week lists just what's due in it, and nothing more often than it was given.
+  claim every item in items {
+    result.due.count(it => it == item)
+      == if first <= item.row.due < first + 7 { items.count(it => it == item) } else { 0 }
+  }
+
+  // An overdue task can't drop out of sight, or be listed in both parts.
+  claim if first <= today < first + 7 {
+    every item in items {
+      if item.row.is_overdue(today) { result.carried_over.has(item) != result.due.has(item) }
+    }
+  }
+
+  is_present = first <= today < first + 7
+  Week {
+    carried_over: items.filter(item => is_present and item.row.is_overdue(first)),
+    due: items.filter(item => first <= item.row.due < first + 7),
+  }
+}

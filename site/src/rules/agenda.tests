@@ -1,0 +1,48 @@
+import ./event { Mark }
+import ./helpers { day }
+
+const january = 0
+const february = 1
+const invite = 0
+const chairs = 1
+
+fn sample() -> Series {
+  var series = Series("Evenings")
+  _ = series.change_master(:add(none, "Invite", 32))
+  _ = series.change_master(:add(none, "Chairs", 10))
+  _ = series.add_event(day("2027-01-21"), "")
+  _ = series.add_event(day("2027-02-18"), "")
+  series
+}
+
+fn names(items: [Item]) -> List<Text> { items.map(item => "{item.row.task.title} {item.event}") }
+
+fn week_of(series: Series, monday: Str, today: Str) -> Week {
+  week(all_items(series), day(monday), day(today))
+}
+
+test "a week has every event's tasks, from its first day to its last" {
+  found = week_of(sample(), "2027-01-11", "2027-01-13")
+  expect names(found.due) == ["Chairs 0", "Invite 1"]
+  expect names(found.carried_over) == ["Invite 0"]
+}
+
+test "only the present week carries tasks over" {
+  expect week_of(sample(), "2027-01-18", "2027-01-17").carried_over.is_empty()
+  expect week_of(sample(), "2027-01-18", "2027-01-18").carried_over.size == 3
+}
+
+test "a finished task stays in its week, and a skipped one leaves" {
+  var series = sample()
+  series.tick(january, invite)
+  series.tick(january, chairs)
+  series.set_mark(february, invite, Mark { is_skipped: true })
+  found = week_of(series, "2027-01-11", "2027-01-13")
+  expect names(found.due) == ["Chairs 0"] and found.carried_over.is_empty()
+}
+
+test "an event that's put away adds nothing" {
+  var series = sample()
+  series.put_away(january, true)
+  expect names(all_items(series)) == ["Invite 1", "Chairs 1"]
+}
