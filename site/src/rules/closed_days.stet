@@ -1,6 +1,7 @@
 // The days on which nothing can be due.
 import json { Json }
 import ./days { ChosenDay, Day, Weekday, weekday }
+import ./refusal { Refusal }
 
 pub const max_closure_days = 366
 
@@ -18,8 +19,6 @@ pub type ClosedDays {
   claim any open in 1..=7 { not @weekdays.has(open) }
 
 pub ClosedDays is Json
-
-pub data NoDayLeftOpen {}
 
 pub fn ClosedDays.new() -> ClosedDays { ClosedDays {} }
 
@@ -43,7 +42,7 @@ pub fn ClosedDays.last_open_day(self, day: Day) -> Day {
 
 pub fn ClosedDays.close_weekday(edit self, closed: Weekday) {
   if not (any other in 1..=7 { other != closed and not @weekdays.has(other) }) {
-    fail NoDayLeftOpen {}
+    fail Refusal.no_day_left_open
   }
 
   if not @weekdays.has(closed) { @weekdays.push(closed) }

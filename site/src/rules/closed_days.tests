@@ -15,7 +15,7 @@ test "a closed day gives way to the previous open one, across a closure and a we
 test "the last open weekday can't be closed" {
   var closed = ClosedDays()
   for each in [1, 2, 3, 3, 5, 6, 7] { closed.close_weekday(each) }
-  expect closed.close_weekday(4) fails NoDayLeftOpen {}
+  expect closed.close_weekday(4) fails :no_day_left_open
   expect closed.last_open_day(day("2027-01-13")) == day("2027-01-07")
 }
 

@@ -2,6 +2,7 @@
 // outline, so there are no copies to keep in step.
 import json { Json }
 import unicode
+import ./refusal { Refusal }
 
 pub const max_lead = 365
 
@@ -28,8 +29,6 @@ pub type Outline { pub readonly tasks: List<Task> = [] }
 
 pub Outline is Json
 
-pub type OutlineRefusal = no_such_task | title_taken | inside_itself
-
 pub fn Outline.new() -> Outline { Outline {} }
 
 pub fn Outline.get(self, id: TaskId) -> Task? { @tasks.first_where(task => task.id == id) }
@@ -52,7 +51,7 @@ pub fn Outline.parent_of(self, id: TaskId) -> Task? {
 }
 
 fn Outline.position_of(self, id: TaskId) -> Size {
-  @tasks.find_where(task => task.id == id) else fail OutlineRefusal.no_such_task
+  @tasks.find_where(task => task.id == id) else fail Refusal.no_such_task
 }
 
 // Returns the position just after a task's last descendant.
@@ -68,7 +67,7 @@ fn Outline.end_of(self, position: Size) -> Size {
 // Returns the position and the depth that a new last child of `parent` would have.
 fn Outline.last_place_in(self, parent: TaskId?) -> (Size, Size) {
   position = @position_of(parent else return (@tasks.size, 0))
-  if @tasks[position].scope == :removed { fail OutlineRefusal.no_such_task }
+  if @tasks[position].scope == :removed { fail Refusal.no_such_task }
   (@end_of(position), @tasks[position].depth + 1)
 }
 
@@ -91,7 +90,7 @@ pub fn Outline.add(edit self, parent: TaskId?, title: Str, lead: Lead, scope: Sc
   (position, depth) = @last_place_in(parent)
   namesakes = @children_named(parent, title)
   if namesakes.any(task => task.scope == :master or task.scope == scope) {
-    fail OutlineRefusal.title_taken
+    fail Refusal.title_taken
   }
 
   if namesakes.first_where(task => scope == :master or task.scope == :removed) is some(earlier) {
@@ -116,7 +115,7 @@ pub fn Outline.revise(edit self, id: TaskId, title: Str, lead: Lead) {
   is_renamed = unicode.name_key(title) != unicode.name_key(task.title)
   namesakes = @children_named(@parent_of(id)?.id, title)
   if is_renamed and namesakes.any(other => overlap(other.scope, task.scope)) {
-    fail OutlineRefusal.title_taken
+    fail Refusal.title_taken
   }
 
   @tasks[position] = Task { ..task, title, lead }
@@ -136,9 +135,7 @@ pub fn Outline.remove(edit self, id: TaskId) {
 pub fn Outline.move(edit self, id: TaskId, parent: TaskId?, before: TaskId?) {
   start = @position_of(id)
   end = @end_of(start)
-  if parent is some(into) and start <= @position_of(into) < end {
-    fail OutlineRefusal.inside_itself
-  }
+  if parent is some(into) and start <= @position_of(into) < end { fail Refusal.inside_itself }
 
   (last, depth) = @last_place_in(parent)
   target = if before is some(sibling) and @parent_of(sibling)?.id == parent {

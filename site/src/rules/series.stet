@@ -5,6 +5,7 @@ import ./closed_days { ClosedDays }
 import ./days { ChosenDay }
 import ./event { Event, Mark }
 import ./outline { EventId, Lead, Outline, TaskId }
+import ./refusal { Refusal }
 
 pub type Series {
   pub name: Text,
@@ -29,8 +30,6 @@ spec fn keeps_marks(before: Map<EventId, Event>, after: Map<EventId, Event>) -> 
     after.get(id) is some(now) and identical(now.marks, event.marks)
   }
 }
-
-pub type SeriesRefusal = no_such_event | day_taken
 
 pub fn Series.new(name: Str) -> Series { Series { name } }
 
@@ -93,19 +92,17 @@ pub fn Series.change_master(edit self, change: MasterChange) -> TaskId {
 }
 
 pub fn Series.add_event(edit self, day: ChosenDay, name: Str) -> EventId {
-  if @event_on(day) is not none { fail SeriesRefusal.day_taken }
+  if @event_on(day) is not none { fail Refusal.day_taken }
   id = @next_event_id
   @next_event_id += 1
   @events[id] = Event { id, day, name }
   id
 }
 
-fn Series.event(self, id: EventId) -> Event {
-  @events.get(id) else fail SeriesRefusal.no_such_event
-}
+fn Series.event(self, id: EventId) -> Event { @events.get(id) else fail Refusal.no_such_event }
 
 pub fn Series.revise_event(edit self, id: EventId, day: ChosenDay, name: Str) {
-  if @event_on(day) is some(other) and other.id != id { fail SeriesRefusal.day_taken }
+  if @event_on(day) is some(other) and other.id != id { fail Refusal.day_taken }
   @events[id] = Event { ..@event(id), day, name }
 }
 
@@ -126,7 +123,7 @@ pub fn Series.set_mark(edit self, id: EventId, task: TaskId, mark: Mark) {
     }
   }
 
-  if not 0 <= task < @outline.tasks.size { fail outline.OutlineRefusal.no_such_task }
+  if not 0 <= task < @outline.tasks.size { fail Refusal.no_such_task }
   var event = @event(id)
   event.marks[task] = mark
   @events[id] = event
@@ -134,7 +131,7 @@ pub fn Series.set_mark(edit self, id: EventId, task: TaskId, mark: Mark) {
 
 pub fn Series.row(self, id: EventId, task: TaskId) -> Row {
   found = @rows(@event(id)).first_where(row => row.task.id == task)
-  found else fail outline.OutlineRefusal.no_such_task
+  found else fail Refusal.no_such_task
 }
 
 pub fn Series.tick(edit self, id: EventId, task: TaskId) {
