@@ -1,0 +1,38 @@
+import test_tabs { css }
+import ../rules/series { Series }
+import ./fixture { ada, bo, open_evenings, open_with, stamps, titles }
+
+with test_tabs
+
+test "each event has its own dates, and says why one has moved" {
+  tab = open_evenings(ada)
+  expect titles(tab) == ["Publicity", "Posters", "Design", "Chairs"]
+  expect stamps(tab) == ["Sat Mar 6", "Wed Mar 3", "Fri Feb 26", "Thu Mar 18"]
+  expect tab.texts(css(".remark.moved")) == ["Moved from Mon Mar 8: Stocktake"]
+  expect tab.texts(css(".remark.late")) == ["3 days late"]
+  expect tab.is_visible("3 days before “Publicity”") and tab.is_visible("Same day as the event")
+
+  tab.click(css(".event-card.tint-1"))
+  expect stamps(tab) == ["Mon Mar 15", "Fri Mar 12", "Sat Mar 6", "Thu Mar 25"]
+  expect tab.texts(css(".remark.moved")) == ["Moved from Sun Mar 7: closed"]
+}
+
+test "a tick belongs to one event, counts on its card and outlasts a reload" {
+  tab = open_evenings(ada)
+  expect tab.texts(css(".event-card b")) == ["In 17 days", "In 24 days"]
+  expect tab.texts(css(".event-card small span")) == ["0 of 4 done", "1 late", "0 of 4 done"]
+  tab.click("Design")
+  tab.reload()
+  expect tab.is_checked("Design")
+  expect tab.texts(css(".event-card small span")) == ["1 of 4 done", "0 of 4 done"]
+  tab.visit(bo)
+  expect not tab.is_checked("Design")
+}
+
+test "a link to an event that has gone shows the next one" {
+  expect open_evenings("/?show=checklists&event=9").texts(css("h1")) == ["Ada"]
+}
+
+test "a series with no events says so" {
+  expect open_with(Series("New"), ada).is_visible("No events yet")
+}

@@ -1,0 +1,44 @@
+// A page test's clock starts on Monday, March 1, 2027. The library here is closed on Sundays, and
+// on Monday the 8th. These deadlines were worked out by hand:
+//
+//                        Ada, Mar 18           Bo, Mar 25
+//     Publicity (10)     Mar 6, from the 8th   Mar 15
+//       Posters (3)      Mar 3                 Mar 12
+//         Design (5)     Feb 26                Mar 6, from the 7th
+//     Chairs (0)         Mar 18                Mar 25
+import json
+import test_tabs { BrowserTab, css, open_tab }
+import ../rules/closed_days { Closure }
+import ../rules/helpers { day }
+import ../rules/series { Series }
+
+pub const week = "/"
+pub const ada = "/?show=checklists&event=0"
+pub const bo = "/?show=checklists&event=1"
+
+pub fn evenings() -> Series {
+  var series = Series("Evenings")
+  series.closed.close_weekday(7)
+  stocktake = day("2027-03-08")
+  series.closed.add_closure(Closure { first: stocktake, last: stocktake, reason: "Stocktake" })
+  publicity = series.change_master(:add(none, "Publicity", 10))
+  posters = series.change_master(:add(publicity, "Posters", 3))
+  _ = series.change_master(:add(posters, "Design", 5))
+  _ = series.change_master(:add(none, "Chairs", 0))
+  _ = series.add_event(day("2027-03-18"), "Ada")
+  _ = series.add_event(day("2027-03-25"), "Bo")
+  series
+}
+
+pub fn open_with(series: Series, address: Str) -> BrowserTab {
+  tab = open_tab(address)
+  tab.store(:local, "series", json.encode(series))
+  tab.reload()
+  tab
+}
+
+pub fn open_evenings(address: Str) -> BrowserTab { open_with(evenings(), address) }
+
+pub fn titles(tab: BrowserTab) -> List<Text> { tab.texts(css(".task .title")) }
+
+pub fn stamps(tab: BrowserTab) -> List<Text> { tab.texts(css(".task .stamp")) }

@@ -1,0 +1,55 @@
+// The parts of a task's row that the week and the checklists share.
+import icons { Icon }
+import ../rules/checklist { Row }
+import ../rules/outline { EventId }
+import ../store
+import ../words
+
+pub view Tick(event_id: EventId, row: Row, label: Str) {
+  fn set_ticked(is_ticked: Bool) {
+    (id, task) = (event_id, row.task.id)
+    store.change_or_warn(it => if is_ticked { it.tick(id, task) } else { it.untick(id, task) })
+  }
+
+  <input
+    type="checkbox"
+    aria-label={label}
+    checked={row.status() == :done}
+    disabled={row.status() == :skipped}
+    on.change={set_ticked(checked)}
+  />
+}
+
+// A deadline, as the stamp in a library book.
+pub view Stamp(row: Row) {
+  <span class="stamp {row.status().name}" class.overdue={row.is_overdue(store.today)}>
+    if row.mark.date_by_hand is not none { <Icon name={icons.pin}/> }
+    {words.short_date(row.due)}
+  </span>
+}
+
+// Says what's unusual about a task's date.
+pub view Remarks(row: Row) {
+  live is_open = row.status() == :open
+  live is_by_hand = row.mark.date_by_hand is not none
+
+  if row.is_overdue(store.today) {
+    <span class="remark late">"{words.day_count(store.today - row.due)} late"</span>
+  }
+  if row.status() == :skipped { <span class="remark">"Not needed"</span> }
+  if @is_open and words.move_reason(row, store.series.closed) is some(reason) {
+    <span class="remark moved"><Icon name={icons.corner_up_left}/>{reason}</span>
+  }
+  if @is_by_hand { <span class="remark by-hand">"Date set by hand"</span> }
+  if @is_open and @is_by_hand and store.series.closed.is_closed(row.due) {
+    <span class="remark moved">"That's a closed day"</span>
+  }
+  if @is_open and row.task.lead >= 0 and row.due > row.anchor {
+    <span class="remark late">
+      "Due after {words.parent_name(store.series.outline, row.task.id)}"
+    </span>
+  }
+  if not row.mark.note.is_empty() {
+    <span class="remark note"><Icon name={icons.sticky_note}/>{row.mark.note}</span>
+  }
+}

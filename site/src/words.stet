@@ -1,0 +1,53 @@
+// How the page words dates and timings.
+import locale
+import ./rules/checklist { Row }
+import ./rules/closed_days { ClosedDays }
+import ./rules/days { Day }
+import ./rules/event { Event }
+import ./rules/outline { Lead, Outline, TaskId }
+
+pub fn month_and_day(day: Day) -> Text { locale.date(days.to_date(day), :month_and_day) }
+
+// Such as "Thu Jan 21".
+pub fn short_date(day: Day) -> Text {
+  "{locale.date(days.to_date(day), :short_weekday)} {month_and_day(day)}"
+}
+
+pub fn full_date(day: Day) -> Text { locale.date(days.to_date(day), :full) }
+
+pub fn event_name(event: Event) -> Text {
+  if event.name.is_empty() { "{month_and_day(event.day)} event" } else { event.name }
+}
+
+pub fn day_count(count: Int) -> Text { count.with_noun("day", "days") }
+
+pub fn countdown(day: Day, today: Day) -> Text {
+  match day - today {
+    0 => "Today"
+    1 => "Tomorrow"
+    -1 => "Yesterday"
+    else => if day > today { "In {day_count(day - today)}" } else { "{day_count(today - day)} ago" }
+  }
+}
+
+// Such as "3 days before".
+pub fn lead(days_before: Lead) -> Text {
+  if days_before == 0 { return "Same day as" }
+  "{day_count(days_before.abs())} {if days_before > 0 { "before" } else { "after" }}"
+}
+
+pub fn parent_name(outline: Outline, task: TaskId) -> Text {
+  if outline.parent_of(task) is some(parent) { "“{parent.title}”" } else { "the event" }
+}
+
+// Such as "3 days before “Publicity”".
+pub fn timing(outline: Outline, task: outline.Task) -> Text {
+  "{lead(task.lead)} {parent_name(outline, task.id)}"
+}
+
+// Says why a calculated deadline is earlier than counting back would make it.
+pub fn move_reason(row: Row, closed: ClosedDays) -> Text? {
+  if not row.is_calculated() or row.due == row.landing() { return none }
+  reason = closed.closure_on(row.landing())?.reason else ""
+  "Moved from {short_date(row.landing())}: {if reason.is_empty() { "closed" } else { reason }}"
+}
