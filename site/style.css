@@ -26,9 +26,11 @@
 .tint-4 { --tint: light-dark(#a04b17, #f2a878); }
 .tint-5 { --tint: light-dark(#12667f, #78cbe5); }
 
-main.flow { max-width: 78rem; gap: 1.25rem; }
+main.flow { display: grid; grid-template-columns: minmax(0, 1fr); align-content: start; gap: 1.25rem; max-width: 78rem; }
 h1 { font-size: 1.85rem; font-weight: 600; overflow-wrap: anywhere; }
 .brand { font: 600 1.15rem var(--font-heading); }
+
+main.flow > * { margin-block: 0; }
 
 .sheet { border: 1px solid var(--border); border-radius: var(--radius); background: var(--card); }
 .sheet > header {
@@ -37,6 +39,7 @@ h1 { font-size: 1.85rem; font-weight: 600; overflow-wrap: anywhere; }
   align-items: center;
   justify-content: space-between;
   gap: 0.75rem;
+  margin: 0;
   padding: var(--sheet-padding);
 }
 

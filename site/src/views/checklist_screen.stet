@@ -1,11 +1,12 @@
 // One event's dated checklist.
-import ../rules/checklist { Row }
 import ../rules/event { Event }
 import ../rules/outline { EventId }
+import ../rules/timeline { Line, Span }
 import ../store
 import ../words
 import ./event_cards { EventCards }
 import ./task_parts { Remarks, Stamp, Tick }
+import ./threads { Backdrop, Scale, Thread }
 
 pub view ChecklistScreen(wanted: EventId?) {
   live asked_for = store.events.first_where(event => wanted == event.id)
@@ -24,6 +25,8 @@ pub view ChecklistScreen(wanted: EventId?) {
 
 view Checklist(event: Event) {
   live rows = store.series.rows(event)
+  live lines = timeline.lines(store.series.outline, @rows, event.day)
+  live span = timeline.span(@rows, event.day)
 
   <article class="sheet tint-{event.id % 6}">
     <header>
@@ -32,26 +35,50 @@ view Checklist(event: Event) {
         <p>"{words.full_date(event.day)} · {words.countdown(event.day, store.today)}"</p>
       </hgroup>
     </header>
-    <ul class="checklist">
-      for row in @rows key row.task.id { <TaskRow event={event} row={row}/> }
-    </ul>
+    <div class="heads">
+      <Scale span={@span} event_day={event.day}>
+        view label(day) { {words.month_and_day(day)} }
+      </Scale>
+    </div>
+    <div class="rows">
+      <Backdrop span={@span}/>
+      <ul class="checklist">
+        for line in @lines key line.row.task.id {
+          <TaskRow event={event} line={line} span={@span}/>
+        }
+      </ul>
+    </div>
   </article>
 }
 
-view TaskRow(event: Event, row: Row) {
-  <li class="task {row.status().name}" style.--depth={row.task.depth}>
+view TaskRow(event: Event, line: Line, span: Span) {
+  live row = line.row
+
+  <li class="task {@row.status().name}" style.--depth={line.depth}>
     <div class="about">
-      <Tick event_id={event.id} row={row} label={row.task.title}/>
+      <Tick event_id={event.id} row={@row} label={@row.task.title}/>
       <div>
-        <span class="title">{row.task.title}</span>
+        <span class="title">{@row.task.title}</span>
         <div class="remarks">
-          if row.is_calculated() {
-            <span class="remark">{words.timing(store.series.outline, row.task)}</span>
+          if @row.mark.date_by_hand is none {
+            <span class="remark">
+              if @row.mark.is_ticked() {
+                "Done"
+              } else {
+                {words.timing(store.series.outline, @row.task)}
+              }
+            </span>
           }
-          <Remarks row={row}/>
+          <Remarks row={@row}/>
         </div>
       </div>
     </div>
-    <Stamp row={row}/>
+    <Stamp row={@row}/>
+    <Thread
+      line={line}
+      span={span}
+      event_day={event.day}
+      is_overdue={@row.is_overdue(store.today)}
+    />
   </li>
 }

@@ -36,3 +36,17 @@ test "a link to an event that has gone shows the next one" {
 test "a series with no events says so" {
   expect open_with(Series("New"), ada).is_visible("No events yet")
 }
+
+test "the timeline puts each bead on its deadline, and shades the closed days" {
+  // The drawing has the 25 days from February 24 to March 20, so each is 4% wide.
+  tab = open_evenings(ada)
+  for row, (bead, parent) in [("42%", "90%"), ("30%", "42%"), ("10%", "30%"), ("90%", "90%")] {
+    expect tab.attribute(css(".task:nth-child({row + 1}) .bead"), "cx") == bead
+    expect tab.attribute(css(".task:nth-child({row + 1}) .arm"), "x1") == parent
+  }
+
+  expect tab.attribute(css(".landing"), "cx") == "50%"
+  expect tab.texts(css(".scale span")) == ["Feb 25", "Mar 4", "Mar 11", "Mar 18"]
+  expect tab.count(css(".backdrop .closed")) == 4
+  expect tab.attribute(css(".backdrop .today"), "style") == "left: 22%;"
+}
