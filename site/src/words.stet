@@ -51,3 +51,8 @@ pub fn move_reason(row: Row, closed: ClosedDays) -> Text? {
   reason = closed.closure_on(row.landing())?.reason else ""
   "Moved from {short_date(row.landing())}: {if reason.is_empty() { "closed" } else { reason }}"
 }
+
+pub fn closed_because(closed: ClosedDays, day: Day) -> Text {
+  reason = closed.closure_on(day)?.reason else ""
+  if reason.is_empty() { "Closed" } else { "Closed: {reason}" }
+}

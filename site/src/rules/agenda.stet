@@ -45,3 +45,9 @@ pub fn week(items: [Item], first: Day, today: Day) -> Week {
     due: items.filter(item => first <= item.row.due < first + 7),
   }
 }
+
+// Whether an event is still to come, or has left something to do.
+pub fn is_under_way(series: Series, event: Event, today: Day) -> Bool {
+  if event.is_put_away { return false }
+  event.day >= today or series.rows(event).any(row => row.status() == :open)
+}

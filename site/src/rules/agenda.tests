@@ -46,3 +46,12 @@ test "an event that's put away adds nothing" {
   series.put_away(january, true)
   expect names(all_items(series)) == ["Invite 1", "Chairs 1"]
 }
+
+test "a past event is under way until its last task is done" {
+  var series = sample()
+  series.tick(january, invite)
+  expect is_under_way(series, series.events_by_date()[0], day("2027-01-22"))
+  series.tick(january, chairs)
+  expect is_under_way(series, series.events_by_date()[0], day("2027-01-21"))
+  expect not is_under_way(series, series.events_by_date()[0], day("2027-01-22"))
+}
