@@ -3,7 +3,9 @@ import calls { CallError }
 import icons { Icon }
 import router
 import site
+import widgets/shortcuts
 import widgets/toasts
+import widgets/tooltips
 import ./rules/outline { EventId }
 import ./store
 import ./views/checklist_screen { ChecklistScreen }
@@ -16,19 +18,20 @@ table Screen | label: Str {
   checklists | "Checklists"
 }
 
+const commands: List<shortcuts.Command<store.Direction>> = [
+  shortcuts.Command { id: :back, label: "Undo", keys: "mod+z" },
+  shortcuts.Command { id: :forward, label: "Redo", keys: "mod+shift+z" },
+]
+
 // The screen is named in the query and not the path, so that any host can serve it after a reload.
 view Page(show: Screen = :week, week: WeekOffset = 0, event: EventId? = none) at "/" {
   <title>"{show.label} · {store.series.name}"</title>
-  <div class="shell">
-    <TopBar current={show}/>
-    <main class="flow">
-      match show {
-        :week => <WeekScreen offset={week}/>
-        :checklists => <ChecklistScreen wanted={event}/>
-      }
-    </main>
-    <toasts.ToastList/>
-  </div>
+  <Frame current={show}>
+    match show {
+      :week => <WeekScreen offset={week}/>
+      :checklists => <ChecklistScreen wanted={event}/>
+    }
+  </Frame>
 }
 
 // Any other path, such as /index.html, leads to the first screen.
@@ -36,6 +39,22 @@ view Elsewhere(_error: CallError) at else {
   task go_home { router.replace("/") }
 
   <title>"Countdown"</title>
+}
+
+view Frame(current: Screen, children: view()) {
+  var listener = shortcuts.Listener()
+
+  <div
+    class="shell"
+    on.keydown={
+      if @listener.press(event, commands) is some(direction) { store.undo_or_redo(direction) }
+    }
+  >
+    <TopBar current={current}/>
+    <main class="flow">children()</main>
+    <toasts.ToastList/>
+    <tooltips.Tooltips/>
+  </div>
 }
 
 view TopBar(current: Screen) {
@@ -54,6 +73,25 @@ view TopBar(current: Screen) {
         </a>
       }
     </nav>
-    <div class="row"></div>
+    <div class="row tools">
+      <button
+        class="ghost icon"
+        aria-label="Undo"
+        data-tip="Undo"
+        disabled={not store.can_undo}
+        on.click={store.undo_or_redo(:back)}
+      >
+        <Icon name={icons.undo_2}/>
+      </button>
+      <button
+        class="ghost icon"
+        aria-label="Redo"
+        data-tip="Redo"
+        disabled={not store.can_redo}
+        on.click={store.undo_or_redo(:forward)}
+      >
+        <Icon name={icons.redo_2}/>
+      </button>
+    </div>
   </header>
 }

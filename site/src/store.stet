@@ -1,6 +1,7 @@
 // The series that's saved in this browser. Other files change it only through `change`.
 import locale
 import storage
+import extra/undo
 import widgets/toasts
 import ./example
 import ./rules/agenda
@@ -11,11 +12,14 @@ import ./rules/series { Series }
 pub var today = read_today()
 
 var first_visit = example.around(read_today())
-live slot = storage.slot("series", @first_visit)
+var history = undo.History<Series>.new(max_steps: 200)
+live slot = storage.slot("series", @first_visit, on.outside_change: forget_history())
 
 pub live series = @slot.value
 pub live events = @series.events_by_date()
 pub live items = agenda.all_items(@series)
+pub live can_undo = @history.can_undo()
+pub live can_redo = @history.can_redo()
 
 fn read_today() -> Day {
   date = locale.local_date(Clock.now()) else panic("the device's own time zone is always known")
@@ -32,10 +36,51 @@ task follow_the_clock {
 
 // Makes and saves a change. A form calls this, and shows a refusal beside its fields.
 pub fn change<R: Owned>(make_change: pure fn(edit Series) -> R fails Refusal) -> R fails Refusal {
-  @slot.change(make_change)
+  @slot.read_again()
+  before = copy @slot.value
+  answer = @slot.change(make_change)
+  if @slot.value != before {
+    offer_undo.stop()
+    @history.record(before)
+  }
+
+  answer
 }
 
-// A button has nowhere to show a refusal, so it calls this.
-pub fn change_or_warn(make_change: pure fn(edit Series) fails Refusal) {
-  change(make_change) catch refusal { toasts.show(refusal.message, kind: :error) }
+// A button has nowhere to show a refusal, so it calls this. If the change takes something off the
+// screen, `notice` says so, in a toast that can undo it.
+pub fn change_or_warn(make_change: pure fn(edit Series) fails Refusal, notice: Str = "") {
+  change(make_change) catch refusal { return toasts.show(refusal.message, kind: :error) }
+  if not notice.is_empty() { offer_undo(notice) }
+}
+
+// Any later change takes the toast away, since its button would then undo something else.
+action offer_undo(notice: Text) {
+  restart if running
+
+  if await toasts.show_with_button(notice, "Undo that") { step(:back) }
+}
+
+pub type Direction = back | forward
+
+pub fn undo_or_redo(direction: Direction) {
+  offer_undo.stop()
+  step(direction)
+}
+
+fn step(direction: Direction) {
+  @slot.read_again()
+  var value = copy @slot.value
+  has_moved = match direction {
+    :back => @history.undo(edit value)
+    :forward => @history.redo(edit value)
+  }
+
+  if has_moved { @slot.set(value) }
+}
+
+// After another tab has saved, going back to one of this tab's versions would erase its work.
+fn forget_history() {
+  offer_undo.stop()
+  @history.clear()
 }

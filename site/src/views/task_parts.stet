@@ -5,10 +5,14 @@ import ../rules/outline { EventId }
 import ../store
 import ../words
 
-pub view Tick(event_id: EventId, row: Row, label: Str) {
+// `notice` is for a row that will leave the screen when it's clicked.
+pub view Tick(event_id: EventId, row: Row, label: Str, notice: Str = "") {
   fn set_ticked(is_ticked: Bool) {
     (id, task) = (event_id, row.task.id)
-    store.change_or_warn(it => if is_ticked { it.tick(id, task) } else { it.untick(id, task) })
+    store.change_or_warn(
+      it => if is_ticked { it.tick(id, task) } else { it.untick(id, task) },
+      notice: notice,
+    )
   }
 
   <input

@@ -30,7 +30,7 @@ pub view WeekScreen(offset: WeekOffset) {
     if not @week.carried_over.is_empty() {
       <section class="day carried-over">
         <h2>"Overdue"</h2>
-        <Items items={@week.carried_over} shows_dates/>
+        <Items items={@week.carried_over} is_carried_over/>
       </section>
     }
     for day in @first..(@first + 7) {
@@ -95,14 +95,19 @@ view DayList(day: Day, items: [Item]) {
   </section>
 }
 
-view Items(items: [Item], shows_dates: Bool = false) {
+view Items(items: [Item], is_carried_over: Bool = false) {
   <ul tabindex="-1">
     for item in items key (item.event, item.row.task.id) {
       event = store.series.events.get(item.event) else continue
       (row, name) = (item.row, words.event_name(event))
       <li class="task {row.status().name} tint-{event.id % 6}">
         <div class="about">
-          <Tick event_id={event.id} row={row} label="{row.task.title}, for {name}"/>
+          <Tick
+            event_id={event.id}
+            row={row}
+            label="{row.task.title}, for {name}"
+            notice={if is_carried_over { "Ticked “{row.task.title}”." } else { "" }}
+          />
           <div>
             <span class="title">{row.task.title}</span>
             <div class="remarks">
@@ -116,7 +121,7 @@ view Items(items: [Item], shows_dates: Bool = false) {
             </div>
           </div>
         </div>
-        if shows_dates { <Stamp row={row}/> }
+        if is_carried_over { <Stamp row={row}/> }
       </li>
     }
   </ul>

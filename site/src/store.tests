@@ -1,0 +1,44 @@
+import test_tabs { css, open_tab }
+import ./views/fixture { ada, open_evenings, titles, week }
+
+with test_tabs
+
+test "changes can be undone and redone, by the buttons or the keys" {
+  tab = open_evenings(ada)
+  expect tab.is_disabled("Undo") and tab.is_disabled("Redo")
+  tab.click("Design")
+  tab.click("Chairs")
+  tab.click("Undo")
+  expect tab.texts(css(".done .title")) == ["Design"]
+  tab.press("ctrl+z")
+  expect tab.count(css(".task.done")) == 0 and tab.is_disabled("Undo")
+  tab.press("ctrl+shift+z")
+  tab.reload()
+  expect tab.texts(css(".done .title")) == ["Design"]
+}
+
+test "a task that leaves the overdue list can be brought back, until the next change" {
+  tab = open_evenings(week)
+  tab.click("Design, for Ada")
+  expect titles(tab).size == 3
+  tab.click("Undo that")
+  expect titles(tab).size == 4
+
+  tab.click("Design, for Ada")
+  expect tab.is_visible("Undo that")
+  tab.click("Posters, for Ada")
+  expect not tab.is_visible("Undo that")
+}
+
+test "two tabs keep each other's ticks, and neither can undo the other's" {
+  first = open_evenings(ada)
+  second = open_tab(ada)
+  first.click("Design")
+  second.click("Posters")
+  expect first.is_disabled("Undo")
+  first.click("Chairs")
+  first.click("Undo")
+  for tab in [first, second] {
+    expect tab.texts(css(".done .title")) == ["Posters", "Design"]
+  }
+}
