@@ -47,7 +47,14 @@ main.flow > * { margin-block: 0; }
 .task .about { display: flex; align-items: start; gap: 0.625rem; padding-block: 0.5rem; }
 .task .about > div { min-width: 0; overflow-wrap: anywhere; }
 .task input[type=checkbox] { flex: none; margin-top: 0.15rem; --primary: var(--tint); }
-.task .title { font-weight: 500; }
+.task { position: relative; }
+.task:hover { background: color-mix(in oklab, var(--tint) 5%, transparent); }
+.task :is(input, a) { position: relative; z-index: 2; }
+
+/* A near miss on the checkbox still ticks it, and a click anywhere else opens the task. */
+.task input[type=checkbox]::after { content: ""; position: absolute; inset: -0.6rem; }
+.task .title::after { content: ""; position: absolute; inset: 0; z-index: 1; }
+.task .title { position: static; display: block; padding: 0; background: none; font-weight: 500; text-align: start; }
 .task:is(.done, .skipped) .title { color: var(--muted-foreground); font-weight: 400; }
 .task.done .title { text-decoration: line-through; text-decoration-color: var(--tint); }
 .task.skipped .title { font-style: italic; }

@@ -9,6 +9,7 @@ import widgets/tooltips
 import ./rules/outline { EventId }
 import ./store
 import ./views/checklist_screen { ChecklistScreen }
+import ./views/exception_dialog { ExceptionDialog }
 import ./views/week_screen { WeekOffset, WeekScreen }
 
 const config = site.Config { base: "./" }
@@ -52,6 +53,7 @@ view Frame(current: Screen, children: view()) {
   >
     <TopBar current={current}/>
     <main class="flow">children()</main>
+    <ExceptionDialog/>
     <toasts.ToastList/>
     <tooltips.Tooltips/>
   </div>

@@ -1,4 +1,5 @@
-// The series that's saved in this browser. Other files change it only through `change`.
+// The series that's saved in this browser. Other files change it only through `attempt` and
+// `change`.
 import locale
 import storage
 import extra/undo
@@ -34,23 +35,23 @@ task follow_the_clock {
   }
 }
 
-// Makes and saves a change. A form calls this, and shows a refusal beside its fields.
-pub fn change<R: Owned>(make_change: pure fn(edit Series) -> R fails Refusal) -> R fails Refusal {
+// Makes and saves a change, or else returns why it was refused, for a form to show.
+pub fn attempt(make_change: pure fn(edit Series) fails Refusal) -> Text? {
   @slot.read_again()
   before = copy @slot.value
-  answer = @slot.change(make_change)
+  @slot.change(make_change) catch refusal { return refusal.message }
   if @slot.value != before {
     offer_undo.stop()
     @history.record(before)
   }
 
-  answer
+  none
 }
 
 // A button has nowhere to show a refusal, so it calls this. If the change takes something off the
 // screen, `notice` says so, in a toast that can undo it.
-pub fn change_or_warn(make_change: pure fn(edit Series) fails Refusal, notice: Str = "") {
-  change(make_change) catch refusal { return toasts.show(refusal.message, kind: :error) }
+pub fn change(make_change: pure fn(edit Series) fails Refusal, notice: Str = "") {
+  if attempt(make_change) is some(problem) { return toasts.show(problem, kind: :error) }
   if not notice.is_empty() { offer_undo(notice) }
 }
 

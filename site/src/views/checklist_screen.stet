@@ -5,7 +5,7 @@ import ../rules/timeline { Line, Span }
 import ../store
 import ../words
 import ./event_cards { EventCards }
-import ./task_parts { Remarks, Stamp, Tick }
+import ./task_parts { Remarks, Stamp, Tick, Title }
 import ./threads { Backdrop, Scale, Thread }
 
 pub view ChecklistScreen(wanted: EventId?) {
@@ -58,7 +58,7 @@ view TaskRow(event: Event, line: Line, span: Span) {
     <div class="about">
       <Tick event_id={event.id} row={@row} label={@row.task.title}/>
       <div>
-        <span class="title">{@row.task.title}</span>
+        <Title event_id={event.id} row={@row} label={@row.task.title}/>
         <div class="remarks">
           if @row.mark.date_by_hand is none {
             <span class="remark">

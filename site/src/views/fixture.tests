@@ -42,3 +42,9 @@ pub fn open_evenings(address: Str) -> BrowserTab { open_with(evenings(), address
 pub fn titles(tab: BrowserTab) -> List<Text> { tab.texts(css(".task .title")) }
 
 pub fn stamps(tab: BrowserTab) -> List<Text> { tab.texts(css(".task .stamp")) }
+
+pub fn set_date(tab: BrowserTab, title: Str, date: Str) {
+  tab.click("Change {title}")
+  tab.type("Date", date)
+  tab.click("Save")
+}

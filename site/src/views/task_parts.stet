@@ -4,12 +4,13 @@ import ../rules/checklist { Row }
 import ../rules/outline { EventId }
 import ../store
 import ../words
+import ./exception_dialog
 
 // `notice` is for a row that will leave the screen when it's clicked.
 pub view Tick(event_id: EventId, row: Row, label: Str, notice: Str = "") {
   fn set_ticked(is_ticked: Bool) {
     (id, task) = (event_id, row.task.id)
-    store.change_or_warn(
+    store.change(
       it => if is_ticked { it.tick(id, task) } else { it.untick(id, task) },
       notice: notice,
     )
@@ -22,6 +23,17 @@ pub view Tick(event_id: EventId, row: Row, label: Str, notice: Str = "") {
     disabled={row.status() == :skipped}
     on.change={set_ticked(checked)}
   />
+}
+
+// The button's hit area covers its whole row.
+pub view Title(event_id: EventId, row: Row, label: Str) {
+  <button
+    class="plain title"
+    aria-label="Change {label}"
+    on.click={exception_dialog.open(event_id, row.task.id)}
+  >
+    {row.task.title}
+  </button>
 }
 
 // A deadline, as the stamp in a library book.

@@ -6,7 +6,7 @@ import ../rules/days { Day }
 import ../store
 import ../words
 import ./event_cards { EventCards }
-import ./task_parts { Remarks, Stamp, Tick }
+import ./task_parts { Remarks, Stamp, Tick, Title }
 
 // How many weeks from the present one.
 pub type WeekOffset = Int where -9999 <= it <= 9999
@@ -109,7 +109,7 @@ view Items(items: [Item], is_carried_over: Bool = false) {
             notice={if is_carried_over { "Ticked “{row.task.title}”." } else { "" }}
           />
           <div>
-            <span class="title">{row.task.title}</span>
+            <Title event_id={event.id} row={row} label="{row.task.title}, for {name}"/>
             <div class="remarks">
               <a class="remark for" href="?show=checklists&event={event.id}">
                 "{name}, {words.month_and_day(event.day)}"

@@ -1,0 +1,95 @@
+// Lets one event's task differ from the master.
+import time
+import ../rules/checklist { Row }
+import ../rules/days
+import ../rules/event { Event, Mark }
+import ../rules/outline { EventId, TaskId }
+import ../store
+import ../words
+import ./forms { FormDialog }
+
+var opened: (EventId, TaskId)? = none
+
+pub fn open(event_id: EventId, task: TaskId) { @opened = (event_id, task) }
+
+fn close() { @opened = none }
+
+pub view ExceptionDialog() {
+  live event = store.series.events.get(try @opened.map(ids => ids.0))
+  live row = store.series.rows(try @event).first_where(row => @opened?.1 == row.task.id)
+
+  // Another tab may remove the task. If that's undone later, the dialog mustn't spring open.
+  task close_when_gone {
+    run while @opened is not none and @row is none
+    close()
+  }
+
+  if @event is some(event) and @row is some(row) { <ExceptionForm event={event} row={row}/> }
+}
+
+view ExceptionForm(event: Event, row: Row) {
+  var is_by_hand = row.mark.date_by_hand is not none
+  var date: time.Date? = days.to_date(row.due)
+  var is_skipped = row.mark.is_skipped
+  var note = row.mark.note
+  var problem = ""
+
+  fn save() {
+    date_by_hand = if @is_by_hand { days.chosen(@date) } else { none }
+    if @is_by_hand and date_by_hand is none {
+      @problem = forms.date_problem
+      return
+    }
+
+    (id, task) = (event.id, row.task.id)
+    mark = Mark { date_by_hand, is_skipped: @is_skipped, note: @note.trim() }
+    @problem = store.attempt(it => {
+      it.set_mark(id, task, Mark { ..mark, ticked_for: it.row(id, task).mark.ticked_for })
+    }) else return close()
+  }
+
+  <FormDialog
+    title={row.task.title}
+    subtitle="For {words.event_name(event)} only"
+    problem={@problem}
+    on.submit={save()}
+    on.close={close()}
+  >
+    if row.mark.is_ticked() {
+      <p>"This is done, so it stays on {words.short_date(row.due)}. Untick it to change that."</p>
+    } else {
+      <Deadline row={row} is_by_hand={edit @is_by_hand} date={edit @date}/>
+      <label>
+        <input type="checkbox" checked={edit @is_skipped}/>
+        "Not needed this time"
+      </label>
+    }
+    <label>"Note" <textarea value={edit @note}></textarea></label>
+  </FormDialog>
+}
+
+view Deadline(row: Row, edit is_by_hand: Bool, edit date: time.Date?) {
+  live calculated = store.series.closed.last_open_day(row.landing())
+
+  <fieldset>
+    <legend>"Deadline"</legend>
+    <label>
+      <input
+        type="radio"
+        name="deadline"
+        checked={not @is_by_hand}
+        on.change={@is_by_hand = false}
+      />
+      "Calculated: {words.short_date(@calculated)}"
+    </label>
+    <small class="muted">{words.timing(store.series.outline, row.task)}</small>
+    <div class="row">
+      <label>
+        <input type="radio" name="deadline" checked={@is_by_hand} on.change={@is_by_hand = true}/>
+        "Set by hand"
+      </label>
+      <input type="date" aria-label="Date" value={edit @date} on.input={@is_by_hand = true}/>
+    </div>
+    <small class="muted">"It never moves, and its subtasks count from it."</small>
+  </fieldset>
+}

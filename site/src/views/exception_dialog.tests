@@ -1,0 +1,72 @@
+import test_tabs { css, open_tab }
+import ./fixture { ada, bo, open_evenings, set_date, stamps, titles, week }
+
+with test_tabs
+
+test "a date set by hand moves its subtasks, in that event alone, until it's taken back" {
+  tab = open_evenings(ada)
+  set_date(tab, "Posters", "2027-03-10")
+  expect stamps(tab) == ["Sat Mar 6", "Wed Mar 10", "Fri Mar 5", "Thu Mar 18"]
+  expect tab.texts(css(".remark.late")) == ["Due after “Publicity”"]
+  tab.visit(bo)
+  expect stamps(tab) == ["Mon Mar 15", "Fri Mar 12", "Sat Mar 6", "Thu Mar 25"]
+
+  tab.visit(ada)
+  tab.click("Change Posters")
+  tab.click("Calculated: Wed Mar 3")
+  tab.click("Save")
+  expect stamps(tab) == ["Sat Mar 6", "Wed Mar 3", "Fri Feb 26", "Thu Mar 18"]
+}
+
+test "a date set by hand may be a closed day, with a warning" {
+  tab = open_evenings(ada)
+  set_date(tab, "Chairs", "2027-03-14")
+  expect stamps(tab).last() == "Sun Mar 14" and tab.is_visible("That's a closed day")
+}
+
+test "a blank or half-typed date is refused, and Cancel changes nothing" {
+  tab = open_evenings(ada)
+  for date in ["", "1927-03-10"] {
+    set_date(tab, "Posters", date)
+    expect tab.is_visible("Enter a date from 2000 to 2199.")
+    tab.click("Cancel")
+  }
+
+  // The field itself stops a half-typed year, so the form isn't sent.
+  set_date(tab, "Posters", "0027-03-10")
+  tab.click("Cancel")
+  expect tab.is_disabled("Undo")
+}
+
+test "saving just a note doesn't pin the date, or lose the tick" {
+  tab = open_evenings(ada)
+  tab.click("Design")
+  for title in ["Design", "Posters"] {
+    tab.click("Change {title}")
+    tab.type("Note", " Ask Sam ")
+    tab.click("Save")
+  }
+
+  expect tab.texts(css(".remark.note")) == ["Ask Sam", "Ask Sam"]
+  expect tab.is_checked("Design") and tab.count(css(".remark.by-hand")) == 0
+}
+
+test "a task that isn't needed leaves the week and the count, with its subtasks" {
+  tab = open_evenings(week)
+  tab.click("Change Posters, for Ada")
+  tab.click("Not needed this time")
+  tab.click("Save")
+  expect titles(tab) == ["Publicity", "Design"]
+  expect tab.texts(css(".event-card small span")) == ["0 of 2 done", "0 of 4 done"]
+  tab.visit(ada)
+  expect tab.texts(css(".skipped .title")) == ["Posters", "Design"]
+}
+
+test "an open dialog keeps a tick that another tab has made meanwhile" {
+  tab = open_evenings(ada)
+  tab.click("Change Posters")
+  tab.type("Note", "Blue")
+  open_tab(ada).click("Posters")
+  tab.click("Save")
+  expect tab.is_checked("Posters") and tab.is_visible("Blue")
+}

@@ -1,0 +1,34 @@
+// What the dialogs have in common.
+import widgets/dialog
+import ../rules/days { first_year, last_year }
+
+pub const date_problem = "Enter a date from {first_year} to {last_year}."
+
+// A stray click outside doesn't close it, since that would lose what has been typed. `extras` are
+// buttons that go at the start of the footer.
+pub view FormDialog(
+  title: Str,
+  subtitle: Str = "",
+  submit: Str = "Save",
+  problem: Str,
+  on.submit,
+  on.close,
+  extras: view(),
+  children: view(),
+) {
+  <dialog.AlertDialog role="dialog" aria-label={title} on.close={on.close()}>
+    <form on.submit={on.submit()}>
+      <hgroup>
+        <h2>{title}</h2>
+        if not subtitle.is_empty() { <p>{subtitle}</p> }
+      </hgroup>
+      children()
+      if not problem.is_empty() { <p class="alert danger" role="alert">{problem}</p> }
+      <footer>
+        <div class="row extras">extras()</div>
+        <button type="button" on.click={on.close()}>"Cancel"</button>
+        <button class="primary">{submit}</button>
+      </footer>
+    </form>
+  </dialog.AlertDialog>
+}
