@@ -10,6 +10,7 @@ import ./rules/outline { EventId }
 import ./store
 import ./views/checklist_screen { ChecklistScreen }
 import ./views/exception_dialog { ExceptionDialog }
+import ./views/master_screen { MasterScreen }
 import ./views/week_screen { WeekOffset, WeekScreen }
 
 const config = site.Config { base: "./" }
@@ -17,6 +18,7 @@ const config = site.Config { base: "./" }
 table Screen | label: Str {
   week       | "Week"
   checklists | "Checklists"
+  master     | "Master"
 }
 
 const commands: List<shortcuts.Command<store.Direction>> = [
@@ -31,6 +33,7 @@ view Page(show: Screen = :week, week: WeekOffset = 0, event: EventId? = none) at
     match show {
       :week => <WeekScreen offset={week}/>
       :checklists => <ChecklistScreen wanted={event}/>
+      :master => <MasterScreen/>
     }
   </Frame>
 }
@@ -70,6 +73,7 @@ view TopBar(current: Screen) {
           match screen {
             :week => <Icon name={icons.sun}/>
             :checklists => <Icon name={icons.list_checks}/>
+            :master => <Icon name={icons.list_tree}/>
           }
           {screen.label}
         </a>

@@ -56,3 +56,9 @@ pub fn closed_because(closed: ClosedDays, day: Day) -> Text {
   reason = closed.closure_on(day)?.reason else ""
   if reason.is_empty() { "Closed" } else { "Closed: {reason}" }
 }
+
+// Says how far a task is from the event itself, such as "13 days out".
+pub fn from_event(days_before: Int) -> Text {
+  if days_before == 0 { return "On the day" }
+  "{day_count(days_before.abs())} {if days_before > 0 { "out" } else { "after" }}"
+}

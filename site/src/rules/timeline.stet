@@ -1,6 +1,8 @@
 // Lays a checklist out as a hanging mobile, in which a thread joins each task to its parent.
 import ./checklist { Row }
+import ./closed_days { ClosedDays }
 import ./days { Day }
+import ./event { Event }
 import ./outline { Outline, TaskId }
 
 const margin_days = 2
@@ -18,6 +20,13 @@ pub data Line {
 
 // The days that are drawn, from `first` to `last`.
 pub data Span { first: Day, last: Day } where first <= last
+
+// The master is drawn as the checklist of an imaginary event, with no closed days and no marks.
+pub const sample_day = 20_000
+
+pub fn master_rows(outline: Outline) -> List<Row> {
+  checklist.checklist(outline, Event { id: -1, day: sample_day }, ClosedDays())
+}
 
 pub fn lines(outline: Outline, rows: [Row], event_day: Day) -> List<Line> {
   parents = rows.map(row => listed_ancestor(outline, rows, row.task.id))

@@ -13,6 +13,7 @@ import ../rules/helpers { day }
 import ../rules/series { Series }
 
 pub const week = "/"
+pub const master = "/?show=master"
 pub const ada = "/?show=checklists&event=0"
 pub const bo = "/?show=checklists&event=1"
 

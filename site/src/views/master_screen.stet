@@ -1,0 +1,89 @@
+// The master outline, which every event's checklist is stamped from.
+import extra/tree_view
+import extra/tree_view/movable
+import extra/viewers/trees
+import ../rules/outline { Task, TaskId }
+import ../rules/timeline { Line, Span, sample_day }
+import ../store
+import ../words
+import ./threads { Scale, Thread }
+
+pub view MasterScreen() {
+  <article class="sheet">
+    <header>
+      <hgroup>
+        <h1>"Master outline"</h1>
+        <p>"A change here flows into every event, around its ticks and its dates set by hand."</p>
+      </hgroup>
+    </header>
+    if store.series.outline.master_tasks().is_empty() {
+      <div class="empty">
+        <h2>"What has to happen before each event?"</h2>
+        <p>"Start with a big job, such as publicity. Then hang the smaller ones from it."</p>
+      </div>
+    } else {
+      <OutlineTree/>
+    }
+  </article>
+}
+
+// The tree knows a task by its id as text.
+fn task_id(item_id: Str) -> TaskId { item_id.to_int() else panic("the tree's ids are numbers") }
+
+fn item_of(task: Task) -> trees.Item {
+  trees.Item { id: "{task.id}", label: task.title, starts_open: true }
+}
+
+fn move_task(move: movable.Move) {
+  id = task_id(move.id)
+  (parent, before) = (move.parent.map(it => task_id(it)), move.before.map(it => task_id(it)))
+  store.change(it => _ = it.change_master(:move(id, parent, before)))
+}
+
+view OutlineTree() {
+  live outline = store.series.outline
+  live rows = timeline.master_rows(@outline)
+  live lines = timeline.lines(@outline, @rows, sample_day)
+  live span = timeline.span(@rows, sample_day)
+  live content = trees.from_records(
+    @outline.master_tasks(),
+    item_of,
+    task => @outline.parent_of(task.id).map(parent => "{parent.id}"),
+  )
+  live tree = tree_view.tree(@content, selects_branches: true)
+
+  <div class="heads">
+    <Scale span={@span} event_day={sample_day}>
+      view label(day) { {week_label((day - sample_day) / 7)} }
+    </Scale>
+  </div>
+  <movable.Movable
+    class="outline"
+    tree={@tree}
+    label="Master outline"
+    into_leaves
+    on.move={move_task(value)}
+  >
+    view text(item) {
+      if @lines.first_where(line => line.row.task.id == task_id(item.id)) is some(line) {
+        <TaskLine line={Line { ..line, has_children: item.is_open == true }} span={@span}/>
+      }
+    }
+  </movable.Movable>
+  <p class="hint muted wide-only">
+    "Drag a task to reorder it or hang it from another, or press Alt, Shift and an arrow."
+  </p>
+}
+
+fn week_label(weeks: Int) -> Text {
+  if weeks == 0 { "Event" } else if weeks < 0 { "−{-weeks} wk" } else { "+{weeks} wk" }
+}
+
+view TaskLine(line: Line, span: Span) {
+  <span class="words">
+    <span class="title">{line.row.task.title}</span>
+    <span class="remark">{words.timing(store.series.outline, line.row.task)}</span>
+  </span>
+  <span class="stamp">{words.from_event(sample_day - line.row.due)}</span>
+  <div class="track"><Thread line={line} span={span} event_day={sample_day}/></div>
+}
