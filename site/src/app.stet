@@ -11,6 +11,7 @@ import ./store
 import ./views/checklist_screen { ChecklistScreen }
 import ./views/exception_dialog { ExceptionDialog }
 import ./views/master_screen { MasterScreen }
+import ./views/task_dialog { TaskDialog }
 import ./views/week_screen { WeekOffset, WeekScreen }
 
 const config = site.Config { base: "./" }
@@ -57,6 +58,7 @@ view Frame(current: Screen, children: view()) {
     <TopBar current={current}/>
     <main class="flow">children()</main>
     <ExceptionDialog/>
+    <TaskDialog/>
     <toasts.ToastList/>
     <tooltips.Tooltips/>
   </div>

@@ -64,6 +64,12 @@ fn Outline.end_of(self, position: Size) -> Size {
   end
 }
 
+// Returns the master tasks that a task could hang from, which leaves out its own branch.
+pub fn Outline.possible_parents(self, id: TaskId?) -> List<Task> {
+  start = @tasks.find_where(task => id == task.id) else return @master_tasks()
+  (@tasks[..start] + @tasks[@end_of(start)..]).filter(task => task.scope == :master)
+}
+
 // Returns the position and the depth that a new last child of `parent` would have.
 fn Outline.last_place_in(self, parent: TaskId?) -> (Size, Size) {
   position = @position_of(parent else return (@tasks.size, 0))

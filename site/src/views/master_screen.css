@@ -25,9 +25,11 @@
 .title { font-weight: 500; }
 .track { position: absolute; inset-block: 0; right: var(--track-end); display: grid; width: var(--track); }
 
+.add { position: absolute; top: 50%; right: 0.25rem; translate: 0 -50%; }
+
 .hint { max-width: none; margin: 0; padding: 0.75rem var(--sheet-padding); border-top: 1px solid var(--rule); font-size: 0.8125rem; }
 
 @media (max-width: 52rem) {
-  .outline :global(.tree-row) { --indent: 0.75rem; padding-inline: 0 var(--sheet-padding); }
+  .outline :global(.tree-row) { --indent: 0.75rem; padding-inline: 0 2.5rem; }
   .track { display: none; }
 }

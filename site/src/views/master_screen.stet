@@ -1,4 +1,5 @@
 // The master outline, which every event's checklist is stamped from.
+import icons { Icon }
 import extra/tree_view
 import extra/tree_view/movable
 import extra/viewers/trees
@@ -6,6 +7,7 @@ import ../rules/outline { Task, TaskId }
 import ../rules/timeline { Line, Span, sample_day }
 import ../store
 import ../words
+import ./task_dialog
 import ./threads { Scale, Thread }
 
 pub view MasterScreen() {
@@ -15,6 +17,9 @@ pub view MasterScreen() {
         <h1>"Master outline"</h1>
         <p>"A change here flows into every event, around its ticks and its dates set by hand."</p>
       </hgroup>
+      <button class="primary" on.click={task_dialog.open_new(none)}>
+        <Icon name={icons.plus}/>"Add a task"
+      </button>
     </header>
     if store.series.outline.master_tasks().is_empty() {
       <div class="empty">
@@ -30,9 +35,7 @@ pub view MasterScreen() {
 // The tree knows a task by its id as text.
 fn task_id(item_id: Str) -> TaskId { item_id.to_int() else panic("the tree's ids are numbers") }
 
-fn item_of(task: Task) -> trees.Item {
-  trees.Item { id: "{task.id}", label: task.title, starts_open: true }
-}
+fn item_of(task: Task) -> trees.Item { trees.Item { id: "{task.id}", label: task.title } }
 
 fn move_task(move: movable.Move) {
   id = task_id(move.id)
@@ -50,7 +53,22 @@ view OutlineTree() {
     item_of,
     task => @outline.parent_of(task.id).map(parent => "{parent.id}"),
   )
-  live tree = tree_view.tree(@content, selects_branches: true)
+  live branches = @lines.filter(line => line.has_children).map(line => "{line.row.task.id}")
+
+  // It remembers the branches that are closed, so that a task's first subtask is seen at once.
+  var folded = List<Text>()
+  live tree = tree_view.tree(
+    @content,
+    open: @branches.filter(id => not @folded.has(id)),
+    selects_branches: true,
+    on.open: @folded = @branches.filter(id => not value.has(id)),
+    on.select: task_dialog.open(task_id(value)),
+  )
+
+  fn add_subtask(item_id: Str) {
+    @folded.retain(id => id != item_id)
+    task_dialog.open_new(task_id(item_id))
+  }
 
   <div class="heads">
     <Scale span={@span} event_day={sample_day}>
@@ -69,9 +87,19 @@ view OutlineTree() {
         <TaskLine line={Line { ..line, has_children: item.is_open == true }} span={@span}/>
       }
     }
+    view buttons(item) {
+      <button
+        class="ghost icon small add"
+        aria-label="Add a subtask to {item.label}"
+        data-tip="Add a subtask"
+        on.click={add_subtask(item.id)}
+      >
+        <Icon name={icons.plus}/>
+      </button>
+    }
   </movable.Movable>
   <p class="hint muted wide-only">
-    "Drag a task to reorder it or hang it from another, or press Alt, Shift and an arrow."
+    "Click a task to change it. To move it, drag it, or press Alt, Shift and an arrow."
   </p>
 }
 

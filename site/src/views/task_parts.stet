@@ -65,6 +65,9 @@ pub view Remarks(row: Row) {
       "Due after {words.parent_name(store.series.outline, row.task.id)}"
     </span>
   }
+  if row.task.scope == :removed {
+    <span class="remark by-hand">"No longer in the master"</span>
+  }
   if not row.mark.note.is_empty() {
     <span class="remark note"><Icon name={icons.sticky_note}/>{row.mark.note}</span>
   }

@@ -1,0 +1,128 @@
+// Adds a task to the master, or changes one, and shows what that will do to each event.
+import ../rules/checklist { Row }
+import ../rules/draft { Draft, Side }
+import ../rules/event { Event }
+import ../rules/outline { Task, TaskId }
+import ../rules/series { Series }
+import ../store
+import ../words
+import ./forms { FormDialog }
+
+const max_previews = 4
+
+var opened: Draft? = none
+
+pub fn open_new(parent: TaskId?) { @opened = Draft { parent } }
+
+pub fn open(id: TaskId) {
+  task = store.series.outline.get(id) else return
+  @opened = draft.of_task(store.series.outline, task)
+}
+
+fn close() { @opened = none }
+
+pub view TaskDialog() {
+  if @opened is some(start) { <TaskForm start={start}/> }
+}
+
+view TaskForm(start: Draft) {
+  var entry = copy start
+  var problem = ""
+
+  fn save() -> Bool {
+    entered = copy @entry
+    @problem = store.attempt(it => _ = entered.save(edit it)) else ""
+    @problem.is_empty()
+  }
+
+  fn add_another() {
+    if save() { @entry.title = "" }
+    Window.focus("task-title")
+  }
+
+  fn remove(id: TaskId) {
+    notice = "Removed “{start.title}”. An event that has ticked or changed it keeps it."
+    store.change(it => _ = it.change_master(:remove(id)), notice: notice)
+    close()
+  }
+
+  <FormDialog
+    title={if start.id is none { "New task" } else { "Change task" }}
+    subtitle="In the master, for every event"
+    problem={@problem}
+    on.submit={if save() { close() }}
+    on.close={close()}
+  >
+    view extras() {
+      if start.id is some(id) {
+        <button type="button" class="ghost danger" on.click={remove(id)}>"Remove"</button>
+      } else {
+        <button type="button" class="ghost" on.click={add_another()}>"Save and add another"</button>
+      }
+    }
+    <label>
+      "Task" <input id="task-title" autofocus autocomplete="off" value={edit @entry.title}/>
+    </label>
+    <Timing entry={edit @entry} parents={store.series.outline.possible_parents(start.id)}/>
+    <Preview entry={@entry}/>
+  </FormDialog>
+}
+
+view Timing(edit entry: Draft, parents: [Task]) {
+  <fieldset>
+    <legend>"Due"</legend>
+    <div class="timing">
+      <input type="number" inputmode="numeric" aria-label="Days" value={edit @entry.days}/>
+      <select aria-label="Before or after" value={edit @entry.side}>
+        for side in Side.all { <option value={side.name}>"days {side.name}"</option> }
+      </select>
+      <select aria-label="Hangs from" value={edit @entry.parent}>
+        <option value="">"the event"</option>
+        for task in parents {
+          <option value="{task.id}">"{"\u{2003}".repeat(task.depth)}{task.title}"</option>
+        }
+      </select>
+    </div>
+  </fieldset>
+}
+
+// Returns the series as it would be after saving, and the task's id in it.
+fn try_out(entry: Draft, series: Series) -> (Series, TaskId)? {
+  var changed = copy series
+  title: Text = if entry.title.is_blank() { "…" } else { entry.title }
+  id = Draft { ..entry, title }.save(edit changed) catch _ { return none }
+  (changed, id)
+}
+
+view Preview(entry: Draft) {
+  live coming = store.events.filter(event => event.day >= store.today)
+  live outcome = try_out(entry, store.series)
+
+  if @outcome is some((changed, id)) and not @coming.is_empty() {
+    <ul class="preview" aria-label="In the coming events">
+      for event in @coming[..min(@coming.size, max_previews)] {
+        row = changed.row(event.id, id) catch _ { continue }
+        <Effect event={event} row={row}/>
+      }
+    </ul>
+  }
+}
+
+view Effect(event: Event, row: Row) {
+  live was = store.series.rows(event).first_where(other => other.task.id == row.task.id)?.due
+
+  <li class="tint-{event.id % 6}">
+    <b>{words.event_name(event)}</b>
+    <span>
+      if row.mark.is_ticked() {
+        "Done, so it stays on "
+      } else if not row.is_calculated() {
+        "Set by hand, so it stays on "
+      } else if @was is some(day) and day != row.due {
+        <del>{words.short_date(day)}</del>
+        " → "
+      }
+      <strong>{words.short_date(row.due)}</strong>
+    </span>
+  </li>
+}

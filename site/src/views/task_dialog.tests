@@ -1,0 +1,91 @@
+import test_tabs { BrowserTab, css }
+import ./fixture { ada, bo, master, open_evenings, set_date, stamps, titles }
+
+with test_tabs
+
+fn edit_in_master(tab: BrowserTab, title: Str) {
+  tab.visit(master)
+  tab.click(css(".outline .title", text: title))
+}
+
+test "a new timing flows around a tick and a date set by hand, as the preview says" {
+  tab = open_evenings(ada)
+  tab.click("Posters")
+  tab.visit(bo)
+  set_date(tab, "Design", "2027-03-02")
+
+  edit_in_master(tab, "Posters")
+  tab.type("Days", "5")
+  expect tab.texts(css(".preview span"))
+    == ["Done, so it stays on Wed Mar 3", "Fri Mar 12 → Wed Mar 10"]
+  tab.click("Save")
+  edit_in_master(tab, "Design")
+  tab.type("Days", "1")
+  expect tab.texts(css(".preview span"))
+    == ["Fri Feb 26 → Tue Mar 2", "Set by hand, so it stays on Tue Mar 2"]
+  tab.click("Save")
+
+  tab.visit(ada)
+  expect stamps(tab) == ["Sat Mar 6", "Wed Mar 3", "Tue Mar 2", "Thu Mar 18"]
+  expect tab.is_checked("Posters")
+  tab.visit(bo)
+  expect stamps(tab) == ["Mon Mar 15", "Wed Mar 10", "Tue Mar 2", "Thu Mar 25"]
+}
+
+test "several tasks can be added in a row, and each appears once in every event" {
+  tab = open_evenings(master)
+  tab.hover(css(".title", text: "Chairs"))
+  tab.click("Add a subtask to Chairs")
+  tab.type("Task", "Borrow")
+  tab.click("Save and add another")
+  tab.type("Task", "Return")
+  tab.type("Days", "1")
+  tab.type("Before or after", "after")
+  tab.press_in("Task", "enter")
+  expect tab.texts(css(".outline .title"))[3..] == ["Chairs", "Borrow", "Return"]
+  tab.visit(bo)
+  expect titles(tab) == ["Publicity", "Posters", "Design", "Chairs", "Borrow", "Return"]
+  expect stamps(tab)[4..] == ["Thu Mar 18", "Fri Mar 26"]
+}
+
+test "a removed task stays where it was ticked, and leaves everywhere else" {
+  tab = open_evenings(ada)
+  tab.click("Design")
+  edit_in_master(tab, "Publicity")
+  tab.click("Remove")
+  expect tab.texts(css(".outline .title")) == ["Chairs"]
+  tab.visit(ada)
+  expect titles(tab) == ["Design", "Chairs"] and tab.is_checked("Design")
+  expect tab.is_visible("No longer in the master")
+  tab.visit(bo)
+  expect titles(tab) == ["Chairs"]
+}
+
+test "a task can hang from another, but its own branch isn't offered" {
+  tab = open_evenings(master)
+  edit_in_master(tab, "Posters")
+  expect tab.texts(css("[aria-label='Hangs from'] option")) == ["the event", "Publicity", "Chairs"]
+  tab.type("Hangs from", "the event")
+  tab.click("Save")
+  expect tab.texts(css(".stamp")) == ["10 days out", "On the day", "3 days out", "8 days out"]
+}
+
+test "a task needs a title of its own and a sensible timing" {
+  tab = open_evenings(master)
+  tab.click("Add a task")
+  for (title, count, problem) in [
+    (" ", "1", "Give the task a name."),
+    ("chairs", "1", "There's already a task with that name in the same place."),
+    ("Cake", "", "Enter a whole number of days, from 0 to 365."),
+    ("Cake", "366", "Enter a whole number of days, from 0 to 365."),
+    ("Cake", "-1", "Enter a whole number of days, from 0 to 365."),
+  ] {
+    tab.type("Task", title)
+    tab.type("Days", count)
+    tab.click("Save")
+    expect tab.texts(css("dialog .alert")) == [problem]
+  }
+
+  tab.press("escape")
+  expect tab.count(css(".outline .title")) == 4
+}
