@@ -1,14 +1,15 @@
 // A task as it stands in a form, and what saving it would do.
 import unicode
-import ./outline { Lead, Outline, TaskId }
+import ./outline { EventId, Lead, Outline, TaskId }
 import ./refusal { Refusal }
 import ./series { Series }
 
 pub type Side = before | after
 
-// `id` is none for a task that's new.
+// `id` is none for a task that's new, and `only_for` is none for one that's in the master.
 pub data Draft {
   id: TaskId? = none,
+  only_for: EventId? = none,
   parent: TaskId? = none,
   title: Text = "",
   days: Int? = 7,
@@ -18,7 +19,8 @@ pub data Draft {
 pub fn of_task(outline: Outline, task: outline.Task) -> Draft {
   side: Side = if task.lead < 0 { :after } else { :before }
   parent = outline.parent_of(task.id)?.id
-  Draft { id: task.id, parent, title: task.title, days: task.lead.abs(), side }
+  only_for: EventId? = if task.scope is :one_off(event) { event } else { none }
+  Draft { id: task.id, only_for, parent, title: task.title, days: task.lead.abs(), side }
 }
 
 fn Draft.lead(self) -> Lead fails Refusal {
@@ -31,6 +33,12 @@ fn Draft.lead(self) -> Lead fails Refusal {
 pub fn Draft.save(self, edit series: Series) -> TaskId fails Refusal {
   (title, lead) = (unicode.trim(@title), @lead())
   if title.is_empty() { fail Refusal.no_title }
+  if @only_for is some(event) {
+    task = @id else return series.add_one_off(event, @parent, title, lead)
+    series.revise_one_off(task, title, lead)
+    return task
+  }
+
   id = @id else return series.change_master(:add(@parent, title, lead))
   _ = series.change_master(:revise(id, title, lead))
   if series.outline.parent_of(id)?.id == @parent { return id }

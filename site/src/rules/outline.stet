@@ -100,19 +100,28 @@ pub fn Outline.add(edit self, parent: TaskId?, title: Str, lead: Lead, scope: Sc
   }
 
   if namesakes.first_where(task => scope == :master or task.scope == :removed) is some(earlier) {
-    // A master task takes over from any one-off tasks that had its title.
-    for other in namesakes {
-      if scope == :master { @tasks[@position_of(other.id)].scope = :removed }
-    }
-
     at = @position_of(earlier.id)
     @tasks[at] = Task { ..@tasks[at], title, lead, scope }
+    if scope == :master { @promote(earlier.id) }
     return earlier.id
   }
 
   id = @tasks.size
   @tasks.insert(position, Task { id, title, lead, depth, scope })
   id
+}
+
+// Puts a task in the master, where it takes over from any one-off tasks that had its title.
+pub fn Outline.promote(edit self, id: TaskId) {
+  position = @position_of(id)
+  parent = @parent_of(id)
+  if parent is some(above) and above.scope != :master { fail Refusal.parent_not_in_master }
+  namesakes = @children_named(parent?.id, @tasks[position].title)
+  for other in namesakes {
+    if other.scope is :one_off(_) { @tasks[@position_of(other.id)].scope = :removed }
+  }
+
+  @tasks[position].scope = :master
 }
 
 pub fn Outline.revise(edit self, id: TaskId, title: Str, lead: Lead) {

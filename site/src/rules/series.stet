@@ -69,6 +69,7 @@ pub type MasterChange =
   | revise(id: TaskId, title: Text, lead: Lead)
   | move(id: TaskId, parent: TaskId?, before: TaskId?)
   | remove(id: TaskId)
+  | promote(id: TaskId)
 
 // Returns the task that was changed.
 pub fn Series.change_master(edit self, change: MasterChange) -> TaskId {
@@ -82,6 +83,10 @@ pub fn Series.change_master(edit self, change: MasterChange) -> TaskId {
     }
     :move(id, parent, before) => {
       @outline.move(id, parent, before)
+      id
+    }
+    :promote(id) => {
+      @outline.promote(id)
       id
     }
     :remove(id) => {
@@ -151,6 +156,11 @@ pub fn Series.add_one_off(
   lead: Lead,
 ) -> TaskId {
   @outline.add(parent, title, lead, :one_off(@event(id).id))
+}
+
+pub fn Series.revise_one_off(edit self, task: TaskId, title: Str, lead: Lead) {
+  if @outline.get(task)?.scope is not some(:one_off(_)) { fail Refusal.no_such_task }
+  @outline.revise(task, title, lead)
 }
 
 // Takes a task that isn't in the master off one event's checklist, along with its mark.

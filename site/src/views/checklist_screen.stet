@@ -1,10 +1,13 @@
 // One event's dated checklist.
-import ../rules/event { Event }
+import icons { Icon }
+import ../rules/checklist { Row }
+import ../rules/event { Event, Mark }
 import ../rules/outline { EventId }
 import ../rules/timeline { Line, Span }
 import ../store
 import ../words
 import ./event_cards { EventCards }
+import ./task_dialog
 import ./task_parts { Remarks, Stamp, Tick, Title }
 import ./threads { Backdrop, Scale, Thread }
 
@@ -34,6 +37,11 @@ view Checklist(event: Event) {
         <h1>{words.event_name(event)}</h1>
         <p>"{words.full_date(event.day)} · {words.countdown(event.day, store.today)}"</p>
       </hgroup>
+      <div class="row tools">
+        <button on.click={task_dialog.open_one_off(event.id)}>
+          <Icon name={icons.plus}/>"Add a one-off task"
+        </button>
+      </div>
     </header>
     <div class="heads">
       <Scale span={@span} event_day={event.day}>
@@ -51,12 +59,28 @@ view Checklist(event: Event) {
   </article>
 }
 
+// A task that's no longer in the master leaves the checklist once nothing holds it there.
+fn leaving_notice(row: Row, event: Event) -> Text {
+  is_held =
+    checklist.asks_for(row.task, event) or not Mark { ..row.mark, ticked_for: none }.is_blank()
+  if is_held {
+    ""
+  } else {
+    "“{row.task.title}” has gone, since it's no longer in the master."
+  }
+}
+
 view TaskRow(event: Event, line: Line, span: Span) {
   live row = line.row
 
   <li class="task {@row.status().name}" style.--depth={line.depth}>
     <div class="about">
-      <Tick event_id={event.id} row={@row} label={@row.task.title}/>
+      <Tick
+        event_id={event.id}
+        row={@row}
+        label={@row.task.title}
+        notice={leaving_notice(@row, event)}
+      />
       <div>
         <Title event_id={event.id} row={@row} label={@row.task.title}/>
         <div class="remarks">
@@ -69,7 +93,7 @@ view TaskRow(event: Event, line: Line, span: Span) {
               }
             </span>
           }
-          <Remarks row={@row}/>
+          <Remarks event_id={event.id} row={@row}/>
         </div>
       </div>
     </div>

@@ -7,6 +7,7 @@ import ../rules/outline { EventId, TaskId }
 import ../store
 import ../words
 import ./forms { FormDialog }
+import ./task_dialog
 
 var opened: (EventId, TaskId)? = none
 
@@ -48,6 +49,18 @@ view ExceptionForm(event: Event, row: Row) {
     }) else return close()
   }
 
+  fn save_and_retime() {
+    task = row.task.id
+    save()
+    if @opened is none { task_dialog.open(task) }
+  }
+
+  fn remove() {
+    (id, task) = (event.id, row.task.id)
+    store.change(it => it.remove_one_off(id, task), notice: "Removed “{row.task.title}”.")
+    close()
+  }
+
   <FormDialog
     title={row.task.title}
     subtitle="For {words.event_name(event)} only"
@@ -55,6 +68,14 @@ view ExceptionForm(event: Event, row: Row) {
     on.submit={save()}
     on.close={close()}
   >
+    view extras() {
+      if row.task.scope != :master {
+        <button type="button" class="ghost danger" on.click={remove()}>"Remove"</button>
+      }
+      if row.task.scope == :one_off(event.id) {
+        <button type="button" class="ghost" on.click={save_and_retime()}>"Name and timing…"</button>
+      }
+    }
     if row.mark.is_ticked() {
       <p>"This is done, so it stays on {words.short_date(row.due)}. Untick it to change that."</p>
     } else {

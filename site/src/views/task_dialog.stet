@@ -1,8 +1,9 @@
-// Adds a task to the master, or changes one, and shows what that will do to each event.
+// Adds or changes a task, in the master or for one event, and shows what that will do to each
+// event.
 import ../rules/checklist { Row }
 import ../rules/draft { Draft, Side }
 import ../rules/event { Event }
-import ../rules/outline { Task, TaskId }
+import ../rules/outline { EventId, Task, TaskId }
 import ../rules/series { Series }
 import ../store
 import ../words
@@ -13,6 +14,8 @@ const max_previews = 4
 var opened: Draft? = none
 
 pub fn open_new(parent: TaskId?) { @opened = Draft { parent } }
+
+pub fn open_one_off(event_id: EventId) { @opened = Draft { only_for: event_id } }
 
 pub fn open(id: TaskId) {
   task = store.series.outline.get(id) else return
@@ -28,6 +31,7 @@ pub view TaskDialog() {
 view TaskForm(start: Draft) {
   var entry = copy start
   var problem = ""
+  live own_event = store.series.events.get(try start.only_for)
 
   fn save() -> Bool {
     entered = copy @entry
@@ -40,6 +44,14 @@ view TaskForm(start: Draft) {
     Window.focus("task-title")
   }
 
+  fn promote() {
+    entered = copy @entry
+    @problem = store.attempt(it => {
+      id = entered.save(edit it)
+      _ = it.change_master(:promote(id))
+    }) else return close()
+  }
+
   fn remove(id: TaskId) {
     notice = "Removed “{start.title}”. An event that has ticked or changed it keeps it."
     store.change(it => _ = it.change_master(:remove(id)), notice: notice)
@@ -48,13 +60,21 @@ view TaskForm(start: Draft) {
 
   <FormDialog
     title={if start.id is none { "New task" } else { "Change task" }}
-    subtitle="In the master, for every event"
+    subtitle={
+      if @own_event is some(event) {
+        "For {words.event_name(event)} only"
+      } else {
+        "In the master, for every event"
+      }
+    }
     problem={@problem}
     on.submit={if save() { close() }}
     on.close={close()}
   >
     view extras() {
-      if start.id is some(id) {
+      if start.id is not none and start.only_for is not none {
+        <button type="button" class="ghost" on.click={promote()}>"Add to the master"</button>
+      } else if start.id is some(id) {
         <button type="button" class="ghost danger" on.click={remove(id)}>"Remove"</button>
       } else {
         <button type="button" class="ghost" on.click={add_another()}>"Save and add another"</button>
@@ -63,9 +83,15 @@ view TaskForm(start: Draft) {
     <label>
       "Task" <input id="task-title" autofocus autocomplete="off" value={edit @entry.title}/>
     </label>
-    <Timing entry={edit @entry} parents={store.series.outline.possible_parents(start.id)}/>
+    <Timing entry={edit @entry} parents={possible_parents(start, @own_event)}/>
     <Preview entry={@entry}/>
   </FormDialog>
+}
+
+fn possible_parents(entry: Draft, own_event: Event?) -> List<Task> {
+  outline = store.series.outline
+  event = own_event else return outline.possible_parents(entry.id)
+  outline.tasks.filter(task => checklist.asks_for(task, event) or entry.parent == task.id)
 }
 
 view Timing(edit entry: Draft, parents: [Task]) {
@@ -76,7 +102,11 @@ view Timing(edit entry: Draft, parents: [Task]) {
       <select aria-label="Before or after" value={edit @entry.side}>
         for side in Side.all { <option value={side.name}>"days {side.name}"</option> }
       </select>
-      <select aria-label="Hangs from" value={edit @entry.parent}>
+      <select
+        aria-label="Hangs from"
+        disabled={@entry.id is not none and @entry.only_for is not none}
+        value={edit @entry.parent}
+      >
         <option value="">"the event"</option>
         for task in parents {
           <option value="{task.id}">"{"\u{2003}".repeat(task.depth)}{task.title}"</option>
@@ -95,7 +125,10 @@ fn try_out(entry: Draft, series: Series) -> (Series, TaskId)? {
 }
 
 view Preview(entry: Draft) {
-  live coming = store.events.filter(event => event.day >= store.today)
+  live coming = store.events.filter(event => {
+    if entry.only_for is some(id) { event.id == id } else { event.day >= store.today }
+  })
+
   live outcome = try_out(entry, store.series)
 
   if @outcome is some((changed, id)) and not @coming.is_empty() {

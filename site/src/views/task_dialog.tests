@@ -89,3 +89,56 @@ test "a task needs a title of its own and a sensible timing" {
   tab.press("escape")
   expect tab.count(css(".outline .title")) == 4
 }
+
+fn add_banner(tab: BrowserTab) {
+  tab.click("Add a one-off task")
+  tab.type("Task", "Banner")
+  tab.type("Days", "2")
+  tab.type("Hangs from", "Publicity")
+  tab.click("Save")
+}
+
+test "a one-off task stays in its own event, until it's added to the master" {
+  tab = open_evenings(ada)
+  add_banner(tab)
+  expect titles(tab)[3] == "Banner" and stamps(tab)[3] == "Thu Mar 4"
+  expect tab.is_visible("This event only")
+  expect tab.texts(css(".event-card small span")) == ["0 of 5 done", "1 late", "0 of 4 done"]
+
+  tab.click("Banner")
+  tab.click("Change Banner")
+  tab.type("Note", "Red")
+  tab.click("Name and timing…")
+  tab.click("Add to the master")
+  expect tab.is_checked("Banner")
+    and tab.is_visible("Red")
+    and not tab.is_visible("This event only")
+  tab.visit(bo)
+  expect titles(tab) == ["Publicity", "Posters", "Design", "Banner", "Chairs"]
+}
+
+test "a one-off task can be retimed and removed" {
+  tab = open_evenings(ada)
+  add_banner(tab)
+  tab.click("Change Banner")
+  tab.click("Name and timing…")
+  tab.type("Days", "4")
+  tab.click("Save")
+  expect stamps(tab)[3] == "Tue Mar 2"
+  tab.click("Change Banner")
+  tab.click("Remove")
+  expect titles(tab) == ["Publicity", "Posters", "Design", "Chairs"]
+}
+
+test "unticking a task that has left the master says where it went" {
+  tab = open_evenings(ada)
+  tab.click("Chairs")
+  edit_in_master(tab, "Chairs")
+  tab.click("Remove")
+  tab.visit(ada)
+  tab.click("Chairs")
+  expect titles(tab).size == 3
+  expect tab.is_visible("“Chairs” has gone, since it's no longer in the master.")
+  tab.click("Undo that")
+  expect tab.is_checked("Chairs")
+}

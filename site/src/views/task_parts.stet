@@ -45,7 +45,7 @@ pub view Stamp(row: Row) {
 }
 
 // Says what's unusual about a task's date.
-pub view Remarks(row: Row) {
+pub view Remarks(event_id: EventId, row: Row) {
   live is_open = row.status() == :open
   live is_by_hand = row.mark.date_by_hand is not none
 
@@ -65,7 +65,9 @@ pub view Remarks(row: Row) {
       "Due after {words.parent_name(store.series.outline, row.task.id)}"
     </span>
   }
-  if row.task.scope == :removed {
+  if row.task.scope == :one_off(event_id) {
+    <span class="remark by-hand">"This event only"</span>
+  } else if row.task.scope != :master {
     <span class="remark by-hand">"No longer in the master"</span>
   }
   if not row.mark.note.is_empty() {

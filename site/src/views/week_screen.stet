@@ -117,7 +117,7 @@ view Items(items: [Item], is_carried_over: Bool = false) {
               if store.series.outline.parent_of(row.task.id) is some(parent) {
                 <span class="remark">"Part of “{parent.title}”"</span>
               }
-              <Remarks row={row}/>
+              <Remarks event_id={event.id} row={row}/>
             </div>
           </div>
         </div>
