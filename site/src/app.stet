@@ -9,6 +9,7 @@ import widgets/tooltips
 import ./rules/outline { EventId }
 import ./store
 import ./views/checklist_screen { ChecklistScreen }
+import ./views/event_dialog { EventDialog }
 import ./views/exception_dialog { ExceptionDialog }
 import ./views/master_screen { MasterScreen }
 import ./views/task_dialog { TaskDialog }
@@ -59,6 +60,7 @@ view Frame(current: Screen, children: view()) {
     <main class="flow">children()</main>
     <ExceptionDialog/>
     <TaskDialog/>
+    <EventDialog/>
     <toasts.ToastList/>
     <tooltips.Tooltips/>
   </div>

@@ -104,6 +104,13 @@ pub fn Series.add_event(edit self, day: ChosenDay, name: Str) -> EventId {
   id
 }
 
+// Passes over the dates that have an event already, unless they all do.
+pub fn Series.add_events(edit self, dates: [ChosenDay], name: Str) {
+  free = dates.filter(day => @event_on(day) is none)
+  if free.is_empty() { fail Refusal.day_taken }
+  for day in free { _ = @add_event(day, name) }
+}
+
 fn Series.event(self, id: EventId) -> Event { @events.get(id) else fail Refusal.no_such_event }
 
 pub fn Series.revise_event(edit self, id: EventId, day: ChosenDay, name: Str) {

@@ -7,6 +7,7 @@ import ../rules/timeline { Line, Span }
 import ../store
 import ../words
 import ./event_cards { EventCards }
+import ./event_dialog
 import ./task_dialog
 import ./task_parts { Remarks, Stamp, Tick, Title }
 import ./threads { Backdrop, Scale, Thread }
@@ -22,6 +23,7 @@ pub view ChecklistScreen(wanted: EventId?) {
     <div class="empty">
       <h1>"No events yet"</h1>
       <p>"Each date that you add gets its own checklist."</p>
+      <button class="primary" on.click={event_dialog.open_new()}>"Add events"</button>
     </div>
   }
 }
@@ -37,11 +39,7 @@ view Checklist(event: Event) {
         <h1>{words.event_name(event)}</h1>
         <p>"{words.full_date(event.day)} · {words.countdown(event.day, store.today)}"</p>
       </hgroup>
-      <div class="row tools">
-        <button on.click={task_dialog.open_one_off(event.id)}>
-          <Icon name={icons.plus}/>"Add a one-off task"
-        </button>
-      </div>
+      <Tools event={event}/>
     </header>
     <div class="heads">
       <Scale span={@span} event_day={event.day}>
@@ -57,6 +55,35 @@ view Checklist(event: Event) {
       </ul>
     </div>
   </article>
+}
+
+view Tools(event: Event) {
+  fn put_away(is_put_away: Bool) {
+    id = event.id
+    store.change(it => it.put_away(id, is_put_away))
+  }
+
+  <div class="row tools">
+    if event.is_put_away {
+      <button class="ghost" on.click={put_away(false)}>
+        <Icon name={icons.archive_restore}/>"Bring back"
+      </button>
+    } else if event.day < store.today {
+      <button
+        class="ghost"
+        data-tip="Keep this checklist, but leave it out of the week"
+        on.click={put_away(true)}
+      >
+        <Icon name={icons.archive}/>"Put away"
+      </button>
+    }
+    <button class="ghost" on.click={event_dialog.open(event)}>
+      <Icon name={icons.pencil}/>"Change event"
+    </button>
+    <button on.click={task_dialog.open_one_off(event.id)}>
+      <Icon name={icons.plus}/>"Add a one-off task"
+    </button>
+  </div>
 }
 
 // A task that's no longer in the master leaves the checklist once nothing holds it there.

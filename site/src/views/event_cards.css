@@ -8,7 +8,20 @@
   scrollbar-width: thin;
 }
 
-.cards li { flex: 1 0 14rem; min-width: 0; max-width: 22rem; margin: 0; }
+.cards li { flex: 1 0 13rem; min-width: 0; max-width: 22rem; margin: 0; }
+
+.cards .more { display: grid; flex: 0 0 6.5rem; }
+
+.more button {
+  display: grid;
+  place-content: center;
+  justify-items: center;
+  gap: 0.25rem;
+  border: 1px dashed var(--input);
+  border-radius: var(--radius);
+  color: var(--muted-foreground);
+  font-size: 0.8125rem;
+}
 
 .event-card {
   display: grid;

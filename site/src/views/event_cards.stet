@@ -1,15 +1,29 @@
 // A card for each event, with its countdown and its progress.
+import icons { Icon }
 import ../rules/checklist
 import ../rules/event { Event }
 import ../rules/outline { EventId }
 import ../store
 import ../words
+import ./event_dialog
 
 pub view EventCards(events: [Event], current: EventId? = none) {
+  // In a long series, the open event's card may be off the side.
+  task reveal_current {
+    restart on current
+    await next_draw()
+    if current is some(id) { Window.scroll_into_view("card-{id}") }
+  }
+
   <ul class="cards" aria-label="Events">
     for event in events {
-      <li><Card event={event} is_current={current == event.id}/></li>
+      <li id="card-{event.id}"><Card event={event} is_current={current == event.id}/></li>
     }
+    <li class="more">
+      <button class="plain" on.click={event_dialog.open_new()}>
+        <Icon name={icons.plus}/>"Add events"
+      </button>
+    </li>
   </ul>
 }
 

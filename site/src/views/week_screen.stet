@@ -16,7 +16,7 @@ pub view WeekScreen(offset: WeekOffset) {
   live week = agenda.week(store.items, @first, store.today)
   live active = store.events.filter(event => agenda.is_under_way(store.series, event, store.today))
 
-  if not @active.is_empty() { <EventCards events={@active}/> }
+  <EventCards events={@active}/>
   <article class="sheet">
     <header>
       <hgroup>

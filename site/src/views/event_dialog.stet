@@ -1,0 +1,141 @@
+// Adds events, or changes one.
+import time
+import unicode
+import ../rules/days { ChosenDay, Day }
+import ../rules/event { Event }
+import ../rules/repeat { Count, Repeat }
+import ../store
+import ../words
+import ./forms { FormDialog }
+
+type Subject = new_on(Day) | existing(Event)
+
+var opened: Subject? = none
+
+pub fn open_new_on(day: Day) { @opened = :new_on(day) }
+
+// Suggests four weeks after the last event, which keeps its weekday.
+pub fn open_new() {
+  last: Day = store.events.last()?.day else store.today
+  open_new_on(max(last + 28, store.today))
+}
+
+pub fn open(event: Event) { @opened = :existing(event) }
+
+fn close() { @opened = none }
+
+pub view EventDialog() {
+  subject = @opened else return
+
+  match subject {
+    :new_on(day) => <NewEvents day={day}/>
+    :existing(event) => <ExistingEvent event={event} key={event.id}/>
+  }
+}
+
+view NameAndDate(edit name: Text, edit date: time.Date?) {
+  <label>"Date" <input type="date" autofocus value={edit @date}/></label>
+  <label>
+    "Name"
+    <input autocomplete="off" placeholder="Optional, such as the guest's" value={edit @name}/>
+  </label>
+}
+
+view NewEvents(day: Day) {
+  var name = ""
+  var date: time.Date? = days.to_date(day)
+  var pattern = Repeat.once
+  var count: Int? = 6
+  var problem = ""
+  live valid_count: Count? = if @pattern == :once { 1 } else { Count.of(try @count) }
+  live planned: List<ChosenDay>? = repeat.dates(try days.chosen(@date), @pattern, try @valid_count)
+
+  fn save() {
+    dates = copy @planned else {
+      @problem = if @valid_count is none {
+        "Enter from 1 to {repeat.max_count} events."
+      } else {
+        forms.date_problem
+      }
+
+      return
+    }
+
+    title: Text = unicode.trim(@name)
+    @problem = store.attempt(it => it.add_events(dates, title)) else return close()
+  }
+
+  <FormDialog
+    title="New events"
+    subtitle="Each one gets its own checklist"
+    submit="Add"
+    problem={@problem}
+    on.submit={save()}
+    on.close={close()}
+  >
+    <NameAndDate name={edit @name} date={edit @date}/>
+    <label>
+      "Repeat"
+      <select value={edit @pattern}>
+        for choice in Repeat.all { <option value={choice.name}>{choice.label}</option> }
+      </select>
+    </label>
+    if @pattern != :once {
+      <label>"How many" <input type="number" inputmode="numeric" value={edit @count}/></label>
+    }
+    if @planned is some(dates) { <PlannedDates dates={dates}/> }
+  </FormDialog>
+}
+
+view PlannedDates(dates: [ChosenDay]) {
+  <div class="row planned">
+    for day in dates {
+      if store.series.event_on(day) is not none {
+        <span class="badge">"{words.short_date(day)}, already listed"</span>
+      } else if store.series.closed.is_closed(day) {
+        <span class="badge warning">"{words.short_date(day)}, a closed day"</span>
+      } else {
+        <span class="badge primary">{words.short_date(day)}</span>
+      }
+    }
+  </div>
+}
+
+view ExistingEvent(event: Event) {
+  var name = event.name
+  var date: time.Date? = days.to_date(event.day)
+  var problem = ""
+
+  fn save() {
+    day = days.chosen(@date) else {
+      @problem = forms.date_problem
+      return
+    }
+
+    id = event.id
+    title: Text = unicode.trim(@name)
+    @problem = store.attempt(it => it.revise_event(id, day, title)) else return close()
+  }
+
+  fn delete() {
+    id = event.id
+    store.change(
+      it => it.remove_event(id),
+      notice: "Deleted “{words.event_name(event)}” and its checklist.",
+    )
+    close()
+  }
+
+  <FormDialog
+    title="Change event"
+    subtitle="Its deadlines follow it, unless they're done or set by hand"
+    problem={@problem}
+    on.submit={save()}
+    on.close={close()}
+  >
+    view extras() {
+      <button type="button" class="ghost danger" on.click={delete()}>"Delete"</button>
+    }
+    <NameAndDate name={edit @name} date={edit @date}/>
+  </FormDialog>
+}
