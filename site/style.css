@@ -43,6 +43,12 @@ main.flow > * { margin-block: 0; }
   padding: var(--sheet-padding);
 }
 
+.panel { display: grid; gap: 0.75rem; margin: 0; padding: var(--sheet-padding); border: 0; }
+.panel + .panel { border-top: 1px solid var(--rule); }
+.panel > * { margin: 0; }
+.panel > button { justify-self: start; }
+.panel h2 { font: 600 1.35rem var(--font-heading); }
+
 /* A task, in the week or on a checklist. */
 .task .about { display: flex; align-items: start; gap: 0.625rem; padding-block: 0.5rem; }
 .task .about > div { min-width: 0; overflow-wrap: anywhere; }

@@ -9,6 +9,7 @@ import widgets/tooltips
 import ./rules/outline { EventId }
 import ./store
 import ./views/checklist_screen { ChecklistScreen }
+import ./views/dates_screen { DatesScreen }
 import ./views/event_dialog { EventDialog }
 import ./views/exception_dialog { ExceptionDialog }
 import ./views/master_screen { MasterScreen }
@@ -21,6 +22,7 @@ table Screen | label: Str {
   week       | "Week"
   checklists | "Checklists"
   master     | "Master"
+  dates      | "Dates"
 }
 
 const commands: List<shortcuts.Command<store.Direction>> = [
@@ -36,6 +38,7 @@ view Page(show: Screen = :week, week: WeekOffset = 0, event: EventId? = none) at
       :week => <WeekScreen offset={week}/>
       :checklists => <ChecklistScreen wanted={event}/>
       :master => <MasterScreen/>
+      :dates => <DatesScreen/>
     }
   </Frame>
 }
@@ -78,6 +81,7 @@ view TopBar(current: Screen) {
             :week => <Icon name={icons.sun}/>
             :checklists => <Icon name={icons.list_checks}/>
             :master => <Icon name={icons.list_tree}/>
+            :dates => <Icon name={icons.calendar_days}/>
           }
           {screen.label}
         </a>

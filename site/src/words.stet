@@ -13,6 +13,14 @@ pub fn short_date(day: Day) -> Text {
   "{locale.date(days.to_date(day), :short_weekday)} {month_and_day(day)}"
 }
 
+pub fn day_range(first: Day, last: Day) -> Text {
+  if first == last {
+    month_and_day(first)
+  } else {
+    "{month_and_day(first)} to {month_and_day(last)}"
+  }
+}
+
 pub fn full_date(day: Day) -> Text { locale.date(days.to_date(day), :full) }
 
 pub fn event_name(event: Event) -> Text {

@@ -14,6 +14,7 @@ import ../rules/series { Series }
 
 pub const week = "/"
 pub const master = "/?show=master"
+pub const dates = "/?show=dates"
 pub const ada = "/?show=checklists&event=0"
 pub const bo = "/?show=checklists&event=1"
 

@@ -21,9 +21,7 @@ pub view WeekScreen(offset: WeekOffset) {
     <header>
       <hgroup>
         <h1>{heading(offset)}</h1>
-        <p class="summary">
-          "{words.month_and_day(@first)} to {words.month_and_day(@first + 6)} · {summary(@week)}"
-        </p>
+        <p class="summary">"{words.day_range(@first, @first + 6)} · {summary(@week)}"</p>
       </hgroup>
       <WeekLinks offset={offset}/>
     </header>

@@ -1,0 +1,111 @@
+// The weekly closed days, and the list of holidays and other closures.
+import icons { Icon }
+import locale
+import time
+import unicode
+import ../rules/closed_days { Closure, max_closure_days }
+import ../rules/days { Day, Weekday }
+import ../store
+import ../words
+import ./forms { FormDialog }
+
+// The first day of the closure that's being added.
+var adding_from: Day? = none
+
+pub fn add_closure_from(day: Day) { @adding_from = day }
+
+fn close_dialog() { @adding_from = none }
+
+pub fn reopen(closure: Closure) {
+  notice = "Removed the closure of {words.day_range(closure.first, closure.last)}."
+  store.change(it => it.closed.remove_closure(closure), notice: notice)
+}
+
+fn set_closed(weekday: Weekday, is_closed: Bool) {
+  store.change(it => {
+    if is_closed { it.closed.close_weekday(weekday) } else { it.closed.open_weekday(weekday) }
+  })
+}
+
+pub view ClosedDaysPanel() {
+  live closed = store.series.closed
+  live week_start = days.start_of_week(0, locale.first_weekday())
+
+  <section class="panel">
+    <h2>"Closed days"</h2>
+    <p class="muted">"A calculated deadline that lands on one moves to the previous open day."</p>
+    <div class="weekdays" role="group" aria-label="Closed every week">
+      for day in @week_start..(@week_start + 7) {
+        weekday = days.weekday(day)
+        is_closed = @closed.weekdays.has(weekday)
+        <button
+          aria-label="Closed every {locale.weekday_name(weekday)}"
+          aria-pressed={is_closed}
+          on.click={set_closed(weekday, not is_closed)}
+        >
+          {locale.weekday_name(weekday, short: true)}
+          <small>
+            if is_closed { "closed" } else { "open" }
+          </small>
+        </button>
+      }
+    </div>
+    <ul class="list closures" tabindex="-1">
+      for closure in @closed.closures key (closure.first, closure.last, closure.reason) {
+        range = words.day_range(closure.first, closure.last)
+        <li>
+          <div>
+            if closure.reason.is_empty() { "Closed" } else { {closure.reason} }
+            <small>"{range}, {days.to_date(closure.last).year}"</small>
+          </div>
+          <button
+            class="ghost icon small"
+            aria-label="Reopen {range}"
+            data-tip="Reopen"
+            on.click={reopen(closure)}
+          >
+            <Icon name={icons.x}/>
+          </button>
+        </li>
+      }
+    </ul>
+    <button on.click={add_closure_from(store.today)}>
+      <Icon name={icons.plus}/>"Add a closure"
+    </button>
+  </section>
+  if @adding_from is some(day) { <ClosureForm day={day}/> }
+}
+
+view ClosureForm(day: Day) {
+  var from: time.Date? = days.to_date(day)
+  var to: time.Date? = none
+  var reason = ""
+  var problem = ""
+
+  fn save() {
+    (some(first), some(last)) = (days.chosen(@from), days.chosen(@to else @from)) else {
+      @problem = forms.date_problem
+      return
+    }
+
+    if not first <= last < first + max_closure_days {
+      @problem = "The last day has to be within a year after the first."
+      return
+    }
+
+    closure = Closure { first, last, reason: unicode.trim(@reason) }
+    @problem = store.attempt(it => it.closed.add_closure(closure)) else return close_dialog()
+  }
+
+  <FormDialog
+    title="New closure"
+    submit="Add"
+    problem={@problem}
+    on.submit={save()}
+    on.close={close_dialog()}
+  >
+    <label>"First day" <input type="date" autofocus value={edit @from}/></label>
+    <label>"Last day, if it's more than one" <input type="date" value={edit @to}/></label>
+    <label>"Reason" <input autocomplete="off" placeholder="Optional" value={edit @reason}/></label>
+  </FormDialog>
+}
