@@ -11,6 +11,7 @@
   --card: light-dark(#fffdf8, #22211e);
   --rule: light-dark(#ece6d8, #32302b);
   --closed: light-dark(#5c4a1e12, #ffffff0d);
+  --hatching: repeating-linear-gradient(135deg, var(--closed) 0 5px, transparent 5px 9px);
   --late: light-dark(#b3261e, #ff9c92);
   --moved: light-dark(#8a5a00, #e5b866);
   --by-hand: light-dark(#5b3fa8, #c3b0ff);

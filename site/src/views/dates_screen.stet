@@ -2,6 +2,7 @@
 import icons { Icon }
 import ../store
 import ../words
+import ./calendar { Calendar }
 import ./closed_days_panel { ClosedDaysPanel }
 import ./event_dialog
 
@@ -11,6 +12,7 @@ pub view DatesScreen() {
       <EventList/>
       <ClosedDaysPanel/>
     </div>
+    <Calendar/>
   </div>
 }
 

@@ -11,7 +11,7 @@
 .day .badge { margin-inline-start: 0.25rem; font-family: var(--font-sans); }
 .day ul { margin: 0; padding: 0; list-style: none; outline: none; }
 
-.closed { background: repeating-linear-gradient(135deg, var(--closed) 0 5px, transparent 5px 11px); }
+.closed { background: var(--hatching); }
 .closed h2 { color: var(--muted-foreground); font-weight: 400; }
 .today { box-shadow: inset 4px 0 var(--primary-text); }
 .carried-over { background: color-mix(in oklab, var(--late) 6%, var(--card)); }
