@@ -48,7 +48,7 @@ main.flow > * { margin-block: 0; }
 .panel + .panel { border-top: 1px solid var(--rule); }
 .panel > * { margin: 0; }
 .panel > button { justify-self: start; }
-.panel h2 { font: 600 1.35rem var(--font-heading); }
+:is(.panel, dialog, .empty) h2 { font: 600 1.35rem var(--font-heading); overflow-wrap: anywhere; }
 
 /* A task, in the week or on a checklist. */
 .task .about { display: flex; align-items: start; gap: 0.625rem; padding-block: 0.5rem; }

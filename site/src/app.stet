@@ -9,10 +9,13 @@ import widgets/tooltips
 import ./rules/outline { EventId }
 import ./store
 import ./views/checklist_screen { ChecklistScreen }
+import ./views/closed_days_panel { ClosureDialog }
 import ./views/dates_screen { DatesScreen }
 import ./views/event_dialog { EventDialog }
 import ./views/exception_dialog { ExceptionDialog }
 import ./views/master_screen { MasterScreen }
+import ./views/notices { Notices }
+import ./views/series_menu { SeriesDialog, SeriesMenu }
 import ./views/task_dialog { TaskDialog }
 import ./views/week_screen { WeekOffset, WeekScreen }
 
@@ -60,10 +63,15 @@ view Frame(current: Screen, children: view()) {
     }
   >
     <TopBar current={current}/>
-    <main class="flow">children()</main>
+    <main class="flow">
+      <Notices/>
+      children()
+    </main>
     <ExceptionDialog/>
     <TaskDialog/>
     <EventDialog/>
+    <ClosureDialog/>
+    <SeriesDialog/>
     <toasts.ToastList/>
     <tooltips.Tooltips/>
   </div>
@@ -106,6 +114,7 @@ view TopBar(current: Screen) {
       >
         <Icon name={icons.redo_2}/>
       </button>
+      <SeriesMenu/>
     </div>
   </header>
 }

@@ -35,6 +35,7 @@ pub fn around(today: Day) -> Series {
 
 fn build(today: Day) -> Series {
   var series = Series("Author evenings")
+  series.is_example = true
   series.closed.close_weekday(sunday)
   series.closed.close_weekday(monday)
   add_tasks(edit series)

@@ -14,11 +14,15 @@ pub var today = read_today()
 
 var first_visit = example.around(read_today())
 var history = undo.History<Series>.new(max_steps: 200)
-live slot = storage.slot("series", @first_visit, on.outside_change: forget_history())
+
+live slot =
+  storage.slot("series", @first_visit, shows_notice: false, on.outside_change: forget_history())
 
 pub live series = @slot.value
 pub live events = @series.events_by_date()
 pub live items = agenda.all_items(@series)
+pub live has_save_failed = @slot.has_failed
+pub live is_unreadable = @slot.is_unreadable
 pub live can_undo = @history.can_undo()
 pub live can_redo = @history.can_redo()
 

@@ -9,10 +9,11 @@ import ./refusal { Refusal }
 
 pub type Series {
   pub name: Text,
-  pub closed: ClosedDays = ClosedDays(),
-  pub readonly outline: Outline = Outline(),
-  pub readonly events: Map<EventId, Event> = Map(),
-  next_event_id: EventId = 0,
+  pub is_example: Bool = false,
+  pub closed: ClosedDays,
+  pub readonly outline: Outline,
+  pub readonly events: Map<EventId, Event>,
+  next_event_id: EventId,
 }
   claim every id, event in @events { event.id == id and id < @next_event_id }
   claim every _, event in @events {
@@ -31,7 +32,15 @@ spec fn keeps_marks(before: Map<EventId, Event>, after: Map<EventId, Event>) -> 
   }
 }
 
-pub fn Series.new(name: Str) -> Series { Series { name } }
+pub fn Series.new(name: Str) -> Series {
+  Series { name, closed: ClosedDays(), outline: Outline(), events: Map(), next_event_id: 0 }
+}
+
+// Returns a series with no events. Its ids carry on, so that no new event gets an old one-off task.
+pub fn Series.successor(take self, name: Str, keeps_plan: Bool) -> Series {
+  blank = Series { ..Series(name), next_event_id: @next_event_id }
+  if keeps_plan { Series { ..blank, closed: @closed, outline: @outline } } else { blank }
+}
 
 pub fn Series.events_by_date(self) -> List<Event> {
   claim is_permutation(result, @events.values())

@@ -73,6 +73,9 @@ pub view ClosedDaysPanel() {
       <Icon name={icons.plus}/>"Add a closure"
     </button>
   </section>
+}
+
+pub view ClosureDialog() {
   if @adding_from is some(day) { <ClosureForm day={day}/> }
 }
 

@@ -10,7 +10,7 @@ pub view FormDialog(
   title: Str,
   subtitle: Str = "",
   submit: Str = "Save",
-  problem: Str,
+  problem: Str = "",
   on.submit,
   on.close,
   extras: view(),

@@ -1,0 +1,38 @@
+// What has to be said above every screen.
+import icons { Icon }
+import ../store
+import ./series_menu
+
+pub view Notices() {
+  if store.has_save_failed {
+    <p class="alert danger" role="alert">
+      "This browser couldn't save your changes. Download a backup before you leave."
+    </p>
+  }
+  if store.is_unreadable {
+    <p class="alert danger" role="alert">
+      "What was saved here can't be read, so this is the example. If you have a backup, restore it."
+    </p>
+  } else if store.series.is_example {
+    <Welcome/>
+  }
+}
+
+view Welcome() {
+  <aside class="welcome">
+    <p>
+      <strong>"Outline the preparations once, and every event gets a dated checklist. "</strong>
+      "This is an example to try."
+    </p>
+    <div class="row">
+      <button class="primary" on.click={series_menu.start_afresh()}>"Start my own"</button>
+      <button
+        class="ghost icon"
+        aria-label="Hide this note"
+        on.click={store.change(it => it.is_example = false)}
+      >
+        <Icon name={icons.x}/>
+      </button>
+    </div>
+  </aside>
+}

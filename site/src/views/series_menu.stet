@@ -1,0 +1,130 @@
+// What can be done to the series as a whole: renaming it, starting afresh, and backups.
+import browser
+import icons { Icon }
+import json
+import router
+import unicode
+import uploads
+import widgets/dialog
+import widgets/menus
+import ../rules/days
+import ../rules/series { Series }
+import ../store
+import ./forms { FormDialog }
+
+type Job = rename | start_afresh | restore
+
+var opened: Job? = none
+
+fn close() { @opened = none }
+
+pub fn start_afresh() { @opened = :start_afresh }
+
+fn download_backup() {
+  name = "countdown-backup-{days.to_date(store.today)}.json"
+  Files.download(File([json.encode(store.series)], name))
+}
+
+pub view SeriesMenu() {
+  <menus.Menu class="ghost icon" aria-label="More">
+    view label() { <Icon name={icons.ellipsis}/> }
+    <menus.MenuItem on.click={Window.print()}>"Print this screen"</menus.MenuItem>
+    <menus.MenuItem on.click={download_backup()}>"Download a backup"</menus.MenuItem>
+    <menus.MenuItem on.click={@opened = :restore}>"Restore a backup…"</menus.MenuItem>
+    <menus.MenuItem on.click={@opened = :rename}>"Rename the series…"</menus.MenuItem>
+    <menus.MenuItem on.click={start_afresh()}>"Start a new series…"</menus.MenuItem>
+  </menus.Menu>
+}
+
+pub view SeriesDialog() {
+  job = @opened else return
+
+  match job {
+    :rename => <Rename/>
+    :start_afresh => <StartAfresh/>
+    :restore => <Restore/>
+  }
+}
+
+fn name_from(typed: Str) -> Text {
+  name = unicode.trim(typed)
+  if name.is_empty() { "My events" } else { name }
+}
+
+view Rename() {
+  var typed = store.series.name
+
+  fn save() {
+    name = name_from(@typed)
+    store.change(it => it.name = name)
+    close()
+  }
+
+  <FormDialog title="Rename the series" on.submit={save()} on.close={close()}>
+    <label>"Name" <input autofocus autocomplete="off" value={edit @typed}/></label>
+  </FormDialog>
+}
+
+view StartAfresh() {
+  var typed = ""
+  var keeps_plan = false
+
+  fn start() {
+    (name, keeps) = (name_from(@typed), @keeps_plan)
+    store.change(it => it = it.successor(name, keeps), notice: "Started “{name}”.")
+    close()
+    router.push(if keeps { "?show=dates" } else { "?show=master" })
+  }
+
+  <FormDialog
+    title="Start a new series"
+    subtitle="It replaces “{store.series.name}”, with all its events and ticks"
+    submit="Start"
+    on.submit={start()}
+    on.close={close()}
+  >
+    view extras() {
+      <button type="button" class="ghost" on.click={download_backup()}>"Back it up first"</button>
+    }
+    <label>
+      "Name" <input autofocus autocomplete="off" placeholder="My events" value={edit @typed}/>
+    </label>
+    <label>
+      <input type="checkbox" checked={edit @keeps_plan}/>
+      "Keep the master outline and the closed days"
+    </label>
+  </FormDialog>
+}
+
+view Restore() {
+  var problem = ""
+
+  action read(files: List<File>) {
+    skip if running
+
+    file = files.first() else return
+    text = await Files.read_text(file)
+    restored = json.try_decode<Series>(text else "") else {
+      @problem = "That isn't a backup from this page, so nothing has changed."
+      return
+    }
+
+    store.change(it => it = copy restored, notice: "Restored “{restored.name}”.")
+    close()
+  }
+
+  <dialog.Dialog aria-label="Restore a backup" on.close={close()}>
+    <div class="stack">
+      <h2>"Restore a backup"</h2>
+      <p>"It replaces “{store.series.name}”, with all its events and ticks."</p>
+      <uploads.DropZone class="empty" on.files={read(value)}>
+        <p>"Drop the file here, or"</p>
+        <uploads.FileButton accept=".json" multiple={false} on.files={read(value)}>
+          "Choose a file"
+        </uploads.FileButton>
+      </uploads.DropZone>
+      if not @problem.is_empty() { <p class="alert danger" role="alert">{@problem}</p> }
+      <button on.click={close()}>"Cancel"</button>
+    </div>
+  </dialog.Dialog>
+}

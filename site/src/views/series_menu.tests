@@ -1,0 +1,88 @@
+import test_tabs { BrowserTab, css, open_tab }
+import ./fixture { ada, bo, open_evenings, set_date, stamps, titles }
+
+with test_tabs
+
+fn choose(tab: BrowserTab, item: Str) {
+  tab.click("More")
+  tab.click(item)
+}
+
+fn restore(tab: BrowserTab, contents: [u8]) {
+  tab.add_file("backup.json", "application/json", contents)
+  choose(tab, "Restore a backup…")
+  tab.drop_files(css(".drop-zone"), ["backup.json"])
+}
+
+test "a first visit goes from the example to a checklist of one's own" {
+  tab = open_tab("/")
+  tab.click("Start my own")
+  tab.type("Name", "Story time")
+  tab.click("Start")
+  expect not tab.is_visible("Start my own") and tab.title() == "Master · Story time"
+  tab.click("Add a task")
+  tab.type("Task", "Pick a book")
+  tab.click("Save")
+  tab.click("Checklists")
+  tab.click("Add events")
+  tab.click("Add")
+  tab.reload()
+  expect titles(tab) == ["Pick a book"] and stamps(tab) == ["Mon Mar 22"]
+}
+
+test "a new series can keep the master, without the old events' exceptions" {
+  tab = open_evenings(ada)
+  tab.click("Design")
+  tab.click("Add a one-off task")
+  tab.type("Task", "Banner")
+  tab.click("Save")
+  choose(tab, "Start a new series…")
+  tab.click("Keep the master outline and the closed days")
+  tab.click("Start")
+  tab.click("Add events")
+  tab.type("Date", "2027-03-18")
+  tab.click("Add")
+  tab.click("Checklists")
+  expect stamps(tab) == ["Sat Mar 6", "Wed Mar 3", "Fri Feb 26", "Thu Mar 18"]
+  expect not tab.is_checked("Design")
+}
+
+test "a backup carries the name, the ticks and the dates to another browser" {
+  tab = open_evenings(bo)
+  tab.click("Design")
+  set_date(tab, "Chairs", "2027-03-24")
+  choose(tab, "Rename the series…")
+  tab.type("Name", "Poetry")
+  tab.click("Save")
+  choose(tab, "Download a backup")
+
+  other = open_tab(bo, browser: "laptop")
+  restore(other, tab.downloads()[0].body)
+  expect other.title() == "Checklists · Poetry" and other.is_checked("Design")
+  expect stamps(other) == ["Mon Mar 15", "Fri Mar 12", "Sat Mar 6", "Wed Mar 24"]
+}
+
+test "a file that isn't a backup changes nothing" {
+  twice = `{"id":0,"title":"A","lead":1,"depth":0,"scope":"master"}`
+  repeated = `{"name":"A","closed":{},"events":[],"next_event_id":0,"outline":{"tasks":[`
+    + "{twice},{twice}]}}"
+  tab = open_evenings(ada)
+  for text in ["hello", `{"name":"some-package"}`, repeated] {
+    restore(tab, text.bytes)
+    expect tab.is_visible("That isn't a backup from this page, so nothing has changed.")
+    tab.click("Cancel")
+  }
+
+  expect tab.is_disabled("Undo")
+}
+
+test "the page says when it can't save, or can't read what was saved" {
+  tab = open_evenings(ada)
+  tab.set_storage_full(true)
+  tab.click("Design")
+  expect tab.has_text(css("main > .alert"), "couldn't save your changes")
+  tab.set_storage_full(false)
+  tab.store(:local, "series", "nonsense")
+  tab.reload()
+  expect tab.has_text(css("main > .alert"), "can't be read")
+}
