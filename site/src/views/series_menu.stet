@@ -7,6 +7,7 @@ import unicode
 import uploads
 import widgets/dialog
 import widgets/menus
+import ../rules/calendar_file
 import ../rules/days
 import ../rules/series { Series }
 import ../store
@@ -25,10 +26,15 @@ fn download_backup() {
   Files.download(File([json.encode(store.series)], name))
 }
 
+fn download_calendar() {
+  Files.download(File([calendar_file.write(store.series, Clock.now())], "countdown.ics"))
+}
+
 pub view SeriesMenu() {
   <menus.Menu class="ghost icon" aria-label="More">
     view label() { <Icon name={icons.ellipsis}/> }
     <menus.MenuItem on.click={Window.print()}>"Print this screen"</menus.MenuItem>
+    <menus.MenuItem on.click={download_calendar()}>"Export to a calendar"</menus.MenuItem>
     <menus.MenuItem on.click={download_backup()}>"Download a backup"</menus.MenuItem>
     <menus.MenuItem on.click={@opened = :restore}>"Restore a backup…"</menus.MenuItem>
     <menus.MenuItem on.click={@opened = :rename}>"Rename the series…"</menus.MenuItem>

@@ -86,3 +86,16 @@ test "the page says when it can't save, or can't read what was saved" {
   tab.reload()
   expect tab.has_text(css("main > .alert"), "can't be read")
 }
+
+test "the calendar file has each event, and each task that's still to do" {
+  tab = open_evenings(ada)
+  for title in ["Publicity", "Posters", "Design"] { tab.click(title) }
+  choose(tab, "Export to a calendar")
+  text = tab.downloads()[0].text()
+  lines = text.split_text("\r\n").list()
+  expect lines.filter_map(line => line.strip_prefix("SUMMARY:"))
+    == ["Ada", "Chairs (Ada)", "Bo", "Publicity (Bo)", "Posters (Bo)", "Design (Bo)", "Chairs (Bo)"]
+  expect lines.filter_map(line => line.strip_prefix("DTSTART;VALUE=DATE:2027"))
+    == ["0318", "0318", "0325", "0315", "0312", "0306", "0325"]
+  expect Set.of(lines.filter(line => line.starts_with("UID:"))).size == 7
+}
