@@ -82,6 +82,10 @@ fn Outline.children_named(self, parent: TaskId?, title: Str) -> List<Task> {
   @tasks.filter(task => unicode.name_key(task.title) == name and @parent_of(task.id)?.id == parent)
 }
 
+fn Outline.is_taken(self, parent: TaskId?, title: Str, scope: Scope) -> Bool {
+  @children_named(parent, title).any(other => overlap(other.scope, scope))
+}
+
 // Whether some checklist would have a task of each scope.
 table overlap(a: Scope, b: Scope) -> Bool {
   :removed        | _                => false
@@ -128,10 +132,7 @@ pub fn Outline.revise(edit self, id: TaskId, title: Str, lead: Lead) {
   position = @position_of(id)
   task = @tasks[position]
   is_renamed = unicode.name_key(title) != unicode.name_key(task.title)
-  namesakes = @children_named(@parent_of(id)?.id, title)
-  if is_renamed and namesakes.any(other => overlap(other.scope, task.scope)) {
-    fail Refusal.title_taken
-  }
+  if is_renamed and @is_taken(@parent_of(id)?.id, title, task.scope) { fail Refusal.title_taken }
 
   @tasks[position] = Task { ..task, title, lead }
 }
@@ -152,6 +153,9 @@ pub fn Outline.move(edit self, id: TaskId, parent: TaskId?, before: TaskId?) {
   end = @end_of(start)
   if parent is some(into) and start <= @position_of(into) < end { fail Refusal.inside_itself }
 
+  (task, is_rehung) = (@tasks[start], @parent_of(id)?.id != parent)
+  if is_rehung and @is_taken(parent, task.title, task.scope) { fail Refusal.title_taken }
+
   (last, depth) = @last_place_in(parent)
   target = if before is some(sibling) and @parent_of(sibling)?.id == parent {
     @position_of(sibling)
@@ -159,8 +163,8 @@ pub fn Outline.move(edit self, id: TaskId, parent: TaskId?, before: TaskId?) {
     last
   }
 
-  shift = depth - @tasks[start].depth
-  branch = @tasks[start..end].map(task => Task { ..task, depth: task.depth + shift })
+  shift = depth - task.depth
+  branch = @tasks[start..end].map(each => Task { ..each, depth: each.depth + shift })
   rest = @tasks[..start] + @tasks[end..]
   gap = if target >= end { target - branch.size } else { min(target, start) }
   @tasks = rest[..gap] + branch + rest[gap..]

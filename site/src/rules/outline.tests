@@ -32,6 +32,7 @@ test "a title can't be used twice under one parent, whatever its case" {
   outline.revise(room, "ROOM", 1)
   _ = outline.add(room, "Posters", 1, :master)
   expect drawn(outline) == "Publicity -Posters --Design ROOM -Posters"
+  expect outline.move(posters, room, none) fails :title_taken
 }
 
 test "removing a task takes its branch, but leaves a one-off task" {
