@@ -55,8 +55,11 @@ pub fn attempt(make_change: pure fn(edit Series) fails Refusal) -> Text? {
 // A button has nowhere to show a refusal, so it calls this. If the change takes something off the
 // screen, `notice` says so, in a toast that can undo it.
 pub fn change(make_change: pure fn(edit Series) fails Refusal, notice: Str = "") {
+  @slot.read_again()
+  before = copy @slot.value
   if attempt(make_change) is some(problem) { return toasts.show(problem, kind: :error) }
-  if not notice.is_empty() { offer_undo(notice) }
+  if notice.is_empty() { return }
+  if @slot.value == before { toasts.show(notice) } else { offer_undo(notice) }
 }
 
 // Any later change takes the toast away, since its button would then undo something else.

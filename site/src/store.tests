@@ -42,3 +42,25 @@ test "two tabs keep each other's ticks, and neither can undo the other's" {
     expect tab.texts(css(".done .title")) == ["Posters", "Design"]
   }
 }
+
+test "a change that changes nothing doesn't offer to undo the one before it" {
+  tab = open_evenings(ada)
+  tab.click("Design")
+  tab.add_file("same.json", "application/json", (tab.stored(:local, "series") else "").bytes)
+  tab.click("More")
+  tab.click("Restore a backup…")
+  tab.drop_files(css(".drop-zone"), ["same.json"])
+  expect tab.is_visible("Restored “Evenings”.") and not tab.is_visible("Undo that")
+}
+
+test "ticks stay on the screen while they can't be saved, and are saved once they can be" {
+  tab = open_evenings(ada)
+  tab.set_storage_full(true)
+  tab.click("Design")
+  tab.click("Posters")
+  expect tab.texts(css(".done .title")) == ["Posters", "Design"]
+  tab.set_storage_full(false)
+  tab.click("Chairs")
+  tab.reload()
+  expect tab.texts(css(".done .title")) == ["Posters", "Design", "Chairs"]
+}
