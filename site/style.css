@@ -29,7 +29,9 @@
 
 main.flow { display: grid; grid-template-columns: minmax(0, 1fr); align-content: start; gap: 1.25rem; max-width: 78rem; }
 h1 { font-size: 1.85rem; font-weight: 600; overflow-wrap: anywhere; }
-.brand { font: 600 1.15rem var(--font-heading); }
+.brand { min-width: 0; font: 600 1.15rem var(--font-heading); }
+.brand span { max-width: min(20rem, 100vw - 13rem); overflow: hidden; text-overflow: ellipsis; white-space: nowrap; }
+.shell > header .tools { flex-wrap: nowrap; }
 
 main.flow > * { margin-block: 0; }
 
@@ -50,6 +52,8 @@ main.flow > * { margin-block: 0; }
 .panel > button { justify-self: start; }
 :is(.panel, dialog, .empty) h2 { font: 600 1.35rem var(--font-heading); overflow-wrap: anywhere; }
 
+dialog { overflow-wrap: anywhere; }
+
 /* A task, in the week or on a checklist. */
 .task .about { display: flex; align-items: start; gap: 0.625rem; padding-block: 0.5rem; }
 .task .about > div { min-width: 0; overflow-wrap: anywhere; }
@@ -67,7 +71,7 @@ main.flow > * { margin-block: 0; }
 .task.skipped .title { font-style: italic; }
 
 .remarks { display: flex; flex-wrap: wrap; gap: 0 0.75rem; }
-.remark { color: var(--muted-foreground); font-size: 0.8125rem; }
+.remark { min-width: 0; color: var(--muted-foreground); font-size: 0.8125rem; }
 .remark svg { display: inline; width: 0.95em; height: 0.95em; margin-inline-end: 0.25em; vertical-align: -0.12em; }
 .remark.late { color: var(--late); font-weight: 600; }
 .remark.moved { color: var(--moved); }
@@ -97,4 +101,10 @@ main.flow > * { margin-block: 0; }
 @media (max-width: 40rem) {
   :root { --sheet-padding: 0.75rem; }
   h1 { font-size: 1.5rem; }
+}
+
+@media print {
+  .tools, .sheet > header button { display: none; }
+  .sheet { border: 0; print-color-adjust: exact; }
+  .task { break-inside: avoid; }
 }

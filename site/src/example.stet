@@ -40,7 +40,7 @@ fn build(today: Day) -> Series {
   series.closed.close_weekday(monday)
   add_tasks(edit series)
 
-  first_night = days.start_of_week(today, monday) + 7 + (thursday - monday)
+  first_night = days.start_of_week(today, monday) + 14 + (thursday - monday)
   for number, author in authors { _ = series.add_event(first_night + 28 * number, author) }
   training = first_night + 22
   series.closed.add_closure(Closure { first: training, last: training, reason: "Staff training" })

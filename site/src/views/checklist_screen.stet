@@ -30,8 +30,6 @@ pub view ChecklistScreen(wanted: EventId?) {
 
 view Checklist(event: Event) {
   live rows = store.series.rows(event)
-  live lines = timeline.lines(store.series.outline, @rows, event.day)
-  live span = timeline.span(@rows, event.day)
 
   <article class="sheet tint-{event.id % 6}">
     <header>
@@ -41,20 +39,35 @@ view Checklist(event: Event) {
       </hgroup>
       <Tools event={event}/>
     </header>
-    <div class="heads">
-      <Scale span={@span} event_day={event.day}>
-        view label(day) { {words.month_and_day(day)} }
-      </Scale>
-    </div>
-    <div class="rows">
-      <Backdrop span={@span}/>
-      <ul class="checklist">
-        for line in @lines key line.row.task.id {
-          <TaskRow event={event} line={line} span={@span}/>
-        }
-      </ul>
-    </div>
+    if @rows.is_empty() {
+      <div class="empty">
+        <h2>"Nothing to do yet"</h2>
+        <p>"The tasks in the master outline will appear here, with their dates."</p>
+        <a class="button primary" href="?show=master">"Write the master outline"</a>
+      </div>
+    } else {
+      <Tasks event={event} rows={@rows}/>
+    }
   </article>
+}
+
+view Tasks(event: Event, rows: [Row]) {
+  live lines = timeline.lines(store.series.outline, rows, event.day)
+  live span = timeline.span(rows, event.day)
+
+  <div class="heads">
+    <Scale span={@span} event_day={event.day}>
+      view label(day) { {words.month_and_day(day)} }
+    </Scale>
+  </div>
+  <div class="rows">
+    <Backdrop span={@span}/>
+    <ul class="checklist">
+      for line in @lines key line.row.task.id {
+        <TaskRow event={event} line={line} span={@span}/>
+      }
+    </ul>
+  </div>
 }
 
 view Tools(event: Event) {

@@ -71,5 +71,5 @@ test "the first event can be added from the empty screen" {
   tab = open_with(Series("New"), ada)
   tab.click("Add events")
   tab.click("Add")
-  expect card_dates(tab) == ["Mon Mar 29"]
+  expect card_dates(tab) == ["Mon Mar 29"] and tab.is_visible("Write the master outline")
 }

@@ -33,3 +33,5 @@
   .outline :global(.tree-row) { --indent: 0.75rem; padding-inline: 0 2.5rem; }
   .track { display: none; }
 }
+
+@media print { .hint { display: none; } }

@@ -30,6 +30,9 @@ pub view MasterScreen() {
       <OutlineTree/>
     }
   </article>
+  if store.events.is_empty() and not store.series.outline.master_tasks().is_empty() {
+    <p>"When it's ready, " <a href="?show=dates">"list the event dates and closed days"</a> "."</p>
+  }
 }
 
 // The tree knows a task by its id as text.

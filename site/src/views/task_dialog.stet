@@ -53,7 +53,7 @@ view TaskForm(start: Draft) {
   }
 
   fn remove(id: TaskId) {
-    notice = "Removed “{start.title}”. An event that has ticked or changed it keeps it."
+    notice = "Removed “{start.title}” and any subtasks, except where they're ticked or changed."
     store.change(it => _ = it.change_master(:remove(id)), notice: notice)
     close()
   }

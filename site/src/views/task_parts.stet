@@ -52,7 +52,11 @@ pub view Remarks(event_id: EventId, row: Row) {
   if row.is_overdue(store.today) {
     <span class="remark late">"{words.day_count(store.today - row.due)} late"</span>
   }
-  if row.status() == :skipped { <span class="remark">"Not needed"</span> }
+  if row.status() == :skipped {
+    <span class="remark">
+      if row.mark.is_skipped { "Not needed" } else { "Part of a task that isn't needed" }
+    </span>
+  }
   if @is_open and words.move_reason(row, store.series.closed) is some(reason) {
     <span class="remark moved"><Icon name={icons.corner_up_left}/>{reason}</span>
   }

@@ -33,7 +33,7 @@
   color: var(--card);
   font: 600 1.1rem var(--font-heading);
   text-decoration: none;
-  print-color-adjust: exact;
+  overflow-wrap: anywhere;
 }
 
 @media (max-width: 40rem) {
@@ -41,4 +41,5 @@
   .day:has(.task, .night) h2 { padding-bottom: 0; }
 }
 
-@media print { .week-links { display: none; } }
+.sheet > header { flex-wrap: nowrap; }
+.tools { flex: none; flex-wrap: nowrap; }

@@ -54,9 +54,9 @@ fn summary(week: agenda.Week) -> Text {
 }
 
 view WeekLinks(offset: WeekOffset) {
-  <div class="row week-links">
+  <div class="row tools">
     if offset != 0 {
-      <a class="button ghost" href="?show=week">"Back to this week"</a>
+      <a class="button ghost" href="?show=week">"Today"</a>
     }
     <a class="button icon" aria-label="Earlier week" href="?show=week&week={offset - 1}">
       <Icon name={icons.chevron_left}/>

@@ -33,7 +33,7 @@ test "other weeks show their own tasks, closed days and events" {
   tab.click("Later week")
   expect tab.texts(css("h1")) == ["In 2 weeks"] and tab.texts(css(".night")) == ["Ada"]
   expect titles(tab) == ["Publicity", "Chairs"]
-  tab.click("Back to this week")
+  tab.click(css("a", text: "Today"))
   tab.click("Earlier week")
   expect subtitle(tab) == "Feb 21 to Feb 27 · 1 task to do"
 }

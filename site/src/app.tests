@@ -1,0 +1,51 @@
+import test_tabs { css, open_tab }
+import ./views/fixture { ada, dates, master, open_evenings, open_with, week }
+
+with test_tabs
+
+test "every screen fits a phone, even with long names" {
+  var series = fixture.evenings()
+  long = "Supercalifragilisticexpialidocious".repeat(3)
+  series.name = long
+  series.revise_event(0, series.events_by_date()[0].day, long)
+  _ = series.change_master(:revise(1, long, 3))
+  tab = open_with(series, week)
+  tab.resize(360, 740)
+  for address in [week, ada, master, dates] {
+    tab.visit(address)
+    expect not tab.overflows_horizontally(css("html"))
+  }
+}
+
+test "another screen opens at its top, and Back returns" {
+  tab = open_tab(master)
+  tab.resize(900, 400)
+  tab.scroll_by(css("html"), 0.0, 500.0)
+  expect tab.bounding_box(css(".welcome")).y < 0.0
+  tab.click("Week")
+  expect tab.bounding_box(css(".welcome")).y > 0.0
+  tab.back()
+  expect tab.texts(css("h1")) == ["Master outline"]
+}
+
+fn wander(address: Str) { open_evenings(address).run_random_steps(60) }
+
+test "clicking and typing at random from the week breaks nothing" {
+  set_time_limit(120s)
+  wander(week)
+}
+
+test "clicking and typing at random from a checklist breaks nothing" {
+  set_time_limit(120s)
+  wander(ada)
+}
+
+test "clicking and typing at random from the master breaks nothing" {
+  set_time_limit(120s)
+  wander(master)
+}
+
+test "clicking and typing at random from the dates breaks nothing" {
+  set_time_limit(120s)
+  wander(dates)
+}
