@@ -34,9 +34,17 @@ pub fn ClosedDays.closure_on(self, day: Day) -> Closure? {
 pub fn ClosedDays.last_open_day(self, day: Day) -> Day {
   claim result <= day and not @is_closed(result)
   claim every later in (result + 1)..=day { @is_closed(later) }
+  claim terminates
 
+  // The search ends, because it passes the earliest closure and then comes to an open weekday.
+  spec open = [1, 2, 3, 4, 5, 6, 7].first_where(each => not @weekdays.has(each)) else 0
   var found = day
-  while @is_closed(found) { found -= 1 }
+  while @is_closed(found) {
+    decreases (max(0, found - days.first_day + 1), (weekday(found) - open).floor_mod(7))
+
+    found -= 1
+  }
+
   found
 }
 

@@ -6,9 +6,11 @@ pub type Day = Int
 
 pub const first_year = 2000
 pub const last_year = 2199
+pub const first_day = 10_957
+const last_day = 84_005
 
 // A date that someone may enter. The limits are there to catch a half-typed year.
-pub type ChosenDay = Int where 10_957 <= it <= 84_005
+pub type ChosenDay = Int where first_day <= it <= last_day
 
 // Monday is 1, and Sunday is 7.
 pub type Weekday = Int where 1 <= it <= 7
