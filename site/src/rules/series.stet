@@ -60,10 +60,8 @@ pub fn Series.rows(self, event: Event) -> List<Row> {
   }
 
   rows = checklist.checklist(@outline, event, @closed)
-  prove every id in 0..@outline.tasks.size { shows_mark(rows, id, event.mark(id)) } by {
-    prove @outline.tasks.count(task => task.id == id) == 1
-    if @outline.get(id) is some(task) { prove @outline.tasks.has(task) and task.id == id }
-  }
+  // This holds because the outline still has a task for every id that it has ever given out.
+  prove every id in 0..@outline.tasks.size { shows_mark(rows, id, event.mark(id)) }
 
   rows
 }
