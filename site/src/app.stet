@@ -2,7 +2,6 @@
 import calls { CallError }
 import icons { Icon }
 import router
-import site
 import widgets/shortcuts
 import widgets/toasts
 import widgets/tooltips
@@ -18,8 +17,6 @@ import ./views/notices { Notices }
 import ./views/series_menu { SeriesDialog, SeriesMenu }
 import ./views/task_dialog { TaskDialog }
 import ./views/week_screen { WeekOffset, WeekScreen }
-
-const config = site.Config { base: "./" }
 
 table Screen | label: Str {
   week       | "Week"
