@@ -70,3 +70,6 @@ pub fn from_event(days_before: Int) -> Text {
   if days_before == 0 { return "On the day" }
   "{day_count(days_before.abs())} {if days_before > 0 { "out" } else { "after" }}"
 }
+
+expect [98, 99, 100, 101, 102].map(day => countdown(day, 100))
+  == ["2 days ago", "Yesterday", "Today", "Tomorrow", "In 2 days"]

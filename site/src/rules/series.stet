@@ -60,6 +60,7 @@ pub fn Series.rows(self, event: Event) -> List<Row> {
   }
 
   rows = checklist.checklist(@outline, event, @closed)
+
   // This holds because the outline still has a task for every id that it has ever given out.
   prove every id in 0..@outline.tasks.size { shows_mark(rows, id, event.mark(id)) }
 

@@ -43,6 +43,7 @@ test "the timeline puts each bead on its deadline, and shades the closed days" {
   for row, (bead, parent) in [("42%", "90%"), ("30%", "42%"), ("10%", "30%"), ("90%", "90%")] {
     expect tab.attribute(css(".task:nth-child({row + 1}) .bead"), "cx") == bead
     expect tab.attribute(css(".task:nth-child({row + 1}) .arm"), "x1") == parent
+    expect tab.attribute(css(".task:nth-child({row + 1}) line[y1='0'][y2='50%']"), "x1") == parent
   }
 
   expect tab.attribute(css(".landing"), "cx") == "50%"

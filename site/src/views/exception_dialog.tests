@@ -70,3 +70,15 @@ test "an open dialog keeps a tick that another tab has made meanwhile" {
   tab.click("Save")
   expect tab.is_checked("Posters") and tab.is_visible("Blue")
 }
+
+test "adding a note keeps a date that was set by hand, and a skip" {
+  tab = open_evenings(ada)
+  set_date(tab, "Chairs", "2027-03-16")
+  tab.click("Change Chairs")
+  tab.click("Not needed this time")
+  tab.click("Save")
+  tab.click("Change Chairs")
+  tab.type("Note", "Standing room")
+  tab.click("Save")
+  expect stamps(tab).last() == "Tue Mar 16" and tab.texts(css(".skipped .title")) == ["Chairs"]
+}

@@ -34,3 +34,13 @@ test "the keys move a task too" {
   tab.press("alt+shift+up")
   expect tab.texts(css(".title")) == ["Chairs", "Publicity", "Posters", "Design"]
 }
+
+test "a branch stays folded, until a subtask is added to it" {
+  tab = open_evenings(master)
+  tab.press_in(css(".outline"), "left")
+  expect tab.texts(css(".outline .title")) == ["Publicity", "Chairs"]
+  tab.click("Add a subtask to Publicity")
+  tab.type("Task", "Press")
+  tab.click("Save")
+  expect tab.texts(css(".outline .title")) == ["Publicity", "Posters", "Design", "Press", "Chairs"]
+}

@@ -142,3 +142,13 @@ test "unticking a task that has left the master says where it went" {
   tab.click("Undo that")
   expect tab.is_checked("Chairs")
 }
+
+test "renaming a task that comes after its parent leaves it after" {
+  var series = fixture.evenings()
+  _ = series.change_master(:add(none, "Thanks", -2))
+  tab = fixture.open_with(series, master)
+  edit_in_master(tab, "Thanks")
+  tab.type("Task", "Send a card")
+  tab.click("Save")
+  expect tab.texts(css(".outline .words")).last() == "Send a card 2 days after the event"
+}
