@@ -29,3 +29,21 @@ pub data Event {
 pub Event is Json
 
 pub fn Event.mark(self, task: TaskId) -> Mark { @marks.get(task) else Mark {} }
+
+// Gives one task's mark to another that has replaced it, unless that has a mark of its own.
+pub fn Event.hand_over(edit self, from: TaskId, to: TaskId) {
+  spec was = old self
+  claim @id == was.id
+  claim every task, _ in @marks { task == to or was.marks.has(task) }
+
+  // No mark is lost. Each is where it was, or has gone to the new task.
+  claim every task: TaskId {
+    was.mark(task).is_blank()
+      or @mark(task) == was.mark(task)
+      or (task == from and @mark(to) == was.mark(from))
+  }
+
+  if not @mark(to).is_blank() { return }
+  moved = @marks.swap_remove(from) else return
+  @marks[to] = moved
+}

@@ -82,6 +82,12 @@ fn Outline.children_named(self, parent: TaskId?, title: Str) -> List<Task> {
   @tasks.filter(task => unicode.name_key(task.title) == name and @parent_of(task.id)?.id == parent)
 }
 
+// Returns the removed tasks that had the same title and parent as this one.
+pub fn Outline.forerunners(self, id: TaskId) -> List<Task> {
+  task = @get(id) else return []
+  @children_named(@parent_of(id)?.id, task.title).filter(other => other.scope == :removed)
+}
+
 fn Outline.is_taken(self, parent: TaskId?, title: Str, scope: Scope) -> Bool {
   @children_named(parent, title).any(other => overlap(other.scope, scope))
 }

@@ -20,9 +20,14 @@ pub type Series {
     every task, _ in event.marks { 0 <= task < @outline.tasks.size }
   }
   // Only a method that's meant to can change a tick, a date set by hand, a skip or a note.
-  claim every method except [set_mark, tick, untick, remove_one_off, remove_event] {
-    keeps_marks(old @events, @events)
-  }
+  claim every method except [
+    merge_namesakes,
+    set_mark,
+    tick,
+    untick,
+    remove_one_off,
+    remove_event,
+  ] { keeps_marks(old @events, @events) }
 
 pub Series is Json
 
@@ -101,6 +106,16 @@ pub fn Series.change_master(edit self, change: MasterChange) -> TaskId {
       @outline.remove(id)
       id
     }
+  }
+}
+
+// A master task takes on the marks of the removed tasks that it stands in for, such as another
+// event's one-off task of the same name. Otherwise that event would list both.
+pub fn Series.merge_namesakes(edit self, id: TaskId) {
+  task = @outline.get(id) else return
+  if task.scope != :master { return }
+  for earlier in @outline.forerunners(id) {
+    for _, edit event in @events { event.hand_over(earlier.id, id) }
   }
 }
 

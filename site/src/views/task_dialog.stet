@@ -46,10 +46,7 @@ view TaskForm(start: Draft) {
 
   fn promote() {
     entered = copy @entry
-    @problem = store.attempt(it => {
-      id = entered.save(edit it)
-      _ = it.change_master(:promote(id))
-    }) else return close()
+    @problem = store.attempt(it => entered.promote(edit it)) else return close()
   }
 
   fn remove(id: TaskId) {

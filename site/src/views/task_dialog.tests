@@ -152,3 +152,18 @@ test "renaming a task that comes after its parent leaves it after" {
   tab.click("Save")
   expect tab.texts(css(".outline .words")).last() == "Send a card 2 days after the event"
 }
+
+test "a task that was a one-off in two events is listed once in each, with its tick" {
+  tab = open_evenings(bo)
+  add_banner(tab)
+  tab.click("Banner")
+  tab.visit(ada)
+  add_banner(tab)
+  tab.click("Change Banner")
+  tab.click("Name and timing…")
+  tab.click("Add to the master")
+  expect not tab.is_checked("Banner")
+  tab.visit(bo)
+  expect titles(tab) == ["Publicity", "Posters", "Design", "Banner", "Chairs"]
+  expect tab.is_checked("Banner") and stamps(tab)[3] == "Sat Mar 13"
+}
