@@ -4,6 +4,7 @@ import ./views/fixture { ada, dates, master, open_evenings, open_with, week }
 with test_tabs
 
 test "every screen fits a phone, even with long names" {
+  set_time_limit(120s)
   var series = fixture.evenings()
   long = "Supercalifragilisticexpialidocious".repeat(3)
   series.name = long

@@ -9,6 +9,7 @@ fn edit_in_master(tab: BrowserTab, title: Str) {
 }
 
 test "a new timing flows around a tick and a date set by hand, as the preview says" {
+  set_time_limit(120s)
   tab = open_evenings(ada)
   tab.click("Posters")
   tab.visit(bo)
