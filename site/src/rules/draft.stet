@@ -39,21 +39,12 @@ pub fn Draft.save(self, edit series: Series) -> TaskId fails Refusal {
     return task
   }
 
-  id = @save_in_master(edit series, title, lead)
-  series.merge_namesakes(id)
-  id
-}
-
-fn Draft.save_in_master(self, edit series: Series, title: Str, lead: Lead) -> TaskId {
   id = @id else return series.change_master(:add(@parent, title, lead))
-  _ = series.change_master(:revise(id, title, lead))
-  if series.outline.parent_of(id)?.id == @parent { return id }
-  series.change_master(:move(id, @parent, none))
+  series.change_master(:revise_and_move(id, title, lead, @parent))
 }
 
 // Saves a one-off task, and puts it in the master.
 pub fn Draft.promote(self, edit series: Series) fails Refusal {
   id = @save(edit series)
   _ = series.change_master(:promote(id))
-  series.merge_namesakes(id)
 }

@@ -155,12 +155,24 @@ pub fn Outline.remove(edit self, id: TaskId) {
 
 // Moves a task, with those under it, into `parent`. It goes just above the child `before`, or last.
 pub fn Outline.move(edit self, id: TaskId, parent: TaskId?, before: TaskId?) {
+  (task, is_rehung) = (@tasks[@position_of(id)], @parent_of(id)?.id != parent)
+  if is_rehung and @is_taken(parent, task.title, task.scope) { fail Refusal.title_taken }
+  @move_branch(id, parent, before)
+}
+
+// This is one step, since only the new title has to be free, and only under the new parent.
+pub fn Outline.revise_and_move(edit self, id: TaskId, title: Str, lead: Lead, parent: TaskId?) {
+  if @parent_of(id)?.id == parent { return @revise(id, title, lead) }
+  if @is_taken(parent, title, @tasks[@position_of(id)].scope) { fail Refusal.title_taken }
+  @move_branch(id, parent, none)
+  position = @position_of(id)
+  @tasks[position] = Task { ..@tasks[position], title, lead }
+}
+
+fn Outline.move_branch(edit self, id: TaskId, parent: TaskId?, before: TaskId?) {
   start = @position_of(id)
   end = @end_of(start)
   if parent is some(into) and start <= @position_of(into) < end { fail Refusal.inside_itself }
-
-  (task, is_rehung) = (@tasks[start], @parent_of(id)?.id != parent)
-  if is_rehung and @is_taken(parent, task.title, task.scope) { fail Refusal.title_taken }
 
   (last, depth) = @last_place_in(parent)
   target = if before is some(sibling) and @parent_of(sibling)?.id == parent {
@@ -169,7 +181,7 @@ pub fn Outline.move(edit self, id: TaskId, parent: TaskId?, before: TaskId?) {
     last
   }
 
-  shift = depth - task.depth
+  shift = depth - @tasks[start].depth
   branch = @tasks[start..end].map(each => Task { ..each, depth: each.depth + shift })
   rest = @tasks[..start] + @tasks[end..]
   gap = if target >= end { target - branch.size } else { min(target, start) }

@@ -21,6 +21,7 @@ pub type Series {
   }
   // Only a method that's meant to can change a tick, a date set by hand, a skip or a note.
   claim every method except [
+    change_master,
     merge_namesakes,
     set_mark,
     tick,
@@ -81,11 +82,18 @@ pub type MasterChange =
   | add(parent: TaskId?, title: Text, lead: Lead)
   | revise(id: TaskId, title: Text, lead: Lead)
   | move(id: TaskId, parent: TaskId?, before: TaskId?)
+  | revise_and_move(id: TaskId, title: Text, lead: Lead, parent: TaskId?)
   | remove(id: TaskId)
   | promote(id: TaskId)
 
 // Returns the task that was changed.
 pub fn Series.change_master(edit self, change: MasterChange) -> TaskId {
+  id = @change_outline(change)
+  @merge_namesakes(id)
+  id
+}
+
+fn Series.change_outline(edit self, change: MasterChange) -> TaskId {
   claim identical(@events, old @events)
 
   match change {
@@ -96,6 +104,10 @@ pub fn Series.change_master(edit self, change: MasterChange) -> TaskId {
     }
     :move(id, parent, before) => {
       @outline.move(id, parent, before)
+      id
+    }
+    :revise_and_move(id, title, lead, parent) => {
+      @outline.revise_and_move(id, title, lead, parent)
       id
     }
     :promote(id) => {
@@ -111,7 +123,7 @@ pub fn Series.change_master(edit self, change: MasterChange) -> TaskId {
 
 // A master task takes on the marks of the removed tasks that it stands in for, such as another
 // event's one-off task of the same name. Otherwise that event would list both.
-pub fn Series.merge_namesakes(edit self, id: TaskId) {
+fn Series.merge_namesakes(edit self, id: TaskId) {
   task = @outline.get(id) else return
   if task.scope != :master { return }
   for earlier in @outline.forerunners(id) {

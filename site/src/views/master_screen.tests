@@ -1,5 +1,5 @@
 import test_tabs { BrowserTab, css }
-import ./fixture { ada, master, open_evenings, stamps }
+import ./fixture { ada, master, open_evenings, open_with, stamps, titles }
 
 with test_tabs
 
@@ -33,6 +33,37 @@ test "the keys move a task too" {
   tab.press_in(css(".outline"), "end")
   tab.press("alt+shift+up")
   expect tab.texts(css(".title")) == ["Chairs", "Publicity", "Posters", "Design"]
+}
+
+type Way = by_form | by_dragging | by_keys
+
+test "a task that's moved beside a removed one of its name is listed once, with the tick" {
+  set_time_limit(120s)
+  (design, chairs) = (2, 3)
+  var series = fixture.evenings()
+  _ = series.change_master(:move(design, chairs, none))
+  series.tick(0, design)
+  _ = series.change_master(:remove(design))
+  _ = series.change_master(:add(none, "Design", 2))
+
+  tab = open_with(series, master)
+  match each(Way.by_form, Way.by_dragging, Way.by_keys) {
+    :by_form => {
+      tab.click(css(".outline .title", text: "Design"))
+      tab.type("Hangs from", "Chairs")
+      tab.click("Save")
+    }
+    :by_dragging => tab.drag(css(".title", text: "Design"), css(".title", text: "Chairs"))
+    :by_keys => {
+      tab.press_in(css(".outline"), "end")
+      tab.press("alt+shift+right")
+    }
+  }
+
+  tab.visit(ada)
+  expect titles(tab) == ["Publicity", "Posters", "Chairs", "Design"]
+  expect tab.is_checked("Design") and stamps(tab)[3] == "Sat Mar 13"
+  expect not tab.is_visible("No longer in the master")
 }
 
 test "a branch stays folded, until a subtask is added to it" {

@@ -1,0 +1,76 @@
+// What happens where two tasks of one name meet, through the calls that the forms make.
+import ./helpers { day }
+import ./days
+
+const january = 0
+const february = 1
+const publicity = 0
+const room = 1
+const posters = 2
+
+// No day is closed, and the events are on January 31 and February 28.
+fn sample() -> Series {
+  var series = Series("Evenings")
+  _ = series.add_event(day("2027-01-31"), "")
+  _ = series.add_event(day("2027-02-28"), "")
+  _ = Draft { title: "Publicity", days: 10 }.save(edit series)
+  _ = Draft { title: "Room", days: 1 }.save(edit series)
+  _ = Draft { parent: publicity, title: "Posters", days: 3 }.save(edit series)
+  series
+}
+
+fn form(series: Series, id: TaskId) -> Draft {
+  of_task(series.outline, series.outline.get(id) else panic("no such task"))
+}
+
+// Draws a checklist on one line. Each task has a dash for each level, and its day of the month.
+fn drawn(series: Series, id: EventId) -> Text {
+  rows = series.rows(series.events.get(id) else panic("no such event"))
+  parts = rows.map(row => {
+    tick: Str = if row.mark.is_ticked() { "✓" } else { "" }
+    "{"-".repeat(row.task.depth)}{row.task.title} {days.to_date(row.due).day}{tick}"
+  })
+
+  parts.join(", ")
+}
+
+test "a task that's moved beside a removed one of its name takes its tick, however it's moved" {
+  var series = sample()
+  series.tick(january, posters)
+  _ = series.change_master(:remove(posters))
+  other = Draft { parent: room, title: "Posters", days: 5 }.save(edit series)
+
+  var dragged = copy series
+  _ = dragged.change_master(:move(other, publicity, none))
+  _ = Draft { ..form(series, other), parent: publicity }.save(edit series)
+  expect dragged == series
+  expect drawn(series, january) == "Publicity 21, -Posters 18✓, Room 30"
+  expect drawn(series, february) == "Publicity 18, -Posters 13, Room 27"
+}
+
+test "an event that has ticked both a task and its replacement keeps both ticks" {
+  var series = sample()
+  flyers = Draft { parent: publicity, title: "Flyers", days: 5 }.save(edit series)
+  series.tick(january, posters)
+  series.tick(january, flyers)
+  _ = series.change_master(:remove(posters))
+  _ = Draft { ..form(series, flyers), title: "Posters" }.save(edit series)
+  expect drawn(series, january) == "Publicity 21, -Posters 18✓, -Posters 16✓, Room 30"
+}
+
+test "a task that's renamed and moved at once meets only the names where it ends up" {
+  var series = sample()
+  _ = Draft { ..form(series, posters), title: "Room", parent: room }.save(edit series)
+  _ = Draft { ..form(series, room), title: "Publicity", parent: publicity }.save(edit series)
+  expect drawn(series, january) == "Publicity 21, -Publicity 20, --Room 17"
+
+  series = sample()
+  series.tick(january, room)
+  _ = series.change_master(:remove(room))
+  chairs = Draft { title: "Chairs", days: 2 }.save(edit series)
+  expect Draft { ..form(series, chairs), title: "Posters", parent: publicity }.save(
+    edit series
+  ) fails :title_taken
+  _ = Draft { ..form(series, chairs), title: "Room", parent: publicity }.save(edit series)
+  expect drawn(series, january) == "Publicity 21, -Posters 18, -Room 19, Room 30✓"
+}
