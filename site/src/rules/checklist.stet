@@ -32,6 +32,11 @@ pub fn asks_for(task: Task, event: Event) -> Bool {
   task.scope == :master or task.scope == :one_off(event.id)
 }
 
+// A task that has left the master stays on the checklist of an event that has marked it.
+pub fn is_listed(task: Task, event: Event) -> Bool {
+  asks_for(task, event) or not event.mark(task.id).is_blank()
+}
+
 // The rule for a deadline, as the brief gives it.
 spec fn is_dated_rightly(row: Row, closed: ClosedDays) -> Bool {
   if row.mark.date_by_hand is some(day) { return row.due == day }
@@ -82,7 +87,6 @@ pub fn schedule(outline: Outline, event: Event, closed: ClosedDays) -> List<Row>
   rows
 }
 
-// A task that has left the master stays on the checklist of an event that has marked it.
 pub fn checklist(outline: Outline, event: Event, closed: ClosedDays) -> List<Row> {
   // No task appears twice, and none that the event needs is missing.
   claim every id: TaskId { result.count(row => row.task.id == id) <= 1 }
@@ -107,7 +111,7 @@ pub fn checklist(outline: Outline, event: Event, closed: ClosedDays) -> List<Row
     prove rows.count(row => row.task.id == id) == outline.tasks.count(task => task.id == id)
   }
 
-  rows.filter(row => asks_for(row.task, event) or not row.mark.is_blank())
+  rows.filter(row => is_listed(row.task, event))
 }
 
 // Skipped tasks count toward neither number.

@@ -1,4 +1,5 @@
 // What happens where two tasks of one name meet, through the calls that the forms make.
+import ./event { Mark }
 import ./helpers { day }
 import ./days
 
@@ -73,4 +74,50 @@ test "a task that's renamed and moved at once meets only the names where it ends
   ) fails :title_taken
   _ = Draft { ..form(series, chairs), title: "Room", parent: publicity }.save(edit series)
   expect drawn(series, january) == "Publicity 21, -Posters 18, -Room 19, Room 30✓"
+}
+
+fn add_one_off(
+  edit series: Series,
+  event: EventId,
+  parent: TaskId?,
+  title: Str,
+  days: Int,
+) -> TaskId {
+  Draft { only_for: event, parent, title, days }.save(edit series)
+}
+
+test "a replaced task's subtasks count from the task that replaced it" {
+  var series = sample()
+  banner = add_one_off(edit series, january, room, "Banner", 2)
+  ink = add_one_off(edit series, january, banner, "Ink", 1)
+  _ = add_one_off(edit series, january, ink, "Order", 4)
+  series.set_mark(january, banner, Mark { date_by_hand: day("2027-01-12") })
+  promoted = add_one_off(edit series, february, room, "Banner", 5)
+  form(series, promoted).promote(edit series)
+  expect drawn(series, january)
+    == "Publicity 21, -Posters 18, Room 30, -Banner 12, --Ink 11, ---Order 7"
+  expect drawn(series, february) == "Publicity 18, -Posters 15, Room 27, -Banner 22"
+
+  series.set_mark(january, promoted, Mark {})
+  expect drawn(series, january).ends_with("-Banner 25, --Ink 24, ---Order 20")
+}
+
+test "when a branch replaces another, their subtasks of one name become one" {
+  var series = sample()
+  design = Draft { parent: posters, title: "Design", days: 2 }.save(edit series)
+  sketch = Draft { parent: design, title: "Sketch", days: 1 }.save(edit series)
+  series.tick(january, design)
+  series.set_mark(february, sketch, Mark { note: "Ask Sam" })
+  _ = add_one_off(edit series, february, posters, "Print", 9)
+  _ = series.change_master(:remove(posters))
+
+  other = Draft { parent: room, title: "Posters", days: 5 }.save(edit series)
+  for title in ["Design", "Print"] {
+    _ = Draft { parent: other, title, days: 4 }.save(edit series)
+  }
+
+  _ = series.change_master(:move(other, publicity, none))
+  expect drawn(series, january) == "Publicity 21, -Posters 16, --Design 16✓, --Print 12, Room 30"
+  expect drawn(series, february)
+    == "Publicity 18, -Posters 13, --Design 9, ---Sketch 8, --Print 9, Room 27"
 }

@@ -64,6 +64,16 @@ fn Outline.end_of(self, position: Size) -> Size {
   end
 }
 
+// Returns a task and all that are under it.
+pub fn Outline.branch(self, id: TaskId) -> [Task] {
+  start = @tasks.find_where(task => task.id == id) else return []
+  @tasks[start..@end_of(start)]
+}
+
+pub fn Outline.children(self, id: TaskId) -> List<Task> {
+  @branch(id).filter(task => @parent_of(task.id)?.id == id)
+}
+
 // Returns the master tasks that a task could hang from, which leaves out its own branch.
 pub fn Outline.possible_parents(self, id: TaskId?) -> List<Task> {
   start = @tasks.find_where(task => id == task.id) else return @master_tasks()
@@ -82,10 +92,10 @@ fn Outline.children_named(self, parent: TaskId?, title: Str) -> List<Task> {
   @tasks.filter(task => unicode.name_key(task.title) == name and @parent_of(task.id)?.id == parent)
 }
 
-// Returns the removed tasks that had the same title and parent as this one.
-pub fn Outline.forerunners(self, id: TaskId) -> List<Task> {
+// Returns the tasks that have the same title and parent as this one, itself included.
+pub fn Outline.namesakes(self, id: TaskId) -> List<Task> {
   task = @get(id) else return []
-  @children_named(@parent_of(id)?.id, task.title).filter(other => other.scope == :removed)
+  @children_named(@parent_of(id)?.id, task.title)
 }
 
 fn Outline.is_taken(self, parent: TaskId?, title: Str, scope: Scope) -> Bool {
@@ -119,6 +129,19 @@ pub fn Outline.add(edit self, parent: TaskId?, title: Str, lead: Lead, scope: Sc
   id = @tasks.size
   @tasks.insert(position, Task { id, title, lead, depth, scope })
   id
+}
+
+// Adds a task with another's title and lead as the last child of `parent`, even beside a namesake.
+pub fn Outline.add_copy(edit self, task: Task, parent: TaskId, scope: Scope) -> TaskId {
+  (above, id) = (@position_of(parent), @tasks.size)
+  @tasks.insert(@end_of(above), Task { ..task, id, depth: @tasks[above].depth + 1, scope })
+  id
+}
+
+// Removes a task if it's one of the event's own, and leaves those under it.
+pub fn Outline.retire(edit self, id: TaskId, event: EventId) {
+  position = @position_of(id)
+  if @tasks[position].scope == :one_off(event) { @tasks[position].scope = :removed }
 }
 
 // Puts a task in the master, where it takes over from any one-off tasks that had its title.

@@ -4,6 +4,7 @@ import ./checklist { Row }
 import ./closed_days { ClosedDays }
 import ./days { ChosenDay }
 import ./event { Event, Mark }
+import ./namesakes
 import ./outline { EventId, Lead, Outline, TaskId }
 import ./refusal { Refusal }
 
@@ -121,14 +122,13 @@ fn Series.change_outline(edit self, change: MasterChange) -> TaskId {
   }
 }
 
-// A master task takes on the marks of the removed tasks that it stands in for, such as another
-// event's one-off task of the same name. Otherwise that event would list both.
+// A master task takes on the marks and subtasks of the removed tasks that it stands in for, such as
+// another event's one-off task of the same name. Otherwise that event would list both.
 fn Series.merge_namesakes(edit self, id: TaskId) {
   task = @outline.get(id) else return
-  if task.scope != :master { return }
-  for earlier in @outline.forerunners(id) {
-    for _, edit event in @events { event.hand_over(earlier.id, id) }
-  }
+  found = @outline.namesakes(id)
+  if task.scope != :master or found.size == 1 { return }
+  for _, edit event in @events { namesakes.merge(edit @outline, edit event, found) }
 }
 
 pub fn Series.add_event(edit self, day: ChosenDay, name: Str) -> EventId {

@@ -1,0 +1,52 @@
+// Keeps a task from being listed twice where two of the same name and parent meet. It works for one
+// event at a time. Other events may have kept the same removed tasks, so it never moves or changes
+// one, and gives this event a copy in the new place.
+import ./checklist { is_listed }
+import ./event { Event }
+import ./outline { Outline, Task, TaskId }
+import ./refusal { Refusal }
+
+// Whether the event lists this task, or one that counts from it.
+pub fn needs(outline: Outline, event: Event, id: TaskId) -> Bool {
+  outline.branch(id).any(task => is_listed(task, event))
+}
+
+// A master task outlasts the event's own, and that outlasts one that it has only kept.
+fn rank(task: Task, event: Event) -> Int {
+  if task.scope == :master { 0 } else if task.scope == :one_off(event.id) { 1 } else { 2 }
+}
+
+// Has one of some namesakes take over from the others that the event needs.
+pub fn merge(edit outline: Outline, edit event: Event, namesakes: [Task]) fails Refusal {
+  needed = namesakes.filter(task => needs(outline, event, task.id))
+  heir = needed.min_by(task => rank(task, event)) else return
+  for task in needed {
+    if task.id != heir.id { take_over(edit outline, edit event, task, heir.id) }
+  }
+}
+
+// Gives the heir a task's mark and its subtasks. If both are marked, the task stays with its mark.
+fn take_over(edit outline: Outline, edit event: Event, task: Task, heir: TaskId) fails Refusal {
+  if task.scope == :master { return }
+  outline.retire(task.id, event.id)
+  event.hand_over(task.id, heir)
+  for child in outline.children(task.id) {
+    if not needs(outline, event, child.id) { continue }
+    twin = twin_under(edit outline, event, child, heir)
+    take_over(edit outline, edit event, child, twin)
+    merge(edit outline, edit event, outline.namesakes(twin))
+  }
+}
+
+// Returns a task like this one, under another parent. Events share a removed one where they can, so
+// that the outline doesn't grow with their number.
+fn twin_under(edit outline: Outline, event: Event, task: Task, parent: TaskId) -> TaskId {
+  if task.scope == :one_off(event.id) { return outline.add_copy(task, parent, task.scope) }
+  spare = outline.children(parent).first_where(other => {
+    other.scope == :removed
+      and (other.title, other.lead) == (task.title, task.lead)
+      and not needs(outline, event, other.id)
+  })
+
+  spare?.id else outline.add_copy(task, parent, :removed)
+}
