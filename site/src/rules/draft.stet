@@ -35,8 +35,7 @@ pub fn Draft.save(self, edit series: Series) -> TaskId fails Refusal {
   if title.is_empty() { fail Refusal.no_title }
   if @only_for is some(event) {
     task = @id else return series.add_one_off(event, @parent, title, lead)
-    series.revise_one_off(task, title, lead)
-    return task
+    return series.revise_one_off(event, task, title, lead)
   }
 
   id = @id else return series.change_master(:add(@parent, title, lead))

@@ -1,4 +1,5 @@
 // What happens where two tasks of one name meet, through the calls that the forms make.
+import json
 import ./event { Mark }
 import ./helpers { day }
 import ./days
@@ -120,4 +121,53 @@ test "when a branch replaces another, their subtasks of one name become one" {
   expect drawn(series, january) == "Publicity 21, -Posters 16, --Design 16✓, --Print 12, Room 30"
   expect drawn(series, february)
     == "Publicity 18, -Posters 13, --Design 9, ---Sketch 8, --Print 9, Room 27"
+}
+
+// Both events have kept Posters and its subtask, which the master no longer has.
+fn kept_by_both() -> Series {
+  var series = sample()
+  design = Draft { parent: posters, title: "Design", days: 2 }.save(edit series)
+  for event in [january, february] {
+    for task in [posters, design] { series.set_mark(event, task, Mark { note: "Ask Sam" }) }
+  }
+
+  _ = series.change_master(:remove(posters))
+  series
+}
+
+const january_as_kept = "Publicity 21, -Posters 18, --Design 16, Room 30"
+
+test "a one-off task takes over a kept task of its name, for its own event alone" {
+  var series = kept_by_both()
+  own = if each(true, false) {
+    add_one_off(edit series, february, publicity, "POSTERS", 8)
+  } else {
+    flyers = add_one_off(edit series, february, publicity, "Flyers", 8)
+    Draft { ..form(series, flyers), title: "POSTERS" }.save(edit series)
+  }
+
+  expect drawn(series, february) == "Publicity 18, -POSTERS 10, --Design 8, Room 27"
+  expect series.row(february, own).mark.note == "Ask Sam"
+  expect drawn(series, january) == january_as_kept
+
+  _ = Draft { ..form(series, own), title: "Signs", days: 1 }.save(edit series)
+  expect drawn(series, february) == "Publicity 18, -Signs 17, --Design 15, Room 27"
+  expect drawn(series, january) == january_as_kept
+
+  series.remove_one_off(february, own)
+  expect drawn(series, february) == "Publicity 18, --Design 15, Room 27"
+  expect drawn(series, january) == january_as_kept
+}
+
+// An earlier version of the page saved this when February added a task that January had kept.
+test "changing a one-off task that another event shares leaves that event's as it was" {
+  saved = json.encode(kept_by_both())
+  removed = `"title":"Posters","lead":3,"depth":1,"scope":"removed"`
+  shared = saved.replace(removed, removed.replace(`"removed"`, `{"one_off":1}`))
+  var series = json.try_decode<Series>(shared) else panic("it's a series")
+  expect form(series, posters).only_for == february
+
+  _ = Draft { ..form(series, posters), title: "Signs", days: 1 }.save(edit series)
+  expect drawn(series, february) == "Publicity 18, -Signs 17, --Design 15, Room 27"
+  expect drawn(series, january) == january_as_kept
 }

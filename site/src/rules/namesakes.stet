@@ -25,13 +25,20 @@ pub fn merge(edit outline: Outline, edit event: Event, namesakes: [Task]) fails 
   }
 }
 
+// Returns a new task that stands in for one of the event's own, and that no other event needs.
+pub fn make_private(edit outline: Outline, edit event: Event, task: Task) -> TaskId {
+  heir = outline.add_copy(task, outline.parent_of(task.id)?.id, :one_off(event.id))
+  take_over(edit outline, edit event, task, heir)
+  heir
+}
+
 // Gives the heir a task's mark and its subtasks. If both are marked, the task stays with its mark.
 fn take_over(edit outline: Outline, edit event: Event, task: Task, heir: TaskId) fails Refusal {
   if task.scope == :master { return }
   outline.retire(task.id, event.id)
   event.hand_over(task.id, heir)
   for child in outline.children(task.id) {
-    if not needs(outline, event, child.id) { continue }
+    if child.scope == :master or not needs(outline, event, child.id) { continue }
     twin = twin_under(edit outline, event, child, heir)
     take_over(edit outline, edit event, child, twin)
     merge(edit outline, edit event, outline.namesakes(twin))

@@ -83,8 +83,12 @@ pub fn Outline.possible_parents(self, id: TaskId?) -> List<Task> {
 // Returns the position and the depth that a new last child of `parent` would have.
 fn Outline.last_place_in(self, parent: TaskId?) -> (Size, Size) {
   position = @position_of(parent else return (@tasks.size, 0))
-  if @tasks[position].scope == :removed { fail Refusal.no_such_task }
   (@end_of(position), @tasks[position].depth + 1)
+}
+
+fn Outline.check_parent(self, parent: TaskId?) {
+  above = @tasks[@position_of(parent else return)]
+  if above.scope == :removed { fail Refusal.no_such_task }
 }
 
 fn Outline.children_named(self, parent: TaskId?, title: Str) -> List<Task> {
@@ -110,19 +114,20 @@ table overlap(a: Scope, b: Scope) -> Bool {
   _               | _                => true
 }
 
-// Adds a task as the last child of `parent`. If a task with that title was there before, it comes
-// back instead, so that an event which kept its tick doesn't list it twice.
+// Adds a task as the last child of `parent`. If a master task's title was there before, that task
+// comes back instead. A one-off task is always new, since other events may have kept the old one.
 pub fn Outline.add(edit self, parent: TaskId?, title: Str, lead: Lead, scope: Scope) -> TaskId {
+  @check_parent(parent)
   (position, depth) = @last_place_in(parent)
   namesakes = @children_named(parent, title)
   if namesakes.any(task => task.scope == :master or task.scope == scope) {
     fail Refusal.title_taken
   }
 
-  if namesakes.first_where(task => scope == :master or task.scope == :removed) is some(earlier) {
+  if scope == :master and namesakes.first() is some(earlier) {
     at = @position_of(earlier.id)
-    @tasks[at] = Task { ..@tasks[at], title, lead, scope }
-    if scope == :master { @promote(earlier.id) }
+    @tasks[at] = Task { ..@tasks[at], title, lead }
+    @promote(earlier.id)
     return earlier.id
   }
 
@@ -132,9 +137,10 @@ pub fn Outline.add(edit self, parent: TaskId?, title: Str, lead: Lead, scope: Sc
 }
 
 // Adds a task with another's title and lead as the last child of `parent`, even beside a namesake.
-pub fn Outline.add_copy(edit self, task: Task, parent: TaskId, scope: Scope) -> TaskId {
-  (above, id) = (@position_of(parent), @tasks.size)
-  @tasks.insert(@end_of(above), Task { ..task, id, depth: @tasks[above].depth + 1, scope })
+pub fn Outline.add_copy(edit self, task: Task, parent: TaskId?, scope: Scope) -> TaskId {
+  (position, depth) = @last_place_in(parent)
+  id = @tasks.size
+  @tasks.insert(position, Task { ..task, id, depth, scope })
   id
 }
 
@@ -197,6 +203,7 @@ fn Outline.move_branch(edit self, id: TaskId, parent: TaskId?, before: TaskId?) 
   end = @end_of(start)
   if parent is some(into) and start <= @position_of(into) < end { fail Refusal.inside_itself }
 
+  @check_parent(parent)
   (last, depth) = @last_place_in(parent)
   target = if before is some(sibling) and @parent_of(sibling)?.id == parent {
     @position_of(sibling)

@@ -24,6 +24,10 @@ pub type Series {
   claim every method except [
     change_master,
     merge_namesakes,
+    add_one_off,
+    revise_one_off,
+    unshared,
+    merge_namesakes_in,
     set_mark,
     tick,
     untick,
@@ -197,12 +201,38 @@ pub fn Series.add_one_off(
   title: Str,
   lead: Lead,
 ) -> TaskId {
-  @outline.add(parent, title, lead, :one_off(@event(id).id))
+  task = @outline.add(parent, title, lead, :one_off(@event(id).id))
+  @merge_namesakes_in(id, task)
+  task
 }
 
-pub fn Series.revise_one_off(edit self, task: TaskId, title: Str, lead: Lead) {
-  if @outline.get(task)?.scope is not some(:one_off(_)) { fail Refusal.no_such_task }
-  @outline.revise(task, title, lead)
+// Returns the task's id, which is a new one if another event shared the task.
+pub fn Series.revise_one_off(
+  edit self,
+  id: EventId,
+  task: TaskId,
+  title: Str,
+  lead: Lead,
+) -> TaskId {
+  own = @unshared(id, task)
+  @outline.revise(own, title, lead)
+  @merge_namesakes_in(id, own)
+  own
+}
+
+// An earlier version of the page could turn a task that one event had kept into another's one-off
+// task, so a saved series may have one that two events share.
+fn Series.unshared(edit self, id: EventId, task: TaskId) -> TaskId {
+  found = @outline.get(task) else fail Refusal.no_such_task
+  if found.scope != :one_off(id) { fail Refusal.no_such_task }
+  is_shared = @events.any((other, event) => other != id and namesakes.needs(@outline, event, task))
+  edit event = @events.get(id) else fail Refusal.no_such_event
+  if is_shared { namesakes.make_private(edit @outline, edit event, found) } else { task }
+}
+
+fn Series.merge_namesakes_in(edit self, id: EventId, task: TaskId) {
+  edit event = @events.get(id) else fail Refusal.no_such_event
+  namesakes.merge(edit @outline, edit event, @outline.namesakes(task))
 }
 
 // Takes a task that isn't in the master off one event's checklist, along with its mark.
