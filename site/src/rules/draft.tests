@@ -171,3 +171,30 @@ test "changing a one-off task that another event shares leaves that event's as i
   expect drawn(series, february) == "Publicity 18, -Signs 17, --Design 15, Room 27"
   expect drawn(series, january) == january_as_kept
 }
+
+test "a one-off task's name is free again once its event has gone" {
+  var series = sample()
+  _ = add_one_off(edit series, february, none, "Banner", 1)
+  var next = series.successor("Next year", true)
+  series.remove_event(february)
+  expect Draft { ..form(series, room), title: "Banner" }.save(edit series) succeeds
+  expect Draft { ..form(next, room), title: "Banner" }.save(edit next) succeeds
+}
+
+// Another tab can remove a task while a form is open, or undo its joining the master.
+test "a form that's out of date can't change a kept task, or build on another event's own" {
+  var series = kept_by_both()
+  expect Draft { id: posters, parent: publicity, title: "Signs" }.save(
+    edit series
+  ) fails :no_such_task
+
+  banner = add_one_off(edit series, january, none, "Banner", 1)
+  expect Draft { id: banner, title: "Flag" }.save(edit series) fails :no_such_task
+  expect Draft { id: banner, only_for: february, title: "Flag" }.save(
+    edit series
+  ) fails :no_such_task
+  expect series.change_master(:remove(banner)) fails :no_such_task
+  expect Draft { parent: banner, title: "Ink" }.save(edit series) fails :parent_not_in_master
+  expect series.change_master(:move(room, banner, none)) fails :parent_not_in_master
+  expect add_one_off(edit series, february, banner, "Ink", 1) fails :parent_not_in_master
+}

@@ -86,9 +86,11 @@ fn Outline.last_place_in(self, parent: TaskId?) -> (Size, Size) {
   (@end_of(position), @tasks[position].depth + 1)
 }
 
-fn Outline.check_parent(self, parent: TaskId?) {
+// A task can only hang from one that's on every checklist that it's on itself.
+fn Outline.check_parent(self, parent: TaskId?, scope: Scope) {
   above = @tasks[@position_of(parent else return)]
   if above.scope == :removed { fail Refusal.no_such_task }
+  if above.scope != :master and above.scope != scope { fail Refusal.parent_not_in_master }
 }
 
 fn Outline.children_named(self, parent: TaskId?, title: Str) -> List<Task> {
@@ -117,7 +119,7 @@ table overlap(a: Scope, b: Scope) -> Bool {
 // Adds a task as the last child of `parent`. If a master task's title was there before, that task
 // comes back instead. A one-off task is always new, since other events may have kept the old one.
 pub fn Outline.add(edit self, parent: TaskId?, title: Str, lead: Lead, scope: Scope) -> TaskId {
-  @check_parent(parent)
+  @check_parent(parent, scope)
   (position, depth) = @last_place_in(parent)
   namesakes = @children_named(parent, title)
   if namesakes.any(task => task.scope == :master or task.scope == scope) {
@@ -148,6 +150,15 @@ pub fn Outline.add_copy(edit self, task: Task, parent: TaskId?, scope: Scope) ->
 pub fn Outline.retire(edit self, id: TaskId, event: EventId) {
   position = @position_of(id)
   if @tasks[position].scope == :one_off(event) { @tasks[position].scope = :removed }
+}
+
+// Removes the one-off tasks of every event but these. Otherwise their names would stay taken.
+pub fn Outline.keep_one_offs_of(edit self, events: [EventId]) {
+  for position in 0..@tasks.size {
+    if @tasks[position].scope is :one_off(event) and not events.has(event) {
+      @tasks[position].scope = :removed
+    }
+  }
 }
 
 // Puts a task in the master, where it takes over from any one-off tasks that had its title.
@@ -203,7 +214,7 @@ fn Outline.move_branch(edit self, id: TaskId, parent: TaskId?, before: TaskId?) 
   end = @end_of(start)
   if parent is some(into) and start <= @position_of(into) < end { fail Refusal.inside_itself }
 
-  @check_parent(parent)
+  @check_parent(parent, @tasks[start].scope)
   (last, depth) = @last_place_in(parent)
   target = if before is some(sibling) and @parent_of(sibling)?.id == parent {
     @position_of(sibling)

@@ -5,7 +5,7 @@ import ./closed_days { ClosedDays }
 import ./days { ChosenDay }
 import ./event { Event, Mark }
 import ./namesakes
-import ./outline { EventId, Lead, Outline, TaskId }
+import ./outline { EventId, Lead, Outline, Scope, Task, TaskId }
 import ./refusal { Refusal }
 
 pub type Series {
@@ -50,7 +50,9 @@ pub fn Series.new(name: Str) -> Series {
 // Returns a series with no events. Its ids carry on, so that no new event gets an old one-off task.
 pub fn Series.successor(take self, name: Str, keeps_plan: Bool) -> Series {
   blank = Series { ..Series(name), next_event_id: @next_event_id }
-  if keeps_plan { Series { ..blank, closed: @closed, outline: @outline } } else { blank }
+  if not keeps_plan { return blank }
+  @outline.keep_one_offs_of([])
+  Series { ..blank, closed: @closed, outline: @outline }
 }
 
 pub fn Series.events_by_date(self) -> List<Event> {
@@ -104,15 +106,15 @@ fn Series.change_outline(edit self, change: MasterChange) -> TaskId {
   match change {
     :add(parent, title, lead) => return @outline.add(parent, title, lead, :master)
     :revise(id, title, lead) => {
-      @outline.revise(id, title, lead)
+      @outline.revise(@task_in(:master, id).id, title, lead)
       id
     }
     :move(id, parent, before) => {
-      @outline.move(id, parent, before)
+      @outline.move(@task_in(:master, id).id, parent, before)
       id
     }
     :revise_and_move(id, title, lead, parent) => {
-      @outline.revise_and_move(id, title, lead, parent)
+      @outline.revise_and_move(@task_in(:master, id).id, title, lead, parent)
       id
     }
     :promote(id) => {
@@ -120,10 +122,17 @@ fn Series.change_outline(edit self, change: MasterChange) -> TaskId {
       id
     }
     :remove(id) => {
-      @outline.remove(id)
+      @outline.remove(@task_in(:master, id).id)
       id
     }
   }
+}
+
+// A form can be out of date, if another tab has changed the task since it was opened.
+fn Series.task_in(self, scope: Scope, id: TaskId) -> Task {
+  task = @outline.get(id) else fail Refusal.no_such_task
+  if task.scope != scope { fail Refusal.no_such_task }
+  task
 }
 
 // A master task takes on the marks and subtasks of the removed tasks that it stands in for, such as
@@ -161,7 +170,10 @@ pub fn Series.put_away(edit self, id: EventId, is_put_away: Bool) {
   @events[id] = Event { ..@event(id), is_put_away }
 }
 
-pub fn Series.remove_event(edit self, id: EventId) { @events.retain((other, _) => other != id) }
+pub fn Series.remove_event(edit self, id: EventId) {
+  @events.retain((other, _) => other != id)
+  @outline.keep_one_offs_of(@events.keys())
+}
 
 pub fn Series.set_mark(edit self, id: EventId, task: TaskId, mark: Mark) {
   claim if succeeds { @event(id).mark(task) == mark }
@@ -223,8 +235,7 @@ pub fn Series.revise_one_off(
 // An earlier version of the page could turn a task that one event had kept into another's one-off
 // task, so a saved series may have one that two events share.
 fn Series.unshared(edit self, id: EventId, task: TaskId) -> TaskId {
-  found = @outline.get(task) else fail Refusal.no_such_task
-  if found.scope != :one_off(id) { fail Refusal.no_such_task }
+  found = @task_in(:one_off(id), task)
   is_shared = @events.any((other, event) => other != id and namesakes.needs(@outline, event, task))
   edit event = @events.get(id) else fail Refusal.no_such_event
   if is_shared { namesakes.make_private(edit @outline, edit event, found) } else { task }
