@@ -123,6 +123,20 @@ test "when a branch replaces another, their subtasks of one name become one" {
     == "Publicity 18, -Posters 13, --Design 9, ---Sketch 8, --Print 9, Room 27"
 }
 
+test "two kept subtasks of one name both follow the task that replaces their parent" {
+  var series = sample()
+  other = Draft { parent: room, title: "Posters", days: 5 }.save(edit series)
+  for parent in [posters, other] {
+    design = Draft { parent, title: "Design", days: 2 }.save(edit series)
+    series.set_mark(january, design, Mark { note: "Ask Sam" })
+    _ = series.change_master(:remove(design))
+  }
+
+  _ = series.change_master(:remove(posters))
+  _ = series.change_master(:move(other, publicity, none))
+  expect drawn(series, january) == "Publicity 21, -Posters 16, --Design 14, --Design 14, Room 30"
+}
+
 // Both events have kept Posters and its subtask, which the master no longer has.
 fn kept_by_both() -> Series {
   var series = sample()

@@ -1,0 +1,249 @@
+// Checks random edits as a user sees them, to whom a task is its name and its ancestors' names.
+// Before each edit, it reads every checklist as a list of such paths. It makes the edit on those,
+// where namesakes simply have the same path, and compares that with what the series then shows.
+import random
+import ./days
+import ./draft { Draft }
+import ./edits { Edit, edited }
+import ./event { Event, Mark }
+import ./outline { EventId, Task, TaskId }
+import ./refusal { Refusal }
+import ./series { Series }
+
+// Of two namesakes, the one that's earlier here goes on.
+type Standing = master | own | kept
+
+// A task that the event lists, or a removed one that it only counts from.
+data Line {
+  ids: List<TaskId>,
+  path: List<Text>,
+  standing: Standing,
+  title: Text,
+  lead: Int,
+  mark: Mark = Mark {},
+}
+
+fn Line.is(self, id: TaskId?) -> Bool { @ids.last() == id }
+
+fn Line.is_listed(self) -> Bool { @standing != :kept or @mark != Mark {} }
+
+fn ancestry(series: Series, task: Task) -> List<Task> {
+  parent = series.outline.parent_of(task.id) else return [task]
+  ancestry(series, parent) + [task]
+}
+
+fn read(series: Series, event: Event) -> List<Line> {
+  var lines = List<Line>()
+  for row in series.rows(event) {
+    chain = ancestry(series, row.task)
+    for at, task in chain {
+      if lines.any(line => line.is(task.id)) { continue }
+      lines.push(Line {
+        ids: chain[..=at].map(it => it.id),
+        path: chain[..=at].map(it => it.title.lower_ascii()),
+        standing: match task.scope {
+          :master => :master
+          :one_off(_) => :own
+          :removed => :kept
+        },
+        title: task.title,
+        lead: task.lead,
+        mark: event.mark(task.id),
+      })
+    }
+  }
+
+  lines
+}
+
+fn line_of(lines: [Line], id: TaskId) -> Line {
+  lines.first_where(line => line.is(id)) else panic("the event has no task {id}")
+}
+
+fn due(lines: [Line], event: Event, id: TaskId) -> Int {
+  line = line_of(lines, id)
+  if line.mark.date_by_hand is some(day) { return day }
+  if line.mark.ticked_for is some(day) { return day }
+  from: Int = if line.ids is [.., parent, _] { due(lines, event, parent) } else { event.day }
+  if days.to_date(from - line.lead).weekday() == 7 {
+    from - line.lead - 1
+  } else {
+    from - line.lead
+  }
+}
+
+fn path_in(lines: [Line], parent: TaskId?, title: Str) -> List<Text> {
+  above: List<Text> = if parent is some(id) { line_of(lines, id).path } else { [] }
+  above + [title.lower_ascii()]
+}
+
+fn lead_of(entry: Draft) -> Int {
+  (entry.days else 0) * if entry.side == :before { 1 } else { -1 }
+}
+
+// Puts a task where a form says, with all that's under it.
+fn put(edit lines: List<Line>, entry: Draft, standing: Standing) {
+  (path, title, lead) = (path_in(lines, entry.parent, entry.title), entry.title, lead_of(entry))
+  id = entry.id else return lines.push(Line { ids: [], path, standing, title, lead })
+  for edit line in lines {
+    depth = line.ids.find(id) else continue
+    line.path = path + line.path[(depth + 1)..]
+    if line.is(id) { line = Line { ..line, standing, title, lead } }
+  }
+}
+
+fn remove(edit lines: List<Line>, id: TaskId) {
+  standing = line_of(lines, id).standing
+  for edit line in lines {
+    if line.ids.has(id) and line.standing == standing { line.standing = :kept }
+  }
+}
+
+fn set_mark(edit lines: List<Line>, id: TaskId, mark: Mark) {
+  for edit line in lines {
+    if line.is(id) { line.mark = mark }
+  }
+}
+
+// Returns what the form holds when it's used for the same move as a drag.
+fn form_for(series: Series, id: TaskId, parent: TaskId?) -> Draft {
+  task = series.outline.get(id) else panic("the master has no task {id}")
+  Draft { ..draft.of_task(series.outline, task), parent }
+}
+
+fn expected_lines(series: Series, event: Event, step: Edit) -> List<Line> {
+  var lines = read(series, event)
+  match step {
+    :save(entry) if entry.only_for is none => put(edit lines, entry, :master)
+    :save(entry) if entry.only_for == event.id => put(edit lines, entry, :own)
+    :promote(entry) if entry.only_for == event.id => put(edit lines, entry, :master)
+    :promote(entry) => put(edit lines, Draft { ..entry, id: none }, :master)
+    :drag(id, parent, _) => put(edit lines, form_for(series, id, parent), :master)
+    :remove(id) => remove(edit lines, id)
+    :remove_from(from, id) if from == event.id => {
+      remove(edit lines, id)
+      set_mark(edit lines, id, Mark {})
+    }
+    :toggle(of, id) if of == event.id => {
+      mark = line_of(lines, id).mark
+      ticked_for: Int? = if mark.ticked_for is none { due(lines, event, id) } else { none }
+      set_mark(edit lines, id, Mark { ..mark, ticked_for })
+    }
+    :set_mark(of, id, mark) if of == event.id => set_mark(edit lines, id, mark)
+    else => {}
+  }
+
+  lines
+}
+
+// A new master task replaces one-off tasks. Otherwise a name has to be free on each checklist.
+fn is_name_taken(series: Series, entry: Draft) -> Bool {
+  series.events.values().any(event => {
+    if (entry.only_for else event.id) != event.id { return false }
+    lines = read(series, event)
+    path = path_in(lines, entry.parent, entry.title)
+    is_new_in_master = entry.id is none and entry.only_for is none
+    lines.any(line => {
+      line.path == path
+        and not line.is(entry.id)
+        and (line.standing == :master or (line.standing == :own and not is_new_in_master))
+    })
+  })
+}
+
+fn expected_refusal(series: Series, step: Edit) -> Refusal? {
+  entry = match step {
+    :save(entry) | :promote(entry) => entry
+    :drag(id, parent, _) => form_for(series, id, parent)
+    else => return none
+  }
+
+  if is_name_taken(series, entry) { return :title_taken }
+  is_under_master =
+    entry.parent is none or series.outline.master_tasks().any(task => entry.parent == task.id)
+  if step is :promote(_) and not is_under_master { :parent_not_in_master } else { none }
+}
+
+fn marks_at(lines: [Line], path: [Text]) -> List<Text> {
+  marks = lines.filter(line => line.path == path and line.mark != Mark {}).map(line => line.mark)
+  marks
+    .map(it => "{it.ticked_for else 0} {it.date_by_hand else 0} {it.is_skipped} {it.note}")
+    .sorted()
+}
+
+// Returns each path that's listed, with whose task it is and all of its marks.
+fn places(lines: [Line]) -> List<(List<Text>, Int, List<Text>)> {
+  paths = Set.of(lines.filter(line => line.is_listed()).map(line => line.path)).keys()
+  paths.sorted().map(path => {
+    standing = lines.filter(line => line.path == path).map(line => Int(line.standing)).min()
+    (path, standing else panic("the path has a line"), marks_at(lines, path))
+  })
+}
+
+// Counts the tasks that repeat a path, other than to keep a second mark.
+fn needless_repeats(lines: [Line]) -> Int {
+  paths = Set.of(lines.map(line => line.path)).keys()
+  lines.size - paths.sum(path => max(1, marks_at(lines, path).size))
+}
+
+fn only_event(step: Edit) -> EventId? {
+  match step {
+    :save(entry) => entry.only_for
+    :remove_from(event, _) | :toggle(event, _) | :set_mark(event, _, _) => event
+    :replace_event(event) => event
+    else => none
+  }
+}
+
+fn check_event(before: Series, after: Series, step: Edit, was: Event, now: Event) {
+  (expected, found) = (expected_lines(before, was, step), read(after, now))
+
+  // Each task is where it should be, and no mark has been lost or has gone to another name.
+  expect places(found) == places(expected)
+  for line in found {
+    expect expected.any(it => {
+      (it.path, it.title, it.lead) == (line.path, line.title, line.lead)
+        and (it.standing == line.standing or line.standing == :kept)
+    })
+  }
+
+  // A path has one task. A pair that was kept for its two marks stays when one is taken off.
+  if step is not (:toggle(_, _) | :set_mark(_, _, _) | :remove_from(_, _)) {
+    expect needless_repeats(found) <= needless_repeats(read(before, was))
+  }
+
+  // So each task counts from the one that the user takes for its parent.
+  for row in after.rows(now) { expect row.due == due(found, now, row.task.id) }
+
+  if only_event(step) is some(id) and id != now.id { expect after.rows(now) == before.rows(was) }
+}
+
+fn check_drag(before: Series, after: Series, id: TaskId, parent: TaskId?, next: TaskId?) {
+  masters = after.outline.master_tasks().map(task => task.id)
+  siblings = masters.filter(other => after.outline.parent_of(other)?.id == parent)
+  expect siblings.find(id) is some(at) and siblings.get(at + 1) == next
+
+  if next is none and before.outline.parent_of(id)?.id != parent {
+    expect after == edited(before, :save(form_for(before, id, parent)))
+  }
+}
+
+test "where names meet, every checklist ends up as a user would expect" (seed: u32) {
+  set_time_limit(120s)
+  var rng = random.new(seed), series = edits.empty_series()
+  for _ in 0..120 {
+    step = edits.random_edit(edit rng, series)
+    after = edited(series, step) catch refusal {
+      expect expected_refusal(series, step) == refusal
+      continue
+    }
+
+    expect expected_refusal(series, step) is none
+    for id, now in after.events {
+      if series.events.get(id) is some(was) { check_event(series, after, step, was, now) }
+    }
+
+    if step is :drag(id, parent, next) { check_drag(series, after, id, parent, next) }
+    series = after
+  }
+}
