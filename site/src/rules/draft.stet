@@ -2,7 +2,7 @@
 import unicode
 import ./outline { EventId, Lead, Outline, TaskId }
 import ./refusal { Refusal }
-import ./series { Series }
+import ./series { Series, loses_no_mark }
 
 pub type Side = before | after
 
@@ -31,6 +31,8 @@ fn Draft.lead(self) -> Lead fails Refusal {
 
 // Returns the task's id.
 pub fn Draft.save(self, edit series: Series) -> TaskId fails Refusal {
+  claim loses_no_mark((old series).events, series.events)
+
   (title, lead) = (unicode.trim(@title), @lead())
   if title.is_empty() { fail Refusal.no_title }
   if @only_for is some(event) {
@@ -44,6 +46,8 @@ pub fn Draft.save(self, edit series: Series) -> TaskId fails Refusal {
 
 // Saves a one-off task, and puts it in the master.
 pub fn Draft.promote(self, edit series: Series) fails Refusal {
+  claim loses_no_mark((old series).events, series.events)
+
   id = @save(edit series)
   _ = series.change_master(:promote(id))
 }

@@ -30,11 +30,22 @@ pub Event is Json
 
 pub fn Event.mark(self, task: TaskId) -> Mark { @marks.get(task) else Mark {} }
 
+// Whether the event has just the marks that it had, each as many times, on whichever tasks.
+pub spec fn has_same_marks(before: Event, after: Event) -> Bool {
+  every mark: Mark {
+    mark.is_blank()
+      or after.marks.values().count(it => it == mark)
+        == before.marks.values().count(it => it == mark)
+  }
+}
+
 // Gives one task's mark to another that has replaced it, unless that has a mark of its own.
 pub fn Event.hand_over(edit self, from: TaskId, to: TaskId) {
   spec was = old self
   claim @id == was.id
   claim every task, _ in @marks { task == to or was.marks.has(task) }
+
+  claim has_same_marks(was, self)
 
   // No mark is lost. Each is where it was, or has gone to the new task.
   claim every task: TaskId {

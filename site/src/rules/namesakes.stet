@@ -2,9 +2,16 @@
 // event at a time. Other events may have kept the same removed tasks, so it never moves or changes
 // one, and gives this event a copy in the new place.
 import ./checklist { is_listed }
-import ./event { Event }
+import ./event { Event, has_same_marks }
 import ./outline { Outline, Task, TaskId }
 import ./refusal { Refusal }
+
+spec fn is_sound(plan: Outline, was: Event, outline: Outline, event: Event) -> Bool {
+  event.id == was.id
+    and has_same_marks(was, event)
+    and outline.tasks.size >= plan.tasks.size
+    and (every task, _ in event.marks { was.marks.has(task) or 0 <= task < outline.tasks.size })
+}
 
 // Whether the event lists this task, or one that counts from it.
 pub fn needs(outline: Outline, event: Event, id: TaskId) -> Bool {
@@ -18,6 +25,9 @@ fn rank(task: Task, event: Event) -> Int {
 
 // Has one of some namesakes take over from the others that the event needs.
 pub fn merge(edit outline: Outline, edit event: Event, namesakes: [Task]) fails Refusal {
+  require every task in namesakes { 0 <= task.id < outline.tasks.size }
+  claim is_sound(old outline, old event, outline, event)
+
   needed = namesakes.filter(task => needs(outline, event, task.id))
   heir = needed.min_by(task => rank(task, event)) else return
   for task in needed {
@@ -34,6 +44,9 @@ pub fn make_private(edit outline: Outline, edit event: Event, task: Task) -> Tas
 
 // Gives the heir a task's mark and its subtasks. If both are marked, the task stays with its mark.
 fn take_over(edit outline: Outline, edit event: Event, task: Task, heir: TaskId) fails Refusal {
+  require 0 <= heir < outline.tasks.size
+  claim is_sound(old outline, old event, outline, event)
+
   if task.scope == :master { return }
   outline.retire(task.id, event.id)
   event.hand_over(task.id, heir)

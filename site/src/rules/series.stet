@@ -3,7 +3,7 @@ import json { Json }
 import ./checklist { Row }
 import ./closed_days { ClosedDays }
 import ./days { ChosenDay }
-import ./event { Event, Mark }
+import ./event { Event, Mark, has_same_marks }
 import ./namesakes
 import ./outline { EventId, Lead, Outline, Scope, Task, TaskId }
 import ./refusal { Refusal }
@@ -34,6 +34,10 @@ pub type Series {
     remove_one_off,
     remove_event,
   ] { keeps_marks(old @events, @events) }
+  // Those that merge namesakes may move a mark, but only an edit of that mark can lose or alter it.
+  claim every method except [set_mark, tick, untick, remove_one_off, remove_event] {
+    loses_no_mark(old @events, @events)
+  }
 
 pub Series is Json
 
@@ -41,6 +45,10 @@ spec fn keeps_marks(before: Map<EventId, Event>, after: Map<EventId, Event>) -> 
   every id, event in before {
     after.get(id) is some(now) and identical(now.marks, event.marks)
   }
+}
+
+pub spec fn loses_no_mark(before: Map<EventId, Event>, after: Map<EventId, Event>) -> Bool {
+  every id, event in before { after.get(id) is some(now) and has_same_marks(event, now) }
 }
 
 pub fn Series.new(name: Str) -> Series {
