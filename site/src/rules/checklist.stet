@@ -78,6 +78,13 @@ pub fn schedule(outline: Outline, event: Event, closed: ClosedDays) -> List<Row>
     row.anchor == if outline.parent_at(at) is some(parent) { result[parent].due } else { event.day }
   }
 
+  // A task is waived if it's skipped, or its parent is waived.
+  claim every at, row in result {
+    row.is_waived
+      == (row.mark.is_skipped
+        or (outline.parent_at(at) is some(parent) and result[parent].is_waived))
+  }
+
   var rows = List<Row>()
   for at, task in outline.tasks {
     parent = outline.parent_at(at).map(position => rows[position])

@@ -1,5 +1,6 @@
 // A task as it stands in a form, and what saving it would do.
 import unicode
+import ./other_events { spares_others }
 import ./outline { EventId, Lead, Outline, TaskId }
 import ./refusal { Refusal }
 import ./series { Series, loses_no_mark }
@@ -32,6 +33,7 @@ fn Draft.lead(self) -> Lead fails Refusal {
 // Returns the task's id.
 pub fn Draft.save(self, edit series: Series) -> TaskId fails Refusal {
   claim loses_no_mark((old series).events, series.events)
+  claim if succeeds and @only_for is some(event) { spares_others(event, old series, series) }
 
   (title, lead) = (unicode.trim(@title), @lead())
   if title.is_empty() { fail Refusal.no_title }

@@ -3,13 +3,14 @@
 // one, and gives this event a copy in the new place.
 import ./checklist { is_listed }
 import ./event { Event, has_same_marks }
-import ./outline { Outline, Task, TaskId }
+import ./outline { Lead, Outline, Task, TaskId, changes_only }
 import ./refusal { Refusal }
 
+// What a merge may do. It changes nothing that another event counts on, and it loses no mark.
 spec fn is_sound(plan: Outline, was: Event, outline: Outline, event: Event) -> Bool {
   event.id == was.id
+    and changes_only(event.id, none, plan, outline)
     and has_same_marks(was, event)
-    and outline.tasks.size >= plan.tasks.size
     and (every task, _ in event.marks { was.marks.has(task) or 0 <= task < outline.tasks.size })
 }
 
@@ -35,9 +36,18 @@ pub fn merge(edit outline: Outline, edit event: Event, namesakes: [Task]) fails 
   }
 }
 
-// Returns a new task that stands in for one of the event's own, and that no other event needs.
-pub fn make_private(edit outline: Outline, edit event: Event, task: Task) -> TaskId {
+// Revises a task that other events need, by leaving it to them and giving this one a copy.
+pub fn revise_copy(
+  edit outline: Outline,
+  edit event: Event,
+  task: Task,
+  title: Str,
+  lead: Lead,
+) -> TaskId {
+  claim is_sound(old outline, old event, outline, event)
+
   heir = outline.add_copy(task, outline.parent_of(task.id)?.id, :one_off(event.id))
+  outline.revise(heir, title, lead)
   take_over(edit outline, edit event, task, heir)
   heir
 }
@@ -51,6 +61,8 @@ fn take_over(edit outline: Outline, edit event: Event, task: Task, heir: TaskId)
   outline.retire(task.id, event.id)
   event.hand_over(task.id, heir)
   for child in outline.children(task.id) {
+    invariant is_sound(old outline, old event, outline, event) and heir < outline.tasks.size
+
     if child.scope == :master or not needs(outline, event, child.id) { continue }
     twin = twin_under(edit outline, event, child, heir)
     take_over(edit outline, edit event, child, twin)
@@ -61,6 +73,9 @@ fn take_over(edit outline: Outline, edit event: Event, task: Task, heir: TaskId)
 // Returns a task like this one, under another parent. Events share a removed one where they can, so
 // that the outline doesn't grow with their number.
 fn twin_under(edit outline: Outline, event: Event, task: Task, parent: TaskId) -> TaskId {
+  claim changes_only(event.id, none, old outline, outline)
+  claim if succeeds { 0 <= result < outline.tasks.size }
+
   if task.scope == :one_off(event.id) { return outline.add_copy(task, parent, task.scope) }
   spare = outline.children(parent).first_where(other => {
     other.scope == :removed

@@ -29,9 +29,69 @@ pub type Outline { pub readonly tasks: List<Task> = [] }
 
 pub Outline is Json
 
+// Whether all that happened is that an event's own tasks were removed, that tasks were added which
+// no other event asks for, and that the task `revised` got another title or lead.
+pub spec fn changes_only(own: EventId, revised: TaskId?, before: Outline, after: Outline) -> Bool {
+  before.tasks.size <= after.tasks.size
+    and (every id in 0..after.tasks.size { spares(id, own, revised, before, after) })
+}
+
+spec fn spares(
+  id: TaskId,
+  own: EventId,
+  revised: TaskId?,
+  before: Outline,
+  after: Outline,
+) -> Bool {
+  now = after.get(id) else return false
+  was = before.get(id) else return now.scope == :removed or now.scope == :one_off(own)
+  after.parent_of(id)?.id == before.parent_of(id)?.id
+    and now.depth == was.depth
+    and (now.scope == was.scope or (was.scope == :one_off(own) and now.scope == :removed))
+    and (revised == id or (now.title == was.title and now.lead == was.lead))
+}
+
 pub fn Outline.new() -> Outline { Outline {} }
 
-pub fn Outline.get(self, id: TaskId) -> Task? { @tasks.first_where(task => task.id == id) }
+// A search for a task's id finds that task.
+spec fn finds_each(outline: Outline) -> Bool {
+  every at, task in outline.tasks { outline.tasks.find_where(it => it.id == task.id) == at }
+}
+
+proof fn ids_are_distinct(outline: Outline) {
+  claim finds_each(outline)
+
+  prove every at, task in outline.tasks {
+    outline.tasks.find_where(it => it.id == task.id) == at
+  } by {
+    is_first_with_id(outline, at, task.id)
+  }
+}
+
+// If an earlier task had the same id, that id would be counted twice.
+proof fn is_first_with_id(outline: Outline, at: Size, id: TaskId) {
+  require at < outline.tasks.size and outline.tasks[at].id == id
+
+  spec tasks = outline.tasks
+  claim tasks.find_where(task => task.id == id) == at
+
+  prove tasks.count(task => task.id == id) == 1
+  proof count_join(tasks[..at], tasks[at..], task => task.id == id)
+  prove tasks[..at] + tasks[at..] == tasks
+  prove tasks[at..][0].id == id and tasks[at..].count(task => task.id == id) >= 1
+  prove tasks[..at].count(task => task.id == id) == 0
+  prove every earlier in 0..at { tasks[..at][earlier].id != id }
+}
+
+pub fn Outline.get(self, id: TaskId) -> Task? {
+  claim (result is not none) == (0 <= id < @tasks.size)
+  claim every task in @tasks {
+    if task.id == id { result == task }
+  }
+
+  proof ids_are_distinct(self)
+  @tasks.first_where(task => task.id == id)
+}
 
 pub fn Outline.master_tasks(self) -> List<Task> { @tasks.filter(task => task.scope == :master) }
 
@@ -46,6 +106,11 @@ pub fn Outline.parent_at(self, position: Size) -> Size? {
 }
 
 pub fn Outline.parent_of(self, id: TaskId) -> Task? {
+  claim every at, task in @tasks {
+    if task.id == id { result == @parent_at(at).map(parent => @tasks[parent]) }
+  }
+
+  proof ids_are_distinct(self)
   position = try @tasks.find_where(task => task.id == id)
   @tasks[try @parent_at(position)]
 }
@@ -58,6 +123,8 @@ fn Outline.position_of(self, id: TaskId) -> Size {
 fn Outline.end_of(self, position: Size) -> Size {
   require position < @tasks.size
   claim position < result <= @tasks.size
+  claim every inside in (position + 1)..result { @tasks[inside].depth > @tasks[position].depth }
+  claim result == @tasks.size or @tasks[result].depth <= @tasks[position].depth
 
   var end = position + 1
   while end < @tasks.size and @tasks[end].depth > @tasks[position].depth { end += 1 }
@@ -66,8 +133,31 @@ fn Outline.end_of(self, position: Size) -> Size {
 
 // Returns a task and all that are under it.
 pub fn Outline.branch(self, id: TaskId) -> [Task] {
+  claim every task in @tasks {
+    if task.id == id { result.has(task) }
+  }
+
+  claim every at, task in @tasks {
+    if @parent_at(at) is some(parent) and result.has(@tasks[parent]) { result.has(task) }
+  }
+
   start = @tasks.find_where(task => task.id == id) else return []
-  @tasks[start..@end_of(start)]
+  end = @end_of(start)
+  proof ids_are_distinct(self)
+  prove every at, task in @tasks {
+    if @tasks[start..end].has(task) { start <= at < end }
+  }
+
+  prove every at in start..end { @tasks[start..end][at - start] == @tasks[at] }
+  prove every at, task in @tasks {
+    if start <= at < end { @tasks[start..end].has(task) }
+  }
+
+  prove every at, _ in @tasks {
+    if @parent_at(at) is some(parent) and start <= parent < end { start <= at < end }
+  }
+
+  @tasks[start..end]
 }
 
 pub fn Outline.children(self, id: TaskId) -> List<Task> {
@@ -119,6 +209,8 @@ table overlap(a: Scope, b: Scope) -> Bool {
 // Adds a task as the last child of `parent`. If a master task's title was there before, that task
 // comes back instead. A one-off task is always new, since other events may have kept the old one.
 pub fn Outline.add(edit self, parent: TaskId?, title: Str, lead: Lead, scope: Scope) -> TaskId {
+  claim if scope is :one_off(event) { changes_only(event, none, old self, self) }
+
   @check_parent(parent, scope)
   (position, depth) = @last_place_in(parent)
   namesakes = @children_named(parent, title)
@@ -140,6 +232,19 @@ pub fn Outline.add(edit self, parent: TaskId?, title: Str, lead: Lead, scope: Sc
 
 // Adds a task with another's title and lead as the last child of `parent`, even beside a namesake.
 pub fn Outline.add_copy(edit self, task: Task, parent: TaskId?, scope: Scope) -> TaskId {
+  claim if fails { identical(self, old self) }
+  claim if succeeds {
+    result == (old @tasks).size
+      and @tasks.size == result + 1
+      and @get(result) is some(added)
+      and added.title == task.title
+      and added.scope == scope
+  }
+
+  claim every id in 0..(old @tasks).size {
+    @get(id) == (old self).get(id) and @parent_of(id)?.id == (old self).parent_of(id)?.id
+  }
+
   (position, depth) = @last_place_in(parent)
   id = @tasks.size
   @tasks.insert(position, Task { ..task, id, depth, scope })
@@ -148,6 +253,8 @@ pub fn Outline.add_copy(edit self, task: Task, parent: TaskId?, scope: Scope) ->
 
 // Removes a task if it's one of the event's own, and leaves those under it.
 pub fn Outline.retire(edit self, id: TaskId, event: EventId) {
+  claim changes_only(event, none, old self, self)
+
   position = @position_of(id)
   if @tasks[position].scope == :one_off(event) { @tasks[position].scope = :removed }
 }
@@ -175,6 +282,8 @@ pub fn Outline.promote(edit self, id: TaskId) {
 }
 
 pub fn Outline.revise(edit self, id: TaskId, title: Str, lead: Lead) {
+  claim every event: EventId { changes_only(event, id, old self, self) }
+
   position = @position_of(id)
   task = @tasks[position]
   is_renamed = unicode.name_key(title) != unicode.name_key(task.title)
@@ -186,6 +295,10 @@ pub fn Outline.revise(edit self, id: TaskId, title: Str, lead: Lead) {
 // Removes a task and those under it. A one-off task under a master one belongs to its event, so it
 // stays.
 pub fn Outline.remove(edit self, id: TaskId) {
+  claim if (old self).get(id)?.scope is some(:one_off(event)) {
+    changes_only(event, none, old self, self)
+  }
+
   start = @position_of(id)
   scope = @tasks[start].scope
   for position in start..@end_of(start) {

@@ -5,7 +5,8 @@ import ./closed_days { ClosedDays }
 import ./days { ChosenDay }
 import ./event { Event, Mark, has_same_marks }
 import ./namesakes
-import ./outline { EventId, Lead, Outline, Scope, Task, TaskId }
+import ./other_events { others_are_spared, spares_others }
+import ./outline { EventId, Lead, Outline, Scope, Task, TaskId, changes_only }
 import ./refusal { Refusal }
 
 pub type Series {
@@ -26,7 +27,6 @@ pub type Series {
     merge_namesakes,
     add_one_off,
     revise_one_off,
-    unshared,
     merge_namesakes_in,
     set_mark,
     tick,
@@ -221,8 +221,11 @@ pub fn Series.add_one_off(
   title: Str,
   lead: Lead,
 ) -> TaskId {
+  claim if succeeds { spares_others(id, old self, self) }
+
   task = @outline.add(parent, title, lead, :one_off(@event(id).id))
   @merge_namesakes_in(id, task)
+  proof others_are_spared(id, none, old self, self)
   task
 }
 
@@ -234,28 +237,43 @@ pub fn Series.revise_one_off(
   title: Str,
   lead: Lead,
 ) -> TaskId {
-  own = @unshared(id, task)
-  @outline.revise(own, title, lead)
+  claim if succeeds { spares_others(id, old self, self) }
+
+  found = @task_in(:one_off(id), task)
+
+  // An earlier version of the page could turn a task that one event had kept into another's one-off
+  // task, so a saved series may have one that two events share.
+  is_shared = @events.any((other, event) => other != id and namesakes.needs(@outline, event, task))
+  edit event = @events.get(id) else fail Refusal.no_such_event
+  var own = task
+  if is_shared {
+    own = namesakes.revise_copy(edit @outline, edit event, found, title, lead)
+  } else {
+    @outline.revise(task, title, lead)
+  }
+
   @merge_namesakes_in(id, own)
+  proof others_are_spared(id, if is_shared { none } else { some(task) }, old self, self)
   own
 }
 
-// An earlier version of the page could turn a task that one event had kept into another's one-off
-// task, so a saved series may have one that two events share.
-fn Series.unshared(edit self, id: EventId, task: TaskId) -> TaskId {
-  found = @task_in(:one_off(id), task)
-  is_shared = @events.any((other, event) => other != id and namesakes.needs(@outline, event, task))
-  edit event = @events.get(id) else fail Refusal.no_such_event
-  if is_shared { namesakes.make_private(edit @outline, edit event, found) } else { task }
-}
-
 fn Series.merge_namesakes_in(edit self, id: EventId, task: TaskId) {
+  claim changes_only(id, none, old @outline, @outline) and identical(@closed, old @closed)
+  claim every other, event in old @events {
+    other == id or identical(@events.get(other), some(event))
+  }
+
   edit event = @events.get(id) else fail Refusal.no_such_event
   namesakes.merge(edit @outline, edit event, @outline.namesakes(task))
 }
 
 // Takes a task that isn't in the master off one event's checklist, along with its mark.
 pub fn Series.remove_one_off(edit self, id: EventId, task: TaskId) {
-  if @row(id, task).task.scope == :one_off(id) { @outline.remove(task) }
+  claim if succeeds { spares_others(id, old self, self) }
+
+  listed = @row(id, task).task
+  prove @outline.tasks.has(listed) and @outline.get(task) == listed
+  if listed.scope == :one_off(id) { @outline.remove(task) }
   @set_mark(id, task, Mark {})
+  proof others_are_spared(id, none, old self, self)
 }
