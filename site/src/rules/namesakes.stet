@@ -1,9 +1,9 @@
 // Keeps a task from being listed twice where two of the same name and parent meet. It works for one
 // event at a time. Other events may have kept the same removed tasks, so it never moves or changes
 // one, and gives this event a copy in the new place.
-import ./checklist { is_listed }
+import ./checklist { asks_for, is_listed }
 import ./event { Event, has_same_marks }
-import ./outline { Lead, Outline, Task, TaskId, changes_only }
+import ./outline { EventId, Lead, Outline, Task, TaskId, changes_only }
 import ./refusal { Refusal }
 
 // What a merge may do. It changes nothing that another event counts on, and it loses no mark.
@@ -12,6 +12,52 @@ spec fn is_sound(plan: Outline, was: Event, outline: Outline, event: Event) -> B
     and changes_only(event.id, none, plan, outline)
     and has_same_marks(was, event)
     and (every task, _ in event.marks { was.marks.has(task) or 0 <= task < outline.tasks.size })
+}
+
+// Whether each mark is on the task that had it. Only if the event no longer asks for that task may
+// the mark be on another, which has the same name.
+pub spec fn marks_follow_tasks(outline: Outline, was: Event, now: Event) -> Bool {
+  opaque
+  every id: TaskId { mark_follows(id, outline, was, now) }
+}
+
+spec fn mark_follows(id: TaskId, outline: Outline, was: Event, now: Event) -> Bool {
+  mark = was.mark(id)
+  if mark.is_blank() or now.mark(id) == mark { return true }
+  task = outline.get(id) else return false
+  not asks_for(task, now)
+    and (any heir: TaskId { outline.have_same_name(id, heir) and now.mark(heir) == mark })
+}
+
+// Two merges in a row do no more than one may.
+pub proof fn marks_follow_on(
+  own: EventId,
+  plan: Outline,
+  outline: Outline,
+  was: Event,
+  middle: Event,
+  now: Event,
+) {
+  require middle.id == now.id and changes_only(own, none, plan, outline)
+  require marks_follow_tasks(plan, was, middle) and marks_follow_tasks(outline, middle, now)
+  claim marks_follow_tasks(outline, was, now)
+
+  prove every id: TaskId { mark_follows(id, outline, was, now) } by {
+    prove mark_follows(id, plan, was, middle) and mark_follows(id, outline, middle, now)
+    prove every heir: TaskId {
+      if plan.have_same_name(id, heir) and middle.mark(heir) == was.mark(id) {
+        mark_follows(id, outline, was, now)
+      }
+    } by {
+      prove mark_follows(heir, outline, middle, now) and outline.have_same_name(id, heir)
+    }
+  }
+}
+
+pub spec fn are_namesakes(outline: Outline, tasks: [Task]) -> Bool {
+  every a in tasks {
+    every b in tasks { outline.have_same_name(a.id, b.id) }
+  }
 }
 
 // Whether the event lists this task, or one that counts from it.
@@ -26,13 +72,20 @@ fn rank(task: Task, event: Event) -> Int {
 
 // Has one of some namesakes take over from the others that the event needs.
 pub fn merge(edit outline: Outline, edit event: Event, namesakes: [Task]) fails Refusal {
-  require every task in namesakes { 0 <= task.id < outline.tasks.size }
+  proved require are_namesakes(outline, namesakes)
   claim is_sound(old outline, old event, outline, event)
+  claim if succeeds { marks_follow_tasks(outline, old event, event) }
 
   needed = namesakes.filter(task => needs(outline, event, task.id))
   heir = needed.min_by(task => rank(task, event)) else return
   for task in needed {
-    if task.id != heir.id { take_over(edit outline, edit event, task, heir.id) }
+    invariant is_sound(old outline, old event, outline, event)
+    invariant marks_follow_tasks(outline, old event, event)
+
+    if task.id == heir.id { continue }
+    spec (plan, middle) = (outline, event)
+    take_over(edit outline, edit event, task.id, heir.id)
+    proof marks_follow_on(event.id, plan, outline, old event, middle, event)
   }
 }
 
@@ -48,33 +101,53 @@ pub fn revise_copy(
 
   heir = outline.add_copy(task, outline.parent_of(task.id)?.id, :one_off(event.id))
   outline.revise(heir, title, lead)
-  take_over(edit outline, edit event, task, heir)
+  take_over(edit outline, edit event, task.id, heir)
   heir
 }
 
 // Gives the heir a task's mark and its subtasks. If both are marked, the task stays with its mark.
-fn take_over(edit outline: Outline, edit event: Event, task: Task, heir: TaskId) fails Refusal {
+fn take_over(edit outline: Outline, edit event: Event, id: TaskId, heir: TaskId) fails Refusal {
   require 0 <= heir < outline.tasks.size
+  spec are_namesakes = (old outline).have_same_name(id, heir)
   claim is_sound(old outline, old event, outline, event)
+  claim if succeeds and are_namesakes { marks_follow_tasks(outline, old event, event) }
 
-  if task.scope == :master { return }
-  outline.retire(task.id, event.id)
-  event.hand_over(task.id, heir)
-  for child in outline.children(task.id) {
-    invariant is_sound(old outline, old event, outline, event) and heir < outline.tasks.size
+  if outline.get(id)?.scope is some(:master) { return }
+  outline.retire(id, event.id)
+  event.hand_over(id, heir)
+  for child in outline.children(id) {
+    invariant is_sound(old outline, old event, outline, event)
+    invariant if are_namesakes { marks_follow_tasks(outline, old event, event) }
 
     if child.scope == :master or not needs(outline, event, child.id) { continue }
-    twin = twin_under(edit outline, event, child, heir)
-    take_over(edit outline, edit event, child, twin)
-    merge(edit outline, edit event, outline.namesakes(twin))
+    spec (plan, middle) = (outline, event)
+    carry(edit outline, edit event, child, heir)
+    prove if are_namesakes { marks_follow_tasks(outline, old event, event) } by {
+      marks_follow_on(event.id, plan, outline, old event, middle, event)
+    }
   }
+}
+
+// Hangs a subtask from its parent's heir, where it may meet a namesake of its own.
+fn carry(edit outline: Outline, edit event: Event, child: Task, parent: TaskId) fails Refusal {
+  proved require outline.get(child.id)?.title == child.title
+  claim is_sound(old outline, old event, outline, event)
+  claim if succeeds { marks_follow_tasks(outline, old event, event) }
+
+  twin = twin_under(edit outline, event, child, parent)
+  take_over(edit outline, edit event, child.id, twin)
+  spec (plan, middle) = (outline, event)
+  merge(edit outline, edit event, outline.namesakes(twin))
+  proof marks_follow_on(event.id, plan, outline, old event, middle, event)
 }
 
 // Returns a task like this one, under another parent. Events share a removed one where they can, so
 // that the outline doesn't grow with their number.
 fn twin_under(edit outline: Outline, event: Event, task: Task, parent: TaskId) -> TaskId {
   claim changes_only(event.id, none, old outline, outline)
-  claim if succeeds { 0 <= result < outline.tasks.size }
+  claim if succeeds {
+    outline.get(result) is some(twin) and twin.title == task.title
+  }
 
   if task.scope == :one_off(event.id) { return outline.add_copy(task, parent, task.scope) }
   spare = outline.children(parent).first_where(other => {

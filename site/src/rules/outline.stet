@@ -133,6 +133,7 @@ fn Outline.end_of(self, position: Size) -> Size {
 
 // Returns a task and all that are under it.
 pub fn Outline.branch(self, id: TaskId) -> [Task] {
+  claim every task in result { @tasks.has(task) }
   claim every task in @tasks {
     if task.id == id { result.has(task) }
   }
@@ -161,6 +162,8 @@ pub fn Outline.branch(self, id: TaskId) -> [Task] {
 }
 
 pub fn Outline.children(self, id: TaskId) -> List<Task> {
+  claim every task in result { @get(task.id) == task }
+
   @branch(id).filter(task => @parent_of(task.id)?.id == id)
 }
 
@@ -183,6 +186,12 @@ fn Outline.check_parent(self, parent: TaskId?, scope: Scope) {
   if above.scope != :master and above.scope != scope { fail Refusal.parent_not_in_master }
 }
 
+pub spec fn Outline.have_same_name(self, first: TaskId, second: TaskId) -> Bool {
+  @get(first) is some(a)
+    and @get(second) is some(b)
+    and unicode.name_key(a.title) == unicode.name_key(b.title)
+}
+
 fn Outline.children_named(self, parent: TaskId?, title: Str) -> List<Task> {
   name = unicode.name_key(title)
   @tasks.filter(task => unicode.name_key(task.title) == name and @parent_of(task.id)?.id == parent)
@@ -190,6 +199,8 @@ fn Outline.children_named(self, parent: TaskId?, title: Str) -> List<Task> {
 
 // Returns the tasks that have the same title and parent as this one, itself included.
 pub fn Outline.namesakes(self, id: TaskId) -> List<Task> {
+  claim every task in result { @have_same_name(task.id, id) }
+
   task = @get(id) else return []
   @children_named(@parent_of(id)?.id, task.title)
 }
@@ -254,6 +265,7 @@ pub fn Outline.add_copy(edit self, task: Task, parent: TaskId?, scope: Scope) ->
 // Removes a task if it's one of the event's own, and leaves those under it.
 pub fn Outline.retire(edit self, id: TaskId, event: EventId) {
   claim changes_only(event, none, old self, self)
+  claim if succeeds { @get(id) is some(task) and task.scope != :one_off(event) }
 
   position = @position_of(id)
   if @tasks[position].scope == :one_off(event) { @tasks[position].scope = :removed }

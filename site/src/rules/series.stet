@@ -4,7 +4,7 @@ import ./checklist { Row }
 import ./closed_days { ClosedDays }
 import ./days { ChosenDay }
 import ./event { Event, Mark, has_same_marks }
-import ./namesakes
+import ./namesakes { are_namesakes, marks_follow_tasks }
 import ./other_events { others_are_spared, spares_others }
 import ./outline { EventId, Lead, Outline, Scope, Task, TaskId, changes_only }
 import ./refusal { Refusal }
@@ -25,9 +25,9 @@ pub type Series {
   claim every method except [
     change_master,
     merge_namesakes,
+    merge_in,
     add_one_off,
     revise_one_off,
-    merge_namesakes_in,
     set_mark,
     tick,
     untick,
@@ -49,6 +49,15 @@ spec fn keeps_marks(before: Map<EventId, Event>, after: Map<EventId, Event>) -> 
 
 pub spec fn loses_no_mark(before: Map<EventId, Event>, after: Map<EventId, Event>) -> Bool {
   every id, event in before { after.get(id) is some(now) and has_same_marks(event, now) }
+}
+
+// Rule 2, for every event. No mark is lost, none leaves a task that's still wanted, and none goes
+// to a task of another name.
+pub spec fn respects_marks(before: Map<EventId, Event>, after: Series) -> Bool {
+  loses_no_mark(before, after.events)
+    and (every id, event in before {
+      after.events.get(id) is some(now) and marks_follow_tasks(after.outline, event, now)
+    })
 }
 
 pub fn Series.new(name: Str) -> Series {
@@ -103,6 +112,8 @@ pub type MasterChange =
 
 // Returns the task that was changed.
 pub fn Series.change_master(edit self, change: MasterChange) -> TaskId {
+  claim if succeeds { respects_marks(old @events, self) }
+
   id = @change_outline(change)
   @merge_namesakes(id)
   id
@@ -146,10 +157,37 @@ fn Series.task_in(self, scope: Scope, id: TaskId) -> Task {
 // A master task takes on the marks and subtasks of the removed tasks that it stands in for, such as
 // another event's one-off task of the same name. Otherwise that event would list both.
 fn Series.merge_namesakes(edit self, id: TaskId) {
+  claim if succeeds { respects_marks(old @events, self) }
+
   task = @outline.get(id) else return
   found = @outline.namesakes(id)
   if task.scope != :master or found.size == 1 { return }
-  for _, edit event in @events { namesakes.merge(edit @outline, edit event, found) }
+  for event in @events.keys() {
+    invariant respects_marks(old @events, self)
+    invariant are_namesakes(@outline, found)
+
+    spec middle = self
+    @merge_in(event, found)
+    prove every other, was in old @events {
+      @events.get(other) is some(now) and marks_follow_tasks(@outline, was, now)
+    } by {
+      if middle.events.get(other) is some(then) and @events.get(other) is some(now) {
+        namesakes.marks_follow_on(event, middle.outline, @outline, was, then, now)
+      }
+    }
+  }
+}
+
+fn Series.merge_in(edit self, id: EventId, found: [Task]) {
+  proved require are_namesakes(@outline, found)
+  claim if succeeds { respects_marks(old @events, self) }
+  claim changes_only(id, none, old @outline, @outline) and identical(@closed, old @closed)
+  claim every other, event in old @events {
+    other == id or identical(@events.get(other), some(event))
+  }
+
+  edit event = @events.get(id) else fail Refusal.no_such_event
+  namesakes.merge(edit @outline, edit event, found)
 }
 
 pub fn Series.add_event(edit self, day: ChosenDay, name: Str) -> EventId {
@@ -179,8 +217,21 @@ pub fn Series.put_away(edit self, id: EventId, is_put_away: Bool) {
 }
 
 pub fn Series.remove_event(edit self, id: EventId) {
+  claim every other, event in old @events {
+    other == id or identical(@events.get(other), some(event))
+  }
+
   @events.retain((other, _) => other != id)
   @outline.keep_one_offs_of(@events.keys())
+}
+
+spec fn changes_one_mark(id: EventId, task: TaskId, before: Series, after: Series) -> Bool {
+  every event_id, was in before.events {
+    after.events.get(event_id) is some(now)
+      and (every other: TaskId {
+        (event_id == id and other == task) or now.mark(other) == was.mark(other)
+      })
+  }
 }
 
 pub fn Series.set_mark(edit self, id: EventId, task: TaskId, mark: Mark) {
@@ -206,11 +257,24 @@ pub fn Series.row(self, id: EventId, task: TaskId) -> Row {
 }
 
 pub fn Series.tick(edit self, id: EventId, task: TaskId) {
+  // The task keeps the deadline that its checklist showed, and the rest of its mark.
+  claim if succeeds and (old self).row(id, task) returns was {
+    @event(id).mark(task) == Mark { ..was.mark, ticked_for: was.due }
+  }
+
+  claim if succeeds { changes_one_mark(id, task, old self, self) }
+
   row = @row(id, task)
   @set_mark(id, task, Mark { ..row.mark, ticked_for: row.due })
 }
 
 pub fn Series.untick(edit self, id: EventId, task: TaskId) {
+  claim if succeeds {
+    @event(id).mark(task) == Mark { ..(old self).event(id).mark(task), ticked_for: none }
+  }
+
+  claim if succeeds { changes_one_mark(id, task, old self, self) }
+
   @set_mark(id, task, Mark { ..@row(id, task).mark, ticked_for: none })
 }
 
@@ -224,7 +288,7 @@ pub fn Series.add_one_off(
   claim if succeeds { spares_others(id, old self, self) }
 
   task = @outline.add(parent, title, lead, :one_off(@event(id).id))
-  @merge_namesakes_in(id, task)
+  @merge_in(id, @outline.namesakes(task))
   proof others_are_spared(id, none, old self, self)
   task
 }
@@ -252,24 +316,16 @@ pub fn Series.revise_one_off(
     @outline.revise(task, title, lead)
   }
 
-  @merge_namesakes_in(id, own)
+  @merge_in(id, @outline.namesakes(own))
   proof others_are_spared(id, if is_shared { none } else { some(task) }, old self, self)
   own
-}
-
-fn Series.merge_namesakes_in(edit self, id: EventId, task: TaskId) {
-  claim changes_only(id, none, old @outline, @outline) and identical(@closed, old @closed)
-  claim every other, event in old @events {
-    other == id or identical(@events.get(other), some(event))
-  }
-
-  edit event = @events.get(id) else fail Refusal.no_such_event
-  namesakes.merge(edit @outline, edit event, @outline.namesakes(task))
 }
 
 // Takes a task that isn't in the master off one event's checklist, along with its mark.
 pub fn Series.remove_one_off(edit self, id: EventId, task: TaskId) {
   claim if succeeds { spares_others(id, old self, self) }
+
+  claim if succeeds { changes_one_mark(id, task, old self, self) }
 
   listed = @row(id, task).task
   prove @outline.tasks.has(listed) and @outline.get(task) == listed
