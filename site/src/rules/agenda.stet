@@ -2,12 +2,19 @@
 import ./checklist { Row }
 import ./days { Day }
 import ./event { Event }
-import ./outline { EventId }
+import ./outline { EventId, TaskId }
 import ./series { Series }
 
 pub data Item { event: EventId, row: Row }
 
 fn items_of(series: Series, event: Event) -> List<Item> {
+  // Each task that's to do or done is there once, unless the event has been put away.
+  claim every item in result { item.event == event.id and series.rows(event).has(item.row) }
+  claim every id: TaskId { result.count(item => item.row.task.id == id) <= 1 }
+  claim every row in series.rows(event) {
+    result.any(item => item.row == row) == (not event.is_put_away and row.status() != :skipped)
+  }
+
   if event.is_put_away { return [] }
   wanted = series.rows(event).filter(row => row.status() != :skipped)
   wanted.map(row => Item { event: event.id, row })

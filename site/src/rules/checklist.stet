@@ -106,6 +106,8 @@ pub fn checklist(outline: Outline, event: Event, closed: ClosedDays) -> List<Row
     row.mark == event.mark(row.task.id) and is_dated_rightly(row, closed)
   }
 
+  claim every row in result { schedule(outline, event, closed).has(row) }
+
   // Nobody is given a deadline on a closed day, or one that leaves less time than the outline asks.
   claim every row in result {
     if row.is_calculated() {

@@ -89,6 +89,16 @@ pub fn Series.rows(self, event: Event) -> List<Row> {
     every task: TaskId { shows_mark(result, task, event.mark(task)) }
   }
 
+  // The checklist is this series' own, with its master and its closed days.
+  claim every id: TaskId { result.count(row => row.task.id == id) <= 1 }
+  claim every task in @outline.tasks {
+    if task.scope == :master or task.scope == :one_off(event.id) {
+      result.any(row => row.task == task)
+    }
+  }
+
+  claim every row in result { checklist.schedule(@outline, event, @closed).has(row) }
+
   rows = checklist.checklist(@outline, event, @closed)
 
   // This holds because the outline still has a task for every id that it has ever given out.
