@@ -108,21 +108,21 @@ pub fn revise_copy(
 // Gives the heir a task's mark and its subtasks. If both are marked, the task stays with its mark.
 fn take_over(edit outline: Outline, edit event: Event, id: TaskId, heir: TaskId) fails Refusal {
   require 0 <= heir < outline.tasks.size
-  spec are_namesakes = (old outline).have_same_name(id, heir)
+  spec names_match = (old outline).have_same_name(id, heir)
   claim is_sound(old outline, old event, outline, event)
-  claim if succeeds and are_namesakes { marks_follow_tasks(outline, old event, event) }
+  claim if succeeds and names_match { marks_follow_tasks(outline, old event, event) }
 
   if outline.get(id)?.scope is some(:master) { return }
   outline.retire(id, event.id)
   event.hand_over(id, heir)
   for child in outline.children(id) {
     invariant is_sound(old outline, old event, outline, event)
-    invariant if are_namesakes { marks_follow_tasks(outline, old event, event) }
+    invariant if names_match { marks_follow_tasks(outline, old event, event) }
 
     if child.scope == :master or not needs(outline, event, child.id) { continue }
     spec (plan, middle) = (outline, event)
     carry(edit outline, edit event, child, heir)
-    prove if are_namesakes { marks_follow_tasks(outline, old event, event) } by {
+    prove if names_match { marks_follow_tasks(outline, old event, event) } by {
       marks_follow_on(event.id, plan, outline, old event, middle, event)
     }
   }

@@ -82,6 +82,8 @@ proof fn checklist_is_unchanged(
   )
 
   spec (was, now) = (schedule(before, event, closed), schedule(after, event, closed))
+
+  // A task that was listed has the row that it had.
   prove every from, a in was {
     every to, b in now {
       if a.task.id == b.task.id and is_listed(a.task, event) { looks_same(a, b, event) }
@@ -90,6 +92,7 @@ proof fn checklist_is_unchanged(
     row_is_unchanged(own, revised, before, after, event, closed, from, to)
   }
 
+  // No task has gone, and none is newly listed.
   prove every a in was {
     after.get(a.task.id) is some(task) and now.any(b => b.task == task)
   }
@@ -123,7 +126,6 @@ proof fn row_is_unchanged(
 
   spec id = before.tasks[from].id
   prove before.get(id) == before.tasks[from] and after.get(id) == after.tasks[to]
-  prove before.parent_of(id)?.id == after.parent_of(id)?.id
   if before.parent_at(from) is some(was) and after.parent_at(to) is some(now) {
     row_is_unchanged(own, revised, before, after, event, closed, was, now)
   }

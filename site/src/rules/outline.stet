@@ -76,11 +76,6 @@ proof fn is_first_with_id(outline: Outline, at: Size, id: TaskId) {
   claim tasks.find_where(task => task.id == id) == at
 
   prove tasks.count(task => task.id == id) == 1
-  proof count_join(tasks[..at], tasks[at..], task => task.id == id)
-  prove tasks[..at] + tasks[at..] == tasks
-  prove tasks[at..][0].id == id and tasks[at..].count(task => task.id == id) >= 1
-  prove tasks[..at].count(task => task.id == id) == 0
-  prove every earlier in 0..at { tasks[..at][earlier].id != id }
 }
 
 pub fn Outline.get(self, id: TaskId) -> Task? {
@@ -143,22 +138,8 @@ pub fn Outline.branch(self, id: TaskId) -> [Task] {
   }
 
   start = @tasks.find_where(task => task.id == id) else return []
-  end = @end_of(start)
   proof ids_are_distinct(self)
-  prove every at, task in @tasks {
-    if @tasks[start..end].has(task) { start <= at < end }
-  }
-
-  prove every at in start..end { @tasks[start..end][at - start] == @tasks[at] }
-  prove every at, task in @tasks {
-    if start <= at < end { @tasks[start..end].has(task) }
-  }
-
-  prove every at, _ in @tasks {
-    if @parent_at(at) is some(parent) and start <= parent < end { start <= at < end }
-  }
-
-  @tasks[start..end]
+  @tasks[start..@end_of(start)]
 }
 
 pub fn Outline.children(self, id: TaskId) -> List<Task> {
