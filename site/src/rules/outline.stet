@@ -175,7 +175,8 @@ pub spec fn Outline.have_same_name(self, first: TaskId, second: TaskId) -> Bool 
 
 fn Outline.children_named(self, parent: TaskId?, title: Str) -> List<Task> {
   name = unicode.name_key(title)
-  @tasks.filter(task => unicode.name_key(task.title) == name and @parent_of(task.id)?.id == parent)
+  within: [Task] = if parent is some(id) { @branch(id) } else { @tasks }
+  within.filter(task => unicode.name_key(task.title) == name and @parent_of(task.id)?.id == parent)
 }
 
 // Returns the tasks that have the same title and parent as this one, itself included.
