@@ -253,7 +253,7 @@ pub fn Outline.retire(edit self, id: TaskId, event: EventId) {
   if @tasks[position].scope == :one_off(event) { @tasks[position].scope = :removed }
 }
 
-// Removes the one-off tasks of every event but these. Otherwise their names would stay taken.
+// Removes the one-off tasks of every event but these.
 pub fn Outline.keep_one_offs_of(edit self, events: [EventId]) {
   for position in 0..@tasks.size {
     if @tasks[position].scope is :one_off(event) and not events.has(event) {

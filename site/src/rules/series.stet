@@ -67,9 +67,7 @@ pub fn Series.new(name: Str) -> Series {
 // Returns a series with no events. Its ids carry on, so that no new event gets an old one-off task.
 pub fn Series.successor(take self, name: Str, keeps_plan: Bool) -> Series {
   blank = Series { ..Series(name), next_event_id: @next_event_id }
-  if not keeps_plan { return blank }
-  @outline.keep_one_offs_of([])
-  Series { ..blank, closed: @closed, outline: @outline }
+  if keeps_plan { Series { ..blank, closed: @closed, outline: @outline } } else { blank }
 }
 
 pub fn Series.events_by_date(self) -> List<Event> {
@@ -132,6 +130,8 @@ pub fn Series.change_master(edit self, change: MasterChange) -> TaskId {
 fn Series.change_outline(edit self, change: MasterChange) -> TaskId {
   claim identical(@events, old @events)
 
+  // A deleted event's one-off tasks can't be seen, so they mustn't keep their names taken.
+  @outline.keep_one_offs_of(@events.keys())
   match change {
     :add(parent, title, lead) => return @outline.add(parent, title, lead, :master)
     :revise(id, title, lead) => {
@@ -232,7 +232,6 @@ pub fn Series.remove_event(edit self, id: EventId) {
   }
 
   @events.retain((other, _) => other != id)
-  @outline.keep_one_offs_of(@events.keys())
 }
 
 spec fn changes_one_mark(id: EventId, task: TaskId, before: Series, after: Series) -> Bool {
