@@ -82,3 +82,24 @@ test "adding a note keeps a date that was set by hand, and a skip" {
   tab.click("Save")
   expect stamps(tab).last() == "Tue Mar 16" and tab.texts(css(".skipped .title")) == ["Chairs"]
 }
+
+test "saving a note doesn't erase a date that another tab has set meanwhile" {
+  tab = open_evenings(ada)
+  tab.click("Change Posters")
+  tab.type("Note", "Blue")
+  set_date(open_tab(ada), "Posters", "2027-03-10")
+  tab.click("Save")
+  expect stamps(tab)[1] == "Wed Mar 10"
+}
+
+test "Remove doesn't erase a tick, if another tab has put the task in the master" {
+  var series = fixture.evenings()
+  banner = series.add_one_off(0, none, "Banner", 1)
+  series.tick(0, banner)
+  tab = fixture.open_with(series, ada)
+  tab.click("Change Banner")
+  _ = series.change_master(:promote(banner))
+  fixture.save_unheard(tab, series)
+  tab.click("Remove")
+  expect tab.is_checked("Banner")
+}

@@ -41,6 +41,11 @@ pub fn open_with(series: Series, address: Str) -> BrowserTab {
 
 pub fn open_evenings(address: Str) -> BrowserTab { open_with(evenings(), address) }
 
+// Saves as another tab would while this one is frozen, and so doesn't hear of it.
+pub fn save_unheard(tab: BrowserTab, series: Series) {
+  tab.store(:local, "series", json.encode(series), is_heard: false)
+}
+
 pub fn titles(tab: BrowserTab) -> List<Text> { tab.texts(css(".task .title")) }
 
 pub fn stamps(tab: BrowserTab) -> List<Text> { tab.texts(css(".task .stamp")) }
