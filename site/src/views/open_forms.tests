@@ -1,0 +1,98 @@
+// Opens each form in two tabs, and changes a field in each. Whichever the fields are, the tab that
+// saves second mustn't erase what the first has saved.
+import test_tabs { BrowserTab, css, open_tab }
+import ./fixture { ada, open_with }
+
+with test_tabs
+
+type Form = exception | master_task | one_off_task | event | series_name
+
+// Each tab has its own value to type.
+data Field { label: Text, early: Text, late: Text }
+
+fn fields(form: Form) -> List<Field> {
+  task_fields: List<Field> = [
+    Field { label: "Task", early: "Signs", late: "Flags" },
+    Field { label: "Days", early: "8", late: "9" },
+  ]
+  name = Field { label: "Name", early: "Cy", late: "Di" }
+  date = Field { label: "Date", early: "2027-03-10", late: "2027-03-11" }
+  match form {
+    :exception => [
+      date,
+      Field { label: "Note", early: "Red", late: "Blue" },
+      Field { label: "Not needed this time", early: "", late: "" },
+    ]
+    :master_task => task_fields + [Field { label: "Hangs from", early: "0", late: "3" }]
+    :one_off_task => task_fields
+    :event => [name, date]
+    :series_name => [name]
+  }
+}
+
+fn open(tab: BrowserTab, form: Form) {
+  match form {
+    :exception => tab.click("Change Posters")
+    :master_task => {
+      tab.click("Master")
+      tab.click(css(".outline .title", text: "Design"))
+    }
+    :one_off_task => {
+      tab.click("Change Banner")
+      tab.click("Name and timing…")
+    }
+    :event => tab.click("Change event")
+    :series_name => {
+      tab.click("More")
+      tab.click("Rename the series…")
+    }
+  }
+}
+
+fn enter(tab: BrowserTab, label: Str, value: Str) {
+  if value.is_empty() { tab.click(label) } else { tab.type(label, value) }
+}
+
+// Returns the tab whose form is out of date.
+fn overtaken(form: Form, early: Field, late: Field) -> BrowserTab {
+  var series = fixture.evenings()
+  _ = series.add_one_off(0, none, "Banner", 1)
+  (tab, other) = (open_with(series, ada), open_tab(ada))
+  for each in [tab, other] { open(each, form) }
+  enter(tab, late.label, late.late)
+  enter(other, early.label, early.early)
+  other.click("Save")
+  expect other.count(css("dialog[open]")) == 0
+  tab
+}
+
+fn expect_refusal(tab: BrowserTab, button: Str) {
+  saved = tab.stored(:local, "series")
+  tab.click(button)
+  expect tab.stored(:local, "series") == saved
+  expect tab.has_text(css("dialog .alert"), "another tab")
+}
+
+test "a form that another tab has overtaken saves nothing, and keeps what was typed" {
+  set_time_limit(300s)
+  form = Form.all[each(0..Form.all.size)]
+  choices = fields(form)
+  (early, late) = (choices[each(0..choices.size)], choices[each(0..choices.size)])
+  tab = overtaken(form, early, late)
+  expect_refusal(tab, "Save")
+  expect if late.late.is_empty() {
+    tab.is_checked(late.label)
+  } else {
+    tab.value(late.label) == late.late
+  }
+}
+
+test "nor do its other buttons act on what it no longer shows" {
+  set_time_limit(120s)
+  (form, button) = each(
+    (Form.master_task, "Remove"),
+    (Form.one_off_task, "Add to the master"),
+    (Form.event, "Delete"),
+  )
+  expect_refusal(overtaken(form, fields(form)[0], fields(form)[1]), button)
+}
