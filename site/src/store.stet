@@ -39,27 +39,25 @@ task follow_the_clock {
   }
 }
 
-// Makes and saves a change, or else returns why it was refused, for a form to show.
-pub fn attempt(make_change: pure fn(edit Series) fails Refusal) -> Text? {
+// Makes and saves a change, or else returns why it was refused, for a form to show. If the change
+// takes something off the screen, `notice` says so, in a toast that can undo it.
+pub fn attempt(make_change: pure fn(edit Series) fails Refusal, notice: Str = "") -> Text? {
   @slot.read_again()
   before = copy @slot.value
   @slot.change(make_change) catch refusal { return refusal.message }
   if @slot.value != before {
-    offer_undo.stop()
     @history.record(before)
+    if notice.is_empty() { offer_undo.stop() } else { offer_undo(notice) }
+  } else if not notice.is_empty() {
+    toasts.show(notice)
   }
 
   none
 }
 
-// A button has nowhere to show a refusal, so it calls this. If the change takes something off the
-// screen, `notice` says so, in a toast that can undo it.
+// A button has nowhere to show a refusal, so it calls this.
 pub fn change(make_change: pure fn(edit Series) fails Refusal, notice: Str = "") {
-  @slot.read_again()
-  before = copy @slot.value
-  if attempt(make_change) is some(problem) { return toasts.show(problem, kind: :error) }
-  if notice.is_empty() { return }
-  if @slot.value == before { toasts.show(notice) } else { offer_undo(notice) }
+  if attempt(make_change, notice: notice) is some(problem) { toasts.show(problem, kind: :error) }
 }
 
 // Any later change takes the toast away, since its button would then undo something else.

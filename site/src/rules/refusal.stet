@@ -1,7 +1,8 @@
-// Why a change wasn't made. The first two only arise when another tab has got there first.
+// Why a change wasn't made. The first three only arise when another tab has got there first.
 pub table Refusal      | message: Str {
   no_such_task         | "That task is no longer there."
   no_such_event        | "That event is no longer there."
+  changed_elsewhere    | "This has been changed in another tab. Open it again to see how it stands."
   no_title             | "Give the task a name."
   bad_timing           | "Enter a whole number of days, from 0 to 365."
   title_taken          | "There's already a task with that name in the same place."

@@ -336,8 +336,12 @@ pub fn Series.remove_one_off(edit self, id: EventId, task: TaskId) {
 
   claim if succeeds { changes_one_mark(id, task, old self, self) }
 
+  // A master task would stay on the checklist, and only lose its mark.
+  claim if (old @outline).get(task)?.scope is some(:master) { fails }
+
   listed = @row(id, task).task
   prove @outline.tasks.has(listed) and @outline.get(task) == listed
+  if listed.scope == :master { fail Refusal.changed_elsewhere }
   if listed.scope == :one_off(id) { @outline.remove(task) }
   @set_mark(id, task, Mark {})
   proof others_are_spared(id, none, old self, self)

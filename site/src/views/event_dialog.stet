@@ -3,6 +3,7 @@ import time
 import unicode
 import ../rules/days { ChosenDay, Day }
 import ../rules/event { Event }
+import ../rules/open_forms
 import ../rules/repeat { Count, Repeat }
 import ../store
 import ../words
@@ -112,18 +113,23 @@ view ExistingEvent(event: Event) {
       return
     }
 
-    id = event.id
+    shown = copy event
     title: Text = unicode.trim(@name)
-    @problem = store.attempt(it => it.revise_event(id, day, title)) else return close()
+    @problem = store.attempt(it => {
+      open_forms.check_event(it, shown)
+      it.revise_event(shown.id, day, title)
+    }) else return close()
   }
 
   fn delete() {
-    id = event.id
-    store.change(
-      it => it.remove_event(id),
+    shown = copy event
+    @problem = store.attempt(
+      it => {
+        open_forms.check_event(it, shown)
+        it.remove_event(shown.id)
+      },
       notice: "Deleted “{words.event_name(event)}” and its checklist.",
-    )
-    close()
+    ) else return close()
   }
 
   <FormDialog

@@ -3,6 +3,7 @@ import time
 import ../rules/checklist { Row }
 import ../rules/days
 import ../rules/event { Event, Mark }
+import ../rules/open_forms
 import ../rules/outline { EventId, TaskId }
 import ../store
 import ../words
@@ -29,6 +30,7 @@ pub view ExceptionDialog() {
 }
 
 view ExceptionForm(event: Event, row: Row) {
+  var shown = copy row.mark
   var is_by_hand = row.mark.date_by_hand is not none
   var date: time.Date? = days.to_date(row.due)
   var is_skipped = row.mark.is_skipped
@@ -42,11 +44,10 @@ view ExceptionForm(event: Event, row: Row) {
       return
     }
 
-    (id, task) = (event.id, row.task.id)
+    (id, task, was) = (event.id, row.task.id, copy @shown)
     mark = Mark { date_by_hand, is_skipped: @is_skipped, note: @note.trim() }
-    @problem = store.attempt(it => {
-      it.set_mark(id, task, Mark { ..mark, ticked_for: it.row(id, task).mark.ticked_for })
-    }) else return close()
+    @problem =
+      store.attempt(it => open_forms.save_mark(edit it, id, task, was, mark)) else return close()
   }
 
   fn save_and_retime() {

@@ -103,3 +103,12 @@ test "Remove doesn't erase a tick, if another tab has put the task in the master
   tab.click("Remove")
   expect tab.is_checked("Banner")
 }
+
+test "saving a form as it opened is no change, so it leaves Redo alone" {
+  tab = open_evenings(ada)
+  tab.click("Chairs")
+  tab.click("Undo")
+  tab.click("Change Posters")
+  tab.click("Save")
+  expect tab.is_disabled("Undo") and tab.is_enabled("Redo")
+}

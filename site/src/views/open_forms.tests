@@ -73,9 +73,7 @@ fn expect_refusal(tab: BrowserTab, button: Str) {
   expect tab.has_text(css("dialog .alert"), "another tab")
 }
 
-test "a form that another tab has overtaken saves nothing, and keeps what was typed" {
-  set_time_limit(300s)
-  form = Form.all[each(0..Form.all.size)]
+fn try_each_pair_of_fields(form: Form) {
   choices = fields(form)
   (early, late) = (choices[each(0..choices.size)], choices[each(0..choices.size)])
   tab = overtaken(form, early, late)
@@ -87,7 +85,18 @@ test "a form that another tab has overtaken saves nothing, and keeps what was ty
   }
 }
 
-test "nor do its other buttons act on what it no longer shows" {
+test "a form that another tab has overtaken saves nothing, and keeps what was typed" {
+  set_time_limit(120s)
+  try_each_pair_of_fields(each(Form.exception, Form.one_off_task, Form.event, Form.series_name))
+}
+
+// This has a test of its own, since the master's screen needs Chromium, which is slower.
+test "the same goes for a master task's form" {
+  set_time_limit(300s)
+  try_each_pair_of_fields(:master_task)
+}
+
+test "nor do a form's other buttons act on what it no longer shows" {
   set_time_limit(120s)
   (form, button) = each(
     (Form.master_task, "Remove"),

@@ -9,6 +9,7 @@ import widgets/dialog
 import widgets/menus
 import ../rules/calendar_file
 import ../rules/days
+import ../rules/open_forms
 import ../rules/series { Series }
 import ../store
 import ./forms { FormDialog }
@@ -58,15 +59,16 @@ fn name_from(typed: Str) -> Text {
 }
 
 view Rename() {
+  var shown = store.series.name
   var typed = store.series.name
+  var problem = ""
 
   fn save() {
-    name = name_from(@typed)
-    store.change(it => it.name = name)
-    close()
+    (was, name) = (copy @shown, name_from(@typed))
+    @problem = store.attempt(it => open_forms.rename(edit it, was, name)) else return close()
   }
 
-  <FormDialog title="Rename the series" on.submit={save()} on.close={close()}>
+  <FormDialog title="Rename the series" problem={@problem} on.submit={save()} on.close={close()}>
     <label>"Name" <input autofocus autocomplete="off" value={edit @typed}/></label>
   </FormDialog>
 }

@@ -3,7 +3,9 @@
 import ../rules/checklist { Row }
 import ../rules/draft { Draft, Side }
 import ../rules/event { Event }
+import ../rules/open_forms
 import ../rules/outline { EventId, Task, TaskId }
+import ../rules/refusal { Refusal }
 import ../rules/series { Series }
 import ../store
 import ../words
@@ -24,6 +26,18 @@ pub fn open(id: TaskId) {
 
 fn close() { @opened = none }
 
+// Makes a change, if the task is still as the form showed it.
+fn attempt(
+  shown: Draft,
+  make_change: pure fn(edit Series) fails Refusal,
+  notice: Str = "",
+) -> Text? {
+  store.attempt(it => {
+    open_forms.check_task(it, shown)
+    make_change(edit it)
+  }, notice: notice)
+}
+
 pub view TaskDialog() {
   if @opened is some(start) { <TaskForm start={start}/> }
 }
@@ -35,7 +49,7 @@ view TaskForm(start: Draft) {
 
   fn save() -> Bool {
     entered = copy @entry
-    @problem = store.attempt(it => _ = entered.save(edit it)) else ""
+    @problem = attempt(start, it => _ = entered.save(edit it)) else ""
     @problem.is_empty()
   }
 
@@ -46,13 +60,13 @@ view TaskForm(start: Draft) {
 
   fn promote() {
     entered = copy @entry
-    @problem = store.attempt(it => entered.promote(edit it)) else return close()
+    @problem = attempt(start, it => entered.promote(edit it)) else return close()
   }
 
   fn remove(id: TaskId) {
     notice = "Removed “{start.title}” and any subtasks, except where they're ticked or changed."
-    store.change(it => _ = it.change_master(:remove(id)), notice: notice)
-    close()
+    @problem =
+      attempt(start, it => _ = it.change_master(:remove(id)), notice: notice) else return close()
   }
 
   <FormDialog
