@@ -1,3 +1,4 @@
+import json
 import test_tabs { BrowserTab, css, open_tab }
 import ./fixture { ada, bo, open_evenings, set_date, stamps, titles }
 
@@ -98,4 +99,13 @@ test "the calendar file has each event, and each task that's still to do" {
   expect lines.filter_map(line => line.strip_prefix("DTSTART;VALUE=DATE:2027"))
     == ["0318", "0318", "0325", "0315", "0312", "0306", "0325"]
   expect Set.of(lines.filter(line => line.starts_with("UID:"))).size == 7
+}
+
+test "a backup has a tick that another tab made while this one was frozen" {
+  tab = open_evenings(ada)
+  var series = fixture.evenings()
+  series.tick(0, 1)
+  fixture.save_unheard(tab, series)
+  choose(tab, "Download a backup")
+  expect tab.downloads()[0].text() == json.encode(series)
 }
