@@ -109,3 +109,31 @@ test "a backup has a tick that another tab made while this one was frozen" {
   choose(tab, "Download a backup")
   expect tab.downloads()[0].text() == json.encode(series)
 }
+
+// Returns all that a person can see or take away after choosing `item`. If it's empty, they only
+// leave the tab and come back.
+fn outcome(tab: BrowserTab, item: Str) -> (List<Text>, List<Text>) {
+  if item == "Back it up first" {
+    choose(tab, "Start a new series…")
+    tab.click(item)
+  } else if item.is_empty() {
+    tab.hide()
+    tab.show()
+  } else {
+    choose(tab, item)
+  }
+
+  files = tab.downloads()
+    .map(file => file.text().lines().filter(it => not it.starts_with("DTSTAMP")).join("\n"))
+  (stamps(tab), files)
+}
+
+test "a tab that has missed a save shows and gives out just what a fresh one does" {
+  set_time_limit(120s)
+  item = each("", "Download a backup", "Export to a calendar", "Back it up first")
+  var series = fixture.evenings()
+  _ = series.change_master(:revise(0, "Publicity", 14))
+  stale = open_evenings(ada)
+  fixture.save_unheard(stale, series)
+  expect outcome(stale, item) == outcome(open_tab(ada), item)
+}
