@@ -2,6 +2,7 @@
 // `change`.
 import locale
 import storage
+import tab
 import extra/undo
 import widgets/toasts
 import ./example
@@ -37,6 +38,18 @@ task follow_the_clock {
     await sleep(1m)
     @today = read_today()
   }
+}
+
+// A browser may freeze a tab that's hidden, which then misses what the others save.
+task catch_up {
+  run while tab.visible
+  @slot.read_again()
+}
+
+// Returns the series as it's saved now, for a copy that will leave the page.
+pub fn newest() -> Series {
+  @slot.read_again()
+  @slot.value
 }
 
 // Makes and saves a change, or else returns why it was refused, for a form to show. If the change

@@ -32,8 +32,8 @@ pub fn evenings() -> Series {
   series
 }
 
-pub fn open_with(series: Series, address: Str) -> BrowserTab {
-  tab = open_tab(address)
+pub fn open_with(series: Series, address: Str, browser: Str = "tab") -> BrowserTab {
+  tab = open_tab(address, browser: browser)
   tab.store(:local, "series", json.encode(series))
   tab.reload()
   tab

@@ -24,11 +24,11 @@ pub fn start_afresh() { @opened = :start_afresh }
 
 fn download_backup() {
   name = "countdown-backup-{days.to_date(store.today)}.json"
-  Files.download(File([json.encode(store.series)], name))
+  Files.download(File([json.encode(store.newest())], name))
 }
 
 fn download_calendar() {
-  Files.download(File([calendar_file.write(store.series, Clock.now())], "countdown.ics"))
+  Files.download(File([calendar_file.write(store.newest(), Clock.now())], "countdown.ics"))
 }
 
 pub view SeriesMenu() {

@@ -135,5 +135,5 @@ test "a tab that has missed a save shows and gives out just what a fresh one doe
   _ = series.change_master(:revise(0, "Publicity", 14))
   stale = open_evenings(ada)
   fixture.save_unheard(stale, series)
-  expect outcome(stale, item) == outcome(open_tab(ada), item)
+  expect outcome(stale, item) == outcome(fixture.open_with(series, ada, browser: "laptop"), item)
 }
