@@ -16,14 +16,23 @@ pub var today = read_today()
 var first_visit = example.around(read_today())
 var history = undo.History<Series>.new(max_steps: 200)
 
-live slot =
-  storage.slot("series", @first_visit, shows_notice: false, on.outside_change: forget_history())
+// Earlier versions of the page saved here. It's only read, and stands in until the next save.
+live old_slot = storage.slot("series", @first_visit)
+
+// In any other area, a browser that's killed can lose a minute of saves.
+live slot = storage.slot(
+  "series",
+  @old_slot.value,
+  area: :unsent,
+  shows_notice: false,
+  on.outside_change: forget_history(),
+)
 
 pub live series = @slot.value
 pub live events = @series.events_by_date()
 pub live items = agenda.all_items(@series)
 pub live has_save_failed = @slot.has_failed
-pub live is_unreadable = @slot.is_unreadable
+pub live is_unreadable = @slot.is_unreadable or (@slot.found is none and @old_slot.is_unreadable)
 pub live can_undo = @history.can_undo()
 pub live can_redo = @history.can_redo()
 

@@ -34,7 +34,7 @@ pub fn evenings() -> Series {
 
 pub fn open_with(series: Series, address: Str, browser: Str = "tab") -> BrowserTab {
   tab = open_tab(address, browser: browser)
-  tab.store(:local, "series", json.encode(series))
+  tab.store(:unsent, "series", json.encode(series))
   tab.reload()
   tab
 }
@@ -43,7 +43,7 @@ pub fn open_evenings(address: Str) -> BrowserTab { open_with(evenings(), address
 
 // Saves as another tab would while this one is frozen, and so doesn't hear of it.
 pub fn save_unheard(tab: BrowserTab, series: Series) {
-  tab.store(:local, "series", json.encode(series), is_heard: false)
+  tab.store(:unsent, "series", json.encode(series), is_heard: false)
 }
 
 pub fn titles(tab: BrowserTab) -> List<Text> { tab.texts(css(".task .title")) }

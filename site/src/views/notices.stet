@@ -11,7 +11,8 @@ pub view Notices() {
   }
   if store.is_unreadable {
     <p class="alert danger" role="alert">
-      "What was saved here can't be read, so this is the example. If you have a backup, restore it."
+      "What was saved here can't be read, so this is the example or an older copy. "
+      "If you have a backup, restore it."
     </p>
   } else if store.series.is_example {
     <Welcome/>

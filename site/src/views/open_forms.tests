@@ -67,9 +67,9 @@ fn overtaken(form: Form, early: Field, late: Field) -> BrowserTab {
 }
 
 fn expect_refusal(tab: BrowserTab, button: Str) {
-  saved = tab.stored(:local, "series")
+  saved = tab.stored(:unsent, "series")
   tab.click(button)
-  expect tab.stored(:local, "series") == saved
+  expect tab.stored(:unsent, "series") == saved
   expect tab.has_text(css("dialog .alert"), "another tab")
 }
 

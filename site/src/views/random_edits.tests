@@ -164,7 +164,7 @@ test "the page makes random edits just as the native rules do" {
       series
     }
 
-    saved = json.try_decode<Series>(tab.stored(:local, "series") else "") else panic("unreadable")
+    saved = json.try_decode<Series>(tab.stored(:unsent, "series") else "") else panic("unreadable")
     expect saved.outline == series.outline and checklists(saved) == checklists(series)
   }
 

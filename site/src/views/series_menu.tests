@@ -83,7 +83,7 @@ test "the page says when it can't save, or can't read what was saved" {
   tab.click("Design")
   expect tab.has_text(css("main > .alert"), "couldn't save your changes")
   tab.set_storage_full(false)
-  tab.store(:local, "series", "nonsense")
+  tab.store(:unsent, "series", "nonsense")
   tab.reload()
   expect tab.has_text(css("main > .alert"), "can't be read")
 }
