@@ -73,3 +73,15 @@ test "the first event can be added from the empty screen" {
   tab.click("Add")
   expect card_dates(tab) == ["Mon Mar 29"] and tab.is_visible("Write the master outline")
 }
+
+test "an event that was put away and then gets a new date is back in the week" {
+  var series = fixture.evenings()
+  series.revise_event(0, helpers.day("2027-02-25"), "Ada")
+  tab = open_with(series, ada)
+  tab.click("Put away")
+  tab.click("Change event")
+  tab.type("Date", "2027-03-18")
+  tab.click("Save")
+  tab.visit(week)
+  expect tab.texts(css(".for")) == ["Ada, Mar 18", "Ada, Mar 18", "Ada, Mar 18", "Bo, Mar 25"]
+}
