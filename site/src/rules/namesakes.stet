@@ -8,7 +8,7 @@ import ./refusal { Refusal }
 
 // What a merge may do. It changes nothing that another event counts on, and it loses no mark.
 spec fn is_sound(plan: Outline, was: Event, outline: Outline, event: Event) -> Bool {
-  event.id == was.id
+  (event.id, event.day, event.is_put_away) == (was.id, was.day, was.is_put_away)
     and changes_only(event.id, none, plan, outline)
     and has_same_marks(was, event)
     and (every task, _ in event.marks { was.marks.has(task) or 0 <= task < outline.tasks.size })

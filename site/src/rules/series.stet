@@ -38,6 +38,8 @@ pub type Series {
   claim every method except [set_mark, tick, untick, remove_one_off, remove_event] {
     loses_no_mark(old @events, @events)
   }
+  // What's put away is a date that has passed. An event that gets another is back in the week.
+  claim every method { hides_no_new_date(old @events, @events) }
 
 pub Series is Json
 
@@ -49,6 +51,12 @@ spec fn keeps_marks(before: Map<EventId, Event>, after: Map<EventId, Event>) -> 
 
 pub spec fn loses_no_mark(before: Map<EventId, Event>, after: Map<EventId, Event>) -> Bool {
   every id, event in before { after.get(id) is some(now) and has_same_marks(event, now) }
+}
+
+spec fn hides_no_new_date(before: Map<EventId, Event>, after: Map<EventId, Event>) -> Bool {
+  every id, event in after {
+    if event.is_put_away { before.get(id)?.day == event.day }
+  }
 }
 
 // Rule 2, for every event. No mark is lost, none leaves a task that's still wanted, and none goes
