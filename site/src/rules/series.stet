@@ -227,7 +227,8 @@ fn Series.event(self, id: EventId) -> Event { @events.get(id) else fail Refusal.
 
 pub fn Series.revise_event(edit self, id: EventId, day: ChosenDay, name: Str) {
   if @event_on(day) is some(other) and other.id != id { fail Refusal.day_taken }
-  @events[id] = Event { ..@event(id), day, name }
+  was = @event(id)
+  @events[id] = Event { ..was, day, name, is_put_away: was.is_put_away and day == was.day }
 }
 
 pub fn Series.put_away(edit self, id: EventId, is_put_away: Bool) {

@@ -57,6 +57,13 @@ test "two events can't share a day, and a new one never inherits from a deleted 
   expect listed(series, again).size == 2
 }
 
+test "renaming an event that's put away leaves it put away" {
+  var series = sample()
+  series.put_away(january, true)
+  series.revise_event(january, day("2027-01-21"), "Ada")
+  expect series.event(january).is_put_away
+}
+
 test "a series reads back as it was saved" {
   var series = sample()
   series.tick(january, posters)
