@@ -137,3 +137,24 @@ test "a tab that has missed a save shows and gives out just what a fresh one doe
   fixture.save_unheard(stale, series)
   expect outcome(stale, item) == outcome(fixture.open_with(series, ada, browser: "laptop"), item)
 }
+
+fn exported_ids(tab: BrowserTab) -> List<Text> {
+  choose(tab, "Export to a calendar")
+  file = tab.downloads().last() else panic("nothing was exported")
+  file.text().lines().filter_map(line => line.strip_prefix("UID:")).map(id => "{id}")
+}
+
+fn start_own(tab: BrowserTab) {
+  choose(tab, "Start a new series…")
+  tab.click("Keep the master outline and the closed days")
+  tab.click("Start")
+  tab.click("Add events")
+  tab.click("Add")
+}
+
+test "two people's series don't overwrite each other in the calendar that they share" {
+  (mine, yours) = (open_tab("/"), open_tab("/", browser: "laptop"))
+  for tab in [mine, yours] { start_own(tab) }
+  taken = exported_ids(mine)
+  expect taken.size == 15 and not exported_ids(yours).any(id => taken.has(id))
+}
