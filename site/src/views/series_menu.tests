@@ -158,3 +158,26 @@ test "two people's series don't overwrite each other in the calendar that they s
   taken = exported_ids(mine)
   expect taken.size == 15 and not exported_ids(yours).any(id => taken.has(id))
 }
+
+type Origin = example | started | started_after_restoring
+
+fn series_from(origin: Origin, browser: Str) -> BrowserTab {
+  tab = open_tab("/", browser: browser)
+  if origin == :started_after_restoring { restore(tab, json.encode(fixture.evenings()).bytes) }
+  if origin == :example { tab.click("Hide this note") } else { start_own(tab) }
+  tab
+}
+
+test "however a series began, its calendar ids are its own, and a reload or a backup keeps them" {
+  set_time_limit(120s)
+  origin = each(Origin.example, Origin.started, Origin.started_after_restoring)
+  (mine, yours) = (series_from(origin, "desk"), series_from(origin, "laptop"))
+  ids = exported_ids(mine)
+  expect not ids.is_empty() and not exported_ids(yours).any(id => ids.has(id))
+
+  mine.reload()
+  expect exported_ids(mine) == ids
+  choose(mine, "Download a backup")
+  restore(yours, mine.downloads().last()?.body else [])
+  expect exported_ids(yours) == ids
+}
