@@ -29,8 +29,10 @@ const tasks: List<(Size, Text, Lead)> = [
   (0, "Thank the author", -2),
 ]
 
-pub fn around(today: Day) -> Series {
-  build(today) catch refusal { panic("the example was refused: {refusal.message}") }
+pub fn around(today: Day, calendar_id: Str) -> Series {
+  var series = build(today) catch refusal { panic("the example was refused: {refusal.message}") }
+  series.calendar_id = calendar_id
+  series
 }
 
 fn build(today: Day) -> Series {
@@ -83,5 +85,5 @@ fn add_exceptions(edit series: Series, night: Day) {
 }
 
 test "the example can be built on any day of the week" {
-  for today in 20_822..20_829 { expect around(today).events.size == 4 }
+  for today in 20_822..20_829 { expect around(today, "").events.size == 4 }
 }

@@ -3,6 +3,7 @@
 import locale
 import storage
 import tab
+import uuid
 import extra/undo
 import widgets/toasts
 import ./example
@@ -13,7 +14,7 @@ import ./rules/series { Series }
 
 pub var today = read_today()
 
-var first_visit = example.around(read_today())
+var first_visit = example.around(read_today(), new_calendar_id())
 var history = undo.History<Series>.new(max_steps: 200)
 
 // Earlier versions of the page saved here. It's only read, and stands in until the next save.
@@ -40,6 +41,8 @@ fn read_today() -> Day {
   date = locale.local_date(Clock.now()) else panic("the device's own time zone is always known")
   date.day_number()
 }
+
+pub fn new_calendar_id() -> Text { "{uuid.v4(Random.bytes(16))}" }
 
 // A page that's left open overnight has to move on to the new day.
 task follow_the_clock {

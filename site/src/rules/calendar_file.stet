@@ -17,15 +17,16 @@ pub fn write(series: Series, now: Moment) -> Text {
 
 fn entries(series: Series) -> List<Entry> {
   var found = List<Entry>()
+  suffix: Text = if series.calendar_id.is_empty() { "" } else { "@{series.calendar_id}" }
   for event in series.events_by_date() {
     if event.is_put_away { continue }
     name: Text = if event.name.is_empty() { series.name } else { event.name }
-    found.push(Entry { id: "{event.id}", day: event.day, summary: name })
+    found.push(Entry { id: "{event.id}{suffix}", day: event.day, summary: name })
     for row in series.rows(event) {
       if row.status() != :open { continue }
       summary = "{row.task.title} ({name})"
       found.push(Entry {
-        id: "{event.id}-{row.task.id}",
+        id: "{event.id}-{row.task.id}{suffix}",
         day: row.due,
         summary,
         note: row.mark.note,
@@ -41,7 +42,7 @@ fn lines_of(entry: Entry, now: Moment) -> List<Text> {
   stamp = "{clock.hour.zero_pad(2)}{clock.minute.zero_pad(2)}{clock.second.zero_pad(2)}"
   [
     "BEGIN:VEVENT",
-    "UID:countdown-{entry.id}",
+    "UID:countdown-{escape(entry.id)}",
     "DTSTAMP:{digits(time.date(now))}T{stamp}Z",
     "DTSTART;VALUE=DATE:{digits(days.to_date(entry.day))}",
     "SUMMARY:{escape(entry.summary)}",

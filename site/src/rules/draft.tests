@@ -189,7 +189,7 @@ test "changing a one-off task that another event shares leaves that event's as i
 test "a one-off task's name is free again once its event has gone" {
   var series = sample()
   _ = add_one_off(edit series, february, none, "Banner", 1)
-  var next = series.successor("Next year", true)
+  var next = series.successor("Next year", "next", true)
   series.remove_event(february)
   expect Draft { ..form(series, room), title: "Banner" }.save(edit series) succeeds
   expect Draft { ..form(next, room), title: "Banner" }.save(edit next) succeeds

@@ -12,6 +12,9 @@ import ./refusal { Refusal }
 pub type Series {
   pub name: Text,
   pub is_example: Bool = false,
+  // This is random, and tells a calendar one series' entries from another's. A series from an
+  // earlier version of the page has none, so that what it has exported keeps its ids.
+  pub calendar_id: Text = "",
   pub closed: ClosedDays,
   pub readonly outline: Outline,
   pub readonly events: Map<EventId, Event>,
@@ -73,8 +76,8 @@ pub fn Series.new(name: Str) -> Series {
 }
 
 // Returns a series with no events. Its ids carry on, so that no new event gets an old one-off task.
-pub fn Series.successor(take self, name: Str, keeps_plan: Bool) -> Series {
-  blank = Series { ..Series(name), next_event_id: @next_event_id }
+pub fn Series.successor(take self, name: Str, calendar_id: Str, keeps_plan: Bool) -> Series {
+  blank = Series { ..Series(name), calendar_id, next_event_id: @next_event_id }
   if keeps_plan { Series { ..blank, closed: @closed, outline: @outline } } else { blank }
 }
 

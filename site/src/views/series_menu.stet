@@ -78,8 +78,8 @@ view StartAfresh() {
   var keeps_plan = false
 
   fn start() {
-    (name, keeps) = (name_from(@typed), @keeps_plan)
-    store.change(it => it = it.successor(name, keeps), notice: "Started “{name}”.")
+    (name, calendar_id, keeps) = (name_from(@typed), store.new_calendar_id(), @keeps_plan)
+    store.change(it => it = it.successor(name, calendar_id, keeps), notice: "Started “{name}”.")
     close()
     router.push(if keeps { "?show=dates" } else { "?show=master" })
   }

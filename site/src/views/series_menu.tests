@@ -98,7 +98,11 @@ test "the calendar file has each event, and each task that's still to do" {
     == ["Ada", "Chairs (Ada)", "Bo", "Publicity (Bo)", "Posters (Bo)", "Design (Bo)", "Chairs (Bo)"]
   expect lines.filter_map(line => line.strip_prefix("DTSTART;VALUE=DATE:2027"))
     == ["0318", "0318", "0325", "0315", "0312", "0306", "0325"]
-  expect Set.of(lines.filter(line => line.starts_with("UID:"))).size == 7
+
+  // This series has no calendar id, like one from an earlier version, so it keeps those entries'
+  // ids.
+  expect lines.filter_map(line => line.strip_prefix("UID:countdown-"))
+    == ["0", "0-3", "1", "1-0", "1-1", "1-2", "1-3"]
 }
 
 test "a backup has a tick that another tab made while this one was frozen" {
