@@ -8,3 +8,8 @@ test "a folded line fits, and unfolds to what it was" (count: u8) {
   expect folded.replace("\r\n ", "") == line
   for part in folded.split_text("\r\n") { expect part.size <= 75 }
 }
+
+// RFC 5545 allows no control character in a text but a tab. Word's line break is U+000B.
+test "a pasted control character isn't written to the file" {
+  expect escape("Red\u{b}or\tblue\u{0}") == "Red or\tblue "
+}
