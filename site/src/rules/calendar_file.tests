@@ -13,3 +13,13 @@ test "a folded line fits, and unfolds to what it was" (count: u8) {
 test "a pasted control character isn't written to the file" {
   expect escape("Red\u{b}or\tblue\u{0}") == "Red or\tblue "
 }
+
+test "any text is written without a control character, and keeps its letters" (text: Text) {
+  escaped = escape(text)
+  expect escaped.bytes.all(byte => byte == '\t' or (byte >= ' ' and byte != 0x7f))
+  expect letters(escaped) == letters(text.replace("\n", "n"))
+}
+
+fn letters(text: Str) -> List<u8> {
+  text.bytes.filter(byte => byte is 'a'..='z' | 'A'..='Z' or byte > 0x7f)
+}
