@@ -54,8 +54,20 @@ fn lines_of(entry: Entry, now: Moment) -> List<Text> {
 fn digits(date: time.Date) -> Text { "{date}".replace("-", "") }
 
 fn escape(text: Str) -> Text {
-  punctuated = text.replace(`\`, `\\`).replace(";", `\;`).replace(",", `\,`)
-  punctuated.replace("\r", "").replace("\n", `\n`)
+  var escaped = ""
+  for char in text.chars {
+    match char {
+      '\\' | ';' | ',' => escaped.add("\\{char}")
+      '\n' => escaped.add(`\n`)
+      '\r' => {}
+      '\t' => escaped.push_char(char)
+      // The format has no way to write the other control characters.
+      '\u{0}'..='\u{1f}' | '\u{7f}' => escaped.add(" ")
+      else => escaped.push_char(char)
+    }
+  }
+
+  escaped
 }
 
 // A long line goes on after a line break and a space.
