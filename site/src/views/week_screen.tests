@@ -57,3 +57,14 @@ test "an address that names no screen shows the week" {
     expect open_tab(address).texts(css("h1")) == ["This week"]
   }
 }
+
+test "unticking a task that has left the master says where it went, as its checklist does" {
+  var series = fixture.evenings()
+  series.tick(0, 1)
+  _ = series.change_master(:remove(1))
+  tab = fixture.open_with(series, week)
+  tab.click("Posters, for Ada")
+  expect tab.is_visible("“Posters” has gone, since it's no longer in the master.")
+  tab.click("Undo that")
+  expect tab.is_checked("Posters, for Ada")
+}
