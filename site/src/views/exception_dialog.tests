@@ -1,4 +1,5 @@
-import test_tabs { css, open_tab }
+import test_tabs { BrowserTab, css, open_tab }
+import ../rules/helpers
 import ./fixture { ada, bo, open_evenings, set_date, stamps, titles, week }
 
 with test_tabs
@@ -111,4 +112,37 @@ test "saving a form as it opened is no change, so it leaves Redo alone" {
   tab.click("Change Posters")
   tab.click("Save")
   expect tab.is_disabled("Undo") and tab.is_enabled("Redo")
+}
+
+type Part = tick | date | skip | note
+
+fn with_part(mark: Mark, part: Part) -> Mark {
+  match part {
+    :tick => Mark { ..mark, ticked_for: helpers.day("2027-03-03") }
+    :date => Mark { ..mark, date_by_hand: helpers.day("2027-03-03") }
+    :skip => Mark { ..mark, is_skipped: true }
+    :note => Mark { ..mark, note: "Blue" }
+  }
+}
+
+fn take_off(tab: BrowserTab, part: Part) {
+  if part == :tick { return tab.click("Posters") }
+  tab.click("Change Posters")
+  if part == :date { tab.click("Calculated: Wed Mar 3") }
+  if part == :skip { tab.click("Not needed this time") }
+  if part == :note { tab.type("Note", "") }
+  tab.click("Save")
+}
+
+test "the page says that a task has gone just when the last thing that kept it is taken off" {
+  set_time_limit(120s)
+  (part, has_note, is_removed) =
+    (each(Part.tick, Part.date, Part.skip, Part.note), each(false, true), each(true, false))
+  var series = fixture.evenings()
+  series.set_mark(0, 1, with_part(if has_note { Mark { note: "Blue" } } else { Mark {} }, part))
+  if is_removed { _ = series.change_master(:remove(1)) }
+  tab = fixture.open_with(series, ada)
+  take_off(tab, part)
+  expect tab.is_visible("“Posters” has gone, since it's no longer in the master.")
+    == not titles(tab).has("Posters")
 }
