@@ -3,7 +3,7 @@ import locale
 import ./rules/checklist { Row }
 import ./rules/closed_days { ClosedDays }
 import ./rules/days { Day }
-import ./rules/event { Event }
+import ./rules/event { Event, Mark }
 import ./rules/outline { Lead, Outline, TaskId }
 
 pub fn month_and_day(day: Day) -> Text { locale.date(days.to_date(day), :month_and_day) }
@@ -58,6 +58,13 @@ pub fn move_reason(row: Row, closed: ClosedDays) -> Text? {
   if not row.is_calculated() or row.due == row.landing() { return none }
   reason = closed.closure_on(row.landing())?.reason else ""
   "Moved from {short_date(row.landing())}: {if reason.is_empty() { "closed" } else { reason }}"
+}
+
+// A task that's no longer in the master leaves the checklist once nothing holds it there. This is
+// empty if the task will stay when it's given `mark`.
+pub fn leaving_notice(event: Event, task: outline.Task, mark: Mark) -> Text {
+  if checklist.asks_for(task, event) or not mark.is_blank() { return "" }
+  "“{task.title}” has gone, since it's no longer in the master."
 }
 
 pub fn closed_because(closed: ClosedDays, day: Day) -> Text {

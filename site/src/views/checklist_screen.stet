@@ -1,7 +1,7 @@
 // One event's dated checklist.
 import icons { Icon }
 import ../rules/checklist { Row }
-import ../rules/event { Event, Mark }
+import ../rules/event { Event }
 import ../rules/outline { EventId }
 import ../rules/timeline { Line, Span }
 import ../store
@@ -99,28 +99,12 @@ view Tools(event: Event) {
   </div>
 }
 
-// A task that's no longer in the master leaves the checklist once nothing holds it there.
-fn leaving_notice(row: Row, event: Event) -> Text {
-  is_held =
-    checklist.asks_for(row.task, event) or not Mark { ..row.mark, ticked_for: none }.is_blank()
-  if is_held {
-    ""
-  } else {
-    "“{row.task.title}” has gone, since it's no longer in the master."
-  }
-}
-
 view TaskRow(event: Event, line: Line, span: Span) {
   live row = line.row
 
   <li class="task {@row.status().name}" style.--depth={line.depth}>
     <div class="about">
-      <Tick
-        event_id={event.id}
-        row={@row}
-        label={@row.task.title}
-        notice={leaving_notice(@row, event)}
-      />
+      <Tick event={event} row={@row} label={@row.task.title}/>
       <div>
         <Title event_id={event.id} row={@row} label={@row.task.title}/>
         <div class="remarks">

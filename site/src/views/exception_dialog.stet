@@ -45,9 +45,12 @@ view ExceptionForm(event: Event, row: Row) {
     }
 
     (id, task, was) = (event.id, row.task.id, copy @shown)
-    mark = Mark { date_by_hand, is_skipped: @is_skipped, note: @note.trim() }
-    @problem =
-      store.attempt(it => open_forms.save_mark(edit it, id, task, was, mark)) else return close()
+    mark = Mark { ..row.mark, date_by_hand, is_skipped: @is_skipped, note: @note.trim() }
+    notice = words.leaving_notice(event, row.task, mark)
+    @problem = store.attempt(
+      it => open_forms.save_mark(edit it, id, task, was, mark),
+      notice: notice,
+    ) else return close()
   }
 
   fn save_and_retime() {

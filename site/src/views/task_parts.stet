@@ -1,19 +1,19 @@
 // The parts of a task's row that the week and the checklists share.
 import icons { Icon }
 import ../rules/checklist { Row }
+import ../rules/event { Event, Mark }
 import ../rules/outline { EventId }
 import ../store
 import ../words
 import ./exception_dialog
 
-// `notice` is for a row that will leave the screen when it's clicked.
-pub view Tick(event_id: EventId, row: Row, label: Str, notice: Str = "") {
+// `ticked_notice` is for a row that will leave the screen when it's ticked.
+pub view Tick(event: Event, row: Row, label: Str, ticked_notice: Str = "") {
   fn set_ticked(is_ticked: Bool) {
-    (id, task) = (event_id, row.task.id)
-    store.change(
-      it => if is_ticked { it.tick(id, task) } else { it.untick(id, task) },
-      notice: notice,
-    )
+    (id, task) = (event.id, row.task.id)
+    if is_ticked { return store.change(it => it.tick(id, task), notice: ticked_notice) }
+    notice = words.leaving_notice(event, row.task, Mark { ..row.mark, ticked_for: none })
+    store.change(it => it.untick(id, task), notice: notice)
   }
 
   <input

@@ -101,10 +101,10 @@ view Items(items: [Item], is_carried_over: Bool = false) {
       <li class="task {row.status().name} tint-{event.id % 6}">
         <div class="about">
           <Tick
-            event_id={event.id}
+            event={event}
             row={row}
             label="{row.task.title}, for {name}"
-            notice={if is_carried_over { "Ticked “{row.task.title}”." } else { "" }}
+            ticked_notice={if is_carried_over { "Ticked “{row.task.title}”." } else { "" }}
           />
           <div>
             <Title event_id={event.id} row={row} label="{row.task.title}, for {name}"/>
