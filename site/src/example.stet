@@ -87,3 +87,7 @@ fn add_exceptions(edit series: Series, night: Day) {
 test "the example can be built on any day of the week" {
   for today in 20_822..20_829 { expect around(today, "").events.size == 4 }
 }
+
+test "the example can be built on a device whose clock has been reset to 1970" {
+  expect around(0, "").events.size == 4
+}
