@@ -1,4 +1,5 @@
 // A first visit shows a series that's under way, dated around today.
+import time
 import ./rules/closed_days { Closure }
 import ./rules/days { Day }
 import ./rules/event { Mark }
@@ -90,4 +91,8 @@ test "the example can be built on any day of the week" {
 
 test "the example can be built on a device whose clock has been reset to 1970" {
   expect around(0, "").events.size == 4
+}
+
+test "the example can be built on any date that a clock can give" (today: time.DayNumber) {
+  expect around(today, "").events.size == 4
 }
