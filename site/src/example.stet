@@ -10,6 +10,9 @@ const monday = 1
 const thursday = 4
 const sunday = 7
 
+// No date in the example is more days than this from today.
+const max_reach = 120
+
 const authors: List<Text> = ["Mara Okafor", "Tomás Reyes", "Ingrid Halloran", "Wen Zhao"]
 
 // Each task has its depth, its title and its lead.
@@ -31,7 +34,9 @@ const tasks: List<(Size, Text, Lead)> = [
 ]
 
 pub fn around(today: Day, calendar_id: Str) -> Series {
-  var series = build(today) catch refusal { panic("the example was refused: {refusal.message}") }
+  // A device's clock may be years out.
+  near = days.within_limits(today, max_reach)
+  var series = build(near) catch refusal { panic("the example was refused: {refusal.message}") }
   series.calendar_id = calendar_id
   series
 }
