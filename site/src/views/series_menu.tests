@@ -185,3 +185,16 @@ test "however a series began, its calendar ids are its own, and a reload or a ba
   restore(yours, mine.downloads().last()?.body else [])
   expect exported_ids(yours) == ids
 }
+
+test "a backup with a number that the page can't work with is refused" {
+  saved = json.encode(fixture.evenings())
+  tab = open_evenings(ada)
+  for (sound, damaged) in [
+    (`"depth":2`, `"depth":2000000000`),
+    (`"next_event_id":2`, `"next_event_id":9223372036854775807`),
+  ] {
+    restore(tab, saved.replace(sound, damaged).bytes)
+    expect tab.is_visible("That isn't a backup from this page, so nothing has changed.")
+    tab.click("Cancel")
+  }
+}
