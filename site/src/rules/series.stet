@@ -75,6 +75,8 @@ pub fn Series.new(name: Str) -> Series {
   Series { name, closed: ClosedDays(), outline: Outline(), events: Map(), next_event_id: 0 }
 }
 
+pub fn read_backup(text: Str) -> Series? { json.try_decode<Series>(text) }
+
 // Returns a series with no events. Its ids carry on, so that no new event gets an old one-off task.
 pub fn Series.successor(take self, name: Str, calendar_id: Str, keeps_plan: Bool) -> Series {
   blank = Series { ..Series(name), calendar_id, next_event_id: @next_event_id }

@@ -10,7 +10,7 @@ import widgets/menus
 import ../rules/calendar_file
 import ../rules/days
 import ../rules/open_forms
-import ../rules/series { Series }
+import ../rules/series
 import ../store
 import ./forms { FormDialog }
 
@@ -112,7 +112,7 @@ view Restore() {
 
     file = files.first() else return
     text = await Files.read_text(file)
-    restored = json.try_decode<Series>(text else "") else {
+    restored = series.read_backup(text else "") else {
       @problem = "That isn't a backup from this page, so nothing has changed."
       return
     }

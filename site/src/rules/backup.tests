@@ -1,0 +1,51 @@
+// A backup is the one way for a series that the page didn't make to get in.
+import json
+import random
+import ./edits
+import ./helpers { day }
+import ./series { Series, read_backup }
+
+fn tangled(seed: u32) -> Series {
+  var rng = random.new(seed), made = edits.empty_series()
+  for _ in 0..40 {
+    made = edits.edited(made, edits.random_edit(edit rng, made)) catch _ { continue }
+  }
+
+  made
+}
+
+test "any series that the page can make is restored as it was" (seed: u32) {
+  set_time_limit(120s)
+  made = tangled(seed)
+  expect read_backup(json.encode(made)) == made
+}
+
+// Returns the text once for each of its numbers, with that one replaced.
+fn damaged(text: Str, number: Int) -> List<Text> {
+  var found = List<Text>()
+  for start in 1..text.size {
+    if text[start - 1] is not (':' | '[') or not text[start].is_digit() { continue }
+    var end = start
+    while text[end].is_digit() { end += 1 }
+    found.push("{text[..start]}{number}{text[end..]}")
+  }
+
+  found
+}
+
+test "a backup with any one number changed is refused, or else can be worked on" {
+  number = each(-1, 0, 300, 2_000_000_000, Int.max_value())
+  for text in damaged(json.encode(tangled(1)), number) {
+    var restored = read_backup(text) else continue
+    for task in restored.outline.master_tasks() {
+      _ = restored.change_master(:add(task.id, "New", 1))
+    }
+
+    _ = restored.add_event(day("2030-01-01"), "")
+
+    // The forms indent a task by its depth, and it can't be under more tasks than there are.
+    for event in restored.events_by_date() {
+      expect restored.rows(event).all(row => row.task.depth < restored.outline.tasks.size)
+    }
+  }
+}
