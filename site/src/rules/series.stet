@@ -75,7 +75,12 @@ pub fn Series.new(name: Str) -> Series {
   Series { name, closed: ClosedDays(), outline: Outline(), events: Map(), next_event_id: 0 }
 }
 
-pub fn read_backup(text: Str) -> Series? { json.try_decode<Series>(text) }
+// Reading tests the types' claims. This also refuses numbers that no use of the page could reach.
+pub fn read_backup(text: Str) -> Series? {
+  series = try json.try_decode<Series>(text)
+  is_nested = every at, task in series.outline.tasks { task.depth <= at }
+  if is_nested and u32.of(series.next_event_id) is not none { series } else { none }
+}
 
 // Returns a series with no events. Its ids carry on, so that no new event gets an old one-off task.
 pub fn Series.successor(take self, name: Str, calendar_id: Str, keeps_plan: Bool) -> Series {
