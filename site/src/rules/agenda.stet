@@ -7,12 +7,16 @@ import ./series { Series }
 
 pub data Item { event: EventId, row: Row }
 
+// This reads the row itself, so that a slip in its `status` can't change what's claimed.
+spec fn is_to_do(row: Row) -> Bool { row.mark.ticked_for is none and not row.is_waived }
+
 fn items_of(series: Series, event: Event) -> List<Item> {
   // Each task that's to do or done is there once, unless the event has been put away.
   claim every item in result { item.event == event.id and series.rows(event).has(item.row) }
   claim every id: TaskId { result.count(item => item.row.task.id == id) <= 1 }
   claim every row in series.rows(event) {
-    result.any(item => item.row == row) == (not event.is_put_away and row.status() != :skipped)
+    result.any(item => item.row == row)
+      == (not event.is_put_away and (is_to_do(row) or row.mark.ticked_for is not none))
   }
 
   if event.is_put_away { return [] }
@@ -42,9 +46,20 @@ pub fn week(items: [Item], first: Day, today: Day) -> Week {
   // An overdue task can't drop out of sight, or be listed in both parts.
   claim if first <= today < first + 7 {
     every item in items {
-      if item.row.is_overdue(today) { result.carried_over.has(item) != result.due.has(item) }
+      if is_to_do(item.row) and item.row.due < today {
+        result.carried_over.has(item) != result.due.has(item)
+      }
     }
   }
+
+  // Nothing else is called overdue, and nothing more often than it was given.
+  claim every item in result.carried_over {
+    is_to_do(item.row)
+      and item.row.due < today
+      and result.carried_over.count(it => it == item) == items.count(it => it == item)
+  }
+
+  claim every item in result.due { items.has(item) }
 
   is_present = first <= today < first + 7
   Week {

@@ -23,6 +23,10 @@ pub ClosedDays is Json
 pub fn ClosedDays.new() -> ClosedDays { ClosedDays {} }
 
 pub fn ClosedDays.is_closed(self, day: Day) -> Bool {
+  // Rule 1's claims go by this. A day is closed just if its weekday is, or a closure includes it.
+  claim result
+    == (@weekdays.has(weekday(day)) or (any it in @closures { it.first <= day <= it.last }))
+
   @weekdays.has(weekday(day)) or @closures.any(closure => closure.covers(day))
 }
 
@@ -49,6 +53,13 @@ pub fn ClosedDays.last_open_day(self, day: Day) -> Day {
 }
 
 pub fn ClosedDays.close_weekday(edit self, closed: Weekday) {
+  claim identical(@closures, old @closures)
+  claim if succeeds {
+    every other in 1..=7 {
+      @weekdays.has(other) == (other == closed or (old @weekdays).has(other))
+    }
+  }
+
   if not (any other in 1..=7 { other != closed and not @weekdays.has(other) }) {
     fail Refusal.no_day_left_open
   }
@@ -57,15 +68,30 @@ pub fn ClosedDays.close_weekday(edit self, closed: Weekday) {
 }
 
 pub fn ClosedDays.open_weekday(edit self, open: Weekday) {
+  claim identical(@closures, old @closures)
+  claim every other in 1..=7 {
+    @weekdays.has(other) == (other != open and (old @weekdays).has(other))
+  }
+
   @weekdays.retain(other => other != open)
 }
 
 pub fn ClosedDays.add_closure(edit self, closure: Closure) {
+  claim identical(@weekdays, old @weekdays)
+  claim every other: Closure {
+    @closures.has(other) == (other == closure or (old @closures).has(other))
+  }
+
   if @closures.has(closure) { return }
   @closures.push(closure)
   @closures.sort_by(each => each.first)
 }
 
 pub fn ClosedDays.remove_closure(edit self, closure: Closure) {
+  claim identical(@weekdays, old @weekdays)
+  claim every other: Closure {
+    @closures.has(other) == (other != closure and (old @closures).has(other))
+  }
+
   @closures.retain(other => other != closure)
 }

@@ -29,7 +29,9 @@ pub fn start_of_week(day: Day, first_weekday: Weekday) -> Day {
 pub fn chosen(date: time.Date?) -> ChosenDay? { ChosenDay.of((try date).day_number()) }
 
 // Returns the nearest day from which any that's within `margin` days can be chosen.
-pub fn within_limits(day: Day, margin: u8) -> Day { day.clamp(first_day + margin, last_day - margin) }
+pub fn within_limits(day: Day, margin: u8) -> Day {
+  day.clamp(first_day + margin, last_day - margin)
+}
 
 // Only a file that was written by hand could lead outside the years 0 to 9999. Such a day is shown
 // as the nearest date that exists, so that the page can still be used to mend it.

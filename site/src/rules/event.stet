@@ -15,7 +15,13 @@ pub data Mark {
 
 pub fn Mark.is_ticked(self) -> Bool { @ticked_for is not none }
 
-pub fn Mark.is_blank(self) -> Bool { self == Mark {} }
+pub fn Mark.is_blank(self) -> Bool {
+  // The claims of rule 2 let a blank mark go, so it must hold nothing that anyone entered.
+  claim result
+    == (@ticked_for is none and @date_by_hand is none and not @is_skipped and @note == "")
+
+  self == Mark {}
+}
 
 // An event that's put away keeps its checklist, but is left out of the week's list.
 pub data Event {
@@ -28,7 +34,12 @@ pub data Event {
 
 pub Event is Json
 
-pub fn Event.mark(self, task: TaskId) -> Mark { @marks.get(task) else Mark {} }
+pub fn Event.mark(self, task: TaskId) -> Mark {
+  // Other claims read marks through this, so it mustn't hide one or make one up.
+  claim if @marks.has(task) { @marks.get(task) == result } else { result.is_blank() }
+
+  @marks.get(task) else Mark {}
+}
 
 // Whether the event has just the marks that it had, each as many times, on whichever tasks.
 pub spec fn has_same_marks(before: Event, after: Event) -> Bool {

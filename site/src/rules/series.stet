@@ -43,6 +43,8 @@ pub type Series {
   }
   // What's put away is a date that has passed. An event that gets another is back in the week.
   claim every method { hides_no_new_date(old @events, @events) }
+  // Every deadline counts from its event's date, so no change to a task or a mark may move that.
+  claim every method except [revise_event] { moves_no_event(old @events, @events) }
 
 pub Series is Json
 
@@ -59,6 +61,12 @@ pub spec fn loses_no_mark(before: Map<EventId, Event>, after: Map<EventId, Event
 spec fn hides_no_new_date(before: Map<EventId, Event>, after: Map<EventId, Event>) -> Bool {
   every id, event in after {
     if event.is_put_away { before.get(id)?.day == event.day }
+  }
+}
+
+spec fn moves_no_event(before: Map<EventId, Event>, after: Map<EventId, Event>) -> Bool {
+  every id, event in before {
+    if after.get(id) is some(now) { now.day == event.day }
   }
 }
 
@@ -139,6 +147,7 @@ pub type MasterChange =
 // Returns the task that was changed.
 pub fn Series.change_master(edit self, change: MasterChange) -> TaskId {
   claim if succeeds { respects_marks(old @events, self) }
+  claim identical(@closed, old @closed)
 
   id = @change_outline(change)
   @merge_namesakes(id)

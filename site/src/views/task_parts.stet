@@ -11,7 +11,10 @@ import ./exception_dialog
 pub view Tick(event: Event, row: Row, label: Str, ticked_notice: Str = "") {
   fn set_ticked(is_ticked: Bool) {
     (id, task) = (event.id, row.task.id)
-    if is_ticked { return store.change(it => it.tick(id, task), notice: ticked_notice) }
+    if is_ticked {
+      return store.change(it => it.tick(id, task), notice: ticked_notice)
+    }
+
     notice = words.leaving_notice(event, row.task, Mark { ..row.mark, ticked_for: none })
     store.change(it => it.untick(id, task), notice: notice)
   }
