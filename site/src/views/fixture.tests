@@ -10,6 +10,7 @@ import json
 import test_tabs { BrowserTab, css, open_tab }
 import ../rules/closed_days { Closure }
 import ../rules/helpers { day }
+import ../rules/outline { Lead }
 import ../rules/series { Series }
 
 pub const week = "/"
@@ -29,6 +30,16 @@ pub fn evenings() -> Series {
   _ = series.change_master(:add(none, "Chairs", 0))
   _ = series.add_event(day("2027-03-18"), "Ada")
   _ = series.add_event(day("2027-03-25"), "Bo")
+  series
+}
+
+// Another series, with no closed day. Ada is on March 18 and Bo on April 15, and each task hangs from
+// the event.
+pub fn plain(tasks: [(Str, Lead)]) -> Series {
+  var series = Series("Evenings")
+  for (title, lead) in tasks { _ = series.change_master(:add(none, title, lead)) }
+  _ = series.add_event(day("2027-03-18"), "Ada")
+  _ = series.add_event(day("2027-04-15"), "Bo")
   series
 }
 
@@ -54,4 +65,14 @@ pub fn set_date(tab: BrowserTab, title: Str, date: Str) {
   tab.click("Change {title}")
   tab.type("Date", date)
   tab.click("Save")
+}
+
+pub fn edit_in_master(tab: BrowserTab, title: Str) {
+  tab.visit(master)
+  tab.click(css(".outline .title", text: title))
+}
+
+pub fn remove_from_master(tab: BrowserTab, title: Str) {
+  edit_in_master(tab, title)
+  tab.click("Remove")
 }

@@ -1,12 +1,7 @@
 import test_tabs { BrowserTab, css }
-import ./fixture { ada, bo, master, open_evenings, set_date, stamps, titles }
+import ./fixture { ada, bo, edit_in_master, master, open_evenings, set_date, stamps, titles }
 
 with test_tabs
-
-fn edit_in_master(tab: BrowserTab, title: Str) {
-  tab.visit(master)
-  tab.click(css(".outline .title", text: title))
-}
 
 test "a new timing flows around a tick and a date set by hand, as the preview says" {
   set_time_limit(120s)

@@ -1,0 +1,77 @@
+// What the page shows when one task replaces another of its name.
+import test_tabs { BrowserTab, css }
+import ./fixture {
+  ada, bo, edit_in_master, open_with, plain, remove_from_master, set_date, stamps, titles,
+}
+
+with test_tabs
+
+fn open_posters_and_flyers() -> BrowserTab {
+  open_with(plain([("Posters", 3), ("Flyers", 10)]), ada)
+}
+
+fn set_note(tab: BrowserTab, title: Str, note: Str) {
+  tab.click("Change {title}")
+  tab.type("Note", note)
+  tab.click("Save")
+}
+
+fn rename_flyers(tab: BrowserTab) {
+  edit_in_master(tab, "Flyers")
+  tab.type("Task", "Posters")
+  tab.click("Save")
+}
+
+test "a tick on one task and a note on its replacement end up on one task" {
+  set_time_limit(120s)
+  tab = open_posters_and_flyers()
+  tab.click("Posters")
+  set_note(tab, "Flyers", "A3")
+  remove_from_master(tab, "Posters")
+  rename_flyers(tab)
+
+  tab.visit(ada)
+  expect titles(tab) == ["Posters"] and stamps(tab) == ["Mon Mar 15"]
+  expect tab.is_checked("Posters") and tab.texts(css(".remark.note")) == ["A3"]
+  expect tab.texts(css(".event-card small span")) == ["1 of 1 done", "0 of 1 done"]
+  tab.visit(bo)
+  expect titles(tab) == ["Posters"] and stamps(tab) == ["Mon Apr 5"]
+  expect not tab.is_checked("Posters")
+}
+
+test "of two ticks the replacement's deadline stands, and its note comes first" {
+  set_time_limit(120s)
+  (old_note, combined) = each(("Red", "A3\nRed"), ("A3", "A3"))
+  tab = open_posters_and_flyers()
+  for title in ["Posters", "Flyers"] { tab.click(title) }
+  set_note(tab, "Posters", old_note)
+  set_note(tab, "Flyers", "A3")
+  remove_from_master(tab, "Posters")
+  rename_flyers(tab)
+
+  tab.visit(ada)
+  expect titles(tab) == ["Posters"] and stamps(tab) == ["Mon Mar 8"] and tab.is_checked("Posters")
+  tab.click("Change Posters")
+  expect tab.value("Note") == combined
+}
+
+test "two dates set by hand have to agree before their tasks can become one" {
+  set_time_limit(120s)
+  tab = open_posters_and_flyers()
+  set_date(tab, "Posters", "2027-03-10")
+  set_date(tab, "Flyers", "2027-03-11")
+  remove_from_master(tab, "Posters")
+  saved = tab.stored(:unsent, "series")
+  rename_flyers(tab)
+  expect tab.stored(:unsent, "series") == saved
+  for name in ["Ada", "“Posters”"] { expect tab.has_text(css("dialog .alert"), name) }
+  tab.click("Cancel")
+  tab.click("Checklists")
+  expect titles(tab) == ["Posters", "Flyers"] and stamps(tab) == ["Wed Mar 10", "Thu Mar 11"]
+
+  set_date(tab, "Flyers", "2027-03-10")
+  rename_flyers(tab)
+  tab.visit(ada)
+  expect titles(tab) == ["Posters"] and stamps(tab) == ["Wed Mar 10"]
+  expect tab.is_visible("Date set by hand")
+}
