@@ -164,26 +164,49 @@ fn expected_refusal(series: Series, step: Edit) -> Refusal? {
   if step is :promote(_) and not is_under_master { :parent_not_in_master } else { none }
 }
 
-fn marks_at(lines: [Line], path: [Text]) -> List<Text> {
-  marks = lines.filter(line => line.path == path and line.mark != Mark {}).map(line => line.mark)
-  marks
-    .map(it => "{it.ticked_for else 0} {it.date_by_hand else 0} {it.is_skipped} {it.note}")
-    .sorted()
+fn paths(lines: [Line]) -> List<List<Text>> { Set.of(lines.map(line => line.path)).keys().sorted() }
+
+// Returns the namesakes at a path, with the one that goes on first. Between two of one standing,
+// that's the one whose parent goes on.
+fn meeting_at(lines: [Line], path: [Text]) -> List<Line> {
+  parent = if path.size > 1 { meeting_at(lines, path[..path.size - 1])[0].ids.last() } else { none }
+  lines
+    .filter(line => line.path == path)
+    .sorted_by(line => (Int(line.standing), not line.ids.any(id => parent == id)))
 }
 
-// Returns each path that's listed, with whose task it is and all of its marks.
-fn places(lines: [Line]) -> List<(List<Text>, Int, List<Text>)> {
-  paths = Set.of(lines.filter(line => line.is_listed()).map(line => line.path)).keys()
-  paths.sorted().map(path => {
-    standing = lines.filter(line => line.path == path).map(line => Int(line.standing)).min()
-    (path, standing else panic("the path has a line"), marks_at(lines, path))
+fn combined(lines: [Line]) -> List<Line> {
+  paths(lines).map(path => {
+    met = meeting_at(lines, path)
+    marks = met.map(line => line.mark)
+    notes = marks.map(it => it.note).filter(note => not note.is_empty())
+    mark = Mark {
+      ticked_for: marks.filter_map(it => it.ticked_for).first(),
+      date_by_hand: marks.filter_map(it => it.date_by_hand).first(),
+      is_skipped: marks.any(it => it.is_skipped),
+      note: Set.of(notes).keys().join("\n"),
+    }
+
+    Line { ..met[0], mark }
   })
 }
 
-// Counts the tasks that repeat a path, other than to keep a second mark.
-fn needless_repeats(lines: [Line]) -> Int {
-  paths = Set.of(lines.map(line => line.path)).keys()
-  lines.size - paths.sum(path => max(1, marks_at(lines, path).size))
+// Returns each event and name for which an edit would bring two dates set by hand together.
+fn clashes(series: Series, step: Edit) -> List<(EventId, Text)> {
+  series.events.values().flat_map(event => {
+    dated = expected_lines(series, event, step).filter(line => line.mark.date_by_hand is not none)
+    dated
+      .filter(a => dated.any(b => a.path == b.path and a.mark.date_by_hand != b.mark.date_by_hand))
+      .map(line => (event.id, line.title.lower_ascii()))
+  })
+}
+
+// Returns what a user sees of a checklist, who doesn't know the ids.
+fn seen(lines: [Line]) -> List<Line> {
+  lines
+    .filter(line => line.is_listed())
+    .map(line => Line { ..line, ids: [] })
+    .sorted_by(line => line.path)
 }
 
 fn only_event(step: Edit) -> EventId? {
@@ -199,7 +222,7 @@ fn check_event(before: Series, after: Series, step: Edit, was: Event, now: Event
   (expected, found) = (expected_lines(before, was, step), read(after, now))
 
   // Each task is where it should be, and no mark has been lost or has gone to another name.
-  expect places(found) == places(expected)
+  expect seen(found) == seen(combined(expected))
   for line in found {
     expect expected.any(it => {
       (it.path, it.title, it.lead) == (line.path, line.title, line.lead)
@@ -207,10 +230,8 @@ fn check_event(before: Series, after: Series, step: Edit, was: Event, now: Event
     })
   }
 
-  // A path has one task. A pair that was kept for its two marks stays when one is taken off.
-  if step is not (:toggle(_, _) | :set_mark(_, _, _) | :remove_from(_, _)) {
-    expect needless_repeats(found) <= needless_repeats(read(before, was))
-  }
+  // A path has one task.
+  expect paths(found).size == found.size
 
   // So each task counts from the one that the user takes for its parent.
   for row in after.rows(now) { expect row.due == due(found, now, row.task.id) }
@@ -234,11 +255,16 @@ test "where names meet, every checklist ends up as a user would expect" (seed: u
   for _ in 0..120 {
     step = edits.random_edit(edit rng, series)
     after = edited(series, step) catch refusal {
-      expect expected_refusal(series, step) == refusal
+      if expected_refusal(series, step) is some(expected) {
+        expect refusal == expected
+      } else {
+        expect not clashes(series, step).is_empty()
+      }
+
       continue
     }
 
-    expect expected_refusal(series, step) is none
+    expect expected_refusal(series, step) is none and clashes(series, step).is_empty()
     for id, now in after.events {
       if series.events.get(id) is some(was) { check_event(series, after, step, was, now) }
     }
