@@ -36,7 +36,7 @@ const tasks: List<(Size, Text, Lead)> = [
 pub fn around(today: Day, calendar_id: Str) -> Series {
   // A device's clock may be years out.
   near = days.within_limits(today, max_reach)
-  var series = build(near) catch refusal { panic("the example was refused: {refusal.message}") }
+  var series = build(near) catch _ { panic("the example was refused") }
   series.calendar_id = calendar_id
   series
 }

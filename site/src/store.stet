@@ -11,6 +11,7 @@ import ./rules/agenda
 import ./rules/days { Day }
 import ./rules/refusal { Refusal }
 import ./rules/series { Series }
+import ./words
 
 pub var today = read_today()
 
@@ -69,7 +70,7 @@ pub fn newest() -> Series {
 pub fn attempt(make_change: pure fn(edit Series) fails Refusal, notice: Str = "") -> Text? {
   @slot.read_again()
   before = copy @slot.value
-  @slot.change(make_change) catch refusal { return refusal.message }
+  @slot.change(make_change) catch refusal { return words.refused(refusal) }
   if @slot.value != before {
     @history.record(before)
     if notice.is_empty() { offer_undo.stop() } else { offer_undo(notice) }

@@ -5,6 +5,7 @@ import ./rules/closed_days { ClosedDays }
 import ./rules/days { Day }
 import ./rules/event { Event, Mark }
 import ./rules/outline { Lead, Outline, TaskId }
+import ./rules/refusal { Refusal }
 
 pub fn month_and_day(day: Day) -> Text { locale.date(days.to_date(day), :month_and_day) }
 
@@ -76,6 +77,32 @@ pub fn closed_because(closed: ClosedDays, day: Day) -> Text {
 pub fn from_event(days_before: Int) -> Text {
   if days_before == 0 { return "On the day" }
   "{day_count(days_before.abs())} {if days_before > 0 { "out" } else { "after" }}"
+}
+
+pub fn refused(reason: Refusal) -> Text {
+  match reason {
+    :no_such_task => "That task is no longer there."
+    :no_such_event => "That event is no longer there."
+    :changed_elsewhere =>
+      "This has been changed in another tab. Open it again to see how it stands."
+    :no_title => "Give the task a name."
+    :bad_timing => "Enter a whole number of days, from 0 to 365."
+    :title_taken => "There's already a task with that name in the same place."
+    :inside_itself => "A task can't hang from one of its own subtasks."
+    :parent_not_in_master => "The task that it hangs from has to be in the master first."
+    :day_taken => "There's already an event on that date."
+    :no_day_left_open => "At least one day of the week has to stay open."
+    :dates_clash(event, title) => {
+      "Two tasks would become one “{title}”, but {event_with_date(event)} has a different date "
+        + "set by hand for each. Change one of those dates first."
+    }
+  }
+}
+
+// Events that were added together share a name, so only the date tells them apart.
+fn event_with_date(event: Event) -> Text {
+  date = locale.date(days.to_date(event.day))
+  if event.name.is_empty() { "the event on {date}" } else { "{event.name} ({date})" }
 }
 
 expect [98, 99, 100, 101, 102].map(day => countdown(day, 100))

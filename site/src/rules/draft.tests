@@ -50,14 +50,14 @@ test "a task that's moved beside a removed one of its name takes its tick, howev
   expect drawn(series, february) == "Publicity 18, -Posters 13, Room 27"
 }
 
-test "an event that has ticked both a task and its replacement keeps both ticks" {
+test "an event that has ticked both a task and its replacement lists the replacement" {
   var series = sample()
   flyers = Draft { parent: publicity, title: "Flyers", days: 5 }.save(edit series)
   series.tick(january, posters)
   series.tick(january, flyers)
   _ = series.change_master(:remove(posters))
   _ = Draft { ..form(series, flyers), title: "Posters" }.save(edit series)
-  expect drawn(series, january) == "Publicity 21, -Posters 18✓, -Posters 16✓, Room 30"
+  expect drawn(series, january) == "Publicity 21, -Posters 16✓, Room 30"
 }
 
 test "a task that's renamed and moved at once meets only the names where it ends up" {
@@ -123,7 +123,7 @@ test "when a branch replaces another, their subtasks of one name become one" {
     == "Publicity 18, -Posters 13, --Design 9, ---Sketch 8, --Print 9, Room 27"
 }
 
-test "two kept subtasks of one name both follow the task that replaces their parent" {
+test "two kept subtasks of one name become one, under the task that replaces their parent" {
   var series = sample()
   other = Draft { parent: room, title: "Posters", days: 5 }.save(edit series)
   for parent in [posters, other] {
@@ -134,7 +134,54 @@ test "two kept subtasks of one name both follow the task that replaces their par
 
   _ = series.change_master(:remove(posters))
   _ = series.change_master(:move(other, publicity, none))
-  expect drawn(series, january) == "Publicity 21, -Posters 16, --Design 14, --Design 14, Room 30"
+  expect drawn(series, january) == "Publicity 21, -Posters 16, --Design 14, Room 30"
+}
+
+test "of two kept subtasks the replacement's goes on, whatever was once removed beside it" {
+  var series = sample()
+  other = Draft { parent: room, title: "Posters", days: 5 }.save(edit series)
+  series.remove_one_off(february, add_one_off(edit series, february, other, "Design", 2))
+  for (parent, days, note) in [(posters, 2, "Red"), (other, 4, "A3")] {
+    design = Draft { parent, title: "Sketch", days }.save(edit series)
+    _ = Draft { ..form(series, design), title: "Design" }.save(edit series)
+    series.set_mark(january, design, Mark { note })
+    _ = series.change_master(:remove(design))
+  }
+
+  _ = series.change_master(:remove(posters))
+  _ = series.change_master(:move(other, publicity, none))
+  expect drawn(series, january) == "Publicity 21, -Posters 16, --Design 12, Room 30"
+  expect series.rows(series.events_by_date()[0])[2].mark.note == "A3\nRed"
+}
+
+test "a skip passes to the replacement, beside its tick" {
+  var series = sample()
+  series.tick(january, publicity)
+  series.set_mark(january, room, Mark { is_skipped: true })
+  _ = series.change_master(:remove(room))
+  _ = Draft { ..form(series, publicity), title: "Room" }.save(edit series)
+  expect series.row(january, publicity).mark
+    == Mark { ticked_for: day("2027-01-21"), is_skipped: true }
+}
+
+test "a pair that an earlier version saved opens, and is combined when it's next saved or moved" {
+  var series = sample()
+  flyers = Draft { parent: publicity, title: "Flyers", days: 5 }.save(edit series)
+  series.tick(january, posters)
+  series.set_mark(january, flyers, Mark { note: "A3" })
+  _ = series.change_master(:remove(posters))
+  saved = json.encode(series).replace("Flyers", "Posters")
+  series = json.try_decode<Series>(saved) else panic("it's a series")
+  expect drawn(series, january) == "Publicity 21, -Posters 18✓, -Posters 16, Room 30"
+
+  if each(true, false) {
+    _ = form(series, flyers).save(edit series)
+  } else {
+    _ = series.change_master(:move(flyers, publicity, none))
+  }
+
+  expect drawn(series, january) == "Publicity 21, -Posters 18✓, Room 30"
+  expect series.row(january, flyers).mark.note == "A3"
 }
 
 // Both events have kept Posters and its subtask, which the master no longer has.

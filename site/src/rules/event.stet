@@ -41,31 +41,91 @@ pub fn Event.mark(self, task: TaskId) -> Mark {
   @marks.get(task) else Mark {}
 }
 
-// Whether the event has just the marks that it had, each as many times, on whichever tasks.
-pub spec fn has_same_marks(before: Event, after: Event) -> Bool {
-  every mark: Mark {
-    mark.is_blank()
-      or after.marks.values().count(it => it == mark)
-        == before.marks.values().count(it => it == mark)
+// One thing that a mark can hold. A note is taken a line at a time.
+type Entry = tick | tick_deadline(time.DayNumber) | date(ChosenDay) | skip | line(List<u8>)
+
+spec fn holds(mark: Mark, entry: Entry) -> Bool {
+  match entry {
+    :tick => mark.ticked_for is not none
+    :tick_deadline(day) => mark.ticked_for == day
+    :date(day) => mark.date_by_hand == day
+    :skip => mark.is_skipped
+    :line(line) => mark.note != "" and mark.note.parts('\n').has(line)
   }
 }
 
-// Gives one task's mark to another that has replaced it, unless that has a mark of its own.
-pub fn Event.hand_over(edit self, from: TaskId, to: TaskId) {
+// Whether a mark has all that another had. Of two ticks, only one can keep its deadline.
+pub spec fn covers(now: Mark, was: Mark) -> Bool {
+  every entry: Entry {
+    if holds(was, entry) { holds(now, entry) or entry is :tick_deadline(_) }
+  }
+}
+
+spec fn times_held(event: Event, entry: Entry) -> Int {
+  event.marks.values().count(mark => holds(mark, entry))
+}
+
+// Whether the event still has all that its marks held, on whichever tasks.
+pub spec fn loses_nothing(before: Event, after: Event) -> Bool {
+  every entry: Entry {
+    if times_held(before, entry) > 0 { times_held(after, entry) > 0 or entry is :tick_deadline(_) }
+  }
+}
+
+// Whether nothing in the event's marks has been made up or copied.
+pub spec fn adds_nothing(before: Event, after: Event) -> Bool {
+  every entry: Entry { times_held(after, entry) <= times_held(before, entry) }
+}
+
+// Returns the mark of a task that has replaced another, or none if their dates set by hand differ.
+fn Mark.combined_with(self, replaced: Mark) -> Mark? {
+  claim (result is none)
+    == (@date_by_hand is some(own) and replaced.date_by_hand is some(other) and own != other)
+
+  claim if result is some(both) {
+    covers(both, self)
+      and covers(both, replaced)
+      and (not @is_ticked() or both.ticked_for == @ticked_for)
+  }
+
+  claim every entry: Entry {
+    if result is some(both) and holds(both, entry) { holds(self, entry) or holds(replaced, entry) }
+  }
+
+  date_by_hand = @date_by_hand else replaced.date_by_hand
+  if replaced.date_by_hand is some(day) and date_by_hand != day { return none }
+  Mark {
+    ticked_for: @ticked_for else replaced.ticked_for,
+    date_by_hand,
+    is_skipped: @is_skipped or replaced.is_skipped,
+    note: joined(@note, replaced.note),
+  }
+}
+
+fn joined(first: Str, second: Str) -> Text {
+  if first.is_empty() or first == second { return second }
+  if second.is_empty() { return first }
+  proof parts_join(first, '\n', second)
+  "{first}\n{second}"
+}
+
+// Gives one task's mark to another that has replaced it. Returns false, and changes nothing, if the
+// two marks can't be combined.
+pub fn Event.hand_over(edit self, from: TaskId, to: TaskId) -> Bool {
   spec was = old self
   claim @id == was.id
   claim every task, _ in @marks { task == to or was.marks.has(task) }
 
-  claim has_same_marks(was, self)
-
-  // No mark is lost. Each is where it was, or has gone to the new task.
-  claim every task: TaskId {
-    was.mark(task).is_blank()
-      or @mark(task) == was.mark(task)
-      or (task == from and @mark(to) == was.mark(from))
+  claim loses_nothing(was, self) and adds_nothing(was, self)
+  claim every task: TaskId { task == from or task == to or @mark(task) == was.mark(task) }
+  claim if result {
+    was.mark(to).combined_with(was.mark(from)) == @mark(to)
+      and (from == to or @mark(from).is_blank())
+  } else {
+    identical(self, was)
   }
 
-  if not @mark(to).is_blank() { return }
-  moved = @marks.swap_remove(from) else return
-  @marks[to] = moved
+  both = @mark(to).combined_with(@mark(from)) else return false
+  if @marks.swap_remove(from) is not none { @marks[to] = both }
+  true
 }

@@ -258,7 +258,8 @@ test "where names meet, every checklist ends up as a user would expect" (seed: u
       if expected_refusal(series, step) is some(expected) {
         expect refusal == expected
       } else {
-        expect not clashes(series, step).is_empty()
+        expect refusal is :dates_clash(event, title)
+          and clashes(series, step).has((event.id, title.lower_ascii()))
       }
 
       continue

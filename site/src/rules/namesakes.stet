@@ -2,7 +2,7 @@
 // event at a time. Other events may have kept the same removed tasks, so it never moves or changes
 // one, and gives this event a copy in the new place.
 import ./checklist { asks_for, is_listed }
-import ./event { Event, has_same_marks }
+import ./event { Event, Mark, adds_nothing, covers, loses_nothing }
 import ./outline { EventId, Lead, Outline, Task, TaskId, changes_only }
 import ./refusal { Refusal }
 
@@ -10,7 +10,8 @@ import ./refusal { Refusal }
 spec fn is_sound(plan: Outline, was: Event, outline: Outline, event: Event) -> Bool {
   (event.id, event.day, event.is_put_away) == (was.id, was.day, was.is_put_away)
     and changes_only(event.id, none, plan, outline)
-    and has_same_marks(was, event)
+    and loses_nothing(was, event)
+    and adds_nothing(was, event)
     and (every task, _ in event.marks { was.marks.has(task) or 0 <= task < outline.tasks.size })
 }
 
@@ -18,15 +19,22 @@ spec fn is_sound(plan: Outline, was: Event, outline: Outline, event: Event) -> B
 // the mark be on another, which has the same name.
 pub spec fn marks_follow_tasks(outline: Outline, was: Event, now: Event) -> Bool {
   opaque
-  every id: TaskId { mark_follows(id, outline, was, now) }
+  every id: TaskId { is_kept(was.mark(id), id, outline, now) }
 }
 
-spec fn mark_follows(id: TaskId, outline: Outline, was: Event, now: Event) -> Bool {
-  mark = was.mark(id)
-  if mark.is_blank() or now.mark(id) == mark { return true }
+// Whether a mark is on this task, or on a namesake that has replaced it.
+spec fn is_kept(mark: Mark, id: TaskId, outline: Outline, event: Event) -> Bool {
+  if stands_in(event.mark(id), mark) { return true }
   task = outline.get(id) else return false
-  not asks_for(task, now)
-    and (any heir: TaskId { outline.have_same_name(id, heir) and now.mark(heir) == mark })
+  not asks_for(task, event)
+    and (any heir: TaskId {
+      outline.have_same_name(id, heir) and covers(event.mark(heir), mark)
+    })
+}
+
+// A task that goes on may gain from one that it replaces, but its own tick's deadline stands.
+spec fn stands_in(now: Mark, was: Mark) -> Bool {
+  covers(now, was) and (was.ticked_for is none or now.ticked_for == was.ticked_for)
 }
 
 // Two merges in a row do no more than one may.
@@ -42,16 +50,25 @@ pub proof fn marks_follow_on(
   require marks_follow_tasks(plan, was, middle) and marks_follow_tasks(outline, middle, now)
   claim marks_follow_tasks(outline, was, now)
 
-  prove every id: TaskId { mark_follows(id, outline, was, now) } by {
-    prove mark_follows(id, plan, was, middle) and mark_follows(id, outline, middle, now)
-    prove every heir: TaskId {
-      if plan.have_same_name(id, heir) and middle.mark(heir) == was.mark(id) {
-        mark_follows(id, outline, was, now)
-      }
-    } by {
-      prove mark_follows(heir, outline, middle, now) and outline.have_same_name(id, heir)
-    }
+  prove every id: TaskId { is_kept(was.mark(id), id, outline, now) } by {
+    stays_kept(own, was.mark(id), id, plan, outline, middle, now)
   }
+}
+
+proof fn stays_kept(
+  own: EventId,
+  mark: Mark,
+  id: TaskId,
+  plan: Outline,
+  outline: Outline,
+  middle: Event,
+  now: Event,
+) {
+  require middle.id == now.id and changes_only(own, none, plan, outline)
+  require is_kept(mark, id, plan, middle) and marks_follow_tasks(outline, middle, now)
+  claim is_kept(mark, id, outline, now)
+
+  prove is_kept(middle.mark(id), id, outline, now)
 }
 
 pub spec fn are_namesakes(outline: Outline, tasks: [Task]) -> Bool {
@@ -105,16 +122,17 @@ pub fn revise_copy(
   heir
 }
 
-// Gives the heir a task's mark and its subtasks. If both are marked, the task stays with its mark.
+// Gives the heir a task's mark and its subtasks.
 fn take_over(edit outline: Outline, edit event: Event, id: TaskId, heir: TaskId) fails Refusal {
   require 0 <= heir < outline.tasks.size
   spec names_match = (old outline).have_same_name(id, heir)
   claim is_sound(old outline, old event, outline, event)
   claim if succeeds and names_match { marks_follow_tasks(outline, old event, event) }
 
-  if outline.get(id)?.scope is some(:master) { return }
+  task = outline.get(id) else fail Refusal.no_such_task
+  if task.scope == :master { return }
   outline.retire(id, event.id)
-  event.hand_over(id, heir)
+  if not event.hand_over(id, heir) { fail Refusal.dates_clash(event, task.title) }
   for child in outline.children(id) {
     invariant is_sound(old outline, old event, outline, event)
     invariant if names_match { marks_follow_tasks(outline, old event, event) }
@@ -137,7 +155,9 @@ fn carry(edit outline: Outline, edit event: Event, child: Task, parent: TaskId) 
   twin = twin_under(edit outline, event, child, parent)
   take_over(edit outline, edit event, child.id, twin)
   spec (plan, middle) = (outline, event)
-  merge(edit outline, edit event, outline.namesakes(twin))
+
+  // The twin goes last, so that a subtask of the same rank that was there already outlasts it.
+  merge(edit outline, edit event, outline.namesakes(twin).sorted_by(task => task.id == twin))
   proof marks_follow_on(event.id, plan, outline, old event, middle, event)
 }
 

@@ -3,7 +3,7 @@ import json { Json }
 import ./checklist { Row }
 import ./closed_days { ClosedDays }
 import ./days { ChosenDay }
-import ./event { Event, Mark, has_same_marks }
+import ./event { Event, Mark, adds_nothing, loses_nothing }
 import ./namesakes { are_namesakes, marks_follow_tasks }
 import ./other_events { others_are_spared, spares_others }
 import ./outline { EventId, Lead, Outline, Scope, Task, TaskId, changes_only }
@@ -37,9 +37,9 @@ pub type Series {
     remove_one_off,
     remove_event,
   ] { keeps_marks(old @events, @events) }
-  // Those that merge namesakes may move a mark, but only an edit of that mark can lose or alter it.
+  // Those that merge namesakes may move and combine marks, but lose nothing and make nothing up.
   claim every method except [set_mark, tick, untick, remove_one_off, remove_event] {
-    loses_no_mark(old @events, @events)
+    loses_no_mark(old @events, @events) and adds_no_mark(old @events, @events)
   }
   // What's put away is a date that has passed. An event that gets another is back in the week.
   claim every method { hides_no_new_date(old @events, @events) }
@@ -55,7 +55,11 @@ spec fn keeps_marks(before: Map<EventId, Event>, after: Map<EventId, Event>) -> 
 }
 
 pub spec fn loses_no_mark(before: Map<EventId, Event>, after: Map<EventId, Event>) -> Bool {
-  every id, event in before { after.get(id) is some(now) and has_same_marks(event, now) }
+  every id, event in before { after.get(id) is some(now) and loses_nothing(event, now) }
+}
+
+pub spec fn adds_no_mark(before: Map<EventId, Event>, after: Map<EventId, Event>) -> Bool {
+  every id, event in before { after.get(id) is some(now) and adds_nothing(event, now) }
 }
 
 spec fn hides_no_new_date(before: Map<EventId, Event>, after: Map<EventId, Event>) -> Bool {
@@ -74,6 +78,7 @@ spec fn moves_no_event(before: Map<EventId, Event>, after: Map<EventId, Event>) 
 // to a task of another name.
 pub spec fn respects_marks(before: Map<EventId, Event>, after: Series) -> Bool {
   loses_no_mark(before, after.events)
+    and adds_no_mark(before, after.events)
     and (every id, event in before {
       after.events.get(id) is some(now) and marks_follow_tasks(after.outline, event, now)
     })

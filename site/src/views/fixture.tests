@@ -33,8 +33,8 @@ pub fn evenings() -> Series {
   series
 }
 
-// Another series, with no closed day. Ada is on March 18 and Bo on April 15, and each task hangs from
-// the event.
+// Another series, with no closed day. Ada is on March 18 and Bo on April 15, and each task hangs
+// from the event.
 pub fn plain(tasks: [(Str, Lead)]) -> Series {
   var series = Series("Evenings")
   for (title, lead) in tasks { _ = series.change_master(:add(none, title, lead)) }

@@ -1,5 +1,7 @@
 // What the page shows when one task replaces another of its name.
 import test_tabs { BrowserTab, css }
+import ../rules/event { Mark }
+import ../rules/helpers { day }
 import ./fixture {
   ada, bo, edit_in_master, open_with, plain, remove_from_master, set_date, stamps, titles,
 }
@@ -74,4 +76,31 @@ test "two dates set by hand have to agree before their tasks can become one" {
   tab.visit(ada)
   expect titles(tab) == ["Posters"] and stamps(tab) == ["Wed Mar 10"]
   expect tab.is_visible("Date set by hand")
+}
+
+test "a drag that's refused for one event changes no other, even while nothing can be saved" {
+  set_time_limit(120s)
+  var series = plain([("Posters", 3), ("Publicity", 10)])
+  kept = series.change_master(:add(1, "Posters", 1))
+  series.tick(0, kept)
+  series.set_mark(1, kept, Mark { date_by_hand: day("2027-04-01") })
+  series.set_mark(1, 0, Mark { date_by_hand: day("2027-04-02") })
+  _ = series.change_master(:remove(kept))
+
+  tab = open_with(series, fixture.master)
+  tab.set_storage_full(each(false, true))
+  tab.click("More")
+  tab.click("Rename the series…")
+  tab.type("Name", "Poetry")
+  tab.click("Save")
+  saved = tab.stored(:unsent, "series")
+  tab.drag(css(".outline .title", text: "Posters"), css(".outline .title", text: "Publicity"))
+  expect tab.is_visible(
+    "Two tasks would become one “Posters”, but Bo (Apr 15, 2027) has a different date set by hand "
+      + "for each. Change one of those dates first."
+  )
+  expect tab.stored(:unsent, "series") == saved
+  tab.click("Checklists")
+  expect titles(tab) == ["Posters", "Publicity", "Posters"]
+  expect stamps(tab) == ["Mon Mar 15", "Mon Mar 8", "Sun Mar 7"]
 }

@@ -10,6 +10,7 @@ import ../rules/edits { Edit, edited }
 import ../rules/event { Mark }
 import ../rules/outline { EventId, TaskId }
 import ../rules/series { Series }
+import ../words
 import ./fixture { open_with, stamps, titles }
 import ../rules/checklist
 
@@ -159,7 +160,7 @@ test "the page makes random edits just as the native rules do" {
   for _ in 0..25 {
     step = make(tab, series, edits.random_edit(edit rng, series)) else continue
     series = edited(series, step) catch refusal {
-      expect tab.is_visible(refusal.message)
+      expect tab.is_visible(words.refused(refusal))
       tab.reload()
       series
     }
