@@ -76,3 +76,12 @@ pub fn remove_from_master(tab: BrowserTab, title: Str) {
   edit_in_master(tab, title)
   tab.click("Remove")
 }
+
+pub fn add_to_master(tab: BrowserTab, title: Str, lead: Lead) {
+  tab.visit(master)
+  tab.click("Add a task")
+  tab.type("Task", title)
+  tab.type("Days", "{lead.abs()}")
+  if lead < 0 { tab.type("Before or after", "after") }
+  tab.click("Save")
+}

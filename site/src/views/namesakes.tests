@@ -3,7 +3,8 @@ import test_tabs { BrowserTab, css }
 import ../rules/event { Mark }
 import ../rules/helpers { day }
 import ./fixture {
-  ada, bo, edit_in_master, open_with, plain, remove_from_master, set_date, stamps, titles,
+  ada, add_to_master, bo, edit_in_master, open_with, plain, remove_from_master, set_date, stamps,
+  titles,
 }
 
 with test_tabs
@@ -103,4 +104,34 @@ test "a drag that's refused for one event changes no other, even while nothing c
   tab.click("Checklists")
   expect titles(tab) == ["Posters", "Publicity", "Posters"]
   expect stamps(tab) == ["Mon Mar 15", "Mon Mar 8", "Sun Mar 7"]
+}
+
+fn open_with_own_banner() -> BrowserTab {
+  var series = plain([])
+  banner = series.add_one_off(1, none, "Banner", 20)
+  _ = series.add_one_off(1, banner, "Proof", 2)
+  open_with(series, bo)
+}
+
+test "an event keeps its one-off task's deadline when the master gains that task" {
+  set_time_limit(120s)
+  tab = open_with_own_banner()
+  add_to_master(tab, "Banner", 2)
+  tab.visit(bo)
+  expect titles(tab) == ["Banner", "Proof"] and stamps(tab) == ["Fri Mar 26", "Wed Mar 24"]
+  expect tab.texts(css(".remark.by-hand")) == ["Date set by hand", "This event only"]
+  tab.visit(ada)
+  expect stamps(tab) == ["Tue Mar 16"] and not tab.is_visible("Date set by hand")
+
+  remove_from_master(tab, "Banner")
+  tab.visit(bo)
+  expect titles(tab) == ["Banner", "Proof"] and stamps(tab) == ["Fri Mar 26", "Wed Mar 24"]
+}
+
+test "a deadline that the master agrees with stays calculated" {
+  set_time_limit(120s)
+  tab = open_with_own_banner()
+  add_to_master(tab, "Banner", 20)
+  tab.visit(bo)
+  expect stamps(tab) == ["Fri Mar 26", "Wed Mar 24"] and not tab.is_visible("Date set by hand")
 }
