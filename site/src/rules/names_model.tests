@@ -60,11 +60,11 @@ fn line_of(lines: [Line], id: TaskId) -> Line {
   lines.first_where(line => line.is(id)) else panic("the event has no task {id}")
 }
 
-fn due(lines: [Line], event: Event, id: TaskId) -> Int {
-  line = line_of(lines, id)
+fn due(lines: [Line], event: Event, line: Line) -> Int {
   if line.mark.date_by_hand is some(day) { return day }
   if line.mark.ticked_for is some(day) { return day }
-  from: Int = if line.ids is [.., parent, _] { due(lines, event, parent) } else { event.day }
+  above = lines.first_where(it => it.path == line.path[..line.path.size - 1])
+  from: Int = if above is some(parent) { due(lines, event, parent) } else { event.day }
   if days.to_date(from - line.lead).weekday() == 7 {
     from - line.lead - 1
   } else {
@@ -126,7 +126,12 @@ fn expected_lines(series: Series, event: Event, step: Edit) -> List<Line> {
     }
     :toggle(of, id) if of == event.id => {
       mark = line_of(lines, id).mark
-      ticked_for: Int? = if mark.ticked_for is none { due(lines, event, id) } else { none }
+      ticked_for: Int? = if mark.ticked_for is none {
+        due(lines, event, line_of(lines, id))
+      } else {
+        none
+      }
+
       set_mark(edit lines, id, Mark { ..mark, ticked_for })
     }
     :set_mark(of, id, mark) if of == event.id => set_mark(edit lines, id, mark)
@@ -191,6 +196,21 @@ fn combined(lines: [Line]) -> List<Line> {
   })
 }
 
+// Where a master task has met the event's own, that stays on its day. Parents come first here.
+fn with_own_deadlines(before: [Line], met: [Line], event: Event) -> List<Line> {
+  var lines = combined(met)
+  for at in 0..lines.size {
+    line = copy lines[at]
+    own = met.first_where(it => it.path == line.path and it.standing == :own) else continue
+    is_fixed = line.mark.ticked_for is not none or line.mark.date_by_hand is not none
+    if line.standing != :master or is_fixed { continue }
+    day = due(before, event, line_of(before, own.ids[own.ids.size - 1]))
+    if due(lines, event, line) != day { lines[at].mark.date_by_hand = day }
+  }
+
+  lines
+}
+
 // Returns each event and name for which an edit would bring two dates set by hand together.
 fn clashes(series: Series, step: Edit) -> List<(EventId, Text)> {
   series.events.values().flat_map(event => {
@@ -222,7 +242,7 @@ fn check_event(before: Series, after: Series, step: Edit, was: Event, now: Event
   (expected, found) = (expected_lines(before, was, step), read(after, now))
 
   // Each task is where it should be, and no mark has been lost or has gone to another name.
-  expect seen(found) == seen(combined(expected))
+  expect seen(found) == seen(with_own_deadlines(read(before, was), expected, was))
   for line in found {
     expect expected.any(it => {
       (it.path, it.title, it.lead) == (line.path, line.title, line.lead)
@@ -234,7 +254,9 @@ fn check_event(before: Series, after: Series, step: Edit, was: Event, now: Event
   expect paths(found).size == found.size
 
   // So each task counts from the one that the user takes for its parent.
-  for row in after.rows(now) { expect row.due == due(found, now, row.task.id) }
+  for row in after.rows(now) {
+    expect row.due == due(found, now, line_of(found, row.task.id))
+  }
 
   if only_event(step) is some(id) and id != now.id { expect after.rows(now) == before.rows(was) }
 }
