@@ -96,6 +96,10 @@ pub fn refused(reason: Refusal) -> Text {
       "Two tasks would become one “{title}”, but {event_with_date(event)} has a different date "
         + "set by hand for each. Change one of those dates first."
     }
+    :deadline_out_of_range(event, title) => {
+      "“{title}” couldn't keep its deadline for {event_with_date(event)}, since that isn't a date "
+        + "from {days.first_year} to {days.last_year}."
+    }
   }
 }
 

@@ -3,8 +3,9 @@ import unicode
 import ./namesakes { marks_follow_tasks }
 import ./other_events { spares_others }
 import ./outline { EventId, Lead, Outline, TaskId }
+import ./own_deadlines { adds_only_dates }
 import ./refusal { Refusal }
-import ./series { Series, adds_no_mark, loses_no_mark, respects_marks }
+import ./series { Series, adds_no_mark, adds_only_own_deadlines, loses_no_mark, respects_marks }
 
 pub type Side = before | after
 
@@ -34,7 +35,8 @@ fn Draft.lead(self) -> Lead fails Refusal {
 // Returns the task's id.
 pub fn Draft.save(self, edit series: Series) -> TaskId fails Refusal {
   claim loses_no_mark((old series).events, series.events)
-  claim adds_no_mark((old series).events, series.events)
+  claim adds_only_own_deadlines(old series, series.events)
+  claim if @only_for is not none { adds_no_mark((old series).events, series.events) }
   claim if succeeds and @only_for is none { respects_marks((old series).events, series) }
   claim if succeeds and @only_for is some(event) { spares_others(event, old series, series) }
 
@@ -52,7 +54,10 @@ pub fn Draft.save(self, edit series: Series) -> TaskId fails Refusal {
 // Saves a one-off task, and puts it in the master.
 pub fn Draft.promote(self, edit series: Series) fails Refusal {
   claim loses_no_mark((old series).events, series.events)
-  claim adds_no_mark((old series).events, series.events)
+  claim every id, was in (old series).events {
+    series.events.get(id) is some(now) and adds_only_dates(was, now)
+  }
+
   claim if succeeds and @only_for is some(own) {
     every id, was in (old series).events {
       id == own

@@ -120,7 +120,7 @@ test "when a branch replaces another, their subtasks of one name become one" {
   _ = series.change_master(:move(other, publicity, none))
   expect drawn(series, january) == "Publicity 21, -Posters 16, --Design 16✓, --Print 12, Room 30"
   expect drawn(series, february)
-    == "Publicity 18, -Posters 13, --Design 9, ---Sketch 8, --Print 9, Room 27"
+    == "Publicity 18, -Posters 13, --Design 9, ---Sketch 8, --Print 6, Room 27"
 }
 
 test "two kept subtasks of one name become one, under the task that replaces their parent" {
@@ -182,6 +182,39 @@ test "a pair that an earlier version saved opens, and is combined when it's next
 
   expect drawn(series, january) == "Publicity 21, -Posters 18✓, Room 30"
   expect series.row(january, flyers).mark.note == "A3"
+}
+
+test "a subtask's deadline is only set by hand if keeping its parent's isn't enough" {
+  var series = sample()
+  banner = add_one_off(edit series, january, posters, "Banner", 5)
+  for title in ["Ink", "Rope"] { _ = add_one_off(edit series, january, banner, title, 1) }
+  _ = series.change_master(:remove(posters))
+
+  other = Draft { parent: room, title: "Posters", days: 1 }.save(edit series)
+  heir = Draft { parent: other, title: "Banner", days: 1 }.save(edit series)
+  _ = Draft { parent: heir, title: "Ink", days: 1 }.save(edit series)
+  _ = Draft { parent: heir, title: "Rope", days: 4 }.save(edit series)
+  _ = series.change_master(:move(other, publicity, none))
+  expect drawn(series, january)
+    == "Publicity 21, -Posters 20, --Banner 13, ---Ink 12, ---Rope 12, Room 30"
+  by_hand = series.rows(series.events_by_date()[0]).filter(row => not row.is_calculated())
+  expect by_hand.map(row => row.task.title) == ["Banner", "Rope"]
+}
+
+test "a deadline outside the years that can be set by hand refuses a change that would move it" {
+  (date, side) = each(("2000-01-05", Side.before), ("2199-12-27", Side.after))
+  var series = sample()
+  edge = series.add_event(day(date), "")
+  _ = Draft { only_for: edge, title: "Banner", days: 5, side }.save(edit series)
+  _ = Draft { only_for: edge, title: "Cake", days: 4, side }.save(edit series)
+
+  var refused = copy series
+  expect Draft { title: "Banner", days: 1 }.save(edit refused) fails :deadline_out_of_range(
+    _,
+    "Banner",
+  )
+  expect Draft { title: "Banner", days: 5, side }.save(edit series) succeeds
+  expect Draft { title: "Cake", days: 1 }.save(edit series) succeeds
 }
 
 // Both events have kept Posters and its subtask, which the master no longer has.

@@ -42,7 +42,7 @@ pub fn Event.mark(self, task: TaskId) -> Mark {
 }
 
 // One thing that a mark can hold. A note is taken a line at a time.
-type Entry = tick | tick_deadline(time.DayNumber) | date(ChosenDay) | skip | line(List<u8>)
+pub type Entry = tick | tick_deadline(time.DayNumber) | date(ChosenDay) | skip | line(List<u8>)
 
 spec fn holds(mark: Mark, entry: Entry) -> Bool {
   match entry {
@@ -61,7 +61,7 @@ pub spec fn covers(now: Mark, was: Mark) -> Bool {
   }
 }
 
-spec fn times_held(event: Event, entry: Entry) -> Int {
+pub spec fn times_held(event: Event, entry: Entry) -> Int {
   event.marks.values().count(mark => holds(mark, entry))
 }
 

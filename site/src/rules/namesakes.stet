@@ -37,6 +37,19 @@ spec fn stands_in(now: Mark, was: Mark) -> Bool {
   covers(now, was) and (was.ticked_for is none or now.ticked_for == was.ticked_for)
 }
 
+pub spec fn marks_stay(was: Event, now: Event) -> Bool {
+  every id: TaskId { stands_in(now.mark(id), was.mark(id)) }
+}
+
+pub proof fn marks_still_follow(outline: Outline, was: Event, middle: Event, now: Event) {
+  require middle.id == now.id
+    and marks_follow_tasks(outline, was, middle)
+    and marks_stay(middle, now)
+  claim marks_follow_tasks(outline, was, now)
+
+  marks_follow_on(now.id, outline, outline, was, middle, now)
+}
+
 // Two merges in a row do no more than one may.
 pub proof fn marks_follow_on(
   own: EventId,

@@ -187,6 +187,17 @@ pub fn Outline.namesakes(self, id: TaskId) -> List<Task> {
   @children_named(@parent_of(id)?.id, task.title)
 }
 
+// Returns the master task that has this one's name, under parents that have its parents' names.
+pub fn Outline.master_in_place_of(self, id: TaskId) -> TaskId? {
+  parent: TaskId? = if @parent_of(id) is some(above) {
+    try @master_in_place_of(above.id)
+  } else {
+    none
+  }
+
+  @children_named(parent, (try @get(id)).title).first_where(task => task.scope == :master)?.id
+}
+
 fn Outline.is_taken(self, parent: TaskId?, title: Str, scope: Scope) -> Bool {
   @children_named(parent, title).any(other => overlap(other.scope, scope))
 }

@@ -13,3 +13,4 @@ pub type Refusal =
   | day_taken
   | no_day_left_open
   | dates_clash(event: Event, title: Text)
+  | deadline_out_of_range(event: Event, title: Text)

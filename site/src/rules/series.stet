@@ -4,9 +4,10 @@ import ./checklist { Row }
 import ./closed_days { ClosedDays }
 import ./days { ChosenDay }
 import ./event { Event, Mark, adds_nothing, loses_nothing }
-import ./namesakes { are_namesakes, marks_follow_tasks }
+import ./namesakes { are_namesakes, marks_follow_tasks, marks_stay }
 import ./other_events { others_are_spared, spares_others }
 import ./outline { EventId, Lead, Outline, Scope, Task, TaskId, changes_only }
+import ./own_deadlines { adds_only_dates, adds_only_deadlines }
 import ./refusal { Refusal }
 
 pub type Series {
@@ -29,6 +30,7 @@ pub type Series {
     change_master,
     merge_namesakes,
     merge_in,
+    keep_own_deadlines,
     add_one_off,
     revise_one_off,
     set_mark,
@@ -37,10 +39,21 @@ pub type Series {
     remove_one_off,
     remove_event,
   ] { keeps_marks(old @events, @events) }
-  // Those that merge namesakes may move and combine marks, but lose nothing and make nothing up.
+  // Those that merge namesakes may move and combine marks, but only an edit of a mark can lose
+  // anything.
   claim every method except [set_mark, tick, untick, remove_one_off, remove_event] {
-    loses_no_mark(old @events, @events) and adds_no_mark(old @events, @events)
+    loses_no_mark(old @events, @events)
   }
+  // Nor do they make anything up. `change_master` has its own claim about the dates that it sets.
+  claim every method except [
+    set_mark,
+    tick,
+    untick,
+    remove_one_off,
+    remove_event,
+    change_master,
+    keep_own_deadlines,
+  ] { adds_no_mark(old @events, @events) }
   // What's put away is a date that has passed. An event that gets another is back in the week.
   claim every method { hides_no_new_date(old @events, @events) }
   // Every deadline counts from its event's date, so no change to a task or a mark may move that.
@@ -62,6 +75,18 @@ pub spec fn adds_no_mark(before: Map<EventId, Event>, after: Map<EventId, Event>
   every id, event in before { after.get(id) is some(now) and adds_nothing(event, now) }
 }
 
+pub spec fn adds_only_own_deadlines(before: Series, after: Map<EventId, Event>) -> Bool {
+  every id, event in before.events {
+    after.get(id) is some(now)
+      and adds_only_dates(event, now)
+      and (if before.rows(event) returns rows { adds_only_deadlines(rows, event, now) })
+  }
+}
+
+spec fn moves_no_mark(before: Map<EventId, Event>, after: Map<EventId, Event>) -> Bool {
+  every id, event in before { after.get(id) is some(now) and marks_stay(event, now) }
+}
+
 spec fn hides_no_new_date(before: Map<EventId, Event>, after: Map<EventId, Event>) -> Bool {
   every id, event in after {
     if event.is_put_away { before.get(id)?.day == event.day }
@@ -78,10 +103,23 @@ spec fn moves_no_event(before: Map<EventId, Event>, after: Map<EventId, Event>) 
 // to a task of another name.
 pub spec fn respects_marks(before: Map<EventId, Event>, after: Series) -> Bool {
   loses_no_mark(before, after.events)
-    and adds_no_mark(before, after.events)
     and (every id, event in before {
       after.events.get(id) is some(now) and marks_follow_tasks(after.outline, event, now)
     })
+}
+
+proof fn marks_stay_respected(before: Map<EventId, Event>, middle: Series, after: Series) {
+  require respects_marks(before, middle) and identical(middle.outline, after.outline)
+  require moves_no_mark(middle.events, after.events) and loses_no_mark(middle.events, after.events)
+  claim respects_marks(before, after)
+
+  prove every id, was in before {
+    after.events.get(id) is some(now) and marks_follow_tasks(after.outline, was, now)
+  } by {
+    if middle.events.get(id) is some(then) and after.events.get(id) is some(now) {
+      namesakes.marks_still_follow(after.outline, was, then, now)
+    }
+  }
 }
 
 pub fn Series.new(name: Str) -> Series {
@@ -152,10 +190,15 @@ pub type MasterChange =
 // Returns the task that was changed.
 pub fn Series.change_master(edit self, change: MasterChange) -> TaskId {
   claim if succeeds { respects_marks(old @events, self) }
+  claim adds_only_own_deadlines(old self, @events)
   claim identical(@closed, old @closed)
 
+  before = copy self
   id = @change_outline(change)
   @merge_namesakes(id)
+  spec merged = self
+  @keep_own_deadlines(before)
+  proof marks_stay_respected(old @events, merged, self)
   id
 }
 
@@ -206,6 +249,7 @@ fn Series.merge_namesakes(edit self, id: TaskId) {
   if task.scope != :master or found.size == 1 { return }
   for event in @events.keys() {
     invariant respects_marks(old @events, self)
+    invariant adds_no_mark(old @events, @events)
     invariant are_namesakes(@outline, found)
 
     spec middle = self
@@ -230,6 +274,24 @@ fn Series.merge_in(edit self, id: EventId, found: [Task]) {
 
   edit event = @events.get(id) else fail Refusal.no_such_event
   namesakes.merge(edit @outline, edit event, found)
+}
+
+fn Series.keep_own_deadlines(edit self, before: Series) {
+  proved require adds_no_mark(before.events, @events)
+  claim moves_no_mark(old @events, @events) and adds_only_own_deadlines(before, @events)
+  claim identical(@outline, old @outline) and identical(@closed, old @closed)
+
+  changed = before.outline.tasks.filter(
+    task => @outline.get(task.id) is some(now) and now.scope != task.scope
+  )
+  for id, was in before.events {
+    invariant moves_no_mark(old @events, @events) and loses_no_mark(old @events, @events)
+    invariant adds_only_own_deadlines(before, @events)
+
+    if not changed.any(task => task.scope == :one_off(id)) { continue }
+    edit event = @events.get(id) else fail Refusal.no_such_event
+    own_deadlines.keep(before.rows(was), @outline, @closed, edit event)
+  }
 }
 
 pub fn Series.add_event(edit self, day: ChosenDay, name: Str) -> EventId {
