@@ -7,8 +7,8 @@ import ./event { Event, Mark }
 import ./outline { EventId, Task, TaskId }
 import ./series { Series }
 
-// This is Monday, March 1, 2027.
-const start = 20_878
+// This is Monday, March 1, 2027, as it is in a page test.
+pub const today = 20_878
 
 const titles: List<Text> = ["Art", "ART", "Ink"]
 
@@ -22,11 +22,11 @@ pub type Edit =
   | set_mark(event: EventId, id: TaskId, mark: Mark)
   | replace_event(event: EventId)
 
-// It has three events and no tasks, and is closed on Sundays.
+// It has no tasks, and is closed on Sundays. One event is over, one is today and one is to come.
 pub fn empty_series() -> Series {
   var series = Series("Random")
   series.closed.close_weekday(7)
-  for offset in [30, 40, 50] { _ = series.add_event(start + offset, "") }
+  for offset in [-2, 0, 40] { _ = series.add_event(today + offset, "") }
   series
 }
 
@@ -116,7 +116,7 @@ fn changed_mark(edit rng: Rng, mark: Mark) -> Mark {
   match rng.below(4) {
     0 => Mark {}
     1 => Mark { ..mark, is_skipped: not mark.is_skipped }
-    else => Mark { ..mark, date_by_hand: start + rng.below(45) }
+    else => Mark { ..mark, date_by_hand: today + rng.below(45) }
   }
 }
 

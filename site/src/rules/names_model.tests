@@ -4,7 +4,7 @@
 import random
 import ./days
 import ./draft { Draft }
-import ./edits { Edit, edited }
+import ./edits { Edit, edited, today }
 import ./event { Event, Mark }
 import ./outline { EventId, Task, TaskId }
 import ./refusal { Refusal }
@@ -229,6 +229,15 @@ fn seen(lines: [Line]) -> List<Line> {
     .sorted_by(line => line.path)
 }
 
+// Returns the form of a task that an edit adds to the master, or has join it.
+fn arrival(step: Edit) -> Draft? {
+  match step {
+    :save(entry) if entry.id is none and entry.only_for is none => entry
+    :promote(entry) => entry
+    else => none
+  }
+}
+
 fn only_event(step: Edit) -> EventId? {
   match step {
     :save(entry) => entry.only_for
@@ -256,6 +265,16 @@ fn check_event(before: Series, after: Series, step: Edit, was: Event, now: Event
   // So each task counts from the one that the user takes for its parent.
   for row in after.rows(now) {
     expect row.due == due(found, now, line_of(found, row.task.id))
+  }
+
+  // What the master gains never leaves a past event late with a task that it didn't list.
+  if arrival(step) is some(entry) and now.day < today {
+    lines = read(before, was)
+    path = path_in(lines, entry.parent, entry.title)
+    for row in after.rows(now) {
+      if line_of(found, row.task.id).path != path or not row.is_overdue(today) { continue }
+      expect entry.only_for == now.id or lines.any(line => line.path == path and line.is_listed())
+    }
   }
 
   if only_event(step) is some(id) and id != now.id { expect after.rows(now) == before.rows(was) }
