@@ -46,7 +46,7 @@ fn build(today: Day) -> Series {
   series.is_example = true
   series.closed.close_weekday(sunday)
   series.closed.close_weekday(monday)
-  add_tasks(edit series)
+  add_tasks(edit series, today)
 
   first_night = days.start_of_week(today, monday) + 14 + (thursday - monday)
   for number, author in authors { _ = series.add_event(first_night + 28 * number, author) }
@@ -58,11 +58,11 @@ fn build(today: Day) -> Series {
   series
 }
 
-fn add_tasks(edit series: Series) {
+fn add_tasks(edit series: Series, today: Day) {
   var ancestors = List<TaskId>()
   for (depth, title, lead) in tasks {
     ancestors.truncate(depth)
-    id = series.change_master(:add(ancestors.last(), title, lead))
+    id = series.change_master(:add(ancestors.last(), title, lead, today))
     ancestors.push(id)
   }
 }

@@ -1,5 +1,5 @@
 import ./event { Mark }
-import ./helpers { day }
+import ./helpers { day, today }
 
 const january = 0
 const february = 1
@@ -8,8 +8,8 @@ const chairs = 1
 
 fn sample() -> Series {
   var series = Series("Evenings")
-  _ = series.change_master(:add(none, "Invite", 32))
-  _ = series.change_master(:add(none, "Chairs", 10))
+  _ = series.change_master(:add(none, "Invite", 32, today))
+  _ = series.change_master(:add(none, "Chairs", 10, today))
   _ = series.add_event(day("2027-01-21"), "")
   _ = series.add_event(day("2027-02-18"), "")
   series
@@ -17,8 +17,8 @@ fn sample() -> Series {
 
 fn names(items: [Item]) -> List<Text> { items.map(item => "{item.row.task.title} {item.event}") }
 
-fn week_of(series: Series, monday: Str, today: Str) -> Week {
-  week(all_items(series), day(monday), day(today))
+fn week_of(series: Series, monday: Str, seen_on: Str) -> Week {
+  week(all_items(series), day(monday), day(seen_on))
 }
 
 test "a week has every event's tasks, from its first day to its last" {

@@ -2,7 +2,7 @@
 import json
 import random
 import ./edits
-import ./helpers { day }
+import ./helpers { day, today }
 import ./series { Series, read_backup }
 
 fn tangled(seed: u32) -> Series {
@@ -38,7 +38,7 @@ test "a backup with any one number changed is refused, or else can be worked on"
   for text in damaged(json.encode(tangled(1)), number) {
     var restored = read_backup(text) else continue
     for task in restored.outline.master_tasks() {
-      _ = restored.change_master(:add(task.id, "New", 1))
+      _ = restored.change_master(:add(task.id, "New", 1, today))
     }
 
     _ = restored.add_event(day("2030-01-01"), "")

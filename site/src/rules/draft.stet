@@ -1,5 +1,6 @@
 // A task as it stands in a form, and what saving it would do.
 import unicode
+import ./days { Day }
 import ./namesakes { marks_follow_tasks }
 import ./other_events { spares_others }
 import ./outline { EventId, Lead, Outline, TaskId }
@@ -33,7 +34,7 @@ fn Draft.lead(self) -> Lead fails Refusal {
 }
 
 // Returns the task's id.
-pub fn Draft.save(self, edit series: Series) -> TaskId fails Refusal {
+pub fn Draft.save(self, edit series: Series, today: Day) -> TaskId fails Refusal {
   claim loses_no_mark((old series).events, series.events)
   claim adds_only_own_deadlines(old series, series.events)
   claim if @only_for is not none { adds_no_mark((old series).events, series.events) }
@@ -47,12 +48,12 @@ pub fn Draft.save(self, edit series: Series) -> TaskId fails Refusal {
     return series.revise_one_off(event, task, title, lead)
   }
 
-  id = @id else return series.change_master(:add(@parent, title, lead))
+  id = @id else return series.change_master(:add(@parent, title, lead, today))
   series.change_master(:revise_and_move(id, title, lead, @parent))
 }
 
 // Saves a one-off task, and puts it in the master.
-pub fn Draft.promote(self, edit series: Series) fails Refusal {
+pub fn Draft.promote(self, edit series: Series, today: Day) fails Refusal {
   claim loses_no_mark((old series).events, series.events)
   claim every id, was in (old series).events {
     series.events.get(id) is some(now) and adds_only_dates(was, now)
@@ -65,6 +66,6 @@ pub fn Draft.promote(self, edit series: Series) fails Refusal {
     }
   }
 
-  id = @save(edit series)
-  _ = series.change_master(:promote(id))
+  id = @save(edit series, today)
+  _ = series.change_master(:promote(id, today))
 }

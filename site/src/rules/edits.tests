@@ -4,11 +4,9 @@ import random { Rng }
 import ./checklist
 import ./draft { Draft }
 import ./event { Event, Mark }
+import ./helpers { today }
 import ./outline { EventId, Task, TaskId }
 import ./series { Series }
-
-// This is Monday, March 1, 2027, as it is in a page test.
-pub const today = 20_878
 
 const titles: List<Text> = ["Art", "ART", "Ink"]
 
@@ -34,8 +32,8 @@ pub fn empty_series() -> Series {
 pub fn edited(series: Series, step: Edit) -> Series {
   var it = copy series
   match step {
-    :save(entry) => _ = entry.save(edit it)
-    :promote(entry) => entry.promote(edit it)
+    :save(entry) => _ = entry.save(edit it, today)
+    :promote(entry) => entry.promote(edit it, today)
     :drag(id, parent, before) => _ = it.change_master(:move(id, parent, before))
     :remove(id) => _ = it.change_master(:remove(id))
     :remove_from(event, id) => it.remove_one_off(event, id)

@@ -4,6 +4,7 @@ import ./agenda
 import ./closed_days { Closure }
 import ./days
 import ./event { Mark }
+import ./helpers { today }
 import ./series { Series }
 
 // This is a Monday, and the events are 20 and 40 days after it.
@@ -65,7 +66,7 @@ fn Model.is_within(self, id: Int?, ancestor: Int) -> Bool {
 fn take_step(edit real: Series, edit model: Model, step: Step) {
   match step {
     :add(parent, lead) if model.is_in_master(parent) => {
-      _ = real.change_master(:add(parent, "Task {model.tasks.size}", lead))
+      _ = real.change_master(:add(parent, "Task {model.tasks.size}", lead, today))
       model.tasks.push(PlainTask { parent, lead })
     }
     :retime(id, lead) if model.is_in_master(id) => {

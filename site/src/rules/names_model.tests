@@ -4,8 +4,9 @@
 import random
 import ./days
 import ./draft { Draft }
-import ./edits { Edit, edited, today }
+import ./edits { Edit, edited }
 import ./event { Event, Mark }
+import ./helpers { today }
 import ./outline { EventId, Task, TaskId }
 import ./refusal { Refusal }
 import ./series { Series }

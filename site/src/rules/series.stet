@@ -2,7 +2,7 @@
 import json { Json }
 import ./checklist { Row }
 import ./closed_days { ClosedDays }
-import ./days { ChosenDay }
+import ./days { ChosenDay, Day }
 import ./event { Event, Mark, adds_nothing, loses_nothing }
 import ./namesakes { are_namesakes, marks_follow_tasks, marks_stay }
 import ./other_events { others_are_spared, spares_others }
@@ -146,7 +146,7 @@ pub fn Series.events_by_date(self) -> List<Event> {
   @events.values().sorted_by(event => event.day)
 }
 
-pub fn Series.event_on(self, day: days.Day) -> Event? {
+pub fn Series.event_on(self, day: Day) -> Event? {
   @events.values().first_where(event => event.day == day)
 }
 
@@ -180,12 +180,12 @@ spec fn shows_mark(rows: [Row], task: TaskId, mark: Mark) -> Bool {
 
 // Every change to the master is one of these.
 pub type MasterChange =
-  | add(parent: TaskId?, title: Text, lead: Lead)
+  | add(parent: TaskId?, title: Text, lead: Lead, today: Day)
   | revise(id: TaskId, title: Text, lead: Lead)
   | move(id: TaskId, parent: TaskId?, before: TaskId?)
   | revise_and_move(id: TaskId, title: Text, lead: Lead, parent: TaskId?)
   | remove(id: TaskId)
-  | promote(id: TaskId)
+  | promote(id: TaskId, today: Day)
 
 // Returns the task that was changed.
 pub fn Series.change_master(edit self, change: MasterChange) -> TaskId {
@@ -208,7 +208,7 @@ fn Series.change_outline(edit self, change: MasterChange) -> TaskId {
   // A deleted event's one-off tasks can't be seen, so they mustn't keep their names taken.
   @outline.keep_one_offs_of(@events.keys())
   match change {
-    :add(parent, title, lead) => return @outline.add(parent, title, lead, :master)
+    :add(parent, title, lead, _) => return @outline.add(parent, title, lead, :master)
     :revise(id, title, lead) => {
       @outline.revise(@task_in(:master, id).id, title, lead)
       id
@@ -221,7 +221,7 @@ fn Series.change_outline(edit self, change: MasterChange) -> TaskId {
       @outline.revise_and_move(@task_in(:master, id).id, title, lead, parent)
       id
     }
-    :promote(id) => {
+    :promote(id, _) => {
       @outline.promote(id)
       id
     }

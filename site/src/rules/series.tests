@@ -1,4 +1,4 @@
-import ./helpers { day }
+import ./helpers { day, today }
 
 const january = 0
 const february = 1
@@ -7,8 +7,8 @@ const posters = 1
 
 fn sample() -> Series {
   var series = Series("Evenings")
-  _ = series.change_master(:add(none, "Publicity", 14))
-  _ = series.change_master(:add(publicity, "Posters", 3))
+  _ = series.change_master(:add(none, "Publicity", 14, today))
+  _ = series.change_master(:add(publicity, "Posters", 3, today))
   _ = series.add_event(day("2027-01-21"), "")
   _ = series.add_event(day("2027-02-18"), "")
   series
@@ -32,7 +32,7 @@ test "a task that's removed and added again is listed once, with its tick" {
   var series = sample()
   series.tick(january, posters)
   _ = series.change_master(:remove(posters))
-  _ = series.change_master(:add(publicity, "Posters", 5))
+  _ = series.change_master(:add(publicity, "Posters", 5, today))
   expect listed(series, january) == ["Publicity 2027-01-07", "Posters 2027-01-04"]
   expect listed(series, february) == ["Publicity 2027-02-04", "Posters 2027-01-30"]
 }

@@ -1,5 +1,5 @@
 import test_tabs { BrowserTab, css, open_tab }
-import ../rules/helpers
+import ../rules/helpers { today }
 import ./fixture { ada, bo, open_evenings, set_date, stamps, titles, week }
 
 with test_tabs
@@ -99,7 +99,7 @@ test "Remove doesn't erase a tick, if another tab has put the task in the master
   series.tick(0, banner)
   tab = fixture.open_with(series, ada)
   tab.click("Change Banner")
-  _ = series.change_master(:promote(banner))
+  _ = series.change_master(:promote(banner, today))
   fixture.save_unheard(tab, series)
   tab.click("Remove")
   expect tab.is_checked("Banner")

@@ -9,7 +9,7 @@
 import json
 import test_tabs { BrowserTab, css, open_tab }
 import ../rules/closed_days { Closure }
-import ../rules/helpers { day }
+import ../rules/helpers { day, today }
 import ../rules/outline { Lead }
 import ../rules/series { Series }
 
@@ -24,10 +24,10 @@ pub fn evenings() -> Series {
   series.closed.close_weekday(7)
   stocktake = day("2027-03-08")
   series.closed.add_closure(Closure { first: stocktake, last: stocktake, reason: "Stocktake" })
-  publicity = series.change_master(:add(none, "Publicity", 10))
-  posters = series.change_master(:add(publicity, "Posters", 3))
-  _ = series.change_master(:add(posters, "Design", 5))
-  _ = series.change_master(:add(none, "Chairs", 0))
+  publicity = series.change_master(:add(none, "Publicity", 10, today))
+  posters = series.change_master(:add(publicity, "Posters", 3, today))
+  _ = series.change_master(:add(posters, "Design", 5, today))
+  _ = series.change_master(:add(none, "Chairs", 0, today))
   _ = series.add_event(day("2027-03-18"), "Ada")
   _ = series.add_event(day("2027-03-25"), "Bo")
   series
@@ -37,7 +37,7 @@ pub fn evenings() -> Series {
 // from the event.
 pub fn plain(tasks: [(Str, Lead)]) -> Series {
   var series = Series("Evenings")
-  for (title, lead) in tasks { _ = series.change_master(:add(none, title, lead)) }
+  for (title, lead) in tasks { _ = series.change_master(:add(none, title, lead, today)) }
   _ = series.add_event(day("2027-03-18"), "Ada")
   _ = series.add_event(day("2027-04-15"), "Bo")
   series

@@ -1,4 +1,5 @@
 import test_tabs { BrowserTab, css }
+import ../rules/helpers { today }
 import ./fixture { ada, master, open_evenings, open_with, stamps, titles }
 
 with test_tabs
@@ -44,7 +45,7 @@ test "a task that's moved beside a removed one of its name is listed once, with 
   _ = series.change_master(:move(design, chairs, none))
   series.tick(0, design)
   _ = series.change_master(:remove(design))
-  _ = series.change_master(:add(none, "Design", 2))
+  _ = series.change_master(:add(none, "Design", 2, today))
 
   tab = open_with(series, master)
   match each(Way.by_form, Way.by_dragging, Way.by_keys) {

@@ -1,7 +1,7 @@
 // What the page shows when one task replaces another of its name.
 import test_tabs { BrowserTab, css }
 import ../rules/event { Mark }
-import ../rules/helpers { day }
+import ../rules/helpers { day, today }
 import ./fixture {
   ada, add_to_master, bo, edit_in_master, open_with, plain, remove_from_master, set_date, stamps,
   titles,
@@ -82,7 +82,7 @@ test "two dates set by hand have to agree before their tasks can become one" {
 test "a drag that's refused for one event changes no other, even while nothing can be saved" {
   set_time_limit(120s)
   var series = plain([("Posters", 3), ("Publicity", 10)])
-  kept = series.change_master(:add(1, "Posters", 1))
+  kept = series.change_master(:add(1, "Posters", 1, today))
   series.tick(0, kept)
   series.set_mark(1, kept, Mark { date_by_hand: day("2027-04-01") })
   series.set_mark(1, 0, Mark { date_by_hand: day("2027-04-02") })

@@ -1,6 +1,7 @@
 // Adds or changes a task, in the master or for one event, and shows what that will do to each
 // event.
 import ../rules/checklist { Row }
+import ../rules/days { Day }
 import ../rules/draft { Draft, Side }
 import ../rules/event { Event }
 import ../rules/open_forms
@@ -48,8 +49,8 @@ view TaskForm(start: Draft) {
   live own_event = store.series.events.get(try start.only_for)
 
   fn save() -> Bool {
-    entered = copy @entry
-    @problem = attempt(start, it => _ = entered.save(edit it)) else ""
+    (entered, today) = (copy @entry, store.today)
+    @problem = attempt(start, it => _ = entered.save(edit it, today)) else ""
     @problem.is_empty()
   }
 
@@ -59,8 +60,8 @@ view TaskForm(start: Draft) {
   }
 
   fn promote() {
-    entered = copy @entry
-    @problem = attempt(start, it => entered.promote(edit it)) else return close()
+    (entered, today) = (copy @entry, store.today)
+    @problem = attempt(start, it => entered.promote(edit it, today)) else return close()
   }
 
   fn remove(id: TaskId) {
@@ -128,10 +129,10 @@ view Timing(edit entry: Draft, parents: [Task]) {
 }
 
 // Returns the series as it would be after saving, and the task's id in it.
-fn try_out(entry: Draft, series: Series) -> (Series, TaskId)? {
+fn try_out(entry: Draft, series: Series, today: Day) -> (Series, TaskId)? {
   var changed = copy series
   title: Text = if entry.title.is_blank() { "…" } else { entry.title }
-  id = Draft { ..entry, title }.save(edit changed) catch _ { return none }
+  id = Draft { ..entry, title }.save(edit changed, today) catch _ { return none }
   (changed, id)
 }
 
@@ -140,7 +141,7 @@ view Preview(entry: Draft) {
     if entry.only_for is some(id) { event.id == id } else { event.day >= store.today }
   })
 
-  live outcome = try_out(entry, store.series)
+  live outcome = try_out(entry, store.series, store.today)
 
   if @outcome is some((changed, id)) and not @coming.is_empty() {
     <ul class="preview" aria-label="In the coming events">

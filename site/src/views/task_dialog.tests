@@ -1,4 +1,5 @@
 import test_tabs { BrowserTab, css }
+import ../rules/helpers { today }
 import ./fixture { ada, bo, edit_in_master, master, open_evenings, set_date, stamps, titles }
 
 with test_tabs
@@ -141,7 +142,7 @@ test "unticking a task that has left the master says where it went" {
 
 test "renaming a task that comes after its parent leaves it after" {
   var series = fixture.evenings()
-  _ = series.change_master(:add(none, "Thanks", -2))
+  _ = series.change_master(:add(none, "Thanks", -2, today))
   tab = fixture.open_with(series, master)
   edit_in_master(tab, "Thanks")
   tab.type("Task", "Send a card")
