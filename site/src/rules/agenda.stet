@@ -8,7 +8,9 @@ import ./series { Series }
 pub data Item { event: EventId, row: Row }
 
 // This reads the row itself, so that a slip in its `status` can't change what's claimed.
-spec fn is_to_do(row: Row) -> Bool { row.mark.ticked_for is none and not row.is_waived }
+spec fn is_to_do(row: Row) -> Bool {
+  row.mark.ticked_for is none and not row.is_waived and not row.is_added_after
+}
 
 fn items_of(series: Series, event: Event) -> List<Item> {
   // Each task that's to do or done is there once, unless the event has been put away.
@@ -20,7 +22,7 @@ fn items_of(series: Series, event: Event) -> List<Item> {
   }
 
   if event.is_put_away { return [] }
-  wanted = series.rows(event).filter(row => row.status() != :skipped)
+  wanted = series.rows(event).filter(row => row.status() is :open | :done)
   wanted.map(row => Item { event: event.id, row })
 }
 

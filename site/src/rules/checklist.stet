@@ -4,7 +4,7 @@ import ./days { Day }
 import ./event { Event, Mark }
 import ./outline { Outline, Task, TaskId }
 
-pub type Status = open | done | skipped
+pub type Status = open | done | skipped | not_owed
 
 pub data Row {
   task: Task,
@@ -14,10 +14,12 @@ pub data Row {
   due: Day,
   // Whether it's skipped, or is under a task that is.
   is_waived: Bool,
+  is_added_after: Bool,
 }
 
 pub fn Row.status(self) -> Status {
-  if @mark.is_ticked() { :done } else if @is_waived { :skipped } else { :open }
+  if @mark.is_ticked() { return :done }
+  if @is_waived { :skipped } else if @is_added_after { :not_owed } else { :open }
 }
 
 // The day that counting back gives, whether or not it's open.
@@ -62,7 +64,8 @@ fn row_for(task: Task, parent: Row?, event: Event, closed: ClosedDays) -> Row {
     closed.last_open_day(anchor - task.lead)
   }
 
-  Row { task, mark, anchor, due, is_waived: mark.is_skipped or (parent?.is_waived else false) }
+  is_waived = mark.is_skipped or (parent?.is_waived else false)
+  Row { task, mark, anchor, due, is_waived, is_added_after: event.added_after.has(task.id) }
 }
 
 // Dates every task of the outline, in its order. That includes those that this event doesn't list,
@@ -84,6 +87,9 @@ pub fn schedule(outline: Outline, event: Event, closed: ClosedDays) -> List<Row>
       == (row.mark.is_skipped
         or (outline.parent_at(at) is some(parent) and result[parent].is_waived))
   }
+
+  // Being added after the event doesn't pass to subtasks.
+  claim every row in result { row.is_added_after == event.added_after.has(row.task.id) }
 
   var rows = List<Row>()
   for at, task in outline.tasks {
@@ -123,11 +129,13 @@ pub fn checklist(outline: Outline, event: Event, closed: ClosedDays) -> List<Row
   rows.filter(row => is_listed(row.task, event))
 }
 
-// Skipped tasks count toward neither number.
+// Tasks that are skipped or aren't owed count toward neither number.
 pub data Progress { done: Int, total: Int }
 
 pub fn progress(rows: [Row]) -> Progress {
   claim 0 <= result.done <= result.total
+  claim result.total
+    == rows.count(row => row.mark.is_ticked() or not (row.is_waived or row.is_added_after))
 
   done = rows.count(row => row.status() == :done)
   Progress { done, total: done + rows.count(row => row.status() == :open) }

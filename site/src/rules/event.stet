@@ -30,6 +30,9 @@ pub data Event {
   name: Text = "",
   is_put_away: Bool = false,
   marks: Map<TaskId, Mark> = Map(),
+  // The tasks that reached the master too late for this event, which it doesn't owe. This isn't a
+  // mark, so it keeps no task on the checklist, and it means nothing for one that isn't there.
+  added_after: Set<TaskId> = Set(),
 }
 
 pub Event is Json
@@ -39,6 +42,10 @@ pub fn Event.mark(self, task: TaskId) -> Mark {
   claim if @marks.has(task) { @marks.get(task) == result } else { result.is_blank() }
 
   @marks.get(task) else Mark {}
+}
+
+pub fn Event.set_added_after(edit self, task: TaskId, is_added_after: Bool) {
+  if is_added_after { @added_after.add(task) } else { @added_after.swap_remove(task) }
 }
 
 // One thing that a mark can hold. A note is taken a line at a time.
@@ -113,7 +120,7 @@ fn joined(first: Str, second: Str) -> Text {
 // two marks can't be combined.
 pub fn Event.hand_over(edit self, from: TaskId, to: TaskId) -> Bool {
   spec was = old self
-  claim @id == was.id
+  claim identical(self, Event { ..was, marks: @marks })
   claim every task, _ in @marks { task == to or was.marks.has(task) }
 
   claim loses_nothing(was, self) and adds_nothing(was, self)

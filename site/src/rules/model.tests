@@ -4,10 +4,9 @@ import ./agenda
 import ./closed_days { Closure }
 import ./days
 import ./event { Mark }
-import ./helpers { today }
 import ./series { Series }
 
-// This is a Monday, and the events are 20 and 40 days after it.
+// The edits are made on this Monday, and the events are 20 and 40 days after it.
 const start = 20_822
 
 type Pick = Int where 0 <= it < 6
@@ -66,7 +65,7 @@ fn Model.is_within(self, id: Int?, ancestor: Int) -> Bool {
 fn take_step(edit real: Series, edit model: Model, step: Step) {
   match step {
     :add(parent, lead) if model.is_in_master(parent) => {
-      _ = real.change_master(:add(parent, "Task {model.tasks.size}", lead, today))
+      _ = real.change_master(:add(parent, "Task {model.tasks.size}", lead, start))
       model.tasks.push(PlainTask { parent, lead })
     }
     :retime(id, lead) if model.is_in_master(id) => {

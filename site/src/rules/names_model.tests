@@ -22,6 +22,7 @@ data Line {
   title: Text,
   lead: Int,
   mark: Mark = Mark {},
+  is_added_after: Bool = false,
 }
 
 fn Line.is(self, id: TaskId?) -> Bool { @ids.last() == id }
@@ -50,6 +51,7 @@ fn read(series: Series, event: Event) -> List<Line> {
         title: task.title,
         lead: task.lead,
         mark: event.mark(task.id),
+        is_added_after: task.id == row.task.id and row.is_added_after,
       })
     }
   }
@@ -102,7 +104,9 @@ fn remove(edit lines: List<Line>, id: TaskId) {
 
 fn set_mark(edit lines: List<Line>, id: TaskId, mark: Mark) {
   for edit line in lines {
-    if line.is(id) { line.mark = mark }
+    if not line.is(id) { continue }
+    line.mark = mark
+    if mark.ticked_for is not none or mark.date_by_hand is not none { line.is_added_after = false }
   }
 }
 
@@ -193,7 +197,15 @@ fn combined(lines: [Line]) -> List<Line> {
       note: Set.of(notes).keys().join("\n"),
     }
 
-    Line { ..met[0], mark }
+    // A master task that has only just arrived has no id, and nobody owed it before.
+    known = met.filter(
+      line => line.is_listed() and not (line.standing == :master and line.ids.is_empty())
+    )
+    Line {
+      ..met[0],
+      mark,
+      is_added_after: not known.is_empty() and known.all(line => line.is_added_after),
+    }
   })
 }
 
@@ -210,6 +222,16 @@ fn with_own_deadlines(before: [Line], met: [Line], event: Event) -> List<Line> {
   }
 
   lines
+}
+
+// A past event doesn't owe a new master task that it didn't list, and that's overdue at once.
+fn excuse(edit lines: List<Line>, before: [Line], event: Event, entry: Draft) {
+  path = path_in(before, entry.parent, entry.title)
+  if event.day >= today or entry.only_for == event.id { return }
+  if before.any(line => line.path == path and line.is_listed()) { return }
+  if lines.any(line => line.mark.is_skipped and path.starts_with(line.path)) { return }
+  at = lines.find_where(line => line.path == path) else panic("every event has a master task")
+  lines[at].is_added_after = due(lines, event, lines[at]) < today
 }
 
 // Returns each event and name for which an edit would bring two dates set by hand together.
@@ -252,7 +274,9 @@ fn check_event(before: Series, after: Series, step: Edit, was: Event, now: Event
   (expected, found) = (expected_lines(before, was, step), read(after, now))
 
   // Each task is where it should be, and no mark has been lost or has gone to another name.
-  expect seen(found) == seen(with_own_deadlines(read(before, was), expected, was))
+  var settled = with_own_deadlines(read(before, was), expected, was)
+  if arrival(step) is some(entry) { excuse(edit settled, read(before, was), was, entry) }
+  expect seen(found) == seen(settled)
   for line in found {
     expect expected.any(it => {
       (it.path, it.title, it.lead) == (line.path, line.title, line.lead)
@@ -291,19 +315,28 @@ fn check_drag(before: Series, after: Series, id: TaskId, parent: TaskId?, next: 
   }
 }
 
+fn check_refusal(series: Series, step: Edit, refusal: Refusal) {
+  expected = expected_refusal(series, step)
+  :dates_clash(event, title) = refusal else {
+    expect expected is some(reason) and refusal == reason
+    return
+  }
+
+  // A one-off task is saved before it joins the master, so that may be what's refused.
+  if expected is some(:parent_not_in_master) and step is :promote(entry) {
+    return check_refusal(series, :save(entry), refusal)
+  }
+
+  expect expected is none and clashes(series, step).has((event.id, title.lower_ascii()))
+}
+
 test "where names meet, every checklist ends up as a user would expect" (seed: u32) {
   set_time_limit(120s)
   var rng = random.new(seed), series = edits.empty_series()
   for _ in 0..120 {
     step = edits.random_edit(edit rng, series)
     after = edited(series, step) catch refusal {
-      if expected_refusal(series, step) is some(expected) {
-        expect refusal == expected
-      } else {
-        expect refusal is :dates_clash(event, title)
-          and clashes(series, step).has((event.id, title.lower_ascii()))
-      }
-
+      check_refusal(series, step, refusal)
       continue
     }
 

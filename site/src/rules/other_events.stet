@@ -26,7 +26,7 @@ spec fn looks_same(a: Row, b: Row, event: Event) -> Bool {
   (a.task.id == b.task.id and a.task.title == b.task.title)
     and (a.task.lead == b.task.lead and a.task.depth == b.task.depth)
     and (a.task.scope == b.task.scope or not (asks_for(a.task, event) or asks_for(b.task, event)))
-    and (a.mark == b.mark and a.is_waived == b.is_waived)
+    and (a.mark == b.mark and a.is_waived == b.is_waived and a.is_added_after == b.is_added_after)
     and (a.anchor == b.anchor and a.due == b.due)
 }
 

@@ -8,6 +8,7 @@ import ./namesakes { are_namesakes, marks_follow_tasks, marks_stay }
 import ./other_events { others_are_spared, spares_others }
 import ./outline { EventId, Lead, Outline, Scope, Task, TaskId, changes_only }
 import ./own_deadlines { adds_only_dates, adds_only_deadlines }
+import ./past_events { owes_all, still_owes_all }
 import ./refusal { Refusal }
 
 pub type Series {
@@ -56,6 +57,8 @@ pub type Series {
   ] { adds_no_mark(old @events, @events) }
   // What's put away is a date that has passed. An event that gets another is back in the week.
   claim every method { hides_no_new_date(old @events, @events) }
+  // An event on a new date owes every task, and goes on doing so until the master changes.
+  claim every method except [change_master, hand_out] { lets_no_event_off(old @events, @events) }
   // Every deadline counts from its event's date, so no change to a task or a mark may move that.
   claim every method except [revise_event] { moves_no_event(old @events, @events) }
 
@@ -90,6 +93,26 @@ spec fn moves_no_mark(before: Map<EventId, Event>, after: Map<EventId, Event>) -
 spec fn hides_no_new_date(before: Map<EventId, Event>, after: Map<EventId, Event>) -> Bool {
   every id, event in after {
     if event.is_put_away { before.get(id)?.day == event.day }
+  }
+}
+
+spec fn lets_no_event_off(before: Map<EventId, Event>, after: Map<EventId, Event>) -> Bool {
+  every id, now in after {
+    if before.get(id) is some(was) and was.day == now.day {
+      still_owes_all(was, now)
+    } else {
+      owes_all(now)
+    }
+  }
+}
+
+spec fn lets_off_only_past(
+  before: Map<EventId, Event>,
+  after: Map<EventId, Event>,
+  today: Day,
+) -> Bool {
+  every id, was in before {
+    was.day < today or (after.get(id) is some(now) and still_owes_all(was, now))
   }
 }
 
@@ -193,11 +216,19 @@ pub fn Series.change_master(edit self, change: MasterChange) -> TaskId {
   claim adds_only_own_deadlines(old self, @events)
   claim identical(@closed, old @closed)
 
+  // Only a task's arrival can let an event off, and only one that's over.
+  claim if change is :add(_, _, _, today) | :promote(_, today) {
+    lets_off_only_past(old @events, @events, today)
+  } else {
+    lets_no_event_off(old @events, @events)
+  }
+
   before = copy self
   id = @change_outline(change)
   @merge_namesakes(id)
   spec merged = self
   @keep_own_deadlines(before)
+  if change is :add(_, _, _, today) | :promote(_, today) { @hand_out(id, before, today) }
   proof marks_stay_respected(old @events, merged, self)
   id
 }
@@ -294,6 +325,21 @@ fn Series.keep_own_deadlines(edit self, before: Series) {
   }
 }
 
+// Gives each event a task that's new to the master.
+fn Series.hand_out(edit self, task: TaskId, before: Series, today: Day) {
+  proved require lets_off_only_past(before.events, @events, today)
+  claim lets_off_only_past(before.events, @events, today)
+  claim identical(@outline, old @outline) and identical(@closed, old @closed)
+
+  earlier = @outline.namesakes(task).filter_map(namesake => before.outline.get(namesake.id))
+  for id, was in before.events {
+    invariant lets_off_only_past(before.events, @events, today)
+
+    edit event = @events.get(id) else fail Refusal.no_such_event
+    past_events.receive(edit event, task, was, earlier, @outline, @closed, today)
+  }
+}
+
 pub fn Series.add_event(edit self, day: ChosenDay, name: Str) -> EventId {
   if @event_on(day) is not none { fail Refusal.day_taken }
   id = @next_event_id
@@ -314,7 +360,11 @@ fn Series.event(self, id: EventId) -> Event { @events.get(id) else fail Refusal.
 pub fn Series.revise_event(edit self, id: EventId, day: ChosenDay, name: Str) {
   if @event_on(day) is some(other) and other.id != id { fail Refusal.day_taken }
   was = @event(id)
-  @events[id] = Event { ..was, day, name, is_put_away: was.is_put_away and day == was.day }
+  @events[id] = if day == was.day {
+    Event { ..was, name }
+  } else {
+    Event { ..was, day, name, is_put_away: false, added_after: Set() }
+  }
 }
 
 pub fn Series.put_away(edit self, id: EventId, is_put_away: Bool) {
@@ -349,9 +399,19 @@ pub fn Series.set_mark(edit self, id: EventId, task: TaskId, mark: Mark) {
     }
   }
 
+  // A tick or a date set by hand makes a task an ordinary one, and a skip or a note doesn't.
+  claim if succeeds {
+    every other: TaskId {
+      @event(id).added_after.has(other)
+        == ((old self).event(id).added_after.has(other)
+          and (other != task or (mark.ticked_for is none and mark.date_by_hand is none)))
+    }
+  }
+
   if not 0 <= task < @outline.tasks.size { fail Refusal.no_such_task }
   var event = @event(id)
   event.marks[task] = mark
+  if mark.is_ticked() or mark.date_by_hand is not none { event.set_added_after(task, false) }
   @events[id] = event
 }
 

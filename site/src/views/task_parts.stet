@@ -60,6 +60,7 @@ pub view Remarks(event_id: EventId, row: Row) {
       if row.mark.is_skipped { "Not needed" } else { "Part of a task that isn't needed" }
     </span>
   }
+  if row.is_added_after { <span class="remark">"Added after this event"</span> }
   if @is_open and words.move_reason(row, store.series.closed) is some(reason) {
     <span class="remark moved"><Icon name={icons.corner_up_left}/>{reason}</span>
   }

@@ -1,0 +1,69 @@
+import json
+import ./checklist { Status }
+import ./event { Mark }
+import ./helpers { today }
+import ./outline { Lead }
+import ./series { Series }
+
+const past = 0
+
+// Its one event was ten days ago.
+fn sample() -> Series {
+  var series = Series("Evenings")
+  _ = series.add_event(today - 10, "")
+  series
+}
+
+fn add(edit series: Series, parent: TaskId?, title: Str, lead: Lead) -> TaskId {
+  series.change_master(:add(parent, title, lead, today))
+}
+
+fn statuses(series: Series) -> List<Status> {
+  series.rows(series.events_by_date()[0]).map(row => row.status())
+}
+
+test "a task that's due today is owed, and each subtask is judged by itself" {
+  var series = sample()
+  cake = add(edit series, none, "Cake", -9)
+  _ = add(edit series, cake, "Pay", -1)
+  _ = add(edit series, cake, "Order", 1)
+  _ = series.add_one_off(past, cake, "Candles", 1)
+  expect statuses(series) == [:not_owed, :open, :not_owed, :open]
+}
+
+test "a task that's removed and added again is judged afresh" {
+  var series = sample()
+  for (lead, status) in [(2, Status.not_owed), (-20, Status.open), (2, Status.not_owed)] {
+    cake = add(edit series, none, "Cake", lead)
+    expect statuses(series) == [status]
+    _ = series.change_master(:remove(cake))
+    expect statuses(series).is_empty()
+  }
+}
+
+test "a note keeps such a task on the checklist, without making it owed" {
+  var series = sample()
+  cake = add(edit series, none, "Cake", 2)
+  series.set_mark(past, cake, Mark { note: "We had biscuits" })
+  _ = series.change_master(:remove(cake))
+  expect statuses(series) == [:not_owed]
+  _ = add(edit series, none, "Cake", 2)
+  expect statuses(series) == [:not_owed]
+}
+
+test "an event that was put away doesn't owe it once it's brought back" {
+  var series = sample()
+  series.put_away(past, true)
+  _ = add(edit series, none, "Cake", 2)
+  series.put_away(past, false)
+  expect statuses(series) == [:not_owed]
+}
+
+test "a task that an earlier version saved is still owed, even when it's retimed" {
+  saved = `{"name":"A","closed":{},"events":[[0,{"id":0,"day":20868}]],"next_event_id":1,`
+    + `"outline":{"tasks":[{"id":0,"title":"Cake","lead":2,"depth":0,"scope":"master"}]}}`
+  var series = json.try_decode<Series>(saved) else panic("it's a series")
+  expect statuses(series) == [:open]
+  _ = series.change_master(:revise(0, "Cake", 3))
+  expect statuses(series) == [:open]
+}
