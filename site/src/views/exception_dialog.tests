@@ -146,3 +146,17 @@ test "the page says that a task has gone just when the last thing that kept it i
   expect tab.is_visible("“Posters” has gone, since it's no longer in the master.")
     == not titles(tab).has("Posters")
 }
+
+test "a note that's being typed outlasts its task's removal in another tab" {
+  set_time_limit(120s)
+  tab = fixture.open_with(fixture.plain([("Posters", 3)]), ada)
+  tab.click("Change Posters")
+  tab.type("Note", "Ask the printer")
+  fixture.remove_from_master(open_tab(ada), "Posters")
+  expect tab.count(css("dialog[open]")) == 1 and tab.value("Note") == "Ask the printer"
+
+  saved = tab.stored(:unsent, "series")
+  tab.click("Save")
+  expect tab.texts(css("dialog .alert")) == ["That task is no longer there."]
+  expect tab.value("Note") == "Ask the printer" and tab.stored(:unsent, "series") == saved
+}
