@@ -53,11 +53,15 @@ fn enter(tab: BrowserTab, label: Str, value: Str) {
   if value.is_empty() { tab.click(label) } else { tab.type(label, value) }
 }
 
-// Returns the tab whose form is out of date.
-fn overtaken(form: Form, early: Field, late: Field) -> BrowserTab {
+fn open_two() -> (BrowserTab, BrowserTab) {
   var series = fixture.evenings()
   _ = series.add_one_off(0, none, "Banner", 1)
-  (tab, other) = (open_with(series, ada), open_tab(ada))
+  (open_with(series, ada), open_tab(ada))
+}
+
+// Returns the tab whose form is out of date.
+fn overtaken(form: Form, early: Field, late: Field) -> BrowserTab {
+  (tab, other) = open_two()
   for each in [tab, other] { open(each, form) }
   enter(tab, late.label, late.late)
   enter(other, early.label, early.early)
@@ -104,4 +108,51 @@ test "nor do a form's other buttons act on what it no longer shows" {
     (Form.event, "Delete"),
   )
   expect_refusal(overtaken(form, fields(form)[0], fields(form)[1]), button)
+}
+
+// The ways in which another tab can take away what a form is about.
+type Loss = master_task | one_off_task | event | series
+
+fn cause(tab: BrowserTab, loss: Loss) {
+  buttons: List<Text> = match loss {
+    :master_task => return fixture.remove_from_master(tab, "Publicity")
+    :one_off_task => ["Change Banner", "Remove"]
+    :event => ["Change event", "Delete"]
+    :series => ["More", "Start a new series…", "Start"]
+  }
+
+  for button in buttons { tab.click(button) }
+}
+
+table losses(form: Form) -> List<Loss> {
+  :exception    => [:master_task, :event, :series]
+  :master_task  => [:master_task, :series]
+  :one_off_task => [:one_off_task, :event]
+  :event        => [:event, :series]
+  :series_name  => []
+}
+
+test "a form whose task or event has gone keeps what was typed, and says why it can't save" {
+  set_time_limit(300s)
+  form = each(Form.exception, Form.master_task, Form.one_off_task, Form.event)
+  loss = losses(form)[each(0..losses(form).size)]
+  (tab, other) = open_two()
+  open(tab, form)
+  typed = fields(form)[..2]
+  for field in typed { tab.type(field.label, field.late) }
+  heading = tab.texts(css("dialog hgroup"))
+
+  cause(other, loss)
+  expect tab.texts(css("dialog hgroup")) == heading
+  saved = tab.stored(:unsent, "series")
+  tab.click("Save")
+  expect tab.stored(:unsent, "series") == saved
+  lost: Str = if form == :master_task or loss is :master_task | :one_off_task {
+    "task"
+  } else {
+    "event"
+  }
+
+  expect tab.texts(css("dialog .alert")) == ["That {lost} is no longer there."]
+  for field in typed { expect tab.value(field.label) == field.late }
 }
