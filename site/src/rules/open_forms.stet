@@ -1,5 +1,6 @@
 // A form holds what was saved when it opened, and another tab may have changed that since. Saving
 // would then put the old values back, so these refuse. Each takes what the form showed at first.
+import ./checklist { Row }
 import ./draft { Draft }
 import ./event { Event, Mark }
 import ./outline { EventId, TaskId }
@@ -8,6 +9,7 @@ import ./series { Series }
 
 pub fn check_task(series: Series, shown: Draft) fails Refusal {
   task = series.outline.get(shown.id else return) else fail Refusal.no_such_task
+  if task.scope == :removed { fail Refusal.no_such_task }
   if draft.of_task(series.outline, task) != shown { fail Refusal.changed_elsewhere }
 }
 
@@ -19,6 +21,20 @@ pub fn check_event(series: Series, shown: Event) fails Refusal {
 pub fn rename(edit series: Series, shown: Str, name: Str) fails Refusal {
   if series.name != shown { fail Refusal.changed_elsewhere }
   series.name = name
+}
+
+// One event's task, as its form last saw it. If either has gone since, `loss` says which.
+pub data Subject { event: Event, row: Row, loss: Refusal? = none }
+
+pub fn Subject.as_in(self, series: Series) -> Subject {
+  event = series.events.get(@event.id) else return Subject { ..self, loss: :no_such_event }
+  without_task = Subject { event, row: @row, loss: :no_such_task }
+
+  // An undo frees an id, so what comes back with this one may be something else.
+  if @loss is some(:no_such_event) and event.day != @event.day { return self }
+  row = series.rows(event).first_where(it => it.task.id == @row.task.id) else return without_task
+  if @loss is not none and row.task.title != @row.task.title { return without_task }
+  Subject { event, row }
 }
 
 // Saves a task's date set by hand, skip and note. The form has no tick, so that may have changed.

@@ -3,33 +3,36 @@ import time
 import ../rules/checklist { Row }
 import ../rules/days
 import ../rules/event { Event, Mark }
-import ../rules/open_forms
-import ../rules/outline { EventId, TaskId }
+import ../rules/open_forms { Subject }
+import ../rules/outline { EventId }
+import ../rules/refusal { Refusal }
 import ../store
 import ../words
 import ./forms { FormDialog }
 import ./task_dialog
 
-var opened: (EventId, TaskId)? = none
+var opened: Subject? = none
 
-pub fn open(event_id: EventId, task: TaskId) { @opened = (event_id, task) }
+pub fn open(event_id: EventId, row: Row) {
+  event = store.series.events.get(event_id) else return
+  @opened = Subject { event, row }
+}
 
 fn close() { @opened = none }
 
 pub view ExceptionDialog() {
-  live event = store.series.events.get(try @opened.map(ids => ids.0))
-  live row = store.series.rows(try @event).first_where(row => @opened?.1 == row.task.id)
-
-  // Another tab may remove the task. If that's undone later, the dialog mustn't spring open.
-  task close_when_gone {
-    run while @opened is not none and @row is none
-    close()
+  // Another tab may remove the task or the event. The form stays, so that nothing typed is lost.
+  task follow_the_series {
+    restart on store.series
+    @opened = @opened.map(subject => subject.as_in(store.series))
   }
 
-  if @event is some(event) and @row is some(row) { <ExceptionForm event={event} row={row}/> }
+  if @opened is some(subject) {
+    <ExceptionForm event={subject.event} row={subject.row} loss={subject.loss}/>
+  }
 }
 
-view ExceptionForm(event: Event, row: Row) {
+view ExceptionForm(event: Event, row: Row, loss: Refusal?) {
   var shown = copy row.mark
   var is_by_hand = row.mark.date_by_hand is not none
   var date: time.Date? = days.to_date(row.due)
@@ -38,6 +41,11 @@ view ExceptionForm(event: Event, row: Row) {
   var problem = ""
 
   fn save() {
+    if loss is some(reason) {
+      @problem = words.refused(reason)
+      return
+    }
+
     date_by_hand = if @is_by_hand { days.chosen(@date) } else { none }
     if @is_by_hand and date_by_hand is none {
       @problem = forms.date_problem
@@ -73,10 +81,10 @@ view ExceptionForm(event: Event, row: Row) {
     on.close={close()}
   >
     view extras() {
-      if row.task.scope != :master {
+      if loss is none and row.task.scope != :master {
         <button type="button" class="ghost danger" on.click={remove()}>"Remove"</button>
       }
-      if row.task.scope == :one_off(event.id) {
+      if loss is none and row.task.scope == :one_off(event.id) {
         <button type="button" class="ghost" on.click={save_and_retime()}>"Name and timing…"</button>
       }
     }

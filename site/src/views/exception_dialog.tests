@@ -160,3 +160,33 @@ test "a note that's being typed outlasts its task's removal in another tab" {
   expect tab.texts(css("dialog .alert")) == ["That task is no longer there."]
   expect tab.value("Note") == "Ask the printer" and tab.stored(:unsent, "series") == saved
 }
+
+test "the note is kept if the tab only learns of the removal as it saves" {
+  tab = open_evenings(week)
+  tab.click("Change Posters, for Ada")
+  tab.type("Note", "Blue")
+  var series = fixture.evenings()
+  _ = series.change_master(:remove(1))
+  fixture.save_unheard(tab, series)
+  tab.click("Save")
+  expect tab.is_visible("That task is no longer there.") and tab.value("Note") == "Blue"
+}
+
+fn add_one_off(tab: BrowserTab, title: Str) {
+  tab.click("Add a one-off task")
+  tab.type("Task", title)
+  tab.click("Save")
+}
+
+test "the note can be saved if its task comes back, but not if another gets its id" {
+  (tab, other) = (open_evenings(ada), open_tab(ada))
+  add_one_off(other, "Banner")
+  tab.click("Change Banner")
+  tab.type("Note", "Blue")
+  other.click("Undo")
+  is_back = each(true, false)
+  if is_back { other.click("Redo") } else { add_one_off(other, "Cake") }
+  tab.click("Save")
+  expect tab.is_visible("That task is no longer there.") == not is_back
+  expect other.is_visible("Blue") == is_back
+}

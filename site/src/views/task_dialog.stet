@@ -46,7 +46,10 @@ pub view TaskDialog() {
 view TaskForm(start: Draft) {
   var entry = copy start
   var problem = ""
-  live own_event = store.series.events.get(try start.only_for)
+
+  // If another tab deletes the event, this mustn't start to look like a form for the master.
+  var event_at_first = event_of(start, store.series)
+  live own_event: Event? = if event_of(start, store.series) is some(event) { event } else { @event_at_first }
 
   fn save() -> Bool {
     (entered, today) = (copy @entry, store.today)
@@ -99,6 +102,8 @@ view TaskForm(start: Draft) {
     <Preview entry={@entry}/>
   </FormDialog>
 }
+
+fn event_of(entry: Draft, series: Series) -> Event? { series.events.get(try entry.only_for) }
 
 fn possible_parents(entry: Draft, own_event: Event?) -> List<Task> {
   outline = store.series.outline

@@ -33,7 +33,7 @@ pub view Title(event_id: EventId, row: Row, label: Str) {
   <button
     class="plain title"
     aria-label="Change {label}"
-    on.click={exception_dialog.open(event_id, row.task.id)}
+    on.click={exception_dialog.open(event_id, row)}
   >
     {row.task.title}
   </button>
