@@ -39,6 +39,12 @@ pub fn is_listed(task: Task, event: Event) -> Bool {
   asks_for(task, event) or not event.mark(task.id).is_blank()
 }
 
+// Returns a task's parent, if that's no longer on the event's checklist.
+pub fn lost_parent(outline: Outline, event: Event, id: TaskId) -> Task? {
+  parent = try outline.parent_of(id)
+  if is_listed(parent, event) { none } else { parent }
+}
+
 // The rule for a deadline, as the brief gives it.
 spec fn is_dated_rightly(row: Row, closed: ClosedDays) -> Bool {
   if row.mark.date_by_hand is some(day) { return row.due == day }

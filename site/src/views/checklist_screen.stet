@@ -117,6 +117,9 @@ view TaskRow(event: Event, line: Line, span: Span) {
               }
             </span>
           }
+          if checklist.lost_parent(store.series.outline, event, @row.task.id) is some(parent) {
+            <span class="remark">"Was under “{parent.title}”"</span>
+          }
           <Remarks event_id={event.id} row={@row}/>
         </div>
       </div>

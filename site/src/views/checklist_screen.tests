@@ -51,3 +51,16 @@ test "the timeline puts each bead on its deadline, and shades the closed days" {
   expect tab.count(css(".backdrop .closed")) == 4
   expect tab.attribute(css(".backdrop .today"), "style") == "left: 22%;"
 }
+
+test "an unfinished task says what it was under, just while that's off the checklist" {
+  var series = fixture.plain([("Publicity", 10)])
+  _ = series.add_one_off(0, 0, "Banner", 1)
+  series.tick(0, 0)
+  _ = series.change_master(:remove(0))
+  tab = open_with(series, ada)
+  expect not tab.is_visible("Was under “Publicity”")
+  tab.click("Publicity")
+  expect titles(tab) == ["Banner"] and tab.is_visible("Was under “Publicity”")
+  fixture.set_date(tab, "Banner", "2027-03-10")
+  expect tab.is_visible("Was under “Publicity”")
+}

@@ -135,3 +135,21 @@ test "a deadline that the master agrees with stays calculated" {
   tab.visit(bo)
   expect stamps(tab) == ["Fri Mar 26", "Wed Mar 24"] and not tab.is_visible("Date set by hand")
 }
+
+test "under another parent a name is another task, and the old one says where it was" {
+  set_time_limit(120s)
+  var series = plain([("Publicity", 10)])
+  _ = series.change_master(:add(0, "Posters", 3, today))
+  tab = open_with(series, ada)
+  tab.click("Posters")
+  remove_from_master(tab, "Publicity")
+  add_to_master(tab, "Posters", 3)
+
+  tab.visit(ada)
+  expect titles(tab) == ["Posters", "Posters"] and stamps(tab) == ["Fri Mar 5", "Mon Mar 15"]
+  expect tab.texts(css(".task.done .remark"))
+    == ["Done", "Was under “Publicity”", "No longer in the master"]
+  expect tab.texts(css(".task.open .remark")) == ["3 days before the event"]
+  tab.visit(bo)
+  expect titles(tab) == ["Posters"] and stamps(tab) == ["Mon Apr 12"]
+}
