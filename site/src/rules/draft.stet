@@ -6,7 +6,10 @@ import ./other_events { spares_others }
 import ./outline { EventId, Lead, Outline, TaskId }
 import ./own_deadlines { adds_only_dates }
 import ./refusal { Refusal }
-import ./series { Series, adds_no_mark, adds_only_own_deadlines, loses_no_mark, respects_marks }
+import ./series {
+  Series, adds_no_mark, adds_only_own_deadlines, loses_no_mark, own_marks_stay_respected,
+  respects_marks, respects_own_marks,
+}
 
 pub type Side = before | after
 
@@ -40,6 +43,10 @@ pub fn Draft.save(self, edit series: Series, today: Day) -> TaskId fails Refusal
   claim if @only_for is not none { adds_no_mark((old series).events, series.events) }
   claim if succeeds and @only_for is none { respects_marks((old series).events, series) }
   claim if succeeds and @only_for is some(event) { spares_others(event, old series, series) }
+  claim if succeeds and @only_for is some(event) {
+    respects_own_marks(event, @id else result, result, old series, series)
+      and series.is_own_or_removed(event, result)
+  }
 
   (title, lead) = (unicode.trim(@title), @lead())
   if title.is_empty() { fail Refusal.no_title }
@@ -52,8 +59,8 @@ pub fn Draft.save(self, edit series: Series, today: Day) -> TaskId fails Refusal
   series.change_master(:revise_and_move(id, title, lead, @parent))
 }
 
-// Saves a one-off task, and puts it in the master.
-pub fn Draft.promote(self, edit series: Series, today: Day) fails Refusal {
+// Saves a one-off task, and puts it in the master. Returns the task's id.
+pub fn Draft.promote(self, edit series: Series, today: Day) -> TaskId fails Refusal {
   claim loses_no_mark((old series).events, series.events)
   claim every id, was in (old series).events {
     series.events.get(id) is some(now) and adds_only_dates(was, now)
@@ -66,6 +73,18 @@ pub fn Draft.promote(self, edit series: Series, today: Day) fails Refusal {
     }
   }
 
+  claim if succeeds and @only_for is some(own) {
+    respects_own_marks(own, @id else result, result, old series, series)
+  }
+
   id = @save(edit series, today)
+  spec saved = series
   _ = series.change_master(:promote(id, today))
+  proof {
+    if @only_for is some(own) {
+      own_marks_stay_respected(own, @id else id, id, old series, saved, series)
+    }
+  }
+
+  id
 }

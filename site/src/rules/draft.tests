@@ -95,7 +95,7 @@ test "a replaced task's subtasks count from the task that replaced it" {
   _ = add_one_off(edit series, january, ink, "Order", 4)
   series.set_mark(january, banner, Mark { date_by_hand: day("2027-01-12") })
   promoted = add_one_off(edit series, february, room, "Banner", 5)
-  form(series, promoted).promote(edit series, today)
+  _ = form(series, promoted).promote(edit series, today)
   expect drawn(series, january)
     == "Publicity 21, -Posters 18, Room 30, -Banner 12, --Ink 11, ---Order 7"
   expect drawn(series, february) == "Publicity 18, -Posters 15, Room 27, -Banner 22"

@@ -33,7 +33,7 @@ pub fn edited(series: Series, step: Edit) -> Series {
   var it = copy series
   match step {
     :save(entry) => _ = entry.save(edit it, today)
-    :promote(entry) => entry.promote(edit it, today)
+    :promote(entry) => _ = entry.promote(edit it, today)
     :drag(id, parent, before) => _ = it.change_master(:move(id, parent, before))
     :remove(id) => _ = it.change_master(:remove(id))
     :remove_from(event, id) => it.remove_one_off(event, id)

@@ -3,7 +3,7 @@
 // one, and gives this event a copy in the new place.
 import ./checklist { asks_for, is_listed }
 import ./event { Event, Mark, adds_nothing, covers, loses_nothing }
-import ./outline { EventId, Lead, Outline, Task, TaskId, changes_only }
+import ./outline { EventId, Lead, Outline, Task, TaskId, brings_nothing_back, changes_only }
 import ./past_events { still_owes_all }
 import ./refusal { Refusal }
 
@@ -22,6 +22,20 @@ spec fn is_sound(plan: Outline, was: Event, outline: Outline, event: Event) -> B
 pub spec fn marks_follow_tasks(outline: Outline, was: Event, now: Event) -> Bool {
   opaque
   every id: TaskId { is_kept(was.mark(id), id, outline, now) }
+}
+
+// The same, where `to` goes on as `from`, whatever it's called now.
+pub spec fn marks_follow_copy(
+  outline: Outline,
+  was: Event,
+  now: Event,
+  from: TaskId,
+  to: TaskId,
+) -> Bool {
+  opaque
+  every id: TaskId {
+    is_kept(was.mark(id), if id == from { to } else { id }, outline, now)
+  }
 }
 
 // Whether a mark is on this task, or on a namesake that has replaced it.
@@ -66,12 +80,32 @@ pub proof fn marks_follow_on(
   claim marks_follow_tasks(outline, was, now)
 
   prove every id: TaskId { is_kept(was.mark(id), id, outline, now) } by {
-    stays_kept(own, was.mark(id), id, plan, outline, middle, now)
+    stays_kept(was.mark(id), id, plan, outline, middle, now)
+  }
+}
+
+pub proof fn marks_follow_copy_on(
+  plan: Outline,
+  outline: Outline,
+  was: Event,
+  middle: Event,
+  now: Event,
+  from: TaskId,
+  to: TaskId,
+) {
+  require middle.id == now.id and brings_nothing_back(now.id, plan, outline)
+  require marks_follow_copy(plan, was, middle, from, to)
+    and marks_follow_tasks(outline, middle, now)
+  claim marks_follow_copy(outline, was, now, from, to)
+
+  prove every id: TaskId {
+    is_kept(was.mark(id), if id == from { to } else { id }, outline, now)
+  } by {
+    stays_kept(was.mark(id), if id == from { to } else { id }, plan, outline, middle, now)
   }
 }
 
 proof fn stays_kept(
-  own: EventId,
   mark: Mark,
   id: TaskId,
   plan: Outline,
@@ -79,7 +113,7 @@ proof fn stays_kept(
   middle: Event,
   now: Event,
 ) {
-  require middle.id == now.id and changes_only(own, none, plan, outline)
+  require middle.id == now.id and brings_nothing_back(now.id, plan, outline)
   require is_kept(mark, id, plan, middle) and marks_follow_tasks(outline, middle, now)
   claim is_kept(mark, id, outline, now)
 
@@ -129,7 +163,13 @@ pub fn revise_copy(
   title: Str,
   lead: Lead,
 ) -> TaskId {
+  proved require outline.get(task.id)?.scope is some(:one_off(_))
+  proved require every id, _ in event.marks { id < outline.tasks.size }
   claim is_sound(old outline, old event, outline, event)
+  claim if succeeds {
+    result == (old outline).tasks.size
+      and marks_follow_copy(outline, old event, event, task.id, result)
+  }
 
   heir = outline.add_copy(task, outline.parent_of(task.id)?.id, :one_off(event.id))
   outline.revise(heir, title, lead)
@@ -141,8 +181,11 @@ pub fn revise_copy(
 fn take_over(edit outline: Outline, edit event: Event, id: TaskId, heir: TaskId) fails Refusal {
   require 0 <= heir < outline.tasks.size
   spec names_match = (old outline).have_same_name(id, heir)
+  spec is_copy =
+    (old outline).get(id)?.scope is some(:one_off(_)) and not (old event).marks.has(heir)
   claim is_sound(old outline, old event, outline, event)
   claim if succeeds and names_match { marks_follow_tasks(outline, old event, event) }
+  claim if succeeds and is_copy { marks_follow_copy(outline, old event, event, id, heir) }
 
   task = outline.get(id) else fail Refusal.no_such_task
   if task.scope == :master { return }
@@ -152,12 +195,17 @@ fn take_over(edit outline: Outline, edit event: Event, id: TaskId, heir: TaskId)
   for child in outline.children(id) {
     invariant is_sound(old outline, old event, outline, event)
     invariant if names_match { marks_follow_tasks(outline, old event, event) }
+    invariant if is_copy { marks_follow_copy(outline, old event, event, id, heir) }
 
     if child.scope == :master or not needs(outline, event, child.id) { continue }
     spec (plan, middle) = (outline, event)
     carry(edit outline, edit event, child, heir)
     prove if names_match { marks_follow_tasks(outline, old event, event) } by {
       marks_follow_on(event.id, plan, outline, old event, middle, event)
+    }
+
+    prove if is_copy { marks_follow_copy(outline, old event, event, id, heir) } by {
+      marks_follow_copy_on(plan, outline, old event, middle, event, id, heir)
     }
   }
 }

@@ -51,6 +51,20 @@ spec fn spares(
     and (revised == id or (now.title == was.title and now.lead == was.lead))
 }
 
+// Whether each task has kept its title, and the event asks for none that it didn't before.
+pub spec fn brings_nothing_back(own: EventId, before: Outline, after: Outline) -> Bool {
+  every id: TaskId {
+    if before.get(id) is some(was) {
+      after.get(id) is some(now)
+        and now.title == was.title
+        and (was.scope == :master
+          or was.scope == :one_off(own)
+          or now.scope == was.scope
+          or now.scope == :removed)
+    }
+  }
+}
+
 pub fn Outline.new() -> Outline { Outline {} }
 
 // A search for a task's id finds that task.

@@ -4,9 +4,9 @@ import ./checklist { Row }
 import ./closed_days { ClosedDays }
 import ./days { ChosenDay, Day }
 import ./event { Event, Mark, adds_nothing, loses_nothing }
-import ./namesakes { are_namesakes, marks_follow_tasks, marks_stay }
+import ./namesakes { are_namesakes, marks_follow_copy, marks_follow_tasks, marks_stay }
 import ./other_events { others_are_spared, spares_others }
-import ./outline { EventId, Lead, Outline, Scope, Task, TaskId, changes_only }
+import ./outline { EventId, Lead, Outline, Scope, Task, TaskId, brings_nothing_back, changes_only }
 import ./own_deadlines { adds_only_dates, adds_only_deadlines }
 import ./past_events { owes_all, still_owes_all }
 import ./refusal { Refusal }
@@ -131,6 +131,45 @@ pub spec fn respects_marks(before: Map<EventId, Event>, after: Series) -> Bool {
     })
 }
 
+// Whether each of an event's marks is on its task, or on the namesake that has replaced it, once
+// its one-off task has been saved. That has its old id, or else one that no task had.
+pub spec fn respects_own_marks(
+  id: EventId,
+  task: TaskId,
+  saved: TaskId,
+  before: Series,
+  after: Series,
+) -> Bool {
+  (saved == task or saved == before.outline.tasks.size)
+    and before.events.get(id) is some(was)
+    and after.events.get(id) is some(now)
+    and marks_follow_copy(after.outline, was, now, task, saved)
+}
+
+pub proof fn own_marks_stay_respected(
+  id: EventId,
+  task: TaskId,
+  saved: TaskId,
+  before: Series,
+  middle: Series,
+  after: Series,
+) {
+  require respects_own_marks(id, task, saved, before, middle)
+    and respects_marks(middle.events, after)
+  require brings_nothing_back(id, middle.outline, after.outline)
+  claim respects_own_marks(id, task, saved, before, after)
+
+  if before.events.get(id) is some(was)
+      and middle.events.get(id) is some(then)
+      and after.events.get(id) is some(now) {
+    namesakes.marks_follow_copy_on(middle.outline, after.outline, was, then, now, task, saved)
+  }
+}
+
+pub spec fn Series.is_own_or_removed(self, id: EventId, task: TaskId) -> Bool {
+  @outline.get(task) is some(found) and (found.scope == :one_off(id) or found.scope == :removed)
+}
+
 proof fn marks_stay_respected(before: Map<EventId, Event>, middle: Series, after: Series) {
   require respects_marks(before, middle) and identical(middle.outline, after.outline)
   require moves_no_mark(middle.events, after.events) and loses_no_mark(middle.events, after.events)
@@ -216,6 +255,8 @@ pub fn Series.change_master(edit self, change: MasterChange) -> TaskId {
   claim adds_only_own_deadlines(old self, @events)
   claim identical(@closed, old @closed)
 
+  claim if succeeds { promotes_only(change, old @outline, @outline) }
+
   // Only a task's arrival can let an event off, and only one that's over.
   claim if change is :add(_, _, _, today) | :promote(_, today) {
     lets_off_only_past(old @events, @events, today)
@@ -233,7 +274,15 @@ pub fn Series.change_master(edit self, change: MasterChange) -> TaskId {
   id
 }
 
+spec fn promotes_only(change: MasterChange, before: Outline, after: Outline) -> Bool {
+  if change is :promote(id, _) and before.get(id) is some(task) {
+    task.scope != :removed
+      and (if task.scope is :one_off(own) { brings_nothing_back(own, before, after) })
+  }
+}
+
 fn Series.change_outline(edit self, change: MasterChange) -> TaskId {
+  claim if succeeds { promotes_only(change, old @outline, @outline) }
   claim identical(@events, old @events)
 
   // A deleted event's one-off tasks can't be seen, so they mustn't keep their names taken.
@@ -253,6 +302,7 @@ fn Series.change_outline(edit self, change: MasterChange) -> TaskId {
       id
     }
     :promote(id, _) => {
+      if @outline.get(id)?.scope is some(:removed) { fail Refusal.no_such_task }
       @outline.promote(id)
       id
     }
@@ -274,6 +324,7 @@ fn Series.task_in(self, scope: Scope, id: TaskId) -> Task {
 // another event's one-off task of the same name. Otherwise that event would list both.
 fn Series.merge_namesakes(edit self, id: TaskId) {
   claim if succeeds { respects_marks(old @events, self) }
+  claim every event: EventId { brings_nothing_back(event, old @outline, @outline) }
 
   task = @outline.get(id) else return
   found = @outline.namesakes(id)
@@ -281,6 +332,7 @@ fn Series.merge_namesakes(edit self, id: TaskId) {
   for event in @events.keys() {
     invariant respects_marks(old @events, self)
     invariant adds_no_mark(old @events, @events)
+    invariant every other: EventId { brings_nothing_back(other, old @outline, @outline) }
     invariant are_namesakes(@outline, found)
 
     spec middle = self
@@ -450,6 +502,9 @@ pub fn Series.add_one_off(
   lead: Lead,
 ) -> TaskId {
   claim if succeeds { spares_others(id, old self, self) }
+  claim if succeeds {
+    respects_marks(old @events, self) and @is_own_or_removed(id, result)
+  }
 
   task = @outline.add(parent, title, lead, :one_off(@event(id).id))
   @merge_in(id, @outline.namesakes(task))
@@ -466,6 +521,9 @@ pub fn Series.revise_one_off(
   lead: Lead,
 ) -> TaskId {
   claim if succeeds { spares_others(id, old self, self) }
+  claim if succeeds {
+    respects_own_marks(id, task, result, old self, self) and @is_own_or_removed(id, result)
+  }
 
   found = @task_in(:one_off(id), task)
 
@@ -480,7 +538,9 @@ pub fn Series.revise_one_off(
     @outline.revise(task, title, lead)
   }
 
+  spec revised = self
   @merge_in(id, @outline.namesakes(own))
+  proof own_marks_stay_respected(id, task, own, old self, revised, self)
   proof others_are_spared(id, if is_shared { none } else { some(task) }, old self, self)
   own
 }

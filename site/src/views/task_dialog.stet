@@ -49,7 +49,11 @@ view TaskForm(start: Draft) {
 
   // If another tab deletes the event, this mustn't start to look like a form for the master.
   var event_at_first = event_of(start, store.series)
-  live own_event: Event? = if event_of(start, store.series) is some(event) { event } else { @event_at_first }
+  live own_event: Event? = if event_of(start, store.series) is some(event) {
+    event
+  } else {
+    @event_at_first
+  }
 
   fn save() -> Bool {
     (entered, today) = (copy @entry, store.today)
@@ -64,7 +68,7 @@ view TaskForm(start: Draft) {
 
   fn promote() {
     (entered, today) = (copy @entry, store.today)
-    @problem = attempt(start, it => entered.promote(edit it, today)) else return close()
+    @problem = attempt(start, it => _ = entered.promote(edit it, today)) else return close()
   }
 
   fn remove(id: TaskId) {

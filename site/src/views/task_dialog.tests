@@ -164,3 +164,15 @@ test "a task that was a one-off in two events is listed once in each, with its t
   expect titles(tab) == ["Publicity", "Posters", "Design", "Banner", "Chairs"]
   expect tab.is_checked("Banner") and stamps(tab)[3] == "Sat Mar 13"
 }
+
+test "a new one-off task leaves its parent's tick where it is" {
+  tab = fixture.open_with(fixture.plain([("Posters", 3)]), ada)
+  tab.click("Posters")
+  tab.click("Add a one-off task")
+  tab.type("Task", "Proof")
+  tab.type("Days", "2")
+  tab.type("Hangs from", "Posters")
+  tab.click("Save")
+  expect titles(tab) == ["Posters", "Proof"] and stamps(tab) == ["Mon Mar 15", "Sat Mar 13"]
+  expect tab.is_checked("Posters") and tab.texts(css(".task.open .title")) == ["Proof"]
+}
