@@ -112,7 +112,6 @@ fn Mark.combined_with(self, replaced: Mark) -> Mark? {
 fn joined(first: Str, second: Str) -> Text {
   if first.is_empty() or first == second { return second }
   if second.is_empty() { return first }
-  proof parts_join(first, '\n', second)
   "{first}\n{second}"
 }
 

@@ -62,8 +62,6 @@ pub proof fn marks_still_follow(outline: Outline, was: Event, middle: Event, now
     and marks_follow_tasks(outline, was, middle)
     and marks_stay(middle, now)
   claim marks_follow_tasks(outline, was, now)
-
-  marks_follow_on(now.id, outline, outline, was, middle, now)
 }
 
 // Two merges in a row do no more than one may.
