@@ -1,5 +1,6 @@
 // One event's dated checklist.
 import icons { Icon }
+import router
 import ../rules/checklist { Row }
 import ../rules/event { Event }
 import ../rules/outline { EventId }
@@ -13,10 +14,23 @@ import ./task_parts { Remarks, Stamp, Tick, Title }
 import ./threads { Backdrop, Scale, Thread }
 
 pub view ChecklistScreen(wanted: EventId?) {
-  live asked_for = store.events.first_where(event => wanted == event.id)
+  var last_shown: EventId? = none
+  live asked_for: Event? =
+    store.series.events.get(try wanted) else store.series.events.get(try @last_shown)
   live next = store.events.first_where(event => event.day >= store.today)
+  live shown = @asked_for else @next else store.events.last()
 
-  if (@asked_for else @next else store.events.last()) is some(event) {
+  // Which event is next depends on the dates, so the screen holds on to the one that it has shown.
+  // An address goes on naming an event that has gone, since Undo may bring that back.
+  task hold_the_event {
+    restart on wanted, @shown?.id
+    @last_shown = @shown?.id
+    if wanted is none and @shown is some(event) {
+      router.replace("?show=checklists&event={event.id}")
+    }
+  }
+
+  if @shown is some(event) {
     <EventCards events={store.events} current={event.id}/>
     <Checklist event={event} key={event.id}/>
   } else {

@@ -1,4 +1,4 @@
-import test_tabs { BrowserTab, css }
+import test_tabs { BrowserTab, css, open_tab }
 import ../rules/helpers
 import ../rules/series { Series }
 import ./fixture { ada, open_evenings, open_with, set_date, stamps, titles, week }
@@ -84,4 +84,27 @@ test "an event that was put away and then gets a new date is back in the week" {
   tab.click("Save")
   tab.visit(week)
   expect tab.texts(css(".for")) == ["Ada, Mar 18", "Ada, Mar 18", "Ada, Mar 18", "Bo, Mar 25"]
+}
+
+fn move_event(tab: BrowserTab, date: Str) {
+  tab.click("Change event")
+  tab.type("Date", date)
+  tab.click("Save")
+}
+
+test "postponing the event on the screen doesn't switch to another, however it was reached" {
+  tab = open_with(fixture.plain([("Publicity", 14)]), week)
+  if each(true, false) { tab.click("Checklists") } else { tab.visit("/?show=checklists&event=9") }
+  move_event(if each(true, false) { tab } else { open_tab(ada) }, "2027-04-22")
+  expect tab.texts(css("h1")) == ["Ada"] and stamps(tab) == ["Thu Apr 8"]
+}
+
+test "a postponed event is still shown after a reload, and the top bar leads to the next one" {
+  tab = open_with(fixture.plain([]), week)
+  tab.click("Checklists")
+  move_event(tab, "2027-04-22")
+  tab.reload()
+  expect tab.texts(css("h1")) == ["Ada"]
+  tab.click("Checklists")
+  expect tab.texts(css("h1")) == ["Bo"]
 }
