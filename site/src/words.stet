@@ -81,6 +81,7 @@ pub fn from_event(days_before: Int) -> Text {
 
 pub fn refused(reason: Refusal) -> Text {
   match reason {
+    :no_such_series => "That series is no longer there."
     :no_such_task => "That task is no longer there."
     :no_such_event => "That event is no longer there."
     :changed_elsewhere =>
@@ -91,6 +92,7 @@ pub fn refused(reason: Refusal) -> Text {
     :inside_itself => "A task can't hang from one of its own subtasks."
     :parent_not_in_master => "The task that it hangs from has to be in the master first."
     :day_taken => "There's already an event on that date."
+    :name_taken(name) => "There's already a series called “{name}”."
     :no_day_left_open => "At least one day of the week has to stay open."
     :dates_clash(event, title) => {
       "Two tasks would become one “{title}”, but {event_with_date(event)} has a different date "

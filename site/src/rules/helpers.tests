@@ -1,8 +1,35 @@
 import time
 import ./days { ChosenDay }
+import ./library { Library }
+import ./series { Series }
 
 // This is Monday, March 1, 2027, as it is in a page test.
 pub const today = 20_878
 
 // Reads a date such as "2027-01-21".
 pub fn day(text: Str) -> ChosenDay { days.chosen(time.Date.parse(text)) else panic("not a date") }
+
+pub const evenings = "evenings"
+pub const story_time = "story-time"
+
+// No day is closed, and Evenings was started first. These deadlines were worked out by hand:
+//
+//     Evenings            Ada, Mar 18        Story time     Bears, Mar 5
+//       Publicity (14)    Mar 4                Posters (1)  Mar 4
+//         Posters (2)     Mar 2
+pub fn two_series() -> Library {
+  var library = Library(Series("").successor("Evenings", evenings, false))
+  library.change(evenings, it => {
+    publicity = it.change_master(:add(none, "Publicity", 14, today))
+    _ = it.change_master(:add(publicity, "Posters", 2, today))
+    _ = it.add_event(day("2027-03-18"), "Ada")
+  })
+
+  library.start(story_time, "Story time")
+  library.change(story_time, it => {
+    _ = it.change_master(:add(none, "Posters", 1, today))
+    _ = it.add_event(day("2027-03-05"), "Bears")
+  })
+
+  library
+}

@@ -104,6 +104,17 @@ pub fn Outline.get(self, id: TaskId) -> Task? {
 
 pub fn Outline.master_tasks(self) -> List<Task> { @tasks.filter(task => task.scope == :master) }
 
+// Returns an outline of just the master's tasks, which get new ids.
+pub fn Outline.master_copy(self) -> Outline {
+  spec master = @tasks.filter(task => task.scope == :master)
+  claim result.tasks.size == master.size
+  claim every at, task in result.tasks { task == Task { ..master[at], id: at } }
+
+  var tasks = @master_tasks()
+  for at, edit task in tasks { task.id = at }
+  Outline { tasks }
+}
+
 // Returns the position of the parent, or none for a task that hangs from the event itself.
 pub fn Outline.parent_at(self, position: Size) -> Size? {
   require position < @tasks.size

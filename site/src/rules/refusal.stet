@@ -1,7 +1,8 @@
 import ./event { Event }
 
-// Why a change wasn't made. The first three only arise when another tab has got there first.
+// Why a change wasn't made. The first four only arise when another tab has got there first.
 pub type Refusal =
+  | no_such_series
   | no_such_task
   | no_such_event
   | changed_elsewhere
@@ -11,6 +12,7 @@ pub type Refusal =
   | inside_itself
   | parent_not_in_master
   | day_taken
+  | name_taken(name: Text)
   | no_day_left_open
   | dates_clash(event: Event, title: Text)
   | deadline_out_of_range(event: Event, title: Text)

@@ -1,4 +1,4 @@
-// The whole document: one outline, the events that it's stamped out for, and the closed days.
+// One series: an outline, the events that it's stamped out for, and the closed days it counts by.
 import json { Json }
 import ./checklist { Row }
 import ./closed_days { ClosedDays }
@@ -11,7 +11,12 @@ import ./own_deadlines { adds_only_dates, adds_only_deadlines }
 import ./past_events { owes_all, still_owes_all }
 import ./refusal { Refusal }
 
+// This isn't a count, since Undo would give a number out again, and a form that was still open on
+// one series would save into another.
+pub type SeriesId = Text
+
 pub type Series {
+  pub key id: SeriesId = "",
   pub name: Text,
   pub is_example: Bool = false,
   // This is random, and tells a calendar one series' entries from another's. A series from an
@@ -195,10 +200,10 @@ pub fn read_backup(text: Str) -> Series? {
   if is_nested and u32.of(series.next_event_id) is not none { series } else { none }
 }
 
-// Returns a series with no events. Its ids carry on, so that no new event gets an old one-off task.
-pub fn Series.successor(take self, name: Str, calendar_id: Str, keeps_plan: Bool) -> Series {
-  blank = Series { ..Series(name), calendar_id, next_event_id: @next_event_id }
-  if keeps_plan { Series { ..blank, closed: @closed, outline: @outline } } else { blank }
+// Returns a series with no events, which may have this one's master and closed days.
+pub fn Series.successor(self, name: Str, id: SeriesId, keeps_plan: Bool) -> Series {
+  blank = Series { ..Series(name), id, calendar_id: id }
+  if keeps_plan { Series { ..blank, closed: @closed, outline: @outline.master_copy() } } else { blank }
 }
 
 pub fn Series.events_by_date(self) -> List<Event> {

@@ -1,0 +1,123 @@
+// The whole document: every series, and the closed days that they all count by.
+import json { Json }
+import unicode
+import ./closed_days { ClosedDays }
+import ./refusal { Refusal }
+import ./series { Series, SeriesId }
+
+// The series are in the order in which they were added here.
+pub type Library { pub readonly closed: ClosedDays, pub readonly series: Map<SeriesId, Series> }
+  claim not @series.is_empty()
+  claim every id, series in @series { series.id == id }
+  // There's one set of closed days. A series carries them, since its rules work out deadlines.
+  claim every _, series in @series { series.closed == @closed }
+  // allow(slow-guard): one person runs the series, so there are few.
+  claim every a, first in @series {
+    every b, second in @series {
+      a == b or unicode.name_key(first.name) != unicode.name_key(second.name)
+    }
+  }
+  // Only a method that's meant to can change the closed days, and so every series' deadlines.
+  claim every method except [change_closed] { identical(@closed, old @closed) }
+
+pub Library is Json
+
+// Makes a library of one series. One from an earlier version of the page has no id, and gets one
+// that's the same in every tab.
+pub fn Library.new(only: Series) -> Library {
+  claim result.series.size == 1 and identical(result.closed, only.closed)
+  claim every _, series in result.series { has_same_contents(only, series) }
+
+  var first = copy only
+  if first.id.is_empty() {
+    first.id = if first.calendar_id.is_empty() { first.name } else { first.calendar_id }
+  }
+
+  var series = Map<SeriesId, Series>()
+  series[first.id] = first
+  Library { closed: first.closed, series }
+}
+
+spec fn has_same_contents(a: Series, b: Series) -> Bool {
+  a.name == b.name and identical(a.outline, b.outline) and identical(a.events, b.events)
+}
+
+// Whether every series but one is just as it was, and no other has appeared.
+spec fn changes_only(id: SeriesId, before: Library, after: Library) -> Bool {
+  every other: SeriesId {
+    other == id or identical(after.series.get(other), before.series.get(other))
+  }
+}
+
+pub fn Library.first(self) -> read Series {
+  for _, series in @series { return series }
+  panic("a library has a series")
+}
+
+pub fn Library.get(self, id: SeriesId) -> read Series fails Refusal {
+  @series.get(id) else fail Refusal.no_such_series
+}
+
+// Every new or changed series is stored by this. Its id and its closed days are the library's to
+// give.
+fn Library.put(edit self, id: SeriesId, take series: Series) fails Refusal {
+  name = unicode.name_key(series.name)
+  for other_id, other in @series {
+    if other_id != id and unicode.name_key(other.name) == name {
+      fail Refusal.name_taken(other.name)
+    }
+  }
+
+  var stored = series
+  stored.id = id
+  stored.closed = @closed
+  @series[id] = stored
+}
+
+pub fn Library.change(edit self, id: SeriesId, make_change: pure fn(edit Series) fails Refusal)
+    fails Refusal {
+  claim changes_only(id, old self, self) and @series.keys() == (old @series).keys()
+  claim if not (old @series).has(id) { fails }
+  claim if fails { identical(self, old self) }
+
+  var changed = copy @get(id)
+  make_change(edit changed)
+  @put(id, changed)
+}
+
+pub fn Library.change_closed(edit self, make_change: pure fn(edit ClosedDays) fails Refusal)
+    fails Refusal {
+  // Every task, event and mark stays, and so does each tick's deadline and date set by hand.
+  claim @series.keys() == (old @series).keys()
+  claim every id, was in old @series {
+    @series.get(id) is some(now) and has_same_contents(was, now)
+  }
+
+  claim if fails { identical(self, old self) }
+
+  var closed = copy @closed
+  make_change(edit closed)
+  var recounted = copy @series
+  for _, edit series in recounted { series.closed = closed }
+  self = Library { closed, series: recounted }
+}
+
+// Adds a series with no events. `id` is random, and serves as its calendar id too.
+pub fn Library.start(edit self, id: SeriesId, name: Str, copies: SeriesId? = none) fails Refusal {
+  require not @series.has(id)
+  claim changes_only(id, old self, self)
+  claim if succeeds {
+    @series.keys() == (old @series).keys() + [id]
+      and @series.get(id) is some(started)
+      and started.name == name
+      and started.events.is_empty()
+      and (every task in started.outline.tasks { task.scope == :master })
+  }
+
+  // A fair name is accepted.
+  claim succeeds
+    == ((every _, other in old @series { unicode.name_key(other.name) != unicode.name_key(name) })
+      and not (copies is some(source) and not (old @series).has(source)))
+
+  @put(id, @get(copies else @first().id).successor(name, id, copies is not none))
+}

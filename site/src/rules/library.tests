@@ -1,0 +1,63 @@
+import ./days
+import ./event { Mark }
+import ./helpers { day, evenings, story_time, today, two_series }
+
+// Lists the first event's tasks, each with its day in March.
+fn listed(library: Library, id: SeriesId) -> List<Text> {
+  series = library.get(id)
+  rows = series.rows(series.events_by_date()[0])
+  rows.map(row => "{"-".repeat(row.task.depth)}{row.task.title} {days.to_date(row.due).day}")
+}
+
+test "closing a day moves every series' deadlines, but no tick or date set by hand" {
+  var library = two_series()
+  (mark, posters) = each(
+    (Mark {}, "Posters 3"),
+    (Mark { ticked_for: day("2027-03-04") }, "Posters 4"),
+    (Mark { date_by_hand: day("2027-03-04") }, "Posters 4"),
+  )
+  library.change(story_time, it => it.set_mark(0, 0, mark))
+  library.change_closed(it => it.close_weekday(4))
+  expect listed(library, evenings) == ["Publicity 3", "-Posters 1"]
+  expect listed(library, story_time) == [posters]
+}
+
+test "a series can't have closed days of its own" {
+  var library = two_series()
+  library.change(story_time, it => it.closed.close_weekday(4))
+  expect library == two_series()
+}
+
+test "a name that another series has is refused, but a series can respell its own" {
+  var library = two_series()
+  expect library.start("new", " story TIME ") fails :name_taken("Story time")
+  expect library.change(evenings, it => it.name = "STORY TIME") fails :name_taken("Story time")
+  expect library.change(evenings, it => it.name = "EVENINGS") succeeds
+}
+
+test "a copy of the master has no removed or one-off task, and goes its own way" {
+  var library = two_series()
+  library.change(evenings, it => {
+    _ = it.add_one_off(0, 0, "Banner", 1)
+    _ = it.change_master(:add(0, "Flyers", 3, today))
+    it.tick(0, 1)
+    _ = it.change_master(:remove(1))
+  })
+
+  library.start("club", "Book club", copies: evenings)
+  expect library.get("club").outline.tasks.size == 2
+  library.change("club", it => {
+    _ = it.add_event(day("2027-03-25"), "Cy")
+    _ = it.change_master(:revise(0, "Publicity", 7))
+  })
+
+  expect listed(library, "club") == ["Publicity 18", "-Flyers 15"]
+  expect listed(library, evenings) == ["Publicity 4", "-Posters 2", "-Banner 3", "-Flyers 1"]
+}
+
+test "a library reads back as it was saved, in its order" {
+  var library = two_series()
+  library.start("7", "Numbered")
+  saved = json.try_decode<Library>(json.encode(library)) else panic("unreadable")
+  expect saved == library and saved.series.keys() == [evenings, story_time, "7"]
+}
