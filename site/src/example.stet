@@ -4,7 +4,7 @@ import ./rules/closed_days { Closure }
 import ./rules/days { Day }
 import ./rules/event { Mark }
 import ./rules/outline { Lead, TaskId }
-import ./rules/series { Series }
+import ./rules/series { Series, SeriesId }
 
 const monday = 1
 const thursday = 4
@@ -33,11 +33,12 @@ const tasks: List<(Size, Text, Lead)> = [
   (0, "Thank the author", -2),
 ]
 
-pub fn around(today: Day, calendar_id: Str) -> Series {
+pub fn around(today: Day, id: SeriesId) -> Series {
   // A device's clock may be years out.
   near = days.within_limits(today, max_reach)
   var series = build(near) catch _ { panic("the example was refused") }
-  series.calendar_id = calendar_id
+  series.id = id
+  series.calendar_id = id
   series
 }
 

@@ -1,5 +1,5 @@
-// The series that's saved in this browser. Other files change it only through `attempt` and
-// `change`.
+// The library that's saved in this browser. Other files change it only through `attempt`, `change`
+// and their versions for the whole library.
 import locale
 import storage
 import tab
@@ -9,32 +9,40 @@ import widgets/toasts
 import ./example
 import ./rules/agenda
 import ./rules/days { Day }
+import ./rules/library { Library }
 import ./rules/refusal { Refusal }
-import ./rules/series { Series }
+import ./rules/series { Series, SeriesId }
 import ./words
 
 pub var today = read_today()
 
-var first_visit = example.around(read_today(), new_calendar_id())
-var history = undo.History<Series>.new(max_steps: 200)
+var first_visit = example.around(read_today(), example_id())
+var history = undo.History<Library>.new(max_steps: 200)
 
-// Earlier versions of the page saved here. It's only read, and stands in until the next save.
-live old_slot = storage.slot("series", @first_visit)
+// Earlier versions of the page saved their one series in these. They're only read, and stand in
+// until the next save. A tab that's still running such a version can't overwrite the library.
+live oldest_slot = storage.slot("series", @first_visit)
+live old_slot = storage.slot("series", @oldest_slot.value, area: :unsent)
 
 // In any other area, a browser that's killed can lose a minute of saves.
 live slot = storage.slot(
-  "series",
-  @old_slot.value,
+  "library",
+  Library(@old_slot.value),
   area: :unsent,
   shows_notice: false,
   on.outside_change: forget_history(),
 )
 
-pub live series = @slot.value
+pub live library = @slot.value
+pub live series = @library.first()
 pub live events = @series.events_by_date()
 pub live items = agenda.all_items(@series)
 pub live has_save_failed = @slot.has_failed
-pub live is_unreadable = @slot.is_unreadable or (@slot.found is none and @old_slot.is_unreadable)
+
+live is_old_unreadable =
+  @old_slot.is_unreadable or (@old_slot.found is none and @oldest_slot.is_unreadable)
+
+pub live is_unreadable = @slot.is_unreadable or (@slot.found is none and @is_old_unreadable)
 pub live can_undo = @history.can_undo()
 pub live can_redo = @history.can_redo()
 
@@ -43,7 +51,15 @@ fn read_today() -> Day {
   date.day_number()
 }
 
-pub fn new_calendar_id() -> Text { "{uuid.v4(Random.bytes(16))}" }
+pub fn new_id() -> SeriesId { "{uuid.v4(Random.bytes(16))}" }
+
+// Until the first save, each tab makes its own example, and they have to be the same series.
+fn example_id() -> SeriesId {
+  if Storage.get(:local, "example-id") is some(id) { return id }
+  id = new_id()
+  _ = Storage.set(:local, "example-id", id)
+  id
+}
 
 // A page that's left open overnight has to move on to the new day.
 task follow_the_clock {
@@ -56,19 +72,27 @@ task follow_the_clock {
 // A browser may freeze a tab that's hidden, which then misses what the others save.
 task catch_up {
   run while tab.visible
+  read_again()
+}
+
+fn read_again() {
+  @old_slot.read_again()
   @slot.read_again()
 }
 
-// Returns the series as it's saved now, for a copy that will leave the page.
-pub fn newest() -> Series {
-  @slot.read_again()
+// Returns the library as it's saved now, for a copy that will leave the page.
+pub fn newest() -> Library {
+  read_again()
   @slot.value
 }
 
 // Makes and saves a change, or else returns why it was refused, for a form to show. If the change
 // takes something off the screen, `notice` says so, in a toast that can undo it.
-pub fn attempt(make_change: pure fn(edit Series) fails Refusal, notice: Str = "") -> Text? {
-  @slot.read_again()
+pub fn attempt_in_library(
+  make_change: pure fn(edit Library) fails Refusal,
+  notice: Str = "",
+) -> Text? {
+  read_again()
   before = copy @slot.value
   @slot.change(make_change) catch refusal { return words.refused(refusal) }
   if @slot.value != before {
@@ -82,8 +106,22 @@ pub fn attempt(make_change: pure fn(edit Series) fails Refusal, notice: Str = ""
 }
 
 // A button has nowhere to show a refusal, so it calls this.
-pub fn change(make_change: pure fn(edit Series) fails Refusal, notice: Str = "") {
-  if attempt(make_change, notice: notice) is some(problem) { toasts.show(problem, kind: :error) }
+pub fn change_library(make_change: pure fn(edit Library) fails Refusal, notice: Str = "") {
+  if attempt_in_library(make_change, notice: notice) is some(problem) {
+    toasts.show(problem, kind: :error)
+  }
+}
+
+pub fn attempt(
+  id: SeriesId,
+  make_change: pure fn(edit Series) fails Refusal,
+  notice: Str = "",
+) -> Text? {
+  attempt_in_library(it => it.change(id, make_change), notice: notice)
+}
+
+pub fn change(id: SeriesId, make_change: pure fn(edit Series) fails Refusal, notice: Str = "") {
+  change_library(it => it.change(id, make_change), notice: notice)
 }
 
 // Any later change takes the toast away, since its button would then undo something else.
@@ -101,7 +139,7 @@ pub fn undo_or_redo(direction: Direction) {
 }
 
 fn step(direction: Direction) {
-  @slot.read_again()
+  read_again()
   var value = copy @slot.value
   has_moved = match direction {
     :back => @history.undo(edit value)

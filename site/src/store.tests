@@ -1,5 +1,5 @@
 import json
-import test_tabs { css, open_tab }
+import test_tabs { TabStorageArea, css, open_tab }
 import ./views/fixture { ada, open_evenings, titles, week }
 
 with test_tabs
@@ -47,7 +47,7 @@ test "two tabs keep each other's ticks, and neither can undo the other's" {
 test "a change that changes nothing doesn't offer to undo the one before it" {
   tab = open_evenings(ada)
   tab.click("Design")
-  tab.add_file("same.json", "application/json", (tab.stored(:unsent, "series") else "").bytes)
+  tab.add_file("same.json", "application/json", (tab.stored(:unsent, "library") else "").bytes)
   tab.click("More")
   tab.click("Restore a backup…")
   tab.drop_files(css(".drop-zone"), ["same.json"])
@@ -67,19 +67,26 @@ test "ticks stay on the screen while they can't be saved, and are saved once the
 }
 
 test "a series that an earlier version saved is carried on" {
-  tab = open_tab(ada)
-  tab.store(:local, "series", json.encode(fixture.evenings()))
-  tab.reload()
+  area = each(TabStorageArea.local, TabStorageArea.unsent)
+  earlier = json.encode(fixture.evenings()).replace(`"id":"",`, "")
+  tab = open_tab(week)
+  tab.store(area, "series", earlier)
+  tab.visit(ada)
   tab.click("Design")
   tab.reload()
   expect tab.texts(css("h1")) == ["Ada"] and tab.texts(css(".done .title")) == ["Design"]
+
+  var ticked = fixture.evenings()
+  ticked.tick(0, 2)
+  expect fixture.saved_library(tab) == Library(ticked) and tab.stored(area, "series") == earlier
 }
 
 test "if what an earlier version saved can't be read, the page says so and leaves it there" {
+  area = each(TabStorageArea.local, TabStorageArea.unsent)
   tab = open_tab(ada)
-  tab.store(:local, "series", "nonsense")
+  tab.store(area, "series", "nonsense")
   tab.reload()
   expect tab.has_text(css("main > .alert"), "can't be read")
   tab.click("Buy refreshments")
-  expect tab.count(css("main > .alert")) == 0 and tab.stored(:local, "series") == "nonsense"
+  expect tab.count(css("main > .alert")) == 0 and tab.stored(area, "series") == "nonsense"
 }

@@ -4,6 +4,7 @@ import ./rules/checklist { Row }
 import ./rules/closed_days { ClosedDays }
 import ./rules/days { Day }
 import ./rules/event { Event, Mark }
+import ./rules/library { Library }
 import ./rules/outline { Lead, Outline, TaskId }
 import ./rules/refusal { Refusal }
 
@@ -26,6 +27,11 @@ pub fn full_date(day: Day) -> Text { locale.date(days.to_date(day), :full) }
 
 pub fn event_name(event: Event) -> Text {
   if event.name.is_empty() { "{month_and_day(event.day)} event" } else { event.name }
+}
+
+// Names a library's one series, or counts its several.
+pub fn all_series(library: Library) -> Text {
+  if library.series.size == 1 { "“{library.first().name}”" } else { "{library.series.size} series" }
 }
 
 pub fn day_count(count: Int) -> Text { count.with_noun("day", "days") }

@@ -3,7 +3,8 @@ import json
 import random
 import ./edits
 import ./helpers { day, today }
-import ./series { Series, read_backup }
+import ./library { Library, read_backup }
+import ./series { Series }
 
 fn tangled(seed: u32) -> Series {
   var rng = random.new(seed), made = edits.empty_series()
@@ -17,7 +18,13 @@ fn tangled(seed: u32) -> Series {
 test "any series that the page can make is restored as it was" (seed: u32) {
   set_time_limit(120s)
   made = tangled(seed)
-  expect read_backup(json.encode(made)) == made
+  var both = Library(made)
+  both.start("second", "Second", copies: both.first().id)
+  expect read_backup(json.encode(both)) == both
+
+  // An earlier version's backup has one series, with no id.
+  earlier = json.encode(made).replace(`"id":"",`, "")
+  expect read_backup(earlier)?.first() == Library(made).first()
 }
 
 // Returns the text once for each of its numbers, with that one replaced.
@@ -35,8 +42,10 @@ fn damaged(text: Str, number: Int) -> List<Text> {
 
 test "a backup with any one number changed is refused, or else can be worked on" {
   number = each(-1, 0, 300, 2_000_000_000, Int.max_value())
-  for text in damaged(json.encode(tangled(1)), number) {
-    var restored = read_backup(text) else continue
+  saved = if each(true, false) { json.encode(Library(tangled(1))) } else { json.encode(tangled(1)) }
+  for text in damaged(saved, number) {
+    backup = read_backup(text) else continue
+    var restored = copy backup.first()
     for task in restored.outline.master_tasks() {
       _ = restored.change_master(:add(task.id, "New", 1, today))
     }

@@ -38,6 +38,12 @@ pub fn Library.new(only: Series) -> Library {
   Library { closed: first.closed, series }
 }
 
+// Reading tests the types' claims. A backup from an earlier version of the page is one series.
+pub fn read_backup(text: Str) -> Library? {
+  backup = json.try_decode<Library>(text) else Library(try json.try_decode<Series>(text))
+  if backup.series.all((_, series) => series.is_within_reach()) { backup } else { none }
+}
+
 spec fn has_same_contents(a: Series, b: Series) -> Bool {
   a.name == b.name and identical(a.outline, b.outline) and identical(a.events, b.events)
 }

@@ -193,17 +193,20 @@ pub fn Series.new(name: Str) -> Series {
   Series { name, closed: ClosedDays(), outline: Outline(), events: Map(), next_event_id: 0 }
 }
 
-// Reading tests the types' claims. This also refuses numbers that no use of the page could reach.
-pub fn read_backup(text: Str) -> Series? {
-  series = try json.try_decode<Series>(text)
-  is_nested = every at, task in series.outline.tasks { task.depth <= at }
-  if is_nested and u32.of(series.next_event_id) is not none { series } else { none }
+// Whether its numbers are ones that use of the page could reach.
+pub fn Series.is_within_reach(self) -> Bool {
+  is_nested = every at, task in @outline.tasks { task.depth <= at }
+  is_nested and u32.of(@next_event_id) is not none
 }
 
 // Returns a series with no events, which may have this one's master and closed days.
 pub fn Series.successor(self, name: Str, id: SeriesId, keeps_plan: Bool) -> Series {
   blank = Series { ..Series(name), id, calendar_id: id }
-  if keeps_plan { Series { ..blank, closed: @closed, outline: @outline.master_copy() } } else { blank }
+  if keeps_plan {
+    Series { ..blank, closed: @closed, outline: @outline.master_copy() }
+  } else {
+    blank
+  }
 }
 
 pub fn Series.events_by_date(self) -> List<Event> {

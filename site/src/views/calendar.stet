@@ -65,8 +65,8 @@ view Month(month: YearMonth) {
 fn describe(day: Day, items: [Item]) -> Text {
   var parts: List<Text> = [words.short_date(day)]
   if store.series.event_on(day) is some(event) { parts.push(words.event_name(event)) }
-  if store.series.closed.is_closed(day) {
-    parts.push(words.closed_because(store.series.closed, day))
+  if store.library.closed.is_closed(day) {
+    parts.push(words.closed_because(store.library.closed, day))
   }
 
   if not items.is_empty() { parts.push(items.size.with_noun("deadline", "deadlines")) }
@@ -78,7 +78,7 @@ view DayButton(day: ChosenDay, items: [Item]) {
 
   <menus.Menu
     class="plain day tint-{(@event?.id else 0) % 6}"
-    class.closed={store.series.closed.is_closed(day)}
+    class.closed={store.library.closed.is_closed(day)}
     class.night={@event is not none}
     class.today={day == store.today}
     aria-label={describe(day, items)}
@@ -99,14 +99,14 @@ view DayButton(day: ChosenDay, items: [Item]) {
 view DayChoices(day: ChosenDay) {
   fn close_day() {
     closure = Closure { first: day, last: day }
-    store.change(it => it.closed.add_closure(closure))
+    store.change_library(it => it.change_closed(closed => closed.add_closure(closure)))
   }
 
-  if store.series.closed.closure_on(day) is some(closure) {
+  if store.library.closed.closure_on(day) is some(closure) {
     <menus.MenuItem on.click={closed_days_panel.reopen(closure)}>
       "Reopen {words.day_range(closure.first, closure.last)}"
     </menus.MenuItem>
-  } else if not store.series.closed.is_closed(day) {
+  } else if not store.library.closed.is_closed(day) {
     <menus.MenuItem on.click={close_day()}>"Close this day"</menus.MenuItem>
   }
   <menus.MenuItem on.click={closed_days_panel.add_closure_from(day)}>

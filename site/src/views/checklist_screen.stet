@@ -87,7 +87,7 @@ view Tasks(event: Event, rows: [Row]) {
 view Tools(event: Event) {
   fn put_away(is_put_away: Bool) {
     id = event.id
-    store.change(it => it.put_away(id, is_put_away))
+    store.change(store.series.id, it => it.put_away(id, is_put_away))
   }
 
   <div class="row tools">

@@ -18,22 +18,28 @@ fn close_dialog() { @adding_from = none }
 
 pub fn reopen(closure: Closure) {
   notice = "Removed the closure of {words.day_range(closure.first, closure.last)}."
-  store.change(it => it.closed.remove_closure(closure), notice: notice)
+  store.change_library(
+    it => it.change_closed(closed => closed.remove_closure(closure)),
+    notice: notice,
+  )
 }
 
 fn set_closed(weekday: Weekday, is_closed: Bool) {
-  store.change(it => {
-    if is_closed { it.closed.close_weekday(weekday) } else { it.closed.open_weekday(weekday) }
-  })
+  store.change_library(it => it.change_closed(closed => {
+    if is_closed { closed.close_weekday(weekday) } else { closed.open_weekday(weekday) }
+  }))
 }
 
 pub view ClosedDaysPanel() {
-  live closed = store.series.closed
+  live closed = store.library.closed
   live week_start = days.start_of_week(0, locale.first_weekday())
 
   <section class="panel">
     <h2>"Closed days"</h2>
-    <p class="muted">"A calculated deadline that lands on one moves to the previous open day."</p>
+    <p class="muted">
+      "These are the library's, and hold for every series. "
+      "A calculated deadline that lands on one moves to the previous open day."
+    </p>
     <div class="weekdays" role="group" aria-label="Closed every week">
       for day in @week_start..(@week_start + 7) {
         weekday = days.weekday(day)
@@ -97,7 +103,9 @@ view ClosureForm(day: Day) {
     }
 
     closure = Closure { first, last, reason: unicode.trim(@reason) }
-    @problem = store.attempt(it => it.closed.add_closure(closure)) else return close_dialog()
+    @problem = store.attempt_in_library(
+      it => it.change_closed(closed => closed.add_closure(closure))
+    ) else return close_dialog()
   }
 
   <FormDialog

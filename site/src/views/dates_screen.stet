@@ -29,7 +29,7 @@ view EventList() {
             <a href="?show=checklists&event={event.id}">{words.event_name(event)}</a>
             <small>
               {words.full_date(event.day)}
-              if store.series.closed.is_closed(event.day) {
+              if store.library.closed.is_closed(event.day) {
                 <span class="remark moved">" · a closed day"</span>
               }
             </small>

@@ -25,6 +25,7 @@ test "a closure moves calculated deadlines and their subtasks, but not an event 
 
 test "reopening a day lets the deadlines go back" {
   tab = open_evenings(dates)
+  expect tab.has_text(css(".panel"), "These are the library's, and hold for every series.")
   tab.click("Reopen Mar 8")
   tab.click("Closed every Sunday")
   tab.visit(ada)

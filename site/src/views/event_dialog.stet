@@ -63,7 +63,7 @@ view NewEvents(day: Day) {
     }
 
     title: Text = unicode.trim(@name)
-    @problem = store.attempt(it => it.add_events(dates, title)) else return close()
+    @problem = store.attempt(store.series.id, it => it.add_events(dates, title)) else return close()
   }
 
   <FormDialog
@@ -93,7 +93,7 @@ view PlannedDates(dates: [ChosenDay]) {
     for day in dates {
       if store.series.event_on(day) is not none {
         <span class="badge">"{words.short_date(day)}, already listed"</span>
-      } else if store.series.closed.is_closed(day) {
+      } else if store.library.closed.is_closed(day) {
         <span class="badge warning">"{words.short_date(day)}, a closed day"</span>
       } else {
         <span class="badge primary">{words.short_date(day)}</span>
@@ -115,7 +115,7 @@ view ExistingEvent(event: Event) {
 
     shown = copy event
     title: Text = unicode.trim(@name)
-    @problem = store.attempt(it => {
+    @problem = store.attempt(store.series.id, it => {
       open_forms.check_event(it, shown)
       it.revise_event(shown.id, day, title)
     }) else return close()
@@ -124,6 +124,7 @@ view ExistingEvent(event: Event) {
   fn delete() {
     shown = copy event
     @problem = store.attempt(
+      store.series.id,
       it => {
         open_forms.check_event(it, shown)
         it.remove_event(shown.id)

@@ -56,6 +56,7 @@ view ExceptionForm(event: Event, row: Row, loss: Refusal?) {
     mark = Mark { ..row.mark, date_by_hand, is_skipped: @is_skipped, note: @note.trim() }
     notice = words.leaving_notice(event, row.task, mark)
     @problem = store.attempt(
+      store.series.id,
       it => open_forms.save_mark(edit it, id, task, was, mark),
       notice: notice,
     ) else return close()
@@ -69,7 +70,11 @@ view ExceptionForm(event: Event, row: Row, loss: Refusal?) {
 
   fn remove() {
     (id, task) = (event.id, row.task.id)
-    store.change(it => it.remove_one_off(id, task), notice: "Removed “{row.task.title}”.")
+    store.change(
+      store.series.id,
+      it => it.remove_one_off(id, task),
+      notice: "Removed “{row.task.title}”.",
+    )
     close()
   }
 
@@ -102,7 +107,7 @@ view ExceptionForm(event: Event, row: Row, loss: Refusal?) {
 }
 
 view Deadline(row: Row, edit is_by_hand: Bool, edit date: time.Date?) {
-  live calculated = store.series.closed.last_open_day(row.landing())
+  live calculated = store.library.closed.last_open_day(row.landing())
 
   <fieldset>
     <legend>"Deadline"</legend>

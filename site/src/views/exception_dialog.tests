@@ -155,10 +155,10 @@ test "a note that's being typed outlasts its task's removal in another tab" {
   fixture.remove_from_master(open_tab(ada), "Posters")
   expect tab.count(css("dialog[open]")) == 1 and tab.value("Note") == "Ask the printer"
 
-  saved = tab.stored(:unsent, "series")
+  saved = tab.stored(:unsent, "library")
   tab.click("Save")
   expect tab.texts(css("dialog .alert")) == ["That task is no longer there."]
-  expect tab.value("Note") == "Ask the printer" and tab.stored(:unsent, "series") == saved
+  expect tab.value("Note") == "Ask the printer" and tab.stored(:unsent, "library") == saved
 }
 
 test "the note is kept if the tab only learns of the removal as it saves" {

@@ -10,6 +10,7 @@ import json
 import test_tabs { BrowserTab, css, open_tab }
 import ../rules/closed_days { Closure }
 import ../rules/helpers { day, today }
+import ../rules/library { Library }
 import ../rules/outline { Lead }
 import ../rules/series { Series }
 
@@ -43,18 +44,26 @@ pub fn plain(tasks: [(Str, Lead)]) -> Series {
   series
 }
 
-pub fn open_with(series: Series, address: Str, browser: Str = "tab") -> BrowserTab {
-  tab = open_tab(address, browser: browser)
-  tab.store(:unsent, "series", json.encode(series))
-  tab.reload()
+pub fn open_library(library: Library, address: Str, browser: Str = "tab") -> BrowserTab {
+  tab = open_tab(week, browser: browser)
+  tab.store(:unsent, "library", json.encode(library))
+  tab.visit(address)
   tab
+}
+
+pub fn open_with(series: Series, address: Str, browser: Str = "tab") -> BrowserTab {
+  open_library(Library(series), address, browser: browser)
+}
+
+pub fn saved_library(tab: BrowserTab) -> Library {
+  json.try_decode<Library>(tab.stored(:unsent, "library") else "") else panic("unreadable")
 }
 
 pub fn open_evenings(address: Str) -> BrowserTab { open_with(evenings(), address) }
 
 // Saves as another tab would while this one is frozen, and so doesn't hear of it.
 pub fn save_unheard(tab: BrowserTab, series: Series) {
-  tab.store(:unsent, "series", json.encode(series), is_heard: false)
+  tab.store(:unsent, "library", json.encode(Library(series)), is_heard: false)
 }
 
 pub fn titles(tab: BrowserTab) -> List<Text> { tab.texts(css(".task .title")) }

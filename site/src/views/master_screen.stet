@@ -43,7 +43,7 @@ fn item_of(task: Task) -> trees.Item { trees.Item { id: "{task.id}", label: task
 fn move_task(move: movable.Move) {
   id = task_id(move.id)
   (parent, before) = (move.parent.map(it => task_id(it)), move.before.map(it => task_id(it)))
-  store.change(it => _ = it.change_master(:move(id, parent, before)))
+  store.change(store.series.id, it => _ = it.change_master(:move(id, parent, before)))
 }
 
 view OutlineTree() {

@@ -30,7 +30,7 @@ view Welcome() {
       <button
         class="ghost icon"
         aria-label="Hide this note"
-        on.click={store.change(it => it.is_example = false)}
+        on.click={store.change(store.series.id, it => it.is_example = false)}
       >
         <Icon name={icons.x}/>
       </button>

@@ -71,9 +71,9 @@ fn overtaken(form: Form, early: Field, late: Field) -> BrowserTab {
 }
 
 fn expect_refusal(tab: BrowserTab, button: Str) {
-  saved = tab.stored(:unsent, "series")
+  saved = tab.stored(:unsent, "library")
   tab.click(button)
-  expect tab.stored(:unsent, "series") == saved
+  expect tab.stored(:unsent, "library") == saved
   expect tab.has_text(css("dialog .alert"), "another tab")
 }
 
@@ -144,9 +144,9 @@ test "a form whose task or event has gone keeps what was typed, and says why it 
 
   cause(other, loss)
   expect tab.texts(css("dialog hgroup")) == heading
-  saved = tab.stored(:unsent, "series")
+  saved = tab.stored(:unsent, "library")
   tab.click("Save")
-  expect tab.stored(:unsent, "series") == saved
+  expect tab.stored(:unsent, "library") == saved
   lost: Str = if form == :master_task or loss is :master_task | :one_off_task {
     "task"
   } else {

@@ -1,7 +1,6 @@
 // Makes random edits by clicking, typing and dragging, and makes the same ones natively. The page
 // runs its own JavaScript build of the rules, so this notices if that ever gives another answer, or
 // if a control makes the wrong call. names_model.tests checks that the native answers are right.
-import json
 import random
 import test_tabs { BrowserTab, css }
 import ../rules/days
@@ -165,7 +164,7 @@ test "the page makes random edits just as the native rules do" {
       series
     }
 
-    saved = json.try_decode<Series>(tab.stored(:unsent, "series") else "") else panic("unreadable")
+    saved = copy fixture.saved_library(tab).first()
     expect saved.outline == series.outline and checklists(saved) == checklists(series)
   }
 

@@ -9,9 +9,10 @@ import widgets/dialog
 import widgets/menus
 import ../rules/calendar_file
 import ../rules/days
+import ../rules/library { Library }
 import ../rules/open_forms
-import ../rules/series
 import ../store
+import ../words
 import ./forms { FormDialog }
 
 type Job = rename | start_afresh | restore
@@ -28,7 +29,7 @@ fn download_backup() {
 }
 
 fn download_calendar() {
-  Files.download(File([calendar_file.write(store.newest(), Clock.now())], "countdown.ics"))
+  Files.download(File([calendar_file.write(store.newest().first(), Clock.now())], "countdown.ics"))
 }
 
 pub view SeriesMenu() {
@@ -65,7 +66,8 @@ view Rename() {
 
   fn save() {
     (was, name) = (copy @shown, name_from(@typed))
-    @problem = store.attempt(it => open_forms.rename(edit it, was, name)) else return close()
+    @problem = store.attempt(store.series.id, it => open_forms.rename(edit it, was, name))
+      else return close()
   }
 
   <FormDialog title="Rename the series" problem={@problem} on.submit={save()} on.close={close()}>
@@ -78,8 +80,11 @@ view StartAfresh() {
   var keeps_plan = false
 
   fn start() {
-    (name, calendar_id, keeps) = (name_from(@typed), store.new_calendar_id(), @keeps_plan)
-    store.change(it => it = it.successor(name, calendar_id, keeps), notice: "Started “{name}”.")
+    (name, id, keeps) = (name_from(@typed), store.new_id(), @keeps_plan)
+    store.change_library(
+      it => it = Library(it.first().successor(name, id, keeps)),
+      notice: "Started “{name}”.",
+    )
     close()
     router.push(if keeps { "?show=dates" } else { "?show=master" })
   }
@@ -112,19 +117,22 @@ view Restore() {
 
     file = files.first() else return
     text = await Files.read_text(file)
-    restored = series.read_backup(text else "") else {
+    restored = library.read_backup(text else "") else {
       @problem = "That isn't a backup from this page, so nothing has changed."
       return
     }
 
-    store.change(it => it = copy restored, notice: "Restored “{restored.name}”.")
+    store.change_library(it => it = copy restored, notice: "Restored {words.all_series(restored)}.")
     close()
   }
 
   <dialog.Dialog aria-label="Restore a backup" on.close={close()}>
     <div class="stack">
       <h2>"Restore a backup"</h2>
-      <p>"It replaces “{store.series.name}”, with all its events and ticks."</p>
+      <p>
+        "It replaces everything here: {words.all_series(store.library)}, with every event and tick, "
+        "and the closed days."
+      </p>
       <uploads.DropZone class="empty" on.files={read(value)}>
         <p>"Drop the file here, or"</p>
         <uploads.FileButton accept=".json" multiple={false} on.files={read(value)}>

@@ -83,7 +83,7 @@ test "the page says when it can't save, or can't read what was saved" {
   tab.click("Design")
   expect tab.has_text(css("main > .alert"), "couldn't save your changes")
   tab.set_storage_full(false)
-  tab.store(:unsent, "series", "nonsense")
+  tab.store(:unsent, "library", "nonsense")
   tab.reload()
   expect tab.has_text(css("main > .alert"), "can't be read")
 }
@@ -111,7 +111,7 @@ test "a backup has a tick that another tab made while this one was frozen" {
   series.tick(0, 1)
   fixture.save_unheard(tab, series)
   choose(tab, "Download a backup")
-  expect tab.downloads()[0].text() == json.encode(series)
+  expect tab.downloads()[0].text() == json.encode(Library(series))
 }
 
 // Returns all that a person can see or take away after choosing `item`. If it's empty, they only

@@ -33,7 +33,7 @@ fn attempt(
   make_change: pure fn(edit Series) fails Refusal,
   notice: Str = "",
 ) -> Text? {
-  store.attempt(it => {
+  store.attempt(store.series.id, it => {
     open_forms.check_task(it, shown)
     make_change(edit it)
   }, notice: notice)

@@ -12,11 +12,11 @@ pub view Tick(event: Event, row: Row, label: Str, ticked_notice: Str = "") {
   fn set_ticked(is_ticked: Bool) {
     (id, task) = (event.id, row.task.id)
     if is_ticked {
-      return store.change(it => it.tick(id, task), notice: ticked_notice)
+      return store.change(store.series.id, it => it.tick(id, task), notice: ticked_notice)
     }
 
     notice = words.leaving_notice(event, row.task, Mark { ..row.mark, ticked_for: none })
-    store.change(it => it.untick(id, task), notice: notice)
+    store.change(store.series.id, it => it.untick(id, task), notice: notice)
   }
 
   <input
@@ -61,11 +61,11 @@ pub view Remarks(event_id: EventId, row: Row) {
     </span>
   }
   if row.is_added_after { <span class="remark">"Added after this event"</span> }
-  if @is_open and words.move_reason(row, store.series.closed) is some(reason) {
+  if @is_open and words.move_reason(row, store.library.closed) is some(reason) {
     <span class="remark moved"><Icon name={icons.corner_up_left}/>{reason}</span>
   }
   if @is_by_hand { <span class="remark by-hand">"Date set by hand"</span> }
-  if @is_open and @is_by_hand and store.series.closed.is_closed(row.due) {
+  if @is_open and @is_by_hand and store.library.closed.is_closed(row.due) {
     <span class="remark moved">"That's a closed day"</span>
   }
   if @is_open and row.task.lead >= 0 and row.due > row.anchor {

@@ -18,7 +18,7 @@ pub view Scale(span: Span, event_day: Day, label: view(Day)) {
 pub view Backdrop(span: Span) {
   <div class="backdrop" aria-hidden="true">
     if span.day_count() <= max_shaded_days {
-      for day in span.first..=span.last if store.series.closed.is_closed(day) {
+      for day in span.first..=span.last if store.library.closed.is_closed(day) {
         <span
           class="closed"
           style.left="{span.percent(day)}%"

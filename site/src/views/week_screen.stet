@@ -68,7 +68,7 @@ view WeekLinks(offset: WeekOffset) {
 }
 
 view DayList(day: Day, items: [Item]) {
-  live is_closed = store.series.closed.is_closed(day)
+  live is_closed = store.library.closed.is_closed(day)
   live event = store.series.event_on(day)
 
   <section class="day" class.closed={@is_closed} class.today={day == store.today}>
@@ -84,7 +84,7 @@ view DayList(day: Day, items: [Item]) {
         </a>
       }
       if @is_closed {
-        <p class="quiet">{words.closed_because(store.series.closed, day)}</p>
+        <p class="quiet">{words.closed_because(store.library.closed, day)}</p>
       } else if items.is_empty() and @event is none {
         <p class="quiet">"Nothing due"</p>
       }
