@@ -80,6 +80,14 @@ fn read_again() {
   @slot.read_again()
 }
 
+// Returns the series that a form was opened on as it is now, or as it was if it has gone.
+pub fn latest(opened: Series) -> Series { @library.series.get(opened.id) else opened }
+
+// Returns a series' name, if there's another that it could be taken for.
+pub fn name_if_needed(named: Series) -> Text? {
+  if @library.series.any((id, _) => id != named.id) { named.name } else { none }
+}
+
 // Returns the library as it's saved now, for a copy that will leave the page.
 pub fn newest() -> Library {
   read_again()

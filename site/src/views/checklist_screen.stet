@@ -37,7 +37,7 @@ pub view ChecklistScreen(wanted: EventId?) {
     <div class="empty">
       <h1>"No events yet"</h1>
       <p>"Each date that you add gets its own checklist."</p>
-      <button class="primary" on.click={event_dialog.open_new()}>"Add events"</button>
+      <button class="primary" on.click={event_dialog.open_new(store.series)}>"Add events"</button>
     </div>
   }
 }
@@ -118,9 +118,9 @@ view TaskRow(event: Event, line: Line, span: Span) {
 
   <li class="task {@row.status().name}" style.--depth={line.depth}>
     <div class="about">
-      <Tick event={event} row={@row} label={@row.task.title}/>
+      <Tick series={store.series} event={event} row={@row} label={@row.task.title}/>
       <div>
-        <Title event_id={event.id} row={@row} label={@row.task.title}/>
+        <Title series={store.series} event_id={event.id} row={@row} label={@row.task.title}/>
         <div class="remarks">
           if @row.mark.date_by_hand is none {
             <span class="remark">
@@ -134,7 +134,7 @@ view TaskRow(event: Event, line: Line, span: Span) {
           if checklist.lost_parent(store.series.outline, event, @row.task.id) is some(parent) {
             <span class="remark">"Was under “{parent.title}”"</span>
           }
-          <Remarks event_id={event.id} row={@row}/>
+          <Remarks series={store.series} event_id={event.id} row={@row}/>
         </div>
       </div>
     </div>

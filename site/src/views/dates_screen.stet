@@ -45,7 +45,7 @@ view EventList() {
         </li>
       }
     </ul>
-    <button class="primary" on.click={event_dialog.open_new()}>
+    <button class="primary" on.click={event_dialog.open_new(store.series)}>
       <Icon name={icons.plus}/>"Add events"
     </button>
   </section>

@@ -20,7 +20,7 @@ pub view EventCards(events: [Event], current: EventId? = none) {
       <li id="card-{event.id}"><Card event={event} is_current={current == event.id}/></li>
     }
     <li class="more">
-      <button class="plain" on.click={event_dialog.open_new()}>
+      <button class="plain" on.click={event_dialog.open_new(store.series)}>
         <Icon name={icons.plus}/>"Add events"
       </button>
     </li>

@@ -5,32 +5,33 @@ import ../rules/days { ChosenDay, Day }
 import ../rules/event { Event }
 import ../rules/open_forms
 import ../rules/repeat { Count, Repeat }
+import ../rules/series { Series }
 import ../store
 import ../words
 import ./forms { FormDialog }
 
 type Subject = new_on(Day) | existing(Event)
 
-var opened: Subject? = none
+var opened: (Series, Subject)? = none
 
-pub fn open_new_on(day: Day) { @opened = :new_on(day) }
+pub fn open_new_on(day: Day) { @opened = (store.series, :new_on(day)) }
 
 // Suggests four weeks after the last event, which keeps its weekday.
-pub fn open_new() {
-  last: Day = store.events.last()?.day else store.today
-  open_new_on(max(last + 28, store.today))
+pub fn open_new(series: Series) {
+  last: Day = series.events_by_date().last()?.day else store.today
+  @opened = (series, :new_on(max(last + 28, store.today)))
 }
 
-pub fn open(event: Event) { @opened = :existing(event) }
+pub fn open(event: Event) { @opened = (store.series, :existing(event)) }
 
 fn close() { @opened = none }
 
 pub view EventDialog() {
-  subject = @opened else return
+  (series, subject) = @opened else return
 
   match subject {
-    :new_on(day) => <NewEvents day={day}/>
-    :existing(event) => <ExistingEvent event={event} key={event.id}/>
+    :new_on(day) => <NewEvents series={store.latest(series)} day={day}/>
+    :existing(event) => <ExistingEvent series={store.latest(series)} event={event} key={event.id}/>
   }
 }
 
@@ -42,7 +43,7 @@ view NameAndDate(edit name: Text, edit date: time.Date?) {
   </label>
 }
 
-view NewEvents(day: Day) {
+view NewEvents(series: Series, day: Day) {
   var name = ""
   var date: time.Date? = days.to_date(day)
   var pattern = Repeat.once
@@ -63,13 +64,14 @@ view NewEvents(day: Day) {
     }
 
     title: Text = unicode.trim(@name)
-    @problem = store.attempt(store.series.id, it => it.add_events(dates, title)) else return close()
+    @problem = store.attempt(series.id, it => it.add_events(dates, title)) else return close()
   }
 
   <FormDialog
     title="New events"
     subtitle="Each one gets its own checklist"
     submit="Add"
+    series={series}
     problem={@problem}
     on.submit={save()}
     on.close={close()}
@@ -84,14 +86,14 @@ view NewEvents(day: Day) {
     if @pattern != :once {
       <label>"How many" <input type="number" inputmode="numeric" value={edit @count}/></label>
     }
-    if @planned is some(dates) { <PlannedDates dates={dates}/> }
+    if @planned is some(dates) { <PlannedDates series={series} dates={dates}/> }
   </FormDialog>
 }
 
-view PlannedDates(dates: [ChosenDay]) {
+view PlannedDates(series: Series, dates: [ChosenDay]) {
   <div class="row planned">
     for day in dates {
-      if store.series.event_on(day) is not none {
+      if series.event_on(day) is not none {
         <span class="badge">"{words.short_date(day)}, already listed"</span>
       } else if store.library.closed.is_closed(day) {
         <span class="badge warning">"{words.short_date(day)}, a closed day"</span>
@@ -102,7 +104,7 @@ view PlannedDates(dates: [ChosenDay]) {
   </div>
 }
 
-view ExistingEvent(event: Event) {
+view ExistingEvent(series: Series, event: Event) {
   var name = event.name
   var date: time.Date? = days.to_date(event.day)
   var problem = ""
@@ -115,7 +117,7 @@ view ExistingEvent(event: Event) {
 
     shown = copy event
     title: Text = unicode.trim(@name)
-    @problem = store.attempt(store.series.id, it => {
+    @problem = store.attempt(series.id, it => {
       open_forms.check_event(it, shown)
       it.revise_event(shown.id, day, title)
     }) else return close()
@@ -124,7 +126,7 @@ view ExistingEvent(event: Event) {
   fn delete() {
     shown = copy event
     @problem = store.attempt(
-      store.series.id,
+      series.id,
       it => {
         open_forms.check_event(it, shown)
         it.remove_event(shown.id)
@@ -136,6 +138,7 @@ view ExistingEvent(event: Event) {
   <FormDialog
     title="Change event"
     subtitle="Its deadlines follow it, unless they're done or set by hand"
+    series={series}
     problem={@problem}
     on.submit={save()}
     on.close={close()}

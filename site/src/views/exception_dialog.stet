@@ -6,33 +6,42 @@ import ../rules/event { Event, Mark }
 import ../rules/open_forms { Subject }
 import ../rules/outline { EventId }
 import ../rules/refusal { Refusal }
+import ../rules/series { Series }
 import ../store
 import ../words
 import ./forms { FormDialog }
 import ./task_dialog
 
-var opened: Subject? = none
+var opened: (Series, Subject)? = none
 
-pub fn open(event_id: EventId, row: Row) {
-  event = store.series.events.get(event_id) else return
-  @opened = Subject { event, row }
+pub fn open(series: Series, event_id: EventId, row: Row) {
+  event = series.events.get(event_id) else return
+  @opened = (series, Subject { event, row })
 }
 
 fn close() { @opened = none }
 
 pub view ExceptionDialog() {
-  // Another tab may remove the task or the event. The form stays, so that nothing typed is lost.
+  // Another tab may remove the task, the event or the series. The form stays, so that nothing typed
+  // is lost.
   task follow_the_series {
-    restart on store.series
-    @opened = @opened.map(subject => subject.as_in(store.series))
+    restart on store.library
+    (was, subject) = copy @opened else return
+    now = store.latest(was)
+    @opened = (now, subject.as_in(now))
   }
 
-  if @opened is some(subject) {
-    <ExceptionForm event={subject.event} row={subject.row} loss={subject.loss}/>
+  if @opened is some((series, subject)) {
+    loss: Refusal? = if store.library.series.has(series.id) {
+      subject.loss
+    } else {
+      :no_such_series
+    }
+    <ExceptionForm series={series} event={subject.event} row={subject.row} loss={loss}/>
   }
 }
 
-view ExceptionForm(event: Event, row: Row, loss: Refusal?) {
+view ExceptionForm(series: Series, event: Event, row: Row, loss: Refusal?) {
   var shown = copy row.mark
   var is_by_hand = row.mark.date_by_hand is not none
   var date: time.Date? = days.to_date(row.due)
@@ -56,22 +65,22 @@ view ExceptionForm(event: Event, row: Row, loss: Refusal?) {
     mark = Mark { ..row.mark, date_by_hand, is_skipped: @is_skipped, note: @note.trim() }
     notice = words.leaving_notice(event, row.task, mark)
     @problem = store.attempt(
-      store.series.id,
+      series.id,
       it => open_forms.save_mark(edit it, id, task, was, mark),
       notice: notice,
     ) else return close()
   }
 
   fn save_and_retime() {
-    task = row.task.id
+    (own, task) = (copy series, row.task.id)
     save()
-    if @opened is none { task_dialog.open(task) }
+    if @opened is none { task_dialog.open(store.latest(own), task) }
   }
 
   fn remove() {
     (id, task) = (event.id, row.task.id)
     store.change(
-      store.series.id,
+      series.id,
       it => it.remove_one_off(id, task),
       notice: "Removed “{row.task.title}”.",
     )
@@ -81,6 +90,7 @@ view ExceptionForm(event: Event, row: Row, loss: Refusal?) {
   <FormDialog
     title={row.task.title}
     subtitle="For {words.event_name(event)} only"
+    series={series}
     problem={@problem}
     on.submit={save()}
     on.close={close()}
@@ -96,7 +106,7 @@ view ExceptionForm(event: Event, row: Row, loss: Refusal?) {
     if row.mark.is_ticked() {
       <p>"This is done, so it stays on {words.short_date(row.due)}. Untick it to change that."</p>
     } else {
-      <Deadline row={row} is_by_hand={edit @is_by_hand} date={edit @date}/>
+      <Deadline series={series} row={row} is_by_hand={edit @is_by_hand} date={edit @date}/>
       <label>
         <input type="checkbox" checked={edit @is_skipped}/>
         "Not needed this time"
@@ -106,7 +116,7 @@ view ExceptionForm(event: Event, row: Row, loss: Refusal?) {
   </FormDialog>
 }
 
-view Deadline(row: Row, edit is_by_hand: Bool, edit date: time.Date?) {
+view Deadline(series: Series, row: Row, edit is_by_hand: Bool, edit date: time.Date?) {
   live calculated = store.library.closed.last_open_day(row.landing())
 
   <fieldset>
@@ -120,7 +130,7 @@ view Deadline(row: Row, edit is_by_hand: Bool, edit date: time.Date?) {
       />
       "Calculated: {words.short_date(@calculated)}"
     </label>
-    <small class="muted">{words.timing(store.series.outline, row.task)}</small>
+    <small class="muted">{words.timing(series.outline, row.task)}</small>
     <div class="row">
       <label>
         <input type="radio" name="deadline" checked={@is_by_hand} on.change={@is_by_hand = true}/>

@@ -1,6 +1,8 @@
 // What the dialogs have in common.
 import widgets/dialog
 import ../rules/days { first_year, last_year }
+import ../rules/series { Series }
+import ./series_name { SeriesName }
 
 pub const date_problem = "Enter a date from {first_year} to {last_year}."
 
@@ -9,6 +11,7 @@ pub const date_problem = "Enter a date from {first_year} to {last_year}."
 pub view FormDialog(
   title: Str,
   subtitle: Str = "",
+  series: read Series? = none,
   submit: Str = "Save",
   problem: Str = "",
   on.submit,
@@ -19,6 +22,7 @@ pub view FormDialog(
   <dialog.AlertDialog role="dialog" aria-label={title} on.close={on.close()}>
     <form on.submit={on.submit()}>
       <hgroup>
+        if series is some(own) { <SeriesName series={own}/> }
         <h2>{title}</h2>
         if not subtitle.is_empty() { <p>{subtitle}</p> }
       </hgroup>

@@ -65,7 +65,7 @@ view OutlineTree() {
     open: @branches.filter(id => not @folded.has(id)),
     selects_branches: true,
     on.open: @folded = @branches.filter(id => not value.has(id)),
-    on.select: task_dialog.open(task_id(value)),
+    on.select: task_dialog.open(store.series, task_id(value)),
   )
 
   fn add_subtask(item_id: Str) {

@@ -127,27 +127,29 @@ fn cause(tab: BrowserTab, loss: Loss) {
 table losses(form: Form) -> List<Loss> {
   :exception    => [:master_task, :event, :series]
   :master_task  => [:master_task, :series]
-  :one_off_task => [:one_off_task, :event]
+  :one_off_task => [:one_off_task, :event, :series]
   :event        => [:event, :series]
-  :series_name  => []
+  :series_name  => [:series]
 }
 
-test "a form whose task or event has gone keeps what was typed, and says why it can't save" {
+test "a form whose task, event or series has gone keeps what was typed, and says why it can't save" {
   set_time_limit(300s)
-  form = each(Form.exception, Form.master_task, Form.one_off_task, Form.event)
+  form = Form.all[each(0..Form.all.size)]
   loss = losses(form)[each(0..losses(form).size)]
   (tab, other) = open_two()
   open(tab, form)
-  typed = fields(form)[..2]
+  typed = fields(form)[..min(2, fields(form).size)]
   for field in typed { tab.type(field.label, field.late) }
-  heading = tab.texts(css("dialog hgroup"))
+  heading = tab.texts(css("dialog hgroup > :not(.series-name)"))
 
   cause(other, loss)
-  expect tab.texts(css("dialog hgroup")) == heading
+  expect tab.texts(css("dialog hgroup > :not(.series-name)")) == heading
   saved = tab.stored(:unsent, "library")
   tab.click("Save")
   expect tab.stored(:unsent, "library") == saved
-  lost: Str = if form == :master_task or loss is :master_task | :one_off_task {
+  lost: Str = if loss == :series {
+    "series"
+  } else if loss is :master_task | :one_off_task {
     "task"
   } else {
     "event"

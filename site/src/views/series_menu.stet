@@ -60,13 +60,13 @@ fn name_from(typed: Str) -> Text {
 }
 
 view Rename() {
-  var shown = store.series.name
+  var shown = copy store.series
   var typed = store.series.name
   var problem = ""
 
   fn save() {
-    (was, name) = (copy @shown, name_from(@typed))
-    @problem = store.attempt(store.series.id, it => open_forms.rename(edit it, was, name))
+    (was, name) = (copy @shown.name, name_from(@typed))
+    @problem = store.attempt(@shown.id, it => open_forms.rename(edit it, was, name))
       else return close()
   }
 

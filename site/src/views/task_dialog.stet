@@ -5,7 +5,7 @@ import ../rules/days { Day }
 import ../rules/draft { Draft, Side }
 import ../rules/event { Event }
 import ../rules/open_forms
-import ../rules/outline { EventId, Task, TaskId }
+import ../rules/outline { EventId, Outline, Task, TaskId }
 import ../rules/refusal { Refusal }
 import ../rules/series { Series }
 import ../store
@@ -14,42 +14,45 @@ import ./forms { FormDialog }
 
 const max_previews = 4
 
-var opened: Draft? = none
+var opened: (Series, Draft)? = none
 
-pub fn open_new(parent: TaskId?) { @opened = Draft { parent } }
+pub fn open_new(parent: TaskId?) { @opened = (store.series, Draft { parent }) }
 
-pub fn open_one_off(event_id: EventId) { @opened = Draft { only_for: event_id } }
+pub fn open_one_off(event_id: EventId) { @opened = (store.series, Draft { only_for: event_id }) }
 
-pub fn open(id: TaskId) {
-  task = store.series.outline.get(id) else return
-  @opened = draft.of_task(store.series.outline, task)
+pub fn open(series: Series, id: TaskId) {
+  task = series.outline.get(id) else return
+  @opened = (series, draft.of_task(series.outline, task))
 }
 
 fn close() { @opened = none }
 
 // Makes a change, if the task is still as the form showed it.
 fn attempt(
+  series: Series,
   shown: Draft,
   make_change: pure fn(edit Series) fails Refusal,
   notice: Str = "",
 ) -> Text? {
-  store.attempt(store.series.id, it => {
+  store.attempt(series.id, it => {
     open_forms.check_task(it, shown)
     make_change(edit it)
   }, notice: notice)
 }
 
 pub view TaskDialog() {
-  if @opened is some(start) { <TaskForm start={start}/> }
+  if @opened is some((series, start)) {
+    <TaskForm series={store.latest(series)} start={start} key={series.id}/>
+  }
 }
 
-view TaskForm(start: Draft) {
+view TaskForm(series: Series, start: Draft) {
   var entry = copy start
   var problem = ""
 
   // If another tab deletes the event, this mustn't start to look like a form for the master.
-  var event_at_first = event_of(start, store.series)
-  live own_event: Event? = if event_of(start, store.series) is some(event) {
+  var event_at_first = event_of(start, series)
+  live own_event: Event? = if event_of(start, series) is some(event) {
     event
   } else {
     @event_at_first
@@ -57,7 +60,7 @@ view TaskForm(start: Draft) {
 
   fn save() -> Bool {
     (entered, today) = (copy @entry, store.today)
-    @problem = attempt(start, it => _ = entered.save(edit it, today)) else ""
+    @problem = attempt(series, start, it => _ = entered.save(edit it, today)) else ""
     @problem.is_empty()
   }
 
@@ -68,13 +71,13 @@ view TaskForm(start: Draft) {
 
   fn promote() {
     (entered, today) = (copy @entry, store.today)
-    @problem = attempt(start, it => _ = entered.promote(edit it, today)) else return close()
+    @problem = attempt(series, start, it => _ = entered.promote(edit it, today)) else return close()
   }
 
   fn remove(id: TaskId) {
     notice = "Removed “{start.title}” and any subtasks, except where they're ticked or changed."
-    @problem =
-      attempt(start, it => _ = it.change_master(:remove(id)), notice: notice) else return close()
+    @problem = attempt(series, start, it => _ = it.change_master(:remove(id)), notice: notice)
+      else return close()
   }
 
   <FormDialog
@@ -86,6 +89,7 @@ view TaskForm(start: Draft) {
         "In the master, for every event"
       }
     }
+    series={series}
     problem={@problem}
     on.submit={if save() { close() }}
     on.close={close()}
@@ -102,15 +106,14 @@ view TaskForm(start: Draft) {
     <label>
       "Task" <input id="task-title" autofocus autocomplete="off" value={edit @entry.title}/>
     </label>
-    <Timing entry={edit @entry} parents={possible_parents(start, @own_event)}/>
-    <Preview entry={@entry}/>
+    <Timing entry={edit @entry} parents={possible_parents(series.outline, start, @own_event)}/>
+    <Preview series={series} entry={@entry}/>
   </FormDialog>
 }
 
 fn event_of(entry: Draft, series: Series) -> Event? { series.events.get(try entry.only_for) }
 
-fn possible_parents(entry: Draft, own_event: Event?) -> List<Task> {
-  outline = store.series.outline
+fn possible_parents(outline: Outline, entry: Draft, own_event: Event?) -> List<Task> {
   event = own_event else return outline.possible_parents(entry.id)
   outline.tasks.filter(task => checklist.asks_for(task, event) or entry.parent == task.id)
 }
@@ -145,25 +148,25 @@ fn try_out(entry: Draft, series: Series, today: Day) -> (Series, TaskId)? {
   (changed, id)
 }
 
-view Preview(entry: Draft) {
-  live coming = store.events.filter(event => {
+view Preview(series: Series, entry: Draft) {
+  live coming = series.events_by_date().filter(event => {
     if entry.only_for is some(id) { event.id == id } else { event.day >= store.today }
   })
 
-  live outcome = try_out(entry, store.series, store.today)
+  live outcome = try_out(entry, series, store.today)
 
   if @outcome is some((changed, id)) and not @coming.is_empty() {
     <ul class="preview" aria-label="In the coming events">
       for event in @coming[..min(@coming.size, max_previews)] {
         row = changed.row(event.id, id) catch _ { continue }
-        <Effect event={event} row={row}/>
+        <Effect series={series} event={event} row={row}/>
       }
     </ul>
   }
 }
 
-view Effect(event: Event, row: Row) {
-  live was = store.series.rows(event).first_where(other => other.task.id == row.task.id)?.due
+view Effect(series: Series, event: Event, row: Row) {
+  live was = series.rows(event).first_where(other => other.task.id == row.task.id)?.due
 
   <li class="tint-{event.id % 6}">
     <b>{words.event_name(event)}</b>

@@ -3,20 +3,21 @@ import icons { Icon }
 import ../rules/checklist { Row }
 import ../rules/event { Event, Mark }
 import ../rules/outline { EventId }
+import ../rules/series { Series }
 import ../store
 import ../words
 import ./exception_dialog
 
 // `ticked_notice` is for a row that will leave the screen when it's ticked.
-pub view Tick(event: Event, row: Row, label: Str, ticked_notice: Str = "") {
+pub view Tick(series: Series, event: Event, row: Row, label: Str, ticked_notice: Str = "") {
   fn set_ticked(is_ticked: Bool) {
     (id, task) = (event.id, row.task.id)
     if is_ticked {
-      return store.change(store.series.id, it => it.tick(id, task), notice: ticked_notice)
+      return store.change(series.id, it => it.tick(id, task), notice: ticked_notice)
     }
 
     notice = words.leaving_notice(event, row.task, Mark { ..row.mark, ticked_for: none })
-    store.change(store.series.id, it => it.untick(id, task), notice: notice)
+    store.change(series.id, it => it.untick(id, task), notice: notice)
   }
 
   <input
@@ -29,11 +30,11 @@ pub view Tick(event: Event, row: Row, label: Str, ticked_notice: Str = "") {
 }
 
 // The button's hit area covers its whole row.
-pub view Title(event_id: EventId, row: Row, label: Str) {
+pub view Title(series: Series, event_id: EventId, row: Row, label: Str) {
   <button
     class="plain title"
     aria-label="Change {label}"
-    on.click={exception_dialog.open(event_id, row)}
+    on.click={exception_dialog.open(series, event_id, row)}
   >
     {row.task.title}
   </button>
@@ -48,7 +49,7 @@ pub view Stamp(row: Row) {
 }
 
 // Says what's unusual about a task's date.
-pub view Remarks(event_id: EventId, row: Row) {
+pub view Remarks(series: Series, event_id: EventId, row: Row) {
   live is_open = row.status() == :open
   live is_by_hand = row.mark.date_by_hand is not none
 
@@ -70,7 +71,7 @@ pub view Remarks(event_id: EventId, row: Row) {
   }
   if @is_open and row.task.lead >= 0 and row.due > row.anchor {
     <span class="remark late">
-      "Due after {words.parent_name(store.series.outline, row.task.id)}"
+      "Due after {words.parent_name(series.outline, row.task.id)}"
     </span>
   }
   if row.task.scope == :one_off(event_id) {

@@ -101,13 +101,14 @@ view Items(items: [Item], is_carried_over: Bool = false) {
       <li class="task {row.status().name} tint-{event.id % 6}">
         <div class="about">
           <Tick
+            series={store.series}
             event={event}
             row={row}
             label="{row.task.title}, for {name}"
             ticked_notice={if is_carried_over { "Ticked “{row.task.title}”." } else { "" }}
           />
           <div>
-            <Title event_id={event.id} row={row} label="{row.task.title}, for {name}"/>
+            <Title series={store.series} event_id={event.id} row={row} label="{row.task.title}, for {name}"/>
             <div class="remarks">
               <a class="remark for" href="?show=checklists&event={event.id}">
                 "{name}, {words.month_and_day(event.day)}"
@@ -115,7 +116,7 @@ view Items(items: [Item], is_carried_over: Bool = false) {
               if store.series.outline.parent_of(row.task.id) is some(parent) {
                 <span class="remark">"Part of “{parent.title}”"</span>
               }
-              <Remarks event_id={event.id} row={row}/>
+              <Remarks series={store.series} event_id={event.id} row={row}/>
             </div>
           </div>
         </div>
