@@ -31,6 +31,10 @@ main.flow { display: grid; grid-template-columns: minmax(0, 1fr); align-content:
 h1 { font-size: 1.85rem; font-weight: 600; overflow-wrap: anywhere; }
 .brand { min-width: 0; font: 600 1.15rem var(--font-heading); }
 .brand span { max-width: min(20rem, 100vw - 13rem); overflow: hidden; text-overflow: ellipsis; white-space: nowrap; }
+.series-chooser { min-width: 0; font: inherit; }
+.brand .series-chooser span { max-width: min(20rem, 100vw - 15.5rem); }
+.series-choices { max-width: min(26rem, 100vw - 1rem); }
+.series-choices [role=option] { height: auto; white-space: normal; overflow-wrap: anywhere; }
 .shell > header .tools { flex-wrap: nowrap; }
 
 main.flow > * { margin-block: 0; }

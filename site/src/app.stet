@@ -14,7 +14,7 @@ import ./views/event_dialog { EventDialog }
 import ./views/exception_dialog { ExceptionDialog }
 import ./views/master_screen { MasterScreen }
 import ./views/notices { Notices }
-import ./views/series_menu { SeriesDialog, SeriesMenu }
+import ./views/series_menu { SeriesChooser, SeriesDialog, SeriesMenu }
 import ./views/task_dialog { TaskDialog }
 import ./views/week_screen { WeekOffset, WeekScreen }
 
@@ -36,8 +36,8 @@ view Page(show: Screen = :week, week: WeekOffset = 0, event: EventId? = none) at
   <Frame current={show}>
     match show {
       :week => <WeekScreen offset={week}/>
-      :checklists => <ChecklistScreen wanted={event}/>
-      :master => <MasterScreen/>
+      :checklists => <ChecklistScreen wanted={event} key={store.series.id}/>
+      :master => <MasterScreen key={store.series.id}/>
       :dates => <DatesScreen/>
     }
   </Frame>
@@ -76,9 +76,13 @@ view Frame(current: Screen, children: view()) {
 
 view TopBar(current: Screen) {
   <header>
-    <a class="brand" href="?show=week">
-      <Icon name={icons.hourglass}/><span>{store.series.name}</span>
-    </a>
+    if store.library.series.size == 1 {
+      <a class="brand" href="?show=week">
+        <Icon name={icons.hourglass}/><span>{store.series.name}</span>
+      </a>
+    } else {
+      <div class="brand"><Icon name={icons.hourglass}/><SeriesChooser/></div>
+    }
     <nav>
       for screen in Screen.all {
         <a href="?show={screen.name}" aria-current={if screen == current { "page" }}>

@@ -1,6 +1,8 @@
 // The library that's saved in this browser. Other files change it only through `attempt`, `change`
-// and their versions for the whole library.
+// and their versions for the whole library. This also knows which series is open in this tab.
+import json { Json }
 import locale
+import router
 import storage
 import tab
 import uuid
@@ -33,8 +35,20 @@ live slot = storage.slot(
   on.outside_change: forget_history(),
 )
 
+// The name is there for saying which series it was, once that has gone.
+data Choice is Json { id: SeriesId, name: Text }
+
+live choice = storage.slot<Choice?>("open-series", none, area: :session, shows_notice: false)
+
+// A checklist's address names its series, and so opens it.
+live linked = router.query("series")
+
+// The series that was open here until it went.
+var lost: Choice? = none
+
 pub live library = @slot.value
-pub live series = @library.first()
+pub live series = find(@linked) else find(@choice.value?.id) else @library.first()
+pub live lost_name: Text? = if find(@lost?.id) is none { @lost?.name } else { none }
 pub live events = @series.events_by_date()
 pub live items = agenda.all_items(@series)
 pub live has_save_failed = @slot.has_failed
@@ -78,6 +92,33 @@ task catch_up {
 fn read_again() {
   @old_slot.read_again()
   @slot.read_again()
+}
+
+fn find(id: SeriesId?) -> Series? { @library.series.get(try id) }
+
+pub fn open(id: SeriesId) {
+  chosen = find(id) else return
+  @lost = none
+  if id != @series.id and router.query("show") == "checklists" { leave_event() }
+  @choice.set(Choice { id, name: chosen.name })
+}
+
+fn leave_event() { router.replace("?show={router.query("show") else "week"}") }
+
+pub fn dismiss_loss() { @lost = none }
+
+// Whichever series is open becomes the choice, so a tab doesn't jump back when Undo restores another.
+task keep_the_choice {
+  restart on @linked, @series.id, @series.name
+
+  if @choice.value is some(was) and not @library.series.has(was.id) {
+    @lost = was
+  } else if @linked is some(id) and id != @series.id {
+    toasts.show(words.refused(:no_such_series))
+  }
+
+  @choice.set(Choice { id: @series.id, name: @series.name })
+  if @linked is some(id) and id != @series.id { leave_event() }
 }
 
 // Returns the series that a form was opened on as it is now, or as it was if it has gone.

@@ -7,8 +7,10 @@ import ../rules/outline { EventId }
 import ../rules/timeline { Line, Span }
 import ../store
 import ../words
+import ./addresses
 import ./event_cards { EventCards }
 import ./event_dialog
+import ./series_name { SeriesName }
 import ./task_dialog
 import ./task_parts { Remarks, Stamp, Tick, Title }
 import ./threads { Backdrop, Scale, Thread }
@@ -26,7 +28,7 @@ pub view ChecklistScreen(wanted: EventId?) {
     restart on wanted, @shown?.id
     @last_shown = @shown?.id
     if wanted is none and @shown is some(event) {
-      router.replace("?show=checklists&event={event.id}")
+      router.replace(addresses.checklist(store.series.id, event.id))
     }
   }
 
@@ -35,6 +37,7 @@ pub view ChecklistScreen(wanted: EventId?) {
     <Checklist event={event} key={event.id}/>
   } else {
     <div class="empty">
+      <SeriesName series={store.series}/>
       <h1>"No events yet"</h1>
       <p>"Each date that you add gets its own checklist."</p>
       <button class="primary" on.click={event_dialog.open_new(store.series)}>"Add events"</button>
@@ -48,6 +51,7 @@ view Checklist(event: Event) {
   <article class="sheet tint-{event.id % 6}">
     <header>
       <hgroup>
+        <SeriesName series={store.series}/>
         <h1>{words.event_name(event)}</h1>
         <p>"{words.full_date(event.day)} · {words.countdown(event.day, store.today)}"</p>
       </hgroup>

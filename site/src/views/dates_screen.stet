@@ -2,9 +2,11 @@
 import icons { Icon }
 import ../store
 import ../words
+import ./addresses
 import ./calendar { Calendar }
 import ./closed_days_panel { ClosedDaysPanel }
 import ./event_dialog
+import ./series_name { SeriesName }
 
 pub view DatesScreen() {
   <div class="dates">
@@ -18,7 +20,10 @@ pub view DatesScreen() {
 
 view EventList() {
   <section class="panel">
-    <h2>"Events"</h2>
+    <hgroup>
+      <SeriesName series={store.series}/>
+      <h2>"Events"</h2>
+    </hgroup>
     if store.events.is_empty() {
       <p class="muted">"Each date that you add gets its own checklist."</p>
     }
@@ -26,7 +31,7 @@ view EventList() {
       for event in store.events {
         <li class="tint-{event.id % 6}">
           <div>
-            <a href="?show=checklists&event={event.id}">{words.event_name(event)}</a>
+            <a href={addresses.checklist(store.series.id, event.id)}>{words.event_name(event)}</a>
             <small>
               {words.full_date(event.day)}
               if store.library.closed.is_closed(event.day) {

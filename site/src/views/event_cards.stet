@@ -5,6 +5,7 @@ import ../rules/event { Event }
 import ../rules/outline { EventId }
 import ../store
 import ../words
+import ./addresses
 import ./event_dialog
 
 pub view EventCards(events: [Event], current: EventId? = none) {
@@ -35,7 +36,7 @@ view Card(event: Event, is_current: Bool) {
   <a
     class="event-card tint-{event.id % 6}"
     class.put-away={event.is_put_away}
-    href="?show=checklists&event={event.id}"
+    href={addresses.checklist(store.series.id, event.id)}
     aria-current={if is_current { "page" }}
   >
     <span class="when">

@@ -7,7 +7,7 @@
 //         Design (5)     Feb 26                Mar 6, from the 7th
 //     Chairs (0)         Mar 18                Mar 25
 import json
-import test_tabs { BrowserTab, css, open_tab }
+import test_tabs { BrowserTab, css, open_tab, role }
 import ../rules/closed_days { Closure }
 import ../rules/helpers { day, today }
 import ../rules/library { Library }
@@ -47,8 +47,8 @@ pub fn plain(tasks: [(Str, Lead)]) -> Series {
 pub fn open_library(library: Library, address: Str, browser: Str = "tab") -> BrowserTab {
   tab = open_tab(week, browser: browser)
   tab.store(:unsent, "library", json.encode(library))
-  tab.visit(address)
-  tab
+  tab.close()
+  open_tab(address, browser: browser)
 }
 
 pub fn open_with(series: Series, address: Str, browser: Str = "tab") -> BrowserTab {
@@ -64,6 +64,18 @@ pub fn open_evenings(address: Str) -> BrowserTab { open_with(evenings(), address
 // Saves as another tab would while this one is frozen, and so doesn't hear of it.
 pub fn save_unheard(tab: BrowserTab, series: Series) {
   tab.store(:unsent, "library", json.encode(Library(series)), is_heard: false)
+}
+
+pub fn open_two_series(address: Str) -> BrowserTab { open_library(helpers.two_series(), address) }
+
+pub fn open_series(tab: BrowserTab, name: Str) {
+  tab.click("Open series")
+  tab.click(role(:option, name))
+}
+
+pub fn choose(tab: BrowserTab, item: Str) {
+  tab.click("More")
+  tab.click(item)
 }
 
 pub fn titles(tab: BrowserTab) -> List<Text> { tab.texts(css(".task .title")) }

@@ -7,6 +7,7 @@ import ../rules/outline { Task, TaskId }
 import ../rules/timeline { Line, Span, sample_day }
 import ../store
 import ../words
+import ./series_name { SeriesName }
 import ./task_dialog
 import ./threads { Scale, Thread }
 
@@ -14,6 +15,7 @@ pub view MasterScreen() {
   <article class="sheet">
     <header>
       <hgroup>
+        <SeriesName series={store.series}/>
         <h1>"Master outline"</h1>
         <p>"A change here flows into every event, around its ticks and its dates set by hand."</p>
       </hgroup>

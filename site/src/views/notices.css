@@ -1,6 +1,6 @@
 .alert { max-width: none; }
 
-.welcome {
+.welcome, .lost {
   display: flex;
   flex-wrap: wrap;
   align-items: center;
@@ -12,6 +12,8 @@
 }
 
 .welcome p { flex: 1 1 18rem; max-width: none; margin: 0; }
+.lost { flex-wrap: nowrap; }
+.lost p { max-width: none; margin: 0; overflow-wrap: anywhere; }
 .welcome strong { font-weight: 600; }
 
-@media print { .welcome { display: none; } }
+@media print { .welcome, .lost { display: none; } }

@@ -9,6 +9,14 @@ pub view Notices() {
       "This browser couldn't save your changes. Download a backup before you leave."
     </p>
   }
+  if store.lost_name is some(name) {
+    <aside class="lost" role="status">
+      <p>"“{name}” is no longer there, so this tab has opened “{store.series.name}”."</p>
+      <button class="ghost icon" aria-label="Dismiss this note" on.click={store.dismiss_loss()}>
+        <Icon name={icons.x}/>
+      </button>
+    </aside>
+  }
   if store.is_unreadable {
     <p class="alert danger" role="alert">
       "What was saved here can't be read, so this is the example or an older copy. "

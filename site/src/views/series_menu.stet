@@ -1,4 +1,4 @@
-// What can be done to the series as a whole: renaming it, starting afresh, and backups.
+// What can be done to whole series: choosing, starting, renaming and deleting one, and backups.
 import browser
 import icons { Icon }
 import json
@@ -30,6 +30,15 @@ fn download_backup() {
 
 fn download_calendar() {
   Files.download(File([calendar_file.write(store.newest().first(), Clock.now())], "countdown.ics"))
+}
+
+pub view SeriesChooser() {
+  <menus.Select class="series-chooser" popup_class="series-choices" aria-label="Open series">
+    view label() { <span>{store.series.name}</span> }
+    for id, series in store.library.series {
+      <menus.Option selected={id == store.series.id} on.click={store.open(id)}>{series.name}</menus.Option>
+    }
+  </menus.Select>
 }
 
 pub view SeriesMenu() {
@@ -85,6 +94,7 @@ view StartAfresh() {
       it => it = Library(it.first().successor(name, id, keeps)),
       notice: "Started “{name}”.",
     )
+    store.open(id)
     close()
     router.push(if keeps { "?show=dates" } else { "?show=master" })
   }
@@ -123,6 +133,7 @@ view Restore() {
     }
 
     store.change_library(it => it = copy restored, notice: "Restored {words.all_series(restored)}.")
+    store.open(store.series.id)
     close()
   }
 

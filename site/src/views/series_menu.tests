@@ -1,13 +1,8 @@
 import json
 import test_tabs { BrowserTab, css, open_tab }
-import ./fixture { ada, bo, open_evenings, set_date, stamps, titles }
+import ./fixture { ada, bo, choose, open_evenings, set_date, stamps, titles }
 
 with test_tabs
-
-fn choose(tab: BrowserTab, item: Str) {
-  tab.click("More")
-  tab.click(item)
-}
 
 fn restore(tab: BrowserTab, contents: [u8]) {
   tab.add_file("backup.json", "application/json", contents)

@@ -5,6 +5,7 @@ import ../rules/agenda { Item }
 import ../rules/days { Day }
 import ../store
 import ../words
+import ./addresses
 import ./event_cards { EventCards }
 import ./task_parts { Remarks, Stamp, Tick, Title }
 
@@ -78,7 +79,7 @@ view DayList(day: Day, items: [Item]) {
     </h2>
     <div>
       if @event is some(night) {
-        <a class="night tint-{night.id % 6}" href="?show=checklists&event={night.id}">
+        <a class="night tint-{night.id % 6}" href={addresses.checklist(store.series.id, night.id)}>
           <Icon name={icons.sparkles}/>
           {words.event_name(night)}
         </a>
@@ -110,7 +111,7 @@ view Items(items: [Item], is_carried_over: Bool = false) {
           <div>
             <Title series={store.series} event_id={event.id} row={row} label="{row.task.title}, for {name}"/>
             <div class="remarks">
-              <a class="remark for" href="?show=checklists&event={event.id}">
+              <a class="remark for" href={addresses.checklist(store.series.id, event.id)}>
                 "{name}, {words.month_and_day(event.day)}"
               </a>
               if store.series.outline.parent_of(row.task.id) is some(parent) {
