@@ -99,6 +99,7 @@ pub fn refused(reason: Refusal) -> Text {
     :parent_not_in_master => "The task that it hangs from has to be in the master first."
     :day_taken => "There's already an event on that date."
     :name_taken(name) => "There's already a series called “{name}”."
+    :only_series => "The only series can't be deleted."
     :no_day_left_open => "At least one day of the week has to stay open."
     :dates_clash(event, title) => {
       "Two tasks would become one “{title}”, but {event_with_date(event)} has a different date "

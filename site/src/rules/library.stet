@@ -127,3 +127,13 @@ pub fn Library.start(edit self, id: SeriesId, name: Str, copies: SeriesId? = non
 
   @put(id, @get(copies else @first().id).successor(name, id, copies is not none))
 }
+
+pub fn Library.remove(edit self, id: SeriesId) fails Refusal {
+  claim changes_only(id, old self, self)
+  claim succeeds == ((old @series).has(id) and (old @series).size > 1)
+  claim if succeeds { @series.keys() == (old @series).keys().filter(other => other != id) }
+
+  if not @series.has(id) { fail Refusal.no_such_series }
+  if @series.size == 1 { fail Refusal.only_series }
+  @series.retain((other, _) => other != id)
+}

@@ -3,6 +3,7 @@
 import ./checklist { Row }
 import ./draft { Draft }
 import ./event { Event, Mark }
+import ./library { Library }
 import ./outline { EventId, TaskId }
 import ./refusal { Refusal }
 import ./series { Series }
@@ -21,6 +22,13 @@ pub fn check_event(series: Series, shown: Event) fails Refusal {
 pub fn rename(edit series: Series, shown: Str, name: Str) fails Refusal {
   if series.name != shown { fail Refusal.changed_elsewhere }
   series.name = name
+}
+
+// What was confirmed is the series' name and its number of events.
+pub fn delete_series(edit library: Library, shown: Series) fails Refusal {
+  now = library.get(shown.id)
+  if (now.name, now.events.size) != (shown.name, shown.events.size) { fail Refusal.changed_elsewhere }
+  library.remove(shown.id)
 }
 
 // One event's task, as its form last saw it. If either has gone since, `loss` says which.

@@ -13,6 +13,7 @@ pub type Refusal =
   | parent_not_in_master
   | day_taken
   | name_taken(name: Text)
+  | only_series
   | no_day_left_open
   | dates_clash(event: Event, title: Text)
   | deadline_out_of_range(event: Event, title: Text)

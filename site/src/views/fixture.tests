@@ -78,6 +78,11 @@ pub fn choose(tab: BrowserTab, item: Str) {
   tab.click(item)
 }
 
+pub fn delete_series(tab: BrowserTab) {
+  choose(tab, "Delete the series…")
+  tab.click("Delete")
+}
+
 pub fn titles(tab: BrowserTab) -> List<Text> { tab.texts(css(".task .title")) }
 
 pub fn stamps(tab: BrowserTab) -> List<Text> { tab.texts(css(".task .stamp")) }

@@ -13,6 +13,7 @@ pub view FormDialog(
   subtitle: Str = "",
   series: read Series? = none,
   submit: Str = "Save",
+  is_destructive: Bool = false,
   problem: Str = "",
   on.submit,
   on.close,
@@ -31,7 +32,7 @@ pub view FormDialog(
       <footer>
         <div class="row extras">extras()</div>
         <button type="button" on.click={on.close()}>"Cancel"</button>
-        <button class="primary">{submit}</button>
+        <button class={if is_destructive { "danger" } else { "primary" }}>{submit}</button>
       </footer>
     </form>
   </dialog.AlertDialog>

@@ -1,7 +1,8 @@
 // Opens each form in two tabs, and changes a field in each. Whichever the fields are, the tab that
 // saves second mustn't erase what the first has saved.
 import test_tabs { BrowserTab, css, open_tab }
-import ./fixture { ada, open_with }
+import ../rules/library { Library }
+import ./fixture { ada, open_library }
 
 with test_tabs
 
@@ -56,7 +57,17 @@ fn enter(tab: BrowserTab, label: Str, value: Str) {
 fn open_two() -> (BrowserTab, BrowserTab) {
   var series = fixture.evenings()
   _ = series.add_one_off(0, none, "Banner", 1)
-  (open_with(series, ada), open_tab(ada))
+
+  // A second series has the same tasks and events, so a form that strayed there could save.
+  var library = Library(series)
+  library.start("twin", "Twin")
+  library.change("twin", it => {
+    it = copy series
+    it.name = "Twin"
+    it.calendar_id = "twin"
+  })
+
+  (open_library(library, ada), open_tab(ada))
 }
 
 // Returns the tab whose form is out of date.
@@ -118,7 +129,7 @@ fn cause(tab: BrowserTab, loss: Loss) {
     :master_task => return fixture.remove_from_master(tab, "Publicity")
     :one_off_task => ["Change Banner", "Remove"]
     :event => ["Change event", "Delete"]
-    :series => ["More", "Start a new series…", "Start"]
+    :series => return fixture.delete_series(tab)
   }
 
   for button in buttons { tab.click(button) }
@@ -140,10 +151,10 @@ test "a form whose task, event or series has gone keeps what was typed, and says
   open(tab, form)
   typed = fields(form)[..min(2, fields(form).size)]
   for field in typed { tab.type(field.label, field.late) }
-  heading = tab.texts(css("dialog hgroup > :not(.series-name)"))
+  heading = tab.texts(css("dialog hgroup"))
 
   cause(other, loss)
-  expect tab.texts(css("dialog hgroup > :not(.series-name)")) == heading
+  expect tab.texts(css("dialog hgroup")) == heading
   saved = tab.stored(:unsent, "library")
   tab.click("Save")
   expect tab.stored(:unsent, "library") == saved

@@ -15,7 +15,7 @@ import ../store
 import ../words
 import ./forms { FormDialog }
 
-type Job = rename | start_afresh | restore
+type Job = rename | start_afresh | delete | restore
 
 var opened: Job? = none
 
@@ -50,6 +50,9 @@ pub view SeriesMenu() {
     <menus.MenuItem on.click={@opened = :restore}>"Restore a backup…"</menus.MenuItem>
     <menus.MenuItem on.click={@opened = :rename}>"Rename the series…"</menus.MenuItem>
     <menus.MenuItem on.click={start_afresh()}>"Start a new series…"</menus.MenuItem>
+    <menus.MenuItem disabled={store.library.series.size == 1} on.click={@opened = :delete}>
+      "Delete the series…"
+    </menus.MenuItem>
   </menus.Menu>
 }
 
@@ -59,6 +62,7 @@ pub view SeriesDialog() {
   match job {
     :rename => <Rename/>
     :start_afresh => <StartAfresh/>
+    :delete => <Delete/>
     :restore => <Restore/>
   }
 }
@@ -79,7 +83,7 @@ view Rename() {
       else return close()
   }
 
-  <FormDialog title="Rename the series" problem={@problem} on.submit={save()} on.close={close()}>
+  <FormDialog title="Rename the series" series={@shown} problem={@problem} on.submit={save()} on.close={close()}>
     <label>"Name" <input autofocus autocomplete="off" value={edit @typed}/></label>
   </FormDialog>
 }
@@ -116,6 +120,32 @@ view StartAfresh() {
       <input type="checkbox" checked={edit @keeps_plan}/>
       "Keep the master outline and the closed days"
     </label>
+  </FormDialog>
+}
+
+view Delete() {
+  var shown = copy store.series
+  var problem = ""
+
+  fn delete() {
+    series = copy @shown
+    notice = "Deleted “{series.name}”."
+    @problem = store.attempt_in_library(it => open_forms.delete_series(edit it, series), notice: notice) else {
+      store.open(store.series.id)
+      return close()
+    }
+  }
+
+  <FormDialog
+    title="Delete “{@shown.name}”?"
+    subtitle="It has {@shown.events.size.with_noun("event", "events")}"
+    submit="Delete"
+    is_destructive
+    problem={@problem}
+    on.submit={delete()}
+    on.close={close()}
+  >
+    <p>"Its master and all its checklists go with it. The other series stay as they are."</p>
   </FormDialog>
 }
 

@@ -1,5 +1,5 @@
 // These start from the two series in rules/helpers.tests.
-import test_tabs { BrowserTab, css, open_tab }
+import test_tabs { BrowserTab, css, open_tab, wait }
 import ./fixture { choose, dates, open_series, open_two_series, stamps, titles, week }
 
 with test_tabs
@@ -72,4 +72,60 @@ test "two tabs that are opened on a first visit have the same example" {
   other.click("Hide this note")
   tab.click("Save")
   expect other.is_visible("Ten") and tab.count(css(".lost")) == 0
+}
+
+test "a series is deleted once its name and events are confirmed, unless it's the only one" {
+  tab = open_two_series(ada)
+  choose(tab, "Delete the series…")
+  expect tab.texts(css("dialog hgroup > *")) == ["Delete “Evenings”?", "It has 1 event"]
+  tab.click("Delete")
+  expect tab.is_visible("Deleted “Evenings”.") and heading(tab) == ["Bears"]
+  tab.click("More")
+  expect tab.is_disabled("Delete the series…")
+}
+
+test "a tab whose series is deleted says so, and stays on the first that's left" {
+  (tab, other) = (open_two_series(bears), open_tab(bears))
+  if each(false, true) { tab.click("Dates") }
+  fixture.delete_series(other)
+  wait(1m)
+  expect tab.is_visible("“Story time” is no longer there, so this tab has opened “Evenings”.")
+  other.click("Undo")
+  expect tab.texts(css(".series-name")) == ["Evenings"] and tab.count(css(".lost")) == 0
+}
+
+test "two tabs can't delete both series, or one that's no longer as it was confirmed" {
+  (tab, other) = (open_two_series(ada), open_tab(ada))
+  choose(tab, "Delete the series…")
+  is_last = each(false, true)
+  if is_last {
+    open_series(other, "Story time")
+    fixture.delete_series(other)
+  } else {
+    other.click("Add events")
+    other.click("Add")
+  }
+
+  tab.click("Delete")
+  expect tab.has_text(css("dialog .alert"), if is_last { "only series" } else { "another tab" })
+  expect fixture.saved_library(tab).series.has("evenings")
+}
+
+test "a form for something new keeps its text when its series goes, and saves nowhere else" {
+  (button, field, submit) =
+    each(("Add events", "Name", "Add"), ("Add a one-off task", "Task", "Save"))
+  (tab, other) = (open_two_series(bears), open_tab(bears))
+  tab.click(button)
+  tab.type(field, "Owls")
+  fixture.delete_series(other)
+  saved = fixture.saved_library(tab)
+  tab.click(submit)
+  expect tab.texts(css("dialog .alert")) == ["That series is no longer there."]
+  expect tab.value(field) == "Owls" and fixture.saved_library(tab) == saved
+
+  other.click("Undo")
+  tab.click(submit)
+  expect fixture.saved_library(tab).first() == saved.first()
+  open_series(other, "Story time")
+  expect other.is_visible("Owls")
 }
