@@ -64,6 +64,8 @@ pub fn Library.get(self, id: SeriesId) -> read Series fails Refusal {
   @series.get(id) else fail Refusal.no_such_series
 }
 
+pub fn Library.is_example(self) -> Bool { @series.size == 1 and @first().is_example }
+
 // Every new or changed series is stored by this. Its id and its closed days are the library's to
 // give.
 fn Library.put(edit self, id: SeriesId, take series: Series) fails Refusal {

@@ -6,7 +6,7 @@ import ./event { Event, Mark }
 import ./library { Library }
 import ./outline { EventId, TaskId }
 import ./refusal { Refusal }
-import ./series { Series }
+import ./series { Series, SeriesId }
 
 pub fn check_task(series: Series, shown: Draft) fails Refusal {
   task = series.outline.get(shown.id else return) else fail Refusal.no_such_task
@@ -22,6 +22,15 @@ pub fn check_event(series: Series, shown: Event) fails Refusal {
 pub fn rename(edit series: Series, shown: Str, name: Str) fails Refusal {
   if series.name != shown { fail Refusal.changed_elsewhere }
   series.name = name
+}
+
+// This replaces the closed days too, so it's only for an example that's still the only series.
+pub fn replace_example(edit library: Library, example: SeriesId, id: SeriesId, name: Str, keeps_plan: Bool) fails Refusal {
+  claim every other, _ in (old library).series { other == example or identical(library, old library) }
+
+  own = library.get(example).successor(name, id, keeps_plan)
+  if not library.is_example() { fail Refusal.changed_elsewhere }
+  library = Library(own)
 }
 
 // What was confirmed is the series' name and its number of events.

@@ -22,7 +22,7 @@ pub view Notices() {
       "What was saved here can't be read, so this is the example or an older copy. "
       "If you have a backup, restore it."
     </p>
-  } else if store.series.is_example {
+  } else if store.library.is_example() {
     <Welcome/>
   }
 }
@@ -34,7 +34,7 @@ view Welcome() {
       "This is an example to try."
     </p>
     <div class="row">
-      <button class="primary" on.click={series_menu.start_afresh()}>"Start my own"</button>
+      <button class="primary" on.click={series_menu.start_own()}>"Start my own"</button>
       <button
         class="ghost icon"
         aria-label="Hide this note"

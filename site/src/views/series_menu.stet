@@ -9,19 +9,19 @@ import widgets/dialog
 import widgets/menus
 import ../rules/calendar_file
 import ../rules/days
-import ../rules/library { Library }
+import ../rules/library
 import ../rules/open_forms
 import ../store
 import ../words
 import ./forms { FormDialog }
 
-type Job = rename | start_afresh | delete | restore
+type Job = rename | start | start_own | delete | restore
 
 var opened: Job? = none
 
 fn close() { @opened = none }
 
-pub fn start_afresh() { @opened = :start_afresh }
+pub fn start_own() { @opened = :start_own }
 
 fn download_backup() {
   name = "countdown-backup-{days.to_date(store.today)}.json"
@@ -36,7 +36,9 @@ pub view SeriesChooser() {
   <menus.Select class="series-chooser" popup_class="series-choices" aria-label="Open series">
     view label() { <span>{store.series.name}</span> }
     for id, series in store.library.series {
-      <menus.Option selected={id == store.series.id} on.click={store.open(id)}>{series.name}</menus.Option>
+      <menus.Option selected={id == store.series.id} on.click={store.open(id)}>
+        {series.name}
+      </menus.Option>
     }
   </menus.Select>
 }
@@ -49,7 +51,7 @@ pub view SeriesMenu() {
     <menus.MenuItem on.click={download_backup()}>"Download a backup"</menus.MenuItem>
     <menus.MenuItem on.click={@opened = :restore}>"Restore a backup…"</menus.MenuItem>
     <menus.MenuItem on.click={@opened = :rename}>"Rename the series…"</menus.MenuItem>
-    <menus.MenuItem on.click={start_afresh()}>"Start a new series…"</menus.MenuItem>
+    <menus.MenuItem on.click={@opened = :start}>"Start a new series…"</menus.MenuItem>
     <menus.MenuItem disabled={store.library.series.size == 1} on.click={@opened = :delete}>
       "Delete the series…"
     </menus.MenuItem>
@@ -61,7 +63,8 @@ pub view SeriesDialog() {
 
   match job {
     :rename => <Rename/>
-    :start_afresh => <StartAfresh/>
+    :start => <Start replaces_example={false}/>
+    :start_own => <Start replaces_example/>
     :delete => <Delete/>
     :restore => <Restore/>
   }
@@ -79,46 +82,72 @@ view Rename() {
 
   fn save() {
     (was, name) = (copy @shown.name, name_from(@typed))
-    @problem = store.attempt(@shown.id, it => open_forms.rename(edit it, was, name))
-      else return close()
+    @problem =
+      store.attempt(@shown.id, it => open_forms.rename(edit it, was, name)) else return close()
   }
 
-  <FormDialog title="Rename the series" series={@shown} problem={@problem} on.submit={save()} on.close={close()}>
+  <FormDialog
+    title="Rename the series"
+    series={@shown}
+    problem={@problem}
+    on.submit={save()}
+    on.close={close()}
+  >
     <label>"Name" <input autofocus autocomplete="off" value={edit @typed}/></label>
   </FormDialog>
 }
 
-view StartAfresh() {
+view Start(replaces_example: Bool) {
+  var source = copy store.series
   var typed = ""
-  var keeps_plan = false
+  var copies = false
+  var problem = ""
 
   fn start() {
-    (name, id, keeps) = (name_from(@typed), store.new_id(), @keeps_plan)
-    store.change_library(
-      it => it = Library(it.first().successor(name, id, keeps)),
-      notice: "Started “{name}”.",
-    )
-    store.open(id)
-    close()
-    router.push(if keeps { "?show=dates" } else { "?show=master" })
+    (id, name, from) = (store.new_id(), name_from(@typed), copy @source.id)
+    (is_copy, replaces) = (@copies, replaces_example)
+    @problem = store.attempt_in_library(it => {
+      if replaces {
+        return open_forms.replace_example(edit it, from, id, name, is_copy)
+      }
+
+      it.start(id, name, copies: if is_copy { from } else { none })
+    }, notice: "Started “{name}”.") else {
+      router.push(if is_copy { "?show=dates" } else { "?show=master" })
+      store.open(id)
+      return close()
+    }
   }
 
   <FormDialog
     title="Start a new series"
-    subtitle="It replaces “{store.series.name}”, with all its events and ticks"
+    subtitle={
+      if replaces_example {
+        "It replaces “{@source.name}”, with all its events and ticks"
+      } else {
+        "It gets its own master and events, beside those that you have"
+      }
+    }
     submit="Start"
+    problem={@problem}
     on.submit={start()}
     on.close={close()}
   >
     view extras() {
-      <button type="button" class="ghost" on.click={download_backup()}>"Back it up first"</button>
+      if replaces_example {
+        <button type="button" class="ghost" on.click={download_backup()}>"Back it up first"</button>
+      }
     }
     <label>
       "Name" <input autofocus autocomplete="off" placeholder="My events" value={edit @typed}/>
     </label>
     <label>
-      <input type="checkbox" checked={edit @keeps_plan}/>
-      "Keep the master outline and the closed days"
+      <input type="checkbox" checked={edit @copies}/>
+      if replaces_example {
+        "Keep the master outline and the closed days"
+      } else {
+        "Copy the master of “{@source.name}”"
+      }
     </label>
   </FormDialog>
 }
@@ -130,7 +159,10 @@ view Delete() {
   fn delete() {
     series = copy @shown
     notice = "Deleted “{series.name}”."
-    @problem = store.attempt_in_library(it => open_forms.delete_series(edit it, series), notice: notice) else {
+    @problem = store.attempt_in_library(
+      it => open_forms.delete_series(edit it, series),
+      notice: notice,
+    ) else {
       store.open(store.series.id)
       return close()
     }

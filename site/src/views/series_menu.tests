@@ -33,7 +33,7 @@ test "a new series can keep the master, without the old events' exceptions" {
   tab.type("Task", "Banner")
   tab.click("Save")
   choose(tab, "Start a new series…")
-  tab.click("Keep the master outline and the closed days")
+  tab.click("Copy the master of “Evenings”")
   tab.click("Start")
   tab.click("Add events")
   tab.type("Date", "2027-03-18")
@@ -106,14 +106,14 @@ test "a backup has a tick that another tab made while this one was frozen" {
   series.tick(0, 1)
   fixture.save_unheard(tab, series)
   choose(tab, "Download a backup")
-  expect tab.downloads()[0].text() == json.encode(Library(series))
+  expect tab.downloads()[0].text() == json.encode(library.Library(series))
 }
 
 // Returns all that a person can see or take away after choosing `item`. If it's empty, they only
 // leave the tab and come back.
 fn outcome(tab: BrowserTab, item: Str) -> (List<Text>, List<Text>) {
   if item == "Back it up first" {
-    choose(tab, "Start a new series…")
+    tab.click("Start my own")
     tab.click(item)
   } else if item.is_empty() {
     tab.hide()
@@ -131,8 +131,9 @@ test "a tab that has missed a save shows and gives out just what a fresh one doe
   set_time_limit(120s)
   item = each("", "Download a backup", "Export to a calendar", "Back it up first")
   var series = fixture.evenings()
+  series.is_example = true
+  stale = fixture.open_with(series, ada)
   _ = series.change_master(:revise(0, "Publicity", 14))
-  stale = open_evenings(ada)
   fixture.save_unheard(stale, series)
   expect outcome(stale, item) == outcome(fixture.open_with(series, ada, browser: "laptop"), item)
 }
@@ -143,9 +144,14 @@ fn exported_ids(tab: BrowserTab) -> List<Text> {
   file.text().lines().filter_map(line => line.strip_prefix("UID:")).map(id => "{id}")
 }
 
-fn start_own(tab: BrowserTab) {
-  choose(tab, "Start a new series…")
-  tab.click("Keep the master outline and the closed days")
+fn start_with_master(tab: BrowserTab) {
+  if tab.is_visible("Start my own") {
+    tab.click("Start my own")
+  } else {
+    choose(tab, "Start a new series…")
+  }
+
+  tab.click(css("dialog [type=checkbox]"))
   tab.click("Start")
   tab.click("Add events")
   tab.click("Add")
@@ -153,7 +159,7 @@ fn start_own(tab: BrowserTab) {
 
 test "two people's series don't overwrite each other in the calendar that they share" {
   (mine, yours) = (open_tab("/"), open_tab("/", browser: "laptop"))
-  for tab in [mine, yours] { start_own(tab) }
+  for tab in [mine, yours] { start_with_master(tab) }
   taken = exported_ids(mine)
   expect taken.size == 15 and not exported_ids(yours).any(id => taken.has(id))
 }
@@ -163,7 +169,12 @@ type Origin = example | started | started_after_restoring
 fn series_from(origin: Origin, browser: Str) -> BrowserTab {
   tab = open_tab("/", browser: browser)
   if origin == :started_after_restoring { restore(tab, json.encode(fixture.evenings()).bytes) }
-  if origin == :example { tab.click("Hide this note") } else { start_own(tab) }
+  if origin == :example { tab.click("Hide this note") } else { start_with_master(tab) }
+  if origin == :started_after_restoring {
+    fixture.open_series(tab, "Evenings")
+    fixture.delete_series(tab)
+  }
+
   tab
 }
 

@@ -129,3 +129,72 @@ test "a form for something new keeps its text when its series goes, and saves no
   open_series(other, "Story time")
   expect other.is_visible("Owls")
 }
+
+fn start(tab: BrowserTab, name: Str) {
+  choose(tab, "Start a new series…")
+  tab.type("Name", name)
+  tab.click("Start")
+}
+
+fn add_event(tab: BrowserTab, name: Str, date: Str) {
+  tab.click("Add events")
+  tab.type("Name", name)
+  tab.type("Date", date)
+  tab.click("Add")
+}
+
+test "a new series needs a name of its own, and its copy of the master is independent" {
+  set_time_limit(120s)
+  tab = open_two_series(ada)
+  tab.click("Posters")
+  fixture.remove_from_master(tab, "Posters")
+  tab.click("Checklists")
+  tab.click("Add a one-off task")
+  tab.type("Task", "Banner")
+  tab.click("Save")
+  start(tab, " story TIME ")
+  expect tab.is_visible("There's already a series called “Story time”.")
+
+  tab.type("Name", "Book club")
+  tab.click("Copy the master of “Evenings”")
+  tab.click("Start")
+  add_event(tab, "Cy", "2027-03-25")
+  tab.click("Checklists")
+  expect heading(tab) == ["Book club", "Cy"] and stamps(tab) == ["Thu Mar 11"]
+  expect tab.texts(css(".task.open .title")) == ["Publicity"]
+
+  fixture.edit_in_master(tab, "Publicity")
+  tab.type("Days", "7")
+  tab.click("Save")
+  tab.click("Checklists")
+  expect stamps(tab) == ["Thu Mar 18"]
+  open_series(tab, "Evenings")
+  expect titles(tab) == ["Publicity", "Posters", "Banner"] and stamps(tab)[0] == "Thu Mar 4"
+}
+
+test "Start my own is only offered, or carried out, while the example is the only series" {
+  set_time_limit(120s)
+  (tab, other) = (open_tab(week), open_tab(week))
+  tab.click("Start my own")
+  start(other, "Book club")
+  expect other.is_visible("What has to happen before each event?")
+  tab.click("Start")
+  expect tab.has_text(css("dialog .alert"), "another tab")
+  tab.click("Cancel")
+  expect not tab.is_visible("Start my own") and fixture.saved_library(tab).series.size == 2
+  fixture.delete_series(other)
+  expect tab.is_visible("Start my own")
+}
+
+test "a form doesn't save into a series that was started after its own was undone" {
+  set_time_limit(120s)
+  other = open_two_series(week)
+  start(other, "Book club")
+  tab = open_tab(dates)
+  open_series(tab, "Book club")
+  tab.click("Add events")
+  other.click("Undo")
+  start(other, "Book club")
+  tab.click("Add")
+  expect tab.texts(css("dialog .alert")) == ["That series is no longer there."]
+}
