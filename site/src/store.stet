@@ -51,6 +51,7 @@ pub live series = find(@linked) else find(@choice.value?.id) else @library.first
 pub live lost_name: Text? = if find(@lost?.id) is none { @lost?.name } else { none }
 pub live events = @series.events_by_date()
 pub live items = agenda.all_items(@series)
+pub live occasions = agenda.occasions(@library)
 pub live has_save_failed = @slot.has_failed
 
 live is_old_unreadable =

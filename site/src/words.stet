@@ -34,6 +34,11 @@ pub fn all_series(library: Library) -> Text {
   if library.series.size == 1 { "“{library.first().name}”" } else { "{library.series.size} series" }
 }
 
+// Such as "Ada, of Evenings", or just "Ada" if the series needs no naming.
+pub fn event_of(event: Event, series_name: Text?) -> Text {
+  if series_name is some(name) { "{event_name(event)}, of {name}" } else { event_name(event) }
+}
+
 pub fn day_count(count: Int) -> Text { count.with_noun("day", "days") }
 
 pub fn countdown(day: Day, today: Day) -> Text {

@@ -1,11 +1,12 @@
-// Combines every event's checklist into one list.
+// Combines every event's checklist into one list, for one series or for them all.
 import ./checklist { Row }
 import ./days { Day }
 import ./event { Event }
+import ./library { Library }
 import ./outline { EventId, TaskId }
-import ./series { Series }
+import ./series { Series, SeriesId }
 
-pub data Item { event: EventId, row: Row }
+pub data Item { series: SeriesId, event: EventId, event_day: Day, row: Row }
 
 // This reads the row itself, so that a slip in its `status` can't change what's claimed.
 spec fn is_to_do(row: Row) -> Bool {
@@ -15,6 +16,7 @@ spec fn is_to_do(row: Row) -> Bool {
 fn items_of(series: Series, event: Event) -> List<Item> {
   // Each task that's to do or done is there once, unless the event has been put away.
   claim every item in result { item.event == event.id and series.rows(event).has(item.row) }
+  claim every item in result { item.series == series.id and item.event_day == event.day }
   claim every id: TaskId { result.count(item => item.row.task.id == id) <= 1 }
   claim every row in series.rows(event) {
     result.any(item => item.row == row)
@@ -23,7 +25,7 @@ fn items_of(series: Series, event: Event) -> List<Item> {
 
   if event.is_put_away { return [] }
   wanted = series.rows(event).filter(row => row.status() is :open | :done)
-  wanted.map(row => Item { event: event.id, row })
+  wanted.map(row => Item { series: series.id, event: event.id, event_day: event.day, row })
 }
 
 // Returns all that's to do or done, by deadline. On any one day, the sooner event comes first.
@@ -33,6 +35,32 @@ pub fn all_items(series: Series) -> List<Item> {
 
   items = series.events_by_date().flat_map(event => items_of(series, event))
   items.sorted_by(item => item.row.due)
+}
+
+// Returns every series' items, by deadline. On any one day the sooner event comes first, and then
+// the series that was added first.
+pub fn combined_items(library: Library) -> List<Item> {
+  claim is_permutation(result, library.series.values().flat_map(series => all_items(series)))
+  claim every at in 1..result.size {
+    (result[at - 1].row.due, result[at - 1].event_day) <= (result[at].row.due, result[at].event_day)
+  }
+
+  var items = List<Item>()
+  for _, series in library.series { items.append(all_items(series)) }
+  items.sorted_by(item => (item.row.due, item.event_day))
+}
+
+// An event, among those of several series.
+pub data Occasion { series: SeriesId, event: Event }
+
+// Returns every series' events, by date. On any one date, the series that was added first leads.
+pub fn occasions(library: Library) -> List<Occasion> {
+  var found = List<Occasion>()
+  for id, series in library.series {
+    for _, event in series.events { found.push(Occasion { series: id, event }) }
+  }
+
+  found.sorted_by(it => it.event.day)
 }
 
 // `carried_over` has the unfinished tasks from earlier weeks, if this is the present week.

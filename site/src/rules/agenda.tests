@@ -55,3 +55,19 @@ test "a past event is under way until its last task is done" {
   expect is_under_way(series, series.events_by_date()[0], day("2027-01-21"))
   expect not is_under_way(series, series.events_by_date()[0], day("2027-01-22"))
 }
+
+test "on one day the sooner event's tasks come first, and then the series that was added first" {
+  var library = helpers.two_series()
+  library.start("club", "A book club")
+  for id in ["club", helpers.story_time] {
+    library.change(id, it => {
+      owls = it.add_event(day("2027-03-18"), "Owls")
+      _ = it.add_one_off(owls, none, "Signs", 14)
+    })
+  }
+
+  due = combined_items(library).filter(item => item.row.due == day("2027-03-04"))
+  expect due.map(item => "{item.series} {item.row.task.title}")
+    == ["story-time Posters", "evenings Publicity", "story-time Signs", "club Signs"]
+  expect occasions(library).map(it => it.series) == ["story-time", "evenings", "story-time", "club"]
+}

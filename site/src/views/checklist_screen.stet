@@ -33,7 +33,11 @@ pub view ChecklistScreen(wanted: EventId?) {
   }
 
   if @shown is some(event) {
-    <EventCards events={store.events} current={event.id}/>
+    <EventCards
+      occasions={store.occasions.filter(it => it.series == store.series.id)}
+      home={store.series}
+      current={event.id}
+    />
     <Checklist event={event} key={event.id}/>
   } else {
     <div class="empty">

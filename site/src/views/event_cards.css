@@ -8,9 +8,9 @@
   scrollbar-width: thin;
 }
 
-.cards li { flex: 1 0 13rem; min-width: 0; max-width: 22rem; margin: 0; }
+.cards li { display: grid; grid-template-columns: minmax(0, 1fr); flex: 1 0 13rem; min-width: 0; max-width: 22rem; margin: 0; }
 
-.cards .more { display: grid; flex: 0 0 6.5rem; }
+.cards .more { flex: 0 0 6.5rem; }
 
 .more button {
   display: grid;
@@ -25,6 +25,7 @@
 
 .event-card {
   display: grid;
+  align-content: space-between;
   gap: 0.375rem;
   padding: 0.75rem 1rem;
   border: 1px solid var(--border);

@@ -20,6 +20,7 @@
 .task { display: flex; align-items: center; justify-content: space-between; gap: 0.75rem; margin: 0; }
 .quiet { margin: 0; padding-block: 0.55rem; color: var(--muted-foreground); }
 .for { color: var(--tint); font-weight: 600; text-decoration: none; }
+.of { color: var(--foreground); font-weight: 500; }
 .for:hover { text-decoration: underline; }
 
 .night {
@@ -35,6 +36,9 @@
   text-decoration: none;
   overflow-wrap: anywhere;
 }
+
+.night :global(svg) { flex: none; }
+.night small { display: block; color: inherit; font: 500 0.8125rem var(--font-sans); }
 
 @media (max-width: 40rem) {
   .day:has(.task, .night) { grid-template-columns: minmax(0, 1fr); }

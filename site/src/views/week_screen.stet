@@ -1,7 +1,7 @@
-// The combined list: what every event needs in one week.
+// The combined list: what every event of every series needs in one week.
 import icons { Icon }
 import locale
-import ../rules/agenda { Item }
+import ../rules/agenda { Item, Occasion }
 import ../rules/days { Day }
 import ../store
 import ../words
@@ -14,10 +14,15 @@ pub type WeekOffset = Int where -9999 <= it <= 9999
 
 pub view WeekScreen(offset: WeekOffset) {
   live first = days.start_of_week(store.today, locale.first_weekday()) + 7 * offset
-  live week = agenda.week(store.items, @first, store.today)
-  live active = store.events.filter(event => agenda.is_under_way(store.series, event, store.today))
+  live items = agenda.combined_items(store.library)
+  live occasions = store.occasions
+  live week = agenda.week(@items, @first, store.today)
+  live active = @occasions.filter(it => {
+    store.library.series.get(it.series) is some(series)
+      and agenda.is_under_way(series, it.event, store.today)
+  })
 
-  <EventCards events={@active}/>
+  <EventCards occasions={@active} home={store.series}/>
   <article class="sheet">
     <header>
       <hgroup>
@@ -33,7 +38,11 @@ pub view WeekScreen(offset: WeekOffset) {
       </section>
     }
     for day in @first..(@first + 7) {
-      <DayList day={day} items={@week.due.filter(item => item.row.due == day)}/>
+      <DayList
+        day={day}
+        occasions={@occasions.filter(it => it.event.day == day)}
+        items={@week.due.filter(item => item.row.due == day)}
+      />
     }
   </article>
 }
@@ -68,9 +77,8 @@ view WeekLinks(offset: WeekOffset) {
   </div>
 }
 
-view DayList(day: Day, items: [Item]) {
+view DayList(day: Day, occasions: [Occasion], items: [Item]) {
   live is_closed = store.library.closed.is_closed(day)
-  live event = store.series.event_on(day)
 
   <section class="day" class.closed={@is_closed} class.today={day == store.today}>
     <h2>
@@ -78,15 +86,20 @@ view DayList(day: Day, items: [Item]) {
       if day == store.today { " " <span class="badge primary">"Today"</span> }
     </h2>
     <div>
-      if @event is some(night) {
-        <a class="night tint-{night.id % 6}" href={addresses.checklist(store.series.id, night.id)}>
+      for occasion in occasions key occasion.series {
+        series = store.library.series.get(occasion.series) else continue
+        night = occasion.event
+        <a class="night tint-{night.id % 6}" href={addresses.checklist(series.id, night.id)}>
           <Icon name={icons.sparkles}/>
-          {words.event_name(night)}
+          <span>
+            {words.event_name(night)}
+            if store.name_if_needed(series) is some(name) { " " <small>{name}</small> }
+          </span>
         </a>
       }
       if @is_closed {
         <p class="quiet">{words.closed_because(store.library.closed, day)}</p>
-      } else if items.is_empty() and @event is none {
+      } else if items.is_empty() and occasions.is_empty() {
         <p class="quiet">"Nothing due"</p>
       }
       <Items items={items}/>
@@ -96,28 +109,31 @@ view DayList(day: Day, items: [Item]) {
 
 view Items(items: [Item], is_carried_over: Bool = false) {
   <ul tabindex="-1">
-    for item in items key (item.event, item.row.task.id) {
-      event = store.series.events.get(item.event) else continue
-      (row, name) = (item.row, words.event_name(event))
+    for item in items key (item.series, item.event, item.row.task.id) {
+      series = store.library.series.get(item.series) else continue
+      event = series.events.get(item.event) else continue
+      (row, series_name) = (item.row, store.name_if_needed(series))
+      label = "{row.task.title}, for {words.event_of(event, series_name)}"
       <li class="task {row.status().name} tint-{event.id % 6}">
         <div class="about">
           <Tick
-            series={store.series}
+            series={series}
             event={event}
             row={row}
-            label="{row.task.title}, for {name}"
+            label={label}
             ticked_notice={if is_carried_over { "Ticked “{row.task.title}”." } else { "" }}
           />
           <div>
-            <Title series={store.series} event_id={event.id} row={row} label="{row.task.title}, for {name}"/>
+            <Title series={series} event_id={event.id} row={row} label={label}/>
             <div class="remarks">
-              <a class="remark for" href={addresses.checklist(store.series.id, event.id)}>
-                "{name}, {words.month_and_day(event.day)}"
+              <a class="remark for" href={addresses.checklist(series.id, event.id)}>
+                "{words.event_name(event)}, {words.month_and_day(event.day)}"
               </a>
-              if store.series.outline.parent_of(row.task.id) is some(parent) {
+              if series_name is some(name) { <span class="remark of">{name}</span> }
+              if series.outline.parent_of(row.task.id) is some(parent) {
                 <span class="remark">"Part of “{parent.title}”"</span>
               }
-              <Remarks series={store.series} event_id={event.id} row={row}/>
+              <Remarks series={series} event_id={event.id} row={row}/>
             </div>
           </div>
         </div>

@@ -1,4 +1,6 @@
 import test_tabs { BrowserTab, css, open_blank_tab, open_tab, wait }
+import ../rules/helpers
+import ../rules/library { Library }
 import ./fixture { ada, open_evenings, titles, week }
 
 with test_tabs
@@ -67,4 +69,65 @@ test "unticking a task that has left the master says where it went, as its check
   expect tab.is_visible("“Posters” has gone, since it's no longer in the master.")
   tab.click("Undo that")
   expect tab.is_checked("Posters, for Ada")
+}
+
+test "the week combines every series, and each card and task names its own" {
+  tab = fixture.open_two_series(week)
+  expect subtitle(tab) == "Feb 28 to Mar 6 · 3 tasks to do"
+  expect tab.texts(css(".day:has(.task) h2")) == ["Tue Mar 2", "Thu Mar 4"]
+  expect titles(tab) == ["Posters", "Posters", "Publicity"]
+  expect tab.texts(css(".for")) == ["Ada, Mar 18", "Bears, Mar 5", "Ada, Mar 18"]
+  expect tab.texts(css(".of")) == ["Evenings", "Story time", "Evenings"]
+  expect tab.texts(css(".event-card :is(strong, .series-name)"))
+    == ["Bears", "Story time", "Ada", "Evenings"]
+  expect tab.texts(css(".night")) == ["Bears Story time"]
+}
+
+test "the overdue part has every series' tasks" {
+  tab = fixture.open_two_series(week)
+  tab.close()
+  wait(168h)
+  later = open_tab(week)
+  expect later.texts(css(".carried-over .of")) == ["Evenings", "Story time", "Evenings"]
+  expect subtitle(later) == "Mar 7 to Mar 13 · 3 tasks to do"
+}
+
+test "a tick, a form and a link act on the task's own series, whichever is open" {
+  tab = fixture.open_two_series(week)
+  tab.click("Change Posters, for Bears, of Story time")
+  expect tab.is_visible("1 day before the event")
+  tab.type("Note", "Big print")
+  tab.click("Save")
+  tab.click("Posters, for Bears, of Story time")
+  expect tab.texts(css(".event-card small span")) == ["1 of 1 done", "0 of 2 done"]
+  expect fixture.saved_library(tab).first() == helpers.two_series().first()
+  tab.click(css(".for", text: "Bears, Mar 5"))
+  expect tab.title() == "Checklists · Story time" and tab.is_visible("Big print")
+}
+
+test "another series' one-off task can be renamed from the week" {
+  var library = helpers.two_series()
+  library.change(helpers.story_time, it => _ = it.add_one_off(0, none, "Rug", 0))
+  tab = fixture.open_library(library, week)
+  tab.click("Change Rug, for Bears, of Story time")
+  tab.click("Name and timing…")
+  tab.type("Task", "Mat")
+  tab.click("Save")
+  expect titles(tab) == ["Posters", "Posters", "Publicity", "Mat"]
+}
+
+test "a note outlasts its series' deletion, and can be saved once that's undone" {
+  tab = fixture.open_two_series(week)
+  other = open_tab(week)
+  tab.click("Change Posters, for Bears, of Story time")
+  tab.type("Note", "Big print")
+  fixture.open_series(other, "Story time")
+  fixture.delete_series(other)
+  tab.click("Save")
+  expect tab.is_visible("That series is no longer there.") and tab.value("Note") == "Big print"
+  expect fixture.saved_library(tab) == Library(helpers.two_series().first())
+  expect subtitle(other) == "Feb 28 to Mar 6 · 2 tasks to do"
+  other.click("Undo")
+  tab.click("Save")
+  expect other.texts(css(".task:has(.note) :is(.for, .note)")) == ["Bears, Mar 5", "Big print"]
 }
