@@ -6,6 +6,7 @@ import widgets/shortcuts
 import widgets/toasts
 import widgets/tooltips
 import ./rules/outline { EventId }
+import ./rules/series { SeriesId }
 import ./store
 import ./views/checklist_screen { ChecklistScreen }
 import ./views/closed_days_panel { ClosureDialog }
@@ -31,11 +32,15 @@ const commands: List<shortcuts.Command<store.Direction>> = [
 ]
 
 // The screen is named in the query and not the path, so that any host can serve it after a reload.
-view Page(show: Screen = :week, week: WeekOffset = 0, event: EventId? = none) at "/" {
-  <title>"{show.label} · {store.series.name}"</title>
+view Page(show: Screen = :week, week: WeekOffset = 0, only: SeriesId? = none, event: EventId? = none) at "/" {
+  // This is the series that the screen is about, or none for a week that combines several.
+  live is_combined = show == :week and store.library.series.size > 1
+  live subject = if @is_combined { store.find(only) } else { store.series }
+
+  <title>"{show.label} · {@subject?.name else "All series"}"</title>
   <Frame current={show}>
     match show {
-      :week => <WeekScreen offset={week}/>
+      :week => <WeekScreen offset={week} only={only}/>
       :checklists => <ChecklistScreen wanted={event} key={store.series.id}/>
       :master => <MasterScreen key={store.series.id}/>
       :dates => <DatesScreen/>

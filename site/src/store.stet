@@ -95,7 +95,7 @@ fn read_again() {
   @slot.read_again()
 }
 
-fn find(id: SeriesId?) -> Series? { @library.series.get(try id) }
+pub fn find(id: SeriesId?) -> Series? { @library.series.get(try id) }
 
 pub fn open(id: SeriesId) {
   chosen = find(id) else return

@@ -7,7 +7,7 @@
 //         Design (5)     Feb 26                Mar 6, from the 7th
 //     Chairs (0)         Mar 18                Mar 25
 import json
-import test_tabs { BrowserTab, css, open_tab, role }
+import test_tabs { BrowserTab, css, open_tab }
 import ../rules/closed_days { Closure }
 import ../rules/helpers { day, today }
 import ../rules/library { Library }
@@ -70,7 +70,7 @@ pub fn open_two_series(address: Str) -> BrowserTab { open_library(helpers.two_se
 
 pub fn open_series(tab: BrowserTab, name: Str) {
   tab.click("Open series")
-  tab.click(role(:option, name))
+  tab.click(css(".series-choices [role=option]", text: name))
 }
 
 pub fn choose(tab: BrowserTab, item: Str) {

@@ -1,8 +1,10 @@
 // The combined list: what every event of every series needs in one week.
 import icons { Icon }
 import locale
+import router
 import ../rules/agenda { Item, Occasion }
 import ../rules/days { Day }
+import ../rules/series { SeriesId }
 import ../store
 import ../words
 import ./addresses
@@ -12,24 +14,41 @@ import ./task_parts { Remarks, Stamp, Tick, Title }
 // How many weeks from the present one.
 pub type WeekOffset = Int where -9999 <= it <= 9999
 
-pub view WeekScreen(offset: WeekOffset) {
+// `only` is the series that the week is narrowed to.
+pub view WeekScreen(offset: WeekOffset, only: SeriesId?) {
   live first = days.start_of_week(store.today, locale.first_weekday()) + 7 * offset
-  live items = agenda.combined_items(store.library)
-  live occasions = store.occasions
+  live has_several = store.library.series.size > 1
+  live narrowed = if @has_several { store.find(only) } else { none }
+  live items = if @narrowed is some(series) {
+    agenda.all_items(series)
+  } else {
+    agenda.combined_items(store.library)
+  }
+
+  live occasions = store.occasions.filter(it => @narrowed is none or only == it.series)
   live week = agenda.week(@items, @first, store.today)
   live active = @occasions.filter(it => {
     store.library.series.get(it.series) is some(series)
       and agenda.is_under_way(series, it.event, store.today)
   })
 
-  <EventCards occasions={@active} home={store.series}/>
+  if only is some(id) and not store.library.series.has(id) {
+    <p class="alert" role="status">
+      "The series that this week was narrowed to is no longer there, so it shows all that's left."
+    </p>
+  }
+  if @has_several { <Narrowing offset={offset} only={@narrowed?.id}/> }
+  <EventCards occasions={@active} home={@narrowed else store.series}/>
   <article class="sheet">
     <header>
       <hgroup>
-        <h1>{heading(offset)}</h1>
+        <h1>
+          {heading(offset)}
+          if @narrowed is some(series) { " " <span class="only">{series.name}</span> }
+        </h1>
         <p class="summary">"{words.day_range(@first, @first + 6)} · {summary(@week)}"</p>
       </hgroup>
-      <WeekLinks offset={offset}/>
+      <WeekLinks offset={offset} only={@narrowed?.id}/>
     </header>
     if not @week.carried_over.is_empty() {
       <section class="day carried-over">
@@ -63,15 +82,29 @@ fn summary(week: agenda.Week) -> Text {
   if left == 0 { "All done" } else { "{left.with_noun("task", "tasks")} to do" }
 }
 
-view WeekLinks(offset: WeekOffset) {
+view Narrowing(offset: WeekOffset, only: SeriesId?) {
+  fn narrow(id: SeriesId) {
+    router.step(addresses.week(offset, if id.is_empty() { none } else { id }))
+  }
+
+  <label class="narrowing">
+    "Show"
+    <select value={only else ""} on.change={narrow(value)}>
+      <option value="">"All series"</option>
+      for id, series in store.library.series { <option value={id}>{series.name}</option> }
+    </select>
+  </label>
+}
+
+view WeekLinks(offset: WeekOffset, only: SeriesId?) {
   <div class="row tools">
     if offset != 0 {
-      <a class="button ghost" href="?show=week">"Today"</a>
+      <a class="button ghost" href={addresses.week(0, only)}>"Today"</a>
     }
-    <a class="button icon" aria-label="Earlier week" href="?show=week&week={offset - 1}">
+    <a class="button icon" aria-label="Earlier week" href={addresses.week(offset - 1, only)}>
       <Icon name={icons.chevron_left}/>
     </a>
-    <a class="button icon" aria-label="Later week" href="?show=week&week={offset + 1}">
+    <a class="button icon" aria-label="Later week" href={addresses.week(offset + 1, only)}>
       <Icon name={icons.chevron_right}/>
     </a>
   </div>

@@ -131,3 +131,34 @@ test "a note outlasts its series' deletion, and can be saved once that's undone"
   tab.click("Save")
   expect other.texts(css(".task:has(.note) :is(.for, .note)")) == ["Bears, Mar 5", "Big print"]
 }
+
+test "the week can be narrowed to one series, which lasts from week to week and is printed" {
+  set_time_limit(120s)
+  tab = fixture.open_two_series(week)
+  tab.type("Show", "Story time")
+  expect subtitle(tab) == "Feb 28 to Mar 6 · 1 task to do" and tab.title() == "Week · Story time"
+  expect tab.texts(css(".event-card strong")) == ["Bears"]
+  for _ in 0..2 { tab.click("Later week") }
+  expect tab.texts(css("h1")) == ["In 2 weeks Story time"] and tab.count(css(".night")) == 0
+  tab.click("Earlier week")
+  tab.click(css("a", text: "Today"))
+  expect tab.texts(css(".for")) == ["Bears, Mar 5"]
+  tab.set_printing(true)
+  expect tab.texts(css("h1")) == ["This week Story time"] and not tab.is_visible("Show")
+  tab.set_printing(false)
+  tab.type("Show", "All series")
+  expect subtitle(tab) == "Feb 28 to Mar 6 · 3 tasks to do" and tab.title() == "Week · All series"
+}
+
+test "a narrowed week adds events to its own series, and says if that has gone" {
+  tab = fixture.open_two_series("/?only=story-time")
+  tab.click("Add events")
+  expect tab.texts(css("dialog .series-name")) == ["Story time"]
+  tab.click("Add")
+  expect tab.texts(css(".event-card strong")) == ["Bears", "Apr 2 event"]
+  other = open_tab(week)
+  fixture.open_series(other, "Story time")
+  fixture.delete_series(other)
+  expect tab.has_text(css("main > .alert"), "no longer there")
+    and titles(tab) == ["Posters", "Publicity"]
+}
