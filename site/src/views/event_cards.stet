@@ -25,7 +25,7 @@ pub view EventCards(occasions: [Occasion], home: Series, current: EventId? = non
       series = store.library.series.get(occasion.series) else continue
       event = occasion.event
       <li id={if series.id == home.id { "card-{event.id}" }}>
-        <Card series={series} event={event} is_current={current == event.id}/>
+        <Card series={series} event={event} is_current={current == event.id} names_series={current is none}/>
       </li>
     }
     <li class="more">
@@ -36,7 +36,7 @@ pub view EventCards(occasions: [Occasion], home: Series, current: EventId? = non
   </ul>
 }
 
-view Card(series: Series, event: Event, is_current: Bool) {
+view Card(series: Series, event: Event, is_current: Bool, names_series: Bool) {
   live rows = series.rows(event)
   live progress = checklist.progress(@rows)
   live late = if event.is_put_away { 0 } else { @rows.count(row => row.is_overdue(store.today)) }
@@ -54,7 +54,7 @@ view Card(series: Series, event: Event, is_current: Bool) {
       </b>
     </span>
     <strong>{words.event_name(event)}</strong>
-    <SeriesName series={series}/>
+    if names_series { <SeriesName series={series}/> }
     <progress aria-hidden="true" value={@progress.done} max={max(@progress.total, 1)}></progress>
     <small>
       <span>"{@progress.done} of {@progress.total} done"</span>
