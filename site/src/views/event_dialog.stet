@@ -86,7 +86,10 @@ view NewEvents(series: Series, day: Day) {
     if @pattern != :once {
       <label>"How many" <input type="number" inputmode="numeric" value={edit @count}/></label>
     }
-    if @planned is some(dates) { <PlannedDates series={series} dates={dates}/> }
+    if @planned is some(dates) {
+      <PlannedDates series={series} dates={dates}/>
+      <SharedDates series={series} dates={dates}/>
+    }
   </FormDialog>
 }
 
@@ -102,6 +105,15 @@ view PlannedDates(series: Series, dates: [ChosenDay]) {
       }
     }
   </div>
+}
+
+// Points out the other series' events on these dates.
+view SharedDates(series: Series, dates: [ChosenDay]) {
+  for shared in store.occasions key (shared.series, shared.event.id) {
+    if shared.series == series.id or not dates.has(shared.event.day) { continue }
+    name = words.event_of(shared.event, store.find(shared.series)?.name)
+    <p class="remark moved shared">"{words.short_date(shared.event.day)} also has {name}."</p>
+  }
 }
 
 view ExistingEvent(series: Series, event: Event) {
@@ -147,5 +159,6 @@ view ExistingEvent(series: Series, event: Event) {
       <button type="button" class="ghost danger" on.click={delete()}>"Delete"</button>
     }
     <NameAndDate name={edit @name} date={edit @date}/>
+    if days.chosen(@date) is some(day) { <SharedDates series={series} dates={[day]}/> }
   </FormDialog>
 }

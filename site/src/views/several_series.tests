@@ -198,3 +198,28 @@ test "a form doesn't save into a series that was started after its own was undon
   tab.click("Add")
   expect tab.texts(css("dialog .alert")) == ["That series is no longer there."]
 }
+
+test "two series can share a date, which the forms point out, but one series can't" {
+  tab = open_two_series(bears)
+  tab.click("Change event")
+  expect tab.count(css(".shared")) == 0
+  tab.type("Date", "2027-03-18")
+  expect tab.texts(css(".shared")) == ["Thu Mar 18 also has Ada, of Evenings."]
+  tab.click("Cancel")
+
+  tab.click("Add events")
+  tab.type("Name", "Owls")
+  tab.type("Date", "2027-03-18")
+  expect tab.texts(css(".shared")) == ["Thu Mar 18 also has Ada, of Evenings."]
+  tab.click("Add")
+  add_event(tab, "Foxes", "2027-03-18")
+  expect tab.is_visible("There's already an event on that date.")
+
+  tab.visit("/?week=2")
+  expect tab.texts(css(".day:has(.task, .night) :is(h2, .title, .for, .night)"))
+    == ["Wed Mar 17", "Posters", "Owls, Mar 18", "Thu Mar 18", "Ada Evenings", "Owls Story time"]
+  fixture.set_date(tab, "Posters, for Owls, of Story time", "2027-03-04")
+  tab.click("Week")
+  expect tab.texts(css(".day:has(.task + .task) :is(h2, .for)"))
+    == ["Thu Mar 4", "Bears, Mar 5", "Ada, Mar 18", "Owls, Mar 18"]
+}
