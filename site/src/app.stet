@@ -37,6 +37,11 @@ view Page(show: Screen = :week, week: WeekOffset = 0, only: SeriesId? = none, ev
   live is_combined = show == :week and store.library.series.size > 1
   live subject = if @is_combined { store.find(only) } else { store.series }
 
+  task tell_the_store {
+    restart on @subject?.id
+    store.set_on_screen(@subject?.id)
+  }
+
   <title>"{show.label} · {@subject?.name else "All series"}"</title>
   <Frame current={show}>
     match show {

@@ -97,10 +97,11 @@ fn read_again() {
 
 pub fn find(id: SeriesId?) -> Series? { @library.series.get(try id) }
 
+// Opening the series that has stood in for a lost one stops the tab from reporting that.
 pub fn open(id: SeriesId) {
   chosen = find(id) else return
   @lost = none
-  if id != @series.id and router.query("show") == "checklists" { leave_event() }
+  if router.query("show") == "checklists" and @linked != id { leave_event() }
   @choice.set(Choice { id, name: chosen.name })
 }
 
@@ -108,7 +109,8 @@ fn leave_event() { router.replace("?show={router.query("show") else "week"}") }
 
 pub fn dismiss_loss() { @lost = none }
 
-// Whichever series is open becomes the choice, so a tab doesn't jump back when Undo restores another.
+// Whichever series is open becomes the choice, so a tab doesn't jump back when Undo restores
+// another.
 task keep_the_choice {
   restart on @linked, @series.id, @series.name
 
@@ -181,7 +183,15 @@ action offer_undo(notice: Text) {
   if await toasts.show_with_button(notice, "Undo that") { step(:back) }
 }
 
-pub type Direction = back | forward
+pub table Direction | button: Str {
+  back              | "Undo"
+  forward           | "Redo"
+}
+
+// The series that the screen is about, if it's about one. Undo names any other that it changes.
+var on_screen: SeriesId? = none
+
+pub fn set_on_screen(id: SeriesId?) { @on_screen = id }
 
 pub fn undo_or_redo(direction: Direction) {
   offer_undo.stop()
@@ -196,7 +206,14 @@ fn step(direction: Direction) {
     :forward => @history.redo(edit value)
   }
 
-  if has_moved { @slot.set(value) }
+  if not has_moved { return }
+  if words.undone(direction.button, @library, value, @on_screen) is some(notice) {
+    toasts.show(notice)
+  }
+
+  was_open = copy @series.id
+  @slot.set(value)
+  if @series.id != was_open { open(@series.id) }
 }
 
 // After another tab has saved, going back to one of this tab's versions would erase its work.

@@ -1,5 +1,6 @@
 import json
 import test_tabs { TabStorageArea, css, open_tab }
+import ./rules/helpers
 import ./views/fixture { ada, open_evenings, titles, week }
 
 with test_tabs
@@ -89,4 +90,54 @@ test "if what an earlier version saved can't be read, the page says so and leave
   expect tab.has_text(css("main > .alert"), "can't be read")
   tab.click("Buy refreshments")
   expect tab.count(css("main > .alert")) == 0 and tab.stored(area, "series") == "nonsense"
+}
+
+test "Undo is one history, and says which series it changed if that isn't on the screen" {
+  set_time_limit(120s)
+  tab = fixture.open_two_series(week)
+  tab.click("Posters, for Bears, of Story time")
+  fixture.remove_from_master(tab, "Posters")
+  tab.click("Checklists")
+  expect titles(tab) == ["Publicity"]
+  fixture.open_series(tab, "Story time")
+  tab.click("Master")
+  expect tab.texts(css(".outline .title")) == ["Posters"]
+
+  tab.click("Undo")
+  expect tab.is_visible("Undo changed “Evenings”.") and tab.title() == "Master · Story time"
+  tab.click("Checklists")
+  expect tab.is_checked("Posters")
+  fixture.open_series(tab, "Evenings")
+  expect titles(tab) == ["Publicity", "Posters"]
+}
+
+test "a week that's narrowed to another series doesn't show the open one" {
+  tab = fixture.open_two_series(ada)
+  tab.click("Posters")
+  tab.click("Undo")
+  expect tab.count(css(".toast")) == 0
+  tab.click("Week")
+  tab.type("Show", "Story time")
+  tab.click("Redo")
+  expect tab.is_visible("Redo changed “Evenings”.")
+}
+
+test "starting a series, deleting one and closing a day can all be undone" {
+  set_time_limit(120s)
+  tab = fixture.open_two_series(fixture.dates)
+  tab.click("Closed every Friday")
+  fixture.delete_series(tab)
+  fixture.choose(tab, "Start a new series…")
+  tab.click("Start")
+  for notice in [
+    "Undo removed “My events”.",
+    "Undo brought back “Evenings”.",
+    "Undo changed the closed days, for every series.",
+  ] {
+    tab.click("Undo")
+    expect tab.is_visible(notice) and tab.title() == "Master · Story time"
+  }
+
+  saved = fixture.saved_library(tab)
+  expect json.encode(saved) == json.encode(helpers.two_series())
 }

@@ -4,9 +4,10 @@ import ./rules/checklist { Row }
 import ./rules/closed_days { ClosedDays }
 import ./rules/days { Day }
 import ./rules/event { Event, Mark }
-import ./rules/library { Library }
+import ./rules/library { Library, differences }
 import ./rules/outline { Lead, Outline, TaskId }
 import ./rules/refusal { Refusal }
+import ./rules/series { SeriesId }
 
 pub fn month_and_day(day: Day) -> Text { locale.date(days.to_date(day), :month_and_day) }
 
@@ -88,6 +89,22 @@ pub fn closed_because(closed: ClosedDays, day: Day) -> Text {
 pub fn from_event(days_before: Int) -> Text {
   if days_before == 0 { return "On the day" }
   "{day_count(days_before.abs())} {if days_before > 0 { "out" } else { "after" }}"
+}
+
+fn quoted(names: [Text]) -> Text { names.map(name => "“{name}”").join(", ") }
+
+// Says what Undo or Redo has done, apart from changing the series that's on the screen.
+pub fn undone(button: Str, before: Library, after: Library, on_screen: SeriesId?) -> Text? {
+  found = differences(before, after, on_screen)
+  var parts = List<Text>()
+  if not found.added.is_empty() { parts.push("brought back {quoted(found.added)}") }
+  if not found.removed.is_empty() { parts.push("removed {quoted(found.removed)}") }
+  if not found.changed.is_empty() { parts.push("changed {quoted(found.changed)}") }
+  if before.closed != after.closed and after.series.size > 1 {
+    parts.push("changed the closed days, for every series")
+  }
+
+  if parts.is_empty() { none } else { "{button} {parts.join(", and ")}." }
 }
 
 pub fn refused(reason: Refusal) -> Text {

@@ -139,3 +139,24 @@ pub fn Library.remove(edit self, id: SeriesId) fails Refusal {
   if @series.size == 1 { fail Refusal.only_series }
   @series.retain((other, _) => other != id)
 }
+
+// The names of the series in which two versions of a library differ.
+pub data Differences { added: List<Text>, removed: List<Text>, changed: List<Text> }
+
+// This leaves out the closed days, which belong to no one series, and any change to `ignored`.
+pub fn differences(before: Library, after: Library, ignored: SeriesId?) -> Differences {
+  var found = Differences { added: [], removed: [], changed: [] }
+  for id, was in before.series {
+    if not after.series.has(id) { found.removed.push(was.name) }
+  }
+
+  for id, now in after.series {
+    if before.series.get(id) is some(was) {
+      if ignored != id and was.counted_by(now.closed) != now { found.changed.push(now.name) }
+    } else {
+      found.added.push(now.name)
+    }
+  }
+
+  found
+}

@@ -209,6 +209,8 @@ pub fn Series.successor(self, name: Str, id: SeriesId, keeps_plan: Bool) -> Seri
   }
 }
 
+pub fn Series.counted_by(self, closed: ClosedDays) -> Series { Series { ..self, closed } }
+
 pub fn Series.events_by_date(self) -> List<Event> {
   claim is_permutation(result, @events.values())
   claim every at in 1..result.size { result[at - 1].day <= result[at].day }

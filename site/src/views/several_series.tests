@@ -80,6 +80,7 @@ test "a series is deleted once its name and events are confirmed, unless it's th
   expect tab.texts(css("dialog hgroup > *")) == ["Delete “Evenings”?", "It has 1 event"]
   tab.click("Delete")
   expect tab.is_visible("Deleted “Evenings”.") and heading(tab) == ["Bears"]
+  expect tab.count(css(".toast, .lost")) == 1
   tab.click("More")
   expect tab.is_disabled("Delete the series…")
 }
