@@ -1,6 +1,7 @@
-// Writes the events and their unfinished tasks as an iCalendar file (RFC 5545).
+// Writes every series' events and unfinished tasks as an iCalendar file (RFC 5545).
 import time
 import ./days { Day }
+import ./library { Library }
 import ./series { Series }
 
 const max_line_bytes = 75
@@ -8,9 +9,12 @@ const max_line_bytes = 75
 // An entry's id stays the same from one export to the next, so a calendar can update it.
 data Entry { id: Text, day: Day, summary: Text, note: Text = "" }
 
-pub fn write(series: Series, now: Moment) -> Text {
+pub fn write(library: Library, now: Moment) -> Text {
   var lines: List<Text> = ["BEGIN:VCALENDAR", "VERSION:2.0", "PRODID:-//Countdown//EN"]
-  for entry in entries(series) { lines.append(lines_of(entry, now)) }
+  for _, series in library.series {
+    for entry in entries(series) { lines.append(lines_of(entry, now)) }
+  }
+
   lines.push("END:VCALENDAR")
   lines.map(line => "{fold(line)}\r\n").join("")
 }

@@ -29,7 +29,7 @@ fn download_backup() {
 }
 
 fn download_calendar() {
-  Files.download(File([calendar_file.write(store.newest().first(), Clock.now())], "countdown.ics"))
+  Files.download(File([calendar_file.write(store.newest(), Clock.now())], "countdown.ics"))
 }
 
 pub view SeriesChooser() {

@@ -204,3 +204,9 @@ test "a backup with a number that the page can't work with is refused" {
     tab.click("Cancel")
   }
 }
+
+test "the calendar file covers every series, whichever is open" {
+  tab = fixture.open_two_series(ada)
+  expect exported_ids(tab).map(id => id.replace("countdown-", ""))
+    == ["0@evenings", "0-0@evenings", "0-1@evenings", "0@story-time", "0-0@story-time"]
+}
