@@ -101,7 +101,7 @@ pub fn find(id: SeriesId?) -> Series? { @library.series.get(try id) }
 pub fn open(id: SeriesId) {
   chosen = find(id) else return
   @lost = none
-  if router.query("show") == "checklists" and @linked != id { leave_event() }
+  if router.query("show") == "checklists" and (@linked else @series.id) != id { leave_event() }
   @choice.set(Choice { id, name: chosen.name })
 }
 

@@ -58,3 +58,18 @@ test "a backup with any one number changed is refused, or else can be worked on"
     }
   }
 }
+
+test "a backup whose series don't fit together is refused" {
+  saved = json.encode(helpers.two_series())
+  expect read_backup(saved) is not none
+  for (sound, edited) in [
+    (`"name":"Story time"`, `"name":" EVENINGS"`),
+    (`"id":"story-time"`, `"id":"evenings"`),
+    (`"calendar_id":"story-time"`, `"calendar_id":"evenings"`),
+    (`{"closed":{"weekdays":[]`, `{"closed":{"weekdays":[1]`),
+  ] {
+    expect read_backup(saved.replace(sound, edited)) is none
+  }
+
+  expect read_backup(`{"closed":{},"series":{}}`) is none
+}

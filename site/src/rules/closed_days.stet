@@ -30,6 +30,14 @@ pub fn ClosedDays.is_closed(self, day: Day) -> Bool {
   @weekdays.has(weekday(day)) or @closures.any(closure => closure.covers(day))
 }
 
+// Whether both close the same days, however they're listed and whatever the reasons.
+pub fn ClosedDays.agrees_with(self, other: ClosedDays) -> Bool {
+  (every each in 1..=7 { @weekdays.has(each) == other.weekdays.has(each) })
+    and ((@closures + other.closures).all(closure => {
+      every day in closure.first..=closure.last { @is_closed(day) == other.is_closed(day) }
+    }))
+}
+
 pub fn ClosedDays.closure_on(self, day: Day) -> Closure? {
   @closures.first_where(closure => closure.covers(day))
 }

@@ -33,3 +33,16 @@ test "saved days with nothing open aren't read" {
   expect json.try_decode<ClosedDays>(`{"weekdays":[1,2,3,4,5,6]}`) is not none
   expect json.try_decode<ClosedDays>(`{"weekdays":[1,2,3,4,5,6,7]}`) is none
 }
+
+test "closed days agree if they close the same days, however those were entered" {
+  (first, last) = (helpers.day("2027-03-06"), helpers.day("2027-03-09"))
+  mine = ClosedDays { weekdays: [7, 1], closures: [Closure { first, last, reason: "Painting" }] }
+  ends: List<Closure> = [Closure { first, last: first }, Closure { first: last, last }]
+  expect mine.agrees_with(ClosedDays { weekdays: [1, 7], closures: ends })
+  for other in [
+    ClosedDays { weekdays: [1, 7], closures: ends[..1] },
+    ClosedDays { weekdays: [1, 7, 2], closures: ends },
+  ] {
+    expect not mine.agrees_with(other) and not other.agrees_with(mine)
+  }
+}

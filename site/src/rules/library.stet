@@ -2,6 +2,7 @@
 import json { Json }
 import unicode
 import ./closed_days { ClosedDays }
+import ./days { ChosenDay }
 import ./refusal { Refusal }
 import ./series { Series, SeriesId }
 
@@ -41,7 +42,18 @@ pub fn Library.new(only: Series) -> Library {
 // Reading tests the types' claims. A backup from an earlier version of the page is one series.
 pub fn read_backup(text: Str) -> Library? {
   backup = json.try_decode<Library>(text) else Library(try json.try_decode<Series>(text))
-  if backup.series.all((_, series) => series.is_within_reach()) { backup } else { none }
+  for id, series in backup.series {
+    if not series.is_within_reach() { return none }
+    if backup.series.any((other_id, other) => other_id != id and clash(series, other)) { return none }
+  }
+
+  backup
+}
+
+// Whether a calendar would take an entry of one series for the other's. Two series may share a
+// calendar id, as those from an earlier version do, so long as their events' ids differ.
+fn clash(a: Series, b: Series) -> Bool {
+  a.calendar_id == b.calendar_id and a.events.any((id, _) => b.events.has(id))
 }
 
 spec fn has_same_contents(a: Series, b: Series) -> Bool {
@@ -93,6 +105,21 @@ pub fn Library.change(edit self, id: SeriesId, make_change: pure fn(edit Series)
   @put(id, changed)
 }
 
+// The new events get ids that no series with the same calendar id has used.
+pub fn Library.add_events(edit self, id: SeriesId, dates: [ChosenDay], name: Str) fails Refusal {
+  claim changes_only(id, old self, self)
+
+  var first_free = 0
+  for _, other in @series {
+    if other.calendar_id == @get(id).calendar_id { first_free = max(first_free, other.next_event_id) }
+  }
+
+  @change(id, it => {
+    it.skip_event_ids_below(first_free)
+    it.add_events(dates, name)
+  })
+}
+
 pub fn Library.change_closed(edit self, make_change: pure fn(edit ClosedDays) fails Refusal)
     fails Refusal {
   // Every task, event and mark stays, and so does each tick's deadline and date set by hand.
@@ -128,6 +155,25 @@ pub fn Library.start(edit self, id: SeriesId, name: Str, copies: SeriesId? = non
       and not (copies is some(source) and not (old @series).has(source)))
 
   @put(id, @get(copies else @first().id).successor(name, id, copies is not none))
+}
+
+// Adds a backup's series as new ones, whose ids are made from `random`.
+pub fn Library.add_all(edit self, backup: Library, random: Str) fails Refusal {
+  claim every id, was in old @series { identical(@series.get(id), some(was)) }
+  claim if succeeds {
+    @series.size == (old @series).size + backup.series.size
+      and (every at, given in backup.series.values() {
+        has_same_contents(given, @series.values()[(old @series).size + at])
+      })
+  }
+
+  for at, series in backup.series.values() {
+    id = "{random}-{at}"
+    if @series.has(id) { panic("a random id is new") }
+    var added = copy series
+    if @series.any((_, other) => clash(other, series)) { added.calendar_id = id }
+    @put(id, added)
+  }
 }
 
 pub fn Library.remove(edit self, id: SeriesId) fails Refusal {

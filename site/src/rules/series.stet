@@ -25,7 +25,7 @@ pub type Series {
   pub closed: ClosedDays,
   pub readonly outline: Outline,
   pub readonly events: Map<EventId, Event>,
-  next_event_id: EventId,
+  pub readonly next_event_id: EventId,
 }
   claim every id, event in @events { event.id == id and id < @next_event_id }
   claim every _, event in @events {
@@ -409,6 +409,8 @@ pub fn Series.add_event(edit self, day: ChosenDay, name: Str) -> EventId {
   @events[id] = Event { id, day, name }
   id
 }
+
+pub fn Series.skip_event_ids_below(edit self, id: EventId) { @next_event_id = max(@next_event_id, id) }
 
 // Passes over the dates that have an event already, unless they all do.
 pub fn Series.add_events(edit self, dates: [ChosenDay], name: Str) {

@@ -64,7 +64,8 @@ view NewEvents(series: Series, day: Day) {
     }
 
     title: Text = unicode.trim(@name)
-    @problem = store.attempt(series.id, it => it.add_events(dates, title)) else return close()
+    id = copy series.id
+    @problem = store.attempt_in_library(it => it.add_events(id, dates, title)) else return close()
   }
 
   <FormDialog

@@ -9,13 +9,13 @@ import widgets/dialog
 import widgets/menus
 import ../rules/calendar_file
 import ../rules/days
-import ../rules/library
+import ../rules/library { Library }
 import ../rules/open_forms
 import ../store
 import ../words
 import ./forms { FormDialog }
 
-type Job = rename | start | start_own | delete | restore
+type Job = rename | start | start_own | delete | restore | add_from_backup
 
 var opened: Job? = none
 
@@ -50,6 +50,7 @@ pub view SeriesMenu() {
     <menus.MenuItem on.click={download_calendar()}>"Export to a calendar"</menus.MenuItem>
     <menus.MenuItem on.click={download_backup()}>"Download a backup"</menus.MenuItem>
     <menus.MenuItem on.click={@opened = :restore}>"Restore a backup…"</menus.MenuItem>
+    <menus.MenuItem on.click={@opened = :add_from_backup}>"Add from a backup…"</menus.MenuItem>
     <menus.MenuItem on.click={@opened = :rename}>"Rename the series…"</menus.MenuItem>
     <menus.MenuItem on.click={@opened = :start}>"Start a new series…"</menus.MenuItem>
     <menus.MenuItem disabled={store.library.series.size == 1} on.click={@opened = :delete}>
@@ -67,6 +68,7 @@ pub view SeriesDialog() {
     :start_own => <Start replaces_example/>
     :delete => <Delete/>
     :restore => <Restore/>
+    :add_from_backup => <AddFromBackup/>
   }
 }
 
@@ -184,12 +186,8 @@ view Delete() {
 view Restore() {
   var problem = ""
 
-  action read(files: List<File>) {
-    skip if running
-
-    file = files.first() else return
-    text = await Files.read_text(file)
-    restored = library.read_backup(text else "") else {
+  fn restore(backup: Library?) {
+    restored = backup else {
       @problem = "That isn't a backup from this page, so nothing has changed."
       return
     }
@@ -199,20 +197,58 @@ view Restore() {
     close()
   }
 
-  <dialog.Dialog aria-label="Restore a backup" on.close={close()}>
+  <BackupDialog title="Restore a backup" problem={@problem} on.read={restore(value)}>
+    "It replaces everything here: {words.all_series(store.library)}, with every event and tick, "
+    "and the closed days."
+  </BackupDialog>
+}
+
+view AddFromBackup() {
+  var problem = ""
+
+  fn add(backup: Library?) {
+    added = backup else {
+      @problem = "That file is damaged, or isn't a backup from this page. Nothing has been added."
+      return
+    }
+
+    var notice = "Added {words.all_series(added)}."
+    if not added.closed.agrees_with(store.newest().closed) {
+      notice.add(" The file's closed days differ from yours, so its deadlines now count by yours.")
+    }
+
+    random = store.new_id()
+    refusal =
+      store.attempt_in_library(it => it.add_all(added, random), notice: notice) else return close()
+    @problem = "{refusal} Nothing has been added. Rename yours, and try again."
+  }
+
+  <BackupDialog title="Add from a backup" problem={@problem} on.read={add(value)}>
+    "Its series go after yours, with all their events and ticks. Your closed days stay as they are."
+  </BackupDialog>
+}
+
+// `on.read` gets none for a file that isn't a sound backup.
+view BackupDialog(title: Str, problem: Str, on.read: Library?, children: view()) {
+  action read(files: List<File>) {
+    skip if running
+
+    file = files.first() else return
+    text = await Files.read_text(file)
+    await on.read(library.read_backup(text else ""))
+  }
+
+  <dialog.Dialog aria-label={title} on.close={close()}>
     <div class="stack">
-      <h2>"Restore a backup"</h2>
-      <p>
-        "It replaces everything here: {words.all_series(store.library)}, with every event and tick, "
-        "and the closed days."
-      </p>
+      <h2>{title}</h2>
+      <p>children()</p>
       <uploads.DropZone class="empty" on.files={read(value)}>
         <p>"Drop the file here, or"</p>
         <uploads.FileButton accept=".json" multiple={false} on.files={read(value)}>
           "Choose a file"
         </uploads.FileButton>
       </uploads.DropZone>
-      if not @problem.is_empty() { <p class="alert danger" role="alert">{@problem}</p> }
+      if not problem.is_empty() { <p class="alert danger" role="alert">{problem}</p> }
       <button on.click={close()}>"Cancel"</button>
     </div>
   </dialog.Dialog>

@@ -1,5 +1,8 @@
 import json
 import test_tabs { BrowserTab, css, open_tab }
+import ../rules/closed_days { ClosedDays }
+import ../rules/helpers
+import ../rules/series { Series }
 import ./fixture { ada, bo, choose, open_evenings, set_date, stamps, titles }
 
 with test_tabs
@@ -106,7 +109,7 @@ test "a backup has a tick that another tab made while this one was frozen" {
   series.tick(0, 1)
   fixture.save_unheard(tab, series)
   choose(tab, "Download a backup")
-  expect tab.downloads()[0].text() == json.encode(library.Library(series))
+  expect tab.downloads()[0].text() == json.encode(Library(series))
 }
 
 // Returns all that a person can see or take away after choosing `item`. If it's empty, they only
@@ -209,4 +212,96 @@ test "the calendar file covers every series, whichever is open" {
   tab = fixture.open_two_series(ada)
   expect exported_ids(tab).map(id => id.replace("countdown-", ""))
     == ["0@evenings", "0-0@evenings", "0-1@evenings", "0@story-time", "0-0@story-time"]
+}
+
+const films_id = "5b1e0c9a-3f47-4d62-9a10-7c2e8b6d4f03"
+
+// The last version to have just one series wrote this. It's closed on Fridays. For Dee, on March
+// 19, Tickets is done on March 4, and Popcorn is open on March 11.
+const films = `{"name":"Films","is_example":false,"calendar_id":"`
+  + films_id
+  + `","closed":{"weekdays":[5],"closures":[]},"outline":{"tasks":[`
+  + `{"id":0,"title":"Tickets","lead":14,"depth":0,"scope":"master"},`
+  + `{"id":1,"title":"Popcorn","lead":7,"depth":0,"scope":"master"}]},`
+  + `"events":[[0,{"id":0,"day":20896,"name":"Dee","is_put_away":false,`
+  + `"marks":[[0,{"ticked_for":20881,"is_skipped":false,"note":""}]],"added_after":[]}]],`
+  + `"next_event_id":1}`
+
+fn add_from(tab: BrowserTab, contents: Str) {
+  tab.add_file("backup.json", "application/json", contents.bytes)
+  choose(tab, "Add from a backup…")
+  tab.drop_files(css(".drop-zone"), ["backup.json"])
+}
+
+fn names(tab: BrowserTab) -> List<Text> {
+  fixture.saved_library(tab).series.values().map(it => it.name)
+}
+
+test "an earlier version's backup can be added, added again under a free name, and restored" {
+  set_time_limit(120s)
+  tab = fixture.open_two_series(ada)
+  add_from(tab, films)
+  expect tab.has_text(css(".toast"), "Added “Films”. The file's closed days differ from yours")
+  expect fixture.saved_library(tab).closed == ClosedDays()
+  fixture.open_series(tab, "Films")
+  expect stamps(tab) == ["Thu Mar 4", "Fri Mar 12"] and tab.is_checked("Tickets")
+
+  add_from(tab, films)
+  expect tab.has_text(css("dialog .alert"), "There's already a series called “Films”.")
+  tab.click("Cancel")
+  choose(tab, "Rename the series…")
+  tab.type("Name", "Cinema")
+  tab.click("Save")
+  add_from(tab, films)
+  expect names(tab) == ["Evenings", "Story time", "Cinema", "Films"]
+  ids = exported_ids(tab)
+  expect ids.size == 9 and Set.of(ids).size == 9
+  expect ids[5..7] == ["countdown-0@{films_id}", "countdown-0-1@{films_id}"]
+
+  restore(tab, films.bytes)
+  expect names(tab) == ["Films"] and fixture.saved_library(tab).closed.weekdays == [5]
+  expect stamps(tab) == ["Thu Mar 4", "Thu Mar 11"]
+}
+
+test "a backup has every series, which can be restored or added, and adding can be undone" {
+  set_time_limit(120s)
+  tab = fixture.open_two_series(ada)
+  choose(tab, "Download a backup")
+  other = fixture.open_with(Series("Mine"), ada, browser: "laptop")
+  add_from(other, tab.downloads()[0].text())
+  expect other.is_visible("Added 2 series.") and names(other) == ["Mine", "Evenings", "Story time"]
+  expect exported_ids(other) == exported_ids(tab)
+  other.click("Undo")
+  expect other.is_visible("Undo removed “Evenings”, “Story time”.") and names(other) == ["Mine"]
+  restore(other, tab.downloads()[0].body)
+  expect fixture.saved_library(other) == fixture.saved_library(tab)
+}
+
+test "a damaged file, or one name that's taken, refuses the whole file and says why" {
+  set_time_limit(120s)
+  saved = json.encode(helpers.two_series())
+  tab = fixture.open_with(Series("STORY TIME"), ada)
+  for (text, reason) in [
+    (saved, "There's already a series called “STORY TIME”."),
+    (saved.replace(`"lead":1,`, `"lead":999,`), "That file is damaged"),
+  ] {
+    add_from(tab, text)
+    expect tab.has_text(css("dialog .alert"), reason)
+    tab.click("Cancel")
+    expect names(tab) == ["STORY TIME"]
+      and tab.is_disabled("Undo")
+      and not tab.is_visible("Open series")
+  }
+}
+
+test "a series that shares a calendar id keeps its entries' ids, which new events then avoid" {
+  set_time_limit(120s)
+  var later = Series("Later")
+  later.skip_event_ids_below(2)
+  _ = later.add_event(helpers.day("2027-05-01"), "Cy")
+  tab = fixture.open_with(fixture.plain([]), ada)
+  add_from(tab, json.encode(later))
+  tab.click("Add events")
+  tab.click("Add")
+  expect exported_ids(tab) == ["countdown-0", "countdown-1", "countdown-3", "countdown-2"]
 }
