@@ -32,9 +32,10 @@ h1 { font-size: 1.85rem; font-weight: 600; overflow-wrap: anywhere; }
 .brand { min-width: 0; font: 600 1.15rem var(--font-heading); }
 .brand span { max-width: min(20rem, 100vw - 13rem); overflow: hidden; text-overflow: ellipsis; white-space: nowrap; }
 .series-chooser { min-width: 0; font: inherit; }
-.brand .series-chooser span { max-width: min(20rem, 100vw - 15.5rem); }
-.series-choices { max-width: min(26rem, 100vw - 1rem); }
-.series-choices [role=option] { height: auto; white-space: normal; overflow-wrap: anywhere; }
+.brand .series-chooser span { max-width: min(20rem, 100vw - 13rem); }
+.series-choices { max-width: min(26rem, 100vw - 1rem); font: 1rem/1.3 var(--font-sans); }
+.series-choices [role=option] { height: auto; padding-block: 0.5rem; white-space: normal; overflow-wrap: anywhere; }
+.series-choices [role=option]::after { flex: none; }
 .shell > header .tools { flex-wrap: nowrap; }
 
 main.flow > * { margin-block: 0; }
@@ -105,9 +106,13 @@ dialog { overflow-wrap: anywhere; }
 @media (max-width: 40rem) {
   :root { --sheet-padding: 0.75rem; }
   h1 { font-size: 1.5rem; }
+  .brand.several > svg { display: none; }
+  .series-chooser { font-size: 1rem; }
 }
 
 @media print {
+  /* The open series may not be the one that's printed, which its heading names. */
+  .shell > header:has(.several) { display: none; }
   .tools, .sheet > header button { display: none; }
   .sheet { border: 0; print-color-adjust: exact; }
   .task { break-inside: avoid; }

@@ -32,7 +32,12 @@ const commands: List<shortcuts.Command<store.Direction>> = [
 ]
 
 // The screen is named in the query and not the path, so that any host can serve it after a reload.
-view Page(show: Screen = :week, week: WeekOffset = 0, only: SeriesId? = none, event: EventId? = none) at "/" {
+view Page(
+  show: Screen = :week,
+  week: WeekOffset = 0,
+  only: SeriesId? = none,
+  event: EventId? = none,
+) at "/" {
   // This is the series that the screen is about, or none for a week that combines several.
   live is_combined = show == :week and store.library.series.size > 1
   live subject = if @is_combined { store.find(only) } else { store.series }
@@ -91,7 +96,7 @@ view TopBar(current: Screen) {
         <Icon name={icons.hourglass}/><span>{store.series.name}</span>
       </a>
     } else {
-      <div class="brand"><Icon name={icons.hourglass}/><SeriesChooser/></div>
+      <div class="brand several"><Icon name={icons.hourglass}/><SeriesChooser/></div>
     }
     <nav>
       for screen in Screen.all {

@@ -50,3 +50,33 @@ test "clicking and typing at random from the dates breaks nothing" {
   set_time_limit(120s)
   wander(dates)
 }
+
+test "every screen and form fits a phone, with eight series and long names" {
+  set_time_limit(120s)
+  tab = fixture.open_library(fixture.crowded(), week)
+  tab.resize(360, 740)
+  for address in [week, "/?week=2", "/?only=0", "/?only=3", ada, master, dates] {
+    tab.visit(address)
+    expect not tab.overflows_horizontally(css("html"))
+  }
+
+  tab.click("Open series")
+  choices = tab.bounding_box(css(".series-choices"))
+  expect choices.x >= 0.0 and choices.x + choices.width <= 360.0
+  expect not tab.overflows_horizontally(css(".series-choices, .series-choices > *"))
+  tab.press("escape")
+  for item in ["Start a new series…", "Delete the series…", "Add from a backup…"] {
+    fixture.choose(tab, item)
+    expect not tab.overflows_horizontally(css("dialog"))
+    tab.click("Cancel")
+  }
+
+  tab.click("Add events")
+  tab.type("Date", "2027-03-18")
+  expect tab.count(css(".shared li")) == 7 and not tab.overflows_horizontally(css("dialog"))
+}
+
+test "clicking and typing at random among several series breaks nothing" {
+  set_time_limit(120s)
+  fixture.open_two_series(week).run_random_steps(60)
+}

@@ -24,8 +24,8 @@
 }
 
 .event-card {
-  display: grid;
-  align-content: space-between;
+  display: flex;
+  flex-direction: column;
   gap: 0.375rem;
   padding: 0.75rem 1rem;
   border: 1px solid var(--border);
@@ -46,7 +46,7 @@
 
 strong { overflow: hidden; font: 600 1.2rem var(--font-heading); text-overflow: ellipsis; white-space: nowrap; }
 
-progress { width: 100%; height: 5px; }
+progress { width: 100%; height: 5px; margin-top: auto; }
 progress::-webkit-progress-value { background: var(--tint); transition: width 300ms; }
 progress::-moz-progress-bar { background: var(--tint); }
 

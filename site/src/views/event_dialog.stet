@@ -110,11 +110,15 @@ view PlannedDates(series: Series, dates: [ChosenDay]) {
 
 // Points out the other series' events on these dates.
 view SharedDates(series: Series, dates: [ChosenDay]) {
-  for shared in store.occasions key (shared.series, shared.event.id) {
-    if shared.series == series.id or not dates.has(shared.event.day) { continue }
-    name = words.event_of(shared.event, store.find(shared.series)?.name)
-    <p class="remark moved shared">"{words.short_date(shared.event.day)} also has {name}."</p>
-  }
+  live others = store.occasions.filter(it => it.series != series.id and dates.has(it.event.day))
+
+  if @others.is_empty() { return }
+  <ul class="shared">
+    for other in @others key (other.series, other.event.id) {
+      name = words.event_of(other.event, store.find(other.series)?.name)
+      <li class="remark moved">"{words.short_date(other.event.day)} also has {name}."</li>
+    }
+  </ul>
 }
 
 view ExistingEvent(series: Series, event: Event) {

@@ -8,6 +8,7 @@
 //     Chairs (0)         Mar 18                Mar 25
 import json
 import test_tabs { BrowserTab, css, open_tab }
+import ../example
 import ../rules/closed_days { Closure }
 import ../rules/helpers { day, today }
 import ../rules/library { Library }
@@ -110,4 +111,22 @@ pub fn add_to_master(tab: BrowserTab, title: Str, lead: Lead) {
   tab.type("Days", "{lead.abs()}")
   if lead < 0 { tab.type("Before or after", "after") }
   tab.click("Save")
+}
+
+// Eight copies of the example, with long names, and so with their events on the same dates.
+pub fn crowded() -> Library {
+  var library = Library(Series("").successor("Supercalifragilisticexpialidocious".repeat(3), "0", false))
+  for age in 1..8 {
+    library.start("{age}", "Saturday morning story time and rhymes for children aged {age}")
+  }
+
+  for id in library.series.keys() {
+    library.change(id, it => {
+      name = copy it.name
+      it = example.around(today, id)
+      it.name = name
+    })
+  }
+
+  library
 }

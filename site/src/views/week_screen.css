@@ -48,7 +48,7 @@
 .sheet > header { flex-wrap: nowrap; }
 .tools { flex: none; flex-wrap: nowrap; }
 
-.only { display: block; color: var(--primary-text); font-size: 1.1rem; }
+.only { display: block; color: var(--primary-text); font-size: 1.1rem; letter-spacing: normal; }
 .alert { max-width: none; }
 .narrowing { display: flex; align-items: center; gap: 0.625rem; }
 .narrowing select { width: auto; min-width: 0; max-width: 26rem; text-overflow: ellipsis; }
