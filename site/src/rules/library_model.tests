@@ -125,7 +125,12 @@ test "series keep to themselves, and combine into one week and one calendar file
   set_time_limit(120s)
   var rng = random.new(seed)
   real = Library(edits.empty_series())
-  var run = Run { real, model: [real.first()], backups: [json.encode(real)] }
+
+  // An earlier version gave this the same calendar id, and carried on with the events' ids.
+  var later = Series("Later")
+  later.skip_event_ids_below(real.first().next_event_id)
+  _ = later.add_event(today, "")
+  var run = Run { real, model: [real.first()], backups: [json.encode(real), json.encode(later)] }
   for count in 0..60 {
     run.take_step(edit rng, "random{count}")
     expect run.real.series.values() == run.model
