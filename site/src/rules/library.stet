@@ -44,7 +44,9 @@ pub fn read_backup(text: Str) -> Library? {
   backup = json.try_decode<Library>(text) else Library(try json.try_decode<Series>(text))
   for id, series in backup.series {
     if not series.is_within_reach() { return none }
-    if backup.series.any((other_id, other) => other_id != id and clash(series, other)) { return none }
+    if backup.series.any((other_id, other) => other_id != id and clash(series, other)) {
+      return none
+    }
   }
 
   backup
@@ -111,7 +113,9 @@ pub fn Library.add_events(edit self, id: SeriesId, dates: [ChosenDay], name: Str
 
   var first_free = 0
   for _, other in @series {
-    if other.calendar_id == @get(id).calendar_id { first_free = max(first_free, other.next_event_id) }
+    if other.calendar_id == @get(id).calendar_id {
+      first_free = max(first_free, other.next_event_id)
+    }
   }
 
   @change(id, it => {
@@ -120,12 +124,28 @@ pub fn Library.add_events(edit self, id: SeriesId, dates: [ChosenDay], name: Str
   })
 }
 
+// Whether each task that's ticked or dated by hand is still listed, on the day that it was.
+spec fn keeps_fixed_dates(before: Series, after: Series) -> Bool {
+  every _, event in before.events {
+    if before.rows(event) returns was and after.rows(event) returns now {
+      every row in was {
+        if row.mark.ticked_for is not none or row.mark.date_by_hand is not none {
+          now.any(it => it.task.id == row.task.id and it.mark == row.mark and it.due == row.due)
+        }
+      }
+    }
+  }
+}
+
 pub fn Library.change_closed(edit self, make_change: pure fn(edit ClosedDays) fails Refusal)
     fails Refusal {
-  // Every task, event and mark stays, and so does each tick's deadline and date set by hand.
   claim @series.keys() == (old @series).keys()
   claim every id, was in old @series {
     @series.get(id) is some(now) and has_same_contents(was, now)
+  }
+
+  claim every id, was in old @series {
+    @series.get(id) is some(now) and keeps_fixed_dates(was, now)
   }
 
   claim if fails { identical(self, old self) }
@@ -179,7 +199,9 @@ pub fn Library.add_all(edit self, backup: Library, random: Str) fails Refusal {
 pub fn Library.remove(edit self, id: SeriesId) fails Refusal {
   claim changes_only(id, old self, self)
   claim succeeds == ((old @series).has(id) and (old @series).size > 1)
-  claim if succeeds { @series.keys() == (old @series).keys().filter(other => other != id) }
+  claim if succeeds {
+    @series.keys() == (old @series).keys().filter(other => other != id)
+  }
 
   if not @series.has(id) { fail Refusal.no_such_series }
   if @series.size == 1 { fail Refusal.only_series }

@@ -25,8 +25,16 @@ pub fn rename(edit series: Series, shown: Str, name: Str) fails Refusal {
 }
 
 // This replaces the closed days too, so it's only for an example that's still the only series.
-pub fn replace_example(edit library: Library, example: SeriesId, id: SeriesId, name: Str, keeps_plan: Bool) fails Refusal {
-  claim every other, _ in (old library).series { other == example or identical(library, old library) }
+pub fn replace_example(
+  edit library: Library,
+  example: SeriesId,
+  id: SeriesId,
+  name: Str,
+  keeps_plan: Bool,
+) fails Refusal {
+  claim every other, _ in (old library).series {
+    other == example or identical(library, old library)
+  }
 
   own = library.get(example).successor(name, id, keeps_plan)
   if not library.is_example() { fail Refusal.changed_elsewhere }
@@ -36,7 +44,10 @@ pub fn replace_example(edit library: Library, example: SeriesId, id: SeriesId, n
 // What was confirmed is the series' name and its number of events.
 pub fn delete_series(edit library: Library, shown: Series) fails Refusal {
   now = library.get(shown.id)
-  if (now.name, now.events.size) != (shown.name, shown.events.size) { fail Refusal.changed_elsewhere }
+  if (now.name, now.events.size) != (shown.name, shown.events.size) {
+    fail Refusal.changed_elsewhere
+  }
+
   library.remove(shown.id)
 }
 

@@ -214,6 +214,9 @@ pub fn Series.counted_by(self, closed: ClosedDays) -> Series { Series { ..self, 
 pub fn Series.events_by_date(self) -> List<Event> {
   claim is_permutation(result, @events.values())
   claim every at in 1..result.size { result[at - 1].day <= result[at].day }
+  claim every later in 0..result.size {
+    every earlier in 0..later { result[earlier].id != result[later].id }
+  }
 
   @events.values().sorted_by(event => event.day)
 }
@@ -410,7 +413,9 @@ pub fn Series.add_event(edit self, day: ChosenDay, name: Str) -> EventId {
   id
 }
 
-pub fn Series.skip_event_ids_below(edit self, id: EventId) { @next_event_id = max(@next_event_id, id) }
+pub fn Series.skip_event_ids_below(edit self, id: EventId) {
+  @next_event_id = max(@next_event_id, id)
+}
 
 // Passes over the dates that have an event already, unless they all do.
 pub fn Series.add_events(edit self, dates: [ChosenDay], name: Str) {

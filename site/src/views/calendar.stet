@@ -114,7 +114,9 @@ view DayChoices(day: ChosenDay) {
     "Close from this day…"
   </menus.MenuItem>
   if store.series.event_on(day) is some(event) {
-    <menus.MenuLink href={addresses.checklist(store.series.id, event.id)}>"Open the checklist"</menus.MenuLink>
+    <menus.MenuLink href={addresses.checklist(store.series.id, event.id)}>
+      "Open the checklist"
+    </menus.MenuLink>
     <menus.MenuItem on.click={event_dialog.open(event)}>"Change the event…"</menus.MenuItem>
   } else {
     <menus.MenuItem on.click={event_dialog.open_new_on(day)}>"Add an event…"</menus.MenuItem>

@@ -25,7 +25,12 @@ pub view EventCards(occasions: [Occasion], home: Series, current: EventId? = non
       series = store.library.series.get(occasion.series) else continue
       event = occasion.event
       <li id={if series.id == home.id { "card-{event.id}" }}>
-        <Card series={series} event={event} is_current={current == event.id} names_series={current is none}/>
+        <Card
+          series={series}
+          event={event}
+          is_current={current == event.id}
+          names_series={current is none}
+        />
       </li>
     }
     <li class="more">

@@ -32,7 +32,9 @@ pub view FormDialog(
       <footer>
         <div class="row extras">extras()</div>
         <button type="button" on.click={on.close()}>"Cancel"</button>
-        <button class={if is_destructive { "danger" } else { "primary" }}>{submit}</button>
+        <button class={if is_destructive { "danger" } else { "primary" }}>
+          {submit}
+        </button>
       </footer>
     </form>
   </dialog.AlertDialog>

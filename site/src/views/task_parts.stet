@@ -70,9 +70,7 @@ pub view Remarks(series: Series, event_id: EventId, row: Row) {
     <span class="remark moved">"That's a closed day"</span>
   }
   if @is_open and row.task.lead >= 0 and row.due > row.anchor {
-    <span class="remark late">
-      "Due after {words.parent_name(series.outline, row.task.id)}"
-    </span>
+    <span class="remark late">"Due after {words.parent_name(series.outline, row.task.id)}"</span>
   }
   if row.task.scope == :one_off(event_id) {
     <span class="remark by-hand">"This event only"</span>
