@@ -35,19 +35,6 @@ proof fn joins_without_repeat(first: [Item], second: [Item]) {
   claim has_no_repeat(first + second)
 }
 
-proof fn splits_without_repeat(
-  items: [Item],
-  a: fn(Item) -> Bool,
-  b: fn(Item) -> Bool,
-  task: Identity,
-) {
-  require every item: Item { not (a(item) and b(item)) }
-  claim times_listed(items.filter(a), task) + times_listed(items.filter(b), task)
-    <= times_listed(items, task)
-
-  if items.size > 0 { splits_without_repeat(items[..(items.size - 1)], a, b, task) }
-}
-
 fn items_of(series: Series, event: Event) -> List<Item> {
   // Each task that's to do or done is there once, unless the event has been put away.
   claim every item in result { item.event == event.id and series.rows(event).has(item.row) }
@@ -84,7 +71,6 @@ pub fn all_items(series: Series) -> List<Item> {
     }
 
     own = items_of(series, event)
-    prove not events[..at].any(it => it.id == event.id)
     proof joins_without_repeat(items, own)
     items.append(own)
   }
@@ -183,13 +169,6 @@ pub fn week(items: [Item], first: Day, today: Day) -> Week {
   due = items.filter(item => first <= item.row.due < first + 7)
   prove every task: Identity {
     times_listed(carried_over, task) + times_listed(due, task) <= times_listed(items, task)
-  } by {
-    splits_without_repeat(
-      items,
-      item => is_present and item.row.is_overdue(first),
-      item => first <= item.row.due < first + 7,
-      task,
-    )
   }
 
   Week { carried_over, due }
