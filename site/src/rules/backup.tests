@@ -20,11 +20,11 @@ test "any series that the page can make is restored as it was" (seed: u32) {
   made = tangled(seed)
   var both = Library(made)
   both.start("second", "Second", copies: both.first().id)
-  expect read_backup(json.encode(both)) == both
+  expect read_backup(json.encode(both), "spare") == both
 
   // An earlier version's backup has one series, with no id.
   earlier = json.encode(made).replace(`"id":"",`, "")
-  expect read_backup(earlier)?.first() == Library(made).first()
+  expect read_backup(earlier, "Random")?.first() == Library(made).first()
 }
 
 // Returns the text once for each of its numbers, with that one replaced.
@@ -44,7 +44,7 @@ test "a backup with any one number changed is refused, or else can be worked on"
   number = each(-1, 0, 300, 2_000_000_000, Int.max_value())
   saved = if each(true, false) { json.encode(Library(tangled(1))) } else { json.encode(tangled(1)) }
   for text in damaged(saved, number) {
-    backup = read_backup(text) else continue
+    backup = read_backup(text, "spare") else continue
     var restored = copy backup.first()
     for task in restored.outline.master_tasks() {
       _ = restored.change_master(:add(task.id, "New", 1, today))
@@ -61,15 +61,15 @@ test "a backup with any one number changed is refused, or else can be worked on"
 
 test "a backup whose series don't fit together is refused" {
   saved = json.encode(helpers.two_series())
-  expect read_backup(saved) is not none
+  expect read_backup(saved, "spare") is not none
   for (sound, edited) in [
     (`"name":"Story time"`, `"name":" EVENINGS"`),
     (`"id":"story-time"`, `"id":"evenings"`),
     (`"calendar_id":"story-time"`, `"calendar_id":"evenings"`),
     (`{"closed":{"weekdays":[]`, `{"closed":{"weekdays":[1]`),
   ] {
-    expect read_backup(saved.replace(sound, edited)) is none
+    expect read_backup(saved.replace(sound, edited), "spare") is none
   }
 
-  expect read_backup(`{"closed":{},"series":{}}`) is none
+  expect read_backup(`{"closed":{},"series":{}}`, "spare") is none
 }

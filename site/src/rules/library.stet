@@ -40,8 +40,15 @@ pub fn Library.new(only: Series) -> Library {
 }
 
 // Reading tests the types' claims. A backup from an earlier version of the page is one series.
-pub fn read_backup(text: Str) -> Library? {
-  backup = json.try_decode<Library>(text) else Library(try json.try_decode<Series>(text))
+pub fn read_backup(text: Str, spare_id: SeriesId) -> Library? {
+  backup = json.try_decode<Library>(text) else {
+    var only = try json.try_decode<Series>(text)
+
+    // With no calendar id, there's no telling whether it's a series that's here.
+    if only.calendar_id.is_empty() { only.id = spare_id }
+    Library(only)
+  }
+
   for id, series in backup.series {
     if not series.is_within_reach() { return none }
     if backup.series.any((other_id, other) => other_id != id and clash(series, other)) {

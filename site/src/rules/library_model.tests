@@ -51,7 +51,7 @@ fn Run.add_event(edit self, at: Size, day: days.ChosenDay) {
 }
 
 fn Run.add_backup(edit self, text: Str, random_id: Str) {
-  backup = read_backup(text) else panic("the page wrote this backup")
+  backup = read_backup(text, random_id) else panic("the page wrote this backup")
   var grown = copy @real
   if not backup.series.all((_, it) => @is_free(it.name)) {
     expect grown.add_all(backup, random_id) fails :name_taken(_)

@@ -235,7 +235,7 @@ view BackupDialog(title: Str, problem: Str, on.read: Library?, children: view())
 
     file = files.first() else return
     text = await Files.read_text(file)
-    await on.read(library.read_backup(text else ""))
+    await on.read(library.read_backup(text else "", store.new_id()))
   }
 
   <dialog.Dialog aria-label={title} on.close={close()}>

@@ -305,3 +305,13 @@ test "a series that shares a calendar id keeps its entries' ids, which new event
   tab.click("Add")
   expect exported_ids(tab) == ["countdown-0", "countdown-1", "countdown-3", "countdown-2"]
 }
+
+test "a form doesn't save into an old backup's series just because that has the same name" {
+  set_time_limit(120s)
+  (tab, other) = (open_evenings(ada), open_tab(ada))
+  tab.click("Change Publicity")
+  tab.type("Note", "Blue")
+  restore(other, json.encode(fixture.plain([("Cake", 1)])).bytes)
+  tab.click("Save")
+  expect tab.texts(css("dialog .alert")) == ["That series is no longer there."]
+}
