@@ -176,6 +176,10 @@ pub fn Library.start(edit self, id: SeriesId, name: Str, copies: SeriesId? = non
       and (every task in started.outline.tasks { task.scope == :master })
   }
 
+  claim if succeeds and copies is some(source) and (old @series).get(source) is some(original) {
+    @series.get(id)?.outline == original.outline.master_copy()
+  }
+
   // A fair name is accepted.
   claim succeeds
     == ((every _, other in old @series { unicode.name_key(other.name) != unicode.name_key(name) })
