@@ -30,6 +30,11 @@ pub fn event_name(event: Event) -> Text {
   if event.name.is_empty() { "{month_and_day(event.day)} event" } else { event.name }
 }
 
+// Such as "Ada, Mar 18". An event with no name is already called by its date.
+pub fn dated_event_name(event: Event) -> Text {
+  if event.name.is_empty() { event_name(event) } else { "{event.name}, {month_and_day(event.day)}" }
+}
+
 // Names a library's one series, or counts its several.
 pub fn all_series(library: Library) -> Text {
   if library.series.size == 1 { "“{library.first().name}”" } else { "{library.series.size} series" }

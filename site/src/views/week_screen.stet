@@ -160,7 +160,7 @@ view Items(items: [Item], is_carried_over: Bool = false) {
             <Title series={series} event_id={event.id} row={row} label={label}/>
             <div class="remarks">
               <a class="remark for" href={addresses.checklist(series.id, event.id)}>
-                "{words.event_name(event)}, {words.month_and_day(event.day)}"
+                {words.dated_event_name(event)}
               </a>
               if series_name is some(name) { <span class="remark of">{name}</span> }
               if series.outline.parent_of(row.task.id) is some(parent) {

@@ -1,6 +1,7 @@
 import test_tabs { BrowserTab, css, open_blank_tab, open_tab, wait }
 import ../rules/helpers
 import ../rules/library { Library }
+import ../rules/series { Series }
 import ./fixture { ada, open_evenings, titles, week }
 
 with test_tabs
@@ -15,6 +16,17 @@ test "the week combines every event's tasks, after those that are overdue" {
   expect tab.texts(css(".for")) == ["Ada, Mar 18", "Ada, Mar 18", "Ada, Mar 18", "Bo, Mar 25"]
   expect tab.texts(css(".day:has(.task) h2")) == ["Overdue", "Wed Mar 3", "Sat Mar 6"]
   expect tab.texts(css(".day.today h2")) == ["Mon Mar 1 Today"]
+}
+
+test "a task gives the date of an event with no name once" {
+  var series = Series("Evenings")
+  publicity = series.change_master(:add(none, "Publicity", 14, helpers.today))
+  _ = series.change_master(:add(publicity, "Posters", 2, helpers.today))
+  _ = series.add_event(helpers.day("2027-03-18"), "")
+  tab = fixture.open_with(series, week)
+  expect titles(tab) == ["Posters", "Publicity"]
+  expect tab.texts(css(".day:has(.task) h2")) == ["Tue Mar 2", "Thu Mar 4"]
+  expect tab.texts(css(".for")) == ["Mar 18 event", "Mar 18 event"]
 }
 
 test "a tick in the week is the same tick as on the checklist" {
