@@ -128,6 +128,7 @@ pub fn refused(reason: Refusal) -> Text {
     :name_taken(name) => "There's already a series called “{name}”."
     :only_series => "The only series can't be deleted."
     :no_day_left_open => "At least one day of the week has to stay open."
+    :whole_year_closed => "At least one day of the year has to stay open."
     :dates_clash(event, title) => {
       "Two tasks would become one “{title}”, but {event_with_date(event)} has a different date "
         + "set by hand for each. Change one of those dates first."

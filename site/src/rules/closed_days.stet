@@ -2,6 +2,7 @@
 import json { Json }
 import ./days { ChosenDay, Day, Weekday, weekday }
 import ./refusal { Refusal }
+import ./yearly { MonthDay, Yearly, any_covers, leave_a_day_open, month_day }
 
 pub const max_closure_days = 366
 
@@ -11,12 +12,30 @@ pub data Closure { first: ChosenDay, last: ChosenDay, reason: Text = "" }
 
 pub fn Closure.covers(self, day: Day) -> Bool { @first <= day <= @last }
 
+pub fn Closure.every_year(self) -> Yearly {
+  (first, last) = (month_day(@first), month_day(@last))
+
+  // July 4 to the next July 4 is the whole year, and not that one day.
+  if first == last and @first != @last {
+    return Yearly {
+      first: MonthDay { month: 1, day: 1 },
+      last: MonthDay { month: 12, day: 31 },
+      reason: @reason,
+    }
+  }
+
+  Yearly { first, last, reason: @reason }
+}
+
 pub type ClosedDays {
   pub readonly weekdays: List<Weekday> = [],
   pub readonly closures: List<Closure> = [],
+  pub readonly yearly: List<Yearly> = [],
 }
   // Some day of the week is open, or a deadline would have nowhere to go.
   claim any open in 1..=7 { not @weekdays.has(open) }
+  // So is some day of the year, which in time falls on every weekday.
+  claim leave_a_day_open(@yearly)
 
 pub ClosedDays is Json
 
@@ -25,9 +44,13 @@ pub fn ClosedDays.new() -> ClosedDays { ClosedDays {} }
 pub fn ClosedDays.is_closed(self, day: Day) -> Bool {
   // Rule 1's claims go by this. A day is closed just if its weekday is, or a closure includes it.
   claim result
-    == (@weekdays.has(weekday(day)) or (any it in @closures { it.first <= day <= it.last }))
+    == (@weekdays.has(weekday(day))
+      or (any it in @closures { it.first <= day <= it.last })
+      or (any it in @yearly { it.includes(month_day(day)) }))
 
-  @weekdays.has(weekday(day)) or @closures.any(closure => closure.covers(day))
+  @weekdays.has(weekday(day))
+    or @closures.any(closure => closure.covers(day))
+    or any_covers(@yearly, day)
 }
 
 // Whether both close the same days, however they're listed and whatever the reasons.
@@ -61,7 +84,7 @@ pub fn ClosedDays.last_open_day(self, day: Day) -> Day {
 }
 
 pub fn ClosedDays.close_weekday(edit self, closed: Weekday) {
-  claim identical(@closures, old @closures)
+  claim identical(@closures, old @closures) and identical(@yearly, old @yearly)
   claim if succeeds {
     every other in 1..=7 {
       @weekdays.has(other) == (other == closed or (old @weekdays).has(other))
@@ -76,7 +99,7 @@ pub fn ClosedDays.close_weekday(edit self, closed: Weekday) {
 }
 
 pub fn ClosedDays.open_weekday(edit self, open: Weekday) {
-  claim identical(@closures, old @closures)
+  claim identical(@closures, old @closures) and identical(@yearly, old @yearly)
   claim every other in 1..=7 {
     @weekdays.has(other) == (other != open and (old @weekdays).has(other))
   }
@@ -85,7 +108,7 @@ pub fn ClosedDays.open_weekday(edit self, open: Weekday) {
 }
 
 pub fn ClosedDays.add_closure(edit self, closure: Closure) {
-  claim identical(@weekdays, old @weekdays)
+  claim identical(@weekdays, old @weekdays) and identical(@yearly, old @yearly)
   claim every other: Closure {
     @closures.has(other) == (other == closure or (old @closures).has(other))
   }
@@ -96,10 +119,21 @@ pub fn ClosedDays.add_closure(edit self, closure: Closure) {
 }
 
 pub fn ClosedDays.remove_closure(edit self, closure: Closure) {
-  claim identical(@weekdays, old @weekdays)
+  claim identical(@weekdays, old @weekdays) and identical(@yearly, old @yearly)
   claim every other: Closure {
     @closures.has(other) == (other != closure and (old @closures).has(other))
   }
 
   @closures.retain(other => other != closure)
+}
+
+pub fn ClosedDays.add_yearly(edit self, closure: Yearly) {
+  if @yearly.has(closure) { return }
+  listed = (@yearly + [closure]).sorted_by(each => each.first)
+  if not leave_a_day_open(listed) { fail Refusal.whole_year_closed }
+  @yearly = listed
+}
+
+pub fn ClosedDays.remove_yearly(edit self, closure: Yearly) {
+  @yearly.retain(other => other != closure)
 }

@@ -1,13 +1,19 @@
 import time
+import ./closed_days { Closure }
 import ./days { ChosenDay }
 import ./library { Library }
 import ./series { Series }
+import ./yearly { Yearly }
 
 // This is Monday, March 1, 2027, as it is in a page test.
 pub const today = 20_878
 
 // Reads a date such as "2027-01-21".
 pub fn day(text: Str) -> ChosenDay { days.chosen(time.Date.parse(text)) else panic("not a date") }
+
+pub fn every_year(first: Str, last: Str, reason: Str = "") -> Yearly {
+  Closure { first: day(first), last: day(last), reason }.every_year()
+}
 
 pub const evenings = "evenings"
 pub const story_time = "story-time"

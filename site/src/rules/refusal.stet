@@ -15,5 +15,6 @@ pub type Refusal =
   | name_taken(name: Text)
   | only_series
   | no_day_left_open
+  | whole_year_closed
   | dates_clash(event: Event, title: Text)
   | deadline_out_of_range(event: Event, title: Text)
