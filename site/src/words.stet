@@ -1,13 +1,14 @@
 // How the page words dates and timings.
 import locale
 import ./rules/checklist { Row }
-import ./rules/closed_days { ClosedDays }
+import ./rules/closed_days { ClosedDays, Listed }
 import ./rules/days { Day }
 import ./rules/event { Event, Mark }
 import ./rules/library { Library, differences }
 import ./rules/outline { Lead, Outline, TaskId }
 import ./rules/refusal { Refusal }
 import ./rules/series { SeriesId }
+import ./rules/yearly { Yearly }
 
 pub fn month_and_day(day: Day) -> Text { locale.date(days.to_date(day), :month_and_day) }
 
@@ -21,6 +22,32 @@ pub fn day_range(first: Day, last: Day) -> Text {
     month_and_day(first)
   } else {
     "{month_and_day(first)} to {month_and_day(last)}"
+  }
+}
+
+fn yearly_range(closure: Yearly) -> Text {
+  day_range(closure.first.in_leap_year(), closure.last.in_leap_year())
+}
+
+// Such as "Dec 24 to Jan 2, 2028" or "Dec 24 to Jan 2, every year".
+pub fn closure_dates(listed: Listed) -> Text {
+  match listed {
+    :yearly(closure) => "{yearly_range(closure)}, every year"
+    :once(closure) => "{day_range(closure.first, closure.last)}, {days.to_date(closure.last).year}"
+  }
+}
+
+pub fn reopen_label(listed: Listed) -> Text {
+  match listed {
+    :yearly(_) => "Reopen {closure_dates(listed)}"
+    :once(closure) => "Reopen {day_range(closure.first, closure.last)}"
+  }
+}
+
+pub fn reopened(listed: Listed) -> Text {
+  match listed {
+    :yearly(closure) => "Removed the closure of {yearly_range(closure)} for every year."
+    :once(closure) => "Removed the closure of {day_range(closure.first, closure.last)}."
   }
 }
 
@@ -74,7 +101,7 @@ pub fn timing(outline: Outline, task: outline.Task) -> Text {
 // Says why a calculated deadline is earlier than counting back would make it.
 pub fn move_reason(row: Row, closed: ClosedDays) -> Text? {
   if not row.is_calculated() or row.due == row.landing() { return none }
-  reason = closed.closure_on(row.landing())?.reason else ""
+  reason = closed.closure_on(row.landing())?.reason() else ""
   "Moved from {short_date(row.landing())}: {if reason.is_empty() { "closed" } else { reason }}"
 }
 
@@ -86,7 +113,7 @@ pub fn leaving_notice(event: Event, task: outline.Task, mark: Mark) -> Text {
 }
 
 pub fn closed_because(closed: ClosedDays, day: Day) -> Text {
-  reason = closed.closure_on(day)?.reason else ""
+  reason = closed.closure_on(day)?.reason() else ""
   if reason.is_empty() { "Closed" } else { "Closed: {reason}" }
 }
 

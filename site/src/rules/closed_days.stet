@@ -27,6 +27,23 @@ pub fn Closure.every_year(self) -> Yearly {
   Yearly { first, last, reason: @reason }
 }
 
+// A closure of either kind, as Dates lists it.
+pub type Listed = yearly(Yearly) | once(Closure)
+
+pub fn Listed.reason(self) -> Text {
+  match self {
+    :yearly(closure) => closure.reason
+    :once(closure) => closure.reason
+  }
+}
+
+fn Listed.covers(self, day: Day) -> Bool {
+  match self {
+    :yearly(closure) => closure.includes(month_day(day))
+    :once(closure) => closure.covers(day)
+  }
+}
+
 pub type ClosedDays {
   pub readonly weekdays: List<Weekday> = [],
   pub readonly closures: List<Closure> = [],
@@ -61,8 +78,12 @@ pub fn ClosedDays.agrees_with(self, other: ClosedDays) -> Bool {
     }))
 }
 
-pub fn ClosedDays.closure_on(self, day: Day) -> Closure? {
-  @closures.first_where(closure => closure.covers(day))
+pub fn ClosedDays.listed(self) -> List<Listed> {
+  @yearly.map(it => Listed.yearly(it)) + @closures.map(it => Listed.once(it))
+}
+
+pub fn ClosedDays.closure_on(self, day: Day) -> Listed? {
+  @listed().first_where(closure => closure.covers(day))
 }
 
 // Returns `day` if it's open, and otherwise the previous open day.

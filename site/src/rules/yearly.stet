@@ -13,6 +13,10 @@ pub data MonthDay { month: time.Month, day: time.Day }
 
 pub MonthDay is Ordered
 
+pub fn MonthDay.in_leap_year(self) -> Day {
+  time.Date { year: leap_year, month: @month, day: @day }.day_number()
+}
+
 pub fn month_day(day: Day) -> MonthDay {
   date = time.Date.from_day_number(day.floor_mod(cycle_days))
   MonthDay { month: date.month, day: date.day }

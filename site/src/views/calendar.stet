@@ -105,7 +105,7 @@ view DayChoices(day: ChosenDay) {
 
   if store.library.closed.closure_on(day) is some(closure) {
     <menus.MenuItem on.click={closed_days_panel.reopen(closure)}>
-      "Reopen {words.day_range(closure.first, closure.last)}"
+      {words.reopen_label(closure)}
     </menus.MenuItem>
   } else if not store.library.closed.is_closed(day) {
     <menus.MenuItem on.click={close_day()}>"Close this day"</menus.MenuItem>

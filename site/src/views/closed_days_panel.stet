@@ -3,7 +3,7 @@ import icons { Icon }
 import locale
 import time
 import unicode
-import ../rules/closed_days { Closure, max_closure_days }
+import ../rules/closed_days { Closure, Listed, max_closure_days }
 import ../rules/days { Day, Weekday }
 import ../store
 import ../words
@@ -16,12 +16,11 @@ pub fn add_closure_from(day: Day) { @adding_from = day }
 
 fn close_dialog() { @adding_from = none }
 
-pub fn reopen(closure: Closure) {
-  notice = "Removed the closure of {words.day_range(closure.first, closure.last)}."
-  store.change_library(
-    it => it.change_closed(closed => closed.remove_closure(closure)),
-    notice: notice,
-  )
+pub fn reopen(listed: Listed) {
+  store.change_library(it => it.change_closed(closed => match listed {
+    :yearly(closure) => closed.remove_yearly(closure)
+    :once(closure) => closed.remove_closure(closure)
+  }), notice: words.reopened(listed))
 }
 
 fn set_closed(weekday: Weekday, is_closed: Bool) {
@@ -57,16 +56,15 @@ pub view ClosedDaysPanel() {
       }
     </div>
     <ul class="list closures" tabindex="-1">
-      for closure in @closed.closures key (closure.first, closure.last, closure.reason) {
-        range = words.day_range(closure.first, closure.last)
+      for closure in @closed.listed() key closure {
         <li>
           <div>
-            if closure.reason.is_empty() { "Closed" } else { {closure.reason} }
-            <small>"{range}, {days.to_date(closure.last).year}"</small>
+            if closure.reason().is_empty() { "Closed" } else { {closure.reason()} }
+            <small>{words.closure_dates(closure)}</small>
           </div>
           <button
             class="ghost icon small"
-            aria-label="Reopen {range}"
+            aria-label={words.reopen_label(closure)}
             data-tip="Reopen"
             on.click={reopen(closure)}
           >
@@ -88,6 +86,7 @@ pub view ClosureDialog() {
 view ClosureForm(day: Day) {
   var from: time.Date? = days.to_date(day)
   var to: time.Date? = none
+  var is_yearly = false
   var reason = ""
   var problem = ""
 
@@ -103,9 +102,10 @@ view ClosureForm(day: Day) {
     }
 
     closure = Closure { first, last, reason: unicode.trim(@reason) }
-    @problem = store.attempt_in_library(
-      it => it.change_closed(closed => closed.add_closure(closure))
-    ) else return close_dialog()
+    repeats = @is_yearly
+    @problem = store.attempt_in_library(it => it.change_closed(closed => {
+      if repeats { closed.add_yearly(closure.every_year()) } else { closed.add_closure(closure) }
+    })) else return close_dialog()
   }
 
   <FormDialog
@@ -117,6 +117,7 @@ view ClosureForm(day: Day) {
   >
     <label>"First day" <input type="date" autofocus value={edit @from}/></label>
     <label>"Last day, if it's more than one" <input type="date" value={edit @to}/></label>
+    <label><input type="checkbox" checked={edit @is_yearly}/>"Every year"</label>
     <label>"Reason" <input autocomplete="off" placeholder="Optional" value={edit @reason}/></label>
   </FormDialog>
 }
