@@ -2,7 +2,7 @@
 import json { Json }
 import ./days { ChosenDay, Day, Weekday, weekday }
 import ./refusal { Refusal }
-import ./yearly { MonthDay, Yearly, any_covers, leave_a_day_open, month_day }
+import ./yearly { MonthDay, Yearly, any_covers, close_same_days, leave_a_day_open, month_day }
 
 pub const max_closure_days = 366
 
@@ -73,6 +73,7 @@ pub fn ClosedDays.is_closed(self, day: Day) -> Bool {
 // Whether both close the same days, however they're listed and whatever the reasons.
 pub fn ClosedDays.agrees_with(self, other: ClosedDays) -> Bool {
   (every each in 1..=7 { @weekdays.has(each) == other.weekdays.has(each) })
+    and close_same_days(@yearly, other.yearly)
     and ((@closures + other.closures).all(closure => {
       every day in closure.first..=closure.last { @is_closed(day) == other.is_closed(day) }
     }))

@@ -1,4 +1,4 @@
-import ./helpers { day }
+import ./helpers { day, every_year }
 
 test "a closed day gives way to the previous open one, across a closure and a weekend" {
   var closed = ClosedDays()
@@ -45,4 +45,23 @@ test "closed days agree if they close the same days, however those were entered"
   ] {
     expect not mine.agrees_with(other) and not other.agrees_with(mine)
   }
+}
+
+test "yearly closures agree if they close the same days, in leap years too" {
+  whole = ClosedDays { yearly: [every_year("2027-02-27", "2027-03-02", "Stocktake")] }
+  ends: List<Yearly> = [
+    every_year("2030-02-27", "2030-02-28"), every_year("2030-03-01", "2030-03-02"),
+  ]
+  expect whole.agrees_with(ClosedDays { yearly: ends + [every_year("2028-02-29", "2028-02-29")] })
+  for other in [
+    ClosedDays { yearly: ends },
+    ClosedDays { closures: [Closure { first: day("2027-02-27"), last: day("2027-03-02") }] },
+    ClosedDays(),
+  ] {
+    expect not whole.agrees_with(other) and not other.agrees_with(whole)
+  }
+
+  var repeated = copy whole
+  repeated.add_closure(Closure { first: day("2031-03-01"), last: day("2031-03-01") })
+  expect whole.agrees_with(repeated) and repeated.agrees_with(whole)
 }

@@ -40,3 +40,7 @@ pub fn any_covers(closures: [Yearly], day: Day) -> Bool {
 pub fn leave_a_day_open(closures: [Yearly]) -> Bool {
   any day in days.first_day..(days.first_day + 366) { not any_covers(closures, day) }
 }
+
+pub fn close_same_days(a: [Yearly], b: [Yearly]) -> Bool {
+  every day in days.first_day..(days.first_day + 366) { any_covers(a, day) == any_covers(b, day) }
+}

@@ -79,6 +79,18 @@ pub fn choose(tab: BrowserTab, item: Str) {
   tab.click(item)
 }
 
+pub fn restore(tab: BrowserTab, contents: [u8]) {
+  tab.add_file("backup.json", "application/json", contents)
+  choose(tab, "Restore a backup…")
+  tab.drop_files(css(".drop-zone"), ["backup.json"])
+}
+
+pub fn add_from(tab: BrowserTab, contents: Str) {
+  tab.add_file("backup.json", "application/json", contents.bytes)
+  choose(tab, "Add from a backup…")
+  tab.drop_files(css(".drop-zone"), ["backup.json"])
+}
+
 pub fn delete_series(tab: BrowserTab) {
   choose(tab, "Delete the series…")
   tab.click("Delete")

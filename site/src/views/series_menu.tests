@@ -3,15 +3,9 @@ import test_tabs { BrowserTab, css, open_tab }
 import ../rules/closed_days { ClosedDays }
 import ../rules/helpers
 import ../rules/series { Series }
-import ./fixture { ada, bo, choose, open_evenings, set_date, stamps, titles }
+import ./fixture { ada, add_from, bo, choose, open_evenings, restore, set_date, stamps, titles }
 
 with test_tabs
-
-fn restore(tab: BrowserTab, contents: [u8]) {
-  tab.add_file("backup.json", "application/json", contents)
-  choose(tab, "Restore a backup…")
-  tab.drop_files(css(".drop-zone"), ["backup.json"])
-}
 
 test "a first visit goes from the example to a checklist of one's own" {
   tab = open_tab("/")
@@ -226,12 +220,6 @@ const films = `{"name":"Films","is_example":false,"calendar_id":"`
   + `"events":[[0,{"id":0,"day":20896,"name":"Dee","is_put_away":false,`
   + `"marks":[[0,{"ticked_for":20881,"is_skipped":false,"note":""}]],"added_after":[]}]],`
   + `"next_event_id":1}`
-
-fn add_from(tab: BrowserTab, contents: Str) {
-  tab.add_file("backup.json", "application/json", contents.bytes)
-  choose(tab, "Add from a backup…")
-  tab.drop_files(css(".drop-zone"), ["backup.json"])
-}
 
 fn names(tab: BrowserTab) -> List<Text> {
   fixture.saved_library(tab).series.values().map(it => it.name)

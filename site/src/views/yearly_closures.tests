@@ -2,7 +2,7 @@
 import test_tabs { BrowserTab, css }
 import ../rules/helpers { day, today }
 import ../rules/series { Series }
-import ./fixture { ada, bo, choose, dates, set_date, stamps }
+import ./fixture { ada, add_from, bo, choose, dates, restore, set_date, stamps }
 
 with test_tabs
 
@@ -161,4 +161,44 @@ test "the whole year can't be closed, even if another tab has closed the rest of
   tab.click("Add")
   expect tab.is_visible("At least one day of the year has to stay open.")
   expect listed(tab) == ["Jan 1 to Jul 3, every year"]
+}
+
+test "a backup carries a yearly closure to another browser" {
+  set_time_limit(120s)
+  tab = open_julys()
+  add_fourth(tab)
+  choose(tab, "Download a backup")
+  other = fixture.open_with(Series("Mine"), dates, browser: "laptop")
+  restore(other, tab.downloads()[0].text().bytes)
+  expect listed(other) == ["Jul 4, every year"] and stamps_at(other, bo)[0] == "Mon Jul 3"
+}
+
+// The last version to have no yearly closures wrote this. It's closed on July 4, 2027, and its one
+// task is 14 days before Dee, on July 18, 2028.
+const films = `{"closed":{"weekdays":[],"closures":[{"first":21003,"last":21003,"reason":""}]},`
+  + `"series":{"c37c0e48-61db-45d6-b01c-5cb7c6e2fabb":{"id":"c37c0e48-61db-45d6-b01c-5cb7c6e2fabb",`
+  + `"name":"Films","is_example":false,"calendar_id":"c37c0e48-61db-45d6-b01c-5cb7c6e2fabb",`
+  + `"closed":{"weekdays":[],"closures":[{"first":21003,"last":21003,"reason":""}]},`
+  + `"outline":{"tasks":[{"id":0,"title":"Tickets","lead":14,"depth":0,"scope":"master"}]},`
+  + `"events":[[0,{"id":0,"day":21383,"name":"Dee","is_put_away":false,"marks":[],`
+  + `"added_after":[]}]],"next_event_id":1}}}`
+
+test "an earlier version's backup closes July 4 of one year, which differs from every year" {
+  set_time_limit(120s)
+  tab = open_julys()
+  add_fourth(tab)
+  add_from(tab, films)
+  expect tab.has_text(css(".toast"), "Added “Films”. The file's closed days differ from yours")
+  expect listed(tab) == ["Jul 4, every year"]
+  restore(tab, films.bytes)
+  expect listed(tab) == ["Jul 4, 2027"]
+  expect stamps_at(tab, "/?show=checklists") == ["Tue Jul 4"]
+}
+
+test "what an earlier version saved opens with no yearly closure" {
+  tab = test_tabs.open_tab(dates)
+  tab.store(:unsent, "library", films)
+  tab.reload()
+  expect listed(tab) == ["Jul 4, 2027"]
+  expect stamps_at(tab, "/?show=checklists") == ["Tue Jul 4"]
 }
