@@ -23,12 +23,16 @@ type Step =
   | untick(Which, Pick)
   | set_date(Which, Pick, Offset)
   | close(Offset)
+  | close_yearly(Offset, years_ago: Gap)
+  | reopen_yearly(Pick)
 
 data PlainTask { parent: Int?, lead: Int, is_removed: Bool = false }
 
 data Model {
   tasks: List<PlainTask> = [],
   closed: List<Int> = [],
+  // The month and day on which each yearly closure begins. It lasts two days.
+  yearly: List<(Int, Int)> = [],
   ticks: Map<(Int, Int), Int> = Map(),
   dates: Map<(Int, Int), Int> = Map(),
 }
@@ -43,8 +47,14 @@ fn Model.due(self, event: Int, id: Int) -> Int {
   }
 
   var day = from - @tasks[id].lead
-  while @closed.has(day) or days.to_date(day).weekday() == 7 { day -= 1 }
+  while @is_closed(day) { day -= 1 }
   day
+}
+
+fn Model.is_closed(self, day: Int) -> Bool {
+  @closed.has(day)
+    or days.to_date(day).weekday() == 7
+    or [day - 1, day].map(days.to_date).any(date => @yearly.has((date.month, date.day)))
 }
 
 fn Model.lists(self, event: Int, id: Int) -> Bool {
@@ -98,6 +108,17 @@ fn take_step(edit real: Series, edit model: Model, step: Step) {
     :close(offset) => {
       real.closed.add_closure(Closure { first: start + offset, last: start + offset + 1 })
       model.closed.extend([start + offset, start + offset + 1])
+    }
+    :close_yearly(offset, years_ago) => {
+      date = days.to_date(start + offset)
+      first = days.chosen(date.plus_months(-12 * years_ago)) else panic("it's near 2027")
+      real.closed.add_yearly(Closure { first, last: first + 1 }.every_year())
+      if not model.yearly.has((date.month, date.day)) { model.yearly.push((date.month, date.day)) }
+      model.yearly.sort()
+    }
+    :reopen_yearly(at) if at < model.yearly.size => {
+      real.closed.remove_yearly(copy real.closed.yearly[at])
+      _ = model.yearly.remove(at)
     }
     else => {}
   }

@@ -1,4 +1,5 @@
 import json
+import random
 import ./closed_days { ClosedDays, Closure }
 import ./helpers { day, every_year }
 
@@ -82,4 +83,39 @@ test "saved yearly closures aren't read if they close the whole year, or name no
   expect json.try_decode<ClosedDays>(saved) == closed
   expect json.try_decode<ClosedDays>(saved.replace(`"day":30`, `"day":31`)) is none
   expect json.try_decode<ClosedDays>(saved.replace(`"month":12`, `"month":2`)) is none
+}
+
+// The months and days that are passed in walking from the first day to the last, as entered.
+fn walked(closure: Closure) -> Set<(Int, Int)> {
+  var passed = Set<(Int, Int)>()
+  for entered in closure.first..=closure.last {
+    date = days.to_date(entered)
+    passed.add((date.month, date.day))
+    if entered > closure.first and (date.month, date.day) == (3, 1) { passed.add((2, 29)) }
+  }
+
+  passed
+}
+
+test "yearly closures close, and are refused, as a walk through their days says" (seed: u32) {
+  var rng = random.new(seed), closed = ClosedDays(), model = List<Set<(Int, Int)>>()
+  for _ in 0..4 {
+    // Most begin near New Year or the end of February, and are very short or nearly a year long.
+    near = [0, 59, rng.below(365)][rng.below(3)]
+    first = day("{2026 + rng.below(4)}-01-01") + near + rng.below(5) - 2
+    length = [rng.below(4), 365 - rng.below(4), rng.below(366)][rng.below(3)]
+    closure = Closure { first, last: first + length }
+    with_it = model + [walked(closure)]
+    if Set.of(with_it.flat_map(it => it.keys())).size == 366 {
+      expect closed.add_yearly(closure.every_year()) fails :whole_year_closed
+    } else {
+      closed.add_yearly(closure.every_year())
+      model = with_it
+    }
+
+    for checked in day("2031-01-01")..day("2033-01-01") {
+      date = days.to_date(checked)
+      expect closed.is_closed(checked) == model.any(it => it.has((date.month, date.day)))
+    }
+  }
 }
