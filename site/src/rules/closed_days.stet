@@ -1,8 +1,12 @@
 // The days on which nothing can be due.
 import json { Json }
+import time
 import ./days { ChosenDay, Day, Weekday, weekday }
 import ./refusal { Refusal }
-import ./yearly { MonthDay, Yearly, any_covers, close_same_days, leave_a_day_open, month_day }
+import ./yearly {
+  MonthDay, Yearly, any_covers, close_same_days, days_back_to, leave_a_day_open, month_day,
+  same_date_on,
+}
 
 pub const max_closure_days = 366
 
@@ -12,7 +16,34 @@ pub data Closure { first: ChosenDay, last: ChosenDay, reason: Text = "" }
 
 pub fn Closure.covers(self, day: Day) -> Bool { @first <= day <= @last }
 
+// Whether a month and day is the first or the last, or falls between them. February 29 can do that
+// even in a year that has none.
+spec fn Closure.spans(self, month: Int, day: Int) -> Bool {
+  (from, to) = (time.Date.from_day_number(@first), time.Date.from_day_number(@last))
+  any year in from.year..=to.year {
+    (from.year, from.month, from.day) <= (year, month, day)
+      and (year, month, day) <= (to.year, to.month, to.day)
+  }
+}
+
 pub fn Closure.every_year(self) -> Yearly {
+  claim result.reason == @reason
+
+  // In every year, it closes the months and days that were entered, and no others.
+  claim every date: time.Date {
+    result.includes(month_day(date.day_number())) == @spans(date.month, date.day)
+  } by {
+    yearly.month_day_is_the_calendars(date)
+  }
+
+  spec (from, to) = (time.Date.from_day_number(@first), time.Date.from_day_number(@last))
+  proof time.date_round_trip_from_day(@first)
+  proof time.date_round_trip_from_day(@last)
+  proof yearly.month_day_is_the_calendars(from)
+  proof yearly.month_day_is_the_calendars(to)
+  proof time.epoch_day_is_monotonic(to, from)
+  proof yearly.is_within_a_year(from, to)
+
   (first, last) = (month_day(@first), month_day(@last))
 
   // July 4 to the next July 4 is the whole year, and not that one day.
@@ -87,17 +118,27 @@ pub fn ClosedDays.closure_on(self, day: Day) -> Listed? {
   @listed().first_where(closure => closure.covers(day))
 }
 
+// Returns a day that neither a weekday nor a yearly closure closes.
+spec fn ClosedDays.usually_open(self) -> Day {
+  claim result >= 0
+  claim not @weekdays.has(weekday(result)) and not any_covers(@yearly, result)
+
+  open = [1, 2, 3, 4, 5, 6, 7].first_where(each => not @weekdays.has(each)) else 0
+  same_date_on(yearly.open_day_from(@yearly, days.first_day), open)
+}
+
 // Returns `day` if it's open, and otherwise the previous open day.
 pub fn ClosedDays.last_open_day(self, day: Day) -> Day {
   claim result <= day and not @is_closed(result)
   claim every later in (result + 1)..=day { @is_closed(later) }
   claim terminates
 
-  // The search ends, because it passes the earliest closure and then comes to an open weekday.
-  spec open = [1, 2, 3, 4, 5, 6, 7].first_where(each => not @weekdays.has(each)) else 0
+  // The search ends, because it passes the earliest dated closure, and then comes to a day that's
+  // open in every cycle of the calendar.
+  spec open = @usually_open()
   var found = day
   while @is_closed(found) {
-    decreases (max(0, found - days.first_day + 1), (weekday(found) - open).floor_mod(7))
+    decreases (max(0, found - days.first_day + 1), days_back_to(open, found))
 
     found -= 1
   }
@@ -150,12 +191,52 @@ pub fn ClosedDays.remove_closure(edit self, closure: Closure) {
 }
 
 pub fn ClosedDays.add_yearly(edit self, closure: Yearly) {
+  claim identical(@weekdays, old @weekdays) and identical(@closures, old @closures)
+  claim if fails or (old @yearly).has(closure) { identical(@yearly, old @yearly) }
+  claim if succeeds {
+    every other: Yearly {
+      @yearly.has(other) == (other == closure or (old @yearly).has(other))
+    }
+  }
+
+  // It closes its own days, and no others.
+  claim if succeeds {
+    every day: time.DayNumber {
+      @is_closed(day) == ((old self).is_closed(day) or closure.includes(month_day(day)))
+    }
+  }
+
+  // It's accepted if it leaves any day open.
+  claim if fails {
+    every day: time.DayNumber {
+      (old self).is_closed(day) or closure.includes(month_day(day))
+    }
+  }
+
   if @yearly.has(closure) { return }
   listed = (@yearly + [closure]).sorted_by(each => each.first)
-  if not leave_a_day_open(listed) { fail Refusal.whole_year_closed }
+  if not leave_a_day_open(listed) {
+    prove every day: time.DayNumber { any_covers(listed, day) } by {
+      yearly.leap_year_has(month_day(day))
+    }
+
+    fail Refusal.whole_year_closed
+  }
+
   @yearly = listed
 }
 
 pub fn ClosedDays.remove_yearly(edit self, closure: Yearly) {
+  claim identical(@weekdays, old @weekdays) and identical(@closures, old @closures)
+  claim every other: Yearly {
+    @yearly.has(other) == (other != closure and (old @yearly).has(other))
+  }
+
+  // Reopening closes no day, and opens only its own.
+  claim every day: time.DayNumber {
+    @is_closed(day) == (old self).is_closed(day)
+      or (closure.includes(month_day(day)) and not @is_closed(day))
+  }
+
   @yearly.retain(other => other != closure)
 }

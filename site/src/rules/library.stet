@@ -144,6 +144,11 @@ spec fn keeps_fixed_dates(before: Series, after: Series) -> Bool {
   }
 }
 
+// That depends on a series' tasks and marks, and not on its closed days.
+proof fn same_contents_keep_fixed_dates(before: Series, after: Series) {
+  claim if has_same_contents(before, after) { keeps_fixed_dates(before, after) }
+}
+
 pub fn Library.change_closed(edit self, make_change: pure fn(edit ClosedDays) fails Refusal)
     fails Refusal {
   claim @series.keys() == (old @series).keys()
@@ -153,6 +158,8 @@ pub fn Library.change_closed(edit self, make_change: pure fn(edit ClosedDays) fa
 
   claim every id, was in old @series {
     @series.get(id) is some(now) and keeps_fixed_dates(was, now)
+  } by {
+    if @series.get(id) is some(now) { same_contents_keep_fixed_dates(was, now) }
   }
 
   claim if fails { identical(self, old self) }

@@ -17,10 +17,13 @@ pub fn add_closure_from(day: Day) { @adding_from = day }
 fn close_dialog() { @adding_from = none }
 
 pub fn reopen(listed: Listed) {
-  store.change_library(it => it.change_closed(closed => match listed {
-    :yearly(closure) => closed.remove_yearly(closure)
-    :once(closure) => closed.remove_closure(closure)
-  }), notice: words.reopened(listed))
+  store.change_library(
+    it => it.change_closed(closed => match listed {
+      :yearly(closure) => closed.remove_yearly(closure)
+      :once(closure) => closed.remove_closure(closure)
+    }),
+    notice: words.reopened(listed),
+  )
 }
 
 fn set_closed(weekday: Weekday, is_closed: Bool) {
