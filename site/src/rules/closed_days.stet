@@ -37,10 +37,6 @@ pub fn Closure.every_year(self) -> Yearly {
   }
 
   spec (from, to) = (time.Date.from_day_number(@first), time.Date.from_day_number(@last))
-  proof time.date_round_trip_from_day(@first)
-  proof time.date_round_trip_from_day(@last)
-  proof yearly.month_day_is_the_calendars(from)
-  proof yearly.month_day_is_the_calendars(to)
   proof time.epoch_day_is_monotonic(to, from)
   proof yearly.is_within_a_year(from, to)
 

@@ -90,8 +90,6 @@ pub spec fn open_day_from(closures: [Yearly], from: Day) -> Day {
 pub proof fn leap_year_has(date: MonthDay) {
   claim days.first_day <= date.in_leap_year() < days.first_day + 366
   claim month_day(date.in_leap_year()) == date
-
-  month_day_is_the_calendars(time.Date { year: leap_year, month: date.month, day: date.day })
 }
 
 pub proof fn is_within_a_year(from: time.Date, to: time.Date) {
