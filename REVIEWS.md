@@ -47,3 +47,44 @@ These look deliberate, or README.md names them, but each could hurt a user.
 - Eight series of 260 events and 40 tasks, and one of 120 events and 200 tasks. No tick, save or change of screen took over 0.4 s.
 
 I didn't try dragging, another browser or a calendar app.
+
+## 2027-01-09, of f990412
+
+A second review of the same code, in Chromium, of what the one above left out. I found one more bug, which is rare. The three above are still open, and I didn't try them again.
+
+The examples start from the same series as above.
+
+### Bug
+
+**4. The form for a task's date, skip and note turns into another task's, or another event's, and Save writes there.**
+
+This is like bug 3, but it's in the form for an existing task, and it can happen in one tab.
+
+- Input: in tab A, give Ada a one-off task, Banner, and download a backup. Undo, and add a one-off task, Chairs. Click Chairs, and type the date March 16 and the note "40 chairs". In tab B, restore the backup. In A, click Save.
+- Right answer: README.md says that if another tab takes away a form's task or event, Save says "That task is no longer there." or "That event is no longer there." It does say so if the backup has neither Banner nor Chairs.
+- What it did: the form's title changed to "Banner", and it kept what was typed. Save moved Banner from March 11 to March 16, and gave it the note "40 chairs".
+- With events: add Bo on April 15, download a backup, undo, and add Cy on August 1. Click Cy's Publicity, and tick "Not needed this time". B restores the backup, and A saves. Bo's Publicity and Posters are now skipped.
+- With no backup: B adds Chairs, and A opens it and types a note. The browser freezes A in the background, which I did through DevTools. B undoes Chairs and adds Banner. Back in A, Save puts the note on Banner.
+- In one tab: make the backup and add Chairs, as at first. Restore the backup, click Banner and type a note. Click the toast's "Undo that", which works while the form is open, and then Save. The note is on Chairs.
+
+### For the owner to decide
+
+These look deliberate, or README.md names them, but each could hurt a user.
+
+- **Postponing an event leaves behind the unfinished subtasks of a ticked task.** Confirm is 35 days before Ada, and Remind is 33 days after Confirm. I ticked Confirm and moved Ada to June 17. Remind stayed on March 16, with no remark. The form says "Its deadlines follow it, unless they're done or set by hand", and Remind is neither.
+- **Adding a master task and then removing it deletes an event's one-off task of that name.** Ada had a one-off Banner, 7 days before. I added Banner to the master with that timing, and neither the form nor a notice said that it replaced hers. Removing it from the master left Ada with no Banner.
+- **Removing a one-off task takes its subtasks without saying so.** Banner had two, and the notice was just "Removed “Banner”." The master's notice does mention subtasks. Undo is offered.
+- **A follow-up that's still to come can be missing from the week.** On January 9, with an event on January 7, I added Pay to the master at the form's default of 7 days before, and then corrected it to 7 days after. It's due on January 14, but stays "Added after this event", and that week says "Nothing due". Put away also hides a follow-up that isn't due yet, from the week and the calendar file.
+- **A rename can be refused for a task that's hard to find.** Renaming a master task to Banner gave "There's already a task with that name in the same place." The master had none. It was a one-off task of an event in 2025, which the message doesn't name.
+
+### What I tried that held
+
+- 81 random drags with a mouse and 22 with a finger matched a separate model, in a master with hidden removed and one-off tasks. A tick, a date and a note outlasted them. Moving by the keys worked, and was refused beside a task of the same name.
+- Printing to PDF left out no task of a master of 300, or of a checklist or a week of 100. Dates printed all its events and closures, and dark mode printed light.
+- 936 dates of monthly repeats matched a separate model, from starts that included January 31, February 29 and a fifth Thursday.
+- A page left open overnight moved on to the new day and week. A tab that was frozen, or left and reached again by Back, kept the other tab's ticks and couldn't undo them.
+- With storage full, the backup that the page asks for had the unsaved ticks. With storage blocked, the page worked and said that it couldn't save.
+- An earlier version's series with "&", "#" and "%" in its name had working links. No screen overflowed at 320 pixels wide.
+- One-off tasks by the hundred. With 260 events of three each, a tick in Week took 0.3 s, and with 520 it took 1.3 s. Merging 260 of one name into the master took 0.8 s.
+
+I didn't try another browser, a real phone or a calendar app.
