@@ -1,6 +1,7 @@
 // A task that the master gains after an event is over.
-import test_tabs { BrowserTab, css }
+import test_tabs { BrowserTab, css, open_tab, wait }
 import ../rules/helpers { day }
+import ../rules/series { Series }
 import ./fixture { add_to_master, open_with, plain, remove_from_master, stamps, titles, week }
 
 with test_tabs
@@ -81,4 +82,100 @@ test "it leaves the checklist when it leaves the master" {
   remove_from_master(tab, "Cake")
   tab.visit(cy)
   expect titles(tab) == ["Report"]
+}
+
+// The master is empty, and the only event is Cy, on February 25.
+fn open_cy() -> BrowserTab {
+  var series = Series("Evenings")
+  _ = series.add_event(day("2027-02-25"), "Cy")
+  open_with(series, week)
+}
+
+fn add_pay_and_invoice(tab: BrowserTab, invoice_lead: Int) {
+  add_to_master(tab, "Pay", 7)
+  tab.click("Add a task")
+  tab.type("Task", "Invoice")
+  tab.type("Days", "{invoice_lead}")
+  tab.type("Hangs from", "Pay")
+  tab.click("Save")
+  tab.click("Checklists")
+  expect let_off(tab) == ["Pay", "Invoice"]
+}
+
+fn retime_pay(tab: BrowserTab, days: Int, side: Str) {
+  tab.click("Master")
+  tab.click(css(".outline .title", text: "Pay"))
+  tab.type("Days", "{days}")
+  tab.type("Before or after", side)
+  tab.click("Save")
+  tab.click("Checklists")
+}
+
+fn let_off(tab: BrowserTab) -> List<Text> { tab.texts(css(".task.not_owed .title")) }
+
+fn card(tab: BrowserTab) -> List<Text> { tab.texts(css("#card-0 small span")) }
+
+fn open_with_pay_corrected() -> BrowserTab {
+  tab = open_cy()
+  add_pay_and_invoice(tab, 5)
+  retime_pay(tab, 7, "after")
+  tab
+}
+
+test "a new timing that puts it today or later makes it ordinary, but not its earlier subtask" {
+  set_time_limit(120s)
+  tab = open_with_pay_corrected()
+  expect stamps(tab) == ["Thu Mar 4", "Sat Feb 27"] and let_off(tab) == ["Invoice"]
+  expect card(tab) == ["0 of 1 done"]
+  tab.click("Week")
+  expect tab.texts(css(".day:has(.task) :is(h2, .title)")) == ["Thu Mar 4", "Pay"]
+  fixture.choose(tab, "Export to a calendar")
+  exported = tab.downloads()[0].text()
+  expect exported.contains("Pay (Cy)") and not exported.contains("Invoice (Cy)")
+
+  tab.click("Checklists")
+  tab.click("Undo")
+  expect stamps(tab)[0] == "Thu Feb 18" and let_off(tab) == ["Pay", "Invoice"]
+}
+
+test "it stays ordinary, when its day has passed or its deadline moves back" {
+  set_time_limit(120s)
+  tab = open_with_pay_corrected()
+  tab.close()
+  wait(96h)
+  later = open_tab("/?show=checklists")
+  expect later.texts(css(".remark.late")) == ["1 day late"]
+  retime_pay(later, 7, "before")
+  expect later.texts(css(".remark.late")) == ["15 days late"] and let_off(later) == ["Invoice"]
+}
+
+test "a new timing that leaves it before today leaves it let off" {
+  set_time_limit(120s)
+  tab = open_cy()
+  add_pay_and_invoice(tab, 5)
+  retime_pay(tab, 3, "after")
+  expect stamps(tab)[0] == "Sun Feb 28" and let_off(tab) == ["Pay", "Invoice"]
+}
+
+test "dating its parent by hand can make it ordinary" {
+  set_time_limit(120s)
+  tab = open_cy()
+  add_pay_and_invoice(tab, 2)
+  fixture.set_date(tab, "Pay", "2027-03-05")
+  expect stamps(tab) == ["Fri Mar 5", "Wed Mar 3"] and let_off(tab).is_empty()
+  expect card(tab) == ["0 of 2 done"]
+}
+
+test "reopening a day can make it ordinary" {
+  set_time_limit(120s)
+  tab = open_cy()
+  tab.click("Dates")
+  tab.click("Closed every Monday")
+  add_to_master(tab, "Pay", -4)
+  tab.click("Checklists")
+  expect stamps(tab) == ["Sun Feb 28"] and let_off(tab) == ["Pay"]
+  tab.click("Dates")
+  tab.click("Closed every Monday")
+  tab.click("Checklists")
+  expect stamps(tab) == ["Mon Mar 1"] and tab.texts(css(".task.open .title")) == ["Pay"]
 }
