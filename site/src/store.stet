@@ -1,5 +1,6 @@
 // The library that's saved in this browser. Other files change it only through `attempt`, `change`
-// and their versions for the whole library. This also knows which series is open in this tab.
+// and their versions for the closed days and the whole library. This also knows which series is
+// open in this tab.
 import json { Json }
 import locale
 import router
@@ -10,6 +11,7 @@ import extra/undo
 import widgets/toasts
 import ./example
 import ./rules/agenda
+import ./rules/closed_days { ClosedDays }
 import ./rules/days { Day }
 import ./rules/library { Library }
 import ./rules/refusal { Refusal }
@@ -157,11 +159,13 @@ pub fn attempt_in_library(
   none
 }
 
-// A button has nowhere to show a refusal, so it calls this.
+// A button has nowhere to show a refusal, so that goes in a toast.
+fn report(problem: Text?) {
+  if problem is some(text) { toasts.show(text, kind: :error) }
+}
+
 pub fn change_library(make_change: pure fn(edit Library) fails Refusal, notice: Str = "") {
-  if attempt_in_library(make_change, notice: notice) is some(problem) {
-    toasts.show(problem, kind: :error)
-  }
+  report(attempt_in_library(make_change, notice: notice))
 }
 
 pub fn attempt(
@@ -169,11 +173,24 @@ pub fn attempt(
   make_change: pure fn(edit Series) fails Refusal,
   notice: Str = "",
 ) -> Text? {
-  attempt_in_library(it => it.change(id, make_change), notice: notice)
+  day = @today
+  attempt_in_library(it => it.change(id, day, make_change), notice: notice)
 }
 
 pub fn change(id: SeriesId, make_change: pure fn(edit Series) fails Refusal, notice: Str = "") {
-  change_library(it => it.change(id, make_change), notice: notice)
+  report(attempt(id, make_change, notice: notice))
+}
+
+pub fn attempt_in_closed_days(
+  make_change: pure fn(edit ClosedDays) fails Refusal,
+  notice: Str = "",
+) -> Text? {
+  day = @today
+  attempt_in_library(it => it.change_closed(day, make_change), notice: notice)
+}
+
+pub fn change_closed_days(make_change: pure fn(edit ClosedDays) fails Refusal, notice: Str = "") {
+  report(attempt_in_closed_days(make_change, notice: notice))
 }
 
 // Any later change takes the toast away, since its button would then undo something else.

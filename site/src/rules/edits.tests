@@ -5,6 +5,7 @@ import ./checklist
 import ./draft { Draft }
 import ./event { Event, Mark }
 import ./helpers { today }
+import ./library { Library }
 import ./outline { EventId, Task, TaskId }
 import ./series { Series }
 
@@ -30,7 +31,14 @@ pub fn empty_series() -> Series {
 
 // Makes the calls that the page does. An edit that's refused changes nothing.
 pub fn edited(series: Series, step: Edit) -> Series {
-  var it = copy series
+  var library = Library(series)
+  library.change(copy library.first().id, today, it => make(edit it, step))
+  var changed = copy library.first()
+  changed.id = series.id
+  changed
+}
+
+pub fn make(edit it: Series, step: Edit) {
   match step {
     :save(entry) => _ = entry.save(edit it, today)
     :promote(entry) => _ = entry.promote(edit it, today)
@@ -47,8 +55,6 @@ pub fn edited(series: Series, step: Edit) -> Series {
       _ = it.add_event(day, "")
     }
   }
-
-  it
 }
 
 pub fn random_edit(edit rng: Rng, series: Series) -> Edit {

@@ -2,9 +2,9 @@
 import json { Json }
 import unicode
 import ./closed_days { ClosedDays }
-import ./days { ChosenDay }
+import ./days { ChosenDay, Day }
 import ./refusal { Refusal }
-import ./series { Series, SeriesId }
+import ./series { Series, SeriesId, hides_no_moved_task }
 
 // The series are in the order in which they were added here.
 pub type Library { pub readonly closed: ClosedDays, pub readonly series: Map<SeriesId, Series> }
@@ -103,8 +103,19 @@ fn Library.put(edit self, id: SeriesId, take series: Series) fails Refusal {
   @series[id] = stored
 }
 
-pub fn Library.change(edit self, id: SeriesId, make_change: pure fn(edit Series) fails Refusal)
-    fails Refusal {
+spec fn hides_nothing_moved(before: Library, after: Library, today: Day) -> Bool {
+  every id, was in before.series {
+    after.series.get(id) is some(now) and hides_no_moved_task(was, now, today)
+  }
+}
+
+pub fn Library.change(
+  edit self,
+  id: SeriesId,
+  today: Day,
+  make_change: pure fn(edit Series) fails Refusal,
+) fails Refusal {
+  claim hides_nothing_moved(old self, self, today)
   claim changes_only(id, old self, self) and @series.keys() == (old @series).keys()
   claim if not (old @series).has(id) { fails }
   claim if fails { identical(self, old self) }
@@ -115,7 +126,8 @@ pub fn Library.change(edit self, id: SeriesId, make_change: pure fn(edit Series)
 }
 
 // The new events get ids that no series with the same calendar id has used.
-pub fn Library.add_events(edit self, id: SeriesId, dates: [ChosenDay], name: Str) fails Refusal {
+pub fn Library.add_events(edit self, id: SeriesId, today: Day, dates: [ChosenDay], name: Str)
+    fails Refusal {
   claim changes_only(id, old self, self)
 
   var first_free = 0
@@ -125,7 +137,7 @@ pub fn Library.add_events(edit self, id: SeriesId, dates: [ChosenDay], name: Str
     }
   }
 
-  @change(id, it => {
+  @change(id, today, it => {
     it.skip_event_ids_below(first_free)
     it.add_events(dates, name)
   })
@@ -149,8 +161,12 @@ proof fn same_contents_keep_fixed_dates(before: Series, after: Series) {
   claim if has_same_contents(before, after) { keeps_fixed_dates(before, after) }
 }
 
-pub fn Library.change_closed(edit self, make_change: pure fn(edit ClosedDays) fails Refusal)
-    fails Refusal {
+pub fn Library.change_closed(
+  edit self,
+  today: Day,
+  make_change: pure fn(edit ClosedDays) fails Refusal,
+) fails Refusal {
+  claim hides_nothing_moved(old self, self, today)
   claim @series.keys() == (old @series).keys()
   claim every id, was in old @series {
     @series.get(id) is some(now) and has_same_contents(was, now)
@@ -196,13 +212,20 @@ pub fn Library.start(edit self, id: SeriesId, name: Str, copies: SeriesId? = non
 }
 
 // Adds a backup's series as new ones, whose ids are made from `random`.
-pub fn Library.add_all(edit self, backup: Library, random: Str) fails Refusal {
+pub fn Library.add_all(edit self, backup: Library, today: Day, random: Str) fails Refusal {
   claim every id, was in old @series { identical(@series.get(id), some(was)) }
   claim if succeeds {
     @series.size == (old @series).size + backup.series.size
       and (every at, given in backup.series.values() {
         has_same_contents(given, @series.values()[(old @series).size + at])
       })
+  }
+
+  // They count by this library's closed days, which may move their deadlines.
+  claim if succeeds {
+    every at, given in backup.series.values() {
+      hides_no_moved_task(given, @series.values()[(old @series).size + at], today)
+    }
   }
 
   for at, series in backup.series.values() {

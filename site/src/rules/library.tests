@@ -16,28 +16,30 @@ test "closing a day moves every series' deadlines, but no tick or date set by ha
     (Mark { ticked_for: day("2027-03-04") }, "Posters 4"),
     (Mark { date_by_hand: day("2027-03-04") }, "Posters 4"),
   )
-  library.change(story_time, it => it.set_mark(0, 0, mark))
-  library.change_closed(it => it.close_weekday(4))
+  library.change(story_time, today, it => it.set_mark(0, 0, mark))
+  library.change_closed(today, it => it.close_weekday(4))
   expect listed(library, evenings) == ["Publicity 3", "-Posters 1"]
   expect listed(library, story_time) == [posters]
 }
 
 test "a series can't have closed days of its own" {
   var library = two_series()
-  library.change(story_time, it => it.closed.close_weekday(4))
+  library.change(story_time, today, it => it.closed.close_weekday(4))
   expect library == two_series()
 }
 
 test "a name that another series has is refused, but a series can respell its own" {
   var library = two_series()
   expect library.start("new", " story TIME ") fails :name_taken("Story time")
-  expect library.change(evenings, it => it.name = "STORY TIME") fails :name_taken("Story time")
-  expect library.change(evenings, it => it.name = "EVENINGS") succeeds
+  expect library.change(evenings, today, it => it.name = "STORY TIME") fails :name_taken(
+    "Story time"
+  )
+  expect library.change(evenings, today, it => it.name = "EVENINGS") succeeds
 }
 
 test "a copy of the master has no removed or one-off task, and goes its own way" {
   var library = two_series()
-  library.change(evenings, it => {
+  library.change(evenings, today, it => {
     _ = it.add_one_off(0, 0, "Banner", 1)
     _ = it.change_master(:add(0, "Flyers", 3, today))
     it.tick(0, 1)
@@ -46,7 +48,7 @@ test "a copy of the master has no removed or one-off task, and goes its own way"
 
   library.start("club", "Book club", copies: evenings)
   expect library.get("club").outline.tasks.size == 2
-  library.change("club", it => {
+  library.change("club", today, it => {
     _ = it.add_event(day("2027-03-25"), "Cy")
     _ = it.change_master(:revise(0, "Publicity", 7))
   })

@@ -29,23 +29,23 @@ fn Run.edit_series(edit self, edit rng: Rng, at: Size) {
 
   // The page adds events through the library, so this only deletes one.
   if step is :replace_event(event) {
-    @real.change(@model[at].id, it => it.remove_event(event))
+    @real.change(@model[at].id, today, it => it.remove_event(event))
     return @model[at].remove_event(event)
   }
 
-  _ = @real.change(@model[at].id, it => it = edits.edited(it, step)) catch _ {}
+  _ = @real.change(@model[at].id, today, it => it = edits.edited(it, step)) catch _ {}
   @model[at] = edits.edited(@model[at], step) catch _ { return }
 }
 
 fn Run.add_event(edit self, at: Size, day: days.ChosenDay) {
   id = copy @model[at].id
   if @model[at].event_on(day) is not none {
-    expect @real.add_events(id, [day], "") fails :day_taken
+    expect @real.add_events(id, today, [day], "") fails :day_taken
     return
   }
 
   // The library chooses the event's id.
-  @real.add_events(id, [day], "")
+  @real.add_events(id, today, [day], "")
   @model[at].skip_event_ids_below(@real.get(id).next_event_id - 1)
   _ = @model[at].add_event(day, "")
 }
@@ -54,11 +54,11 @@ fn Run.add_backup(edit self, text: Str, random_id: Str) {
   backup = read_backup(text, random_id) else panic("the page wrote this backup")
   var grown = copy @real
   if not backup.series.all((_, it) => @is_free(it.name)) {
-    expect grown.add_all(backup, random_id) fails :name_taken(_)
+    expect grown.add_all(backup, today, random_id) fails :name_taken(_)
     return
   }
 
-  grown.add_all(backup, random_id)
+  grown.add_all(backup, today, random_id)
   for at, given in backup.series.values() {
     added = grown.series.values()[@real.series.size + at]
     would_clash = @model.any(it => {
@@ -84,10 +84,10 @@ fn Run.take_step(edit self, edit rng: Rng, random_id: Str) {
     }
     0 => expect @real.start(random_id, name) fails :name_taken(_)
     1 if @is_free(name, except: id) => {
-      @real.change(id, it => it.name = name)
+      @real.change(id, today, it => it.name = name)
       @model[at].name = name
     }
-    1 => expect @real.change(id, it => it.name = name) fails :name_taken(_)
+    1 => expect @real.change(id, today, it => it.name = name) fails :name_taken(_)
     2 if @model.size > 1 => {
       @real.remove(id)
       _ = @model.remove(at)
@@ -95,7 +95,7 @@ fn Run.take_step(edit self, edit rng: Rng, random_id: Str) {
     2 => expect @real.remove(id) fails :only_series
     3 => {
       weekday = 2 + rng.below(6)
-      @real.change_closed(it => {
+      @real.change_closed(today, it => {
         if it.weekdays.has(weekday) { it.open_weekday(weekday) } else { it.close_weekday(weekday) }
       })
 

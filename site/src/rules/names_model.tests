@@ -234,6 +234,13 @@ fn excuse(edit lines: List<Line>, before: [Line], event: Event, entry: Draft) {
   lines[at].is_added_after = due(lines, event, lines[at]) < today
 }
 
+// Nor does it stay let off once it's due today or later.
+fn owe_what_is_to_come(edit lines: List<Line>, event: Event) {
+  for at in 0..lines.size {
+    if due(lines, event, lines[at]) >= today { lines[at].is_added_after = false }
+  }
+}
+
 // Returns each event and name for which an edit would bring two dates set by hand together.
 fn clashes(series: Series, step: Edit) -> List<(EventId, Text)> {
   series.events.values().flat_map(event => {
@@ -276,6 +283,7 @@ fn check_event(before: Series, after: Series, step: Edit, was: Event, now: Event
   // Each task is where it should be, and no mark has been lost or has gone to another name.
   var settled = with_own_deadlines(read(before, was), expected, was)
   if arrival(step) is some(entry) { excuse(edit settled, read(before, was), was, entry) }
+  owe_what_is_to_come(edit settled, was)
   expect seen(found) == seen(settled)
   for line in found {
     expect expected.any(it => {

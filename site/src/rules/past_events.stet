@@ -1,5 +1,5 @@
 // An event that's over doesn't owe a task that reached the master too late for it.
-import ./checklist { is_listed }
+import ./checklist { Row, is_listed }
 import ./closed_days { ClosedDays }
 import ./days { Day }
 import ./event { Event }
@@ -11,6 +11,16 @@ pub spec fn owes_all(event: Event) -> Bool {
 
 pub spec fn still_owes_all(was: Event, now: Event) -> Bool {
   if owes_all(was) { owes_all(now) }
+}
+
+// Whether each task that's let off, though it's due today or later, was so already on that same
+// day. `was` and `now` are an event's checklist before and after a change.
+pub spec fn hides_no_moved_row(was: [Row], now: [Row], today: Day) -> Bool {
+  every row in now {
+    if row.is_added_after and row.due >= today {
+      was.any(it => it.task.id == row.task.id and it.is_added_after and it.due == row.due)
+    }
+  }
 }
 
 // Settles whether an event owes a task that has just been added to the master, or has joined it.

@@ -1,7 +1,10 @@
 import json
+import random { Rng }
 import ./checklist { Status }
+import ./edits
 import ./event { Mark }
 import ./helpers { today }
+import ./library { Library }
 import ./outline { Lead }
 import ./series { Series }
 
@@ -66,4 +69,42 @@ test "a task that an earlier version saved is still owed, even when it's retimed
   expect statuses(series) == [:open]
   _ = series.change_master(:revise(0, "Cake", 3))
   expect statuses(series) == [:open]
+}
+
+// Sunday stays closed, so that a weekday is always open.
+fn toggle_a_weekday(edit rng: Rng, edit library: Library) {
+  weekday = 1 + rng.below(3)
+  library.change_closed(today, it => {
+    if it.weekdays.has(weekday) { it.open_weekday(weekday) } else { it.close_weekday(weekday) }
+  })
+}
+
+// Changes a library that has one series, in any of the ways that can move a deadline.
+fn change_at_random(edit rng: Rng, edit library: Library, random_id: Str) {
+  series = copy library.first()
+  match rng.below(8) {
+    0 | 1 => toggle_a_weekday(edit rng, edit library)
+    2 => {
+      // The series goes by a backup to a library with other closed days.
+      var other = Library(Series("Other").counted_by(library.closed))
+      toggle_a_weekday(edit rng, edit other)
+      other.add_all(library, today, random_id)
+      library = Library(other.series.values()[1])
+    }
+    else => {
+      step = edits.random_edit(edit rng, series)
+      _ = library.change(series.id, today, it => edits.make(edit it, step)) catch _ {}
+    }
+  }
+}
+
+test "no run of changes leaves a task let off that's due today or later" (seed: u32) {
+  set_time_limit(120s)
+  var rng = random.new(seed), library = Library(edits.empty_series())
+  for count in 0..80 {
+    change_at_random(edit rng, edit library, "random{count}")
+    for _, event in library.first().events {
+      expect library.first().rows(event).all(row => not row.is_added_after or row.due < today)
+    }
+  }
 }

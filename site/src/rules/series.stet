@@ -8,7 +8,7 @@ import ./namesakes { are_namesakes, marks_follow_copy, marks_follow_tasks, marks
 import ./other_events { others_are_spared, spares_others }
 import ./outline { EventId, Lead, Outline, Scope, Task, TaskId, brings_nothing_back, changes_only }
 import ./own_deadlines { adds_only_dates, adds_only_deadlines }
-import ./past_events { owes_all, still_owes_all }
+import ./past_events { hides_no_moved_row, owes_all, still_owes_all }
 import ./refusal { Refusal }
 
 // This isn't a count, since Undo would give a number out again, and a form that was still open on
@@ -118,6 +118,17 @@ spec fn lets_off_only_past(
 ) -> Bool {
   every id, was in before {
     was.day < today or (after.get(id) is some(now) and still_owes_all(was, now))
+  }
+}
+
+// Whether no deadline has moved to today or later, and been left "Added after this event".
+pub spec fn hides_no_moved_task(before: Series, after: Series, today: Day) -> Bool {
+  every id, now in after.events {
+    if before.events.get(id) is some(was) {
+      if before.rows(was) returns earlier and after.rows(now) returns rows {
+        hides_no_moved_row(earlier, rows, today)
+      }
+    }
   }
 }
 

@@ -100,7 +100,7 @@ view DayButton(day: ChosenDay, items: [Item]) {
 view DayChoices(day: ChosenDay) {
   fn close_day() {
     closure = Closure { first: day, last: day }
-    store.change_library(it => it.change_closed(closed => closed.add_closure(closure)))
+    store.change_closed_days(closed => closed.add_closure(closure))
   }
 
   if store.library.closed.closure_on(day) is some(closure) {

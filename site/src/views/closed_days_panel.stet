@@ -17,19 +17,19 @@ pub fn add_closure_from(day: Day) { @adding_from = day }
 fn close_dialog() { @adding_from = none }
 
 pub fn reopen(listed: Listed) {
-  store.change_library(
-    it => it.change_closed(closed => match listed {
+  store.change_closed_days(
+    closed => match listed {
       :yearly(closure) => closed.remove_yearly(closure)
       :once(closure) => closed.remove_closure(closure)
-    }),
+    },
     notice: words.reopened(listed),
   )
 }
 
 fn set_closed(weekday: Weekday, is_closed: Bool) {
-  store.change_library(it => it.change_closed(closed => {
+  store.change_closed_days(closed => {
     if is_closed { closed.close_weekday(weekday) } else { closed.open_weekday(weekday) }
-  }))
+  })
 }
 
 pub view ClosedDaysPanel() {
@@ -106,9 +106,9 @@ view ClosureForm(day: Day) {
 
     closure = Closure { first, last, reason: unicode.trim(@reason) }
     repeats = @is_yearly
-    @problem = store.attempt_in_library(it => it.change_closed(closed => {
+    @problem = store.attempt_in_closed_days(closed => {
       if repeats { closed.add_yearly(closure.every_year()) } else { closed.add_closure(closure) }
-    })) else return close_dialog()
+    }) else return close_dialog()
   }
 
   <FormDialog

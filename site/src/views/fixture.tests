@@ -134,7 +134,7 @@ pub fn crowded() -> Library {
   }
 
   for id in library.series.keys() {
-    library.change(id, it => {
+    library.change(id, today, it => {
       name = copy it.name
       it = example.around(today, id)
       it.name = name

@@ -1,6 +1,7 @@
 // Opens each form in two tabs, and changes a field in each. Whichever the fields are, the tab that
 // saves second mustn't erase what the first has saved.
 import test_tabs { BrowserTab, css, open_tab }
+import ../rules/helpers { today }
 import ../rules/library { Library }
 import ./fixture { ada, open_library }
 
@@ -61,7 +62,7 @@ fn open_two() -> (BrowserTab, BrowserTab) {
   // A second series has the same tasks and events, so a form that strayed there could save.
   var library = Library(series)
   library.start("twin", "Twin")
-  library.change("twin", it => {
+  library.change("twin", today, it => {
     it = copy series
     it.name = "Twin"
     it.calendar_id = "twin"

@@ -217,9 +217,9 @@ view AddFromBackup() {
       notice.add(" The file's closed days differ from yours, so its deadlines now count by yours.")
     }
 
-    random = store.new_id()
-    refusal =
-      store.attempt_in_library(it => it.add_all(added, random), notice: notice) else return close()
+    (today, random) = (store.today, store.new_id())
+    refusal = store.attempt_in_library(it => it.add_all(added, today, random), notice: notice)
+      else return close()
     @problem = "{refusal} Nothing has been added. Rename yours, and try again."
   }
 
