@@ -4,7 +4,7 @@ import unicode
 import ./closed_days { ClosedDays }
 import ./days { ChosenDay, Day }
 import ./refusal { Refusal }
-import ./series { Series, SeriesId, hides_no_moved_task }
+import ./series { Series, SeriesId, hides_no_moved_task, owes_only_coming }
 
 // The series are in the order in which they were added here.
 pub type Library { pub readonly closed: ClosedDays, pub readonly series: Map<SeriesId, Series> }
@@ -69,6 +69,11 @@ spec fn has_same_contents(a: Series, b: Series) -> Bool {
   a.name == b.name and identical(a.outline, b.outline) and identical(a.events, b.events)
 }
 
+// The same, except that an event may now owe a task that's due today or later.
+spec fn is_only_recounted(a: Series, b: Series, today: Day) -> Bool {
+  a.name == b.name and identical(a.outline, b.outline) and owes_only_coming(a.events, b, today)
+}
+
 // Whether every series but one is just as it was, and no other has appeared.
 spec fn changes_only(id: SeriesId, before: Library, after: Library) -> Bool {
   every other: SeriesId {
@@ -122,6 +127,7 @@ pub fn Library.change(
 
   var changed = copy @get(id)
   make_change(edit changed)
+  changed.recount(@get(id), @closed, today)
   @put(id, changed)
 }
 
@@ -145,8 +151,10 @@ pub fn Library.add_events(edit self, id: SeriesId, today: Day, dates: [ChosenDay
 
 // Whether each task that's ticked or dated by hand is still listed, on the day that it was.
 spec fn keeps_fixed_dates(before: Series, after: Series) -> Bool {
-  every _, event in before.events {
-    if before.rows(event) returns was and after.rows(event) returns now {
+  every id, event in before.events {
+    if after.events.get(id) is some(later)
+        and before.rows(event) returns was
+        and after.rows(later) returns now {
       every row in was {
         if row.mark.ticked_for is not none or row.mark.date_by_hand is not none {
           now.any(it => it.task.id == row.task.id and it.mark == row.mark and it.due == row.due)
@@ -157,8 +165,8 @@ spec fn keeps_fixed_dates(before: Series, after: Series) -> Bool {
 }
 
 // That depends on a series' tasks and marks, and not on its closed days.
-proof fn same_contents_keep_fixed_dates(before: Series, after: Series) {
-  claim if has_same_contents(before, after) { keeps_fixed_dates(before, after) }
+proof fn recounting_keeps_fixed_dates(before: Series, after: Series, today: Day) {
+  claim if is_only_recounted(before, after, today) { keeps_fixed_dates(before, after) }
 }
 
 pub fn Library.change_closed(
@@ -169,13 +177,13 @@ pub fn Library.change_closed(
   claim hides_nothing_moved(old self, self, today)
   claim @series.keys() == (old @series).keys()
   claim every id, was in old @series {
-    @series.get(id) is some(now) and has_same_contents(was, now)
+    @series.get(id) is some(now) and is_only_recounted(was, now, today)
   }
 
   claim every id, was in old @series {
     @series.get(id) is some(now) and keeps_fixed_dates(was, now)
   } by {
-    if @series.get(id) is some(now) { same_contents_keep_fixed_dates(was, now) }
+    if @series.get(id) is some(now) { recounting_keeps_fixed_dates(was, now, today) }
   }
 
   claim if fails { identical(self, old self) }
@@ -183,7 +191,7 @@ pub fn Library.change_closed(
   var closed = copy @closed
   make_change(edit closed)
   var recounted = copy @series
-  for _, edit series in recounted { series.closed = closed }
+  for id, edit series in recounted { series.recount(@get(id), closed, today) }
   self = Library { closed, series: recounted }
 }
 
@@ -217,7 +225,7 @@ pub fn Library.add_all(edit self, backup: Library, today: Day, random: Str) fail
   claim if succeeds {
     @series.size == (old @series).size + backup.series.size
       and (every at, given in backup.series.values() {
-        has_same_contents(given, @series.values()[(old @series).size + at])
+        is_only_recounted(given, @series.values()[(old @series).size + at], today)
       })
   }
 
@@ -232,6 +240,7 @@ pub fn Library.add_all(edit self, backup: Library, today: Day, random: Str) fail
     id = "{random}-{at}"
     if @series.has(id) { panic("a random id is new") }
     var added = copy series
+    added.recount(series, @closed, today)
     if @series.any((_, other) => clash(other, series)) { added.calendar_id = id }
     @put(id, added)
   }

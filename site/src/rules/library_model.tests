@@ -66,7 +66,8 @@ fn Run.add_backup(edit self, text: Str, random_id: Str) {
     })
 
     expect (added.calendar_id != given.calendar_id) == would_clash
-    var expected = given.counted_by(@model[0].closed)
+    var expected = copy given
+    expected.recount(given, @model[0].closed, today)
     (expected.id, expected.calendar_id) = (added.id, added.calendar_id)
     @model.push(expected)
   }
@@ -99,7 +100,7 @@ fn Run.take_step(edit self, edit rng: Rng, random_id: Str) {
         if it.weekdays.has(weekday) { it.open_weekday(weekday) } else { it.close_weekday(weekday) }
       })
 
-      for edit series in @model { series.closed = @real.closed }
+      for edit series in @model { series.recount(copy series, @real.closed, today) }
     }
     4 => @backups.push(if rng.below(2) == 0 { json.encode(@real) } else { json.encode(@model[at]) })
     5 | 6 => @add_backup(copy @backups[rng.below(@backups.size)], random_id)

@@ -8,7 +8,7 @@ import ./namesakes { are_namesakes, marks_follow_copy, marks_follow_tasks, marks
 import ./other_events { others_are_spared, spares_others }
 import ./outline { EventId, Lead, Outline, Scope, Task, TaskId, brings_nothing_back, changes_only }
 import ./own_deadlines { adds_only_dates, adds_only_deadlines }
-import ./past_events { hides_no_moved_row, owes_all, still_owes_all }
+import ./past_events { gains_only_coming, hides_no_moved_row, owes_all, still_owes_all }
 import ./refusal { Refusal }
 
 // This isn't a count, since Undo would give a number out again, and a form that was still open on
@@ -124,12 +124,29 @@ spec fn lets_off_only_past(
 // Whether no deadline has moved to today or later, and been left "Added after this event".
 pub spec fn hides_no_moved_task(before: Series, after: Series, today: Day) -> Bool {
   every id, now in after.events {
-    if before.events.get(id) is some(was) {
-      if before.rows(was) returns earlier and after.rows(now) returns rows {
-        hides_no_moved_row(earlier, rows, today)
-      }
-    }
+    if before.events.get(id) is some(was) { hides_no_move_in(before, was, after, now, today) }
   }
+}
+
+spec fn hides_no_move_in(
+  before: Series,
+  was: Event,
+  after: Series,
+  now: Event,
+  today: Day,
+) -> Bool {
+  if before.rows(was) returns earlier and after.rows(now) returns rows {
+    hides_no_moved_row(earlier, rows, today)
+  }
+}
+
+// Whether the events are as they were, but for owing tasks that are due today or later.
+pub spec fn owes_only_coming(before: Map<EventId, Event>, after: Series, today: Day) -> Bool {
+  after.events.keys() == before.keys()
+    and (every id, was in before {
+      after.events.get(id) is some(now)
+        and gains_only_coming(was, now, after.outline, after.closed, today)
+    })
 }
 
 spec fn moves_no_event(before: Map<EventId, Event>, after: Map<EventId, Event>) -> Bool {
@@ -413,6 +430,37 @@ fn Series.hand_out(edit self, task: TaskId, before: Series, today: Day) {
 
     edit event = @events.get(id) else fail Refusal.no_such_event
     past_events.receive(edit event, task, was, earlier, @outline, @closed, today)
+  }
+}
+
+// Finishes any change that can move a deadline. `before` is this series as it was, and `closed` has
+// the days that it counts by from now on.
+pub fn Series.recount(edit self, before: Series, closed: ClosedDays, today: Day) {
+  claim hides_no_moved_task(before, self, today) and owes_only_coming(old @events, self, today)
+  claim identical(self, Series { ..old self, closed, events: @events })
+
+  @closed = closed
+  has_same_plan = @outline == before.outline and @closed == before.closed
+  for id, was in before.events {
+    invariant identical(self, Series { ..old self, closed, events: @events })
+    invariant owes_only_coming(old @events, self, today)
+    invariant every other, event in old @events {
+      not _rest.has(other) or identical(@events.get(other), some(event))
+    }
+
+    invariant every other, done in before.events {
+      _rest.has(other)
+        or (if @events.get(other) is some(now) { hides_no_move_in(before, done, self, now, today) })
+    }
+
+    edit event = @events.get(id) else continue
+    if has_same_plan and event == was {
+      proof past_events.deadlines_stay(@outline, was, event, @closed)
+    } else if not event.added_after.is_empty() {
+      past_events.owe_moved(edit event, before.rows(was), @outline, @closed, today)
+    }
+
+    prove hides_no_move_in(before, was, self, event, today)
   }
 }
 

@@ -1,4 +1,5 @@
 // A task that the master gains after an event is over.
+import json
 import test_tabs { BrowserTab, css, open_tab, wait }
 import ../rules/helpers { day }
 import ../rules/series { Series }
@@ -178,4 +179,43 @@ test "reopening a day can make it ordinary" {
   tab.click("Closed every Monday")
   tab.click("Checklists")
   expect stamps(tab) == ["Mon Mar 1"] and tab.texts(css(".task.open .title")) == ["Pay"]
+}
+
+// An earlier version left Pay let off, though it's due on March 4.
+fn saved_with_pay_hidden() -> Series {
+  var series = Series("Evenings")
+  _ = series.add_event(day("2027-02-25"), "Cy")
+  pay = series.change_master(:add(none, "Pay", 7, helpers.today))
+  _ = series.change_master(:revise(pay, "Pay", -7))
+  series
+}
+
+test "one that was saved so waits until its deadline next moves, and a backup gives it back" {
+  set_time_limit(120s)
+  tab = open_with(saved_with_pay_hidden(), week)
+  add_to_master(tab, "Report", -14)
+  tab.click("Dates")
+  tab.click("Closed every Monday")
+  tab.click("Checklists")
+  tab.click("Change Pay")
+  tab.type("Note", "By check")
+  tab.click("Save")
+  expect let_off(tab) == ["Pay"]
+  retime_pay(tab, 6, "after")
+  expect let_off(tab).is_empty()
+
+  fixture.restore(tab, json.encode(saved_with_pay_hidden()).bytes)
+  expect stamps(tab) == ["Thu Mar 4"] and let_off(tab) == ["Pay"]
+}
+
+test "adding it from a backup makes it ordinary only if the closed days here move it" {
+  set_time_limit(120s)
+  var mine = Series("Mine")
+  is_moved = each(false, true)
+  mine.closed.close_weekday(if is_moved { 4 } else { 5 })
+  tab = open_with(mine, "/?show=checklists")
+  fixture.add_from(tab, json.encode(saved_with_pay_hidden()))
+  fixture.open_series(tab, "Evenings")
+  expect stamps(tab) == [if is_moved { "Wed Mar 3" } else { "Thu Mar 4" }]
+  expect tab.is_visible(remark) == not is_moved
 }
