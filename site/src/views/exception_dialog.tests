@@ -1,6 +1,6 @@
 import test_tabs { BrowserTab, css, open_tab }
 import ../rules/helpers { today }
-import ./fixture { ada, bo, open_evenings, set_date, stamps, titles, week }
+import ./fixture { ada, add_one_off, bo, open_evenings, set_date, stamps, titles, week }
 
 with test_tabs
 
@@ -172,21 +172,47 @@ test "the note is kept if the tab only learns of the removal as it saves" {
   expect tab.is_visible("That task is no longer there.") and tab.value("Note") == "Blue"
 }
 
-fn add_one_off(tab: BrowserTab, title: Str) {
-  tab.click("Add a one-off task")
-  tab.type("Task", title)
-  tab.click("Save")
-}
-
 test "the note can be saved if its task comes back, but not if another gets its id" {
   (tab, other) = (open_evenings(ada), open_tab(ada))
-  add_one_off(other, "Banner")
+  add_one_off(other, "Banner", 7)
   tab.click("Change Banner")
   tab.type("Note", "Blue")
   other.click("Undo")
   is_back = each(true, false)
-  if is_back { other.click("Redo") } else { add_one_off(other, "Cake") }
+  if is_back { other.click("Redo") } else { add_one_off(other, "Cake", 7) }
   tab.click("Save")
   expect tab.is_visible("That task is no longer there.") == not is_back
   expect other.is_visible("Blue") == is_back
+}
+
+const changed_elsewhere =
+  "This has been changed in another tab. Open it again to see how it stands."
+
+test "Remove is refused as Save is, until the form has shown another tab's date and note" {
+  (tab, other) = fixture.open_ada_twice()
+  add_one_off(tab, "Banner", 7)
+  tab.click("Change Banner")
+  other.click("Change Banner")
+  other.type("Date", "2027-03-10")
+  other.type("Note", "Order no. 4471")
+  other.click("Save")
+  tab.click("Remove")
+  expect fixture.problems(tab) == [changed_elsewhere]
+  expect stamps(other)[2] == "Wed Mar 10" and other.is_visible("Order no. 4471")
+
+  tab.click("Cancel")
+  tab.click("Change Banner")
+  tab.click("Remove")
+  expect titles(other) == ["Publicity", "Posters"]
+}
+
+test "Remove is refused for another tab's tick, which Save keeps" {
+  (tab, other) = fixture.open_ada_twice()
+  add_one_off(tab, "Banner", 7)
+  tab.click("Change Banner")
+  other.click("Banner")
+  tab.click("Remove")
+  expect fixture.problems(tab) == [changed_elsewhere]
+  tab.click("Save")
+  expect tab.count(css("dialog[open]")) == 0 and tab.is_checked("Banner")
 }

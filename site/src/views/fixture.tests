@@ -69,6 +69,11 @@ pub fn save_unheard(tab: BrowserTab, series: Series) {
 
 pub fn open_two_series(address: Str) -> BrowserTab { open_library(helpers.two_series(), address) }
 
+// Opens two tabs on Ada's checklist, in a library of just the first of those series.
+pub fn open_ada_twice() -> (BrowserTab, BrowserTab) {
+  (open_with(helpers.two_series().first(), ada), open_tab(ada))
+}
+
 pub fn open_series(tab: BrowserTab, name: Str) {
   tab.click("Open series")
   tab.click(css(".series-choices [role=option]", text: name))
@@ -105,6 +110,15 @@ pub fn set_date(tab: BrowserTab, title: Str, date: Str) {
   tab.type("Date", date)
   tab.click("Save")
 }
+
+pub fn add_one_off(tab: BrowserTab, title: Str, days_before: Int) {
+  tab.click("Add a one-off task")
+  tab.type("Task", title)
+  tab.type("Days", "{days_before}")
+  tab.click("Save")
+}
+
+pub fn problems(tab: BrowserTab) -> List<Text> { tab.texts(css("dialog .alert")) }
 
 pub fn edit_in_master(tab: BrowserTab, title: Str) {
   tab.visit(master)
