@@ -483,7 +483,7 @@ pub fn Series.add_events(edit self, dates: [ChosenDay], name: Str) {
   for day in free { _ = @add_event(day, name) }
 }
 
-fn Series.event(self, id: EventId) -> Event { @events.get(id) else fail Refusal.no_such_event }
+pub fn Series.event(self, id: EventId) -> Event { @events.get(id) else fail Refusal.no_such_event }
 
 pub fn Series.revise_event(edit self, id: EventId, day: ChosenDay, name: Str) {
   if @event_on(day) is some(other) and other.id != id { fail Refusal.day_taken }

@@ -31,7 +31,7 @@ pub view EventDialog() {
 
   match subject {
     :new_on(day) => <NewEvents series={store.latest(series)} day={day}/>
-    :existing(event) => <ExistingEvent series={store.latest(series)} event={event} key={event.id}/>
+    :existing(event) => <ExistingEvent first={series} event={event} key={event.id}/>
   }
 }
 
@@ -122,7 +122,9 @@ view SharedDates(series: Series, dates: [ChosenDay]) {
   </ul>
 }
 
-view ExistingEvent(series: Series, event: Event) {
+// `first` is the series as it was when the form opened.
+view ExistingEvent(first: Series, event: Event) {
+  live series = store.latest(first)
   var name = event.name
   var date: time.Date? = days.to_date(event.day)
   var problem = ""
@@ -135,20 +137,17 @@ view ExistingEvent(series: Series, event: Event) {
 
     shown = copy event
     title: Text = unicode.trim(@name)
-    @problem = store.attempt(series.id, it => {
+    @problem = store.attempt(first.id, it => {
       open_forms.check_event(it, shown)
       it.revise_event(shown.id, day, title)
     }) else return close()
   }
 
   fn delete() {
-    shown = copy event
+    (was, shown) = (copy first, copy event)
     @problem = store.attempt(
-      series.id,
-      it => {
-        open_forms.check_event(it, shown)
-        it.remove_event(shown.id)
-      },
+      first.id,
+      it => open_forms.delete_event(edit it, was, shown),
       notice: "Deleted “{words.event_name(event)}” and its checklist.",
     ) else return close()
   }
@@ -156,7 +155,7 @@ view ExistingEvent(series: Series, event: Event) {
   <FormDialog
     title="Change event"
     subtitle="Its deadlines follow it, unless they're done or set by hand"
-    series={series}
+    series={@series}
     problem={@problem}
     on.submit={save()}
     on.close={close()}
@@ -165,6 +164,6 @@ view ExistingEvent(series: Series, event: Event) {
       <button type="button" class="ghost danger" on.click={delete()}>"Delete"</button>
     }
     <NameAndDate name={edit @name} date={edit @date}/>
-    if days.chosen(@date) is some(day) { <SharedDates series={series} dates={[day]}/> }
+    if days.chosen(@date) is some(day) { <SharedDates series={@series} dates={[day]}/> }
   </FormDialog>
 }

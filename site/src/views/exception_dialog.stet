@@ -37,11 +37,18 @@ pub view ExceptionDialog() {
     } else {
       :no_such_series
     }
-    <ExceptionForm series={series} event={subject.event} row={subject.row} loss={loss}/>
+    <ExceptionForm
+      series={series}
+      event={subject.event}
+      row={subject.row}
+      loss={loss}
+      key={series.id}
+    />
   }
 }
 
 view ExceptionForm(series: Series, event: Event, row: Row, loss: Refusal?) {
+  var first = copy series
   var shown = copy row.mark
   var is_by_hand = row.mark.date_by_hand is not none
   var date: time.Date? = days.to_date(row.due)
@@ -78,13 +85,12 @@ view ExceptionForm(series: Series, event: Event, row: Row, loss: Refusal?) {
   }
 
   fn remove() {
-    (id, task) = (event.id, row.task.id)
-    store.change(
+    (was, id, task) = (copy @first, event.id, row.task.id)
+    @problem = store.attempt(
       series.id,
-      it => it.remove_one_off(id, task),
+      it => open_forms.remove_from_checklist(edit it, was, id, task),
       notice: "Removed “{row.task.title}”.",
-    )
-    close()
+    ) else return close()
   }
 
   <FormDialog

@@ -106,14 +106,14 @@ view Start(replaces_example: Bool) {
   var problem = ""
 
   fn start() {
-    (id, name, from) = (store.new_id(), name_from(@typed), copy @source.id)
+    (id, name, from) = (store.new_id(), name_from(@typed), copy @source)
     (is_copy, replaces) = (@copies, replaces_example)
     @problem = store.attempt_in_library(it => {
       if replaces {
         return open_forms.replace_example(edit it, from, id, name, is_copy)
       }
 
-      it.start(id, name, copies: if is_copy { from } else { none })
+      it.start(id, name, copies: if is_copy { from.id } else { none })
     }, notice: "Started “{name}”.") else {
       router.push(if is_copy { "?show=dates" } else { "?show=master" })
       store.open(id)

@@ -42,11 +42,12 @@ fn attempt(
 
 pub view TaskDialog() {
   if @opened is some((series, start)) {
-    <TaskForm series={store.latest(series)} start={start} key={series.id}/>
+    <TaskForm first={series} series={store.latest(series)} start={start} key={series.id}/>
   }
 }
 
-view TaskForm(series: Series, start: Draft) {
+// `first` is the series as it was when the form opened.
+view TaskForm(first: Series, series: Series, start: Draft) {
   var entry = copy start
   var problem = ""
 
@@ -76,7 +77,8 @@ view TaskForm(series: Series, start: Draft) {
 
   fn remove(id: TaskId) {
     notice = "Removed “{start.title}” and any subtasks, except where they're ticked or changed."
-    @problem = attempt(series, start, it => _ = it.change_master(:remove(id)), notice: notice)
+    was = copy first
+    @problem = attempt(series, start, it => open_forms.remove_from_master(edit it, was, id), notice: notice)
       else return close()
   }
 
