@@ -216,3 +216,16 @@ test "Remove is refused for another tab's tick, which Save keeps" {
   tab.click("Save")
   expect tab.count(css("dialog[open]")) == 0 and tab.is_checked("Banner")
 }
+
+test "once another tab's tick has hidden the date and the skip, Save stores only the note" {
+  (tab, other) = fixture.open_ada_twice()
+  tab.click("Change Publicity")
+  if each(true, false) { tab.type("Date", "2027-02-20") } else { tab.click("Not needed this time") }
+  tab.type("Note", "Radio")
+  other.click("Publicity")
+  expect tab.is_visible("This is done, so it stays on Thu Mar 4. Untick it to change that.")
+  tab.click("Save")
+  expect stamps(tab) == ["Thu Mar 4", "Tue Mar 2"] and tab.is_checked("Publicity")
+  expect tab.texts(css(".remark")) == ["Done", "Radio", "2 days before “Publicity”"]
+  expect tab.texts(css(".event-card small span")) == ["1 of 2 done"]
+}
