@@ -1,5 +1,7 @@
+import json
 import test_tabs { BrowserTab, css, open_tab }
 import ../rules/helpers { today }
+import ../rules/library { Library }
 import ./fixture { ada, add_one_off, bo, open_evenings, set_date, stamps, titles, week }
 
 with test_tabs
@@ -228,4 +230,51 @@ test "once another tab's tick has hidden the date and the skip, Save stores only
   expect stamps(tab) == ["Thu Mar 4", "Tue Mar 2"] and tab.is_checked("Publicity")
   expect tab.texts(css(".remark")) == ["Done", "Radio", "2 days before “Publicity”"]
   expect tab.texts(css(".event-card small span")) == ["1 of 2 done"]
+}
+
+test "whatever was saved, typed and ticked, Save changes just the fields that the form shows" {
+  set_time_limit(120s)
+  var series = fixture.evenings()
+  saved = each(Mark {}, with_part(Mark {}, :date), with_part(Mark {}, :skip))
+  series.set_mark(0, 1, saved)
+  tab = fixture.open_with(series, ada)
+  tab.click("Change Posters")
+  var typed = Mark { ..saved, is_skipped: not saved.is_skipped, note: "Radio" }
+  match each(0..3) {
+    0 => {
+      tab.type("Date", "2027-02-20")
+      typed.date_by_hand = helpers.day("2027-02-20")
+    }
+    1 => {
+      tab.click("Calculated: Wed Mar 3")
+      typed.date_by_hand = none
+    }
+    else => tab.type("Date", "")
+  }
+
+  is_blank = tab.value("Date") == ""
+  tab.click("Not needed this time")
+  tab.type("Note", "Radio")
+
+  // Another tab ticks the task, and may untick it again.
+  series.tick(0, 1)
+  tab.store(:unsent, "library", json.encode(Library(series)))
+  if not is_blank and each(false, true) {
+    series.untick(0, 1)
+    tab.store(:unsent, "library", json.encode(Library(series)))
+  }
+
+  expected = Mark {
+    ticked_for: series.row(0, 1).mark.ticked_for,
+    date_by_hand: if tab.is_visible("Date") { typed.date_by_hand } else { saved.date_by_hand },
+    is_skipped: if tab.is_visible("Not needed this time") {
+      typed.is_skipped
+    } else {
+      saved.is_skipped
+    },
+    note: typed.note,
+  }
+
+  tab.click("Save")
+  expect fixture.saved_library(tab).first().row(0, 1).mark == expected
 }
