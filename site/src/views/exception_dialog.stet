@@ -56,20 +56,29 @@ view ExceptionForm(series: Series, event: Event, row: Row, loss: Refusal?) {
   var note = row.mark.note
   var problem = ""
 
+  // Another tab's tick can hide the date and the skip after something has been entered in them.
+  live has_only_note = row.mark.is_ticked()
+
+  // Returns the mark that the form shows, or none if it lacks a date.
+  fn entered() -> Mark? {
+    noted = Mark { ..row.mark, note: @note.trim() }
+    if @has_only_note { return noted }
+    date_by_hand = if @is_by_hand { some(try days.chosen(@date)) } else { none }
+    Mark { ..noted, date_by_hand, is_skipped: @is_skipped }
+  }
+
   fn save() {
     if loss is some(reason) {
       @problem = words.refused(reason)
       return
     }
 
-    date_by_hand = if @is_by_hand { days.chosen(@date) } else { none }
-    if @is_by_hand and date_by_hand is none {
+    mark = entered() else {
       @problem = forms.date_problem
       return
     }
 
     (id, task, was) = (event.id, row.task.id, copy @shown)
-    mark = Mark { ..row.mark, date_by_hand, is_skipped: @is_skipped, note: @note.trim() }
     notice = words.leaving_notice(event, row.task, mark)
     @problem = store.attempt(
       series.id,
@@ -109,7 +118,7 @@ view ExceptionForm(series: Series, event: Event, row: Row, loss: Refusal?) {
         <button type="button" class="ghost" on.click={save_and_retime()}>"Name and timing…"</button>
       }
     }
-    if row.mark.is_ticked() {
+    if @has_only_note {
       <p>"This is done, so it stays on {words.short_date(row.due)}. Untick it to change that."</p>
     } else {
       <Deadline series={series} row={row} is_by_hand={edit @is_by_hand} date={edit @date}/>

@@ -266,7 +266,11 @@ test "whatever was saved, typed and ticked, Save changes just the fields that th
 
   expected = Mark {
     ticked_for: series.row(0, 1).mark.ticked_for,
-    date_by_hand: if tab.is_visible("Date") { typed.date_by_hand } else { saved.date_by_hand },
+    date_by_hand: if tab.is_visible(css("dialog [type=date]")) {
+      typed.date_by_hand
+    } else {
+      saved.date_by_hand
+    },
     is_skipped: if tab.is_visible("Not needed this time") {
       typed.is_skipped
     } else {
