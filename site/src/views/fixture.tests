@@ -111,6 +111,13 @@ pub fn set_date(tab: BrowserTab, title: Str, date: Str) {
   tab.click("Save")
 }
 
+pub fn add_event(tab: BrowserTab, name: Str, date: Str) {
+  tab.click("Add events")
+  tab.type("Name", name)
+  tab.type("Date", date)
+  tab.click("Add")
+}
+
 pub fn add_one_off(tab: BrowserTab, title: Str, days_before: Int) {
   tab.click("Add a one-off task")
   tab.type("Task", title)

@@ -1,6 +1,6 @@
 // These start from the two series in rules/helpers.tests.
 import test_tabs { BrowserTab, css, open_tab, wait }
-import ./fixture { choose, dates, open_series, open_two_series, stamps, titles, week }
+import ./fixture { add_event, choose, dates, open_series, open_two_series, stamps, titles, week }
 
 with test_tabs
 
@@ -135,13 +135,6 @@ fn start(tab: BrowserTab, name: Str) {
   choose(tab, "Start a new series…")
   tab.type("Name", name)
   tab.click("Start")
-}
-
-fn add_event(tab: BrowserTab, name: Str, date: Str) {
-  tab.click("Add events")
-  tab.type("Name", name)
-  tab.type("Date", date)
-  tab.click("Add")
 }
 
 test "a new series needs a name of its own, and its copy of the master is independent" {

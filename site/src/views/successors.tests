@@ -1,0 +1,162 @@
+// Undo and backups free a task's or an event's number, and another can then get it. No form may
+// take that one for its own. These start from Evenings in rules/helpers.tests.
+import test_tabs { BrowserTab, css }
+import ../rules/helpers
+import ./fixture {
+  ada, add_event, add_one_off, add_to_master, open_ada_twice, open_with, problems, restore, stamps,
+  titles,
+}
+
+with test_tabs
+
+const no_task = "That task is no longer there."
+const no_event = "That event is no longer there."
+const second_event = "/?show=checklists&event=1"
+
+fn heading(tab: BrowserTab) -> List<Text> { tab.texts(css("dialog hgroup > *")) }
+
+fn notes(tab: BrowserTab) -> List<Text> { tab.texts(css(".remark.note")) }
+
+fn back_up(tab: BrowserTab) -> List<u8> {
+  fixture.choose(tab, "Download a backup")
+  tab.downloads().last()?.body else panic("nothing was downloaded")
+}
+
+// The second tab is in another browser, so the first hears only what `pass_on` tells it.
+fn open_apart() -> (BrowserTab, BrowserTab) {
+  series = copy helpers.two_series().first()
+  (open_with(series, ada), open_with(series, ada, browser: "other"))
+}
+
+fn saved(tab: BrowserTab) -> Text? { tab.stored(:unsent, "library") }
+
+fn pass_on(library: Text?, tab: BrowserTab, is_heard: Bool = true) {
+  tab.store(:unsent, "library", library, is_heard: is_heard)
+}
+
+// Leaves Ada with Chairs, and returns a backup that has Banner instead.
+fn swap_banner_for_chairs(tab: BrowserTab) -> List<u8> {
+  add_one_off(tab, "Banner", 7)
+  backup = back_up(tab)
+  tab.click("Undo")
+  add_one_off(tab, "Chairs", 1)
+  backup
+}
+
+test "a task's form doesn't save into the task that a restored backup has instead" {
+  set_time_limit(120s)
+  (tab, other) = open_ada_twice()
+  backup = swap_banner_for_chairs(tab)
+  tab.click("Change Chairs")
+  tab.type("Date", "2027-03-16")
+  tab.type("Note", "40 chairs")
+  restore(other, backup)
+  expect heading(tab) == ["Chairs", "For Ada only"]
+  tab.click("Save")
+  expect problems(tab) == [no_task]
+  expect tab.value("Date") == "2027-03-16" and tab.value("Note") == "40 chairs"
+  expect titles(other)[2] == "Banner"
+    and stamps(other)[2] == "Thu Mar 11"
+    and notes(other).is_empty()
+}
+
+test "nor into the one that comes back when the restore is undone in the same tab" {
+  set_time_limit(120s)
+  (tab, other) = open_ada_twice()
+  restore(tab, swap_banner_for_chairs(tab))
+  tab.click("Change Banner")
+  tab.type("Note", "Blue")
+  tab.click("Undo that")
+  tab.click("Save")
+  expect problems(tab) == [no_task] and titles(other)[2] == "Chairs" and notes(other).is_empty()
+}
+
+// Opens Cy's Publicity and skips it, and returns a backup that has Bo instead of Cy.
+fn begin_skip_for_cy(tab: BrowserTab) -> List<u8> {
+  add_event(tab, "Bo", "2027-04-15")
+  backup = back_up(tab)
+  tab.click("Undo")
+  add_event(tab, "Cy", "2027-08-01")
+  tab.visit(second_event)
+  tab.click("Change Publicity")
+  tab.click("Not needed this time")
+  backup
+}
+
+test "a skip doesn't go to the event that a restored backup has instead" {
+  set_time_limit(120s)
+  (tab, other) = open_ada_twice()
+  restore(other, begin_skip_for_cy(tab))
+  tab.click("Save")
+  expect problems(tab) == [no_event] and heading(tab) == ["Publicity", "For Cy only"]
+  expect other.texts(css("#card-1 :is(strong, small span)")) == ["Bo", "0 of 2 done"]
+}
+
+test "a postponed event and a renamed task are still the same ones" {
+  set_time_limit(120s)
+  (tab, other) = open_ada_twice()
+  _ = begin_skip_for_cy(tab)
+  other.visit(second_event)
+  other.click("Change event")
+  other.type("Date", "2027-08-08")
+  other.click("Save")
+  fixture.edit_in_master(other, "Publicity")
+  other.type("Task", "Press")
+  other.click("Save")
+  tab.click("Save")
+  expect tab.texts(css(".skipped .title")) == ["Press", "Posters"]
+    and stamps(tab)[0] == "Sun Jul 25"
+}
+
+test "a frozen tab's note doesn't go to a task that was added after its own was undone" {
+  set_time_limit(120s)
+  (tab, other) = open_apart()
+  add_one_off(other, "Chairs", 7)
+  pass_on(saved(other), tab)
+  tab.click("Change Chairs")
+  tab.type("Note", "40 chairs")
+  other.click("Undo")
+  add_one_off(other, "Banner", 7)
+  pass_on(saved(other), tab, is_heard: false)
+  tab.click("Save")
+  expect problems(tab) == [no_task] and tab.value("Note") == "40 chairs"
+  expect titles(tab)[2] == "Banner" and notes(tab).is_empty()
+}
+
+test "a new one-off task doesn't go to an event that was added after its own was undone" {
+  set_time_limit(120s)
+  (tab, other) = open_ada_twice()
+  add_event(other, "Cy", "2027-04-15")
+  tab.visit(second_event)
+  tab.click("Add a one-off task")
+  tab.type("Task", "Taxi")
+  other.click("Undo")
+  add_event(other, "Di", "2027-08-01")
+  tab.click("Save")
+  expect heading(tab) == ["New task", "For Cy only"] and problems(tab) == [no_event]
+  other.visit(second_event)
+  expect other.texts(css("h1")) == ["Di"] and titles(other) == ["Publicity", "Posters"]
+}
+
+test "a new master task doesn't hang from one that was added after its parent was undone" {
+  set_time_limit(120s)
+  (tab, other) = open_ada_twice()
+  add_to_master(other, "Room", 3)
+  tab.click("Master")
+  tab.click("Add a task")
+  tab.type("Task", "Chairs")
+  tab.type("Hangs from", "Room")
+  other.click("Undo")
+  add_to_master(other, "Food", 2)
+  for button in ["Save", "Save and add another"] {
+    tab.click(button)
+    expect problems(tab) == [no_task] and tab.value("Task") == "Chairs"
+  }
+
+  // Another parent can be chosen, even the one that has Room's number.
+  (parent, due) = each(("the event", "Thu Mar 11"), ("Food", "Tue Mar 9"))
+  tab.type("Hangs from", parent)
+  tab.click("Save")
+  tab.click("Checklists")
+  expect titles(tab)[2..] == ["Food", "Chairs"] and stamps(tab)[3] == due
+}
