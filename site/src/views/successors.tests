@@ -160,3 +160,131 @@ test "a new master task doesn't hang from one that was added after its parent wa
   tab.click("Checklists")
   expect titles(tab)[2..] == ["Food", "Chairs"] and stamps(tab)[3] == due
 }
+
+// What the other tab makes, undoes and makes again. Its successor is like it in all that a user
+// sees.
+type Made = event | one_off | master_task
+
+// Each leaves the tab on a checklist that has Chairs. It returns how many changes that took.
+fn make(tab: BrowserTab, made: Made) -> Int {
+  if made == :master_task {
+    add_to_master(tab, "Chairs", 1)
+    tab.click("Checklists")
+    return 1
+  }
+
+  if made == :event {
+    add_event(tab, "Cy", "2027-02-25")
+    tab.click(css("#card-1 a"))
+  }
+
+  add_one_off(tab, "Chairs", 1)
+  if made == :event { 2 } else { 1 }
+}
+
+// Returns two libraries that differ only in which of the two they have.
+fn first_and_successor(tab: BrowserTab, made: Made) -> (Text?, Text?) {
+  changes = make(tab, made)
+  first = saved(tab)
+  for _ in 0..changes { tab.click("Undo") }
+  _ = make(tab, made)
+  (first, saved(tab))
+}
+
+table Form       | field: Str | buttons: List<Text> {
+  mark           | "Note"     | ["Save", "Remove", "Name and timing…"]
+  master_mark    | "Note"     | ["Save"]
+  one_off        | "Task"     | ["Save", "Add to the master"]
+  new_one_off    | "Task"     | ["Save", "Save and add another"]
+  event          | "Name"     | ["Save", "Delete"]
+  master_task    | "Task"     | ["Save", "Remove"]
+  new_subtask    | "Task"     | ["Save", "Save and add another"]
+  rehung_posters | "Task"     | ["Save", "Remove"]
+}
+
+fn open_form(tab: BrowserTab, form: Form) {
+  match form {
+    :mark | :master_mark | :one_off => tab.click("Change Chairs")
+    :new_one_off => tab.click("Add a one-off task")
+    :event => tab.click("Change event")
+    :master_task => fixture.edit_in_master(tab, "Chairs")
+    :rehung_posters => fixture.edit_in_master(tab, "Posters")
+    :new_subtask => {
+      tab.click("Master")
+      tab.hover(css(".title", text: "Chairs"))
+      tab.click("Add a subtask to Chairs")
+    }
+  }
+
+  if form == :one_off { tab.click("Name and timing…") }
+  if form is :new_one_off | :rehung_posters { tab.type("Hangs from", "Chairs") }
+  tab.type(form.field, "Typed")
+}
+
+fn try_each_button(made: Made, form: Form) {
+  (tab, other) = open_apart()
+  (first, successor) = first_and_successor(other, made)
+  pass_on(first, tab)
+  if made == :event { tab.click(css("#card-1 a")) }
+  open_form(tab, form)
+  shown = heading(tab)
+  is_heard = each(true, false)
+  for button in form.buttons {
+    pass_on(first, tab)
+    pass_on(successor, tab, is_heard: is_heard)
+    tab.click(button)
+    expect saved(tab) == successor
+    expect problems(tab) == [if made == :event { no_event } else { no_task }]
+    expect heading(tab) == shown and tab.value(form.field) == "Typed"
+  }
+
+  // The form works again once its own is back.
+  pass_on(first, tab, is_heard: is_heard)
+  tab.click("Save")
+  expect tab.count(css("dialog[open]")) == 0 and (saved(tab) else "").contains("Typed")
+}
+
+test "no button of any form takes another event for its own, even if the tab was frozen" {
+  set_time_limit(120s)
+  try_each_button(:event, each(Form.mark, Form.one_off, Form.new_one_off, Form.event))
+}
+
+test "nor another one-off task for its task or its parent" {
+  set_time_limit(120s)
+  try_each_button(:one_off, each(Form.mark, Form.one_off, Form.new_one_off))
+}
+
+test "nor another master task" {
+  set_time_limit(300s)
+  try_each_button(
+    :master_task,
+    each(
+      Form.master_mark, Form.new_one_off, Form.master_task, Form.new_subtask, Form.rehung_posters,
+    ),
+  )
+}
+
+test "nor does a frozen tab's tick, Put away or drag" {
+  set_time_limit(300s)
+  (made, control) = each(
+    (Made.one_off, "Chairs"),
+    (Made.event, "Publicity"),
+    (Made.event, "Put away"),
+    (Made.master_task, "drag it"),
+    (Made.master_task, "drop on it"),
+  )
+  (tab, other) = open_apart()
+  (first, successor) = first_and_successor(other, made)
+  pass_on(first, tab)
+  if made == :event { tab.click(css("#card-1 a")) }
+  if made == :master_task { tab.click("Master") }
+  pass_on(successor, tab, is_heard: false)
+  (chairs, posters) = (css(".title", text: "Chairs"), css(".title", text: "Posters"))
+  match control {
+    "drag it" => tab.drag(chairs, posters)
+    "drop on it" => tab.drag(posters, chairs)
+    else => tab.click(control)
+  }
+
+  expect saved(tab) == successor and tab.is_visible(if made == :event { no_event } else { no_task })
+}
