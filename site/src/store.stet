@@ -68,7 +68,7 @@ fn read_today() -> Day {
   date.day_number()
 }
 
-pub fn new_id() -> SeriesId { "{uuid.v4(Random.bytes(16))}" }
+pub fn new_id() -> Text { "{uuid.v4(Random.bytes(16))}" }
 
 // Until the first save, each tab makes its own example, and they have to be the same series.
 fn example_id() -> SeriesId {
@@ -173,8 +173,8 @@ pub fn attempt(
   make_change: pure fn(edit Series) fails Refusal,
   notice: Str = "",
 ) -> Text? {
-  day = @today
-  attempt_in_library(it => it.change(id, day, make_change), notice: notice)
+  (day, origin) = (@today, new_id())
+  attempt_in_library(it => it.change(id, day, origin, make_change), notice: notice)
 }
 
 pub fn change(id: SeriesId, make_change: pure fn(edit Series) fails Refusal, notice: Str = "") {

@@ -60,7 +60,7 @@ test "on one day the sooner event's tasks come first, and then the series that w
   var library = helpers.two_series()
   library.start("club", "A book club")
   for id in ["club", helpers.story_time] {
-    library.change(id, today, it => {
+    library.change(id, today, "", it => {
       owls = it.add_event(day("2027-03-18"), "Owls")
       _ = it.add_one_off(owls, none, "Signs", 14)
     })

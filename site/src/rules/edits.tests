@@ -30,9 +30,9 @@ pub fn empty_series() -> Series {
 }
 
 // Makes the calls that the page does. An edit that's refused changes nothing.
-pub fn edited(series: Series, step: Edit) -> Series {
+pub fn edited(series: Series, step: Edit, origin: Str = "") -> Series {
   var library = Library(series)
-  library.change(copy library.first().id, today, it => make(edit it, step))
+  library.change(copy library.first().id, today, origin, it => make(edit it, step))
   var changed = copy library.first()
   changed.id = series.id
   changed

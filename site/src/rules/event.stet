@@ -2,7 +2,7 @@
 import json { Json }
 import time
 import ./days { ChosenDay }
-import ./outline { EventId, TaskId }
+import ./outline { EventId, Origin, TaskId }
 
 // What someone has done to one task, for one event.
 pub data Mark {
@@ -33,9 +33,20 @@ pub data Event {
   // The tasks that reached the master too late for this event, which it doesn't owe. This isn't a
   // mark, so it keeps no task on the checklist, and it means nothing for one that isn't there.
   added_after: Set<TaskId> = Set(),
+  origin: Origin = "",
 }
 
 pub Event is Json
+
+// An event from an earlier version of the page is known by the date and name that it was saved
+// with.
+pub fn Event.known_origin(self) -> Origin {
+  if @origin.is_empty() { "was {@day} {@name}" } else { @origin }
+}
+
+pub fn Event.is_same_as(self, other: Event) -> Bool {
+  @id == other.id and @known_origin() == other.known_origin()
+}
 
 pub fn Event.mark(self, task: TaskId) -> Mark {
   // Other claims read marks through this, so it mustn't hide one or make one up.

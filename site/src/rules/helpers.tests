@@ -25,14 +25,14 @@ pub const story_time = "story-time"
 //         Posters (2)     Mar 2
 pub fn two_series() -> Library {
   var library = Library(Series("").successor("Evenings", evenings, false))
-  library.change(evenings, today, it => {
+  library.change(evenings, today, "", it => {
     publicity = it.change_master(:add(none, "Publicity", 14, today))
     _ = it.change_master(:add(publicity, "Posters", 2, today))
     _ = it.add_event(day("2027-03-18"), "Ada")
   })
 
   library.start(story_time, "Story time")
-  library.change(story_time, today, it => {
+  library.change(story_time, today, "", it => {
     _ = it.change_master(:add(none, "Posters", 1, today))
     _ = it.add_event(day("2027-03-05"), "Bears")
   })

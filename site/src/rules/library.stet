@@ -4,7 +4,7 @@ import unicode
 import ./closed_days { ClosedDays }
 import ./days { ChosenDay, Day }
 import ./refusal { Refusal }
-import ./series { Series, SeriesId, hides_no_moved_task, owes_only_coming }
+import ./series { Series, SeriesId, has_true_origins, hides_no_moved_task, owes_only_coming }
 
 // The series are in the order in which they were added here.
 pub type Library { pub readonly closed: ClosedDays, pub readonly series: Map<SeriesId, Series> }
@@ -114,26 +114,39 @@ spec fn hides_nothing_moved(before: Library, after: Library, today: Day) -> Bool
   }
 }
 
+// `origin` is random, and goes to any task or event that the change makes.
 pub fn Library.change(
   edit self,
   id: SeriesId,
   today: Day,
+  origin: Str,
   make_change: pure fn(edit Series) fails Refusal,
 ) fails Refusal {
   claim hides_nothing_moved(old self, self, today)
   claim changes_only(id, old self, self) and @series.keys() == (old @series).keys()
   claim if not (old @series).has(id) { fails }
+  claim if succeeds and (old @series).get(id) is some(was) {
+    @series.get(id) is some(now) and has_true_origins(was, now, origin)
+  }
+
   claim if fails { identical(self, old self) }
 
   var changed = copy @get(id)
   make_change(edit changed)
+  changed.record_origins(@get(id), origin)
   changed.recount(@get(id), @closed, today)
   @put(id, changed)
 }
 
 // The new events get ids that no series with the same calendar id has used.
-pub fn Library.add_events(edit self, id: SeriesId, today: Day, dates: [ChosenDay], name: Str)
-    fails Refusal {
+pub fn Library.add_events(
+  edit self,
+  id: SeriesId,
+  today: Day,
+  origin: Str,
+  dates: [ChosenDay],
+  name: Str,
+) fails Refusal {
   claim changes_only(id, old self, self)
 
   var first_free = 0
@@ -143,7 +156,7 @@ pub fn Library.add_events(edit self, id: SeriesId, today: Day, dates: [ChosenDay
     }
   }
 
-  @change(id, today, it => {
+  @change(id, today, origin, it => {
     it.skip_event_ids_below(first_free)
     it.add_events(dates, name)
   })

@@ -1,6 +1,7 @@
 import ./days
-import ./event { Mark }
+import ./event { Event, Mark }
 import ./helpers { day, evenings, story_time, today, two_series }
+import ./outline { Task }
 
 // Lists the first event's tasks, each with its day in March.
 fn listed(library: Library, id: SeriesId) -> List<Text> {
@@ -16,7 +17,7 @@ test "closing a day moves every series' deadlines, but no tick or date set by ha
     (Mark { ticked_for: day("2027-03-04") }, "Posters 4"),
     (Mark { date_by_hand: day("2027-03-04") }, "Posters 4"),
   )
-  library.change(story_time, today, it => it.set_mark(0, 0, mark))
+  library.change(story_time, today, "", it => it.set_mark(0, 0, mark))
   library.change_closed(today, it => it.close_weekday(4))
   expect listed(library, evenings) == ["Publicity 3", "-Posters 1"]
   expect listed(library, story_time) == [posters]
@@ -24,22 +25,22 @@ test "closing a day moves every series' deadlines, but no tick or date set by ha
 
 test "a series can't have closed days of its own" {
   var library = two_series()
-  library.change(story_time, today, it => it.closed.close_weekday(4))
+  library.change(story_time, today, "", it => it.closed.close_weekday(4))
   expect library == two_series()
 }
 
 test "a name that another series has is refused, but a series can respell its own" {
   var library = two_series()
   expect library.start("new", " story TIME ") fails :name_taken("Story time")
-  expect library.change(evenings, today, it => it.name = "STORY TIME") fails :name_taken(
+  expect library.change(evenings, today, "", it => it.name = "STORY TIME") fails :name_taken(
     "Story time"
   )
-  expect library.change(evenings, today, it => it.name = "EVENINGS") succeeds
+  expect library.change(evenings, today, "", it => it.name = "EVENINGS") succeeds
 }
 
 test "a copy of the master has no removed or one-off task, and goes its own way" {
   var library = two_series()
-  library.change(evenings, today, it => {
+  library.change(evenings, today, "", it => {
     _ = it.add_one_off(0, 0, "Banner", 1)
     _ = it.change_master(:add(0, "Flyers", 3, today))
     it.tick(0, 1)
@@ -48,7 +49,7 @@ test "a copy of the master has no removed or one-off task, and goes its own way"
 
   library.start("club", "Book club", copies: evenings)
   expect library.get("club").outline.tasks.size == 2
-  library.change("club", today, it => {
+  library.change("club", today, "", it => {
     _ = it.add_event(day("2027-03-25"), "Cy")
     _ = it.change_master(:revise(0, "Publicity", 7))
   })
@@ -62,4 +63,45 @@ test "a library reads back as it was saved, in its order" {
   library.start("7", "Numbered")
   saved = json.try_decode<Library>(json.encode(library)) else panic("unreadable")
   expect saved == library and saved.series.keys() == [evenings, story_time, "7"]
+}
+
+// Adds a task and an event, and returns them.
+fn add_both(edit library: Library, origin: Str, name: Str) -> (Task, Event) {
+  library.change(story_time, today, origin, it => _ = it.change_master(:add(none, name, 1, today)))
+  library.add_events(story_time, today, origin, [day("2027-04-15")], name)
+  added(library)
+}
+
+fn added(library: Library) -> (Task, Event) {
+  series = library.get(story_time)
+  (series.outline.tasks[1], series.event(1))
+}
+
+test "a task or an event isn't the one whose id it has taken, unless neither has an origin" {
+  var first = two_series(), second = two_series()
+  (origins, name, is_same) = each(
+    (["one", "two"], "Cy", false),
+    (["", "two"], "Cy", false),
+    (["", ""], "Di", false),
+    (["", ""], "Cy", true),
+  )
+  (task, event) = add_both(edit first, origins[0], "Cy")
+  (next_task, next_event) = add_both(edit second, origins[1], name)
+  expect (task.id, event.id) == (next_task.id, next_event.id)
+  expect task.is_same_as(next_task) == is_same and event.is_same_as(next_event) == is_same
+}
+
+test "a renamed task and a postponed event are the same ones, even if they had no origin" {
+  var library = two_series()
+  (task, event) = add_both(edit library, each("one", ""), "Cy")
+  for (name, date) in [("Di", "2027-04-22"), ("Ed", "2027-04-29")] {
+    library.change(story_time, today, name, it => {
+      _ = it.change_master(:revise(1, name, 2))
+      it.revise_event(1, day(date), name)
+    })
+
+    (later_task, later_event) =
+      added(read_backup(json.encode(library), "") else panic("unreadable"))
+    expect later_task.is_same_as(task) and later_event.is_same_as(event)
+  }
 }

@@ -29,23 +29,23 @@ fn Run.edit_series(edit self, edit rng: Rng, at: Size) {
 
   // The page adds events through the library, so this only deletes one.
   if step is :replace_event(event) {
-    @real.change(@model[at].id, today, it => it.remove_event(event))
+    @real.change(@model[at].id, today, "", it => it.remove_event(event))
     return @model[at].remove_event(event)
   }
 
-  _ = @real.change(@model[at].id, today, it => it = edits.edited(it, step)) catch _ {}
+  _ = @real.change(@model[at].id, today, "", it => it = edits.edited(it, step)) catch _ {}
   @model[at] = edits.edited(@model[at], step) catch _ { return }
 }
 
 fn Run.add_event(edit self, at: Size, day: days.ChosenDay) {
   id = copy @model[at].id
   if @model[at].event_on(day) is not none {
-    expect @real.add_events(id, today, [day], "") fails :day_taken
+    expect @real.add_events(id, today, "", [day], "") fails :day_taken
     return
   }
 
   // The library chooses the event's id.
-  @real.add_events(id, today, [day], "")
+  @real.add_events(id, today, "", [day], "")
   @model[at].skip_event_ids_below(@real.get(id).next_event_id - 1)
   _ = @model[at].add_event(day, "")
 }
@@ -85,10 +85,10 @@ fn Run.take_step(edit self, edit rng: Rng, random_id: Str) {
     }
     0 => expect @real.start(random_id, name) fails :name_taken(_)
     1 if @is_free(name, except: id) => {
-      @real.change(id, today, it => it.name = name)
+      @real.change(id, today, "", it => it.name = name)
       @model[at].name = name
     }
-    1 => expect @real.change(id, today, it => it.name = name) fails :name_taken(_)
+    1 => expect @real.change(id, today, "", it => it.name = name) fails :name_taken(_)
     2 if @model.size > 1 => {
       @real.remove(id)
       _ = @model.remove(at)

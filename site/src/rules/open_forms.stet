@@ -27,7 +27,8 @@ fn has_news(now: Mark, shown: Mark) -> Bool {
 
 spec fn holds_nothing_new(now: Mark, shown: Mark) -> Bool {
   (now.ticked_for is none or now.ticked_for == shown.ticked_for)
-    and (now.date_by_hand, now.is_skipped, now.note) == (shown.date_by_hand, shown.is_skipped, shown.note)
+    and (now.date_by_hand, now.is_skipped, now.note)
+      == (shown.date_by_hand, shown.is_skipped, shown.note)
 }
 
 fn is_as_opened(task: Task, outline: Outline, opened: Outline) -> Bool {
@@ -100,7 +101,10 @@ pub fn replace_example(
 
   claim if succeeds { (old library).series.get(example.id) == example }
 
-  if library.get(example.id) != example or not library.is_example() { fail Refusal.changed_elsewhere }
+  if library.get(example.id) != example or not library.is_example() {
+    fail Refusal.changed_elsewhere
+  }
+
   library = Library(example.successor(name, id, keeps_plan))
 }
 

@@ -9,6 +9,10 @@ pub const max_lead = 365
 pub type TaskId = Int
 pub type EventId = Int
 
+// Undo and backups free the ids of tasks and events, which are then given out again. So each also
+// has an origin, which is a random text for the change that made it.
+pub type Origin = Text
+
 // How many days before its parent a task is due. It's negative for a task that comes after.
 pub type Lead = Int where -max_lead <= it <= max_lead
 
@@ -17,7 +21,23 @@ pub type Scope = master | one_off(EventId) | removed
 
 // A task's parent is the nearest one above it that has a smaller depth. So no task can ever be its
 // own ancestor.
-pub data Task { key id: TaskId, title: Text, lead: Lead, depth: Size, scope: Scope }
+pub data Task {
+  key id: TaskId,
+  title: Text,
+  lead: Lead,
+  depth: Size,
+  scope: Scope,
+  origin: Origin = "",
+}
+
+// A task from an earlier version of the page is known by the title that it was saved with.
+fn Task.known_origin(self) -> Origin {
+  if @origin.is_empty() { "was {@title}" } else { @origin }
+}
+
+pub fn Task.is_same_as(self, other: Task) -> Bool {
+  @id == other.id and @known_origin() == other.known_origin()
+}
 
 pub type Outline { pub readonly tasks: List<Task> = [] }
   // The ids count up from 0, and each belongs to exactly one task.
@@ -100,6 +120,31 @@ pub fn Outline.get(self, id: TaskId) -> Task? {
 
   proof ids_are_distinct(self)
   @tasks.first_where(task => task.id == id)
+}
+
+// Whether each task is the one that had its id before, or else is new and has this origin.
+pub spec fn has_true_origins(before: Outline, after: Outline, origin: Str) -> Bool {
+  every task in after.tasks {
+    if before.get(task.id) is some(was) { task.is_same_as(was) } else { task.origin == origin }
+  }
+}
+
+pub spec fn changes_only_origins(before: Outline, after: Outline) -> Bool {
+  after.tasks.size == before.tasks.size
+    and (every at, task in after.tasks { task == Task { ..before.tasks[at], origin: task.origin } })
+}
+
+pub fn Outline.record_origins(edit self, before: Outline, origin: Str) {
+  claim has_true_origins(before, self, origin) and changes_only_origins(old self, self)
+
+  if self == before { return }
+  for edit task in @tasks {
+    if before.get(task.id) is some(was) {
+      if not task.is_same_as(was) { task.origin = was.known_origin() }
+    } else {
+      task.origin = origin
+    }
+  }
 }
 
 pub fn Outline.master_tasks(self) -> List<Task> { @tasks.filter(task => task.scope == :master) }

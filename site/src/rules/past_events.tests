@@ -93,7 +93,7 @@ fn change_at_random(edit rng: Rng, edit library: Library, random_id: Str) {
     }
     else => {
       step = edits.random_edit(edit rng, series)
-      _ = library.change(series.id, today, it => edits.make(edit it, step)) catch _ {}
+      _ = library.change(series.id, today, "", it => edits.make(edit it, step)) catch _ {}
     }
   }
 }

@@ -6,7 +6,10 @@ import ./days { ChosenDay, Day }
 import ./event { Event, Mark, adds_nothing, loses_nothing }
 import ./namesakes { are_namesakes, marks_follow_copy, marks_follow_tasks, marks_stay }
 import ./other_events { others_are_spared, spares_others }
-import ./outline { EventId, Lead, Outline, Scope, Task, TaskId, brings_nothing_back, changes_only }
+import ./outline {
+  EventId, Lead, Outline, Scope, Task, TaskId, brings_nothing_back, changes_only,
+  changes_only_origins,
+}
 import ./own_deadlines { adds_only_dates, adds_only_deadlines }
 import ./past_events { gains_only_coming, hides_no_moved_row, owes_all, still_owes_all }
 import ./refusal { Refusal }
@@ -430,6 +433,34 @@ fn Series.hand_out(edit self, task: TaskId, before: Series, today: Day) {
 
     edit event = @events.get(id) else fail Refusal.no_such_event
     past_events.receive(edit event, task, was, earlier, @outline, @closed, today)
+  }
+}
+
+// Whether each task and event is the one that had its id before, or else is new and has this
+// origin.
+pub spec fn has_true_origins(before: Series, after: Series, origin: Str) -> Bool {
+  outline.has_true_origins(before.outline, after.outline, origin)
+    and (every id, now in after.events {
+      if before.events.get(id) is some(was) { now.is_same_as(was) } else { now.origin == origin }
+    })
+}
+
+// Gives `origin` to the tasks and events that are new since `before`. The others keep theirs, even
+// if it was only a name or a date that has now changed.
+pub fn Series.record_origins(edit self, before: Series, origin: Str) {
+  claim has_true_origins(before, self, origin)
+  claim changes_only_origins(old @outline, @outline) and @events.keys() == (old @events).keys()
+  claim every id, was in old @events {
+    @events.get(id) is some(now) and identical(now, Event { ..was, origin: now.origin })
+  }
+
+  @outline.record_origins(before.outline, origin)
+  for id, edit event in @events {
+    if before.events.get(id) is some(was) {
+      if not event.is_same_as(was) { event.origin = was.known_origin() }
+    } else {
+      event.origin = origin
+    }
   }
 }
 

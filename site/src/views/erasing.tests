@@ -87,7 +87,7 @@ fn try_each_kind_of_work(button: Button, id: TaskId) {
   open_form(tab, button)
 
   // Half the time, the tab is frozen.
-  library.change("evenings", today, it => do_work(edit it, work, id))
+  library.change("evenings", today, "", it => do_work(edit it, work, id))
   is_heard = (Int(work) + id) % 2 == 0
   tab.store(:unsent, "library", json.encode(library), is_heard: is_heard)
   tab.click(button.label)

@@ -64,9 +64,9 @@ view NewEvents(series: Series, day: Day) {
     }
 
     title: Text = unicode.trim(@name)
-    (id, today) = (copy series.id, store.today)
-    @problem =
-      store.attempt_in_library(it => it.add_events(id, today, dates, title)) else return close()
+    (id, today, origin) = (copy series.id, store.today, store.new_id())
+    @problem = store.attempt_in_library(it => it.add_events(id, today, origin, dates, title))
+      else return close()
   }
 
   <FormDialog

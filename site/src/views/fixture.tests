@@ -155,7 +155,7 @@ pub fn crowded() -> Library {
   }
 
   for id in library.series.keys() {
-    library.change(id, today, it => {
+    library.change(id, today, "", it => {
       name = copy it.name
       it = example.around(today, id)
       it.name = name

@@ -62,7 +62,7 @@ fn open_two() -> (BrowserTab, BrowserTab) {
   // A second series has the same tasks and events, so a form that strayed there could save.
   var library = Library(series)
   library.start("twin", "Twin")
-  library.change("twin", today, it => {
+  library.change("twin", today, "", it => {
     it = copy series
     it.name = "Twin"
     it.calendar_id = "twin"

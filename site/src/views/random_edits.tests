@@ -158,13 +158,16 @@ test "the page makes random edits just as the native rules do" {
   tab.resize(1200, 2000)
   for _ in 0..25 {
     step = make(tab, series, edits.random_edit(edit rng, series)) else continue
-    series = edited(series, step) catch refusal {
+    saved = copy fixture.saved_library(tab).first()
+
+    // Only the page knows the random origin that it gave to any new tasks.
+    origin: Text = saved.outline.get(series.outline.tasks.size)?.origin else ""
+    series = edited(series, step, origin: origin) catch refusal {
       expect tab.is_visible(words.refused(refusal))
       tab.reload()
       series
     }
 
-    saved = copy fixture.saved_library(tab).first()
     expect saved.outline == series.outline and checklists(saved) == checklists(series)
   }
 

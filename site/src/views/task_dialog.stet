@@ -78,8 +78,12 @@ view TaskForm(first: Series, series: Series, start: Draft) {
   fn remove(id: TaskId) {
     notice = "Removed “{start.title}” and any subtasks, except where they're ticked or changed."
     was = copy first
-    @problem = attempt(series, start, it => open_forms.remove_from_master(edit it, was, id), notice: notice)
-      else return close()
+    @problem = attempt(
+      series,
+      start,
+      it => open_forms.remove_from_master(edit it, was, id),
+      notice: notice,
+    ) else return close()
   }
 
   <FormDialog

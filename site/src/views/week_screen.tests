@@ -119,7 +119,7 @@ test "a tick, a form and a link act on the task's own series, whichever is open"
 
 test "another series' one-off task can be renamed from the week" {
   var library = helpers.two_series()
-  library.change(helpers.story_time, today, it => _ = it.add_one_off(0, none, "Rug", 0))
+  library.change(helpers.story_time, today, "", it => _ = it.add_one_off(0, none, "Rug", 0))
   tab = fixture.open_library(library, week)
   tab.click("Change Rug, for Bears, of Story time")
   tab.click("Name and timing…")
