@@ -148,6 +148,7 @@ pub fn refused(reason: Refusal) -> Text {
       "This has been changed in another tab. Open it again to see how it stands."
     :no_title => "Give the task a name."
     :bad_timing => "Enter a whole number of days, from 0 to 365."
+    :bad_date => "Enter a date from {days.first_year} to {days.last_year}."
     :title_taken => "There's already a task with that name in the same place."
     :inside_itself => "A task can't hang from one of its own subtasks."
     :parent_not_in_master => "The task that it hangs from has to be in the master first."

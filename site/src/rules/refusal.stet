@@ -8,6 +8,7 @@ pub type Refusal =
   | changed_elsewhere
   | no_title
   | bad_timing
+  | bad_date
   | title_taken
   | inside_itself
   | parent_not_in_master

@@ -3,6 +3,7 @@ import icons { Icon }
 import router
 import ../rules/checklist { Row }
 import ../rules/event { Event }
+import ../rules/open_forms
 import ../rules/outline { EventId }
 import ../rules/timeline { Line, Span }
 import ../store
@@ -94,8 +95,11 @@ view Tasks(event: Event, rows: [Row]) {
 
 view Tools(event: Event) {
   fn put_away(is_put_away: Bool) {
-    id = event.id
-    store.change(store.series.id, it => it.put_away(id, is_put_away))
+    shown = copy event
+    store.change(
+      store.series.id,
+      it => it.put_away(open_forms.find_event(it, shown).id, is_put_away),
+    )
   }
 
   <div class="row tools">

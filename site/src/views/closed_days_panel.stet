@@ -95,7 +95,7 @@ view ClosureForm(day: Day) {
 
   fn save() {
     (some(first), some(last)) = (days.chosen(@from), days.chosen(@to else @from)) else {
-      @problem = forms.date_problem
+      @problem = words.refused(:bad_date)
       return
     }
 

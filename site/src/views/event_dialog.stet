@@ -57,7 +57,7 @@ view NewEvents(series: Series, day: Day) {
       @problem = if @valid_count is none {
         "Enter from 1 to {repeat.max_count} events."
       } else {
-        forms.date_problem
+        words.refused(:bad_date)
       }
 
       return
@@ -130,17 +130,10 @@ view ExistingEvent(first: Series, event: Event) {
   var problem = ""
 
   fn save() {
-    day = days.chosen(@date) else {
-      @problem = forms.date_problem
-      return
-    }
-
-    shown = copy event
+    (shown, day) = (copy event, days.chosen(@date))
     title: Text = unicode.trim(@name)
-    @problem = store.attempt(first.id, it => {
-      open_forms.check_event(it, shown)
-      it.revise_event(shown.id, day, title)
-    }) else return close()
+    @problem = store.attempt(first.id, it => open_forms.save_event(edit it, shown, day, title))
+      else return close()
   }
 
   fn delete() {

@@ -5,18 +5,17 @@ import ../rules/days
 import ../rules/event { Event, Mark }
 import ../rules/open_forms { Subject }
 import ../rules/outline { EventId }
-import ../rules/refusal { Refusal }
 import ../rules/series { Series }
 import ../store
 import ../words
 import ./forms { FormDialog }
 import ./task_dialog
 
-var opened: (Series, Subject)? = none
+var opened: Subject? = none
 
 pub fn open(series: Series, event_id: EventId, row: Row) {
   event = series.events.get(event_id) else return
-  @opened = (series, Subject { event, row })
+  @opened = Subject { series, event, row }
 }
 
 fn close() { @opened = none }
@@ -26,30 +25,17 @@ pub view ExceptionDialog() {
   // is lost.
   task follow_the_series {
     restart on store.library
-    (was, subject) = copy @opened else return
-    now = store.latest(was)
-    @opened = (now, subject.as_in(now))
+    subject = copy @opened else return
+    @opened = subject.as_in(store.latest(subject.series))
   }
 
-  if @opened is some((series, subject)) {
-    loss: Refusal? = if store.library.series.has(series.id) {
-      subject.loss
-    } else {
-      :no_such_series
-    }
-    <ExceptionForm
-      series={series}
-      event={subject.event}
-      row={subject.row}
-      loss={loss}
-      key={series.id}
-    />
-  }
+  Subject { series, event, row } = @opened else return
+
+  <ExceptionForm series={series} event={event} row={row} key={(series.id, event.id, row.task.id)}/>
 }
 
-view ExceptionForm(series: Series, event: Event, row: Row, loss: Refusal?) {
-  var first = copy series
-  var shown = copy row.mark
+view ExceptionForm(series: Series, event: Event, row: Row) {
+  var first = Subject { series, event, row }
   var is_by_hand = row.mark.date_by_hand is not none
   var date: time.Date? = days.to_date(row.due)
   var is_skipped = row.mark.is_skipped
@@ -61,28 +47,18 @@ view ExceptionForm(series: Series, event: Event, row: Row, loss: Refusal?) {
 
   // Returns the mark that the form shows, or none if it lacks a date.
   fn entered() -> Mark? {
-    noted = Mark { ..row.mark, note: @note.trim() }
+    noted = Mark { ..@first.row.mark, ticked_for: row.mark.ticked_for, note: @note.trim() }
     if @has_only_note { return noted }
     date_by_hand = if @is_by_hand { some(try days.chosen(@date)) } else { none }
     Mark { ..noted, date_by_hand, is_skipped: @is_skipped }
   }
 
   fn save() {
-    if loss is some(reason) {
-      @problem = words.refused(reason)
-      return
-    }
-
-    mark = entered() else {
-      @problem = forms.date_problem
-      return
-    }
-
-    (id, task, was) = (event.id, row.task.id, copy @shown)
-    notice = words.leaving_notice(event, row.task, mark)
+    (shown, mark) = (copy @first, entered())
+    notice = mark.map(it => words.leaving_notice(event, row.task, it)) else ""
     @problem = store.attempt(
       series.id,
-      it => open_forms.save_mark(edit it, id, task, was, mark),
+      it => open_forms.save_mark(edit it, shown, mark),
       notice: notice,
     ) else return close()
   }
@@ -94,10 +70,10 @@ view ExceptionForm(series: Series, event: Event, row: Row, loss: Refusal?) {
   }
 
   fn remove() {
-    (was, id, task) = (copy @first, event.id, row.task.id)
+    shown = copy @first
     @problem = store.attempt(
       series.id,
-      it => open_forms.remove_from_checklist(edit it, was, id, task),
+      it => open_forms.remove_from_checklist(edit it, shown),
       notice: "Removed “{row.task.title}”.",
     ) else return close()
   }
@@ -111,10 +87,10 @@ view ExceptionForm(series: Series, event: Event, row: Row, loss: Refusal?) {
     on.close={close()}
   >
     view extras() {
-      if loss is none and row.task.scope != :master {
+      if row.task.scope != :master {
         <button type="button" class="ghost danger" on.click={remove()}>"Remove"</button>
       }
-      if loss is none and row.task.scope == :one_off(event.id) {
+      if row.task.scope == :one_off(event.id) {
         <button type="button" class="ghost" on.click={save_and_retime()}>"Name and timing…"</button>
       }
     }

@@ -1,10 +1,7 @@
 // What the dialogs have in common.
 import widgets/dialog
-import ../rules/days { first_year, last_year }
 import ../rules/series { Series }
 import ./series_name { SeriesName }
-
-pub const date_problem = "Enter a date from {first_year} to {last_year}."
 
 // A stray click outside doesn't close it, since that would lose what has been typed. `extras` are
 // buttons that go at the start of the footer.

@@ -3,6 +3,7 @@ import icons { Icon }
 import extra/tree_view
 import extra/tree_view/movable
 import extra/viewers/trees
+import ../rules/open_forms
 import ../rules/outline { Task, TaskId }
 import ../rules/timeline { Line, Span, sample_day }
 import ../store
@@ -45,7 +46,11 @@ fn item_of(task: Task) -> trees.Item { trees.Item { id: "{task.id}", label: task
 fn move_task(move: movable.Move) {
   id = task_id(move.id)
   (parent, before) = (move.parent.map(it => task_id(it)), move.before.map(it => task_id(it)))
-  store.change(store.series.id, it => _ = it.change_master(:move(id, parent, before)))
+  shown = store.series.outline.tasks.filter(task => task.id == id or parent == task.id)
+  store.change(store.series.id, it => {
+    for task in shown { _ = open_forms.find_task(it, task) }
+    _ = it.change_master(:move(id, parent, before))
+  })
 }
 
 view OutlineTree() {

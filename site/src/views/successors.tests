@@ -288,3 +288,89 @@ test "nor does a frozen tab's tick, Put away or drag" {
 
   expect saved(tab) == successor and tab.is_visible(if made == :event { no_event } else { no_task })
 }
+
+test "a form keeps the last heading that it had, and works again after Redo" {
+  set_time_limit(120s)
+  (tab, other) = open_ada_twice()
+  add_event(other, "Cy", "2027-04-15")
+  other.click(css("#card-1 a"))
+  tab.click(css("#card-1 a"))
+  tab.click("Add a one-off task")
+  tab.type("Task", "Taxi")
+  other.click("Change event")
+  other.type("Name", "Cyrus")
+  other.click("Save")
+  other.click("Change event")
+  other.click("Delete")
+  expect heading(tab) == ["New task", "For Cyrus only"] and tab.count(css(".preview")) == 0
+  for _ in 0..3 { other.click("Undo") }
+  tab.click("Save")
+  expect problems(tab) == [no_event]
+  other.click("Redo")
+  expect tab.texts(css(".preview li")) == ["Cy Thu Apr 8"]
+  tab.click("Save")
+  expect titles(tab) == ["Publicity", "Posters", "Taxi"]
+}
+
+test "a parent that has gone is still shown as chosen, until it's back" {
+  (tab, other) = open_ada_twice()
+  add_one_off(other, "Room", 1)
+  tab.click("Add a one-off task")
+  tab.type("Hangs from", "Room")
+  chosen = css("[aria-label='Hangs from'] option:checked")
+  other.click("Undo")
+  expect tab.texts(chosen) == ["Room (no longer available)"]
+  other.click("Redo")
+  expect tab.texts(chosen) == ["Room"]
+}
+
+test "Remove takes a task that another tab has renamed or unticked" {
+  (tab, other) = open_ada_twice()
+  add_one_off(other, "Banner", 7)
+  other.click("Banner")
+  tab.click("Change Banner")
+  other.click("Banner")
+  other.click("Change Banner")
+  other.click("Name and timing…")
+  other.type("Task", "Flag")
+  other.click("Save")
+  tab.click("Remove")
+  expect tab.is_visible("Removed “Flag”.") and titles(tab) == ["Publicity", "Posters"]
+}
+
+// The last version without origins wrote this, both as its save and as its backup.
+const before_origins =
+  `{"closed":{"weekdays":[],"closures":[],"yearly":[]},"series":{"s":{"id":"s",`
+    + `"name":"Evenings","is_example":false,"calendar_id":"c",`
+    + `"closed":{"weekdays":[],"closures":[],"yearly":[]},"outline":{"tasks":[`
+    + `{"id":0,"title":"Publicity","lead":14,"depth":0,"scope":"master"},`
+    + `{"id":1,"title":"Posters","lead":2,"depth":1,"scope":"master"}]},`
+    + `"events":[[0,{"id":0,"day":20895,"name":"Ada","is_put_away":false,`
+    + `"marks":[[1,{"ticked_for":20879,"is_skipped":false,"note":"Red"}]],"added_after":[]}]],`
+    + `"next_event_id":1}}}`
+
+test "older data keeps its marks and calendar ids, and a form knows it by its names and dates" {
+  set_time_limit(120s)
+  (tab, other) = open_ada_twice()
+  restore(other, before_origins.bytes)
+  tab.visit(ada)
+  expect tab.is_checked("Posters") and notes(tab) == ["Red"]
+  fixture.choose(tab, "Export to a calendar")
+  expect tab.downloads()[0].text().contains("UID:countdown-0-0@c\r\n")
+
+  tab.click("Change Publicity")
+  tab.type("Note", "Radio")
+  for (was, now, problem) in [
+    ("Publicity", "Room", no_task),
+    ("Ada", "Bo", no_event),
+    ("20895", "20896", no_event),
+  ] {
+    pass_on(before_origins.replace(was, now), tab)
+    tab.click("Save")
+    expect problems(tab) == [problem]
+  }
+
+  pass_on(before_origins, tab)
+  tab.click("Save")
+  expect notes(tab) == ["Radio", "Red"]
+}

@@ -27,19 +27,6 @@ pub fn open(series: Series, id: TaskId) {
 
 fn close() { @opened = none }
 
-// Makes a change, if the task is still as the form showed it.
-fn attempt(
-  series: Series,
-  shown: Draft,
-  make_change: pure fn(edit Series) fails Refusal,
-  notice: Str = "",
-) -> Text? {
-  store.attempt(series.id, it => {
-    open_forms.check_task(it, shown)
-    make_change(edit it)
-  }, notice: notice)
-}
-
 pub view TaskDialog() {
   if @opened is some((series, start)) {
     <TaskForm first={series} series={store.latest(series)} start={start} key={series.id}/>
@@ -51,17 +38,34 @@ view TaskForm(first: Series, series: Series, start: Draft) {
   var entry = copy start
   var problem = ""
 
-  // If another tab deletes the event, this mustn't start to look like a form for the master.
-  var event_at_first = event_of(start, series)
-  live own_event: Event? = if event_of(start, series) is some(event) {
-    event
-  } else {
-    @event_at_first
+  // These are kept whole, since another tab may take them away, and give their ids to others.
+  var own_event = event_of(start, first)
+  var parent: Task? = first.outline.get(try start.parent)
+
+  live can_save = is_current(series, first, start, @parent)
+
+  task follow_the_event {
+    restart on series.events
+    @own_event = open_forms.find_event(series, @own_event else return) catch _ { return }
+  }
+
+  fn hang_from(task: Task?) {
+    @parent = task
+    @entry.parent = task?.id
+  }
+
+  // Makes a change, if the task, its event and its parent are still as the form shows them.
+  fn attempt(make_change: pure fn(edit Series) fails Refusal, notice: Str = "") -> Text? {
+    (was, shown, chosen) = (copy first, copy start, copy @parent)
+    store.attempt(series.id, it => {
+      open_forms.check_draft(it, was, shown, chosen)
+      make_change(edit it)
+    }, notice: notice)
   }
 
   fn save() -> Bool {
     (entered, today) = (copy @entry, store.today)
-    @problem = attempt(series, start, it => _ = entered.save(edit it, today)) else ""
+    @problem = attempt(it => _ = entered.save(edit it, today)) else ""
     @problem.is_empty()
   }
 
@@ -72,18 +76,14 @@ view TaskForm(first: Series, series: Series, start: Draft) {
 
   fn promote() {
     (entered, today) = (copy @entry, store.today)
-    @problem = attempt(series, start, it => _ = entered.promote(edit it, today)) else return close()
+    @problem = attempt(it => _ = entered.promote(edit it, today)) else return close()
   }
 
   fn remove(id: TaskId) {
     notice = "Removed “{start.title}” and any subtasks, except where they're ticked or changed."
     was = copy first
-    @problem = attempt(
-      series,
-      start,
-      it => open_forms.remove_from_master(edit it, was, id),
-      notice: notice,
-    ) else return close()
+    @problem = attempt(it => open_forms.remove_from_master(edit it, was, id), notice: notice)
+      else return close()
   }
 
   <FormDialog
@@ -112,9 +112,21 @@ view TaskForm(first: Series, series: Series, start: Draft) {
     <label>
       "Task" <input id="task-title" autofocus autocomplete="off" value={edit @entry.title}/>
     </label>
-    <Timing entry={edit @entry} parents={possible_parents(series.outline, start, @own_event)}/>
-    <Preview series={series} entry={@entry}/>
+    <Timing entry={edit @entry}>
+      <Parent
+        chosen={@parent}
+        choices={possible_parents(series.outline, start, @own_event)}
+        is_fixed={start.has_fixed_parent()}
+        on.choose={hang_from(value)}
+      />
+    </Timing>
+    if @can_save { <Preview series={series} entry={@entry}/> }
   </FormDialog>
+}
+
+fn is_current(series: Series, first: Series, start: Draft, parent: Task?) -> Bool {
+  open_forms.check_draft(series, first, start, parent) catch _ { return false }
+  true
 }
 
 fn event_of(entry: Draft, series: Series) -> Event? { series.events.get(try entry.only_for) }
@@ -124,7 +136,7 @@ fn possible_parents(outline: Outline, entry: Draft, own_event: Event?) -> List<T
   outline.tasks.filter(task => checklist.asks_for(task, event) or entry.parent == task.id)
 }
 
-view Timing(edit entry: Draft, parents: [Task]) {
+view Timing(edit entry: Draft, children: view()) {
   <fieldset>
     <legend>"Due"</legend>
     <div class="timing">
@@ -132,18 +144,39 @@ view Timing(edit entry: Draft, parents: [Task]) {
       <select aria-label="Before or after" value={edit @entry.side}>
         for side in Side.all { <option value={side.name}>"days {side.name}"</option> }
       </select>
-      <select
-        aria-label="Hangs from"
-        disabled={@entry.id is not none and @entry.only_for is not none}
-        value={edit @entry.parent}
-      >
-        <option value="">"the event"</option>
-        for task in parents {
-          <option value="{task.id}">"{"\u{2003}".repeat(task.depth)}{task.title}"</option>
-        }
-      </select>
+      children()
     </div>
   </fieldset>
+}
+
+// A parent that has gone stays chosen, under a value that no task's id can be.
+view Parent(chosen: Task?, choices: [Task], is_fixed: Bool, on.choose: Task?) {
+  live lost: Task? = if chosen is some(task) and not choices.any(it => it.is_same_as(task)) {
+    task
+  } else {
+    none
+  }
+
+  live selected: Text = if @lost is not none {
+    "lost"
+  } else {
+    chosen.map(task => "{task.id}") else ""
+  }
+
+  <select
+    aria-label="Hangs from"
+    disabled={is_fixed}
+    value={@selected}
+    on.change={on.choose(choices.first_where(task => "{task.id}" == value))}
+  >
+    if @lost is some(task) {
+      <option value="lost" disabled>"{task.title} (no longer available)"</option>
+    }
+    <option value="">"the event"</option>
+    for task in choices {
+      <option value="{task.id}">"{"\u{2003}".repeat(task.depth)}{task.title}"</option>
+    }
+  </select>
 }
 
 // Returns the series as it would be after saving, and the task's id in it.

@@ -2,6 +2,7 @@
 import icons { Icon }
 import ../rules/checklist { Row }
 import ../rules/event { Event, Mark }
+import ../rules/open_forms
 import ../rules/outline { EventId }
 import ../rules/series { Series }
 import ../store
@@ -11,13 +12,17 @@ import ./exception_dialog
 // `ticked_notice` is for a row that will leave the screen when it's ticked.
 pub view Tick(series: Series, event: Event, row: Row, label: Str, ticked_notice: Str = "") {
   fn set_ticked(is_ticked: Bool) {
-    (id, task) = (event.id, row.task.id)
-    if is_ticked {
-      return store.change(series.id, it => it.tick(id, task), notice: ticked_notice)
+    (night, task) = (copy event, copy row.task)
+    notice: Text = if is_ticked {
+      ticked_notice
+    } else {
+      words.leaving_notice(event, row.task, Mark { ..row.mark, ticked_for: none })
     }
 
-    notice = words.leaving_notice(event, row.task, Mark { ..row.mark, ticked_for: none })
-    store.change(series.id, it => it.untick(id, task), notice: notice)
+    store.change(series.id, it => {
+      _ = open_forms.find_row(it, night, task)
+      if is_ticked { it.tick(night.id, task.id) } else { it.untick(night.id, task.id) }
+    }, notice: notice)
   }
 
   <input
