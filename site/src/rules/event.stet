@@ -40,12 +40,33 @@ pub Event is Json
 
 // An event from an earlier version of the page is known by the date and name that it was saved
 // with.
-pub fn Event.known_origin(self) -> Origin {
+fn Event.known_origin(self) -> Origin {
   if @origin.is_empty() { "was {@day} {@name}" } else { @origin }
 }
 
 pub fn Event.is_same_as(self, other: Event) -> Bool {
+  // Once both have an origin, nothing that can be changed makes a difference.
+  claim if @origin != "" and other.origin != "" {
+    result == (@id == other.id and @origin == other.origin)
+  }
+
   @id == other.id and @known_origin() == other.known_origin()
+}
+
+pub spec fn has_true_origin(before: Event?, now: Event, origin: Str) -> Bool {
+  if before is some(was) { now.is_same_as(was) } else { now.origin == origin }
+}
+
+// `before` is this event as it was, or none if it's new.
+pub fn Event.record_origin(edit self, before: read Event?, origin: Str) {
+  claim identical(self, Event { ..old self, origin: @origin })
+  claim if (before?.id else @id) == @id { has_true_origin(before, self, origin) }
+
+  if before is some(was) {
+    if not @is_same_as(was) { @origin = was.known_origin() }
+  } else {
+    @origin = origin
+  }
 }
 
 pub fn Event.mark(self, task: TaskId) -> Mark {

@@ -4,7 +4,9 @@ import unicode
 import ./closed_days { ClosedDays }
 import ./days { ChosenDay, Day }
 import ./refusal { Refusal }
-import ./series { Series, SeriesId, has_true_origins, hides_no_moved_task, owes_only_coming }
+import ./series {
+  Series, SeriesId, has_true_origins, hides_no_moved_task, origins_stay_true, owes_only_coming,
+}
 
 // The series are in the order in which they were added here.
 pub type Library { pub readonly closed: ClosedDays, pub readonly series: Map<SeriesId, Series> }
@@ -134,7 +136,9 @@ pub fn Library.change(
   var changed = copy @get(id)
   make_change(edit changed)
   changed.record_origins(@get(id), origin)
+  spec recorded = changed
   changed.recount(@get(id), @closed, today)
+  proof origins_stay_true(@get(id), recorded, changed, origin, today)
   @put(id, changed)
 }
 

@@ -168,7 +168,8 @@ pub data Subject { series: Series, event: Event, row: Row }
 
 // Whatever has gone stays as it was last seen.
 pub fn Subject.as_in(self, series: Series) -> Subject {
-  claim result.event.is_same_as(@event)
+  claim if result.event.is_same_as(@event) returns is_same { is_same }
+  claim if result.row.task.is_same_as(@row.task) returns is_same { is_same }
 
   event = find_event(series, @event) catch _ { return self }
   row = find_row(series, @event, @row.task) catch _ { return Subject { ..self, event } }

@@ -36,6 +36,11 @@ fn Task.known_origin(self) -> Origin {
 }
 
 pub fn Task.is_same_as(self, other: Task) -> Bool {
+  // Once both have an origin, nothing that can be changed makes a difference.
+  claim if @origin != "" and other.origin != "" {
+    result == (@id == other.id and @origin == other.origin)
+  }
+
   @id == other.id and @known_origin() == other.known_origin()
 }
 

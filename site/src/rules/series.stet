@@ -3,7 +3,7 @@ import json { Json }
 import ./checklist { Row }
 import ./closed_days { ClosedDays }
 import ./days { ChosenDay, Day }
-import ./event { Event, Mark, adds_nothing, loses_nothing }
+import ./event { Event, Mark, adds_nothing, has_true_origin, loses_nothing }
 import ./namesakes { are_namesakes, marks_follow_copy, marks_follow_tasks, marks_stay }
 import ./other_events { others_are_spared, spares_others }
 import ./outline {
@@ -440,9 +440,19 @@ fn Series.hand_out(edit self, task: TaskId, before: Series, today: Day) {
 // origin.
 pub spec fn has_true_origins(before: Series, after: Series, origin: Str) -> Bool {
   outline.has_true_origins(before.outline, after.outline, origin)
-    and (every id, now in after.events {
-      if before.events.get(id) is some(was) { now.is_same_as(was) } else { now.origin == origin }
-    })
+    and (every id, now in after.events { has_true_origin(before.events.get(id), now, origin) })
+}
+
+pub proof fn origins_stay_true(
+  before: Series,
+  middle: Series,
+  after: Series,
+  origin: Str,
+  today: Day,
+) {
+  require has_true_origins(before, middle, origin) and identical(middle.outline, after.outline)
+  require owes_only_coming(middle.events, after, today)
+  claim has_true_origins(before, after, origin)
 }
 
 // Gives `origin` to the tasks and events that are new since `before`. The others keep theirs, even
@@ -455,13 +465,7 @@ pub fn Series.record_origins(edit self, before: Series, origin: Str) {
   }
 
   @outline.record_origins(before.outline, origin)
-  for id, edit event in @events {
-    if before.events.get(id) is some(was) {
-      if not event.is_same_as(was) { event.origin = was.known_origin() }
-    } else {
-      event.origin = origin
-    }
-  }
+  for id, edit event in @events { event.record_origin(before.events.get(id), origin) }
 }
 
 // Finishes any change that can move a deadline. `before` is this series as it was, and `closed` has
