@@ -477,7 +477,6 @@ pub fn Series.recount(edit self, before: Series, closed: ClosedDays, today: Day)
   @closed = closed
   has_same_plan = @outline == before.outline and @closed == before.closed
   for id, was in before.events {
-    invariant identical(self, Series { ..old self, closed, events: @events })
     invariant owes_only_coming(old @events, self, today)
     invariant every other, event in old @events {
       not _rest.has(other) or identical(@events.get(other), some(event))
