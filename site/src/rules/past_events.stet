@@ -73,6 +73,14 @@ pub spec fn gains_only_coming(
     })
 }
 
+// Whether an event is let off a task that's due today or later. Few are, so asking this first saves
+// working out the others' earlier deadlines.
+pub fn hides_coming_task(event: Event, outline: Outline, closed: ClosedDays, today: Day) -> Bool {
+  not event.added_after.is_empty()
+    and checklist.checklist(outline, event, closed)
+      .any(row => row.is_added_after and row.due >= today)
+}
+
 // Has an event owe each task whose deadline has moved to today or later. `was` is its checklist
 // before the change.
 pub fn owe_moved(edit event: Event, was: [Row], outline: Outline, closed: ClosedDays, today: Day) {

@@ -490,7 +490,7 @@ pub fn Series.recount(edit self, before: Series, closed: ClosedDays, today: Day)
     edit event = @events.get(id) else continue
     if has_same_plan and event == was {
       proof past_events.deadlines_stay(@outline, was, event, @closed)
-    } else if not event.added_after.is_empty() {
+    } else if past_events.hides_coming_task(event, @outline, @closed, today) {
       past_events.owe_moved(edit event, before.rows(was), @outline, @closed, today)
     }
 
