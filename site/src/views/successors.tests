@@ -286,6 +286,7 @@ test "nor does a frozen tab's tick, Put away or drag" {
     else => tab.click(control)
   }
 
+  expect tab.count(css(".task input:checked")) == 0
   expect saved(tab) == successor and tab.is_visible(if made == :event { no_event } else { no_task })
 }
 
@@ -319,7 +320,7 @@ test "a parent that has gone is still shown as chosen, until it's back" {
   tab.type("Hangs from", "Room")
   chosen = css("[aria-label='Hangs from'] option:checked")
   other.click("Undo")
-  expect tab.texts(chosen) == ["Room (no longer available)"]
+  expect tab.texts(chosen) == ["Room (unavailable)"]
   other.click("Redo")
   expect tab.texts(chosen) == ["Room"]
 }

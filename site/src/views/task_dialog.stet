@@ -170,7 +170,7 @@ view Parent(chosen: Task?, choices: [Task], is_fixed: Bool, on.choose: Task?) {
     on.change={on.choose(choices.first_where(task => "{task.id}" == value))}
   >
     if @lost is some(task) {
-      <option value="lost" disabled>"{task.title} (no longer available)"</option>
+      <option value="lost" disabled>"{task.title} (unavailable)"</option>
     }
     <option value="">"the event"</option>
     for task in choices {
