@@ -127,3 +127,22 @@ test "nor does replacing the example" {
   set_time_limit(120s)
   try_each_kind_of_work(:example, each(design, rope))
 }
+
+test "nor does restoring a backup" {
+  set_time_limit(120s)
+  backup = Library(sample())
+  tab = fixture.open_library(backup, ada)
+  tab.add_file("backup.json", "application/json", json.encode(backup).bytes)
+  choose(tab, "Restore a backup…")
+  var library = copy backup
+  library.change("evenings", today, "", it => do_work(edit it, :note, banner))
+  tab.store(:unsent, "library", json.encode(library), is_heard: each(true, false))
+  tab.drop_files(css(".drop-zone"), ["backup.json"])
+  expect saved_library(tab) == library
+  expect fixture.problems(tab) == [words.refused(:changed_elsewhere)]
+
+  tab.click("Cancel")
+  choose(tab, "Restore a backup…")
+  tab.drop_files(css(".drop-zone"), ["backup.json"])
+  expect saved_library(tab) == backup
+}
