@@ -164,10 +164,6 @@ fn report(problem: Text?) {
   if problem is some(text) { toasts.show(text, kind: :error) }
 }
 
-pub fn change_library(make_change: pure fn(edit Library) fails Refusal, notice: Str = "") {
-  report(attempt_in_library(make_change, notice: notice))
-}
-
 pub fn attempt(
   id: SeriesId,
   make_change: pure fn(edit Series) fails Refusal,

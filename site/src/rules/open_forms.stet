@@ -153,6 +153,11 @@ pub fn replace_example(
   library = Library(example.successor(name, id, keeps_plan))
 }
 
+pub fn restore(edit library: Library, shown: Library, backup: Library) fails Refusal {
+  if library != shown { fail Refusal.changed_elsewhere }
+  library = backup
+}
+
 // The closed days are the library's, and aren't lost.
 pub fn delete_series(edit library: Library, shown: Series) fails Refusal {
   claim if succeeds and (old library).series.get(shown.id) is some(was) {

@@ -15,7 +15,7 @@ import ../store
 import ../words
 import ./forms { FormDialog }
 
-type Job = rename | start | start_own | delete | restore | add_from_backup
+type Job = rename | start | start_own | delete | restore(over: Library) | add_from_backup
 
 var opened: Job? = none
 
@@ -49,7 +49,9 @@ pub view SeriesMenu() {
     <menus.MenuItem on.click={Window.print()}>"Print this screen"</menus.MenuItem>
     <menus.MenuItem on.click={download_calendar()}>"Export to a calendar"</menus.MenuItem>
     <menus.MenuItem on.click={download_backup()}>"Download a backup"</menus.MenuItem>
-    <menus.MenuItem on.click={@opened = :restore}>"Restore a backup…"</menus.MenuItem>
+    <menus.MenuItem on.click={@opened = :restore(store.newest())}>
+      "Restore a backup…"
+    </menus.MenuItem>
     <menus.MenuItem on.click={@opened = :add_from_backup}>"Add from a backup…"</menus.MenuItem>
     <menus.MenuItem on.click={@opened = :rename}>"Rename the series…"</menus.MenuItem>
     <menus.MenuItem on.click={@opened = :start}>"Start a new series…"</menus.MenuItem>
@@ -67,7 +69,7 @@ pub view SeriesDialog() {
     :start => <Start replaces_example={false}/>
     :start_own => <Start replaces_example/>
     :delete => <Delete/>
-    :restore => <Restore/>
+    :restore(library) => <Restore over={library}/>
     :add_from_backup => <AddFromBackup/>
   }
 }
@@ -183,7 +185,7 @@ view Delete() {
   </FormDialog>
 }
 
-view Restore() {
+view Restore(over: Library) {
   var problem = ""
 
   fn restore(backup: Library?) {
@@ -192,9 +194,14 @@ view Restore() {
       return
     }
 
-    store.change_library(it => it = copy restored, notice: "Restored {words.all_series(restored)}.")
-    store.open(store.series.id)
-    close()
+    shown = copy over
+    @problem = store.attempt_in_library(
+      it => open_forms.restore(edit it, shown, restored),
+      notice: "Restored {words.all_series(restored)}.",
+    ) else {
+      store.open(store.series.id)
+      return close()
+    }
   }
 
   <BackupDialog title="Restore a backup" problem={@problem} on.read={restore(value)}>
