@@ -1,5 +1,7 @@
 # Reviews
 
+Bugs 1 to 4 have since been fixed, and so has the follow-up that a corrected timing hid from the week. The other points stand.
+
 ## 2027-01-09, of ea8b48f
 
 I read the rules, the store and the views, and drove the built page in Chromium. I found three bugs, and each needs two tabs. I found none with one tab.
