@@ -118,10 +118,11 @@ pub fn add_event(tab: BrowserTab, name: Str, date: Str) {
   tab.click("Add")
 }
 
-pub fn add_one_off(tab: BrowserTab, title: Str, days_before: Int) {
+pub fn add_one_off(tab: BrowserTab, title: Str, days_before: Int, parent: Str = "") {
   tab.click("Add a one-off task")
   tab.type("Task", title)
   tab.type("Days", "{days_before}")
+  if not parent.is_empty() { tab.type("Hangs from", parent) }
   tab.click("Save")
 }
 
@@ -137,12 +138,13 @@ pub fn remove_from_master(tab: BrowserTab, title: Str) {
   tab.click("Remove")
 }
 
-pub fn add_to_master(tab: BrowserTab, title: Str, lead: Lead) {
+pub fn add_to_master(tab: BrowserTab, title: Str, lead: Lead, parent: Str = "") {
   tab.visit(master)
   tab.click("Add a task")
   tab.type("Task", title)
   tab.type("Days", "{lead.abs()}")
   if lead < 0 { tab.type("Before or after", "after") }
+  if not parent.is_empty() { tab.type("Hangs from", parent) }
   tab.click("Save")
 }
 
