@@ -14,6 +14,7 @@ import ./rules/agenda
 import ./rules/closed_days { ClosedDays }
 import ./rules/days { Day }
 import ./rules/library { Library }
+import ./rules/open_forms { Action, Opened }
 import ./rules/refusal { Refusal }
 import ./rules/series { Series, SeriesId }
 import ./words
@@ -164,17 +165,15 @@ fn report(problem: Text?) {
   if problem is some(text) { toasts.show(text, kind: :error) }
 }
 
-pub fn attempt(
-  id: SeriesId,
-  make_change: pure fn(edit Series) fails Refusal,
-  notice: Str = "",
-) -> Text? {
+pub fn attempt(opened: Opened, action: Action, notice: Str = "") -> Text? {
   (day, origin) = (@today, new_id())
-  attempt_in_library(it => it.change(id, day, origin, make_change), notice: notice)
+  attempt_in_library(library => {
+    library.change(opened.series.id, day, origin, it => opened.apply(edit it, action, day))
+  }, notice: notice)
 }
 
-pub fn change(id: SeriesId, make_change: pure fn(edit Series) fails Refusal, notice: Str = "") {
-  report(attempt(id, make_change, notice: notice))
+pub fn change(opened: Opened, action: Action, notice: Str = "") {
+  report(attempt(opened, action, notice: notice))
 }
 
 pub fn attempt_in_closed_days(

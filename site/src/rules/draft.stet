@@ -30,9 +30,6 @@ pub fn of_task(outline: Outline, task: outline.Task) -> Draft {
   Draft { id: task.id, only_for, parent, title: task.title, days: task.lead.abs(), side }
 }
 
-// A one-off task can't be moved once it has been added.
-pub fn Draft.has_fixed_parent(self) -> Bool { @id is not none and @only_for is not none }
-
 fn Draft.lead(self) -> Lead fails Refusal {
   count = @days else fail Refusal.bad_timing
   if not 0 <= count <= outline.max_lead { fail Refusal.bad_timing }

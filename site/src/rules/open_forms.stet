@@ -1,14 +1,91 @@
-// A form holds what was saved when it opened, and another tab may have changed that since. Saving
-// would then put the old values back, and removing would erase the new ones, so these refuse. Each
-// takes what the form showed at first, or `opened`, which is the whole series as it was then.
+// Another tab can change the library while a form is open, or while this tab is frozen and its
+// screen is out of date. Saving would then put old values back, removing would erase new ones, and
+// either could land on another task or event that has got the same id.
+//
+// So a form or a control keeps an `Opened`, and gives it to `store.attempt` with an `Action`. All
+// the checks are here, and a view makes none. The few forms that change the library as a whole call
+// the functions at the end of this file.
 import ./checklist { Row }
-import ./days { ChosenDay }
-import ./draft { Draft }
+import ./days { ChosenDay, Day }
+import ./draft { Draft, Side }
 import ./event { Event, Mark }
 import ./library { Library }
-import ./outline { EventId, Outline, Task, TaskId }
+import ./outline { Outline, Task, TaskId }
 import ./refusal { Refusal }
 import ./series { Series, SeriesId }
+
+// What a form or a control acts on, as it was on the screen. A task with no event is the master's.
+pub data Opened { series: Series, event: Event? = none, task: Task? = none }
+
+// What's entered in the form for a task's name and timing. The parent is kept whole, and not as an
+// id, since it may be newer than the form.
+pub data TaskFields { title: Text, days: Int?, side: Side, parent: Task? }
+
+// Everything that the page can do within one series.
+pub type Action =
+  | save_task(TaskFields)
+  | add_to_master(TaskFields)
+  | remove_from_master(parent: Task?)
+  | move_task(parent: TaskId?, before: TaskId?)
+  | tick
+  | untick
+  | save_mark(entered: Mark?)
+  | remove_from_checklist
+  | save_event(day: ChosenDay?, name: Text)
+  | put_away(is_put_away: Bool)
+  | delete_event
+  | rename_series(name: Text)
+  | keep_example
+
+pub fn Opened.apply(self, edit series: Series, action: Action, today: Day) fails Refusal {
+  // Nothing is done to a task, an event or a parent that only has the id of the one that was meant.
+  claim if succeeds { @is_still_in(old series) }
+  claim if succeeds and @parent_in(action) is some(task) { has_task(old series, task) }
+
+  @check_still_in(series)
+  match action {
+    :save_task(fields) => {
+      @check_task(series, fields.parent)
+      _ = @draft(fields).save(edit series, today)
+    }
+    :add_to_master(fields) => {
+      @check_task(series, fields.parent)
+      _ = @draft(fields).promote(edit series, today)
+    }
+    :remove_from_master(parent) => @remove_from_master(edit series, parent)
+    :move_task(parent, before) => {
+      if parent is some(id) {
+        _ = find_task(series, @series.outline.get(id) else fail Refusal.no_such_task)
+      }
+
+      _ = series.change_master(:move(@its_task().id, parent, before))
+    }
+    :tick => series.tick(@its_event().id, @its_task().id)
+    :untick => series.untick(@its_event().id, @its_task().id)
+    :save_mark(entered) => @save_mark(edit series, entered)
+    :remove_from_checklist => @remove_from_checklist(edit series)
+    :save_event(day, name) => {
+      @check_event(series)
+      series.revise_event(@its_event().id, day else fail Refusal.bad_date, name)
+    }
+    :put_away(is_put_away) => series.put_away(@its_event().id, is_put_away)
+    :delete_event => @delete_event(edit series)
+    :rename_series(name) => {
+      if series.name != @series.name { fail Refusal.changed_elsewhere }
+      series.name = name
+    }
+    :keep_example => series.is_example = false
+  }
+}
+
+spec fn Opened.parent_in(self, action: Action) -> Task? {
+  match action {
+    :save_task(fields) | :add_to_master(fields) => fields.parent
+    :remove_from_master(parent) => parent
+    :move_task(some(id), _) => @series.outline.get(id)
+    else => none
+  }
+}
 
 // Whether the series has this very event, and not just one with its id.
 spec fn has_event(series: Series, chosen: Event) -> Bool {
@@ -19,8 +96,13 @@ spec fn has_task(series: Series, chosen: Task) -> Bool {
   series.outline.get(chosen.id) is some(task) and task.is_same_as(chosen)
 }
 
+spec fn Opened.is_still_in(self, series: Series) -> Bool {
+  (if @event is some(event) { has_event(series, event) })
+    and (if @task is some(task) { has_task(series, task) })
+}
+
 // Returns an event that was on the screen, as it is now.
-pub fn find_event(series: Series, chosen: Event) -> Event fails Refusal {
+fn find_event(series: Series, chosen: Event) -> Event fails Refusal {
   claim succeeds == has_event(series, chosen)
 
   event = series.event(chosen.id)
@@ -28,7 +110,7 @@ pub fn find_event(series: Series, chosen: Event) -> Event fails Refusal {
   event
 }
 
-pub fn find_task(series: Series, chosen: Task) -> Task fails Refusal {
+fn find_task(series: Series, chosen: Task) -> Task fails Refusal {
   claim succeeds == has_task(series, chosen)
 
   task = series.outline.get(chosen.id) else fail Refusal.no_such_task
@@ -36,195 +118,203 @@ pub fn find_task(series: Series, chosen: Task) -> Task fails Refusal {
   task
 }
 
-pub fn find_row(series: Series, event: Event, task: Task) -> Row fails Refusal {
-  series.row(find_event(series, event).id, find_task(series, task).id)
+fn Opened.check_still_in(self, series: Series) fails Refusal {
+  if @event is some(event) { _ = find_event(series, event) }
+  if @task is some(task) { _ = find_task(series, task) }
 }
 
-// Checks a form for a task's name and timing. `parent` is the one that's chosen in it now.
-pub fn check_draft(series: Series, opened: Series, shown: Draft, parent: Task?) fails Refusal {
-  claim if succeeds and shown.only_for is some(id) {
-    opened.events.get(id) is some(event) and has_event(series, event)
-  }
+fn Opened.its_event(self) -> Event fails Refusal { @event else fail Refusal.no_such_event }
 
-  claim if succeeds and shown.id is some(id) {
-    opened.outline.get(id) is some(task) and has_task(series, task)
-  }
+fn Opened.its_task(self) -> Task fails Refusal { @task else fail Refusal.no_such_task }
 
-  claim if succeeds and parent is some(task) { has_task(series, task) }
-
-  if shown.only_for is some(id) { _ = find_event(series, opened.event(id)) }
-  if parent is some(chosen) {
-    is_removed = find_task(series, chosen).scope == :removed
-    if is_removed and not shown.has_fixed_parent() { fail Refusal.no_such_task }
-  }
-
-  task = find_task(series, opened.outline.get(shown.id else return) else fail Refusal.no_such_task)
-  if task.scope == :removed { fail Refusal.no_such_task }
-  if not is_as_opened(task, series.outline, opened.outline) { fail Refusal.changed_elsewhere }
+// Returns the mark that its event had for its task.
+pub fn Opened.mark(self) -> Mark {
+  if @event is some(event) and @task is some(task) { event.mark(task.id) } else { Mark {} }
 }
 
-fn check_event(series: Series, shown: Event) fails Refusal {
-  event = find_event(series, shown)
-  if (event.day, event.name) != (shown.day, shown.name) { fail Refusal.changed_elsewhere }
+// Returns its task's row on its event's checklist, as that is in `series`.
+pub fn Opened.row_in(self, series: Series) -> Row fails Refusal {
+  @check_still_in(series)
+  series.row(@its_event().id, @its_task().id)
 }
 
-pub fn save_event(edit series: Series, shown: Event, day: ChosenDay?, name: Str) fails Refusal {
-  claim if succeeds { has_event(old series, shown) }
+// Follows an event, and its task, for a form's heading. Whatever has gone stays as it was last
+// seen.
+pub fn Opened.as_in(self, series: Series) -> Opened {
+  claim if @event is some(was) {
+    result.event is some(now) and (if now.is_same_as(was) returns is_same { is_same })
+  }
 
-  check_event(series, shown)
-  series.revise_event(shown.id, day else fail Refusal.bad_date, name)
+  claim if @task is some(was) {
+    result.task is some(now) and (if now.is_same_as(was) returns is_same { is_same })
+  }
+
+  event = find_event(series, @its_event()) catch _ { return self }
+  row = @row_in(series) catch _ { return Opened { ..self, event } }
+  Opened { series, event, task: row.task }
 }
 
 // Whether a mark has changed, other than by losing its tick.
-fn has_news(now: Mark, shown: Mark) -> Bool {
-  now != shown and now != Mark { ..shown, ticked_for: none }
+fn has_news(now: Mark, was: Mark) -> Bool { now != was and now != Mark { ..was, ticked_for: none } }
+
+spec fn holds_nothing_new(now: Mark, was: Mark) -> Bool {
+  (now.ticked_for is none or now.ticked_for == was.ticked_for)
+    and (now.date_by_hand, now.is_skipped, now.note) == (was.date_by_hand, was.is_skipped, was.note)
 }
 
-spec fn holds_nothing_new(now: Mark, shown: Mark) -> Bool {
-  (now.ticked_for is none or now.ticked_for == shown.ticked_for)
-    and (now.date_by_hand, now.is_skipped, now.note)
-      == (shown.date_by_hand, shown.is_skipped, shown.note)
-}
-
-fn is_as_opened(task: Task, outline: Outline, opened: Outline) -> Bool {
-  was = opened.get(task.id) else return false
-  if opened.parent_of(was.id) is some(above) {
+// Whether a task of `outline` was there when the form opened, with that name, timing and parent.
+fn Opened.had(self, task: Task, outline: Outline) -> Bool {
+  was = @series.outline.get(task.id) else return false
+  if @series.outline.parent_of(was.id) is some(above) {
     if not (outline.parent_of(task.id) is some(now) and now.is_same_as(above)) { return false }
   }
 
   was.is_same_as(task)
     and was.scope == task.scope
-    and draft.of_task(opened, was) == draft.of_task(outline, task)
+    and draft.of_task(@series.outline, was) == draft.of_task(outline, task)
 }
 
 // Removing a task takes along the subtasks of its own kind.
-fn check_subtasks(task: Task, outline: Outline, opened: Outline) fails Refusal {
+fn Opened.check_subtasks(self, task: Task, outline: Outline) fails Refusal {
   going = outline.branch(task.id).filter(it => it.id != task.id and it.scope == task.scope)
-  if not going.all(it => is_as_opened(it, outline, opened)) { fail Refusal.changed_elsewhere }
+  if not going.all(it => @had(it, outline)) { fail Refusal.changed_elsewhere }
 }
 
-pub fn remove_from_master(edit series: Series, opened: Series, id: TaskId) fails Refusal {
-  task = series.outline.get(id) else fail Refusal.no_such_task
-  check_subtasks(task, series.outline, opened.outline)
-  _ = series.change_master(:remove(id))
+pub fn Opened.draft(self, fields: TaskFields) -> Draft {
+  TaskFields { title, days, side, parent } = fields
+  Draft { id: @task?.id, only_for: @event?.id, parent: parent?.id, title, days, side }
 }
 
-pub fn delete_event(edit series: Series, opened: Series, shown: Event) fails Refusal {
-  claim if succeeds { has_event(old series, shown) }
-  claim if succeeds and (old series).events.get(shown.id) is some(was) {
-    every task, mark in was.marks { holds_nothing_new(mark, shown.mark(task)) }
+// A one-off task can't be moved once it has been added.
+pub fn Opened.has_fixed_parent(self) -> Bool { @event is not none and @task is not none }
+
+// Refuses if the task or the chosen parent has been removed, or if the task has been changed.
+fn Opened.check_task(self, series: Series, parent: Task?) fails Refusal {
+  if parent is some(chosen) {
+    is_removed = find_task(series, chosen).scope == :removed
+    if is_removed and not @has_fixed_parent() { fail Refusal.no_such_task }
   }
 
-  check_event(series, shown)
-  event = series.event(shown.id)
-  own = series.outline.tasks.filter(task => task.scope == :one_off(shown.id))
-  if event.is_put_away != shown.is_put_away
-      or event.marks.any((task, mark) => has_news(mark, shown.mark(task)))
-      or not own.all(task => is_as_opened(task, series.outline, opened.outline)) {
+  task = find_task(series, @task else return)
+  if task.scope == :removed { fail Refusal.no_such_task }
+  if not @had(task, series.outline) { fail Refusal.changed_elsewhere }
+}
+
+// Whether the form's task, event and parent are still as it shows them.
+pub fn Opened.is_current(self, series: Series, parent: Task?) -> Bool {
+  @check_still_in(series) catch _ { return false }
+  @check_task(series, parent) catch _ { return false }
+  true
+}
+
+fn Opened.remove_from_master(self, edit series: Series, parent: Task?) fails Refusal {
+  @check_task(series, parent)
+  task = find_task(series, @its_task())
+  @check_subtasks(task, series.outline)
+  _ = series.change_master(:remove(task.id))
+}
+
+// Saves a task's date set by hand, skip and note. The form has no tick, so that may have changed.
+// `entered` is none if the date is missing.
+fn Opened.save_mark(self, edit series: Series, entered: Mark?) fails Refusal {
+  // It never erases a tick, or anything else that the form didn't show.
+  claim if succeeds and @event is some(event) and @task is some(task) {
+    if (old series).events.get(event.id)?.mark(task.id) is some(was) {
+      was == Mark { ..event.mark(task.id), ticked_for: was.ticked_for }
+        and entered is some(typed)
+        and series.events.get(event.id)?.mark(task.id)
+          == Mark { ..typed, ticked_for: was.ticked_for }
+    }
+  }
+
+  saved = @row_in(series).mark
+  typed = entered else fail Refusal.bad_date
+  if saved != Mark { ..@mark(), ticked_for: saved.ticked_for } { fail Refusal.changed_elsewhere }
+  mark = Mark { ..typed, ticked_for: saved.ticked_for }
+
+  // Storing a blank mark would count as a change, and so leave nothing to redo.
+  if mark != saved { series.set_mark(@its_event().id, @its_task().id, mark) }
+}
+
+// The form follows its task's name, so a new one doesn't count as a change.
+fn Opened.remove_from_checklist(self, edit series: Series) fails Refusal {
+  claim if succeeds and @event is some(event) and @task is some(task) {
+    if (old series).events.get(event.id) is some(was) {
+      holds_nothing_new(was.mark(task.id), event.mark(task.id))
+    }
+  }
+
+  row = @row_in(series)
+  (event, task) = (@its_event(), @its_task())
+  if has_news(row.mark, @mark()) { fail Refusal.changed_elsewhere }
+  if row.task.scope == :one_off(event.id) {
+    if row.task.lead != task.lead { fail Refusal.changed_elsewhere }
+    @check_subtasks(row.task, series.outline)
+  }
+
+  series.remove_one_off(event.id, task.id)
+}
+
+fn Opened.check_event(self, series: Series) fails Refusal {
+  event = @its_event()
+  now = series.event(event.id)
+  if (now.day, now.name) != (event.day, event.name) { fail Refusal.changed_elsewhere }
+}
+
+fn Opened.delete_event(self, edit series: Series) fails Refusal {
+  claim if succeeds and @event is some(event) and (old series).events.get(event.id) is some(was) {
+    every task, mark in was.marks { holds_nothing_new(mark, event.mark(task)) }
+  }
+
+  @check_event(series)
+  event = @its_event()
+  now = series.event(event.id)
+  own = series.outline.tasks.filter(task => task.scope == :one_off(event.id))
+  if now.is_put_away != event.is_put_away
+      or now.marks.any((task, mark) => has_news(mark, event.mark(task)))
+      or not own.all(task => @had(task, series.outline)) {
     fail Refusal.changed_elsewhere
   }
 
-  series.remove_event(shown.id)
+  series.remove_event(event.id)
 }
 
-pub fn rename(edit series: Series, shown: Str, name: Str) fails Refusal {
-  if series.name != shown { fail Refusal.changed_elsewhere }
-  series.name = name
+// The closed days are the library's, and aren't lost.
+pub fn Opened.delete_series(self, edit library: Library) fails Refusal {
+  claim if succeeds and (old library).series.get(@series.id) is some(was) {
+    was.name == @series.name and was.outline == @series.outline and was.events == @series.events
+  }
+
+  if library.get(@series.id) != @series.counted_by(library.closed) {
+    fail Refusal.changed_elsewhere
+  }
+
+  library.remove(@series.id)
 }
 
 // This replaces the closed days too, so it's only for an example that's still the only series.
-pub fn replace_example(
+pub fn Opened.replace_example(
+  self,
   edit library: Library,
-  example: Series,
   id: SeriesId,
   name: Str,
   keeps_plan: Bool,
 ) fails Refusal {
   claim every other, _ in (old library).series {
-    other == example.id or identical(library, old library)
+    other == @series.id or identical(library, old library)
   }
 
-  claim if succeeds { (old library).series.get(example.id) == example }
+  claim if succeeds { (old library).series.get(@series.id) == @series }
 
-  if library.get(example.id) != example or not library.is_example() {
+  if library.get(@series.id) != @series or not library.is_example() {
     fail Refusal.changed_elsewhere
   }
 
-  library = Library(example.successor(name, id, keeps_plan))
+  library = Library(@series.successor(name, id, keeps_plan))
 }
 
-pub fn restore(edit library: Library, shown: Library, backup: Library) fails Refusal {
-  if library != shown { fail Refusal.changed_elsewhere }
+// This is the one form that's opened on the whole library, and not on a series.
+pub fn restore(edit library: Library, opened: Library, backup: Library) fails Refusal {
+  if library != opened { fail Refusal.changed_elsewhere }
   library = backup
-}
-
-// The closed days are the library's, and aren't lost.
-pub fn delete_series(edit library: Library, shown: Series) fails Refusal {
-  claim if succeeds and (old library).series.get(shown.id) is some(was) {
-    was.name == shown.name and was.outline == shown.outline and was.events == shown.events
-  }
-
-  if library.get(shown.id) != shown.counted_by(library.closed) { fail Refusal.changed_elsewhere }
-  library.remove(shown.id)
-}
-
-// One event's task, as its form saw it.
-pub data Subject { series: Series, event: Event, row: Row }
-
-// Whatever has gone stays as it was last seen.
-pub fn Subject.as_in(self, series: Series) -> Subject {
-  claim if result.event.is_same_as(@event) returns is_same { is_same }
-  claim if result.row.task.is_same_as(@row.task) returns is_same { is_same }
-
-  event = find_event(series, @event) catch _ { return self }
-  row = find_row(series, @event, @row.task) catch _ { return Subject { ..self, event } }
-  Subject { series, event, row }
-}
-
-// Saves a task's date set by hand, skip and note. The form has no tick, so that may have changed.
-// `entered` is none if the date is missing.
-pub fn save_mark(edit series: Series, shown: Subject, entered: Mark?) fails Refusal {
-  claim if succeeds {
-    has_event(old series, shown.event) and has_task(old series, shown.row.task)
-  }
-
-  // It never erases a tick, or anything else that the form didn't show.
-  claim if succeeds
-      and (old series).events.get(shown.event.id)?.mark(shown.row.task.id) is some(was) {
-    was == Mark { ..shown.row.mark, ticked_for: was.ticked_for }
-      and entered is some(typed)
-      and series.events.get(shown.event.id)?.mark(shown.row.task.id)
-        == Mark { ..typed, ticked_for: was.ticked_for }
-  }
-
-  saved = find_row(series, shown.event, shown.row.task).mark
-  typed = entered else fail Refusal.bad_date
-  if saved != Mark { ..shown.row.mark, ticked_for: saved.ticked_for } {
-    fail Refusal.changed_elsewhere
-  }
-
-  mark = Mark { ..typed, ticked_for: saved.ticked_for }
-
-  // Storing a blank mark would count as a change, and so leave nothing to redo.
-  if mark != saved { series.set_mark(shown.event.id, shown.row.task.id, mark) }
-}
-
-// The form follows its task's name, so a new one doesn't count as a change.
-pub fn remove_from_checklist(edit series: Series, shown: Subject) fails Refusal {
-  claim if succeeds {
-    has_event(old series, shown.event) and has_task(old series, shown.row.task)
-  }
-
-  claim if succeeds and (old series).events.get(shown.event.id) is some(was) {
-    holds_nothing_new(was.mark(shown.row.task.id), shown.row.mark)
-  }
-
-  row = find_row(series, shown.event, shown.row.task)
-  if has_news(row.mark, shown.row.mark) { fail Refusal.changed_elsewhere }
-  if row.task.scope == :one_off(shown.event.id) {
-    if row.task.lead != shown.row.task.lead { fail Refusal.changed_elsewhere }
-    check_subtasks(row.task, series.outline, shown.series.outline)
-  }
-
-  series.remove_one_off(shown.event.id, row.task.id)
 }

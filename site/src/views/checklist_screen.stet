@@ -3,7 +3,7 @@ import icons { Icon }
 import router
 import ../rules/checklist { Row }
 import ../rules/event { Event }
-import ../rules/open_forms
+import ../rules/open_forms { Opened }
 import ../rules/outline { EventId }
 import ../rules/timeline { Line, Span }
 import ../store
@@ -95,11 +95,7 @@ view Tasks(event: Event, rows: [Row]) {
 
 view Tools(event: Event) {
   fn put_away(is_put_away: Bool) {
-    shown = copy event
-    store.change(
-      store.series.id,
-      it => it.put_away(open_forms.find_event(it, shown).id, is_put_away),
-    )
+    store.change(Opened { series: store.series, event }, :put_away(is_put_away))
   }
 
   <div class="row tools">
@@ -119,7 +115,7 @@ view Tools(event: Event) {
     <button class="ghost" on.click={event_dialog.open(event)}>
       <Icon name={icons.pencil}/>"Change event"
     </button>
-    <button on.click={task_dialog.open_one_off(event.id)}>
+    <button on.click={task_dialog.open_one_off(event)}>
       <Icon name={icons.plus}/>"Add a one-off task"
     </button>
   </div>

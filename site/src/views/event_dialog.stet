@@ -3,39 +3,46 @@ import time
 import unicode
 import ../rules/days { ChosenDay, Day }
 import ../rules/event { Event }
-import ../rules/open_forms
+import ../rules/open_forms { Opened }
 import ../rules/repeat { Count, Repeat }
 import ../rules/series { Series }
 import ../store
 import ../words
 import ./forms { FormDialog }
 
-type Subject = new_on(Day) | existing(Event)
+var opened: Opened? = none
+var name = ""
+var date: time.Date? = none
 
-var opened: (Series, Subject)? = none
+fn open_on(about: Opened, day: Day) {
+  @opened = about
+  @name = about.event?.name else ""
+  @date = days.to_date(day)
+}
 
-pub fn open_new_on(day: Day) { @opened = (store.series, :new_on(day)) }
+pub fn open_new_on(day: Day) { open_on(Opened { series: store.series }, day) }
 
 // Suggests four weeks after the last event, which keeps its weekday.
 pub fn open_new(series: Series) {
   last: Day = series.events_by_date().last()?.day else store.today
-  @opened = (series, :new_on(max(last + 28, store.today)))
+  open_on(Opened { series }, max(last + 28, store.today))
 }
 
-pub fn open(event: Event) { @opened = (store.series, :existing(event)) }
+pub fn open(event: Event) { open_on(Opened { series: store.series, event }, event.day) }
 
 fn close() { @opened = none }
 
 pub view EventDialog() {
-  (series, subject) = @opened else return
-
-  match subject {
-    :new_on(day) => <NewEvents series={store.latest(series)} day={day}/>
-    :existing(event) => <ExistingEvent first={series} event={event} key={event.id}/>
+  if @opened is some(opened) {
+    if opened.event is some(event) {
+      <ExistingEvent opened={opened} event_name={words.event_name(event)} key={event.id}/>
+    } else {
+      <NewEvents series={store.latest(opened.series)}/>
+    }
   }
 }
 
-view NameAndDate(edit name: Text, edit date: time.Date?) {
+view NameAndDate() {
   <label>"Date" <input type="date" autofocus value={edit @date}/></label>
   <label>
     "Name"
@@ -43,9 +50,7 @@ view NameAndDate(edit name: Text, edit date: time.Date?) {
   </label>
 }
 
-view NewEvents(series: Series, day: Day) {
-  var name = ""
-  var date: time.Date? = days.to_date(day)
+view NewEvents(series: Series) {
   var pattern = Repeat.once
   var count: Int? = 6
   var problem = ""
@@ -78,7 +83,7 @@ view NewEvents(series: Series, day: Day) {
     on.submit={save()}
     on.close={close()}
   >
-    <NameAndDate name={edit @name} date={edit @date}/>
+    <NameAndDate/>
     <label>
       "Repeat"
       <select value={edit @pattern}>
@@ -116,33 +121,24 @@ view SharedDates(series: Series, dates: [ChosenDay]) {
   if @others.is_empty() { return }
   <ul class="shared">
     for other in @others key (other.series, other.event.id) {
-      name = words.event_of(other.event, store.find(other.series)?.name)
-      <li class="remark moved">"{words.short_date(other.event.day)} also has {name}."</li>
+      named = words.event_of(other.event, store.find(other.series)?.name)
+      <li class="remark moved">"{words.short_date(other.event.day)} also has {named}."</li>
     }
   </ul>
 }
 
-// `first` is the series as it was when the form opened.
-view ExistingEvent(first: Series, event: Event) {
-  live series = store.latest(first)
-  var name = event.name
-  var date: time.Date? = days.to_date(event.day)
+view ExistingEvent(opened: Opened, event_name: Str) {
+  live series = store.latest(opened.series)
   var problem = ""
 
   fn save() {
-    (shown, day) = (copy event, days.chosen(@date))
     title: Text = unicode.trim(@name)
-    @problem = store.attempt(first.id, it => open_forms.save_event(edit it, shown, day, title))
-      else return close()
+    @problem = store.attempt(opened, :save_event(days.chosen(@date), title)) else return close()
   }
 
   fn delete() {
-    (was, shown) = (copy first, copy event)
-    @problem = store.attempt(
-      first.id,
-      it => open_forms.delete_event(edit it, was, shown),
-      notice: "Deleted “{words.event_name(event)}” and its checklist.",
-    ) else return close()
+    notice = "Deleted “{event_name}” and its checklist."
+    @problem = store.attempt(opened, :delete_event, notice: notice) else return close()
   }
 
   <FormDialog
@@ -156,7 +152,7 @@ view ExistingEvent(first: Series, event: Event) {
     view extras() {
       <button type="button" class="ghost danger" on.click={delete()}>"Delete"</button>
     }
-    <NameAndDate name={edit @name} date={edit @date}/>
+    <NameAndDate/>
     if days.chosen(@date) is some(day) { <SharedDates series={@series} dates={[day]}/> }
   </FormDialog>
 }

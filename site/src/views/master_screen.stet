@@ -3,7 +3,7 @@ import icons { Icon }
 import extra/tree_view
 import extra/tree_view/movable
 import extra/viewers/trees
-import ../rules/open_forms
+import ../rules/open_forms { Opened }
 import ../rules/outline { Task, TaskId }
 import ../rules/timeline { Line, Span, sample_day }
 import ../store
@@ -44,13 +44,9 @@ fn task_id(item_id: Str) -> TaskId { item_id.to_int() else panic("the tree's ids
 fn item_of(task: Task) -> trees.Item { trees.Item { id: "{task.id}", label: task.title } }
 
 fn move_task(move: movable.Move) {
-  id = task_id(move.id)
+  opened = Opened { series: store.series, task: store.series.outline.get(task_id(move.id)) }
   (parent, before) = (move.parent.map(it => task_id(it)), move.before.map(it => task_id(it)))
-  shown = store.series.outline.tasks.filter(task => task.id == id or parent == task.id)
-  store.change(store.series.id, it => {
-    for task in shown { _ = open_forms.find_task(it, task) }
-    _ = it.change_master(:move(id, parent, before))
-  })
+  store.change(opened, :move_task(parent, before))
 }
 
 view OutlineTree() {

@@ -1,5 +1,6 @@
 // What has to be said above every screen.
 import icons { Icon }
+import ../rules/open_forms { Opened }
 import ../store
 import ./series_menu
 
@@ -38,7 +39,7 @@ view Welcome() {
       <button
         class="ghost icon"
         aria-label="Hide this note"
-        on.click={store.change(store.series.id, it => it.is_example = false)}
+        on.click={store.change(Opened { series: store.series }, :keep_example)}
       >
         <Icon name={icons.x}/>
       </button>

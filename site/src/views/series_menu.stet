@@ -10,18 +10,18 @@ import widgets/menus
 import ../rules/calendar_file
 import ../rules/days
 import ../rules/library { Library }
-import ../rules/open_forms
+import ../rules/open_forms { Opened }
 import ../store
 import ../words
 import ./forms { FormDialog }
 
-type Job = rename | start | start_own | delete | restore(over: Library) | add_from_backup
+type Job = rename | start | start_own | delete | restore(opened: Library) | add_from_backup
 
-var opened: Job? = none
+var job: Job? = none
 
-fn close() { @opened = none }
+fn close() { @job = none }
 
-pub fn start_own() { @opened = :start_own }
+pub fn start_own() { @job = :start_own }
 
 fn download_backup() {
   name = "countdown-backup-{days.to_date(store.today)}.json"
@@ -49,27 +49,25 @@ pub view SeriesMenu() {
     <menus.MenuItem on.click={Window.print()}>"Print this screen"</menus.MenuItem>
     <menus.MenuItem on.click={download_calendar()}>"Export to a calendar"</menus.MenuItem>
     <menus.MenuItem on.click={download_backup()}>"Download a backup"</menus.MenuItem>
-    <menus.MenuItem on.click={@opened = :restore(store.newest())}>
-      "Restore a backup…"
-    </menus.MenuItem>
-    <menus.MenuItem on.click={@opened = :add_from_backup}>"Add from a backup…"</menus.MenuItem>
-    <menus.MenuItem on.click={@opened = :rename}>"Rename the series…"</menus.MenuItem>
-    <menus.MenuItem on.click={@opened = :start}>"Start a new series…"</menus.MenuItem>
-    <menus.MenuItem disabled={store.library.series.size == 1} on.click={@opened = :delete}>
+    <menus.MenuItem on.click={@job = :restore(store.newest())}>"Restore a backup…"</menus.MenuItem>
+    <menus.MenuItem on.click={@job = :add_from_backup}>"Add from a backup…"</menus.MenuItem>
+    <menus.MenuItem on.click={@job = :rename}>"Rename the series…"</menus.MenuItem>
+    <menus.MenuItem on.click={@job = :start}>"Start a new series…"</menus.MenuItem>
+    <menus.MenuItem disabled={store.library.series.size == 1} on.click={@job = :delete}>
       "Delete the series…"
     </menus.MenuItem>
   </menus.Menu>
 }
 
 pub view SeriesDialog() {
-  job = @opened else return
+  chosen = @job else return
 
-  match job {
+  match chosen {
     :rename => <Rename/>
     :start => <Start replaces_example={false}/>
     :start_own => <Start replaces_example/>
     :delete => <Delete/>
-    :restore(library) => <Restore over={library}/>
+    :restore(library) => <Restore opened={library}/>
     :add_from_backup => <AddFromBackup/>
   }
 }
@@ -80,19 +78,17 @@ fn name_from(typed: Str) -> Text {
 }
 
 view Rename() {
-  var shown = copy store.series
+  var opened = Opened { series: store.series }
   var typed = store.series.name
   var problem = ""
 
   fn save() {
-    (was, name) = (copy @shown.name, name_from(@typed))
-    @problem =
-      store.attempt(@shown.id, it => open_forms.rename(edit it, was, name)) else return close()
+    @problem = store.attempt(@opened, :rename_series(name_from(@typed))) else return close()
   }
 
   <FormDialog
     title="Rename the series"
-    series={@shown}
+    series={@opened.series}
     problem={@problem}
     on.submit={save()}
     on.close={close()}
@@ -102,20 +98,18 @@ view Rename() {
 }
 
 view Start(replaces_example: Bool) {
-  var source = copy store.series
+  var opened = Opened { series: store.series }
   var typed = ""
   var copies = false
   var problem = ""
 
   fn start() {
-    (id, name, from) = (store.new_id(), name_from(@typed), copy @source)
+    (id, name, from) = (store.new_id(), name_from(@typed), copy @opened)
     (is_copy, replaces) = (@copies, replaces_example)
     @problem = store.attempt_in_library(it => {
-      if replaces {
-        return open_forms.replace_example(edit it, from, id, name, is_copy)
-      }
+      if replaces { return from.replace_example(edit it, id, name, is_copy) }
 
-      it.start(id, name, copies: if is_copy { from.id } else { none })
+      it.start(id, name, copies: if is_copy { from.series.id } else { none })
     }, notice: "Started “{name}”.") else {
       router.push(if is_copy { "?show=dates" } else { "?show=master" })
       store.open(id)
@@ -127,7 +121,7 @@ view Start(replaces_example: Bool) {
     title="Start a new series"
     subtitle={
       if replaces_example {
-        "It replaces “{@source.name}”, with all its events and ticks"
+        "It replaces “{@opened.series.name}”, with all its events and ticks"
       } else {
         "It gets its own master and events, beside those that you have"
       }
@@ -150,31 +144,31 @@ view Start(replaces_example: Bool) {
       if replaces_example {
         "Keep the master outline and the closed days"
       } else {
-        "Copy the master of “{@source.name}”"
+        "Copy the master of “{@opened.series.name}”"
       }
     </label>
   </FormDialog>
 }
 
+fn attempt_delete(opened: Opened) -> Text? {
+  notice = "Deleted “{opened.series.name}”."
+  store.attempt_in_library(it => opened.delete_series(edit it), notice: notice)
+}
+
 view Delete() {
-  var shown = copy store.series
+  var opened = Opened { series: store.series }
   var problem = ""
 
   fn delete() {
-    series = copy @shown
-    notice = "Deleted “{series.name}”."
-    @problem = store.attempt_in_library(
-      it => open_forms.delete_series(edit it, series),
-      notice: notice,
-    ) else {
+    @problem = attempt_delete(@opened) else {
       store.open(store.series.id)
       return close()
     }
   }
 
   <FormDialog
-    title="Delete “{@shown.name}”?"
-    subtitle="It has {@shown.events.size.with_noun("event", "events")}"
+    title="Delete “{@opened.series.name}”?"
+    subtitle="It has {@opened.series.events.size.with_noun("event", "events")}"
     submit="Delete"
     is_destructive
     problem={@problem}
@@ -185,7 +179,12 @@ view Delete() {
   </FormDialog>
 }
 
-view Restore(over: Library) {
+fn attempt_restore(opened: Library, backup: Library) -> Text? {
+  notice = "Restored {words.all_series(backup)}."
+  store.attempt_in_library(it => open_forms.restore(edit it, opened, backup), notice: notice)
+}
+
+view Restore(opened: Library) {
   var problem = ""
 
   fn restore(backup: Library?) {
@@ -194,11 +193,7 @@ view Restore(over: Library) {
       return
     }
 
-    shown = copy over
-    @problem = store.attempt_in_library(
-      it => open_forms.restore(edit it, shown, restored),
-      notice: "Restored {words.all_series(restored)}.",
-    ) else {
+    @problem = attempt_restore(opened, restored) else {
       store.open(store.series.id)
       return close()
     }

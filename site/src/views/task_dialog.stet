@@ -4,9 +4,8 @@ import ../rules/checklist { Row }
 import ../rules/days { Day }
 import ../rules/draft { Draft, Side }
 import ../rules/event { Event }
-import ../rules/open_forms
+import ../rules/open_forms { Opened, TaskFields }
 import ../rules/outline { EventId, Outline, Task, TaskId }
-import ../rules/refusal { Refusal }
 import ../rules/series { Series }
 import ../store
 import ../words
@@ -14,135 +13,121 @@ import ./forms { FormDialog }
 
 const max_previews = 4
 
-var opened: (Series, Draft)? = none
+var opened: Opened? = none
+var fields = fields_of(Draft {}, Outline())
 
-pub fn open_new(parent: TaskId?) { @opened = (store.series, Draft { parent }) }
+fn fields_of(entry: Draft, outline: Outline) -> TaskFields {
+  parent = if entry.parent is some(id) { outline.get(id) } else { none }
+  TaskFields { title: entry.title, days: entry.days, side: entry.side, parent }
+}
 
-pub fn open_one_off(event_id: EventId) { @opened = (store.series, Draft { only_for: event_id }) }
+fn open_on(about: Opened, start: Draft) {
+  @opened = about
+  @fields = fields_of(start, about.series.outline)
+}
+
+pub fn open_new(parent: TaskId?) { open_on(Opened { series: store.series }, Draft { parent }) }
+
+pub fn open_one_off(event: Event) { open_on(Opened { series: store.series, event }, Draft {}) }
 
 pub fn open(series: Series, id: TaskId) {
   task = series.outline.get(id) else return
-  @opened = (series, draft.of_task(series.outline, task))
+  start = draft.of_task(series.outline, task)
+  event = if start.only_for is some(own) { series.events.get(own) } else { none }
+  open_on(Opened { series, event, task }, start)
 }
 
 fn close() { @opened = none }
 
 pub view TaskDialog() {
-  if @opened is some((series, start)) {
-    <TaskForm first={series} series={store.latest(series)} start={start} key={series.id}/>
-  }
+  if @opened is some(opened) { <TaskForm opened={opened} key={opened.series.id}/> }
 }
 
-// `first` is the series as it was when the form opened.
-view TaskForm(first: Series, series: Series, start: Draft) {
-  var entry = copy start
+view TaskForm(opened: Opened) {
+  live series = store.latest(opened.series)
+  live is_current = opened.is_current(@series, @fields.parent)
+  var last_seen = copy opened
   var problem = ""
 
-  // These are kept whole, since another tab may take them away, and give their ids to others.
-  var own_event = event_of(start, first)
-  var parent: Task? = first.outline.get(try start.parent)
-
-  live can_save = is_current(series, first, start, @parent)
-
   task follow_the_event {
-    restart on series.events
-    @own_event = open_forms.find_event(series, @own_event else return) catch _ { return }
-  }
-
-  fn hang_from(task: Task?) {
-    @parent = task
-    @entry.parent = task?.id
-  }
-
-  // Makes a change, if the task, its event and its parent are still as the form shows them.
-  fn attempt(make_change: pure fn(edit Series) fails Refusal, notice: Str = "") -> Text? {
-    (was, shown, chosen) = (copy first, copy start, copy @parent)
-    store.attempt(series.id, it => {
-      open_forms.check_draft(it, was, shown, chosen)
-      make_change(edit it)
-    }, notice: notice)
+    restart on @series.events
+    @last_seen = @last_seen.as_in(@series)
   }
 
   fn save() -> Bool {
-    (entered, today) = (copy @entry, store.today)
-    @problem = attempt(it => _ = entered.save(edit it, today)) else ""
+    @problem = store.attempt(opened, :save_task(@fields)) else ""
     @problem.is_empty()
   }
 
   fn add_another() {
-    if save() { @entry.title = "" }
+    if save() { @fields.title = "" }
     Window.focus("task-title")
   }
 
-  fn promote() {
-    (entered, today) = (copy @entry, store.today)
-    @problem = attempt(it => _ = entered.promote(edit it, today)) else return close()
+  fn add_to_master() {
+    @problem = store.attempt(opened, :add_to_master(@fields)) else return close()
   }
 
-  fn remove(id: TaskId) {
-    notice = "Removed “{start.title}” and any subtasks, except where they're ticked or changed."
-    was = copy first
-    @problem = attempt(it => open_forms.remove_from_master(edit it, was, id), notice: notice)
-      else return close()
+  fn remove(title: Str) {
+    notice = "Removed “{title}” and any subtasks, except where they're ticked or changed."
+    @problem =
+      store.attempt(opened, :remove_from_master(@fields.parent), notice: notice) else return close()
   }
 
   <FormDialog
-    title={if start.id is none { "New task" } else { "Change task" }}
+    title={if opened.task is none { "New task" } else { "Change task" }}
     subtitle={
-      if @own_event is some(event) {
+      if @last_seen.event is some(event) {
         "For {words.event_name(event)} only"
       } else {
         "In the master, for every event"
       }
     }
-    series={series}
+    series={@series}
     problem={@problem}
     on.submit={if save() { close() }}
     on.close={close()}
   >
     view extras() {
-      if start.id is not none and start.only_for is not none {
-        <button type="button" class="ghost" on.click={promote()}>"Add to the master"</button>
-      } else if start.id is some(id) {
-        <button type="button" class="ghost danger" on.click={remove(id)}>"Remove"</button>
+      if opened.task is not none and opened.event is not none {
+        <button type="button" class="ghost" on.click={add_to_master()}>"Add to the master"</button>
+      } else if opened.task is some(task) {
+        <button type="button" class="ghost danger" on.click={remove(task.title)}>"Remove"</button>
       } else {
         <button type="button" class="ghost" on.click={add_another()}>"Save and add another"</button>
       }
     }
     <label>
-      "Task" <input id="task-title" autofocus autocomplete="off" value={edit @entry.title}/>
+      "Task" <input id="task-title" autofocus autocomplete="off" value={edit @fields.title}/>
     </label>
-    <Timing entry={edit @entry}>
+    <Timing days={edit @fields.days} side={edit @fields.side}>
       <Parent
-        chosen={@parent}
-        choices={possible_parents(series.outline, start, @own_event)}
-        is_fixed={start.has_fixed_parent()}
-        on.choose={hang_from(value)}
+        chosen={@fields.parent}
+        choices={possible_parents(opened, @series.outline)}
+        is_fixed={opened.has_fixed_parent()}
+        on.choose={@fields.parent = value}
       />
     </Timing>
-    if @can_save { <Preview series={series} entry={@entry}/> }
+    if @is_current {
+      <Preview series={@series} entry={opened.draft(@fields)}/>
+    }
   </FormDialog>
 }
 
-fn is_current(series: Series, first: Series, start: Draft, parent: Task?) -> Bool {
-  open_forms.check_draft(series, first, start, parent) catch _ { return false }
-  true
+// A one-off task's own parent is listed even if it has left the master.
+fn possible_parents(opened: Opened, outline: Outline) -> List<Task> {
+  event = opened.event else return outline.possible_parents(opened.task?.id)
+  parent = if opened.task is some(own) { opened.series.outline.parent_of(own.id) } else { none }
+  outline.tasks.filter(task => checklist.asks_for(task, event) or parent?.id == task.id)
 }
 
-fn event_of(entry: Draft, series: Series) -> Event? { series.events.get(try entry.only_for) }
-
-fn possible_parents(outline: Outline, entry: Draft, own_event: Event?) -> List<Task> {
-  event = own_event else return outline.possible_parents(entry.id)
-  outline.tasks.filter(task => checklist.asks_for(task, event) or entry.parent == task.id)
-}
-
-view Timing(edit entry: Draft, children: view()) {
+view Timing(edit days: Int?, edit side: Side, children: view()) {
   <fieldset>
     <legend>"Due"</legend>
     <div class="timing">
-      <input type="number" inputmode="numeric" aria-label="Days" value={edit @entry.days}/>
-      <select aria-label="Before or after" value={edit @entry.side}>
-        for side in Side.all { <option value={side.name}>"days {side.name}"</option> }
+      <input type="number" inputmode="numeric" aria-label="Days" value={edit @days}/>
+      <select aria-label="Before or after" value={edit @side}>
+        for choice in Side.all { <option value={choice.name}>"days {choice.name}"</option> }
       </select>
       children()
     </div>

@@ -2,7 +2,7 @@
 import icons { Icon }
 import ../rules/checklist { Row }
 import ../rules/event { Event, Mark }
-import ../rules/open_forms
+import ../rules/open_forms { Opened }
 import ../rules/outline { EventId }
 import ../rules/series { Series }
 import ../store
@@ -12,17 +12,14 @@ import ./exception_dialog
 // `ticked_notice` is for a row that will leave the screen when it's ticked.
 pub view Tick(series: Series, event: Event, row: Row, label: Str, ticked_notice: Str = "") {
   fn set_ticked(is_ticked: Bool) {
-    (night, task) = (copy event, copy row.task)
+    opened = Opened { series, event, task: row.task }
     notice: Text = if is_ticked {
       ticked_notice
     } else {
       words.leaving_notice(event, row.task, Mark { ..row.mark, ticked_for: none })
     }
 
-    store.change(series.id, it => {
-      _ = open_forms.find_row(it, night, task)
-      if is_ticked { it.tick(night.id, task.id) } else { it.untick(night.id, task.id) }
-    }, notice: notice)
+    store.change(opened, if is_ticked { :tick } else { :untick }, notice: notice)
   }
 
   <input
@@ -39,7 +36,7 @@ pub view Title(series: Series, event_id: EventId, row: Row, label: Str) {
   <button
     class="plain title"
     aria-label="Change {label}"
-    on.click={exception_dialog.open(series, event_id, row)}
+    on.click={exception_dialog.open(series, event_id, row.task)}
   >
     {row.task.title}
   </button>
