@@ -2,7 +2,8 @@
 import json { Json }
 import time
 import ./days { ChosenDay }
-import ./outline { EventId, Origin, TaskId }
+import ./origins { Origin }
+import ./outline { EventId, TaskId }
 
 // What someone has done to one task, for one event.
 pub data Mark {
@@ -37,37 +38,6 @@ pub data Event {
 }
 
 pub Event is Json
-
-// An event from an earlier version of the page is known by the date and name that it was saved
-// with.
-fn Event.known_origin(self) -> Origin {
-  if @origin.is_empty() { "was {@day} {@name}" } else { @origin }
-}
-
-pub fn Event.is_same_as(self, other: Event) -> Bool {
-  // Once both have an origin, nothing that can be changed makes a difference.
-  claim if @origin != "" and other.origin != "" {
-    result == (@id == other.id and @origin == other.origin)
-  }
-
-  @id == other.id and @known_origin() == other.known_origin()
-}
-
-pub spec fn has_true_origin(before: Event?, now: Event, origin: Str) -> Bool {
-  if before is some(was) { now.is_same_as(was) } else { now.origin == origin }
-}
-
-// `before` is this event as it was, or none if it's new.
-pub fn Event.record_origin(edit self, before: read Event?, origin: Str) {
-  claim identical(self, Event { ..old self, origin: @origin })
-  claim if (before?.id else @id) == @id { has_true_origin(before, self, origin) }
-
-  if before is some(was) {
-    if not @is_same_as(was) { @origin = was.known_origin() }
-  } else {
-    @origin = origin
-  }
-}
 
 pub fn Event.mark(self, task: TaskId) -> Mark {
   // Other claims read marks through this, so it mustn't hide one or make one up.

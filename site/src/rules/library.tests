@@ -1,6 +1,7 @@
 import ./days
 import ./event { Event, Mark }
 import ./helpers { day, evenings, story_time, today, two_series }
+import ./origins { HasOrigin }
 import ./outline { Task }
 
 // Lists the first event's tasks, each with its day in March.

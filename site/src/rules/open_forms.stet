@@ -10,6 +10,7 @@ import ./days { ChosenDay, Day }
 import ./draft { Draft, Side }
 import ./event { Event, Mark }
 import ./library { Library }
+import ./origins { HasOrigin }
 import ./outline { Outline, Task, TaskId }
 import ./refusal { Refusal }
 import ./series { Series, SeriesId }

@@ -2,16 +2,13 @@
 // outline, so there are no copies to keep in step.
 import json { Json }
 import unicode
+import ./origins { HasOrigin, Origin, has_true_origin }
 import ./refusal { Refusal }
 
 pub const max_lead = 365
 
 pub type TaskId = Int
 pub type EventId = Int
-
-// Undo and backups free the ids of tasks and events, which are then given out again. So each also
-// has an origin, which is a random text for the change that made it.
-pub type Origin = Text
 
 // How many days before its parent a task is due. It's negative for a task that comes after.
 pub type Lead = Int where -max_lead <= it <= max_lead
@@ -28,20 +25,6 @@ pub data Task {
   depth: Size,
   scope: Scope,
   origin: Origin = "",
-}
-
-// A task from an earlier version of the page is known by the title that it was saved with.
-fn Task.known_origin(self) -> Origin {
-  if @origin.is_empty() { "was {@title}" } else { @origin }
-}
-
-pub fn Task.is_same_as(self, other: Task) -> Bool {
-  // Once both have an origin, nothing that can be changed makes a difference.
-  claim if @origin != "" and other.origin != "" {
-    result == (@id == other.id and @origin == other.origin)
-  }
-
-  @id == other.id and @known_origin() == other.known_origin()
 }
 
 pub type Outline { pub readonly tasks: List<Task> = [] }
@@ -127,11 +110,8 @@ pub fn Outline.get(self, id: TaskId) -> Task? {
   @tasks.first_where(task => task.id == id)
 }
 
-// Whether each task is the one that had its id before, or else is new and has this origin.
 pub spec fn has_true_origins(before: Outline, after: Outline, origin: Str) -> Bool {
-  every task in after.tasks {
-    if before.get(task.id) is some(was) { task.is_same_as(was) } else { task.origin == origin }
-  }
+  every task in after.tasks { has_true_origin(before.get(task.id), task, origin) }
 }
 
 pub spec fn changes_only_origins(before: Outline, after: Outline) -> Bool {
@@ -143,13 +123,7 @@ pub fn Outline.record_origins(edit self, before: Outline, origin: Str) {
   claim has_true_origins(before, self, origin) and changes_only_origins(old self, self)
 
   if self == before { return }
-  for edit task in @tasks {
-    if before.get(task.id) is some(was) {
-      if not task.is_same_as(was) { task.origin = was.known_origin() }
-    } else {
-      task.origin = origin
-    }
-  }
+  for edit task in @tasks { task.record_origin(before.get(task.id), origin) }
 }
 
 pub fn Outline.master_tasks(self) -> List<Task> { @tasks.filter(task => task.scope == :master) }

@@ -3,8 +3,9 @@ import json { Json }
 import ./checklist { Row }
 import ./closed_days { ClosedDays }
 import ./days { ChosenDay, Day }
-import ./event { Event, Mark, adds_nothing, has_true_origin, loses_nothing }
+import ./event { Event, Mark, adds_nothing, loses_nothing }
 import ./namesakes { are_namesakes, marks_follow_copy, marks_follow_tasks, marks_stay }
+import ./origins { HasOrigin, has_true_origin }
 import ./other_events { others_are_spared, spares_others }
 import ./outline {
   EventId, Lead, Outline, Scope, Task, TaskId, brings_nothing_back, changes_only,

@@ -5,6 +5,7 @@ import ../rules/days { Day }
 import ../rules/draft { Draft, Side }
 import ../rules/event { Event }
 import ../rules/open_forms { Opened, TaskFields }
+import ../rules/origins { HasOrigin }
 import ../rules/outline { EventId, Outline, Task, TaskId }
 import ../rules/series { Series }
 import ../store
