@@ -2,7 +2,7 @@
 import json { Json }
 import unicode
 import ./closed_days { ClosedDays }
-import ./days { ChosenDay, Day }
+import ./days { Day }
 import ./refusal { Refusal }
 import ./series {
   Series, SeriesId, has_true_origins, hides_no_moved_task, origins_stay_true, owes_only_coming,
@@ -116,6 +116,30 @@ spec fn hides_nothing_moved(before: Library, after: Library, today: Day) -> Bool
   }
 }
 
+// Returns a series as a change leaves it. Any new events get ids that no series with the same
+// calendar id has used. Passing over those is saved, so only a change that adds an event does it.
+fn Library.try_change(
+  self,
+  series: Series,
+  make_change: pure fn(edit Series) fails Refusal,
+) -> Series fails Refusal {
+  var first_free = 0
+  for _, other in @series {
+    if other.calendar_id == series.calendar_id { first_free = max(first_free, other.next_event_id) }
+  }
+
+  var changed = copy series
+  make_change(edit changed)
+  has_added_events = changed.next_event_id > series.next_event_id
+  if has_added_events and first_free > series.next_event_id {
+    changed = series
+    changed.skip_event_ids_below(first_free)
+    make_change(edit changed)
+  }
+
+  changed
+}
+
 // `origin` is random, and goes to any task or event that the change makes.
 pub fn Library.change(
   edit self,
@@ -133,37 +157,12 @@ pub fn Library.change(
 
   claim if fails { identical(self, old self) }
 
-  var changed = copy @get(id)
-  make_change(edit changed)
+  var changed = @try_change(@get(id), make_change)
   changed.record_origins(@get(id), origin)
   spec recorded = changed
   changed.recount(@get(id), @closed, today)
   proof origins_stay_true(@get(id), recorded, changed, origin, today)
   @put(id, changed)
-}
-
-// The new events get ids that no series with the same calendar id has used.
-pub fn Library.add_events(
-  edit self,
-  id: SeriesId,
-  today: Day,
-  origin: Str,
-  dates: [ChosenDay],
-  name: Str,
-) fails Refusal {
-  claim changes_only(id, old self, self)
-
-  var first_free = 0
-  for _, other in @series {
-    if other.calendar_id == @get(id).calendar_id {
-      first_free = max(first_free, other.next_event_id)
-    }
-  }
-
-  @change(id, today, origin, it => {
-    it.skip_event_ids_below(first_free)
-    it.add_events(dates, name)
-  })
 }
 
 // Whether each task that's ticked or dated by hand is still listed, on the day that it was.

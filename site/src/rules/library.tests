@@ -69,7 +69,7 @@ test "a library reads back as it was saved, in its order" {
 // Adds a task and an event, and returns them.
 fn add_both(edit library: Library, origin: Str, name: Str) -> (Task, Event) {
   library.change(story_time, today, origin, it => _ = it.change_master(:add(none, name, 1, today)))
-  library.add_events(story_time, today, origin, [day("2027-04-15")], name)
+  library.change(story_time, today, origin, it => it.add_events([day("2027-04-15")], name))
   added(library)
 }
 
@@ -105,4 +105,15 @@ test "a renamed task and a postponed event are the same ones, even if they had n
       added(read_backup(json.encode(library), "") else panic("unreadable"))
     expect later_task.is_same_as(task) and later_event.is_same_as(event)
   }
+}
+
+test "a series passes over the event ids of one with its calendar id, but only as it adds an event" {
+  var later = Series("Later")
+  later.skip_event_ids_below(5)
+  var library = Library(Series("Mine"))
+  library.add_all(Library(later), today, "added")
+  library.change("Mine", today, "", it => _ = it.change_master(:add(none, "Cake", 1, today)))
+  expect library.first().next_event_id == 0
+  library.change("Mine", today, "", it => it.add_events([today, today + 7], ""))
+  expect library.first().events.keys() == [5, 6]
 }

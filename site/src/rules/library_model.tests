@@ -27,7 +27,7 @@ fn Run.edit_series(edit self, edit rng: Rng, at: Size) {
   if @model[at].events.is_empty() { return }
   step = edits.random_edit(edit rng, @model[at])
 
-  // The page adds events through the library, so this only deletes one.
+  // `add_event` tries adding one, so this only deletes one.
   if step is :replace_event(event) {
     @real.change(@model[at].id, today, "", it => it.remove_event(event))
     return @model[at].remove_event(event)
@@ -40,12 +40,12 @@ fn Run.edit_series(edit self, edit rng: Rng, at: Size) {
 fn Run.add_event(edit self, at: Size, day: days.ChosenDay) {
   id = copy @model[at].id
   if @model[at].event_on(day) is not none {
-    expect @real.add_events(id, today, "", [day], "") fails :day_taken
+    expect @real.change(id, today, "", it => it.add_events([day], "")) fails :day_taken
     return
   }
 
   // The library chooses the event's id.
-  @real.add_events(id, today, "", [day], "")
+  @real.change(id, today, "", it => it.add_events([day], ""))
   @model[at].skip_event_ids_below(@real.get(id).next_event_id - 1)
   _ = @model[at].add_event(day, "")
 }

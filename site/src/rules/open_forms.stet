@@ -32,6 +32,7 @@ pub type Action =
   | untick
   | save_mark(entered: Mark?)
   | remove_from_checklist
+  | add_events(dates: List<ChosenDay>, name: Text)
   | save_event(day: ChosenDay?, name: Text)
   | put_away(is_put_away: Bool)
   | delete_event
@@ -65,6 +66,7 @@ pub fn Opened.apply(self, edit series: Series, action: Action, today: Day) fails
     :untick => series.untick(@its_event().id, @its_task().id)
     :save_mark(entered) => @save_mark(edit series, entered)
     :remove_from_checklist => @remove_from_checklist(edit series)
+    :add_events(dates, name) => series.add_events(dates, name)
     :save_event(day, name) => {
       @check_event(series)
       series.revise_event(@its_event().id, day else fail Refusal.bad_date, name)

@@ -37,7 +37,7 @@ pub view EventDialog() {
     if opened.event is some(event) {
       <ExistingEvent opened={opened} event_name={words.event_name(event)} key={event.id}/>
     } else {
-      <NewEvents series={store.latest(opened.series)}/>
+      <NewEvents opened={opened}/>
     }
   }
 }
@@ -50,7 +50,8 @@ view NameAndDate() {
   </label>
 }
 
-view NewEvents(series: Series) {
+view NewEvents(opened: Opened) {
+  live series = store.latest(opened.series)
   var pattern = Repeat.once
   var count: Int? = 6
   var problem = ""
@@ -68,17 +69,14 @@ view NewEvents(series: Series) {
       return
     }
 
-    title: Text = unicode.trim(@name)
-    (id, today, origin) = (copy series.id, store.today, store.new_id())
-    @problem = store.attempt_in_library(it => it.add_events(id, today, origin, dates, title))
-      else return close()
+    @problem = store.attempt(opened, :add_events(dates, unicode.trim(@name))) else return close()
   }
 
   <FormDialog
     title="New events"
     subtitle="Each one gets its own checklist"
     submit="Add"
-    series={series}
+    series={@series}
     problem={@problem}
     on.submit={save()}
     on.close={close()}
@@ -94,8 +92,8 @@ view NewEvents(series: Series) {
       <label>"How many" <input type="number" inputmode="numeric" value={edit @count}/></label>
     }
     if @planned is some(dates) {
-      <PlannedDates series={series} dates={dates}/>
-      <SharedDates series={series} dates={dates}/>
+      <PlannedDates series={@series} dates={dates}/>
+      <SharedDates series={@series} dates={dates}/>
     }
   </FormDialog>
 }
