@@ -71,7 +71,7 @@ dialog { overflow-wrap: anywhere; }
 .task input[type=checkbox]::after { content: ""; position: absolute; inset: -0.6rem; }
 .task .title::after { content: ""; position: absolute; inset: 0; z-index: 1; }
 .task .title { position: static; display: block; padding: 0; background: none; font-weight: 500; text-align: start; }
-.task:is(.done, .skipped, .not_owed) .title { color: var(--muted-foreground); font-weight: 400; }
+.task:is(.done, .skipped, .added_after) .title { color: var(--muted-foreground); font-weight: 400; }
 .task.done .title { text-decoration: line-through; text-decoration-color: var(--tint); }
 .task.skipped .title { font-style: italic; }
 
@@ -100,7 +100,7 @@ dialog { overflow-wrap: anywhere; }
 .stamp svg { width: 1em; height: 1em; }
 .stamp:has(svg) { color: var(--by-hand); }
 .stamp.overdue { color: var(--late); rotate: -2deg; }
-.stamp:is(.done, .skipped, .not_owed) { border-color: transparent; color: var(--muted-foreground); font-weight: 400; }
+.stamp:is(.done, .skipped, .added_after) { border-color: transparent; color: var(--muted-foreground); font-weight: 400; }
 .stamp.skipped { text-decoration: line-through; }
 
 @media (max-width: 40rem) {

@@ -4,7 +4,7 @@ import ./days { Day }
 import ./event { Event, Mark }
 import ./outline { Outline, Task, TaskId }
 
-pub type Status = open | done | skipped | not_owed
+pub type Status = open | done | skipped | added_after
 
 pub data Row {
   task: Task,
@@ -19,7 +19,7 @@ pub data Row {
 
 pub fn Row.status(self) -> Status {
   if @mark.is_ticked() { return :done }
-  if @is_waived { :skipped } else if @is_added_after { :not_owed } else { :open }
+  if @is_waived { :skipped } else if @is_added_after { :added_after } else { :open }
 }
 
 // The day that counting back gives, whether or not it's open.
@@ -135,7 +135,7 @@ pub fn checklist(outline: Outline, event: Event, closed: ClosedDays) -> List<Row
   rows.filter(row => is_listed(row.task, event))
 }
 
-// Tasks that are skipped or aren't owed count toward neither number.
+// Tasks that are skipped, or were added after the event, count toward neither number.
 pub data Progress { done: Int, total: Int }
 
 pub fn progress(rows: [Row]) -> Progress {

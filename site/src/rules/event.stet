@@ -31,8 +31,8 @@ pub data Event {
   name: Text = "",
   is_put_away: Bool = false,
   marks: Map<TaskId, Mark> = Map(),
-  // The tasks that reached the master too late for this event, which it doesn't owe. This isn't a
-  // mark, so it keeps no task on the checklist, and it means nothing for one that isn't there.
+  // The tasks that reached the master too late for this event (series/added_after.stet). This isn't
+  // a mark, so it keeps no task on the checklist, and it means nothing for one that isn't there.
   added_after: Set<TaskId> = Set(),
   origin: Origin = "",
 }
@@ -44,10 +44,6 @@ pub fn Event.mark(self, task: TaskId) -> Mark {
   claim if @marks.has(task) { @marks.get(task) == result } else { result.is_blank() }
 
   @marks.get(task) else Mark {}
-}
-
-pub fn Event.set_added_after(edit self, task: TaskId, is_added_after: Bool) {
-  if is_added_after { @added_after.add(task) } else { @added_after.swap_remove(task) }
 }
 
 // One thing that a mark can hold. A note is taken a line at a time.

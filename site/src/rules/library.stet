@@ -5,7 +5,8 @@ import ./closed_days { ClosedDays }
 import ./days { Day }
 import ./refusal { Refusal }
 import ./series {
-  Series, SeriesId, has_true_origins, hides_no_moved_task, origins_stay_true, owes_only_coming,
+  Series, SeriesId, has_true_origins, moved_tasks_are_ordinary, origins_stay_true,
+  only_coming_tasks_turn_ordinary,
 }
 
 // The series are in the order in which they were added here.
@@ -71,9 +72,11 @@ spec fn has_same_contents(a: Series, b: Series) -> Bool {
   a.name == b.name and identical(a.outline, b.outline) and identical(a.events, b.events)
 }
 
-// The same, except that an event may now owe a task that's due today or later.
-spec fn is_only_recounted(a: Series, b: Series, today: Day) -> Bool {
-  a.name == b.name and identical(a.outline, b.outline) and owes_only_coming(a.events, b, today)
+// The same, except that a task that's due today or later may have become ordinary.
+spec fn is_same_but_for_added_after(a: Series, b: Series, today: Day) -> Bool {
+  a.name == b.name
+    and identical(a.outline, b.outline)
+    and only_coming_tasks_turn_ordinary(a.events, b, today)
 }
 
 // Whether every series but one is just as it was, and no other has appeared.
@@ -110,12 +113,6 @@ fn Library.put(edit self, id: SeriesId, take series: Series) fails Refusal {
   @series[id] = stored
 }
 
-spec fn hides_nothing_moved(before: Library, after: Library, today: Day) -> Bool {
-  every id, was in before.series {
-    after.series.get(id) is some(now) and hides_no_moved_task(was, now, today)
-  }
-}
-
 // Returns a series as a change leaves it. Any new events get ids that no series with the same
 // calendar id has used. Passing over those is saved, so only a change that adds an event does it.
 fn Library.try_change(
@@ -148,7 +145,10 @@ pub fn Library.change(
   origin: Str,
   make_change: pure fn(edit Series) fails Refusal,
 ) fails Refusal {
-  claim hides_nothing_moved(old self, self, today)
+  claim every other, was in old @series {
+    @series.get(other) is some(now) and moved_tasks_are_ordinary(was, now, today)
+  }
+
   claim changes_only(id, old self, self) and @series.keys() == (old @series).keys()
   claim if not (old @series).has(id) { fails }
   claim if succeeds and (old @series).get(id) is some(was) {
@@ -158,9 +158,10 @@ pub fn Library.change(
   claim if fails { identical(self, old self) }
 
   var changed = @try_change(@get(id), make_change)
+  changed.closed = @closed
   changed.record_origins(@get(id), origin)
   spec recorded = changed
-  changed.recount(@get(id), @closed, today)
+  changed.make_moved_tasks_ordinary(@get(id), today)
   proof origins_stay_true(@get(id), recorded, changed, origin, today)
   @put(id, changed)
 }
@@ -181,8 +182,8 @@ spec fn keeps_fixed_dates(before: Series, after: Series) -> Bool {
 }
 
 // That depends on a series' tasks and marks, and not on its closed days.
-proof fn recounting_keeps_fixed_dates(before: Series, after: Series, today: Day) {
-  claim if is_only_recounted(before, after, today) { keeps_fixed_dates(before, after) }
+proof fn closed_days_move_no_fixed_date(before: Series, after: Series, today: Day) {
+  claim if is_same_but_for_added_after(before, after, today) { keeps_fixed_dates(before, after) }
 }
 
 pub fn Library.change_closed(
@@ -190,25 +191,32 @@ pub fn Library.change_closed(
   today: Day,
   make_change: pure fn(edit ClosedDays) fails Refusal,
 ) fails Refusal {
-  claim hides_nothing_moved(old self, self, today)
+  claim every id, was in old @series {
+    @series.get(id) is some(now) and moved_tasks_are_ordinary(was, now, today)
+  }
+
   claim @series.keys() == (old @series).keys()
   claim every id, was in old @series {
-    @series.get(id) is some(now) and is_only_recounted(was, now, today)
+    @series.get(id) is some(now) and is_same_but_for_added_after(was, now, today)
   }
 
   claim every id, was in old @series {
     @series.get(id) is some(now) and keeps_fixed_dates(was, now)
   } by {
-    if @series.get(id) is some(now) { recounting_keeps_fixed_dates(was, now, today) }
+    if @series.get(id) is some(now) { closed_days_move_no_fixed_date(was, now, today) }
   }
 
   claim if fails { identical(self, old self) }
 
   var closed = copy @closed
   make_change(edit closed)
-  var recounted = copy @series
-  for id, edit series in recounted { series.recount(@get(id), closed, today) }
-  self = Library { closed, series: recounted }
+  var changed = copy @series
+  for id, edit series in changed {
+    series.closed = closed
+    series.make_moved_tasks_ordinary(@get(id), today)
+  }
+
+  self = Library { closed, series: changed }
 }
 
 // Adds a series with no events. `id` is random, and serves as its calendar id too.
@@ -241,22 +249,22 @@ pub fn Library.add_all(edit self, backup: Library, today: Day, random: Str) fail
   claim if succeeds {
     @series.size == (old @series).size + backup.series.size
       and (every at, given in backup.series.values() {
-        is_only_recounted(given, @series.values()[(old @series).size + at], today)
+        is_same_but_for_added_after(given, @series.values()[(old @series).size + at], today)
       })
   }
 
   // They count by this library's closed days, which may move their deadlines.
   claim if succeeds {
     every at, given in backup.series.values() {
-      hides_no_moved_task(given, @series.values()[(old @series).size + at], today)
+      moved_tasks_are_ordinary(given, @series.values()[(old @series).size + at], today)
     }
   }
 
   for at, series in backup.series.values() {
     id = "{random}-{at}"
     if @series.has(id) { panic("a random id is new") }
-    var added = copy series
-    added.recount(series, @closed, today)
+    var added = series.counted_by(@closed)
+    added.make_moved_tasks_ordinary(series, today)
     if @series.any((_, other) => clash(other, series)) { added.calendar_id = id }
     @put(id, added)
   }

@@ -66,8 +66,8 @@ fn Run.add_backup(edit self, text: Str, random_id: Str) {
     })
 
     expect (added.calendar_id != given.calendar_id) == would_clash
-    var expected = copy given
-    expected.recount(given, @model[0].closed, today)
+    var expected = given.counted_by(@model[0].closed)
+    expected.make_moved_tasks_ordinary(given, today)
     (expected.id, expected.calendar_id) = (added.id, added.calendar_id)
     @model.push(expected)
   }
@@ -100,7 +100,11 @@ fn Run.take_step(edit self, edit rng: Rng, random_id: Str) {
         if it.weekdays.has(weekday) { it.open_weekday(weekday) } else { it.close_weekday(weekday) }
       })
 
-      for edit series in @model { series.recount(copy series, @real.closed, today) }
+      for edit series in @model {
+        before = copy series
+        series.closed = @real.closed
+        series.make_moved_tasks_ordinary(before, today)
+      }
     }
     4 => @backups.push(if rng.below(2) == 0 { json.encode(@real) } else { json.encode(@model[at]) })
     5 | 6 => @add_backup(copy @backups[rng.below(@backups.size)], random_id)

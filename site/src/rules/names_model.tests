@@ -197,7 +197,7 @@ fn combined(lines: [Line]) -> List<Line> {
       note: Set.of(notes).keys().join("\n"),
     }
 
-    // A master task that has only just arrived has no id, and nobody owed it before.
+    // A master task that has only just arrived has no id, and no event listed it before.
     known = met.filter(
       line => line.is_listed() and not (line.standing == :master and line.ids.is_empty())
     )
@@ -224,7 +224,7 @@ fn with_own_deadlines(before: [Line], met: [Line], event: Event) -> List<Line> {
   lines
 }
 
-// A past event doesn't owe a new master task that it didn't list, and that's overdue at once.
+// A new master task is added after a past event that didn't list it, if it's overdue at once.
 fn excuse(edit lines: List<Line>, before: [Line], event: Event, entry: Draft) {
   path = path_in(before, entry.parent, entry.title)
   if event.day >= today or entry.only_for == event.id { return }
@@ -234,8 +234,8 @@ fn excuse(edit lines: List<Line>, before: [Line], event: Event, entry: Draft) {
   lines[at].is_added_after = due(lines, event, lines[at]) < today
 }
 
-// Nor does it stay let off once it's due today or later.
-fn owe_what_is_to_come(edit lines: List<Line>, event: Event) {
+// It becomes ordinary once it's due today or later.
+fn make_coming_tasks_ordinary(edit lines: List<Line>, event: Event) {
   for at in 0..lines.size {
     if due(lines, event, lines[at]) >= today { lines[at].is_added_after = false }
   }
@@ -283,7 +283,7 @@ fn check_event(before: Series, after: Series, step: Edit, was: Event, now: Event
   // Each task is where it should be, and no mark has been lost or has gone to another name.
   var settled = with_own_deadlines(read(before, was), expected, was)
   if arrival(step) is some(entry) { excuse(edit settled, read(before, was), was, entry) }
-  owe_what_is_to_come(edit settled, was)
+  make_coming_tasks_ordinary(edit settled, was)
   expect seen(found) == seen(settled)
   for line in found {
     expect expected.any(it => {

@@ -4,8 +4,8 @@
 import ./checklist { asks_for, is_listed }
 import ./event { Event, Mark, adds_nothing, covers, loses_nothing }
 import ./outline { EventId, Lead, Outline, Task, TaskId, brings_nothing_back, changes_only }
-import ./past_events { still_owes_all }
 import ./refusal { Refusal }
+import ./series { merge_added_after, stays_all_ordinary }
 
 // What a merge may do. It changes nothing that another event counts on, and it loses no mark.
 spec fn is_sound(plan: Outline, was: Event, outline: Outline, event: Event) -> Bool {
@@ -13,7 +13,7 @@ spec fn is_sound(plan: Outline, was: Event, outline: Outline, event: Event) -> B
     and changes_only(event.id, none, plan, outline)
     and loses_nothing(was, event)
     and adds_nothing(was, event)
-    and still_owes_all(was, event)
+    and stays_all_ordinary(was, event)
     and (every task, _ in event.marks { was.marks.has(task) or 0 <= task < outline.tasks.size })
 }
 
@@ -187,7 +187,7 @@ fn take_over(edit outline: Outline, edit event: Event, id: TaskId, heir: TaskId)
 
   task = outline.get(id) else fail Refusal.no_such_task
   if task.scope == :master { return }
-  past_events.combine(edit event, task, outline.get(heir) else fail Refusal.no_such_task)
+  merge_added_after(edit event, task, outline.get(heir) else fail Refusal.no_such_task)
   outline.retire(id, event.id)
   if not event.hand_over(id, heir) { fail Refusal.dates_clash(event, task.title) }
   for child in outline.children(id) {

@@ -1,6 +1,6 @@
 // One series: an outline, the events that it's stamped out for, and the closed days it counts by.
 import json { Json }
-import ./checklist { Row }
+import ./checklist { Row, is_listed, schedule }
 import ./closed_days { ClosedDays }
 import ./days { ChosenDay, Day }
 import ./event { Event, Mark, adds_nothing, loses_nothing }
@@ -12,7 +12,6 @@ import ./outline {
   changes_only_origins,
 }
 import ./own_deadlines { adds_only_dates, adds_only_deadlines }
-import ./past_events { gains_only_coming, hides_no_moved_row, owes_all, still_owes_all }
 import ./refusal { Refusal }
 
 part series/master, series/events, series/marks, series/one_offs, series/mark_claims
@@ -68,9 +67,11 @@ pub type Series {
     keep_own_deadlines,
   ] { adds_no_mark(old @events, @events) }
   // What's put away is a date that has passed. An event that gets another is back in the week.
-  claim every method { hides_no_new_date(old @events, @events) }
-  // An event on a new date owes every task, and goes on doing so until the master changes.
-  claim every method except [change_master, hand_out] { lets_no_event_off(old @events, @events) }
+  claim every method { puts_away_no_new_date(old @events, @events) }
+  // No task is added after an event, except by arriving in the master.
+  claim every method except [change_master, decide_where_added_after] {
+    all_events_stay_ordinary(old @events, @events)
+  }
   // Every deadline counts from its event's date, so no change to a task or a mark may move that.
   claim every method except [revise_event] { moves_no_event(old @events, @events) }
 
@@ -112,7 +113,7 @@ pub fn Series.rows(self, event: Event) -> List<Row> {
     }
   }
 
-  claim every row in result { checklist.schedule(@outline, event, @closed).has(row) }
+  claim every row in result { schedule(@outline, event, @closed).has(row) }
 
   rows = checklist.checklist(@outline, event, @closed)
 

@@ -39,6 +39,6 @@ line { stroke: color-mix(in oklab, var(--tint) 50%, var(--card)); stroke-width: 
 .by-hand .bead { stroke: var(--by-hand); }
 .done .bead { fill: var(--tint); }
 .overdue .bead { stroke: var(--late); }
-.skipped .bead, .not_owed .bead { stroke: var(--border); }
+.skipped .bead, .added_after .bead { stroke: var(--border); }
 
 @media (max-width: 52rem) { .scale, .backdrop, .thread { display: none; } }

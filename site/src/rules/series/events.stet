@@ -58,7 +58,7 @@ pub fn Series.remove_event(edit self, id: EventId) {
   @events.retain((other, _) => other != id)
 }
 
-pub spec fn hides_no_new_date(before: Map<EventId, Event>, after: Map<EventId, Event>) -> Bool {
+pub spec fn puts_away_no_new_date(before: Map<EventId, Event>, after: Map<EventId, Event>) -> Bool {
   every id, event in after {
     if event.is_put_away { before.get(id)?.day == event.day }
   }

@@ -33,7 +33,7 @@ pub fn Series.set_mark(edit self, id: EventId, task: TaskId, mark: Mark) {
   if not 0 <= task < @outline.tasks.size { fail Refusal.no_such_task }
   var event = @event(id)
   event.marks[task] = mark
-  if mark.is_ticked() or mark.date_by_hand is not none { event.set_added_after(task, false) }
+  if mark.is_ticked() or mark.date_by_hand is not none { set_added_after(edit event, task, false) }
   @events[id] = event
 }
 

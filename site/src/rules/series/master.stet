@@ -18,11 +18,11 @@ pub fn Series.change_master(edit self, change: MasterChange) -> TaskId {
 
   claim if succeeds { promotes_only(change, old @outline, @outline) }
 
-  // Only a task's arrival can let an event off, and only one that's over.
+  // A task can only be added after an event by arriving, and only if that event is over.
   claim if change is :add(_, _, _, today) | :promote(_, today) {
-    lets_off_only_past(old @events, @events, today)
+    coming_events_stay_ordinary(old @events, @events, today)
   } else {
-    lets_no_event_off(old @events, @events)
+    all_events_stay_ordinary(old @events, @events)
   }
 
   before = copy self
@@ -30,7 +30,10 @@ pub fn Series.change_master(edit self, change: MasterChange) -> TaskId {
   @merge_namesakes(id)
   spec merged = self
   @keep_own_deadlines(before)
-  if change is :add(_, _, _, today) | :promote(_, today) { @hand_out(id, before, today) }
+  if change is :add(_, _, _, today) | :promote(_, today) {
+    @decide_where_added_after(id, before, today)
+  }
+
   proof marks_stay_respected(old @events, merged, self)
   id
 }

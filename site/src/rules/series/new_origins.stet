@@ -16,7 +16,7 @@ pub proof fn origins_stay_true(
   today: Day,
 ) {
   require has_true_origins(before, middle, origin) and identical(middle.outline, after.outline)
-  require owes_only_coming(middle.events, after, today)
+  require only_coming_tasks_turn_ordinary(middle.events, after, today)
   claim has_true_origins(before, after, origin)
 }
 

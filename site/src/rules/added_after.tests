@@ -1,3 +1,4 @@
+// Which tasks are "Added after this event", and which are ordinary.
 import json
 import random { Rng }
 import ./checklist { Status }
@@ -5,7 +6,7 @@ import ./edits
 import ./event { Mark }
 import ./helpers { today }
 import ./library { Library }
-import ./outline { Lead }
+import ./outline { Lead, TaskId }
 import ./series { Series }
 
 const past = 0
@@ -25,18 +26,18 @@ fn statuses(series: Series) -> List<Status> {
   series.rows(series.events_by_date()[0]).map(row => row.status())
 }
 
-test "a task that's due today is owed, and each subtask is judged by itself" {
+test "a task that's due today is ordinary, and each subtask is judged by itself" {
   var series = sample()
   cake = add(edit series, none, "Cake", -9)
   _ = add(edit series, cake, "Pay", -1)
   _ = add(edit series, cake, "Order", 1)
   _ = series.add_one_off(past, cake, "Candles", 1)
-  expect statuses(series) == [:not_owed, :open, :not_owed, :open]
+  expect statuses(series) == [:added_after, :open, :added_after, :open]
 }
 
 test "a task that's removed and added again is judged afresh" {
   var series = sample()
-  for (lead, status) in [(2, Status.not_owed), (-20, Status.open), (2, Status.not_owed)] {
+  for (lead, status) in [(2, Status.added_after), (-20, Status.open), (2, Status.added_after)] {
     cake = add(edit series, none, "Cake", lead)
     expect statuses(series) == [status]
     _ = series.change_master(:remove(cake))
@@ -44,25 +45,25 @@ test "a task that's removed and added again is judged afresh" {
   }
 }
 
-test "a note keeps such a task on the checklist, without making it owed" {
+test "a note keeps a task that was added after the event on the checklist, and doesn't make it ordinary" {
   var series = sample()
   cake = add(edit series, none, "Cake", 2)
   series.set_mark(past, cake, Mark { note: "We had biscuits" })
   _ = series.change_master(:remove(cake))
-  expect statuses(series) == [:not_owed]
+  expect statuses(series) == [:added_after]
   _ = add(edit series, none, "Cake", 2)
-  expect statuses(series) == [:not_owed]
+  expect statuses(series) == [:added_after]
 }
 
-test "an event that was put away doesn't owe it once it's brought back" {
+test "a task is added after an event that's put away too" {
   var series = sample()
   series.put_away(past, true)
   _ = add(edit series, none, "Cake", 2)
   series.put_away(past, false)
-  expect statuses(series) == [:not_owed]
+  expect statuses(series) == [:added_after]
 }
 
-test "a task that an earlier version saved is still owed, even when it's retimed" {
+test "a task that an earlier version saved is still ordinary, even when it's retimed" {
   saved = `{"name":"A","closed":{},"events":[[0,{"id":0,"day":20868}]],"next_event_id":1,`
     + `"outline":{"tasks":[{"id":0,"title":"Cake","lead":2,"depth":0,"scope":"master"}]}}`
   var series = json.try_decode<Series>(saved) else panic("it's a series")
@@ -98,7 +99,7 @@ fn change_at_random(edit rng: Rng, edit library: Library, random_id: Str) {
   }
 }
 
-test "no run of changes leaves a task let off that's due today or later" (seed: u32) {
+test "no run of changes leaves a task added after the event that's due today or later" (seed: u32) {
   set_time_limit(120s)
   var rng = random.new(seed), library = Library(edits.empty_series())
   for count in 0..80 {

@@ -24,7 +24,7 @@ fn open_after_adding() -> BrowserTab {
 
 fn progress(tab: BrowserTab) -> List<Text> { tab.texts(css("#card-2 small span")) }
 
-test "a past event lists a new task that's already too late for it, but doesn't owe it" {
+test "a past event lists a new task that's already too late for it, as added after it" {
   set_time_limit(120s)
   tab = open_after_adding()
   expect progress(tab) == ["0 of 1 done"] and titles(tab) == ["Cake", "Report"]
@@ -45,7 +45,7 @@ test "a past event lists a new task that's already too late for it, but doesn't 
   expect exported.contains("Report (Cy)") and not exported.contains("Cake (Cy)")
 }
 
-test "a tick or a date set by hand makes it an ordinary task, even once that's taken off" {
+test "a tick or a date set by hand makes a task ordinary, even once that's taken off" {
   set_time_limit(120s)
   tab = open_after_adding()
   if each(true, false) {
@@ -63,7 +63,7 @@ test "a tick or a date set by hand makes it an ordinary task, even once that's t
   expect progress(tab) == ["0 of 2 done", "1 late"]
 }
 
-test "so does another date for the event, but not another name" {
+test "another date for the event makes its tasks ordinary, but another name doesn't" {
   set_time_limit(120s)
   tab = open_after_adding()
   tab.click("Change event")
@@ -77,7 +77,7 @@ test "so does another date for the event, but not another name" {
   expect stamps(tab) == ["Tue Mar 23", "Thu Apr 8"]
 }
 
-test "it leaves the checklist when it leaves the master" {
+test "a task that was added after the event leaves the checklist when it leaves the master" {
   set_time_limit(120s)
   tab = open_after_adding()
   remove_from_master(tab, "Cake")
@@ -100,7 +100,7 @@ fn add_pay_and_invoice(tab: BrowserTab, invoice_lead: Int) {
   tab.type("Hangs from", "Pay")
   tab.click("Save")
   tab.click("Checklists")
-  expect let_off(tab) == ["Pay", "Invoice"]
+  expect added_after_titles(tab) == ["Pay", "Invoice"]
 }
 
 fn retime_pay(tab: BrowserTab, days: Int, side: Str) {
@@ -112,7 +112,7 @@ fn retime_pay(tab: BrowserTab, days: Int, side: Str) {
   tab.click("Checklists")
 }
 
-fn let_off(tab: BrowserTab) -> List<Text> { tab.texts(css(".task.not_owed .title")) }
+fn added_after_titles(tab: BrowserTab) -> List<Text> { tab.texts(css(".task.added_after .title")) }
 
 fn card(tab: BrowserTab) -> List<Text> { tab.texts(css("#card-0 small span")) }
 
@@ -123,10 +123,10 @@ fn open_with_pay_corrected() -> BrowserTab {
   tab
 }
 
-test "a new timing that puts it today or later makes it ordinary, but not its earlier subtask" {
+test "a new timing that puts a task today or later makes it ordinary, but not its earlier subtask" {
   set_time_limit(120s)
   tab = open_with_pay_corrected()
-  expect stamps(tab) == ["Thu Mar 4", "Sat Feb 27"] and let_off(tab) == ["Invoice"]
+  expect stamps(tab) == ["Thu Mar 4", "Sat Feb 27"] and added_after_titles(tab) == ["Invoice"]
   expect card(tab) == ["0 of 1 done"]
   tab.click("Week")
   expect tab.texts(css(".day:has(.task) :is(h2, .title)")) == ["Thu Mar 4", "Pay"]
@@ -136,10 +136,10 @@ test "a new timing that puts it today or later makes it ordinary, but not its ea
 
   tab.click("Checklists")
   tab.click("Undo")
-  expect stamps(tab)[0] == "Thu Feb 18" and let_off(tab) == ["Pay", "Invoice"]
+  expect stamps(tab)[0] == "Thu Feb 18" and added_after_titles(tab) == ["Pay", "Invoice"]
 }
 
-test "it stays ordinary, when its day has passed or its deadline moves back" {
+test "a task that has become ordinary stays so, when its day has passed or its deadline moves back" {
   set_time_limit(120s)
   tab = open_with_pay_corrected()
   tab.close()
@@ -147,42 +147,43 @@ test "it stays ordinary, when its day has passed or its deadline moves back" {
   later = open_tab("/?show=checklists")
   expect later.texts(css(".remark.late")) == ["1 day late"]
   retime_pay(later, 7, "before")
-  expect later.texts(css(".remark.late")) == ["15 days late"] and let_off(later) == ["Invoice"]
+  expect later.texts(css(".remark.late")) == ["15 days late"]
+    and added_after_titles(later) == ["Invoice"]
 }
 
-test "a new timing that leaves it before today leaves it let off" {
+test "a new timing that leaves a task before today doesn't make it ordinary" {
   set_time_limit(120s)
   tab = open_cy()
   add_pay_and_invoice(tab, 5)
   retime_pay(tab, 3, "after")
-  expect stamps(tab)[0] == "Sun Feb 28" and let_off(tab) == ["Pay", "Invoice"]
+  expect stamps(tab)[0] == "Sun Feb 28" and added_after_titles(tab) == ["Pay", "Invoice"]
 }
 
-test "dating its parent by hand can make it ordinary" {
+test "dating its parent by hand can make a subtask ordinary" {
   set_time_limit(120s)
   tab = open_cy()
   add_pay_and_invoice(tab, 2)
   fixture.set_date(tab, "Pay", "2027-03-05")
-  expect stamps(tab) == ["Fri Mar 5", "Wed Mar 3"] and let_off(tab).is_empty()
+  expect stamps(tab) == ["Fri Mar 5", "Wed Mar 3"] and added_after_titles(tab).is_empty()
   expect card(tab) == ["0 of 2 done"]
 }
 
-test "reopening a day can make it ordinary" {
+test "reopening a day can make a task ordinary" {
   set_time_limit(120s)
   tab = open_cy()
   tab.click("Dates")
   tab.click("Closed every Monday")
   add_to_master(tab, "Pay", -4)
   tab.click("Checklists")
-  expect stamps(tab) == ["Sun Feb 28"] and let_off(tab) == ["Pay"]
+  expect stamps(tab) == ["Sun Feb 28"] and added_after_titles(tab) == ["Pay"]
   tab.click("Dates")
   tab.click("Closed every Monday")
   tab.click("Checklists")
   expect stamps(tab) == ["Mon Mar 1"] and tab.texts(css(".task.open .title")) == ["Pay"]
 }
 
-// An earlier version left Pay let off, though it's due on March 4.
-fn saved_with_pay_hidden() -> Series {
+// An earlier version left Pay as added after the event, though it's due on March 4.
+fn saved_with_pay_added_after() -> Series {
   var series = Series("Evenings")
   _ = series.add_event(day("2027-02-25"), "Cy")
   pay = series.change_master(:add(none, "Pay", 7, helpers.today))
@@ -190,9 +191,9 @@ fn saved_with_pay_hidden() -> Series {
   series
 }
 
-test "one that was saved so waits until its deadline next moves, and a backup gives it back" {
+test "a task that was saved as added after waits until it next moves, and a backup gives it back" {
   set_time_limit(120s)
-  tab = open_with(saved_with_pay_hidden(), week)
+  tab = open_with(saved_with_pay_added_after(), week)
   add_to_master(tab, "Report", -14)
   tab.click("Dates")
   tab.click("Closed every Monday")
@@ -200,21 +201,21 @@ test "one that was saved so waits until its deadline next moves, and a backup gi
   tab.click("Change Pay")
   tab.type("Note", "By check")
   tab.click("Save")
-  expect let_off(tab) == ["Pay"]
+  expect added_after_titles(tab) == ["Pay"]
   retime_pay(tab, 6, "after")
-  expect let_off(tab).is_empty()
+  expect added_after_titles(tab).is_empty()
 
-  fixture.restore(tab, json.encode(saved_with_pay_hidden()).bytes)
-  expect stamps(tab) == ["Thu Mar 4"] and let_off(tab) == ["Pay"]
+  fixture.restore(tab, json.encode(saved_with_pay_added_after()).bytes)
+  expect stamps(tab) == ["Thu Mar 4"] and added_after_titles(tab) == ["Pay"]
 }
 
-test "adding it from a backup makes it ordinary only if the closed days here move it" {
+test "adding from a backup makes a task ordinary only if the closed days here move it" {
   set_time_limit(120s)
   var mine = Series("Mine")
   is_moved = each(false, true)
   mine.closed.close_weekday(if is_moved { 4 } else { 5 })
   tab = open_with(mine, "/?show=checklists")
-  fixture.add_from(tab, json.encode(saved_with_pay_hidden()))
+  fixture.add_from(tab, json.encode(saved_with_pay_added_after()))
   fixture.open_series(tab, "Evenings")
   expect stamps(tab) == [if is_moved { "Wed Mar 3" } else { "Thu Mar 4" }]
   expect tab.is_visible(remark) == not is_moved
