@@ -126,35 +126,13 @@ pub fn occasions(library: Library) -> List<Occasion> {
 pub data Week { carried_over: List<Item>, due: List<Item> }
 
 pub fn week(items: [Item], first: Day, today: Day) -> Week {
-  // The week lists just what's due in it, and nothing more often than it was given.
-  claim every item in items {
-    result.due.count(it => it == item)
-      == if first <= item.row.due < first + 7 { items.count(it => it == item) } else { 0 }
-  }
-
-  // An overdue task can't drop out of sight, or be listed in both parts.
-  claim if first <= today < first + 7 {
-    every item in items {
-      if is_to_do(item.row) and item.row.due < today {
-        result.carried_over.has(item) != result.due.has(item)
-      }
-    }
-  }
-
-  // Nothing else is called overdue, and nothing more often than it was given.
-  claim every item in result.carried_over {
-    is_to_do(item.row)
-      and item.row.due < today
-      and result.carried_over.count(it => it == item) == items.count(it => it == item)
-  }
-
-  claim every item in result.due { items.has(item) }
+  // The week's days have just what's due on them, as often as it was given.
   claim every item: Item {
     times_in(result.due, item)
       == if first <= item.row.due < first + 7 { times_in(items, item) } else { 0 }
   }
 
-  claim if has_no_repeat(items) { has_no_repeat(result.carried_over + result.due) }
+  // The present week also has what's still to do from before it.
   claim every item: Item {
     times_in(result.carried_over, item)
       == if first <= today < first + 7 and is_to_do(item.row) and item.row.due < first {
@@ -163,6 +141,17 @@ pub fn week(items: [Item], first: Day, today: Day) -> Week {
         0
       }
   }
+
+  // An overdue task can't drop out of sight, and no task is listed twice.
+  claim if first <= today < first + 7 {
+    every item in items {
+      if is_to_do(item.row) and item.row.due < today {
+        result.carried_over.has(item) != result.due.has(item)
+      }
+    }
+  }
+
+  claim if has_no_repeat(items) { has_no_repeat(result.carried_over + result.due) }
 
   is_present = first <= today < first + 7
   carried_over = items.filter(item => is_present and item.row.is_overdue(first))

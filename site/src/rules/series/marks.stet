@@ -1,9 +1,11 @@
 // Ticking a task, and setting its date by hand, skip or note, for one event.
 part of series
 
+// Each date keeps its own exceptions, and so does each task.
 spec fn changes_one_mark(id: EventId, task: TaskId, before: Series, after: Series) -> Bool {
   every event_id, was in before.events {
     after.events.get(event_id) is some(now)
+      and (event_id == id or now == was)
       and (every other: TaskId {
         (event_id == id and other == task) or now.mark(other) == was.mark(other)
       })
@@ -12,14 +14,7 @@ spec fn changes_one_mark(id: EventId, task: TaskId, before: Series, after: Serie
 
 pub fn Series.set_mark(edit self, id: EventId, task: TaskId, mark: Mark) {
   claim if succeeds { @event(id).mark(task) == mark }
-
-  // Each date keeps its own exceptions.
-  claim every other, event in old @events { other == id or @events.get(other) == event }
-  claim if succeeds {
-    every other: TaskId {
-      other == task or @event(id).mark(other) == (old self).event(id).mark(other)
-    }
-  }
+  claim changes_one_mark(id, task, old self, self)
 
   // A tick or a date set by hand makes a task an ordinary one, and a skip or a note doesn't.
   claim if succeeds {
