@@ -19,7 +19,7 @@
   --sheet-padding: 1.25rem;
 }
 
-/* Each event has a color, which follows it from screen to screen. */
+/* The events' colors, which src/views/tints.stet gives out. */
 .tint-0 { --tint: light-dark(#1f6b60, #6fcfbf); }
 .tint-1 { --tint: light-dark(#2d5fa8, #8fb8f5); }
 .tint-2 { --tint: light-dark(#9c3d73, #f0a0cc); }

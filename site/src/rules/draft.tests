@@ -141,7 +141,7 @@ test "two kept subtasks of one name become one, under the task that replaces the
 test "of two kept subtasks the replacement's goes on, whatever was once removed beside it" {
   var series = sample()
   other = Draft { parent: room, title: "Posters", days: 5 }.save(edit series, today)
-  series.remove_one_off(february, add_one_off(edit series, february, other, "Design", 2))
+  series.take_off_checklist(february, add_one_off(edit series, february, other, "Design", 2))
   for (parent, days, note) in [(posters, 2, "Red"), (other, 4, "A3")] {
     design = Draft { parent, title: "Sketch", days }.save(edit series, today)
     _ = Draft { ..form(series, design), title: "Design" }.save(edit series, today)
@@ -249,7 +249,7 @@ test "a one-off task takes over a kept task of its name, for its own event alone
   expect drawn(series, february) == "Publicity 18, -Signs 17, --Design 15, Room 27"
   expect drawn(series, january) == january_as_kept
 
-  series.remove_one_off(february, own)
+  series.take_off_checklist(february, own)
   expect drawn(series, february) == "Publicity 18, --Design 15, Room 27"
   expect drawn(series, january) == january_as_kept
 }
@@ -270,7 +270,7 @@ test "changing a one-off task that another event shares leaves that event's as i
 test "a one-off task's name is free again once its event has gone" {
   var series = sample()
   _ = add_one_off(edit series, february, none, "Banner", 1)
-  var next = series.successor("Next year", "next", true)
+  var next = Series.new_like(series, "Next year", "next")
   series.remove_event(february)
   expect Draft { ..form(series, room), title: "Banner" }.save(edit series, today) succeeds
   expect Draft { ..form(next, room), title: "Banner" }.save(edit next, today) succeeds

@@ -44,7 +44,7 @@ pub fn make(edit it: Series, step: Edit) {
     :promote(entry) => _ = entry.promote(edit it, today)
     :drag(id, parent, before) => _ = it.change_master(:move(id, parent, before))
     :remove(id) => _ = it.change_master(:remove(id))
-    :remove_from(event, id) => it.remove_one_off(event, id)
+    :remove_from(event, id) => it.take_off_checklist(event, id)
     :toggle(event, id) => {
       if it.row(event, id).mark.is_ticked() { it.untick(event, id) } else { it.tick(event, id) }
     }

@@ -24,7 +24,7 @@ pub const story_time = "story-time"
 //       Publicity (14)    Mar 4                Posters (1)  Mar 4
 //         Posters (2)     Mar 2
 pub fn two_series() -> Library {
-  var library = Library(Series("").successor("Evenings", evenings, false))
+  var library = Library(Series("Evenings", id: evenings))
   library.change(evenings, today, "", it => {
     publicity = it.change_master(:add(none, "Publicity", 14, today))
     _ = it.change_master(:add(publicity, "Posters", 2, today))

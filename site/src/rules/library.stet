@@ -80,7 +80,7 @@ spec fn is_same_but_for_added_after(a: Series, b: Series, today: Day) -> Bool {
 }
 
 // Whether every series but one is just as it was, and no other has appeared.
-spec fn changes_only(id: SeriesId, before: Library, after: Library) -> Bool {
+spec fn changes_one_series(id: SeriesId, before: Library, after: Library) -> Bool {
   every other: SeriesId {
     other == id or identical(after.series.get(other), before.series.get(other))
   }
@@ -97,7 +97,7 @@ pub fn Library.get(self, id: SeriesId) -> read Series fails Refusal {
 
 pub fn Library.is_example(self) -> Bool { @series.size == 1 and @first().is_example }
 
-// Every new or changed series is stored by this. Its id and its closed days are the library's to
+// Stores one series, unless another has its name. Its id and its closed days are the library's to
 // give.
 fn Library.put(edit self, id: SeriesId, take series: Series) fails Refusal {
   name = unicode.name_key(series.name)
@@ -149,7 +149,7 @@ pub fn Library.change(
     @series.get(other) is some(now) and moved_tasks_are_ordinary(was, now, today)
   }
 
-  claim changes_only(id, old self, self) and @series.keys() == (old @series).keys()
+  claim changes_one_series(id, old self, self) and @series.keys() == (old @series).keys()
   claim if not (old @series).has(id) { fails }
   claim if succeeds and (old @series).get(id) is some(was) {
     @series.get(id) is some(now) and has_true_origins(was, now, origin)
@@ -219,10 +219,10 @@ pub fn Library.change_closed(
   self = Library { closed, series: changed }
 }
 
-// Adds a series with no events. `id` is random, and serves as its calendar id too.
+// Adds a series with no events. `id` is random.
 pub fn Library.start(edit self, id: SeriesId, name: Str, copies: SeriesId? = none) fails Refusal {
   require not @series.has(id)
-  claim changes_only(id, old self, self)
+  claim changes_one_series(id, old self, self)
   claim if succeeds {
     @series.keys() == (old @series).keys() + [id]
       and @series.get(id) is some(started)
@@ -240,7 +240,8 @@ pub fn Library.start(edit self, id: SeriesId, name: Str, copies: SeriesId? = non
     == ((every _, other in old @series { unicode.name_key(other.name) != unicode.name_key(name) })
       and not (copies is some(source) and not (old @series).has(source)))
 
-  @put(id, @get(copies else @first().id).successor(name, id, copies is not none))
+  source = copies else return @put(id, Series(name, id: id))
+  @put(id, Series.new_like(@get(source), name, id))
 }
 
 // Adds a backup's series as new ones, whose ids are made from `random`.
@@ -271,7 +272,7 @@ pub fn Library.add_all(edit self, backup: Library, today: Day, random: Str) fail
 }
 
 pub fn Library.remove(edit self, id: SeriesId) fails Refusal {
-  claim changes_only(id, old self, self)
+  claim changes_one_series(id, old self, self)
   claim succeeds == ((old @series).has(id) and (old @series).size > 1)
   claim if succeeds {
     @series.keys() == (old @series).keys().filter(other => other != id)

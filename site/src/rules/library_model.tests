@@ -81,7 +81,7 @@ fn Run.take_step(edit self, edit rng: Rng, random_id: Str) {
   match rng.below(16) {
     0 if @is_free(name) => {
       @real.start(random_id, name, copies: id)
-      @model.push(@model[at].successor(name, random_id, true))
+      @model.push(Series.new_like(@model[at], name, random_id))
     }
     0 => expect @real.start(random_id, name) fails :name_taken(_)
     1 if @is_free(name, except: id) => {

@@ -3,14 +3,16 @@
 // one, and gives this event a copy in the new place.
 import ./checklist { asks_for, is_listed }
 import ./event { Event, Mark, adds_nothing, covers, loses_nothing }
-import ./outline { EventId, Lead, Outline, Task, TaskId, brings_nothing_back, changes_only }
+import ./outline {
+  EventId, Lead, Outline, Task, TaskId, brings_nothing_back, changes_only_own_tasks,
+}
 import ./refusal { Refusal }
 import ./series { merge_added_after, stays_all_ordinary }
 
 // What a merge may do. It changes nothing that another event counts on, and it loses no mark.
 spec fn is_sound(plan: Outline, was: Event, outline: Outline, event: Event) -> Bool {
   (event.id, event.day, event.is_put_away) == (was.id, was.day, was.is_put_away)
-    and changes_only(event.id, none, plan, outline)
+    and changes_only_own_tasks(event.id, none, plan, outline)
     and loses_nothing(was, event)
     and adds_nothing(was, event)
     and stays_all_ordinary(was, event)
@@ -73,7 +75,7 @@ pub proof fn marks_follow_on(
   middle: Event,
   now: Event,
 ) {
-  require middle.id == now.id and changes_only(own, none, plan, outline)
+  require middle.id == now.id and changes_only_own_tasks(own, none, plan, outline)
   require marks_follow_tasks(plan, was, middle) and marks_follow_tasks(outline, middle, now)
   claim marks_follow_tasks(outline, was, now)
 
@@ -226,7 +228,7 @@ fn carry(edit outline: Outline, edit event: Event, child: Task, parent: TaskId) 
 // Returns a task like this one, under another parent. Events share a removed one where they can, so
 // that the outline doesn't grow with their number.
 fn twin_under(edit outline: Outline, event: Event, task: Task, parent: TaskId) -> TaskId {
-  claim changes_only(event.id, none, old outline, outline)
+  claim changes_only_own_tasks(event.id, none, old outline, outline)
   claim if succeeds {
     outline.get(result) is some(twin) and twin.title == task.title
   }

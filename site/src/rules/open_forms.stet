@@ -255,7 +255,7 @@ fn Opened.remove_from_checklist(self, edit series: Series) fails Refusal {
     @check_subtasks(row.task, series.outline)
   }
 
-  series.remove_one_off(event.id, task.id)
+  series.take_off_checklist(event.id, task.id)
 }
 
 fn Opened.check_event(self, series: Series) fails Refusal {
@@ -313,7 +313,8 @@ pub fn Opened.replace_example(
     fail Refusal.changed_elsewhere
   }
 
-  library = Library(@series.successor(name, id, keeps_plan))
+  library =
+    Library(if keeps_plan { Series.new_like(@series, name, id) } else { Series(name, id: id) })
 }
 
 // This is the one form that's opened on the whole library, and not on a series.

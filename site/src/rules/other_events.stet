@@ -4,7 +4,7 @@ import ./checklist { Row, asks_for, is_listed, schedule }
 import ./closed_days { ClosedDays }
 import ./event { Event }
 import ./namesakes
-import ./outline { EventId, Outline, Task, TaskId, changes_only }
+import ./outline { EventId, Outline, Task, TaskId, changes_only_own_tasks }
 import ./series { Series }
 
 // Whether every event but one has the marks and the rows that it had.
@@ -38,7 +38,7 @@ spec fn has_same_rows(before: [Row], after: [Row], event: Event) -> Bool {
 // It's enough that only the event's own tasks have changed, and that no other counts from one that
 // was revised.
 pub proof fn others_are_spared(id: EventId, revised: TaskId?, before: Series, after: Series) {
-  require changes_only(id, revised, before.outline, after.outline)
+  require changes_only_own_tasks(id, revised, before.outline, after.outline)
   require identical(before.closed, after.closed)
   require every other, event in before.events {
     other == id
@@ -69,7 +69,7 @@ proof fn checklist_is_unchanged(
   event: Event,
   closed: ClosedDays,
 ) {
-  require event.id != own and changes_only(own, revised, before, after)
+  require event.id != own and changes_only_own_tasks(own, revised, before, after)
   require every task, _ in event.marks { 0 <= task < before.tasks.size }
   require every task in before.tasks {
     not (is_under(before, revised, task) and is_listed(task, event))
@@ -117,7 +117,7 @@ proof fn row_is_unchanged(
   from: Size,
   to: Size,
 ) {
-  require event.id != own and changes_only(own, revised, before, after)
+  require event.id != own and changes_only_own_tasks(own, revised, before, after)
   require from < before.tasks.size and to < after.tasks.size
   require before.tasks[from].id == after.tasks[to].id
   require not is_under(before, revised, before.tasks[from])

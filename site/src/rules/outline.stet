@@ -39,7 +39,12 @@ pub Outline is Json
 
 // Whether all that happened is that an event's own tasks were removed, that tasks were added which
 // no other event asks for, and that the task `revised` got another title or lead.
-pub spec fn changes_only(own: EventId, revised: TaskId?, before: Outline, after: Outline) -> Bool {
+pub spec fn changes_only_own_tasks(
+  own: EventId,
+  revised: TaskId?,
+  before: Outline,
+  after: Outline,
+) -> Bool {
   before.tasks.size <= after.tasks.size
     and (every id in 0..after.tasks.size { spares(id, own, revised, before, after) })
 }
@@ -262,7 +267,7 @@ table overlap(a: Scope, b: Scope) -> Bool {
 // Adds a task as the last child of `parent`. If a master task's title was there before, that task
 // comes back instead. A one-off task is always new, since other events may have kept the old one.
 pub fn Outline.add(edit self, parent: TaskId?, title: Str, lead: Lead, scope: Scope) -> TaskId {
-  claim if scope is :one_off(event) { changes_only(event, none, old self, self) }
+  claim if scope is :one_off(event) { changes_only_own_tasks(event, none, old self, self) }
 
   @check_parent(parent, scope)
   (position, depth) = @last_place_in(parent)
@@ -306,7 +311,7 @@ pub fn Outline.add_copy(edit self, task: Task, parent: TaskId?, scope: Scope) ->
 
 // Removes a task if it's one of the event's own, and leaves those under it.
 pub fn Outline.retire(edit self, id: TaskId, event: EventId) {
-  claim changes_only(event, none, old self, self)
+  claim changes_only_own_tasks(event, none, old self, self)
   claim if succeeds { @get(id) is some(task) and task.scope != :one_off(event) }
 
   position = @position_of(id)
@@ -336,7 +341,7 @@ pub fn Outline.promote(edit self, id: TaskId) {
 }
 
 pub fn Outline.revise(edit self, id: TaskId, title: Str, lead: Lead) {
-  claim every event: EventId { changes_only(event, id, old self, self) }
+  claim every event: EventId { changes_only_own_tasks(event, id, old self, self) }
 
   position = @position_of(id)
   task = @tasks[position]
@@ -350,7 +355,7 @@ pub fn Outline.revise(edit self, id: TaskId, title: Str, lead: Lead) {
 // stays.
 pub fn Outline.remove(edit self, id: TaskId) {
   claim if (old self).get(id)?.scope is some(:one_off(event)) {
-    changes_only(event, none, old self, self)
+    changes_only_own_tasks(event, none, old self, self)
   }
 
   start = @position_of(id)

@@ -1,6 +1,7 @@
 import ./event { Event }
 
-// Why a change wasn't made. The first four only arise when another tab has got there first.
+// Why a change wasn't made. The first four arise when the library has changed since a form opened,
+// or since a screen was drawn. Another tab can do that, and so can "Undo that" in this one.
 pub type Refusal =
   | no_such_series
   | no_such_task

@@ -8,7 +8,7 @@ import ./namesakes { are_namesakes, marks_follow_copy, marks_follow_tasks, marks
 import ./origins { HasOrigin, has_true_origin }
 import ./other_events { others_are_spared, spares_others }
 import ./outline {
-  EventId, Lead, Outline, Scope, Task, TaskId, brings_nothing_back, changes_only,
+  EventId, Lead, Outline, Scope, Task, TaskId, brings_nothing_back, changes_only_own_tasks,
   changes_only_origins,
 }
 import ./own_deadlines { adds_only_dates, adds_only_deadlines }
@@ -48,12 +48,12 @@ pub type Series {
     set_mark,
     tick,
     untick,
-    remove_one_off,
+    take_off_checklist,
     remove_event,
   ] { keeps_marks(old @events, @events) }
   // Those that merge namesakes may move and combine marks, but only an edit of a mark can lose
   // anything.
-  claim every method except [set_mark, tick, untick, remove_one_off, remove_event] {
+  claim every method except [set_mark, tick, untick, take_off_checklist, remove_event] {
     loses_no_mark(old @events, @events)
   }
   // Nor do they make anything up. `change_master` has its own claim about the dates that it sets.
@@ -61,7 +61,7 @@ pub type Series {
     set_mark,
     tick,
     untick,
-    remove_one_off,
+    take_off_checklist,
     remove_event,
     change_master,
     keep_own_deadlines,
@@ -77,8 +77,17 @@ pub type Series {
 
 pub Series is Json
 
-pub fn Series.new(name: Str) -> Series {
-  Series { name, closed: ClosedDays(), outline: Outline(), events: Map(), next_event_id: 0 }
+// `id` is random, and serves as its calendar id too.
+pub fn Series.new(name: Str, id: SeriesId = "") -> Series {
+  Series {
+    id,
+    name,
+    calendar_id: id,
+    closed: ClosedDays(),
+    outline: Outline(),
+    events: Map(),
+    next_event_id: 0,
+  }
 }
 
 // Whether its numbers are ones that use of the page could reach.
@@ -87,14 +96,9 @@ pub fn Series.is_within_reach(self) -> Bool {
   is_nested and u32.of(@next_event_id) is not none
 }
 
-// Returns a series with no events, which may have this one's master and closed days.
-pub fn Series.successor(self, name: Str, id: SeriesId, keeps_plan: Bool) -> Series {
-  blank = Series { ..Series(name), id, calendar_id: id }
-  if keeps_plan {
-    Series { ..blank, closed: @closed, outline: @outline.master_copy() }
-  } else {
-    blank
-  }
+// Returns a new series that begins with a copy of another's master and closed days.
+pub fn Series.new_like(source: Series, name: Str, id: SeriesId) -> Series {
+  Series { ..Series(name, id: id), closed: source.closed, outline: source.outline.master_copy() }
 }
 
 pub fn Series.counted_by(self, closed: ClosedDays) -> Series { Series { ..self, closed } }

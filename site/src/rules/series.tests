@@ -43,7 +43,7 @@ test "a one-off task is on just its own event's checklist" {
   expect listed(series, january).size == 2
   expect listed(series, february).last() == "Banner 2027-02-03"
   series.tick(february, banner)
-  series.remove_one_off(february, banner)
+  series.take_off_checklist(february, banner)
   expect listed(series, february).size == 2
 }
 

@@ -11,6 +11,7 @@ import ../words
 import ./addresses
 import ./closed_days_panel
 import ./event_dialog
+import ./tints
 
 const months_shown = 4
 const max_dots = 4
@@ -78,7 +79,7 @@ view DayButton(day: ChosenDay, items: [Item]) {
   live event = store.series.event_on(day)
 
   <menus.Menu
-    class="plain day tint-{(@event?.id else 0) % 6}"
+    class="plain day tint-{tints.of(@event?.id else 0)}"
     class.closed={store.library.closed.is_closed(day)}
     class.night={@event is not none}
     class.today={day == store.today}
@@ -89,7 +90,10 @@ view DayButton(day: ChosenDay, items: [Item]) {
       <span>"{days.to_date(day).day}"</span>
       <span class="dots">
         for at in 0..min(items.size, max_dots) {
-          <i class="tint-{items[at].event % 6}" class.done={items[at].row.mark.is_ticked()}></i>
+          <i
+            class="tint-{tints.of(items[at].event)}"
+            class.done={items[at].row.mark.is_ticked()}
+          ></i>
         }
       </span>
     }

@@ -15,6 +15,7 @@ import ./series_name { SeriesName }
 import ./task_dialog
 import ./task_parts { Remarks, Stamp, Tick, Title }
 import ./threads { Backdrop, Scale, Thread }
+import ./tints
 
 pub view ChecklistScreen(wanted: EventId?) {
   var last_shown: EventId? = none
@@ -53,7 +54,7 @@ pub view ChecklistScreen(wanted: EventId?) {
 view Checklist(event: Event) {
   live rows = store.series.rows(event)
 
-  <article class="sheet tint-{event.id % 6}">
+  <article class="sheet tint-{tints.of(event.id)}">
     <header>
       <hgroup>
         <SeriesName series={store.series}/>

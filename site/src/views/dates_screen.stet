@@ -7,6 +7,7 @@ import ./calendar { Calendar }
 import ./closed_days_panel { ClosedDaysPanel }
 import ./event_dialog
 import ./series_name { SeriesName }
+import ./tints
 
 pub view DatesScreen() {
   <div class="dates">
@@ -29,7 +30,7 @@ view EventList() {
     }
     <ul class="list events" tabindex="-1">
       for event in store.events {
-        <li class="tint-{event.id % 6}">
+        <li class="tint-{tints.of(event.id)}">
           <div>
             <a href={addresses.checklist(store.series.id, event.id)}>{words.event_name(event)}</a>
             <small>

@@ -10,6 +10,7 @@ import ../words
 import ./addresses
 import ./event_dialog
 import ./series_name { SeriesName }
+import ./tints
 
 // `home` is the series that new events are added to, and that `current` is in.
 pub view EventCards(occasions: [Occasion], home: Series, current: EventId? = none) {
@@ -47,7 +48,7 @@ view Card(series: Series, event: Event, is_current: Bool, names_series: Bool) {
   live late = if event.is_put_away { 0 } else { @rows.count(row => row.is_overdue(store.today)) }
 
   <a
-    class="event-card tint-{event.id % 6}"
+    class="event-card tint-{tints.of(event.id)}"
     class.put-away={event.is_put_away}
     href={addresses.checklist(series.id, event.id)}
     aria-current={if is_current { "page" }}

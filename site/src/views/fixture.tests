@@ -150,8 +150,7 @@ pub fn add_to_master(tab: BrowserTab, title: Str, lead: Lead, parent: Str = "") 
 
 // Eight copies of the example, with long names, and so with their events on the same dates.
 pub fn crowded() -> Library {
-  var library =
-    Library(Series("").successor("Supercalifragilisticexpialidocious".repeat(3), "0", false))
+  var library = Library(Series("Supercalifragilisticexpialidocious".repeat(3), id: "0"))
   for age in 1..8 {
     library.start("{age}", "Saturday morning story time and rhymes for children aged {age}")
   }

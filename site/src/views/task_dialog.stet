@@ -11,6 +11,7 @@ import ../rules/series { Series }
 import ../store
 import ../words
 import ./forms { FormDialog }
+import ./tints
 
 const max_previews = 4
 
@@ -193,7 +194,7 @@ view Preview(series: Series, entry: Draft) {
 view Effect(series: Series, event: Event, row: Row) {
   live was = series.rows(event).first_where(other => other.task.id == row.task.id)?.due
 
-  <li class="tint-{event.id % 6}">
+  <li class="tint-{tints.of(event.id)}">
     <b>{words.event_name(event)}</b>
     <span>
       if row.mark.is_ticked() {

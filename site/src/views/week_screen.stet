@@ -10,6 +10,7 @@ import ../words
 import ./addresses
 import ./event_cards { EventCards }
 import ./task_parts { Remarks, Stamp, Tick, Title }
+import ./tints
 
 // How many weeks from the present one.
 pub type WeekOffset = Int where -9999 <= it <= 9999
@@ -122,7 +123,7 @@ view DayList(day: Day, occasions: [Occasion], items: [Item]) {
       for occasion in occasions key occasion.series {
         series = store.library.series.get(occasion.series) else continue
         night = occasion.event
-        <a class="night tint-{night.id % 6}" href={addresses.checklist(series.id, night.id)}>
+        <a class="night tint-{tints.of(night.id)}" href={addresses.checklist(series.id, night.id)}>
           <Icon name={icons.sparkles}/>
           <span>
             {words.event_name(night)}
@@ -147,7 +148,7 @@ view Items(items: [Item], is_carried_over: Bool = false) {
       event = series.events.get(item.event) else continue
       (row, series_name) = (item.row, store.name_if_needed(series))
       label = "{row.task.title}, for {words.event_of(event, series_name)}"
-      <li class="task {row.status().name} tint-{event.id % 6}">
+      <li class="task {row.status().name} tint-{tints.of(event.id)}">
         <div class="about">
           <Tick
             series={series}

@@ -107,7 +107,7 @@ fn Series.merge_namesakes(edit self, id: TaskId) {
 fn Series.merge_in(edit self, id: EventId, found: [Task]) {
   proved require are_namesakes(@outline, found)
   claim if succeeds { respects_marks(old @events, self) }
-  claim changes_only(id, none, old @outline, @outline) and identical(@closed, old @closed)
+  claim changes_only_own_tasks(id, none, old @outline, @outline) and identical(@closed, old @closed)
   claim every other, event in old @events {
     other == id or identical(@events.get(other), some(event))
   }

@@ -56,10 +56,9 @@ pub fn Series.revise_one_off(
   own
 }
 
-// Takes a task that isn't in the master off one event's checklist, along with its mark.
-pub fn Series.remove_one_off(edit self, id: EventId, task: TaskId) {
+// Takes a one-off task, or one that has left the master, off one event's checklist, with its mark.
+pub fn Series.take_off_checklist(edit self, id: EventId, task: TaskId) {
   claim if succeeds { spares_others(id, old self, self) }
-
   claim if succeeds { changes_one_mark(id, task, old self, self) }
 
   // A master task would stay on the checklist, and only lose its mark.
