@@ -8,6 +8,7 @@ import widgets/tooltips
 import ./rules/outline { EventId }
 import ./rules/series { SeriesId }
 import ./store
+import ./views/backup_dialogs { BackupDialog }
 import ./views/checklist_screen { ChecklistScreen }
 import ./views/closed_days_panel { ClosureDialog }
 import ./views/dates_screen { DatesScreen }
@@ -15,7 +16,8 @@ import ./views/event_dialog { EventDialog }
 import ./views/exception_dialog { ExceptionDialog }
 import ./views/master_screen { MasterScreen }
 import ./views/notices { Notices }
-import ./views/series_menu { SeriesChooser, SeriesDialog, SeriesMenu }
+import ./views/series_dialogs { SeriesDialog }
+import ./views/series_menu { SeriesChooser, SeriesMenu }
 import ./views/task_dialog { TaskDialog }
 import ./views/week_screen { WeekOffset, WeekScreen }
 
@@ -84,6 +86,7 @@ view Frame(current: Screen, children: view()) {
     <EventDialog/>
     <ClosureDialog/>
     <SeriesDialog/>
+    <BackupDialog/>
     <toasts.ToastList/>
     <tooltips.Tooltips/>
   </div>

@@ -2,7 +2,7 @@
 import icons { Icon }
 import ../rules/open_forms { Opened }
 import ../store
-import ./series_menu
+import ./series_dialogs
 
 pub view Notices() {
   if store.has_save_failed {
@@ -35,7 +35,9 @@ view Welcome() {
       "This is an example to try."
     </p>
     <div class="row">
-      <button class="primary" on.click={series_menu.start_own()}>"Start my own"</button>
+      <button class="primary" on.click={series_dialogs.open(:replace_example)}>
+        "Start my own"
+      </button>
       <button
         class="ghost icon"
         aria-label="Hide this note"

@@ -2,6 +2,7 @@ import json
 import test_tabs { BrowserTab, css, open_tab }
 import ../rules/closed_days { ClosedDays }
 import ../rules/helpers
+import ../rules/library { Library }
 import ../rules/series { Series }
 import ./fixture { ada, add_from, bo, choose, open_evenings, restore, set_date, stamps, titles }
 
