@@ -2,6 +2,7 @@
 import browser
 import uploads
 import widgets/dialog
+import ../device
 import ../rules/library { Library }
 import ../rules/open_forms
 import ../store
@@ -65,7 +66,7 @@ view AddFromBackup() {
       notice.add(" The file's closed days differ from yours, so its deadlines now count by yours.")
     }
 
-    (today, random) = (store.today, store.new_id())
+    (today, random) = (store.today, device.new_id())
     refusal = store.attempt_in_library(it => it.add_all(added, today, random), notice: notice)
       else return close()
     @problem = "{refusal} Nothing has been added. Rename yours, and try again."
@@ -83,7 +84,7 @@ view FileDialog(title: Str, problem: Str, on.read: Library?, children: view()) {
 
     file = files.first() else return
     text = await Files.read_text(file)
-    await on.read(library.read_backup(text else "", store.new_id()))
+    await on.read(library.read_backup(text else "", device.new_id()))
   }
 
   <dialog.Dialog aria-label={title} on.close={close()}>

@@ -1,6 +1,7 @@
 // Renames, starts or deletes a series.
 import router
 import unicode
+import ../device
 import ../rules/library { Library }
 import ../rules/open_forms { Opened }
 import ../rules/refusal { Refusal }
@@ -65,7 +66,7 @@ fn attempt_start(
   has_master: Bool,
   make_change: pure fn(edit Library, SeriesId, Str) fails Refusal,
 ) -> Text? {
-  (id, name) = (store.new_id(), name_from(typed))
+  (id, name) = (device.new_id(), name_from(typed))
   problem =
     store.attempt_in_library(it => make_change(edit it, id, name), notice: "Started “{name}”.")
   if problem is none {
