@@ -56,15 +56,22 @@ pub fn open_with(series: Series, address: Str, browser: Str = "tab") -> BrowserT
   open_library(Library(series), address, browser: browser)
 }
 
-pub fn saved_library(tab: BrowserTab) -> Library {
-  json.try_decode<Library>(tab.stored(:unsent, "library") else "") else panic("unreadable")
+pub fn saved_text(tab: BrowserTab) -> Text {
+  tab.stored(:unsent, "library") else panic("not saved")
 }
+
+pub fn saved_library(tab: BrowserTab) -> Library {
+  json.try_decode<Library>(saved_text(tab)) else panic("unreadable")
+}
+
+// Returns what the page saves for a library of just this series.
+pub fn as_saved(series: Series) -> Text { json.encode(Library(series)) }
 
 pub fn open_evenings(address: Str) -> BrowserTab { open_with(evenings(), address) }
 
-// Saves as another tab would while this one is frozen, and so doesn't hear of it.
-pub fn save_unheard(tab: BrowserTab, series: Series) {
-  tab.store(:unsent, "library", json.encode(Library(series)), is_heard: false)
+// Stands in for another tab, by saving as that would. A tab that's frozen doesn't hear of it.
+pub fn save_elsewhere(tab: BrowserTab, text: Str, is_heard: Bool = true) {
+  tab.store(:unsent, "library", text, is_heard: is_heard)
 }
 
 pub fn open_two_series(address: Str) -> BrowserTab { open_library(helpers.two_series(), address) }

@@ -64,9 +64,9 @@ test "two dates set by hand have to agree before their tasks can become one" {
   set_date(tab, "Posters", "2027-03-10")
   set_date(tab, "Flyers", "2027-03-11")
   remove_from_master(tab, "Posters")
-  saved = tab.stored(:unsent, "library")
+  saved = fixture.saved_text(tab)
   rename_flyers(tab)
-  expect tab.stored(:unsent, "library") == saved
+  expect fixture.saved_text(tab) == saved
   for name in ["Ada", "“Posters”"] { expect tab.has_text(css("dialog .alert"), name) }
   tab.click("Cancel")
   tab.click("Checklists")
@@ -94,13 +94,13 @@ test "a drag that's refused for one event changes no other, even while nothing c
   tab.click("Rename the series…")
   tab.type("Name", "Poetry")
   tab.click("Save")
-  saved = tab.stored(:unsent, "library")
+  saved = fixture.saved_text(tab)
   tab.drag(css(".outline .title", text: "Posters"), css(".outline .title", text: "Publicity"))
   expect tab.is_visible(
     "Two tasks would become one “Posters”, but Bo (Apr 15, 2027) has a different date set by hand "
       + "for each. Change one of those dates first."
   )
-  expect tab.stored(:unsent, "library") == saved
+  expect fixture.saved_text(tab) == saved
   tab.click("Checklists")
   expect titles(tab) == ["Posters", "Publicity", "Posters"]
   expect stamps(tab) == ["Mon Mar 15", "Mon Mar 8", "Sun Mar 7"]

@@ -2,7 +2,6 @@ import json
 import test_tabs { BrowserTab, css, open_tab }
 import ../rules/closed_days { ClosedDays }
 import ../rules/helpers
-import ../rules/library { Library }
 import ../rules/series { Series }
 import ./fixture { ada, add_from, bo, choose, open_evenings, restore, set_date, stamps, titles }
 
@@ -102,9 +101,9 @@ test "a backup has a tick that another tab made while this one was frozen" {
   tab = open_evenings(ada)
   var series = fixture.evenings()
   series.tick(0, 1)
-  fixture.save_unheard(tab, series)
+  fixture.save_elsewhere(tab, fixture.as_saved(series), is_heard: false)
   choose(tab, "Download a backup")
-  expect tab.downloads()[0].text() == json.encode(Library(series))
+  expect tab.downloads()[0].text() == fixture.as_saved(series)
 }
 
 // Returns all that a person can see or take away after choosing `item`. If it's empty, they only
@@ -132,7 +131,7 @@ test "a tab that has missed a save shows and gives out just what a fresh one doe
   series.is_example = true
   stale = fixture.open_with(series, ada)
   _ = series.change_master(:revise(0, "Publicity", 14))
-  fixture.save_unheard(stale, series)
+  fixture.save_elsewhere(stale, fixture.as_saved(series), is_heard: false)
   expect outcome(stale, item) == outcome(fixture.open_with(series, ada, browser: "laptop"), item)
 }
 

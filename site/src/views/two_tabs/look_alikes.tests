@@ -1,11 +1,12 @@
 // Undo and backups free a task's or an event's number, and another can then get it. No form may
 // take that one for its own. These start from Evenings in rules/helpers.tests.
 import test_tabs { BrowserTab, css }
-import ../rules/helpers
-import ./fixture {
-  ada, add_event, add_one_off, add_to_master, open_ada_twice, open_with, problems, restore, stamps,
-  titles,
+import ../../rules/helpers
+import ../fixture {
+  ada, add_event, add_one_off, add_to_master, open_ada_twice, open_with, problems, restore,
+  save_elsewhere, saved_text, stamps, titles,
 }
+import ./forms { Form, open_form }
 
 with test_tabs
 
@@ -22,16 +23,10 @@ fn back_up(tab: BrowserTab) -> List<u8> {
   tab.downloads().last()?.body else panic("nothing was downloaded")
 }
 
-// The second tab is in another browser, so the first hears only what `pass_on` tells it.
+// The second tab is in another browser, so the first hears only what `save_elsewhere` tells it.
 fn open_apart() -> (BrowserTab, BrowserTab) {
   series = copy helpers.two_series().first()
   (open_with(series, ada), open_with(series, ada, browser: "other"))
-}
-
-fn saved(tab: BrowserTab) -> Text? { tab.stored(:unsent, "library") }
-
-fn pass_on(library: Text?, tab: BrowserTab, is_heard: Bool = true) {
-  tab.store(:unsent, "library", library, is_heard: is_heard)
 }
 
 // Leaves Ada with Chairs, and returns a backup that has Banner instead.
@@ -60,7 +55,7 @@ test "a task's form doesn't save into the task that a restored backup has instea
     and notes(other).is_empty()
 }
 
-test "nor into the one that comes back when the restore is undone in the same tab" {
+test "a task's form doesn't save into the task that comes back when its own tab undoes a restore" {
   set_time_limit(120s)
   (tab, other) = open_ada_twice()
   restore(tab, swap_banner_for_chairs(tab))
@@ -112,12 +107,12 @@ test "a frozen tab's note doesn't go to a task that was added after its own was 
   set_time_limit(120s)
   (tab, other) = open_apart()
   add_one_off(other, "Chairs", 7)
-  pass_on(saved(other), tab)
+  save_elsewhere(tab, saved_text(other))
   tab.click("Change Chairs")
   tab.type("Note", "40 chairs")
   other.click("Undo")
   add_one_off(other, "Banner", 7)
-  pass_on(saved(other), tab, is_heard: false)
+  save_elsewhere(tab, saved_text(other), is_heard: false)
   tab.click("Save")
   expect problems(tab) == [no_task] and tab.value("Note") == "40 chairs"
   expect titles(tab)[2] == "Banner" and notes(tab).is_empty()
@@ -161,8 +156,8 @@ test "a new master task doesn't hang from one that was added after its parent wa
   expect titles(tab)[2..] == ["Food", "Chairs"] and stamps(tab)[3] == due
 }
 
-// What the other tab makes, undoes and makes again. Its successor is like it in all that a user
-// sees.
+// What the other tab makes, undoes and makes again. The second is a look-alike: the same in all
+// that a user sees.
 type Made = event | one_off | master_task
 
 // Each leaves the tab on a checklist that has Chairs. It returns how many changes that took.
@@ -183,65 +178,41 @@ fn make(tab: BrowserTab, made: Made) -> Int {
 }
 
 // Returns two libraries that differ only in which of the two they have.
-fn first_and_successor(tab: BrowserTab, made: Made) -> (Text?, Text?) {
+fn first_and_look_alike(tab: BrowserTab, made: Made) -> (Text, Text) {
   changes = make(tab, made)
-  first = saved(tab)
+  first = saved_text(tab)
   for _ in 0..changes { tab.click("Undo") }
   _ = make(tab, made)
-  (first, saved(tab))
+  (first, saved_text(tab))
 }
 
-table Form       | field: Str | buttons: List<Text> {
-  mark           | "Note"     | ["Save", "Remove", "Name and timing…"]
-  master_mark    | "Note"     | ["Save"]
-  one_off        | "Task"     | ["Save", "Add to the master"]
-  new_one_off    | "Task"     | ["Save", "Save and add another"]
-  event          | "Name"     | ["Save", "Delete"]
-  master_task    | "Task"     | ["Save", "Remove"]
-  new_subtask    | "Task"     | ["Save", "Save and add another"]
-  rehung_posters | "Task"     | ["Save", "Remove"]
-}
-
-fn open_form(tab: BrowserTab, form: Form) {
-  match form {
-    :mark | :master_mark | :one_off => tab.click("Change Chairs")
-    :new_one_off => tab.click("Add a one-off task")
-    :event => tab.click("Change event")
-    :master_task => fixture.edit_in_master(tab, "Chairs")
-    :rehung_posters => fixture.edit_in_master(tab, "Posters")
-    :new_subtask => {
-      tab.click("Master")
-      tab.hover(css(".title", text: "Chairs"))
-      tab.click("Add a subtask to Chairs")
-    }
-  }
-
-  if form == :one_off { tab.click("Name and timing…") }
-  if form is :new_one_off | :rehung_posters { tab.type("Hangs from", "Chairs") }
-  tab.type(form.field, "Typed")
-}
-
-fn try_each_button(made: Made, form: Form) {
+// Chairs is the form's task, or else the parent that's chosen for `task`.
+fn try_each_button(made: Made, form: Form, task: Str = "Chairs") {
   (tab, other) = open_apart()
-  (first, successor) = first_and_successor(other, made)
-  pass_on(first, tab)
+  (first, look_alike) = first_and_look_alike(other, made)
+  save_elsewhere(tab, first)
   if made == :event { tab.click(css("#card-1 a")) }
-  open_form(tab, form)
+  open_form(tab, form, task: task)
+  if task != "Chairs" { tab.type("Hangs from", "Chairs") }
+  tab.type(form.text_field, "Typed")
   shown = heading(tab)
   is_heard = each(true, false)
-  for button in form.buttons {
-    pass_on(first, tab)
-    pass_on(successor, tab, is_heard: is_heard)
+
+  // On a checklist, a master task can't be removed or retimed.
+  buttons: List<Text> = if made == :master_task and form == :mark { ["Save"] } else { form.buttons }
+  for button in buttons {
+    save_elsewhere(tab, first)
+    save_elsewhere(tab, look_alike, is_heard: is_heard)
     tab.click(button)
-    expect saved(tab) == successor
+    expect saved_text(tab) == look_alike
     expect problems(tab) == [if made == :event { no_event } else { no_task }]
-    expect heading(tab) == shown and tab.value(form.field) == "Typed"
+    expect heading(tab) == shown and tab.value(form.text_field) == "Typed"
   }
 
   // The form works again once its own is back.
-  pass_on(first, tab, is_heard: is_heard)
+  save_elsewhere(tab, first, is_heard: is_heard)
   tab.click("Save")
-  expect tab.count(css("dialog[open]")) == 0 and (saved(tab) else "").contains("Typed")
+  expect tab.count(css("dialog[open]")) == 0 and saved_text(tab).contains("Typed")
 }
 
 test "no button of any form takes another event for its own, even if the tab was frozen" {
@@ -249,22 +220,24 @@ test "no button of any form takes another event for its own, even if the tab was
   try_each_button(:event, each(Form.mark, Form.one_off, Form.new_one_off, Form.event))
 }
 
-test "nor another one-off task for its task or its parent" {
+test "no button of any form takes another one-off task for its task or its parent" {
   set_time_limit(120s)
   try_each_button(:one_off, each(Form.mark, Form.one_off, Form.new_one_off))
 }
 
-test "nor another master task" {
+test "no button of any form takes another master task for its task or its parent" {
   set_time_limit(300s)
-  try_each_button(
-    :master_task,
-    each(
-      Form.master_mark, Form.new_one_off, Form.master_task, Form.new_subtask, Form.rehung_posters,
-    ),
+  (form, task) = each(
+    (Form.mark, "Chairs"),
+    (Form.new_one_off, "Chairs"),
+    (Form.master_task, "Chairs"),
+    (Form.new_subtask, "Chairs"),
+    (Form.master_task, "Posters"),
   )
+  try_each_button(:master_task, form, task: task)
 }
 
-test "nor does a frozen tab's tick, Put away or drag" {
+test "a frozen tab's tick, Put away or drag doesn't land on a look-alike" {
   set_time_limit(300s)
   (made, control) = each(
     (Made.one_off, "Chairs"),
@@ -274,11 +247,11 @@ test "nor does a frozen tab's tick, Put away or drag" {
     (Made.master_task, "drop on it"),
   )
   (tab, other) = open_apart()
-  (first, successor) = first_and_successor(other, made)
-  pass_on(first, tab)
+  (first, look_alike) = first_and_look_alike(other, made)
+  save_elsewhere(tab, first)
   if made == :event { tab.click(css("#card-1 a")) }
   if made == :master_task { tab.click("Master") }
-  pass_on(successor, tab, is_heard: false)
+  save_elsewhere(tab, look_alike, is_heard: false)
   (chairs, posters) = (css(".title", text: "Chairs"), css(".title", text: "Posters"))
   match control {
     "drag it" => tab.drag(chairs, posters)
@@ -287,7 +260,8 @@ test "nor does a frozen tab's tick, Put away or drag" {
   }
 
   expect tab.count(css(".task input:checked")) == 0
-  expect saved(tab) == successor and tab.is_visible(if made == :event { no_event } else { no_task })
+  expect saved_text(tab) == look_alike
+    and tab.is_visible(if made == :event { no_event } else { no_task })
 }
 
 test "a form keeps the last heading that it had, and works again after Redo" {
@@ -366,12 +340,12 @@ test "older data keeps its marks and calendar ids, and a form knows it by its na
     ("Ada", "Bo", no_event),
     ("20895", "20896", no_event),
   ] {
-    pass_on(before_origins.replace(was, now), tab)
+    save_elsewhere(tab, before_origins.replace(was, now))
     tab.click("Save")
     expect problems(tab) == [problem]
   }
 
-  pass_on(before_origins, tab)
+  save_elsewhere(tab, before_origins)
   tab.click("Save")
   expect notes(tab) == ["Radio", "Red"]
 }

@@ -1,14 +1,15 @@
 // Tries each button that takes something away against each kind of work that another tab can save
 // while its form is open. It has to be refused just where that work would be lost.
 import json
-import test_tabs { BrowserTab, css }
-import ../rules/event { Mark }
-import ../rules/helpers { day, today }
-import ../rules/library { Library }
-import ../rules/outline { TaskId }
-import ../rules/series { Series }
-import ../words
-import ./fixture { ada, choose, saved_library }
+import test_tabs { css }
+import ../../rules/event { Mark }
+import ../../rules/helpers { day, today }
+import ../../rules/library { Library }
+import ../../rules/outline { TaskId }
+import ../../rules/series { Series }
+import ../../words
+import ../fixture { ada, choose, save_elsewhere, saved_library }
+import ./forms { Form, open_form }
 
 with test_tabs
 
@@ -29,26 +30,6 @@ fn sample() -> Series {
   series.set_mark(0, cake, Mark { note: "Lemon" })
   _ = series.change_master(:remove(cake))
   series
-}
-
-table Button  | label: Str {
-  one_off     | "Remove"
-  left_master | "Remove"
-  master_task | "Remove"
-  event       | "Delete"
-  series      | "Delete"
-  example     | "Start"
-}
-
-fn open_form(tab: BrowserTab, button: Button) {
-  match button {
-    :one_off => tab.click("Change Banner")
-    :left_master => tab.click("Change Cake")
-    :master_task => fixture.edit_in_master(tab, "Posters")
-    :event => tab.click("Change event")
-    :series => choose(tab, "Delete the series…")
-    :example => tab.click("Start my own")
-  }
 }
 
 type Work = tick | date | skip | note | timing | subtask
@@ -78,19 +59,20 @@ fn has_work(library: Library) -> Bool {
   })
 }
 
-fn try_each_kind_of_work(button: Button, id: TaskId) {
+// The form is opened on `task`, and the work is done on the task `id`.
+fn try_each_kind_of_work(form: Form, button: Str, id: TaskId, task: Str = "") {
   work = Work.all[each(0..Work.all.size)]
   if id == cake and work is :timing | :subtask { return }
   var library = Library(sample())
-  if button != :example { library.start("other", "Other") }
+  if form != :replace_example { library.start("other", "Other") }
   tab = fixture.open_library(library, ada)
-  open_form(tab, button)
+  open_form(tab, form, task: task)
 
   // Half the time, the tab is frozen.
   library.change("evenings", today, "", it => do_work(edit it, work, id))
   is_heard = (Int(work) + id) % 2 == 0
-  tab.store(:unsent, "library", json.encode(library), is_heard: is_heard)
-  tab.click(button.label)
+  save_elsewhere(tab, json.encode(library), is_heard: is_heard)
+  tab.click(button)
   expect has_work(saved_library(tab))
   is_refused = saved_library(tab) == library
   expect fixture.problems(tab) == if is_refused { [words.refused(:changed_elsewhere)] } else { [] }
@@ -98,37 +80,42 @@ fn try_each_kind_of_work(button: Button, id: TaskId) {
 
   // The refusal was needed, and the button works once the form has been opened again.
   tab.click("Cancel")
-  open_form(tab, button)
-  tab.click(button.label)
+  open_form(tab, form, task: task)
+  tab.click(button)
   expect not has_work(saved_library(tab))
 }
 
 test "Remove on a checklist erases nothing that another tab has saved since its form opened" {
   set_time_limit(120s)
-  try_each_kind_of_work(each(Button.one_off, Button.left_master), each(design, banner, rope, cake))
+  try_each_kind_of_work(
+    :mark,
+    "Remove",
+    each(design, banner, rope, cake),
+    task: each("Banner", "Cake"),
+  )
 }
 
-test "nor does Remove in the master" {
+test "Remove in the master erases nothing that another tab has saved since its form opened" {
   set_time_limit(300s)
-  try_each_kind_of_work(:master_task, each(posters, design))
+  try_each_kind_of_work(:master_task, "Remove", each(posters, design), task: "Posters")
 }
 
-test "nor does deleting an event" {
+test "deleting an event erases nothing that another tab has saved since its form opened" {
   set_time_limit(120s)
-  try_each_kind_of_work(:event, each(design, rope, cake))
+  try_each_kind_of_work(:event, "Delete", each(design, rope, cake))
 }
 
-test "nor does deleting a series" {
+test "deleting a series erases nothing that another tab has saved since its form opened" {
   set_time_limit(120s)
-  try_each_kind_of_work(:series, each(design, rope))
+  try_each_kind_of_work(:delete_series, "Delete", each(design, rope))
 }
 
-test "nor does replacing the example" {
+test "replacing the example erases nothing that another tab has saved since its form opened" {
   set_time_limit(120s)
-  try_each_kind_of_work(:example, each(design, rope))
+  try_each_kind_of_work(:replace_example, "Start", each(design, rope))
 }
 
-test "nor does restoring a backup" {
+test "restoring a backup erases nothing that another tab has saved since its form opened" {
   set_time_limit(120s)
   backup = Library(sample())
   tab = fixture.open_library(backup, ada)
@@ -136,7 +123,7 @@ test "nor does restoring a backup" {
   choose(tab, "Restore a backup…")
   var library = copy backup
   library.change("evenings", today, "", it => do_work(edit it, :note, banner))
-  tab.store(:unsent, "library", json.encode(library), is_heard: each(true, false))
+  save_elsewhere(tab, json.encode(library), is_heard: each(true, false))
   tab.drop_files(css(".drop-zone"), ["backup.json"])
   expect saved_library(tab) == library
   expect fixture.problems(tab) == [words.refused(:changed_elsewhere)]

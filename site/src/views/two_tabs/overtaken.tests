@@ -1,17 +1,17 @@
 // Opens each form in two tabs, and changes a field in each. Whichever the fields are, the tab that
 // saves second mustn't erase what the first has saved.
 import test_tabs { BrowserTab, css, open_tab }
-import ../rules/helpers { today }
-import ../rules/library { Library }
-import ./fixture { ada, open_library }
+import ../../rules/helpers { today }
+import ../../rules/library { Library }
+import ../fixture { ada, open_library, saved_text }
+import ./forms { Form, open_form }
 
 with test_tabs
-
-type Form = exception | master_task | one_off_task | event | series_name
 
 // Each tab has its own value to type.
 data Field { label: Text, early: Text, late: Text }
 
+// These are the fields that begin with something that was saved.
 fn fields(form: Form) -> List<Field> {
   task_fields: List<Field> = [
     Field { label: "Task", early: "Signs", late: "Flags" },
@@ -20,35 +20,24 @@ fn fields(form: Form) -> List<Field> {
   name = Field { label: "Name", early: "Cy", late: "Di" }
   date = Field { label: "Date", early: "2027-03-10", late: "2027-03-11" }
   match form {
-    :exception => [
+    :mark => [
       date,
       Field { label: "Note", early: "Red", late: "Blue" },
       Field { label: "Not needed this time", early: "", late: "" },
     ]
     :master_task => task_fields + [Field { label: "Hangs from", early: "0", late: "3" }]
-    :one_off_task => task_fields
+    :one_off => task_fields
     :event => [name, date]
-    :series_name => [name]
+    :rename_series => [name]
+    :new_one_off | :new_subtask | :delete_series | :replace_example => []
   }
 }
 
-fn open(tab: BrowserTab, form: Form) {
-  match form {
-    :exception => tab.click("Change Posters")
-    :master_task => {
-      tab.click("Master")
-      tab.click(css(".outline .title", text: "Design"))
-    }
-    :one_off_task => {
-      tab.click("Change Banner")
-      tab.click("Name and timing…")
-    }
-    :event => tab.click("Change event")
-    :series_name => {
-      tab.click("More")
-      tab.click("Rename the series…")
-    }
-  }
+table task_for(form: Form) -> Str {
+  :mark        => "Posters"
+  :master_task => "Design"
+  :one_off     => "Banner"
+  _            => ""
 }
 
 fn enter(tab: BrowserTab, label: Str, value: Str) {
@@ -74,7 +63,7 @@ fn open_two() -> (BrowserTab, BrowserTab) {
 // Returns the tab whose form is out of date.
 fn overtaken(form: Form, early: Field, late: Field) -> BrowserTab {
   (tab, other) = open_two()
-  for each in [tab, other] { open(each, form) }
+  for each in [tab, other] { open_form(each, form, task: task_for(form)) }
   enter(tab, late.label, late.late)
   enter(other, early.label, early.early)
   other.click("Save")
@@ -83,9 +72,9 @@ fn overtaken(form: Form, early: Field, late: Field) -> BrowserTab {
 }
 
 fn expect_refusal(tab: BrowserTab, button: Str) {
-  saved = tab.stored(:unsent, "library")
+  saved = saved_text(tab)
   tab.click(button)
-  expect tab.stored(:unsent, "library") == saved
+  expect saved_text(tab) == saved
   expect tab.has_text(css("dialog .alert"), "another tab")
 }
 
@@ -103,22 +92,19 @@ fn try_each_pair_of_fields(form: Form) {
 
 test "a form that another tab has overtaken saves nothing, and keeps what was typed" {
   set_time_limit(120s)
-  try_each_pair_of_fields(each(Form.exception, Form.one_off_task, Form.event, Form.series_name))
+  try_each_pair_of_fields(each(Form.mark, Form.one_off, Form.event, Form.rename_series))
 }
 
 // This has a test of its own, since the master's screen needs Chromium, which is slower.
-test "the same goes for a master task's form" {
+test "a master task's form that another tab has overtaken saves nothing, and keeps what was typed" {
   set_time_limit(300s)
   try_each_pair_of_fields(:master_task)
 }
 
-test "nor do a form's other buttons act on what it no longer shows" {
+test "Remove, Add to the master and Delete do nothing in a form that another tab has overtaken" {
   set_time_limit(120s)
-  (form, button) = each(
-    (Form.master_task, "Remove"),
-    (Form.one_off_task, "Add to the master"),
-    (Form.event, "Delete"),
-  )
+  (form, button) =
+    each((Form.master_task, "Remove"), (Form.one_off, "Add to the master"), (Form.event, "Delete"))
   expect_refusal(overtaken(form, fields(form)[0], fields(form)[1]), button)
 }
 
@@ -137,28 +123,30 @@ fn cause(tab: BrowserTab, loss: Loss) {
 }
 
 table losses(form: Form) -> List<Loss> {
-  :exception    => [:master_task, :event, :series]
-  :master_task  => [:master_task, :series]
-  :one_off_task => [:one_off_task, :event, :series]
-  :event        => [:event, :series]
-  :series_name  => [:series]
+  :mark          => [:master_task, :event, :series]
+  :master_task   => [:master_task, :series]
+  :one_off       => [:one_off_task, :event, :series]
+  :event         => [:event, :series]
+  :rename_series => [:series]
+  _              => []
 }
 
 test "a form whose task, event or series has gone keeps what was typed, and says why it can't save" {
   set_time_limit(300s)
-  form = Form.all[each(0..Form.all.size)]
+  tried = Form.all.filter(it => not losses(it).is_empty())
+  form = tried[each(0..tried.size)]
   loss = losses(form)[each(0..losses(form).size)]
   (tab, other) = open_two()
-  open(tab, form)
+  open_form(tab, form, task: task_for(form))
   typed = fields(form)[..min(2, fields(form).size)]
   for field in typed { tab.type(field.label, field.late) }
   heading = tab.texts(css("dialog hgroup"))
 
   cause(other, loss)
   expect tab.texts(css("dialog hgroup")) == heading
-  saved = tab.stored(:unsent, "library")
+  saved = saved_text(tab)
   tab.click("Save")
-  expect tab.stored(:unsent, "library") == saved
+  expect saved_text(tab) == saved
   lost: Str = if loss == :series {
     "series"
   } else if loss is :master_task | :one_off_task {
