@@ -1,11 +1,11 @@
 import test_tabs { css, open_tab }
-import ./views/fixture { ada, dates, master, open_evenings, open_with, week }
+import ./views/fixture { ada, dates, master, open_sample, open_with, week }
 
 with test_tabs
 
 test "every screen fits a phone, even with long names" {
   set_time_limit(120s)
-  var series = fixture.evenings()
+  var series = fixture.sample_series()
   long = "Supercalifragilisticexpialidocious".repeat(3)
   series.name = long
   series.revise_event(0, series.events_by_date()[0].day, long)
@@ -29,7 +29,7 @@ test "another screen opens at its top, and Back returns" {
   expect tab.texts(css("h1")) == ["Master outline"]
 }
 
-fn wander(address: Str) { open_evenings(address).run_random_steps(60) }
+fn wander(address: Str) { open_sample(address).run_random_steps(60) }
 
 test "clicking and typing at random from the week breaks nothing" {
   set_time_limit(120s)

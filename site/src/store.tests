@@ -1,12 +1,12 @@
 import json
 import test_tabs { TabStorageArea, css, open_tab }
 import ./rules/helpers
-import ./views/fixture { ada, open_evenings, titles, week }
+import ./views/fixture { ada, open_sample, titles, week }
 
 with test_tabs
 
 test "changes can be undone and redone, by the buttons or the keys" {
-  tab = open_evenings(ada)
+  tab = open_sample(ada)
   expect tab.is_disabled("Undo") and tab.is_disabled("Redo")
   tab.click("Design")
   tab.click("Chairs")
@@ -20,7 +20,7 @@ test "changes can be undone and redone, by the buttons or the keys" {
 }
 
 test "a task that leaves the overdue list can be brought back, until the next change" {
-  tab = open_evenings(week)
+  tab = open_sample(week)
   tab.click("Design, for Ada")
   expect titles(tab).size == 3
   tab.click("Undo that")
@@ -33,7 +33,7 @@ test "a task that leaves the overdue list can be brought back, until the next ch
 }
 
 test "two tabs keep each other's ticks, and neither can undo the other's" {
-  first = open_evenings(ada)
+  first = open_sample(ada)
   second = open_tab(ada)
   first.click("Design")
   second.click("Posters")
@@ -46,7 +46,7 @@ test "two tabs keep each other's ticks, and neither can undo the other's" {
 }
 
 test "a change that changes nothing doesn't offer to undo the one before it" {
-  tab = open_evenings(ada)
+  tab = open_sample(ada)
   tab.click("Design")
   tab.add_file("same.json", "application/json", (tab.stored(:unsent, "library") else "").bytes)
   tab.click("More")
@@ -56,7 +56,7 @@ test "a change that changes nothing doesn't offer to undo the one before it" {
 }
 
 test "ticks stay on the screen while they can't be saved, and are saved once they can be" {
-  tab = open_evenings(ada)
+  tab = open_sample(ada)
   tab.set_storage_full(true)
   tab.click("Design")
   tab.click("Posters")
@@ -69,7 +69,7 @@ test "ticks stay on the screen while they can't be saved, and are saved once the
 
 test "a series that an earlier version saved is carried on" {
   area = each(TabStorageArea.local, TabStorageArea.unsent)
-  earlier = json.encode(fixture.evenings()).replace(`"id":"",`, "")
+  earlier = json.encode(fixture.sample_series()).replace(`"id":"",`, "")
   tab = open_tab(week)
   tab.store(area, "series", earlier)
   tab.visit(ada)
@@ -77,7 +77,7 @@ test "a series that an earlier version saved is carried on" {
   tab.reload()
   expect tab.texts(css("h1")) == ["Ada"] and tab.texts(css(".done .title")) == ["Design"]
 
-  var ticked = fixture.evenings()
+  var ticked = fixture.sample_series()
   ticked.tick(0, 2)
   expect fixture.saved_library(tab) == Library(ticked) and tab.stored(area, "series") == earlier
 }

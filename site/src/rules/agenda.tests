@@ -59,7 +59,7 @@ test "a past event is under way until its last task is done" {
 test "on one day the sooner event's tasks come first, and then the series that was added first" {
   var library = helpers.two_series()
   library.start("club", "A book club")
-  for id in ["club", helpers.story_time] {
+  for id in ["club", helpers.story_time_id] {
     library.change(id, today, "", it => {
       owls = it.add_event(day("2027-03-18"), "Owls")
       _ = it.add_one_off(owls, none, "Signs", 14)

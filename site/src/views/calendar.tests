@@ -1,10 +1,10 @@
 import test_tabs { css }
-import ./fixture { dates, open_evenings }
+import ./fixture { dates, open_sample }
 
 with test_tabs
 
 test "each month's days sit under their weekdays" {
-  tab = open_evenings(dates)
+  tab = open_sample(dates)
   expect tab.texts(css(".month h2")) == ["March 2027", "April 2027", "May 2027", "June 2027"]
 
   // March 1 is a Monday and April 1 a Thursday, in weeks that begin on Sunday.
@@ -17,7 +17,7 @@ test "each month's days sit under their weekdays" {
 }
 
 test "closing a day moves its dots, and reopening it brings them back" {
-  tab = open_evenings(dates)
+  tab = open_sample(dates)
   tab.click("Sat Mar 6 · 2 deadlines")
   tab.click("Close this day")
   expect tab.texts(css(".day:has(i)")) == ["2", "5", "12", "15", "18", "25"]
@@ -27,7 +27,7 @@ test "closing a day moves its dots, and reopening it brings them back" {
 }
 
 test "an event can be added on the day that's clicked" {
-  tab = open_evenings(dates)
+  tab = open_sample(dates)
   tab.click("Thu Apr 22")
   tab.click("Add an event…")
   tab.type("Name", "Cy")

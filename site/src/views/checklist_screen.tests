@@ -1,11 +1,11 @@
 import test_tabs { css }
 import ../rules/series { Series }
-import ./fixture { ada, bo, open_evenings, open_with, stamps, titles }
+import ./fixture { ada, bo, open_sample, open_with, stamps, titles }
 
 with test_tabs
 
 test "each event has its own dates, and says why one has moved" {
-  tab = open_evenings(ada)
+  tab = open_sample(ada)
   expect titles(tab) == ["Publicity", "Posters", "Design", "Chairs"]
   expect stamps(tab) == ["Sat Mar 6", "Wed Mar 3", "Fri Feb 26", "Thu Mar 18"]
   expect tab.texts(css(".remark.moved")) == ["Moved from Mon Mar 8: Stocktake"]
@@ -18,7 +18,7 @@ test "each event has its own dates, and says why one has moved" {
 }
 
 test "a tick belongs to one event, counts on its card and outlasts a reload" {
-  tab = open_evenings(ada)
+  tab = open_sample(ada)
   expect tab.texts(css(".event-card b")) == ["In 17 days", "In 24 days"]
   expect tab.texts(css(".event-card small span")) == ["0 of 4 done", "1 late", "0 of 4 done"]
   tab.click("Design")
@@ -30,7 +30,7 @@ test "a tick belongs to one event, counts on its card and outlasts a reload" {
 }
 
 test "a link to an event that has gone shows the next one" {
-  expect open_evenings("/?show=checklists&event=9").texts(css("h1")) == ["Ada"]
+  expect open_sample("/?show=checklists&event=9").texts(css("h1")) == ["Ada"]
 }
 
 test "a series with no events says so" {
@@ -39,7 +39,7 @@ test "a series with no events says so" {
 
 test "the timeline puts each bead on its deadline, and shades the closed days" {
   // The drawing has the 25 days from February 24 to March 20, so each is 4% wide.
-  tab = open_evenings(ada)
+  tab = open_sample(ada)
   for row, (bead, parent) in [("42%", "90%"), ("30%", "42%"), ("10%", "30%"), ("90%", "90%")] {
     expect tab.attribute(css(".task:nth-child({row + 1}) .bead"), "cx") == bead
     expect tab.attribute(css(".task:nth-child({row + 1}) .arm"), "x1") == parent

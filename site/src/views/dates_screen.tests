@@ -1,21 +1,14 @@
-import test_tabs { BrowserTab, css }
-import ./fixture { ada, dates, open_evenings, set_date, stamps }
+import test_tabs { css }
+import ./fixture { ada, add_closure, dates, open_sample, set_date, stamps }
 
 with test_tabs
 
-fn add_closure(tab: BrowserTab, first: Str, last: Str) {
-  tab.click("Add a closure")
-  tab.type("First day", first)
-  tab.type("Last day, if it's more than one", last)
-  tab.click("Add")
-}
-
 test "a closure moves calculated deadlines and their subtasks, but not an event or a date set by hand" {
-  tab = open_evenings(ada)
+  tab = open_sample(ada)
   set_date(tab, "Design", "2027-03-05")
   tab.visit(dates)
-  add_closure(tab, "2027-03-05", "2027-03-06")
-  add_closure(tab, "2027-03-18", "")
+  add_closure(tab, "2027-03-05", last: "2027-03-06")
+  add_closure(tab, "2027-03-18")
   expect tab.texts(css(".closures small"))
     == ["Mar 5 to Mar 6, 2027", "Mar 8, 2027", "Mar 18, 2027"]
   expect tab.texts(css(".events small"))[0] == "Thursday, March 18, 2027 · a closed day"
@@ -24,7 +17,7 @@ test "a closure moves calculated deadlines and their subtasks, but not an event 
 }
 
 test "reopening a day lets the deadlines go back" {
-  tab = open_evenings(dates)
+  tab = open_sample(dates)
   expect tab.has_text(css(".panel"), "These are the library's, and hold for every series.")
   tab.click("Reopen Mar 8")
   tab.click("Closed every Sunday")
@@ -33,7 +26,7 @@ test "reopening a day lets the deadlines go back" {
 }
 
 test "the whole week can't be closed" {
-  tab = open_evenings(dates)
+  tab = open_sample(dates)
   for name in ["Monday", "Tuesday", "Wednesday", "Thursday", "Friday", "Saturday"] {
     tab.click("Closed every {name}")
   }
@@ -43,9 +36,9 @@ test "the whole week can't be closed" {
 }
 
 test "a closure can't end before it begins, or run for years" {
-  tab = open_evenings(dates)
+  tab = open_sample(dates)
   for last in ["2027-03-04", "2072-03-06"] {
-    add_closure(tab, "2027-03-05", last)
+    add_closure(tab, "2027-03-05", last: last)
     expect tab.is_visible("The last day has to be within a year after the first.")
     tab.click("Cancel")
   }

@@ -1,14 +1,14 @@
 import test_tabs { BrowserTab, css, open_tab }
 import ../rules/helpers
 import ../rules/series { Series }
-import ./fixture { ada, open_evenings, open_with, set_date, stamps, titles, week }
+import ./fixture { ada, open_sample, open_with, set_date, stamps, titles, week }
 
 with test_tabs
 
 fn card_dates(tab: BrowserTab) -> List<Text> { tab.texts(css(".event-card .when span")) }
 
 test "a monthly run is stamped out, leaving out a date that's already there" {
-  tab = open_evenings(ada)
+  tab = open_sample(ada)
   tab.click("Add events")
   tab.type("Date", "2027-03-18")
   tab.type("Repeat", "same_weekday")
@@ -22,7 +22,7 @@ test "a monthly run is stamped out, leaving out a date that's already there" {
 }
 
 test "a new event needs a free date and a sensible count" {
-  tab = open_evenings(ada)
+  tab = open_sample(ada)
   tab.click("Add events")
   tab.type("Date", "2027-03-25")
   tab.click("Add")
@@ -34,7 +34,7 @@ test "a new event needs a free date and a sensible count" {
 }
 
 test "a postponed event takes its deadlines along, but not a tick or a date set by hand" {
-  tab = open_evenings(ada)
+  tab = open_sample(ada)
   tab.click("Design")
   set_date(tab, "Chairs", "2027-03-17")
   tab.click("Change event")
@@ -45,7 +45,7 @@ test "a postponed event takes its deadlines along, but not a tick or a date set 
 }
 
 test "a deleted event comes back with its ticks" {
-  tab = open_evenings(ada)
+  tab = open_sample(ada)
   tab.click("Design")
   tab.click("Change event")
   tab.click("Delete")
@@ -55,7 +55,7 @@ test "a deleted event comes back with its ticks" {
 }
 
 test "a past event can be put away, so that it stops nagging" {
-  var series = fixture.evenings()
+  var series = fixture.sample_series()
   series.revise_event(0, helpers.day("2027-02-25"), "Ada")
   tab = open_with(series, ada)
   tab.click("Put away")
@@ -75,7 +75,7 @@ test "the first event can be added from the empty screen" {
 }
 
 test "an event that was put away and then gets a new date is back in the week" {
-  var series = fixture.evenings()
+  var series = fixture.sample_series()
   series.revise_event(0, helpers.day("2027-02-25"), "Ada")
   tab = open_with(series, ada)
   tab.click("Put away")

@@ -1,11 +1,11 @@
 import test_tabs { BrowserTab, css }
 import ../rules/helpers
-import ./fixture { ada, bo, open_evenings, set_date, stamps, titles, week }
+import ./fixture { ada, bo, open_sample, set_date, stamps, titles, week }
 
 with test_tabs
 
 test "a date set by hand moves its subtasks, in that event alone, until it's taken back" {
-  tab = open_evenings(ada)
+  tab = open_sample(ada)
   set_date(tab, "Posters", "2027-03-10")
   expect stamps(tab) == ["Sat Mar 6", "Wed Mar 10", "Fri Mar 5", "Thu Mar 18"]
   expect tab.texts(css(".remark.late")) == ["Due after “Publicity”"]
@@ -20,13 +20,13 @@ test "a date set by hand moves its subtasks, in that event alone, until it's tak
 }
 
 test "a date set by hand may be a closed day, with a warning" {
-  tab = open_evenings(ada)
+  tab = open_sample(ada)
   set_date(tab, "Chairs", "2027-03-14")
   expect stamps(tab).last() == "Sun Mar 14" and tab.is_visible("That's a closed day")
 }
 
 test "a blank or half-typed date is refused, and Cancel changes nothing" {
-  tab = open_evenings(ada)
+  tab = open_sample(ada)
   for date in ["", "1927-03-10"] {
     set_date(tab, "Posters", date)
     expect tab.is_visible("Enter a date from 2000 to 2199.")
@@ -40,7 +40,7 @@ test "a blank or half-typed date is refused, and Cancel changes nothing" {
 }
 
 test "saving just a note doesn't pin the date, or lose the tick" {
-  tab = open_evenings(ada)
+  tab = open_sample(ada)
   tab.click("Design")
   for title in ["Design", "Posters"] {
     tab.click("Change {title}")
@@ -53,7 +53,7 @@ test "saving just a note doesn't pin the date, or lose the tick" {
 }
 
 test "a task that isn't needed leaves the week and the count, with its subtasks" {
-  tab = open_evenings(week)
+  tab = open_sample(week)
   tab.click("Change Posters, for Ada")
   tab.click("Not needed this time")
   tab.click("Save")
@@ -64,7 +64,7 @@ test "a task that isn't needed leaves the week and the count, with its subtasks"
 }
 
 test "adding a note keeps a date that was set by hand, and a skip" {
-  tab = open_evenings(ada)
+  tab = open_sample(ada)
   set_date(tab, "Chairs", "2027-03-16")
   tab.click("Change Chairs")
   tab.click("Not needed this time")
@@ -76,7 +76,7 @@ test "adding a note keeps a date that was set by hand, and a skip" {
 }
 
 test "saving a form as it opened is no change, so it leaves Redo alone" {
-  tab = open_evenings(ada)
+  tab = open_sample(ada)
   tab.click("Chairs")
   tab.click("Undo")
   tab.click("Change Posters")
@@ -108,7 +108,7 @@ test "the page says that a task has gone just when the last thing that kept it i
   set_time_limit(120s)
   (part, has_note, is_removed) =
     (each(Part.tick, Part.date, Part.skip, Part.note), each(false, true), each(true, false))
-  var series = fixture.evenings()
+  var series = fixture.sample_series()
   series.set_mark(0, 1, with_part(if has_note { Mark { note: "Blue" } } else { Mark {} }, part))
   if is_removed { _ = series.change_master(:remove(1)) }
   tab = fixture.open_with(series, ada)

@@ -1,4 +1,4 @@
-// A page test's clock starts on Monday, March 1, 2027. The library here is closed on Sundays, and
+// A page test's clock starts on Monday, March 1, 2027. `sample_series` is closed on Sundays, and
 // on Monday the 8th. These deadlines were worked out by hand:
 //
 //                        Ada, Mar 18           Bo, Mar 25
@@ -21,7 +21,7 @@ pub const dates = "/?show=dates"
 pub const ada = "/?show=checklists&event=0"
 pub const bo = "/?show=checklists&event=1"
 
-pub fn evenings() -> Series {
+pub fn sample_series() -> Series {
   var series = Series("Evenings")
   series.closed.close_weekday(7)
   stocktake = day("2027-03-08")
@@ -67,7 +67,7 @@ pub fn saved_library(tab: BrowserTab) -> Library {
 // Returns what the page saves for a library of just this series.
 pub fn as_saved(series: Series) -> Text { json.encode(Library(series)) }
 
-pub fn open_evenings(address: Str) -> BrowserTab { open_with(evenings(), address) }
+pub fn open_sample(address: Str) -> BrowserTab { open_with(sample_series(), address) }
 
 // Stands in for another tab, by saving as that would. A tab that's frozen doesn't hear of it.
 pub fn save_elsewhere(tab: BrowserTab, text: Str, is_heard: Bool = true) {
@@ -76,7 +76,7 @@ pub fn save_elsewhere(tab: BrowserTab, text: Str, is_heard: Bool = true) {
 
 pub fn open_two_series(address: Str) -> BrowserTab { open_library(helpers.two_series(), address) }
 
-// Opens two tabs on Ada's checklist, in a library of just the first of those series.
+// Opens two tabs on Ada's checklist, in a library of just the first of `helpers.two_series`.
 pub fn open_ada_twice() -> (BrowserTab, BrowserTab) {
   (open_with(helpers.two_series().first(), ada), open_tab(ada))
 }
@@ -131,6 +131,23 @@ pub fn add_one_off(tab: BrowserTab, title: Str, days_before: Int, parent: Str = 
   tab.type("Days", "{days_before}")
   if not parent.is_empty() { tab.type("Hangs from", parent) }
   tab.click("Save")
+}
+
+pub fn add_closure(
+  tab: BrowserTab,
+  first: Str,
+  last: Str = "",
+  reason: Str = "",
+  is_yearly: Bool = false,
+) {
+  tab.click("Dates")
+  tab.click("Add a closure")
+  expect not tab.is_checked("Every year")
+  tab.type("First day", first)
+  tab.type("Last day, if it's more than one", last)
+  tab.type("Reason", reason)
+  if is_yearly { tab.click("Every year") }
+  tab.click("Add")
 }
 
 pub fn problems(tab: BrowserTab) -> List<Text> { tab.texts(css("dialog .alert")) }

@@ -1,13 +1,13 @@
 import test_tabs { BrowserTab, css }
 import ../rules/helpers { today }
-import ./fixture { ada, master, open_evenings, open_with, stamps, titles }
+import ./fixture { ada, master, open_sample, open_with, stamps, titles }
 
 with test_tabs
 
 fn outline_of(tab: BrowserTab) -> List<Text> { tab.texts(css(".outline .words")) }
 
 test "the master gives each task's timing, and its distance from the event" {
-  tab = open_evenings(master)
+  tab = open_sample(master)
   expect outline_of(tab) == [
     "Publicity 10 days before the event",
     "Posters 3 days before “Publicity”",
@@ -19,7 +19,7 @@ test "the master gives each task's timing, and its distance from the event" {
 }
 
 test "a task that's dragged onto another counts from it, in every event" {
-  tab = open_evenings(master)
+  tab = open_sample(master)
   tab.drag(
     css(".title", text: "Posters"),
     css(".words:has(.title)", text: "Chairs Same day as the event"),
@@ -30,7 +30,7 @@ test "a task that's dragged onto another counts from it, in every event" {
 }
 
 test "the keys move a task too" {
-  tab = open_evenings(master)
+  tab = open_sample(master)
   tab.press_in(css(".outline"), "end")
   tab.press("alt+shift+up")
   expect tab.texts(css(".title")) == ["Chairs", "Publicity", "Posters", "Design"]
@@ -41,7 +41,7 @@ type Way = by_form | by_dragging | by_keys
 test "a task that's moved beside a removed one of its name is listed once, with the tick" {
   set_time_limit(120s)
   (design, chairs) = (2, 3)
-  var series = fixture.evenings()
+  var series = fixture.sample_series()
   _ = series.change_master(:move(design, chairs, none))
   series.tick(0, design)
   _ = series.change_master(:remove(design))
@@ -68,7 +68,7 @@ test "a task that's moved beside a removed one of its name is listed once, with 
 }
 
 test "a branch stays folded, until a subtask is added to it" {
-  tab = open_evenings(master)
+  tab = open_sample(master)
   tab.press_in(css(".outline"), "left")
   expect tab.texts(css(".outline .title")) == ["Publicity", "Chairs"]
   tab.click("Add a subtask to Publicity")

@@ -3,7 +3,7 @@ import test_tabs { BrowserTab, css, open_tab }
 import ../rules/closed_days { ClosedDays }
 import ../rules/helpers
 import ../rules/series { Series }
-import ./fixture { ada, add_from, bo, choose, open_evenings, restore, set_date, stamps, titles }
+import ./fixture { ada, add_from, bo, choose, open_sample, restore, set_date, stamps, titles }
 
 with test_tabs
 
@@ -24,7 +24,7 @@ test "a first visit goes from the example to a checklist of one's own" {
 }
 
 test "a new series can keep the master, without the old events' exceptions" {
-  tab = open_evenings(ada)
+  tab = open_sample(ada)
   tab.click("Design")
   tab.click("Add a one-off task")
   tab.type("Task", "Banner")
@@ -41,7 +41,7 @@ test "a new series can keep the master, without the old events' exceptions" {
 }
 
 test "a backup carries the name, the ticks and the dates to another browser" {
-  tab = open_evenings(bo)
+  tab = open_sample(bo)
   tab.click("Design")
   set_date(tab, "Chairs", "2027-03-24")
   choose(tab, "Rename the series…")
@@ -59,7 +59,7 @@ test "a file that isn't a backup changes nothing" {
   twice = `{"id":0,"title":"A","lead":1,"depth":0,"scope":"master"}`
   repeated = `{"name":"A","closed":{},"events":[],"next_event_id":0,"outline":{"tasks":[`
     + "{twice},{twice}]}}"
-  tab = open_evenings(ada)
+  tab = open_sample(ada)
   for text in ["hello", `{"name":"some-package"}`, repeated] {
     restore(tab, text.bytes)
     expect tab.is_visible("That isn't a backup from this page, so nothing has changed.")
@@ -70,7 +70,7 @@ test "a file that isn't a backup changes nothing" {
 }
 
 test "the page says when it can't save, or can't read what was saved" {
-  tab = open_evenings(ada)
+  tab = open_sample(ada)
   tab.set_storage_full(true)
   tab.click("Design")
   expect tab.has_text(css("main > .alert"), "couldn't save your changes")
@@ -81,7 +81,7 @@ test "the page says when it can't save, or can't read what was saved" {
 }
 
 test "the calendar file has each event, and each task that's still to do" {
-  tab = open_evenings(ada)
+  tab = open_sample(ada)
   for title in ["Publicity", "Posters", "Design"] { tab.click(title) }
   choose(tab, "Export to a calendar")
   text = tab.downloads()[0].text()
@@ -98,8 +98,8 @@ test "the calendar file has each event, and each task that's still to do" {
 }
 
 test "a backup has a tick that another tab made while this one was frozen" {
-  tab = open_evenings(ada)
-  var series = fixture.evenings()
+  tab = open_sample(ada)
+  var series = fixture.sample_series()
   series.tick(0, 1)
   fixture.save_elsewhere(tab, fixture.as_saved(series), is_heard: false)
   choose(tab, "Download a backup")
@@ -127,7 +127,7 @@ fn outcome(tab: BrowserTab, item: Str) -> (List<Text>, List<Text>) {
 test "a tab that has missed a save shows and gives out just what a fresh one does" {
   set_time_limit(120s)
   item = each("", "Download a backup", "Export to a calendar", "Back it up first")
-  var series = fixture.evenings()
+  var series = fixture.sample_series()
   series.is_example = true
   stale = fixture.open_with(series, ada)
   _ = series.change_master(:revise(0, "Publicity", 14))
@@ -165,7 +165,7 @@ type Origin = example | started | started_after_restoring
 
 fn series_from(origin: Origin, browser: Str) -> BrowserTab {
   tab = open_tab("/", browser: browser)
-  if origin == :started_after_restoring { restore(tab, json.encode(fixture.evenings()).bytes) }
+  if origin == :started_after_restoring { restore(tab, json.encode(fixture.sample_series()).bytes) }
   if origin == :example { tab.click("Hide this note") } else { start_with_master(tab) }
   if origin == :started_after_restoring {
     fixture.open_series(tab, "Evenings")
@@ -190,8 +190,8 @@ test "however a series began, its calendar ids are its own, and a reload or a ba
 }
 
 test "a backup with a number that the page can't work with is refused" {
-  saved = json.encode(fixture.evenings())
-  tab = open_evenings(ada)
+  saved = json.encode(fixture.sample_series())
+  tab = open_sample(ada)
   for (sound, damaged) in [
     (`"depth":2`, `"depth":2000000000`),
     (`"next_event_id":2`, `"next_event_id":9223372036854775807`),
@@ -296,7 +296,7 @@ test "a series that shares a calendar id keeps its entries' ids, which new event
 
 test "a form doesn't save into an old backup's series just because that has the same name" {
   set_time_limit(120s)
-  (tab, other) = (open_evenings(ada), open_tab(ada))
+  (tab, other) = (open_sample(ada), open_tab(ada))
   tab.click("Change Publicity")
   tab.type("Note", "Blue")
   restore(other, json.encode(fixture.plain([("Cake", 1)])).bytes)

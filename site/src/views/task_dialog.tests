@@ -1,12 +1,14 @@
-import test_tabs { BrowserTab, css }
+import test_tabs { css }
 import ../rules/helpers { today }
-import ./fixture { ada, bo, edit_in_master, master, open_evenings, set_date, stamps, titles }
+import ./fixture {
+  ada, add_one_off, bo, edit_in_master, master, open_sample, set_date, stamps, titles,
+}
 
 with test_tabs
 
 test "a new timing flows around a tick and a date set by hand, as the preview says" {
   set_time_limit(120s)
-  tab = open_evenings(ada)
+  tab = open_sample(ada)
   tab.click("Posters")
   tab.visit(bo)
   set_date(tab, "Design", "2027-03-02")
@@ -30,7 +32,7 @@ test "a new timing flows around a tick and a date set by hand, as the preview sa
 }
 
 test "several tasks can be added in a row, and each appears once in every event" {
-  tab = open_evenings(master)
+  tab = open_sample(master)
   tab.hover(css(".title", text: "Chairs"))
   tab.click("Add a subtask to Chairs")
   tab.type("Task", "Borrow")
@@ -46,7 +48,7 @@ test "several tasks can be added in a row, and each appears once in every event"
 }
 
 test "a removed task stays where it was ticked, and leaves everywhere else" {
-  tab = open_evenings(ada)
+  tab = open_sample(ada)
   tab.click("Design")
   edit_in_master(tab, "Publicity")
   tab.click("Remove")
@@ -59,7 +61,7 @@ test "a removed task stays where it was ticked, and leaves everywhere else" {
 }
 
 test "a task can hang from another, but its own branch isn't offered" {
-  tab = open_evenings(master)
+  tab = open_sample(master)
   edit_in_master(tab, "Posters")
   expect tab.texts(css("[aria-label='Hangs from'] option")) == ["the event", "Publicity", "Chairs"]
   tab.type("Hangs from", "the event")
@@ -68,7 +70,7 @@ test "a task can hang from another, but its own branch isn't offered" {
 }
 
 test "a task needs a title of its own and a sensible timing" {
-  tab = open_evenings(master)
+  tab = open_sample(master)
   tab.click("Add a task")
   for (title, count, problem) in [
     (" ", "1", "Give the task a name."),
@@ -87,17 +89,9 @@ test "a task needs a title of its own and a sensible timing" {
   expect tab.count(css(".outline .title")) == 4
 }
 
-fn add_banner(tab: BrowserTab) {
-  tab.click("Add a one-off task")
-  tab.type("Task", "Banner")
-  tab.type("Days", "2")
-  tab.type("Hangs from", "Publicity")
-  tab.click("Save")
-}
-
 test "a one-off task stays in its own event, until it's added to the master" {
-  tab = open_evenings(ada)
-  add_banner(tab)
+  tab = open_sample(ada)
+  add_one_off(tab, "Banner", 2, parent: "Publicity")
   expect titles(tab)[3] == "Banner" and stamps(tab)[3] == "Thu Mar 4"
   expect tab.is_visible("This event only")
   expect tab.texts(css(".event-card small span")) == ["0 of 5 done", "1 late", "0 of 4 done"]
@@ -115,8 +109,8 @@ test "a one-off task stays in its own event, until it's added to the master" {
 }
 
 test "a one-off task can be retimed and removed" {
-  tab = open_evenings(ada)
-  add_banner(tab)
+  tab = open_sample(ada)
+  add_one_off(tab, "Banner", 2, parent: "Publicity")
   tab.click("Change Banner")
   tab.click("Name and timing…")
   tab.type("Days", "4")
@@ -128,7 +122,7 @@ test "a one-off task can be retimed and removed" {
 }
 
 test "unticking a task that has left the master says where it went" {
-  tab = open_evenings(ada)
+  tab = open_sample(ada)
   tab.click("Chairs")
   edit_in_master(tab, "Chairs")
   tab.click("Remove")
@@ -141,7 +135,7 @@ test "unticking a task that has left the master says where it went" {
 }
 
 test "renaming a task that comes after its parent leaves it after" {
-  var series = fixture.evenings()
+  var series = fixture.sample_series()
   _ = series.change_master(:add(none, "Thanks", -2, today))
   tab = fixture.open_with(series, master)
   edit_in_master(tab, "Thanks")
@@ -151,11 +145,11 @@ test "renaming a task that comes after its parent leaves it after" {
 }
 
 test "a task that was a one-off in two events is listed once in each, with its tick" {
-  tab = open_evenings(bo)
-  add_banner(tab)
+  tab = open_sample(bo)
+  add_one_off(tab, "Banner", 2, parent: "Publicity")
   tab.click("Banner")
   tab.visit(ada)
-  add_banner(tab)
+  add_one_off(tab, "Banner", 2, parent: "Publicity")
   tab.click("Change Banner")
   tab.click("Name and timing…")
   tab.click("Add to the master")
@@ -168,11 +162,7 @@ test "a task that was a one-off in two events is listed once in each, with its t
 test "a new one-off task leaves its parent's tick where it is" {
   tab = fixture.open_with(fixture.plain([("Posters", 3)]), ada)
   tab.click("Posters")
-  tab.click("Add a one-off task")
-  tab.type("Task", "Proof")
-  tab.type("Days", "2")
-  tab.type("Hangs from", "Posters")
-  tab.click("Save")
+  add_one_off(tab, "Proof", 2, parent: "Posters")
   expect titles(tab) == ["Posters", "Proof"] and stamps(tab) == ["Mon Mar 15", "Sat Mar 13"]
   expect tab.is_checked("Posters") and tab.texts(css(".task.open .title")) == ["Proof"]
 }

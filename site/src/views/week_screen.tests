@@ -2,7 +2,7 @@ import test_tabs { BrowserTab, css, open_blank_tab, open_tab, wait }
 import ../rules/helpers { today }
 import ../rules/library { Library }
 import ../rules/series { Series }
-import ./fixture { ada, open_evenings, titles, week }
+import ./fixture { ada, open_sample, titles, week }
 
 with test_tabs
 
@@ -10,7 +10,7 @@ fn subtitle(tab: BrowserTab) -> Text { tab.texts(css(".summary")).join("") }
 
 // In American English, a week runs from Sunday to Saturday.
 test "the week combines every event's tasks, after those that are overdue" {
-  tab = open_evenings(week)
+  tab = open_sample(week)
   expect subtitle(tab) == "Feb 28 to Mar 6 · 4 tasks to do"
   expect titles(tab) == ["Design", "Posters", "Publicity", "Design"]
   expect tab.texts(css(".for")) == ["Ada, Mar 18", "Ada, Mar 18", "Ada, Mar 18", "Bo, Mar 25"]
@@ -30,7 +30,7 @@ test "a task gives the date of an event with no name once" {
 }
 
 test "a tick in the week is the same tick as on the checklist" {
-  tab = open_evenings(week)
+  tab = open_sample(week)
   tab.click("Posters, for Ada")
   expect subtitle(tab) == "Feb 28 to Mar 6 · 3 tasks to do"
   for label in ["Design, for Ada", "Publicity, for Ada", "Design, for Bo"] { tab.click(label) }
@@ -40,7 +40,7 @@ test "a tick in the week is the same tick as on the checklist" {
 }
 
 test "other weeks show their own tasks, closed days and events" {
-  tab = open_evenings(week)
+  tab = open_sample(week)
   tab.click("Later week")
   expect subtitle(tab) == "Mar 7 to Mar 13 · 1 task to do"
   expect tab.texts(css(".day.closed .quiet")) == ["Closed", "Closed: Stocktake"]
@@ -53,7 +53,7 @@ test "other weeks show their own tasks, closed days and events" {
 }
 
 test "a page that's left open moves on to the new day" {
-  tab = open_evenings(week)
+  tab = open_sample(week)
   wait(16h)
   expect tab.texts(css(".day.today h2")) == ["Tue Mar 2 Today"]
   expect tab.texts(css(".remark.late")) == ["4 days late"]
@@ -73,7 +73,7 @@ test "an address that names no screen shows the week" {
 }
 
 test "unticking a task that has left the master says where it went, as its checklist does" {
-  var series = fixture.evenings()
+  var series = fixture.sample_series()
   series.tick(0, 1)
   _ = series.change_master(:remove(1))
   tab = fixture.open_with(series, week)
@@ -119,7 +119,7 @@ test "a tick, a form and a link act on the task's own series, whichever is open"
 
 test "another series' one-off task can be renamed from the week" {
   var library = helpers.two_series()
-  library.change(helpers.story_time, today, "", it => _ = it.add_one_off(0, none, "Rug", 0))
+  library.change(helpers.story_time_id, today, "", it => _ = it.add_one_off(0, none, "Rug", 0))
   tab = fixture.open_library(library, week)
   tab.click("Change Rug, for Bears, of Story time")
   tab.click("Name and timing…")

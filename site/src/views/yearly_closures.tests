@@ -2,7 +2,7 @@
 import test_tabs { BrowserTab, css }
 import ../rules/helpers { day, today }
 import ../rules/series { Series }
-import ./fixture { ada, add_from, bo, choose, dates, restore, set_date, stamps }
+import ./fixture { ada, add_closure, add_from, bo, choose, dates, restore, set_date, stamps }
 
 with test_tabs
 
@@ -21,18 +21,9 @@ fn open_julys(more_dates: [Str] = []) -> BrowserTab {
   fixture.open_with(series, dates)
 }
 
-fn close(tab: BrowserTab, first: Str, last: Str = "", reason: Str = "", is_yearly: Bool = true) {
-  tab.click("Dates")
-  tab.click("Add a closure")
-  expect not tab.is_checked("Every year")
-  tab.type("First day", first)
-  tab.type("Last day, if it's more than one", last)
-  tab.type("Reason", reason)
-  if is_yearly { tab.click("Every year") }
-  tab.click("Add")
+fn add_fourth(tab: BrowserTab) {
+  add_closure(tab, "2027-07-04", reason: "Fourth", is_yearly: true)
 }
-
-fn add_fourth(tab: BrowserTab) { close(tab, "2027-07-04", reason: "Fourth") }
 
 fn listed(tab: BrowserTab) -> List<Text> { tab.texts(css(".closures small")) }
 
@@ -58,7 +49,7 @@ test "a yearly closure is listed once, and moves deadlines in earlier and later 
 
 test "with Every year unticked, a closure is for its own year" {
   tab = open_julys()
-  close(tab, "2027-07-04", reason: "Fourth", is_yearly: false)
+  add_closure(tab, "2027-07-04", reason: "Fourth")
   expect listed(tab) == ["Jul 4, 2027"]
   expect stamps_at(tab, ada) == ["Sat Jul 3", "Thu Jul 1"]
   expect stamps_at(tab, bo) == ["Tue Jul 4", "Sun Jul 2"]
@@ -68,7 +59,7 @@ test "with Every year unticked, a closure is for its own year" {
 test "a yearly closure can run over New Year, and is listed by its first day" {
   tab = open_julys(more_dates: ["2030-01-16", "2030-01-17"])
   tab.click("Closed every Sunday")
-  close(tab, "2027-12-24", last: "2028-01-02")
+  add_closure(tab, "2027-12-24", last: "2028-01-02", is_yearly: true)
   expect stamps_at(tab, "/?show=checklists&event=3") == ["Sat Dec 22", "Thu Dec 20"]
   expect stamps_at(tab, "/?show=checklists&event=4") == ["Thu Jan 3", "Sat Dec 22"]
   add_fourth(tab)
@@ -79,14 +70,14 @@ test "a yearly closure can run over New Year, and is listed by its first day" {
 
 test "February 29 is closed between two days, or alone, in the years that have one" {
   tab = open_julys(more_dates: ["2028-03-14", "2029-03-14", "2029-03-15"])
-  close(tab, "2027-02-28", last: "2027-03-01")
+  add_closure(tab, "2027-02-28", last: "2027-03-01", is_yearly: true)
   expect stamps_at(tab, "/?show=checklists&event=3")[0] == "Sun Feb 27"
   expect moves(tab) == ["Moved from Tue Feb 29: closed"]
 
   tab.visit(dates)
   tab.click("Reopen Feb 28 to Mar 1, every year")
   expect tab.is_visible("Removed the closure of Feb 28 to Mar 1 for every year.")
-  close(tab, "2028-02-29")
+  add_closure(tab, "2028-02-29", is_yearly: true)
   expect listed(tab) == ["Feb 29, every year"]
   expect stamps_at(tab, "/?show=checklists&event=3")[0] == "Mon Feb 28"
   expect stamps_at(tab, "/?show=checklists&event=4")[0] == "Wed Feb 28" and moves(tab) == []
@@ -129,10 +120,10 @@ test "a yearly closure holds for every series, and moves no tick or date set by 
 test "a yearly closure comes before another on its day, and is reopened for every year" {
   set_time_limit(120s)
   tab = open_julys()
-  close(tab, "2028-07-04", reason: "Roof", is_yearly: false)
+  add_closure(tab, "2028-07-04", reason: "Roof")
   add_fourth(tab)
   expect stamps_at(tab, bo)[0] == "Mon Jul 3" and moves(tab) == ["Moved from Tue Jul 4: Fourth"]
-  close(tab, "2030-07-04", reason: "Fourth")
+  add_closure(tab, "2030-07-04", reason: "Fourth", is_yearly: true)
   expect listed(tab) == ["Jul 4, every year", "Jul 4, 2028"]
 
   tab.click("Later months")
@@ -153,10 +144,10 @@ test "a yearly closure comes before another on its day, and is reopened for ever
 
 test "the whole year can't be closed, even if another tab has closed the rest of it" {
   tab = open_julys()
-  close(tab, "2026-07-04", last: "2027-07-04")
+  add_closure(tab, "2026-07-04", last: "2027-07-04", is_yearly: true)
   expect tab.is_visible("At least one day of the year has to stay open.") and listed(tab) == []
 
-  close(test_tabs.open_tab(dates), "2027-01-01", last: "2027-07-03")
+  add_closure(test_tabs.open_tab(dates), "2027-01-01", last: "2027-07-03", is_yearly: true)
   tab.type("Last day, if it's more than one", "2026-12-31")
   tab.click("Add")
   expect tab.is_visible("At least one day of the year has to stay open.")

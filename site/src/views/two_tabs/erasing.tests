@@ -21,9 +21,9 @@ const banner = 4
 const rope = 5
 const cake = 6
 
-fn sample() -> Series {
-  var series = fixture.evenings()
-  (series.id, series.is_example) = ("evenings", true)
+fn with_every_kind_of_task() -> Series {
+  var series = fixture.sample_series()
+  (series.id, series.is_example) = ("sample", true)
   _ = series.add_one_off(0, none, "Banner", 1)
   _ = series.add_one_off(0, banner, "Rope", 1)
   _ = series.change_master(:add(none, "Cake", 1, today))
@@ -53,7 +53,7 @@ fn do_work(edit series: Series, work: Work, id: TaskId) {
 
 // Whether some checklist still shows it.
 fn has_work(library: Library) -> Bool {
-  series = library.series.get("evenings") else return false
+  series = library.series.get("sample") else return false
   series.events.values().flat_map(event => series.rows(event)).any(row => {
     row.task.lead == new_lead or (not row.mark.is_blank() and row.mark != Mark { note: "Lemon" })
   })
@@ -63,13 +63,13 @@ fn has_work(library: Library) -> Bool {
 fn try_each_kind_of_work(form: Form, button: Str, id: TaskId, task: Str = "") {
   work = Work.all[each(0..Work.all.size)]
   if id == cake and work is :timing | :subtask { return }
-  var library = Library(sample())
+  var library = Library(with_every_kind_of_task())
   if form != :replace_example { library.start("other", "Other") }
   tab = fixture.open_library(library, ada)
   open_form(tab, form, task: task)
 
   // Half the time, the tab is frozen.
-  library.change("evenings", today, "", it => do_work(edit it, work, id))
+  library.change("sample", today, "", it => do_work(edit it, work, id))
   is_heard = (Int(work) + id) % 2 == 0
   save_elsewhere(tab, json.encode(library), is_heard: is_heard)
   tab.click(button)
@@ -117,12 +117,12 @@ test "replacing the example erases nothing that another tab has saved since its 
 
 test "restoring a backup erases nothing that another tab has saved since its form opened" {
   set_time_limit(120s)
-  backup = Library(sample())
+  backup = Library(with_every_kind_of_task())
   tab = fixture.open_library(backup, ada)
   tab.add_file("backup.json", "application/json", json.encode(backup).bytes)
   choose(tab, "Restore a backup…")
   var library = copy backup
-  library.change("evenings", today, "", it => do_work(edit it, :note, banner))
+  library.change("sample", today, "", it => do_work(edit it, :note, banner))
   save_elsewhere(tab, json.encode(library), is_heard: each(true, false))
   tab.drop_files(css(".drop-zone"), ["backup.json"])
   expect saved_library(tab) == library

@@ -3,14 +3,14 @@ import test_tabs { css, open_tab }
 import ../../rules/event { Mark }
 import ../../rules/helpers { today }
 import ../fixture {
-  ada, add_one_off, as_saved, open_evenings, save_elsewhere, saved_text, set_date, stamps, titles,
+  ada, add_one_off, as_saved, open_sample, save_elsewhere, saved_text, set_date, stamps, titles,
   week,
 }
 
 with test_tabs
 
 test "an open dialog keeps a tick that another tab has made meanwhile" {
-  tab = open_evenings(ada)
+  tab = open_sample(ada)
   tab.click("Change Posters")
   tab.type("Note", "Blue")
   open_tab(ada).click("Posters")
@@ -19,7 +19,7 @@ test "an open dialog keeps a tick that another tab has made meanwhile" {
 }
 
 test "saving a note doesn't erase a date that another tab has set meanwhile" {
-  tab = open_evenings(ada)
+  tab = open_sample(ada)
   tab.click("Change Posters")
   tab.type("Note", "Blue")
   set_date(open_tab(ada), "Posters", "2027-03-10")
@@ -28,7 +28,7 @@ test "saving a note doesn't erase a date that another tab has set meanwhile" {
 }
 
 test "Remove doesn't erase a tick, if another tab has put the task in the master" {
-  var series = fixture.evenings()
+  var series = fixture.sample_series()
   banner = series.add_one_off(0, none, "Banner", 1)
   series.tick(0, banner)
   tab = fixture.open_with(series, ada)
@@ -54,10 +54,10 @@ test "a note that's being typed outlasts its task's removal in another tab" {
 }
 
 test "a note that's being typed is kept if the tab only learns of its task's removal as it saves" {
-  tab = open_evenings(week)
+  tab = open_sample(week)
   tab.click("Change Posters, for Ada")
   tab.type("Note", "Blue")
-  var series = fixture.evenings()
+  var series = fixture.sample_series()
   _ = series.change_master(:remove(1))
   save_elsewhere(tab, as_saved(series), is_heard: false)
   tab.click("Save")
@@ -65,7 +65,7 @@ test "a note that's being typed is kept if the tab only learns of its task's rem
 }
 
 test "a note that's being typed can be saved if its task comes back, but not if another gets its id" {
-  (tab, other) = (open_evenings(ada), open_tab(ada))
+  (tab, other) = (open_sample(ada), open_tab(ada))
   add_one_off(other, "Banner", 7)
   tab.click("Change Banner")
   tab.type("Note", "Blue")
@@ -124,7 +124,7 @@ test "once another tab's tick has hidden the date and the skip, Save stores only
 
 test "whatever was saved, typed and ticked, Save changes just the fields that the form shows" {
   set_time_limit(120s)
-  var series = fixture.evenings()
+  var series = fixture.sample_series()
   saved = each(Mark {}, Mark { date_by_hand: helpers.day("2027-03-03") }, Mark { is_skipped: true })
   series.set_mark(0, 1, saved)
   tab = fixture.open_with(series, ada)

@@ -45,7 +45,7 @@ fn enter(tab: BrowserTab, label: Str, value: Str) {
 }
 
 fn open_two() -> (BrowserTab, BrowserTab) {
-  var series = fixture.evenings()
+  var series = fixture.sample_series()
   _ = series.add_one_off(0, none, "Banner", 1)
 
   // A second series has the same tasks and events, so a form that strayed there could save.
