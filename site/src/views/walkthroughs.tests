@@ -1,5 +1,5 @@
-// Short stories that go through several screens, each from an empty master and no events. Today is
-// Monday, March 1, 2027, and no day is closed.
+// Short stories that go through several screens. Today is Monday, March 1, 2027, and no day is
+// closed at first.
 import test_tabs { BrowserTab, css, open_tab }
 import ../rules/helpers
 import ../rules/series { Series }
@@ -11,6 +11,23 @@ fn open_empty() -> BrowserTab { fixture.open_with(Series("Evenings"), "/?show=ch
 
 fn remarks(tab: BrowserTab, row: Int) -> List<Text> {
   tab.texts(css(".task:nth-child({row + 1}) .remark"))
+}
+
+test "README.md's first checklist has the dates that it shows" {
+  set_time_limit(120s)
+  tab = open_tab("/")
+  tab.click("Start my own")
+  tab.click("Start")
+  add_to_master(tab, "Publicity", 14)
+  add_to_master(tab, "Posters", 2, parent: "Publicity")
+  add_to_master(tab, "Thanks", -1)
+  tab.click("Dates")
+  add_event(tab, "Ada", "2027-03-18")
+  fixture.add_closure(tab, "2027-03-04", reason: "Staff training")
+  tab.click("Checklists")
+  expect titles(tab) == ["Publicity", "Posters", "Thanks"]
+  expect stamps(tab) == ["Wed Mar 3", "Mon Mar 1", "Fri Mar 19"]
+  expect tab.texts(css(".remark.moved")) == ["Moved from Thu Mar 4: Staff training"]
 }
 
 test "postponing an event leaves a ticked task's subtask where it is" {
