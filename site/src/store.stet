@@ -73,6 +73,7 @@ pub fn newest() -> Library {
 
 // Makes and saves a change, or else returns why it was refused, for a form to show. If the change
 // takes something off the screen, `notice` says so, in a toast that can undo it.
+// `make_change` can't read a view's vars or parameters, so a form calls this from a plain function.
 pub fn attempt_in_library(
   make_change: pure fn(edit Library) fails Refusal,
   notice: Str = "",
