@@ -186,6 +186,17 @@ proof fn closed_days_move_no_fixed_date(before: Series, after: Series, today: Da
   claim if is_same_but_for_added_after(before, after, today) { keeps_fixed_dates(before, after) }
 }
 
+// Other closed days can move a series' deadlines.
+fn with_new_closed_days(series: Series, closed: ClosedDays, today: Day) -> Series {
+  claim result.id == series.id and identical(result.closed, closed)
+  claim moved_tasks_are_ordinary(series, result, today)
+  claim is_same_but_for_added_after(series, result, today)
+
+  var changed = series.counted_by(closed)
+  changed.make_moved_tasks_ordinary(series, today)
+  changed
+}
+
 pub fn Library.change_closed(
   edit self,
   today: Day,
@@ -211,11 +222,7 @@ pub fn Library.change_closed(
   var closed = copy @closed
   make_change(edit closed)
   var changed = copy @series
-  for id, edit series in changed {
-    series.closed = closed
-    series.make_moved_tasks_ordinary(@get(id), today)
-  }
-
+  for id, edit series in changed { series = with_new_closed_days(@get(id), closed, today) }
   self = Library { closed, series: changed }
 }
 
@@ -264,8 +271,7 @@ pub fn Library.add_all(edit self, backup: Library, today: Day, random: Str) fail
   for at, series in backup.series.values() {
     id = "{random}-{at}"
     if @series.has(id) { panic("a random id is new") }
-    var added = series.counted_by(@closed)
-    added.make_moved_tasks_ordinary(series, today)
+    var added = with_new_closed_days(series, @closed, today)
     if @series.any((_, other) => clash(other, series)) { added.calendar_id = id }
     @put(id, added)
   }
